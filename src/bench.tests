@@ -1,0 +1,30 @@
+// A gateway with no network, disk or clock, for tests. A client's address is the same as its id,
+// unless a test says otherwise.
+import ./gateway
+import ./packet { Connect, Packet }
+import ./state { State }
+import ./turn { Datagram, Turn }
+
+pub data Bench { state: State = State {}, unread: List<Datagram> = [] }
+
+// Sends a packet, and returns all that has been sent to that address since it last looked.
+pub fn Bench.send(edit self, from: Str, packet: Packet) -> List<Packet> {
+  var turn = Turn {}
+  gateway.receive(edit @state, edit turn, from, packet)
+  @unread.append(turn.outgoing)
+  @read(from)
+}
+
+pub fn Bench.read(edit self, address: Str) -> List<Packet> {
+  packets = @unread.filter(each => each.address == address).map(each => each.packet)
+  @unread.retain(each => each.address != address)
+  packets
+}
+
+pub fn connect(client: Str, is_clean: Bool = false, keep_alive: u16 = 600) -> Packet {
+  :connect(Connect { client, keep_alive, is_clean })
+}
+
+pub fn Bench.join(edit self, client: Str, is_clean: Bool = false) {
+  expect @send(client, connect(client, is_clean)) == [:connack(:accepted)]
+}

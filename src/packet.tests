@@ -1,0 +1,37 @@
+// The bytes in these tests are written out from the protocol's specification.
+fn expect_format(packet: Packet, bytes: List<u8>) {
+  expect encode(packet) == bytes
+  expect decode(bytes) == packet
+}
+
+test "the packets for connecting have the protocol's bytes" {
+  request = Connect { client: "n1", keep_alive: 300, is_clean: true }
+  expect_format(:connect(request), [8, 0x04, 0x04, 1, 1, 44, 'n', '1'])
+  expect_format(:connack(:not_supported), [3, 0x05, 3])
+  expect_format(:pingreq(""), [2, 0x16])
+  expect_format(:pingreq("n1"), [4, 0x16, 'n', '1'])
+  expect_format(:pingresp, [2, 0x17])
+  expect_format(:disconnect(none), [2, 0x18])
+  expect_format(:disconnect(3_600), [4, 0x18, 0x0e, 0x10])
+}
+
+test "a packet of over 255 bytes has a three-byte length, and any packet may" {
+  expect_format(:pingreq("a".repeat(253)), concat([[255, 0x16], "a".repeat(253)]))
+  expect_format(:pingreq("a".repeat(254)), concat([[1, 1, 2, 0x16], "a".repeat(254)]))
+  expect decode([1, 0, 4, 0x17]) == :pingresp
+  expect encode(:pingreq("a".repeat(65_532))) is none
+}
+
+test "a malformed datagram isn't a packet" {
+  expect decode([]) is none
+  expect decode([2]) is none
+  expect decode([3, 0x17]) is none
+  expect decode([2, 0x17, 0]) is none
+  expect decode([3, 0x18, 5]) is none
+  expect decode([3, 0x16, 0xff]) is none
+  expect decode([2, 0xfe]) is none
+}
+
+test "every packet reads back as it was written" (packet: Packet) {
+  if encode(packet) is some(bytes) { expect decode(bytes) == packet }
+}

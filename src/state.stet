@@ -1,0 +1,54 @@
+// What the gateway knows. All of it is in the store, so a change is saved whole or not at all.
+import server/saved_state
+import server/store
+
+pub type ClientId = Text where 1 <= it.size <= 23
+
+// An IP address and a port. Most packets don't name their client, so this is how it's recognized.
+pub type Address = Text
+
+pub data Session {
+  is_clean: Bool,  // A clean session ends with its connection.
+  address: Address? = none,
+}
+
+pub data SessionIndexes { address: store.Index<Address> }
+
+pub SessionIndexes is store.Indexes<ClientId, Session> {
+  fn add_keys(edit self, _client: ClientId, session: Session) {
+    if session.address is some(address) { @address.add_unique(address) }
+  }
+}
+
+pub data State {
+  sessions: store.Table<ClientId, Session, store.InMemory, SessionIndexes> = store.Table(),
+}
+
+pub State is store.Tables
+
+pub State is saved_state.Stored {
+  fn rules(_before: State, _after: State, edit _tx: saved_state.Tx) {}
+}
+
+pub const database = saved_state.Database<State>.new()
+
+pub fn State.client_at(self, address: Address) -> ClientId? {
+  (client, _) = try @sessions.find(it => it.address, address)
+  client
+}
+
+pub fn State.session(self, client: ClientId) -> Session {
+  @sessions.get(client) else panic("the client has a session")
+}
+
+// Leaves the row alone if nothing changed, which saves a write to the disk.
+pub fn State.edit_session<R: Owned>(edit self, client: ClientId, f: fn(edit Session) -> R) -> R {
+  before = @session(client)
+  var session = copy before
+  outcome = f(edit session)
+  if session != before { @sessions.put(client, session) }
+  outcome
+}
+
+// Removes all that's kept for a client.
+pub fn State.end_session(edit self, client: ClientId) { @sessions.remove(client) }

@@ -1,0 +1,92 @@
+// The gateway's one loop. It takes the datagrams that have arrived, applies them in order as one
+// change, and sends the replies once that's on disk.
+import net
+import tasks
+import server/rules
+import ./gateway
+import ./packet
+import ./sessions
+import ./state { Address, database }
+import ./turn { Datagram, Turn }
+
+const max_datagram_size = 65_535
+const max_batch_size = 64
+const tick = 250ms
+
+type Server {
+  socket: net.Socket,
+  // Only a datagram's sender can be replied to, and a Peer can't be saved. So after a restart,
+  // nothing is sent to a client until it has been heard from.
+  peers: Map<Address, net.Peer> = Map(),
+}
+
+data SocketFailed {}
+
+// Runs until it's canceled, or fails if the socket does.
+pub fn serve(address: net.Address) {
+  var server = Server { socket: net.listen_udp(address.host, address.port) }
+  Console.line("listening on {address}")
+  while not tasks.is_canceled() {
+    batch = server.receive_batch()
+    turn = tasks.isolated(limits: tasks.request_limits, () => apply(batch)) catch e {
+      // Nothing is acknowledged, so the clients will send these again.
+      Log.line("couldn't save a change: {e}")
+      continue
+    }
+
+    for datagram in turn.outgoing { server.send(datagram) }
+  }
+}
+
+fn apply(batch: [Datagram]) -> Turn {
+  database.change(rules.no_caller(), (state, _) => {
+    var turn = Turn {}
+    for datagram in batch {
+      gateway.receive(edit state, edit turn, datagram.address, datagram.packet)
+    }
+
+    turn
+  })
+}
+
+// Waits a tick at most for the first datagram, and not at all for the others.
+fn Server.receive_batch(edit self) -> List<Datagram> {
+  @forget_strangers()
+  var batch = List<Datagram>(), bytes = List<u8>()
+  for count in 0..max_batch_size {
+    bytes.clear()
+    peer = @receive(edit bytes, waits: count == 0) else break
+    packet = packet.decode(bytes) else continue
+    address = "{peer.endpoint() else panic("a UDP sender has an address")}%{peer.zone}"
+    @peers[address] = peer
+    batch.push(Datagram { address, packet })
+  }
+
+  batch
+}
+
+fn Server.receive(self, edit bytes: List<u8>, waits: Bool) -> net.Peer? {
+  if not waits {
+    :ok(_, peer) = Udp.receive_now(@socket, edit bytes, max_datagram_size) else return none
+    return peer
+  }
+
+  match tasks.limit_waits(tick, () => Udp.receive(@socket, edit bytes, max_datagram_size)) {
+    :ok(_, peer) => peer
+    :refused | :timed_out | :canceled => none
+    :closed | :malformed => fail SocketFailed {}
+  }
+}
+
+fn Server.forget_strangers(edit self) {
+  if @peers.size < 2 * sessions.max_sessions { return }
+  state = database.state()
+  @peers.retain((address, _) => state.client_at(address) is not none)
+}
+
+// A datagram that can't be sent is like one that the network lost.
+fn Server.send(self, datagram: Datagram) {
+  peer = @peers.get(datagram.address) else return
+  bytes = packet.encode(datagram.packet) else panic("the gateway's limits keep its packets short")
+  _ = Udp.reply(@socket, peer, bytes)
+}
