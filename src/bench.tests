@@ -28,3 +28,9 @@ pub fn connect(client: Str, is_clean: Bool = false, keep_alive: u16 = 600) -> Pa
 pub fn Bench.join(edit self, client: Str, is_clean: Bool = false) {
   expect @send(client, connect(client, is_clean)) == [:connack(:accepted)]
 }
+
+pub fn Bench.register(edit self, client: Str, name: Str) -> u16 {
+  [:regack(ack)] = @send(client, :register(0, 1, name))[..] else panic("there was no REGACK")
+  expect ack.outcome == :accepted and ack.message_id == 1
+  ack.topic_id
+}

@@ -1,5 +1,6 @@
 // Decides what each packet does. Nothing here waits or reads a clock.
-import ./packet { Packet }
+import ./packet { Ack, Packet }
+import ./registry
 import ./sessions
 import ./state { Address, ClientId, State }
 import ./turn { Turn }
@@ -22,11 +23,18 @@ fn turn_away(edit turn: Turn, from: Address, packet: Packet) {
 // Acts on a packet from a connected client, and returns the reply if there is one.
 fn answer(edit state: State, client: ClientId, packet: Packet) -> Packet? {
   match packet {
+    :register(_, message_id, name) => {
+      topic_id = registry.register(edit state, client, name) catch outcome {
+        return :regack(Ack { topic_id: 0, message_id, outcome })
+      }
+
+      :regack(Ack { topic_id, message_id })
+    }
     :pingreq(_) => :pingresp
     :disconnect(_) => {
       sessions.disconnect(edit state, client)
       :disconnect(none)
     }
-    :connect(_) | :connack(_) | :pingresp => none
+    :connect(_) | :connack(_) | :regack(_) | :pingresp => none
   }
 }

@@ -12,6 +12,8 @@ const clean_flag: u8 = 0x04
 table Kind   | code: u8 {
   connect    | 0x04
   connack    | 0x05
+  register   | 0x0a
+  regack     | 0x0b
   pingreq    | 0x16
   pingresp   | 0x17
   disconnect | 0x18
@@ -34,9 +36,14 @@ pub data Connect {
 
 pub fn Connect.is_supported(self) -> Bool { @protocol == protocol_id and not @has_will }
 
+// The body of a REGACK.
+pub data Ack { topic_id: u16, message_id: u16, outcome: ReturnCode = :accepted }
+
 pub type Packet =
   | connect(Connect)
   | connack(ReturnCode)
+  | register(topic_id: u16, message_id: u16, name: Text)
+  | regack(Ack)
   | pingreq(client: Text)  // The client's id is empty unless it's waking from sleep.
   | pingresp
   | disconnect(sleep_seconds: u16?)
@@ -77,10 +84,16 @@ fn read_body(edit input: Cursor, kind: Kind) -> Packet {
       })
     }
     :connack => :connack(read_return_code(edit input))
+    :register => :register(input.be16(), input.be16(), read_text(edit input))
+    :regack => :regack(read_ack(edit input))
     :pingreq => :pingreq(read_text(edit input))
     :pingresp => :pingresp
     :disconnect => :disconnect(if input.is_at_end() { none } else { input.be16() })
   }
+}
+
+fn read_ack(edit input: Cursor) -> Ack {
+  Ack { topic_id: input.be16(), message_id: input.be16(), outcome: read_return_code(edit input) }
 }
 
 fn read_return_code(edit input: Cursor) -> ReturnCode {
@@ -110,11 +123,19 @@ fn kind_and_body(packet: Packet) -> (Kind, List<u8>) {
       (:connect, concat([[flags, request.protocol], request.keep_alive.be_bytes(), request.client]))
     }
     :connack(outcome) => (:connack, [outcome.code])
+    :register(topic_id, message_id, name) => {
+      (:register, concat([topic_id.be_bytes(), message_id.be_bytes(), name]))
+    }
+    :regack(ack) => (:regack, ack_bytes(ack))
     :pingreq(client) => (:pingreq, copy client.bytes)
     :pingresp => (:pingresp, [])
     :disconnect(none) => (:disconnect, [])
     :disconnect(some(seconds)) => (:disconnect, concat([seconds.be_bytes()]))
   }
+}
+
+fn ack_bytes(ack: Ack) -> List<u8> {
+  concat([ack.topic_id.be_bytes(), ack.message_id.be_bytes(), [ack.outcome.code]])
 }
 
 fn flag(bit: u8, is_set: Bool) -> u8 {

@@ -15,6 +15,11 @@ test "the packets for connecting have the protocol's bytes" {
   expect_format(:disconnect(3_600), [4, 0x18, 0x0e, 0x10])
 }
 
+test "the packets for registering have the protocol's bytes" {
+  expect_format(:register(0, 258, "a/b"), [9, 0x0a, 0, 0, 1, 2, 'a', '/', 'b'])
+  expect_format(:regack(Ack { topic_id: 7, message_id: 258 }), [7, 0x0b, 0, 7, 1, 2, 0])
+}
+
 test "a packet of over 255 bytes has a three-byte length, and any packet may" {
   expect_format(:pingreq("a".repeat(253)), concat([[255, 0x16], "a".repeat(253)]))
   expect_format(:pingreq("a".repeat(254)), concat([[1, 1, 2, 0x16], "a".repeat(254)]))

@@ -1,6 +1,7 @@
 // What the gateway knows. All of it is in the store, so a change is saved whole or not at all.
 import server/saved_state
 import server/store
+import ./topic { TopicName }
 
 pub type ClientId = Text where 1 <= it.size <= 23
 
@@ -20,8 +21,22 @@ pub SessionIndexes is store.Indexes<ClientId, Session> {
   }
 }
 
+pub data Topic { name: TopicName }
+
+pub data TopicIndexes { name: store.Index<Text> }
+
+pub TopicIndexes is store.Indexes<u16, Topic> {
+  fn add_keys(edit self, _id: u16, topic: Topic) { @name.add_unique(topic.name) }
+}
+
+// The row of a table that's only a set of keys.
+pub data Mark {}
+
 pub data State {
   sessions: store.Table<ClientId, Session, store.InMemory, SessionIndexes> = store.Table(),
+  topics: store.Table<u16, Topic, store.InMemory, TopicIndexes> = store.Table(),
+  // The topic ids that each client has been told.
+  known_topics: store.Table<(ClientId, u16), Mark> = store.Table(),
 }
 
 pub State is store.Tables
@@ -51,4 +66,7 @@ pub fn State.edit_session<R: Owned>(edit self, client: ClientId, f: fn(edit Sess
 }
 
 // Removes all that's kept for a client.
-pub fn State.end_session(edit self, client: ClientId) { @sessions.remove(client) }
+pub fn State.end_session(edit self, client: ClientId) {
+  @sessions.remove(client)
+  _ = @known_topics.remove_range(:under(client))
+}

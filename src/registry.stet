@@ -1,0 +1,35 @@
+// Topic ids. A name has the same id for every client and for good, so a late datagram's id can't
+// have come to mean another topic.
+import ./packet { ReturnCode }
+import ./state { ClientId, Mark, State, Topic }
+import ./topic { TopicName }
+
+const max_topics = 0xfffe  // The protocol reserves the ids 0 and 0xffff.
+
+// Returns a name's id, which the caller has to tell the client.
+pub fn register(edit state: State, client: ClientId, text: Str) -> u16 fails ReturnCode {
+  name = TopicName.of(text) else fail :not_supported
+  id = id_of(state, name) else add(edit state, name)
+  mark_known(edit state, client, id)
+  id
+}
+
+fn add(edit state: State, name: TopicName) -> u16 fails ReturnCode {
+  if state.topics.size() >= max_topics { fail :congestion }
+  id = u16(state.topics.size() + 1)
+  state.topics.insert(id, Topic { name })
+  id
+}
+
+pub fn id_of(state: State, name: TopicName) -> u16? {
+  (id, _) = try state.topics.find(it => it.name, name)
+  id
+}
+
+pub fn is_known(state: State, client: ClientId, id: u16) -> Bool {
+  state.known_topics.has((client, id))
+}
+
+pub fn mark_known(edit state: State, client: ClientId, id: u16) {
+  if not is_known(state, client, id) { state.known_topics.insert((client, id), Mark {}) }
+}
