@@ -1,7 +1,7 @@
 // A gateway with no network, disk or clock, for tests. A client's address is the same as its id,
 // unless a test says otherwise.
 import ./gateway
-import ./packet { Connect, Packet }
+import ./packet { Connect, Packet, Qos }
 import ./state { State }
 import ./turn { Datagram, Turn }
 
@@ -32,5 +32,13 @@ pub fn Bench.join(edit self, client: Str, is_clean: Bool = false) {
 pub fn Bench.register(edit self, client: Str, name: Str) -> u16 {
   [:regack(ack)] = @send(client, :register(0, 1, name))[..] else panic("there was no REGACK")
   expect ack.outcome == :accepted and ack.message_id == 1
+  ack.topic_id
+}
+
+// Returns the topic id in the SUBACK.
+pub fn Bench.subscribe(edit self, client: Str, filter: Str, qos: Qos) -> u16 {
+  replies = @send(client, :subscribe(1, qos, :filter(filter)))
+  [:suback(granted, ack)] = replies[..] else panic("there was no SUBACK")
+  expect granted == qos and ack.outcome == :accepted and ack.message_id == 1
   ack.topic_id
 }

@@ -3,6 +3,7 @@ import ./packet { Ack, Packet }
 import ./registry
 import ./sessions
 import ./state { Address, ClientId, State }
+import ./subscriptions
 import ./turn { Turn }
 
 pub fn receive(edit state: State, edit turn: Turn, from: Address, packet: Packet) {
@@ -30,11 +31,22 @@ fn answer(edit state: State, client: ClientId, packet: Packet) -> Packet? {
 
       :regack(Ack { topic_id, message_id })
     }
+    :subscribe(message_id, qos, selector) => {
+      topic_id = subscriptions.subscribe(edit state, client, selector, qos) catch outcome {
+        return :suback(:at_most_once, Ack { topic_id: 0, message_id, outcome })
+      }
+
+      :suback(qos, Ack { topic_id, message_id })
+    }
+    :unsubscribe(message_id, selector) => {
+      subscriptions.unsubscribe(edit state, client, selector)
+      :unsuback(message_id)
+    }
     :pingreq(_) => :pingresp
     :disconnect(_) => {
       sessions.disconnect(edit state, client)
       :disconnect(none)
     }
-    :connect(_) | :connack(_) | :regack(_) | :pingresp => none
+    :connect(_) | :connack(_) | :regack(_) | :suback(_, _) | :unsuback(_) | :pingresp => none
   }
 }

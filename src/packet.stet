@@ -8,15 +8,26 @@ const long_form: u8 = 1  // A first byte that says that the length is in the nex
 
 const will_flag: u8 = 0x08
 const clean_flag: u8 = 0x04
+const qos_mask: u8 = 0x60
 
-table Kind   | code: u8 {
-  connect    | 0x04
-  connack    | 0x05
-  register   | 0x0a
-  regack     | 0x0b
-  pingreq    | 0x16
-  pingresp   | 0x17
-  disconnect | 0x18
+// The lowest two flags say how a packet gives its topic.
+const topic_form_mask: u8 = 0x03
+const normal_form: u8 = 0
+const predefined_form: u8 = 1
+const short_form: u8 = 2
+
+table Kind    | code: u8 {
+  connect     | 0x04
+  connack     | 0x05
+  register    | 0x0a
+  regack      | 0x0b
+  subscribe   | 0x12
+  suback      | 0x13
+  unsubscribe | 0x14
+  unsuback    | 0x15
+  pingreq     | 0x16
+  pingresp    | 0x17
+  disconnect  | 0x18
 }
 
 pub table ReturnCode | code: u8 {
@@ -25,6 +36,15 @@ pub table ReturnCode | code: u8 {
   invalid_topic_id   | 2
   not_supported      | 3
 }
+
+pub table Qos   | flags: u8 {
+  at_most_once  | 0x00
+  at_least_once | 0x20
+  exactly_once  | 0x40
+}
+
+// What a client subscribes to. A short name is one of exactly two bytes, which needs no id.
+pub type Selector = filter(Text) | predefined(u16) | short([u8; 2])
 
 pub data Connect {
   client: Text,
@@ -36,7 +56,7 @@ pub data Connect {
 
 pub fn Connect.is_supported(self) -> Bool { @protocol == protocol_id and not @has_will }
 
-// The body of a REGACK.
+// The body of a REGACK, and most of a SUBACK.
 pub data Ack { topic_id: u16, message_id: u16, outcome: ReturnCode = :accepted }
 
 pub type Packet =
@@ -44,6 +64,10 @@ pub type Packet =
   | connack(ReturnCode)
   | register(topic_id: u16, message_id: u16, name: Text)
   | regack(Ack)
+  | subscribe(message_id: u16, qos: Qos, selector: Selector)
+  | suback(granted: Qos, ack: Ack)
+  | unsubscribe(message_id: u16, selector: Selector)
+  | unsuback(message_id: u16)
   | pingreq(client: Text)  // The client's id is empty unless it's waking from sleep.
   | pingresp
   | disconnect(sleep_seconds: u16?)
@@ -86,9 +110,33 @@ fn read_body(edit input: Cursor, kind: Kind) -> Packet {
     :connack => :connack(read_return_code(edit input))
     :register => :register(input.be16(), input.be16(), read_text(edit input))
     :regack => :regack(read_ack(edit input))
+    :subscribe => {
+      flags = input.u8()
+      :subscribe(input.be16(), qos_in(flags), read_selector(edit input, flags))
+    }
+    :suback => :suback(qos_in(input.u8()), read_ack(edit input))
+    :unsubscribe => {
+      flags = input.u8()
+      :unsubscribe(input.be16(), read_selector(edit input, flags))
+    }
+    :unsuback => :unsuback(input.be16())
     :pingreq => :pingreq(read_text(edit input))
     :pingresp => :pingresp
     :disconnect => :disconnect(if input.is_at_end() { none } else { input.be16() })
+  }
+}
+
+// The fourth level, QoS -1, is left out.
+fn qos_in(flags: u8) -> Qos {
+  Qos.all.first_where(each => each.flags == (flags & qos_mask)) else fail Malformed {}
+}
+
+fn read_selector(edit input: Cursor, flags: u8) -> Selector {
+  match flags & topic_form_mask {
+    packet.normal_form => :filter(read_text(edit input))
+    packet.predefined_form => :predefined(input.be16())
+    packet.short_form => :short([input.u8(), input.u8()])
+    else => fail Malformed {}
   }
 }
 
@@ -127,10 +175,24 @@ fn kind_and_body(packet: Packet) -> (Kind, List<u8>) {
       (:register, concat([topic_id.be_bytes(), message_id.be_bytes(), name]))
     }
     :regack(ack) => (:regack, ack_bytes(ack))
+    :subscribe(message_id, qos, selector) => {
+      (:subscribe, selection_bytes(qos.flags, message_id, selector))
+    }
+    :suback(granted, ack) => (:suback, concat([[granted.flags], ack_bytes(ack)]))
+    :unsubscribe(message_id, selector) => (:unsubscribe, selection_bytes(0, message_id, selector))
+    :unsuback(message_id) => (:unsuback, concat([message_id.be_bytes()]))
     :pingreq(client) => (:pingreq, copy client.bytes)
     :pingresp => (:pingresp, [])
     :disconnect(none) => (:disconnect, [])
     :disconnect(some(seconds)) => (:disconnect, concat([seconds.be_bytes()]))
+  }
+}
+
+fn selection_bytes(flags: u8, message_id: u16, selector: Selector) -> List<u8> {
+  match selector {
+    :filter(text) => concat([[flags | normal_form], message_id.be_bytes(), text])
+    :predefined(id) => concat([[flags | predefined_form], message_id.be_bytes(), id.be_bytes()])
+    :short(name) => concat([[flags | short_form], message_id.be_bytes(), name])
   }
 }
 

@@ -20,6 +20,15 @@ test "the packets for registering have the protocol's bytes" {
   expect_format(:regack(Ack { topic_id: 7, message_id: 258 }), [7, 0x0b, 0, 7, 1, 2, 0])
 }
 
+test "the packets for subscribing have the protocol's bytes" {
+  expect_format(:subscribe(9, :exactly_once, :filter("a/#")), [8, 0x12, 0x40, 0, 9, 'a', '/', '#'])
+  expect_format(:subscribe(9, :at_most_once, :predefined(3)), [7, 0x12, 0x01, 0, 9, 0, 3])
+  ack = Ack { topic_id: 7, message_id: 9 }
+  expect_format(:suback(:at_least_once, ack), [8, 0x13, 0x20, 0, 7, 0, 9, 0])
+  expect_format(:unsubscribe(9, :short(['t', '1'])), [7, 0x14, 0x02, 0, 9, 't', '1'])
+  expect_format(:unsuback(9), [4, 0x15, 0, 9])
+}
+
 test "a packet of over 255 bytes has a three-byte length, and any packet may" {
   expect_format(:pingreq("a".repeat(253)), concat([[255, 0x16], "a".repeat(253)]))
   expect_format(:pingreq("a".repeat(254)), concat([[1, 1, 2, 0x16], "a".repeat(254)]))

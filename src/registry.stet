@@ -26,6 +26,11 @@ pub fn id_of(state: State, name: TopicName) -> u16? {
   id
 }
 
+pub fn short_name(bytes: [u8; 2]) -> TopicName fails ReturnCode {
+  text = bytes.utf8() else fail :not_supported
+  TopicName.of(text) else fail :not_supported
+}
+
 pub fn is_known(state: State, client: ClientId, id: u16) -> Bool {
   state.known_topics.has((client, id))
 }

@@ -1,7 +1,8 @@
 // What the gateway knows. All of it is in the store, so a change is saved whole or not at all.
 import server/saved_state
 import server/store
-import ./topic { TopicName }
+import ./packet { Qos }
+import ./topic { Filter, TopicName }
 
 pub type ClientId = Text where 1 <= it.size <= 23
 
@@ -29,6 +30,16 @@ pub TopicIndexes is store.Indexes<u16, Topic> {
   fn add_keys(edit self, _id: u16, topic: Topic) { @name.add_unique(topic.name) }
 }
 
+pub data Subscription { qos: Qos }
+
+pub data SubscriptionIndexes { stem: store.Index<Text> }
+
+pub SubscriptionIndexes is store.Indexes<(ClientId, Filter), Subscription> {
+  fn add_keys(edit self, key: (ClientId, Filter), _row: Subscription) {
+    @stem.add(topic.stem(key.1))
+  }
+}
+
 // The row of a table that's only a set of keys.
 pub data Mark {}
 
@@ -37,6 +48,10 @@ pub data State {
   topics: store.Table<u16, Topic, store.InMemory, TopicIndexes> = store.Table(),
   // The topic ids that each client has been told.
   known_topics: store.Table<(ClientId, u16), Mark> = store.Table(),
+  subscriptions: store.Table<(
+    ClientId,
+    Filter,
+  ), Subscription, store.InMemory, SubscriptionIndexes> = store.Table(),
 }
 
 pub State is store.Tables
@@ -69,4 +84,5 @@ pub fn State.edit_session<R: Owned>(edit self, client: ClientId, f: fn(edit Sess
 pub fn State.end_session(edit self, client: ClientId) {
   @sessions.remove(client)
   _ = @known_topics.remove_range(:under(client))
+  _ = @subscriptions.remove_range(:under(client))
 }

@@ -1,0 +1,49 @@
+import ./bench { Bench }
+import ./packet { Ack, Packet }
+
+fn refusal(outcome: ReturnCode) -> List<Packet> {
+  [:suback(:at_most_once, Ack { topic_id: 0, message_id: 4, outcome })]
+}
+
+test "a SUBACK gives an id for a name, but not for a wildcard or a short name" {
+  var gateway = Bench {}
+  gateway.join("node")
+  expect gateway.subscribe("node", "bay/heat", :exactly_once) == 1
+  expect gateway.subscribe("node", "bay/+", :exactly_once) == 0
+  expect gateway.send("node", :subscribe(4, :at_least_once, :short(['t', '1'])))
+    == [:suback(:at_least_once, Ack { topic_id: 0, message_id: 4 })]
+  expect subscribers(gateway.state, "t1").keys() == ["node"]
+}
+
+test "overlapping filters count once, at their highest QoS, until they're dropped" {
+  var gateway = Bench {}
+  gateway.join("node")
+  _ = gateway.subscribe("node", "#", :at_most_once)
+  _ = gateway.subscribe("node", "bay/+", :exactly_once)
+  _ = gateway.subscribe("node", "bay/heat", :at_least_once)
+  expect subscribers(gateway.state, "bay/heat").values() == [:exactly_once]
+
+  expect gateway.send("node", :unsubscribe(4, :filter("bay/+"))) == [:unsuback(4)]
+  expect subscribers(gateway.state, "bay/heat").values() == [:at_least_once]
+
+  gateway.join("node", is_clean: true)
+  expect subscribers(gateway.state, "bay/heat").is_empty()
+}
+
+test "a bad filter or a predefined id is refused" {
+  var gateway = Bench {}
+  gateway.join("node")
+  selector = each(Selector.filter("a/#/b"), :filter(""), :short(['/', '#']), :short([0xff, 0]))
+  expect gateway.send("node", :subscribe(4, :exactly_once, selector)) == refusal(:not_supported)
+  expect gateway.send("node", :subscribe(4, :exactly_once, :predefined(1)))
+    == refusal(:invalid_topic_id)
+}
+
+test "a client at its limit can still change a subscription's QoS" {
+  var gateway = Bench {}
+  gateway.join("node")
+  for i in 0..max_per_client { _ = gateway.subscribe("node", "bay/{i}", :at_most_once) }
+  expect gateway.send("node", :subscribe(4, :at_most_once, :filter("#"))) == refusal(:congestion)
+  _ = gateway.subscribe("node", "bay/0", :exactly_once)
+  expect subscribers(gateway.state, "bay/0").values() == [:exactly_once]
+}
