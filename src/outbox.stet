@@ -1,0 +1,117 @@
+// The order of one client's held messages, and how far the first of them has got. Messages are
+// numbered as they're accepted, and only one is in flight at a time, so none can overtake another.
+import server/store
+import ./packet { Qos }
+
+pub const capacity = 500
+
+pub type Stage =
+  | unsent
+  | published
+  | received  // The client has sent PUBREC, so from now on it's only sent PUBREL.
+
+pub data Flight { number: Int, message_id: u16, qos: Qos, stage: Stage = :unsent }
+
+pub type Response = puback | pubrec | pubcomp
+
+// The messages from `first_waiting` up to `next_number` are waiting behind the one in flight.
+pub type Outbox {
+  pub readonly flight: Flight? = none,
+  pub readonly first_waiting: Size = 0,
+  pub readonly next_number: Size = 0,
+  last_message_id: u16 = 0,
+}
+  claim @first_waiting <= @next_number
+  claim if @flight is some(flight) { flight.number < @first_waiting }
+  claim every method {
+    // **Order.** The line never moves back, and a flight only starts with the oldest waiting
+    // message.
+    @first_waiting >= old @first_waiting
+      and if @flight is some(now) {
+        match old @flight {
+          none => now.number == old @first_waiting
+          // **Exactly once.** A message keeps its id, and once it's received, it stays received.
+          some(before) => now.number == before.number
+            and now.message_id == before.message_id
+            and now.qos == before.qos
+            and (before.stage is not :received or now.stage is :received)
+        }
+      }
+  }
+
+pub Outbox is store.Row
+
+pub fn Outbox.new() -> Outbox { Outbox {} }
+
+pub fn Outbox.has_waiting(self) -> Bool { @first_waiting < @next_number }
+
+pub fn Outbox.is_full(self) -> Bool { @next_number - @first_waiting >= capacity }
+
+// Returns the number for a newly accepted message.
+pub fn Outbox.push(edit self) -> Int {
+  claim result == old @next_number and @next_number == result + 1
+  claim @first_waiting == old @first_waiting and @flight == old @flight
+
+  @next_number += 1
+  @next_number - 1
+}
+
+// Puts the oldest waiting message in flight. `qos` is that message's.
+pub fn Outbox.start(edit self, qos: Qos) {
+  require @flight is none and @has_waiting()
+  claim @flight is some(flight) and flight.qos == qos and flight.stage is :unsent
+  claim @first_waiting == old @first_waiting + 1 and @next_number == old @next_number
+
+  @last_message_id = if @last_message_id == 0xffff { 1 } else { @last_message_id + 1 }
+  @flight = Flight { number: @first_waiting, message_id: @last_message_id, qos }
+  @first_waiting += 1
+}
+
+// Records that a PUBLISH is being sent. That's the end of a QoS 0 message.
+pub fn Outbox.mark_published(edit self) {
+  claim if old @flight is some(before) { (@flight is none) == (before.qos is :at_most_once) }
+
+  flight = @flight else return
+  if flight.qos is :at_most_once {
+    @flight = none
+  } else if flight.stage is :unsent {
+    @flight = Flight { ..flight, stage: :published }
+  }
+}
+
+// Returns false, and does nothing, unless this is the response that the flight is waiting for.
+pub fn Outbox.acknowledge(edit self, response: Response, message_id: u16) -> Bool {
+  claim result
+    == (old @flight is some(before)
+      and before.message_id == message_id
+      and awaited(before) == response)
+  claim if result {
+    if response is :pubrec { @flight?.stage == :received } else { @flight is none }
+  } else {
+    @flight == old @flight
+  }
+
+  claim @first_waiting == old @first_waiting and @next_number == old @next_number
+
+  flight = @flight else return false
+  if flight.message_id != message_id { return false }
+  match (flight.qos, flight.stage, response) {
+    (:exactly_once, :published, :pubrec) => @flight = Flight { ..flight, stage: :received }
+    (:exactly_once, :received, :pubcomp) | (:at_least_once, :published, :puback) => @flight = none
+    else => return false
+  }
+
+  true
+}
+
+spec fn awaited(flight: Flight) -> Response? {
+  match flight.qos {
+    :at_most_once => none
+    :at_least_once => if flight.stage is :published { :puback } else { none }
+    :exactly_once => match flight.stage {
+      :unsent => none
+      :published => :pubrec
+      :received => :pubcomp
+    }
+  }
+}
