@@ -1,7 +1,7 @@
 // A gateway with no network, disk or clock, for tests. A client's address is the same as its id,
 // unless a test says otherwise.
 import ./gateway
-import ./packet { Connect, Packet, Qos }
+import ./packet { Connect, Packet, Publish, Qos }
 import ./state { State }
 import ./turn { Datagram, Turn }
 
@@ -41,4 +41,26 @@ pub fn Bench.subscribe(edit self, client: Str, filter: Str, qos: Qos) -> u16 {
   [:suback(granted, ack)] = replies[..] else panic("there was no SUBACK")
   expect granted == qos and ack.outcome == :accepted and ack.message_id == 1
   ack.topic_id
+}
+
+// The id of "bay/heat", which is the first topic that `greenhouse` registers.
+pub const heat: u16 = 1
+
+// A gateway with a controller, and a node that has subscribed to bay/heat.
+pub fn greenhouse(qos: Qos, is_clean: Bool = false) -> Bench {
+  var bench = Bench {}
+  bench.join("controller")
+  expect bench.register("controller", "bay/heat") == heat
+  bench.join("node", is_clean)
+  expect bench.subscribe("node", "bay/heat", qos) == heat
+  bench
+}
+
+pub fn setpoint(message_id: u16, qos: Qos, payload: Str, is_repeat: Bool = false) -> Publish {
+  Publish { topic: :registered(heat), message_id, qos, payload: payload.bytes, is_repeat }
+}
+
+// The payloads that are held for a client, oldest first.
+pub fn Bench.backlog(self, client: Str) -> List<Text> {
+  @state.held.all().under(client).values().map(message => message.payload.utf8_lossy())
 }

@@ -1,5 +1,6 @@
 // Decides what each packet does. Nothing here waits or reads a clock.
 import ./packet { Ack, Packet }
+import ./publishing
 import ./registry
 import ./sessions
 import ./state { Address, ClientId, State }
@@ -31,6 +32,7 @@ fn answer(edit state: State, client: ClientId, packet: Packet) -> Packet? {
 
       :regack(Ack { topic_id, message_id })
     }
+    :publish(request) => publishing.publish(edit state, client, request)
     :subscribe(message_id, qos, selector) => {
       topic_id = subscriptions.subscribe(edit state, client, selector, qos) catch outcome {
         return :suback(:at_most_once, Ack { topic_id: 0, message_id, outcome })
@@ -47,6 +49,7 @@ fn answer(edit state: State, client: ClientId, packet: Packet) -> Packet? {
       sessions.disconnect(edit state, client)
       :disconnect(none)
     }
+    :puback(_) | :pubrec(_) | :pubrel(_) | :pubcomp(_) => none
     :connect(_) | :connack(_) | :regack(_) | :suback(_, _) | :unsuback(_) | :pingresp => none
   }
 }

@@ -6,6 +6,7 @@ import cursor { Cursor }
 const protocol_id: u8 = 1
 const long_form: u8 = 1  // A first byte that says that the length is in the next two.
 
+const repeat_flag: u8 = 0x80  // DUP
 const will_flag: u8 = 0x08
 const clean_flag: u8 = 0x04
 const qos_mask: u8 = 0x60
@@ -21,6 +22,11 @@ table Kind    | code: u8 {
   connack     | 0x05
   register    | 0x0a
   regack      | 0x0b
+  publish     | 0x0c
+  puback      | 0x0d
+  pubcomp     | 0x0e
+  pubrec      | 0x0f
+  pubrel      | 0x10
   subscribe   | 0x12
   suback      | 0x13
   unsubscribe | 0x14
@@ -43,6 +49,14 @@ pub table Qos   | flags: u8 {
   exactly_once  | 0x40
 }
 
+pub fn Qos.lower(self, other: Qos) -> Qos {
+  if Int(self) < Int(other) { self } else { other }
+}
+
+pub fn Qos.higher(self, other: Qos) -> Qos {
+  if Int(self) > Int(other) { self } else { other }
+}
+
 // What a client subscribes to. A short name is one of exactly two bytes, which needs no id.
 pub type Selector = filter(Text) | predefined(u16) | short([u8; 2])
 
@@ -56,14 +70,41 @@ pub data Connect {
 
 pub fn Connect.is_supported(self) -> Bool { @protocol == protocol_id and not @has_will }
 
-// The body of a REGACK, and most of a SUBACK.
+// The body of a REGACK or a PUBACK, and most of a SUBACK.
 pub data Ack { topic_id: u16, message_id: u16, outcome: ReturnCode = :accepted }
+
+pub type TopicRef = registered(u16) | predefined(u16) | short([u8; 2])
+
+// The two bytes that stand for the topic, which a PUBACK repeats.
+pub fn TopicRef.number(self) -> u16 {
+  match self {
+    :registered(id) | :predefined(id) => id
+    :short(name) => u16(name[0]) * 256 + name[1]
+  }
+}
+
+pub data Publish {
+  topic: TopicRef,
+  message_id: u16,
+  qos: Qos,
+  payload: List<u8>,
+  is_repeat: Bool = false,
+}
+
+pub fn Publish.puback(self, outcome: ReturnCode) -> Packet {
+  :puback(Ack { topic_id: @topic.number(), message_id: @message_id, outcome })
+}
 
 pub type Packet =
   | connect(Connect)
   | connack(ReturnCode)
   | register(topic_id: u16, message_id: u16, name: Text)
   | regack(Ack)
+  | publish(Publish)
+  | puback(Ack)
+  | pubrec(message_id: u16)
+  | pubrel(message_id: u16)
+  | pubcomp(message_id: u16)
   | subscribe(message_id: u16, qos: Qos, selector: Selector)
   | suback(granted: Qos, ack: Ack)
   | unsubscribe(message_id: u16, selector: Selector)
@@ -110,6 +151,20 @@ fn read_body(edit input: Cursor, kind: Kind) -> Packet {
     :connack => :connack(read_return_code(edit input))
     :register => :register(input.be16(), input.be16(), read_text(edit input))
     :regack => :regack(read_ack(edit input))
+    :publish => {
+      flags = input.u8()
+      :publish(Publish {
+        topic: read_topic(edit input, flags),
+        message_id: input.be16(),
+        qos: qos_in(flags),
+        payload: input.bytes(input.remaining()),
+        is_repeat: (flags & repeat_flag) != 0,
+      })
+    }
+    :puback => :puback(read_ack(edit input))
+    :pubrec => :pubrec(input.be16())
+    :pubrel => :pubrel(input.be16())
+    :pubcomp => :pubcomp(input.be16())
     :subscribe => {
       flags = input.u8()
       :subscribe(input.be16(), qos_in(flags), read_selector(edit input, flags))
@@ -129,6 +184,15 @@ fn read_body(edit input: Cursor, kind: Kind) -> Packet {
 // The fourth level, QoS -1, is left out.
 fn qos_in(flags: u8) -> Qos {
   Qos.all.first_where(each => each.flags == (flags & qos_mask)) else fail Malformed {}
+}
+
+fn read_topic(edit input: Cursor, flags: u8) -> TopicRef {
+  match flags & topic_form_mask {
+    packet.normal_form => :registered(input.be16())
+    packet.predefined_form => :predefined(input.be16())
+    packet.short_form => :short([input.u8(), input.u8()])
+    else => fail Malformed {}
+  }
 }
 
 fn read_selector(edit input: Cursor, flags: u8) -> Selector {
@@ -175,6 +239,11 @@ fn kind_and_body(packet: Packet) -> (Kind, List<u8>) {
       (:register, concat([topic_id.be_bytes(), message_id.be_bytes(), name]))
     }
     :regack(ack) => (:regack, ack_bytes(ack))
+    :publish(message) => (:publish, publish_bytes(message))
+    :puback(ack) => (:puback, ack_bytes(ack))
+    :pubrec(message_id) => (:pubrec, concat([message_id.be_bytes()]))
+    :pubrel(message_id) => (:pubrel, concat([message_id.be_bytes()]))
+    :pubcomp(message_id) => (:pubcomp, concat([message_id.be_bytes()]))
     :subscribe(message_id, qos, selector) => {
       (:subscribe, selection_bytes(qos.flags, message_id, selector))
     }
@@ -186,6 +255,22 @@ fn kind_and_body(packet: Packet) -> (Kind, List<u8>) {
     :disconnect(none) => (:disconnect, [])
     :disconnect(some(seconds)) => (:disconnect, concat([seconds.be_bytes()]))
   }
+}
+
+fn publish_bytes(message: Publish) -> List<u8> {
+  form = match message.topic {
+    :registered(_) => normal_form
+    :predefined(_) => predefined_form
+    :short(_) => short_form
+  }
+
+  flags = flag(repeat_flag, message.is_repeat) | message.qos.flags | form
+  concat([
+    [flags],
+    message.topic.number().be_bytes(),
+    message.message_id.be_bytes(),
+    message.payload,
+  ])
 }
 
 fn selection_bytes(flags: u8, message_id: u16, selector: Selector) -> List<u8> {

@@ -1,6 +1,6 @@
 // Topic ids. A name has the same id for every client and for good, so a late datagram's id can't
 // have come to mean another topic.
-import ./packet { ReturnCode }
+import ./packet { ReturnCode, TopicRef }
 import ./state { ClientId, Mark, State, Topic }
 import ./topic { TopicName }
 
@@ -24,6 +24,17 @@ fn add(edit state: State, name: TopicName) -> u16 fails ReturnCode {
 pub fn id_of(state: State, name: TopicName) -> u16? {
   (id, _) = try state.topics.find(it => it.name, name)
   id
+}
+
+// A client may only use an id that it has been told in this session.
+pub fn name_of(state: State, client: ClientId, topic: TopicRef) -> TopicName fails ReturnCode {
+  match topic {
+    :registered(id) if is_known(state, client, id) => {
+      state.topics.get(id)?.name else panic("a topic is never removed")
+    }
+    :registered(_) | :predefined(_) => fail :invalid_topic_id
+    :short(bytes) => short_name(bytes)
+  }
 }
 
 pub fn short_name(bytes: [u8; 2]) -> TopicName fails ReturnCode {

@@ -1,6 +1,7 @@
 // What the gateway knows. All of it is in the store, so a change is saved whole or not at all.
 import server/saved_state
 import server/store
+import ./outbox { Outbox }
 import ./packet { Qos }
 import ./topic { Filter, TopicName }
 
@@ -12,6 +13,7 @@ pub type Address = Text
 pub data Session {
   is_clean: Bool,  // A clean session ends with its connection.
   address: Address? = none,
+  outbox: Outbox = Outbox(),
 }
 
 pub data SessionIndexes { address: store.Index<Address> }
@@ -40,6 +42,10 @@ pub SubscriptionIndexes is store.Indexes<(ClientId, Filter), Subscription> {
   }
 }
 
+pub type Payload = List<u8> where it.size <= 512
+
+pub data Message { topic: TopicName, qos: Qos, payload: Payload }
+
 // The row of a table that's only a set of keys.
 pub data Mark {}
 
@@ -48,6 +54,8 @@ pub data State {
   topics: store.Table<u16, Topic, store.InMemory, TopicIndexes> = store.Table(),
   // The topic ids that each client has been told.
   known_topics: store.Table<(ClientId, u16), Mark> = store.Table(),
+  // Each client's backlog, by the numbers that its outbox gave.
+  held: store.Table<(ClientId, Int), Message> = store.Table(),
   subscriptions: store.Table<(
     ClientId,
     Filter,
@@ -85,4 +93,5 @@ pub fn State.end_session(edit self, client: ClientId) {
   @sessions.remove(client)
   _ = @known_topics.remove_range(:under(client))
   _ = @subscriptions.remove_range(:under(client))
+  _ = @held.remove_range(:under(client))
 }

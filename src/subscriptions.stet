@@ -41,7 +41,7 @@ pub fn subscribers(state: State, name: TopicName) -> Map<ClientId, Qos> {
       if not topic.matches(filter, name) { continue }
       qos = row.value().qos
       edit highest = found.get_or_insert(client, qos)
-      if Int(qos) > Int(highest) { highest = qos }
+      highest = highest.higher(qos)
     }
   }
 

@@ -1,0 +1,48 @@
+import ./bench { greenhouse, setpoint }
+import ./outbox
+import ./packet { Qos, TopicRef }
+
+test "a message is held at the lower of its own QoS and the subscription's" {
+  var gateway = greenhouse(:at_most_once)
+  gateway.join("careful")
+  _ = gateway.subscribe("careful", "bay/heat", :exactly_once)
+  _ = gateway.send("node", :disconnect(none))
+  request = setpoint(7, :at_least_once, "21")
+  expect gateway.send("controller", :publish(request)) == [request.puback(:accepted)]
+  expect gateway.state.held.get(("careful", 0))?.qos == Qos.at_least_once
+  expect gateway.state.held.get(("node", 0))?.qos == Qos.at_most_once
+}
+
+test "an id that the publisher wasn't told is refused" {
+  var gateway = greenhouse(:at_least_once)
+  others = gateway.register("node", "bay/vent")
+  topic = each(TopicRef.registered(99), :registered(others), :predefined(1))
+  request = Publish { ..setpoint(7, each(Qos.at_most_once, :at_least_once), "21"), topic }
+  expect gateway.send("controller", :publish(request)) == [request.puback(:invalid_topic_id)]
+}
+
+test "a payload may have 512 bytes" {
+  var gateway = greenhouse(:at_least_once)
+  (size, outcome) = each((512, ReturnCode.accepted), (513, ReturnCode.not_supported))
+  request = setpoint(7, :at_least_once, "x".repeat(size))
+  expect gateway.send("controller", :publish(request)) == [request.puback(outcome)]
+}
+
+test "a full backlog refuses a QoS 1 message for everyone, but a QoS 0 one only for itself" {
+  var gateway = greenhouse(:at_least_once)
+  request = setpoint(7, :at_least_once, "21")
+  while not gateway.state.session("node").outbox.is_full() {
+    expect gateway.send("controller", :publish(request)) == [request.puback(:accepted)]
+  }
+
+  full = gateway.backlog("node")
+  expect full.size >= outbox.capacity
+  gateway.join("other")
+  _ = gateway.subscribe("other", "bay/heat", :at_least_once)
+  _ = gateway.send("other", :disconnect(none))
+
+  expect gateway.send("controller", :publish(request)) == [request.puback(:congestion)]
+  expect gateway.send("controller", :publish(setpoint(0, :at_most_once, "22"))) == []
+  expect gateway.backlog("other") == ["22"]
+  expect gateway.backlog("node") == full
+}
