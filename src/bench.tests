@@ -5,14 +5,22 @@ import ./packet { Connect, Packet, Publish, Qos }
 import ./state { State }
 import ./turn { Datagram, Turn }
 
-pub data Bench { state: State = State {}, unread: List<Datagram> = [] }
+pub data Bench { state: State = State {}, now: Duration = 0s, unread: List<Datagram> = [] }
 
 // Sends a packet, and returns all that has been sent to that address since it last looked.
 pub fn Bench.send(edit self, from: Str, packet: Packet) -> List<Packet> {
-  var turn = Turn {}
+  var turn = Turn { now: @now }
   gateway.receive(edit @state, edit turn, from, packet)
   @unread.append(turn.outgoing)
   @read(from)
+}
+
+// Jumps ahead, and then runs the timers once.
+pub fn Bench.wait(edit self, time: Duration) {
+  @now += time
+  var turn = Turn { now: @now }
+  gateway.run_timers(edit @state, edit turn)
+  @unread.append(turn.outgoing)
 }
 
 pub fn Bench.read(edit self, address: Str) -> List<Packet> {
@@ -58,6 +66,12 @@ pub fn greenhouse(qos: Qos, is_clean: Bool = false) -> Bench {
 
 pub fn setpoint(message_id: u16, qos: Qos, payload: Str, is_repeat: Bool = false) -> Publish {
   Publish { topic: :registered(heat), message_id, qos, payload: payload.bytes, is_repeat }
+}
+
+// Has the controller publish a setpoint at QoS 1.
+pub fn Bench.set_heat(edit self, payload: Str) {
+  request = setpoint(99, :at_least_once, payload)
+  expect @send("controller", :publish(request)) == [request.puback(:accepted)]
 }
 
 // The payloads that are held for a client, oldest first.

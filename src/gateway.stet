@@ -1,4 +1,5 @@
 // Decides what each packet does. Nothing here waits or reads a clock.
+import ./delivery
 import ./packet { Ack, Packet }
 import ./publishing
 import ./registry
@@ -9,11 +10,23 @@ import ./turn { Turn }
 
 pub fn receive(edit state: State, edit turn: Turn, from: Address, packet: Packet) {
   if packet is :connect(request) {
-    return turn.send(from, :connack(sessions.connect(edit state, from, request)))
+    outcome = sessions.connect(edit state, from, request)
+    turn.send(from, :connack(outcome))
+    if outcome is not :accepted { return }
   }
 
   client = state.client_at(from) else return turn_away(edit turn, from, packet)
-  if answer(edit state, client, packet) is some(reply) { turn.send(from, reply) }
+  if answer(edit state, edit turn, client, packet) is some(reply) { turn.send(from, reply) }
+
+  if state.sessions.has(client) { turn.to_serve.add(client) }
+  for each in replace(edit turn.to_serve, Set()) { delivery.serve(edit state, edit turn, each) }
+}
+
+// Does whatever has come due.
+pub fn run_timers(edit state: State, edit turn: Turn) {
+  for client in state.links.all_by(it => it.due).through(turn.now.micros()).keys() {
+    delivery.transmit(edit state, edit turn, client)
+  }
 }
 
 // Tells a stranger to connect first. Its DISCONNECT gets no answer, or two gateways could be set to
@@ -23,7 +36,7 @@ fn turn_away(edit turn: Turn, from: Address, packet: Packet) {
 }
 
 // Acts on a packet from a connected client, and returns the reply if there is one.
-fn answer(edit state: State, client: ClientId, packet: Packet) -> Packet? {
+fn answer(edit state: State, edit turn: Turn, client: ClientId, packet: Packet) -> Packet? {
   match packet {
     :register(_, message_id, name) => {
       topic_id = registry.register(edit state, client, name) catch outcome {
@@ -32,7 +45,7 @@ fn answer(edit state: State, client: ClientId, packet: Packet) -> Packet? {
 
       :regack(Ack { topic_id, message_id })
     }
-    :publish(request) => publishing.publish(edit state, client, request)
+    :publish(request) => publishing.publish(edit state, edit turn, client, request)
     :subscribe(message_id, qos, selector) => {
       topic_id = subscriptions.subscribe(edit state, client, selector, qos) catch outcome {
         return :suback(:at_most_once, Ack { topic_id: 0, message_id, outcome })
@@ -49,7 +62,23 @@ fn answer(edit state: State, client: ClientId, packet: Packet) -> Packet? {
       sessions.disconnect(edit state, client)
       :disconnect(none)
     }
-    :puback(_) | :pubrec(_) | :pubrel(_) | :pubcomp(_) => none
-    :connect(_) | :connack(_) | :regack(_) | :suback(_, _) | :unsuback(_) | :pingresp => none
+    :regack(ack) => {
+      delivery.take_regack(edit state, edit turn, client, ack)
+      none
+    }
+    :puback(ack) => {
+      delivery.take_puback(edit state, edit turn, client, ack)
+      none
+    }
+    :pubrel(_) => none
+    :pubrec(message_id) => {
+      delivery.acknowledge(edit state, client, :pubrec, message_id)
+      none
+    }
+    :pubcomp(message_id) => {
+      delivery.acknowledge(edit state, client, :pubcomp, message_id)
+      none
+    }
+    :connect(_) | :connack(_) | :suback(_, _) | :unsuback(_) | :pingresp => none
   }
 }

@@ -104,6 +104,21 @@ pub fn Outbox.acknowledge(edit self, response: Response, message_id: u16) -> Boo
   true
 }
 
+// Ends a flight that the client has refused. One that it has already received can't be refused.
+pub fn Outbox.abandon(edit self, message_id: u16) -> Bool {
+  claim result
+    == (old @flight is some(before)
+      and before.message_id == message_id
+      and before.stage is not :received)
+  claim if result { @flight is none } else { @flight == old @flight }
+  claim @first_waiting == old @first_waiting and @next_number == old @next_number
+
+  flight = @flight else return false
+  if flight.message_id != message_id or flight.stage is :received { return false }
+  @flight = none
+  true
+}
+
 spec fn awaited(flight: Flight) -> Response? {
   match flight.qos {
     :at_most_once => none

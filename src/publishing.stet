@@ -3,18 +3,20 @@ import ./packet { Packet, Publish, ReturnCode }
 import ./registry
 import ./state { ClientId, Message, Payload, State }
 import ./subscriptions
+import ./turn { Turn }
 
 // Returns the reply to a PUBLISH.
-pub fn publish(edit state: State, client: ClientId, request: Publish) -> Packet? {
+pub fn publish(edit state: State, edit turn: Turn, client: ClientId, request: Publish) -> Packet? {
   if request.qos is :exactly_once { return request.puback(:not_supported) }
-  accept(edit state, client, request) catch refusal { return request.puback(refusal) }
+  accept(edit state, edit turn, client, request) catch refusal { return request.puback(refusal) }
   if request.qos is :at_least_once { request.puback(:accepted) } else { none }
 }
 
 // If this fails, no subscriber gets the message, so it's safe for the publisher to try again.
-fn accept(edit state: State, publisher: ClientId, request: Publish) fails ReturnCode {
+fn accept(edit state: State, edit turn: Turn, publisher: ClientId, request: Publish)
+    fails ReturnCode {
   topic = registry.name_of(state, publisher, request.topic)
-  payload = Payload.of(request.payload) else fail :not_supported
+  payload = Payload.of(copy request.payload) else fail :not_supported
   var subscribers = subscriptions.subscribers(state, topic)
 
   if request.qos is :at_most_once {
@@ -26,6 +28,7 @@ fn accept(edit state: State, publisher: ClientId, request: Publish) fails Return
 
   for client, granted in subscribers {
     hold(edit state, client, Message { topic, qos: request.qos.lower(granted), payload })
+    turn.to_serve.add(client)
   }
 }
 

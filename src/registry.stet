@@ -49,3 +49,7 @@ pub fn is_known(state: State, client: ClientId, id: u16) -> Bool {
 pub fn mark_known(edit state: State, client: ClientId, id: u16) {
   if not is_known(state, client, id) { state.known_topics.insert((client, id), Mark {}) }
 }
+
+pub fn forget(edit state: State, client: ClientId, id: u16) {
+  state.known_topics.remove((client, id))
+}

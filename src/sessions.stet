@@ -13,6 +13,7 @@ pub fn connect(edit state: State, from: Address, request: Connect) -> ReturnCode
   if not state.sessions.has(client) { state.sessions.insert(client, Session { is_clean: false }) }
   state.edit_session(client, session => { session.is_clean = request.is_clean })
   move_to(edit state, client, from)
+  state.edit_link(client, link => link.stop_waiting())  // What was in flight is sent again now.
   :accepted
 }
 

@@ -1,6 +1,7 @@
 // What the gateway knows. All of it is in the store, so a change is saved whole or not at all.
 import server/saved_state
 import server/store
+import ./link { Link }
 import ./outbox { Outbox }
 import ./packet { Qos }
 import ./topic { Filter, TopicName }
@@ -21,6 +22,14 @@ pub data SessionIndexes { address: store.Index<Address> }
 pub SessionIndexes is store.Indexes<ClientId, Session> {
   fn add_keys(edit self, _client: ClientId, session: Session) {
     if session.address is some(address) { @address.add_unique(address) }
+  }
+}
+
+pub data LinkIndexes { due: store.Index<Int> }
+
+pub LinkIndexes is store.Indexes<ClientId, Link> {
+  fn add_keys(edit self, _client: ClientId, link: Link) {
+    if link.retry_at is some(time) { @due.add(time.micros()) }
   }
 }
 
@@ -51,6 +60,7 @@ pub data Mark {}
 
 pub data State {
   sessions: store.Table<ClientId, Session, store.InMemory, SessionIndexes> = store.Table(),
+  links: store.Table<ClientId, Link, store.Unsaved, LinkIndexes> = store.Table(),
   topics: store.Table<u16, Topic, store.InMemory, TopicIndexes> = store.Table(),
   // The topic ids that each client has been told.
   known_topics: store.Table<(ClientId, u16), Mark> = store.Table(),
@@ -88,9 +98,19 @@ pub fn State.edit_session<R: Owned>(edit self, client: ClientId, f: fn(edit Sess
   outcome
 }
 
+// Links aren't saved, so a session has a new one after a restart.
+pub fn State.link(self, client: ClientId) -> Link { @links.get(client) else Link() }
+
+pub fn State.edit_link(edit self, client: ClientId, f: fn(edit Link)) {
+  var link = @link(client)
+  f(edit link)
+  @links.put(client, link)
+}
+
 // Removes all that's kept for a client.
 pub fn State.end_session(edit self, client: ClientId) {
   @sessions.remove(client)
+  @links.remove(client)
   _ = @known_topics.remove_range(:under(client))
   _ = @subscriptions.remove_range(:under(client))
   _ = @held.remove_range(:under(client))

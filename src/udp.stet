@@ -26,25 +26,29 @@ data SocketFailed {}
 pub fn serve(address: net.Address) {
   var server = Server { socket: net.listen_udp(address.host, address.port) }
   Console.line("listening on {address}")
+  started = Clock.monotonic()
   while not tasks.is_canceled() {
     batch = server.receive_batch()
-    turn = tasks.isolated(limits: tasks.request_limits, () => apply(batch)) catch e {
+    now = Clock.monotonic() - started
+    turn = tasks.isolated(limits: tasks.request_limits, () => apply(batch, now)) catch e {
       // Nothing is acknowledged, so the clients will send these again.
       Log.line("couldn't save a change: {e}")
       continue
     }
 
+    for notice in turn.notices { Log.line(notice) }
     for datagram in turn.outgoing { server.send(datagram) }
   }
 }
 
-fn apply(batch: [Datagram]) -> Turn {
+fn apply(batch: [Datagram], now: Duration) -> Turn {
   database.change(rules.no_caller(), (state, _) => {
-    var turn = Turn {}
+    var turn = Turn { now }
     for datagram in batch {
       gateway.receive(edit state, edit turn, datagram.address, datagram.packet)
     }
 
+    gateway.run_timers(edit state, edit turn)
     turn
   })
 }

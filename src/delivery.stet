@@ -1,0 +1,139 @@
+// Sends each client its backlog, one message at a time, and acts on its responses.
+import ./outbox { Flight, Outbox, Response }
+import ./packet { Ack, Packet, Publish, TopicRef }
+import ./registry
+import ./state { ClientId, Message, State }
+import ./turn { Turn }
+
+// ## Sending
+
+// Sends what comes next, unless the gateway is already waiting for a response.
+pub fn serve(edit state: State, edit turn: Turn, client: ClientId) {
+  if state.link(client).retry_at is none { transmit(edit state, edit turn, client) }
+}
+
+// Sends packets until one needs a response, or the backlog is empty.
+pub fn transmit(edit state: State, edit turn: Turn, client: ClientId) {
+  address =
+    state.session(client).address else return state.edit_link(client, link => link.stop_waiting())
+
+  while next_flight(edit state, client) is some(flight) {
+    packet = packet_for(state, client, flight)
+    if packet is :publish(_) {
+      edit_flight(edit state, client, outbox => outbox.mark_published())
+    }
+
+    turn.send(address, packet)
+    if state.session(client).outbox.flight is not none {
+      return state.edit_link(client, link => link.await_response(turn.now))
+    }
+
+    state.edit_link(client, link => link.stop_waiting())
+  }
+}
+
+// Returns the message in flight, and starts one if need be.
+fn next_flight(edit state: State, client: ClientId) -> Flight? {
+  outbox = state.session(client).outbox
+  if outbox.flight is none and outbox.has_waiting() {
+    qos = message(state, client, outbox.first_waiting).qos
+    state.edit_session(client, session => session.outbox.start(qos))
+  }
+
+  state.session(client).outbox.flight
+}
+
+fn message(state: State, client: ClientId, number: Int) -> Message {
+  state.held.get((client, number)) else panic("each message in an outbox is held")
+}
+
+fn packet_for(state: State, client: ClientId, flight: Flight) -> Packet {
+  // **Exactly once.** After a client's PUBREC, another PUBLISH could count as a new message.
+  claim (result is :pubrel(_)) == (flight.stage is :received)
+  claim if result is :publish(sent) {
+    sent.qos == flight.qos and (flight.qos is :at_most_once or sent.message_id == flight.message_id)
+  }
+
+  if flight.stage is :received { return :pubrel(flight.message_id) }
+  held = message(state, client, flight.number)
+  topic: TopicRef = match registry.id_of(state, held.topic) {
+    some(id) if registry.is_known(state, client, id) => :registered(id)
+    _ if held.topic.size == 2 => :short([held.topic[0], held.topic[1]])
+    some(id) => return :register(id, flight.message_id, held.topic)
+    none => panic("a longer name was registered before it was published")
+  }
+
+  :publish(Publish {
+    topic,
+    message_id: if flight.qos is :at_most_once { 0 } else { flight.message_id },
+    qos: flight.qos,
+    payload: held.payload,
+    is_repeat: flight.stage is :published,
+  })
+}
+
+// Lets go of the message in flight if the edit ends that flight.
+fn edit_flight<R: Owned>(edit state: State, client: ClientId, f: fn(edit Outbox) -> R) -> R {
+  before = state.session(client).outbox.flight
+  outcome = state.edit_session(client, session => f(edit session.outbox))
+  if before is some(flight) and state.session(client).outbox.flight is none {
+    state.held.remove((client, flight.number))
+  }
+
+  outcome
+}
+
+// ## Responses
+// One that moves the exchange on stops the wait, so that `serve` sends the next packet. A late or
+// repeated one does nothing. After a congestion response, the packet is retried as if it were lost.
+
+pub fn acknowledge(edit state: State, client: ClientId, response: Response, message_id: u16) {
+  if edit_flight(edit state, client, outbox => outbox.acknowledge(response, message_id)) {
+    state.edit_link(client, link => link.stop_waiting())
+  }
+}
+
+pub fn take_puback(edit state: State, edit turn: Turn, client: ClientId, ack: Ack) {
+  match ack.outcome {
+    :accepted => acknowledge(edit state, client, :puback, ack.message_id)
+    :congestion => {}
+    :not_supported => abandon(edit state, edit turn, client, ack.message_id)
+    :invalid_topic_id => match pending_packet(state, client) {
+      some(:publish(sent)) if sent.topic.number() == ack.topic_id => {
+        if sent.topic is :short(_) {
+          return abandon(edit state, edit turn, client, ack.message_id)
+        }
+
+        // The client has forgotten the id, so it's sent a REGISTER and then the message again.
+        registry.forget(edit state, client, ack.topic_id)
+        state.edit_link(client, link => link.stop_waiting())
+      }
+      else => registry.forget(edit state, client, ack.topic_id)
+    }
+  }
+}
+
+pub fn take_regack(edit state: State, edit turn: Turn, client: ClientId, ack: Ack) {
+  some(:register(topic_id, message_id, _)) = pending_packet(state, client) else return
+  if ack.message_id != message_id { return }
+  match ack.outcome {
+    :accepted => {
+      registry.mark_known(edit state, client, topic_id)
+      state.edit_link(client, link => link.stop_waiting())
+    }
+    :congestion => {}
+    :invalid_topic_id | :not_supported => abandon(edit state, edit turn, client, message_id)
+  }
+}
+
+fn pending_packet(state: State, client: ClientId) -> Packet? {
+  packet_for(state, client, try state.session(client).outbox.flight)
+}
+
+// A message that its client refuses mustn't hold up the ones behind it.
+fn abandon(edit state: State, edit turn: Turn, client: ClientId, message_id: u16) {
+  if edit_flight(edit state, client, outbox => outbox.abandon(message_id)) {
+    state.edit_link(client, link => link.stop_waiting())
+    turn.notices.push("{client} refused a message, which was dropped")
+  }
+}

@@ -1,0 +1,98 @@
+import ./bench { Bench, greenhouse, heat, setpoint }
+import ./packet { ReturnCode }
+
+fn nth(message_id: u16, payload: Str, is_repeat: Bool = false) -> Packet {
+  :publish(setpoint(message_id, :at_least_once, payload, is_repeat))
+}
+
+fn puback(message_id: u16, outcome: ReturnCode = :accepted) -> Packet {
+  :puback(Ack { topic_id: heat, message_id, outcome })
+}
+
+test "a message waits until the one before it is acknowledged" {
+  var gateway = greenhouse(:at_least_once)
+  for payload in ["21", "22"] { gateway.set_heat(payload) }
+  expect gateway.read("node") == [nth(1, "21")]
+  expect gateway.send("node", puback(2)) == []
+  expect gateway.send("node", puback(1)) == [nth(2, "22")]
+  expect gateway.send("node", puback(1)) == []
+  expect gateway.send("node", puback(2)) == []
+  expect gateway.backlog("node") == []
+}
+
+test "a QoS 0 message is sent once" {
+  var gateway = greenhouse(:at_most_once)
+  for payload in ["21", "22"] { gateway.set_heat(payload) }
+  gateway.wait(1m)
+  expect gateway.read("node")
+    == [:publish(setpoint(0, :at_most_once, "21")), :publish(setpoint(0, :at_most_once, "22"))]
+  expect gateway.backlog("node") == []
+}
+
+test "a message is sent again after five seconds, five times, and then once a minute" {
+  var gateway = greenhouse(:at_least_once)
+  gateway.set_heat("21")
+  expect gateway.send("node", puback(1, :congestion)) == [nth(1, "21")]
+  for interval in [5s, 5s, 5s, 5s, 5s, 1m, 1m] {
+    gateway.wait(interval - 1ms)
+    expect gateway.read("node") == []
+    gateway.wait(1ms)
+    expect gateway.read("node") == [nth(1, "21", is_repeat: true)]
+  }
+}
+
+test "a client that connects again gets what was in flight, and then what it missed" {
+  var gateway = greenhouse(:at_least_once)
+  gateway.set_heat("21")
+  expect gateway.send("node", :disconnect(none)) == [nth(1, "21"), :disconnect(none)]
+  gateway.set_heat("22")
+  gateway.wait(each(0s, 1m))
+  expect gateway.send("node", bench.connect("node"))
+    == [:connack(:accepted), nth(1, "21", is_repeat: true)]
+  expect gateway.send("node", puback(1)) == [nth(2, "22")]
+}
+
+fn with_wildcard() -> Bench {
+  var gateway = greenhouse(:at_least_once)
+  gateway.join("node", is_clean: true)
+  _ = gateway.subscribe("node", "#", :at_least_once)
+  gateway
+}
+
+test "a wildcard subscriber is told a topic's id first, and only once" {
+  var gateway = with_wildcard()
+  for payload in ["21", "22"] { gateway.set_heat(payload) }
+  gateway.wait(5s)
+  expect gateway.read("node") == [:register(heat, 1, "bay/heat"), :register(heat, 1, "bay/heat")]
+  expect gateway.send("node", :regack(Ack { topic_id: heat, message_id: 1 })) == [nth(1, "21")]
+  expect gateway.send("node", puback(1)) == [nth(2, "22")]
+}
+
+test "a short name needs no id" {
+  var gateway = with_wildcard()
+  request = Publish { ..setpoint(1, :at_least_once, "21"), topic: :short(['t', '1']) }
+  _ = gateway.send("controller", :publish(request))
+  expect gateway.read("node") == [:publish(request)]
+  expect gateway.send("node", request.puback(:invalid_topic_id)) == []
+  expect gateway.backlog("node") == []
+}
+
+test "a client that has forgotten an id is told it again" {
+  var gateway = greenhouse(:at_least_once)
+  gateway.set_heat("21")
+  expect gateway.send("node", puback(1, :invalid_topic_id))
+    == [nth(1, "21"), :register(heat, 1, "bay/heat")]
+  expect gateway.send("node", puback(1, :invalid_topic_id)) == []
+  expect gateway.send("node", :regack(Ack { topic_id: heat, message_id: 1 }))
+    == [nth(1, "21", is_repeat: true)]
+}
+
+test "a refused message doesn't hold up the next" {
+  var gateway = with_wildcard()
+  for payload in ["21", "22", "23"] { gateway.set_heat(payload) }
+  _ = gateway.read("node")
+  refusal = Ack { topic_id: heat, message_id: 1, outcome: :not_supported }
+  expect gateway.send("node", :regack(refusal)) == [:register(heat, 2, "bay/heat")]
+  expect gateway.send("node", :regack(Ack { topic_id: heat, message_id: 2 })) == [nth(2, "22")]
+  expect gateway.send("node", puback(2, :not_supported)) == [nth(3, "23")]
+}
