@@ -96,3 +96,18 @@ test "a refused message doesn't hold up the next" {
   expect gateway.send("node", :regack(Ack { topic_id: heat, message_id: 2 })) == [nth(2, "22")]
   expect gateway.send("node", puback(2, :not_supported)) == [nth(3, "23")]
 }
+
+test "once a QoS 2 message is received, only its PUBREL is ever repeated" {
+  var gateway = greenhouse(:exactly_once)
+  _ = gateway.send("controller", :publish(setpoint(7, :exactly_once, "21")))
+  gateway.set_heat("22")
+  expect gateway.read("node") == [:publish(setpoint(1, :exactly_once, "21"))]
+  expect gateway.send("node", :pubrec(1)) == [:pubrel(1)]
+
+  expect gateway.send("node", puback(1, each(ReturnCode.all))) == []
+  gateway.wait(5s)
+  expect gateway.read("node") == [:pubrel(1)]
+  expect gateway.send("node", bench.connect("node")) == [:connack(:accepted), :pubrel(1)]
+  expect gateway.send("node", :pubcomp(1)).size == 1
+  expect gateway.backlog("node") == ["22"]
+}

@@ -22,8 +22,14 @@ pub fn receive(edit state: State, edit turn: Turn, from: Address, packet: Packet
   for each in replace(edit turn.to_serve, Set()) { delivery.serve(edit state, edit turn, each) }
 }
 
+// Starts every timer afresh. They aren't saved, so call this after a restart.
+pub fn restart_timers(edit state: State, now: Duration) {
+  publishing.restart_timers(edit state, now)
+}
+
 // Does whatever has come due.
 pub fn run_timers(edit state: State, edit turn: Turn) {
+  publishing.forget_old_releases(edit state, turn.now)
   for client in state.links.all_by(it => it.due).through(turn.now.micros()).keys() {
     delivery.transmit(edit state, edit turn, client)
   }
@@ -70,7 +76,10 @@ fn answer(edit state: State, edit turn: Turn, client: ClientId, packet: Packet) 
       delivery.take_puback(edit state, edit turn, client, ack)
       none
     }
-    :pubrel(_) => none
+    :pubrel(message_id) => {
+      publishing.release(edit state, turn.now, client, message_id)
+      :pubcomp(message_id)
+    }
     :pubrec(message_id) => {
       delivery.acknowledge(edit state, client, :pubrec, message_id)
       none

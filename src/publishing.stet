@@ -1,16 +1,72 @@
 // Accepts the messages that clients publish, and holds a copy for each subscriber.
+import sha256
+import ./inbox { Receipt }
 import ./packet { Packet, Publish, ReturnCode }
 import ./registry
-import ./state { ClientId, Message, Payload, State }
+import ./state { ClientId, Expiry, Mark, Message, Payload, State }
 import ./subscriptions
 import ./turn { Turn }
 
+// How long the network is assumed to be able to delay a datagram.
+pub const max_delay = 30s
+
 // Returns the reply to a PUBLISH.
 pub fn publish(edit state: State, edit turn: Turn, client: ClientId, request: Publish) -> Packet? {
-  if request.qos is :exactly_once { return request.puback(:not_supported) }
+  if request.qos is :exactly_once { return publish_once(edit state, edit turn, client, request) }
   accept(edit state, edit turn, client, request) catch refusal { return request.puback(refusal) }
   if request.qos is :at_least_once { request.puback(:accepted) } else { none }
 }
+
+// ## QoS 2
+
+// The message takes effect with its first PUBLISH, which fixes its place in the order.
+fn publish_once(edit state: State, edit turn: Turn, client: ClientId, request: Publish) -> Packet? {
+  receipt = Receipt { message_id: request.message_id, digest: digest(request) }
+
+  // This is either a copy that the PUBREL overtook, or a new message that looks just like the last.
+  // Silence suits both. A copy needs no answer, and a new message will be sent again later.
+  if state.released.has((client, receipt.message_id, receipt.digest)) { return none }
+
+  match state.session(client).inbox.admission(receipt.message_id) {
+    :repeat => {}
+    :no_room => return request.puback(:congestion)
+    :fresh => {
+      accept(edit state, edit turn, client, request) catch refusal {
+        return request.puback(refusal)
+      }
+
+      state.edit_session(client, session => session.inbox.record(receipt))
+    }
+  }
+
+  :pubrec(receipt.message_id)
+}
+
+fn digest(request: Publish) -> [u8; 32] {
+  sha256.sha256(concat([request.topic.number().be_bytes(), request.payload]))
+}
+
+pub fn release(edit state: State, now: Duration, client: ClientId, message_id: u16) {
+  receipt = state.edit_session(client, session => session.inbox.release(message_id)) else return
+  key = (client, message_id, receipt.digest)
+  state.released.put(key, Mark {})
+  state.released_until.put(key, Expiry { at: now + max_delay })
+}
+
+pub fn forget_old_releases(edit state: State, now: Duration) {
+  for key in state.released_until.all_by(it => it.due).through(now.micros()).keys() {
+    state.released.remove(key)
+    state.released_until.remove(key)
+  }
+}
+
+pub fn restart_timers(edit state: State, now: Duration) {
+  for key in state.released.all().keys() {
+    state.released_until.put(key, Expiry { at: now + max_delay })
+  }
+}
+
+// ## Holding
 
 // If this fails, no subscriber gets the message, so it's safe for the publisher to try again.
 fn accept(edit state: State, edit turn: Turn, publisher: ClientId, request: Publish)

@@ -46,3 +46,61 @@ test "a full backlog refuses a QoS 1 message for everyone, but a QoS 0 one only 
   expect gateway.backlog("other") == ["22"]
   expect gateway.backlog("node") == full
 }
+
+test "a QoS 2 message takes effect once, however often its packets are repeated" {
+  var gateway = greenhouse(:exactly_once)
+  request = setpoint(7, :exactly_once, "21")
+  expect gateway.send("controller", :publish(request)) == [:pubrec(7)]
+  gateway.join("controller")
+  expect gateway.send("controller", :publish(Publish { ..request, is_repeat: true }))
+    == [:pubrec(7)]
+  for _ in 0..2 {
+    expect gateway.send("controller", :pubrel(7)) == [:pubcomp(7)]
+  }
+
+  expect gateway.backlog("node") == ["21"]
+}
+
+test "a copy that arrives after the PUBREL is ignored, but its id is free for other messages" {
+  var gateway = greenhouse(:exactly_once)
+  for payload in ["21", "22"] {
+    expect gateway.send("controller", :publish(setpoint(7, :exactly_once, payload))) == [:pubrec(7)]
+    expect gateway.send("controller", :pubrel(7)) == [:pubcomp(7)]
+  }
+
+  gateway.wait(max_delay - 1ms)
+  late = setpoint(7, :exactly_once, "21", is_repeat: each(true, false))
+  expect gateway.send("controller", :publish(late)) == []
+  expect gateway.backlog("node") == ["21", "22"]
+}
+
+test "the very same message is new again after half a minute, or in a clean session" {
+  var gateway = greenhouse(:exactly_once)
+  request = setpoint(7, :exactly_once, "21")
+  _ = gateway.send("controller", :publish(request))
+  _ = gateway.send("controller", :pubrel(7))
+  if each(true, false) {
+    gateway.wait(30s)
+  } else {
+    gateway.join("controller", is_clean: true)
+    _ = gateway.register("controller", "bay/heat")
+  }
+
+  expect gateway.send("controller", :publish(request)) == [:pubrec(7)]
+  expect gateway.backlog("node") == ["21", "21"]
+}
+
+test "a refused QoS 2 message can be sent again with the same id" {
+  var gateway = greenhouse(:exactly_once)
+  for id in 1..=inbox.capacity {
+    _ = gateway.send("controller", :publish(setpoint(u16(id), :exactly_once, "21")))
+  }
+
+  request = setpoint(999, :exactly_once, "22")
+  expect gateway.send("controller", :publish(request)) == [request.puback(:congestion)]
+  _ = gateway.send("controller", :pubrel(1))
+  unknown = Publish { ..request, topic: :registered(99) }
+  expect gateway.send("controller", :publish(unknown)) == [unknown.puback(:invalid_topic_id)]
+  expect gateway.send("controller", :publish(request)) == [:pubrec(999)]
+  expect gateway.backlog("node").count(payload => payload == "22") == 1
+}

@@ -1,6 +1,7 @@
 // What the gateway knows. All of it is in the store, so a change is saved whole or not at all.
 import server/saved_state
 import server/store
+import ./inbox { Inbox }
 import ./link { Link }
 import ./outbox { Outbox }
 import ./packet { Qos }
@@ -14,6 +15,7 @@ pub type Address = Text
 pub data Session {
   is_clean: Bool,  // A clean session ends with its connection.
   address: Address? = none,
+  inbox: Inbox = Inbox(),
   outbox: Outbox = Outbox(),
 }
 
@@ -55,6 +57,17 @@ pub type Payload = List<u8> where it.size <= 512
 
 pub data Message { topic: TopicName, qos: Qos, payload: Payload }
 
+// A QoS 2 message that its publisher has released: who that was, its message id and its digest.
+pub type Released = (ClientId, u16, [u8; 32])
+
+pub data Expiry { at: Duration }
+
+pub data ExpiryIndexes { due: store.Index<Int> }
+
+pub ExpiryIndexes is store.Indexes<Released, Expiry> {
+  fn add_keys(edit self, _key: Released, expiry: Expiry) { @due.add(expiry.at.micros()) }
+}
+
 // The row of a table that's only a set of keys.
 pub data Mark {}
 
@@ -64,6 +77,9 @@ pub data State {
   topics: store.Table<u16, Topic, store.InMemory, TopicIndexes> = store.Table(),
   // The topic ids that each client has been told.
   known_topics: store.Table<(ClientId, u16), Mark> = store.Table(),
+  // The messages that were released so recently that a copy may still be in the network.
+  released: store.Table<Released, Mark> = store.Table(),
+  released_until: store.Table<Released, Expiry, store.Unsaved, ExpiryIndexes> = store.Table(),
   // Each client's backlog, by the numbers that its outbox gave.
   held: store.Table<(ClientId, Int), Message> = store.Table(),
   subscriptions: store.Table<(
@@ -114,4 +130,6 @@ pub fn State.end_session(edit self, client: ClientId) {
   _ = @known_topics.remove_range(:under(client))
   _ = @subscriptions.remove_range(:under(client))
   _ = @held.remove_range(:under(client))
+  _ = @released.remove_range(:under(client))
+  _ = @released_until.remove_range(:under(client))
 }

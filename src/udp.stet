@@ -27,6 +27,7 @@ pub fn serve(address: net.Address) {
   var server = Server { socket: net.listen_udp(address.host, address.port) }
   Console.line("listening on {address}")
   started = Clock.monotonic()
+  database.change(rules.no_caller(), (state, _) => gateway.restart_timers(edit state, 0s))
   while not tasks.is_canceled() {
     batch = server.receive_batch()
     now = Clock.monotonic() - started
