@@ -68,6 +68,10 @@ pub fn setpoint(message_id: u16, qos: Qos, payload: Str, is_repeat: Bool = false
   Publish { topic: :registered(heat), message_id, qos, payload: payload.bytes, is_repeat }
 }
 
+pub fn Bench.sleep(edit self, client: Str, seconds: u16 = 3_600) {
+  expect @send(client, :disconnect(seconds)) == [:disconnect(none)]
+}
+
 // Has the controller publish a setpoint at QoS 1.
 pub fn Bench.set_heat(edit self, payload: Str) {
   request = setpoint(99, :at_least_once, payload)

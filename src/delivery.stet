@@ -2,7 +2,7 @@
 import ./outbox { Flight, Outbox, Response }
 import ./packet { Ack, Packet, Publish, TopicRef }
 import ./registry
-import ./state { ClientId, Message, State }
+import ./state { Address, ClientId, Message, State }
 import ./turn { Turn }
 
 // ## Sending
@@ -12,10 +12,21 @@ pub fn serve(edit state: State, edit turn: Turn, client: ClientId) {
   if state.link(client).retry_at is none { transmit(edit state, edit turn, client) }
 }
 
+// A node that stops responding is taken to be asleep again, and its next ping resumes the exchange.
+pub fn retry(edit state: State, edit turn: Turn, client: ClientId) {
+  if state.link(client).has_dozed_off() { state.edit_link(client, link => link.end_wake()) }
+  transmit(edit state, edit turn, client)
+}
+
+fn listening_address(state: State, client: ClientId) -> Address? {
+  session = state.session(client)
+  if state.link(client).is_listening(session.presence) { session.address } else { none }
+}
+
 // Sends packets until one needs a response, or the backlog is empty.
-pub fn transmit(edit state: State, edit turn: Turn, client: ClientId) {
+fn transmit(edit state: State, edit turn: Turn, client: ClientId) {
   address =
-    state.session(client).address else return state.edit_link(client, link => link.stop_waiting())
+    listening_address(state, client) else return state.edit_link(client, link => link.end_wake())
 
   while next_flight(edit state, client) is some(flight) {
     packet = packet_for(state, client, flight)
@@ -29,6 +40,11 @@ pub fn transmit(edit state: State, edit turn: Turn, client: ClientId) {
     }
 
     state.edit_link(client, link => link.stop_waiting())
+  }
+
+  if state.link(client).is_awake {
+    turn.send(address, :pingresp)
+    state.edit_link(client, link => link.end_wake())
   }
 }
 

@@ -111,3 +111,80 @@ test "once a QoS 2 message is received, only its PUBREL is ever repeated" {
   expect gateway.send("node", :pubcomp(1)).size == 1
   expect gateway.backlog("node") == ["22"]
 }
+
+// ## Sleep
+
+test "a sleeping node gets its backlog in order when it pings, and then a PINGRESP" {
+  var gateway = greenhouse(:at_least_once, is_clean: each(true, false))
+  gateway.sleep("node")
+  for payload in ["21", "22"] { gateway.set_heat(payload) }
+  gateway.wait(10m)
+  expect gateway.read("node") == []
+
+  expect gateway.send("node", :pingreq(each("node", ""))) == [nth(1, "21")]
+  gateway.set_heat("23")
+  expect gateway.send("node", puback(1)) == [nth(2, "22")]
+  expect gateway.send("node", puback(2)) == [nth(3, "23")]
+  expect gateway.send("node", puback(3)) == [:pingresp]
+
+  gateway.set_heat("24")
+  expect gateway.read("node") == []
+  expect gateway.send("node", bench.connect("node")) == [:connack(:accepted), nth(4, "24")]
+}
+
+test "a QoS 0 message keeps its place in a sleeper's backlog" {
+  var gateway = greenhouse(:at_least_once)
+  gateway.sleep("node")
+  gateway.set_heat("21")
+  unconfirmed = Packet.publish(setpoint(0, :at_most_once, "22"))
+  _ = gateway.send("controller", unconfirmed)
+  expect gateway.send("node", :pingreq("node")) == [nth(1, "21")]
+  expect gateway.send("node", puback(1)) == [unconfirmed, :pingresp]
+  expect gateway.send("node", :pingreq("node")) == [:pingresp]
+}
+
+test "a node that dozes off in a QoS 2 exchange goes on from where it stopped" {
+  var gateway = greenhouse(:exactly_once)
+  gateway.sleep("node")
+  _ = gateway.send("controller", :publish(setpoint(7, :exactly_once, "21")))
+  expect gateway.send("node", :pingreq("node")) == [:publish(setpoint(1, :exactly_once, "21"))]
+
+  repeat = Packet.publish(setpoint(1, :exactly_once, "21", is_repeat: true))
+  for _ in 0..100 { gateway.wait(5s) }
+  expect gateway.read("node") == List.filled(4, repeat)
+
+  expect gateway.send("node", :pingreq("node")) == [repeat]
+  expect gateway.send("node", :pubrec(1)) == [:pubrel(1)]
+  gateway.sleep("node")
+  gateway.wait(10m)
+  expect gateway.send("node", :pingreq("node")) == [:pubrel(1)]
+  expect gateway.send("node", :pubcomp(1)) == [:pingresp]
+}
+
+test "an acknowledgment that comes after a node's DISCONNECT counts, but doesn't wake it" {
+  var gateway = greenhouse(:at_least_once)
+  for payload in ["21", "22"] { gateway.set_heat(payload) }
+  _ = gateway.read("node")
+  gateway.sleep("node")
+  expect gateway.send("node", puback(1)) == []
+  expect gateway.send("node", :pingreq("node")) == [nth(2, "22")]
+}
+
+test "a node may wake at a new address, even if another client has its old one" {
+  var gateway = greenhouse(:at_least_once)
+  gateway.sleep("node")
+  expect gateway.send("node", bench.connect("other")) == [:connack(:accepted)]
+  gateway.set_heat("21")
+  expect gateway.send("new port", :pingreq("node")) == [nth(1, "21")]
+  expect gateway.send("node", puback(1)) == []
+  expect gateway.send("new port", puback(1)) == [:pingresp]
+}
+
+test "a node whose DISCONNECT was lost still gets its backlog before the PINGRESP" {
+  var gateway = greenhouse(:at_least_once)
+  gateway.set_heat("21")
+  _ = gateway.read("node")
+  expect gateway.send("node", :pingreq("")) == [:pingresp]
+  expect gateway.send("node", :pingreq("node")) == [nth(1, "21", is_repeat: true)]
+  expect gateway.send("node", puback(1)) == [:pingresp]
+}

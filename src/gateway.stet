@@ -15,7 +15,8 @@ pub fn receive(edit state: State, edit turn: Turn, from: Address, packet: Packet
     if outcome is not :accepted { return }
   }
 
-  client = state.client_at(from) else return turn_away(edit turn, from, packet)
+  client =
+    sessions.identify(edit state, from, packet) else return turn_away(edit turn, from, packet)
   if answer(edit state, edit turn, client, packet) is some(reply) { turn.send(from, reply) }
 
   if state.sessions.has(client) { turn.to_serve.add(client) }
@@ -31,7 +32,7 @@ pub fn restart_timers(edit state: State, now: Duration) {
 pub fn run_timers(edit state: State, edit turn: Turn) {
   publishing.forget_old_releases(edit state, turn.now)
   for client in state.links.all_by(it => it.due).through(turn.now.micros()).keys() {
-    delivery.transmit(edit state, edit turn, client)
+    delivery.retry(edit state, edit turn, client)
   }
 }
 
@@ -63,7 +64,11 @@ fn answer(edit state: State, edit turn: Turn, client: ClientId, packet: Packet) 
       subscriptions.unsubscribe(edit state, client, selector)
       :unsuback(message_id)
     }
-    :pingreq(_) => :pingresp
+    :pingreq(id) => sessions.ping(edit state, client, gives_id: not id.is_empty())
+    :disconnect(some(seconds)) if seconds > 0 => {
+      sessions.sleep(edit state, client, seconds)
+      :disconnect(none)
+    }
     :disconnect(_) => {
       sessions.disconnect(edit state, client)
       :disconnect(none)

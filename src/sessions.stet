@@ -1,5 +1,6 @@
 // How a client comes and goes.
-import ./packet { Connect, ReturnCode }
+import ./link { Presence }
+import ./packet { Connect, Packet, ReturnCode }
 import ./state { Address, ClientId, Session, State }
 
 pub const max_sessions = 2_000
@@ -12,9 +13,27 @@ pub fn connect(edit state: State, from: Address, request: Connect) -> ReturnCode
   if request.is_clean { state.end_session(client) }
   if not state.sessions.has(client) { state.sessions.insert(client, Session { is_clean: false }) }
   state.edit_session(client, session => { session.is_clean = request.is_clean })
+  set_presence(edit state, client, :active(request.keep_alive))
   move_to(edit state, client, from)
-  state.edit_link(client, link => link.stop_waiting())  // What was in flight is sent again now.
   :accepted
+}
+
+// Works out whose packet this is. A sleeper's ping gives its id, and may come from a new address.
+pub fn identify(edit state: State, from: Address, packet: Packet) -> ClientId? {
+  :pingreq(id) = packet else return state.client_at(from)
+  if id.is_empty() { return state.client_at(from) }
+
+  client = try ClientId.of(copy id)
+  session = try state.sessions.get(client)
+  if session.presence is not :asleep(_) and session.address != from { return none }
+  move_to(edit state, client, from)
+  client
+}
+
+// Whatever was in flight stays there, and is sent again as soon as the client is listening.
+fn set_presence(edit state: State, client: ClientId, presence: Presence) {
+  state.edit_session(client, session => { session.presence = presence })
+  state.edit_link(client, link => link.end_wake())
 }
 
 // Whoever had the address before keeps its session, since a router may have given its port away.
@@ -27,7 +46,20 @@ fn move_to(edit state: State, client: ClientId, address: Address) {
   state.edit_session(client, session => { session.address = address })
 }
 
+pub fn sleep(edit state: State, client: ClientId, seconds: u16) {
+  set_presence(edit state, client, :asleep(seconds))
+}
+
+// Returns the reply to a keep-alive ping. A wake-up ping gets its own once the backlog is empty.
+pub fn ping(edit state: State, client: ClientId, gives_id: Bool) -> Packet? {
+  // A client that gives its id believes that it's asleep, even if its DISCONNECT never arrived.
+  if not gives_id and state.session(client).presence is :active(_) { return :pingresp }
+  state.edit_link(client, link => link.wake())
+  none
+}
+
 pub fn disconnect(edit state: State, client: ClientId) {
   if state.session(client).is_clean { return state.end_session(client) }
+  set_presence(edit state, client, :away)
   state.edit_session(client, session => { session.address = none })
 }

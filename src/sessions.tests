@@ -39,3 +39,11 @@ test "a full gateway takes back its own clients, but no new one" {
   expect gateway.send("late", bench.connect("late")) == [:connack(:congestion)]
   gateway.join("node-0", is_clean: true)
 }
+
+test "a ping can't take over a client that isn't asleep" {
+  var gateway = Bench {}
+  gateway.join("node")
+  expect gateway.send("stranger", :pingreq(each("node", "nobody"))) == [:disconnect(none)]
+  expect gateway.send("node", :disconnect(0)) == [:disconnect(none)]
+  expect gateway.send("node", :pingreq("node")) == [:disconnect(none)]
+}

@@ -2,7 +2,7 @@
 import server/saved_state
 import server/store
 import ./inbox { Inbox }
-import ./link { Link }
+import ./link { Link, Presence }
 import ./outbox { Outbox }
 import ./packet { Qos }
 import ./topic { Filter, TopicName }
@@ -14,6 +14,7 @@ pub type Address = Text
 
 pub data Session {
   is_clean: Bool,  // A clean session ends with its connection.
+  presence: Presence = :away,
   address: Address? = none,
   inbox: Inbox = Inbox(),
   outbox: Outbox = Outbox(),
