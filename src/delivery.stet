@@ -14,7 +14,11 @@ pub fn serve(edit state: State, edit turn: Turn, client: ClientId) {
 
 // A node that stops responding is taken to be asleep again, and its next ping resumes the exchange.
 pub fn retry(edit state: State, edit turn: Turn, client: ClientId) {
-  if state.link(client).has_dozed_off() { state.edit_link(client, link => link.end_wake()) }
+  if state.link(client).has_dozed_off() {
+    state.edit_link(client, link => link.end_wake())
+    state.extend_deadline(client, turn.now)
+  }
+
   transmit(edit state, edit turn, client)
 }
 

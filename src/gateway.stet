@@ -10,21 +10,24 @@ import ./turn { Turn }
 
 pub fn receive(edit state: State, edit turn: Turn, from: Address, packet: Packet) {
   if packet is :connect(request) {
-    outcome = sessions.connect(edit state, from, request)
+    outcome = sessions.connect(edit state, turn.now, from, request)
     turn.send(from, :connack(outcome))
     if outcome is not :accepted { return }
   }
 
   client =
     sessions.identify(edit state, from, packet) else return turn_away(edit turn, from, packet)
+  state.extend_deadline(client, turn.now)
   if answer(edit state, edit turn, client, packet) is some(reply) { turn.send(from, reply) }
 
   if state.sessions.has(client) { turn.to_serve.add(client) }
   for each in replace(edit turn.to_serve, Set()) { delivery.serve(edit state, edit turn, each) }
 }
 
-// Starts every timer afresh. They aren't saved, so call this after a restart.
+// Gives every client its full time again. Call this whenever the gateway may have missed pings, as
+// it has after a restart.
 pub fn restart_timers(edit state: State, now: Duration) {
+  for client in state.sessions.all().keys() { state.extend_deadline(client, now) }
   publishing.restart_timers(edit state, now)
 }
 
@@ -32,7 +35,12 @@ pub fn restart_timers(edit state: State, now: Duration) {
 pub fn run_timers(edit state: State, edit turn: Turn) {
   publishing.forget_old_releases(edit state, turn.now)
   for client in state.links.all_by(it => it.due).through(turn.now.micros()).keys() {
-    delivery.retry(edit state, edit turn, client)
+    link = state.link(client)
+    if link.is_overdue(turn.now) {
+      sessions.give_up(edit state, edit turn, client)
+    } else if link.is_retry_due(turn.now) {
+      delivery.retry(edit state, edit turn, client)
+    }
   }
 }
 
@@ -66,11 +74,11 @@ fn answer(edit state: State, edit turn: Turn, client: ClientId, packet: Packet) 
     }
     :pingreq(id) => sessions.ping(edit state, client, gives_id: not id.is_empty())
     :disconnect(some(seconds)) if seconds > 0 => {
-      sessions.sleep(edit state, client, seconds)
+      sessions.sleep(edit state, turn.now, client, seconds)
       :disconnect(none)
     }
     :disconnect(_) => {
-      sessions.disconnect(edit state, client)
+      sessions.disconnect(edit state, turn.now, client)
       :disconnect(none)
     }
     :regack(ack) => {

@@ -5,10 +5,24 @@ pub const retry_interval = 5s
 pub const quick_tries = 5
 pub const slow_retry_interval = 60s
 
-// What a client last said that it would do.
+// How long the session of a client that's lost or disconnected is kept.
+pub const retention = 24h * 7
+
+// What a client last said that it would do. One that has been lost is away.
 pub type Presence = active(keep_alive_seconds: u16) | asleep(seconds: u16) | away
 
+// How long a client may be silent before it's lost, or if it's away, forgotten. The extra half
+// allows for a node's slow clock and for pings that don't arrive.
+fn Presence.patience(self) -> Duration {
+  match self {
+    :active(0) => Duration.from_ms(0xffff * 1_500)  // It has turned its keep-alive off.
+    :active(seconds) | :asleep(seconds) => Duration.from_ms(Int(seconds) * 1_500)
+    :away => retention
+  }
+}
+
 pub type Link {
+  give_up_at: Duration,
   // This is true from a wake-up ping until its PINGRESP, which sends the client back to sleep.
   pub readonly is_awake: Bool = false,
   // This is set while the gateway is waiting for a response.
@@ -16,7 +30,38 @@ pub type Link {
   tries: Size = 0,
 }
 
-pub fn Link.new() -> Link { Link {} }
+pub fn Link.new(now: Duration, presence: Presence) -> Link {
+  Link { give_up_at: now + presence.patience() }
+}
+
+// ## Giving up
+
+// Starts the time that a client may be silent for.
+pub fn Link.extend(edit self, now: Duration, presence: Presence) {
+  // **Never early.** A sleeper isn't overdue until it has had all of its sleep, and half as much
+  // again.
+  claim if presence is :asleep(seconds) {
+    @give_up_at == now + Duration.from_ms(Int(seconds) * 1_500)
+  }
+
+  claim if presence is :asleep(seconds) {
+    every later: Duration {
+      if later < now + Duration.from_seconds(seconds) { not @is_overdue(later) }
+    }
+  }
+
+  @give_up_at = now + presence.patience()
+}
+
+// A node isn't overdue while it's being sent its backlog, since its sleep only starts afterward.
+pub fn Link.is_overdue(self, now: Duration) -> Bool { not @is_awake and now >= @give_up_at }
+
+// Nothing comes due for this client before this time.
+pub fn Link.next_timer(self) -> Duration {
+  if @retry_at is some(time) and time < @give_up_at { time } else { @give_up_at }
+}
+
+// ## Waking and retrying
 
 pub fn Link.is_listening(self, presence: Presence) -> Bool {
   match presence {
@@ -38,6 +83,8 @@ pub fn Link.end_wake(edit self) {
 }
 
 pub fn Link.has_dozed_off(self) -> Bool { @is_awake and @tries >= quick_tries }
+
+pub fn Link.is_retry_due(self, now: Duration) -> Bool { @retry_at is some(time) and now >= time }
 
 pub fn Link.await_response(edit self, now: Duration) {
   @tries += 1

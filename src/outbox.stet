@@ -56,6 +56,16 @@ pub fn Outbox.push(edit self) -> Int {
   @next_number - 1
 }
 
+// Drops the oldest waiting message, and returns its number.
+pub fn Outbox.drop_oldest(edit self) -> Int {
+  require @has_waiting()
+  claim result == old @first_waiting and @first_waiting == result + 1
+  claim @next_number == old @next_number and @flight == old @flight
+
+  @first_waiting += 1
+  @first_waiting - 1
+}
+
 // Puts the oldest waiting message in flight. `qos` is that message's.
 pub fn Outbox.start(edit self, qos: Qos) {
   require @flight is none and @has_waiting()

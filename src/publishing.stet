@@ -88,9 +88,20 @@ fn accept(edit state: State, edit turn: Turn, publisher: ClientId, request: Publ
   }
 }
 
-fn has_room(state: State, client: ClientId) -> Bool { not state.session(client).outbox.is_full() }
+// A client that's away always has room, so that a dead node can't stop the others' setpoints.
+fn has_room(state: State, client: ClientId) -> Bool {
+  session = state.session(client)
+  session.presence is :away or not session.outbox.is_full()
+}
 
 fn hold(edit state: State, client: ClientId, take message: Message) {
+  require has_room(state, client)
+
+  if state.session(client).outbox.is_full() {
+    oldest = state.edit_session(client, session => session.outbox.drop_oldest())
+    state.held.remove((client, oldest))
+  }
+
   number = state.edit_session(client, session => session.outbox.push())
   state.held.insert((client, number), message)
 }

@@ -2,10 +2,11 @@
 import ./link { Presence }
 import ./packet { Connect, Packet, ReturnCode }
 import ./state { Address, ClientId, Session, State }
+import ./turn { Turn }
 
 pub const max_sessions = 2_000
 
-pub fn connect(edit state: State, from: Address, request: Connect) -> ReturnCode {
+pub fn connect(edit state: State, now: Duration, from: Address, request: Connect) -> ReturnCode {
   client = ClientId.of(request.client) else return :not_supported
   if not request.is_supported() { return :not_supported }
   if not state.sessions.has(client) and state.sessions.size() >= max_sessions { return :congestion }
@@ -13,7 +14,7 @@ pub fn connect(edit state: State, from: Address, request: Connect) -> ReturnCode
   if request.is_clean { state.end_session(client) }
   if not state.sessions.has(client) { state.sessions.insert(client, Session { is_clean: false }) }
   state.edit_session(client, session => { session.is_clean = request.is_clean })
-  set_presence(edit state, client, :active(request.keep_alive))
+  set_presence(edit state, now, client, :active(request.keep_alive))
   move_to(edit state, client, from)
   :accepted
 }
@@ -31,8 +32,9 @@ pub fn identify(edit state: State, from: Address, packet: Packet) -> ClientId? {
 }
 
 // Whatever was in flight stays there, and is sent again as soon as the client is listening.
-fn set_presence(edit state: State, client: ClientId, presence: Presence) {
+fn set_presence(edit state: State, now: Duration, client: ClientId, presence: Presence) {
   state.edit_session(client, session => { session.presence = presence })
+  state.extend_deadline(client, now)
   state.edit_link(client, link => link.end_wake())
 }
 
@@ -46,8 +48,8 @@ fn move_to(edit state: State, client: ClientId, address: Address) {
   state.edit_session(client, session => { session.address = address })
 }
 
-pub fn sleep(edit state: State, client: ClientId, seconds: u16) {
-  set_presence(edit state, client, :asleep(seconds))
+pub fn sleep(edit state: State, now: Duration, client: ClientId, seconds: u16) {
+  set_presence(edit state, now, client, :asleep(seconds))
 }
 
 // Returns the reply to a keep-alive ping. A wake-up ping gets its own once the backlog is empty.
@@ -58,8 +60,24 @@ pub fn ping(edit state: State, client: ClientId, gives_id: Bool) -> Packet? {
   none
 }
 
-pub fn disconnect(edit state: State, client: ClientId) {
+pub fn disconnect(edit state: State, now: Duration, client: ClientId) {
   if state.session(client).is_clean { return state.end_session(client) }
-  set_presence(edit state, client, :away)
+  set_presence(edit state, now, client, :away)
   state.edit_session(client, session => { session.address = none })
+}
+
+// Losing a client has the same effect as its own DISCONNECT.
+pub fn give_up(edit state: State, edit turn: Turn, client: ClientId) {
+  require state.link(client).is_overdue(turn.now)
+
+  match state.session(client).presence {
+    :active(_) => turn.notices.push("{client} is lost: it missed its keep-alive")
+    :asleep(seconds) => turn.notices.push("{client} is lost: it overslept its {seconds} s")
+    :away => {
+      turn.notices.push("{client} hasn't come back, so its session was dropped")
+      return state.end_session(client)
+    }
+  }
+
+  disconnect(edit state, turn.now, client)
 }

@@ -31,9 +31,7 @@ pub SessionIndexes is store.Indexes<ClientId, Session> {
 pub data LinkIndexes { due: store.Index<Int> }
 
 pub LinkIndexes is store.Indexes<ClientId, Link> {
-  fn add_keys(edit self, _client: ClientId, link: Link) {
-    if link.retry_at is some(time) { @due.add(time.micros()) }
-  }
+  fn add_keys(edit self, _client: ClientId, link: Link) { @due.add(link.next_timer().micros()) }
 }
 
 pub data Topic { name: TopicName }
@@ -74,6 +72,7 @@ pub data Mark {}
 
 pub data State {
   sessions: store.Table<ClientId, Session, store.InMemory, SessionIndexes> = store.Table(),
+  // One for each session. They aren't saved, so `gateway.restart_timers` makes them again.
   links: store.Table<ClientId, Link, store.Unsaved, LinkIndexes> = store.Table(),
   topics: store.Table<u16, Topic, store.InMemory, TopicIndexes> = store.Table(),
   // The topic ids that each client has been told.
@@ -115,12 +114,21 @@ pub fn State.edit_session<R: Owned>(edit self, client: ClientId, f: fn(edit Sess
   outcome
 }
 
-// Links aren't saved, so a session has a new one after a restart.
-pub fn State.link(self, client: ClientId) -> Link { @links.get(client) else Link() }
+pub fn State.link(self, client: ClientId) -> Link {
+  @links.get(client) else panic("each session has a link")
+}
 
 pub fn State.edit_link(edit self, client: ClientId, f: fn(edit Link)) {
   var link = @link(client)
   f(edit link)
+  @links.put(client, link)
+}
+
+// Starts again the time that a client may be silent for.
+pub fn State.extend_deadline(edit self, client: ClientId, now: Duration) {
+  presence = @session(client).presence
+  var link = @links.get(client) else Link(now, presence)
+  link.extend(now, presence)
   @links.put(client, link)
 }
 

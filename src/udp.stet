@@ -20,6 +20,8 @@ type Server {
   peers: Map<Address, net.Peer> = Map(),
 }
 
+data Batch { datagrams: List<Datagram>, is_caught_up: Bool }
+
 data SocketFailed {}
 
 // Runs until it's canceled, or fails if the socket does.
@@ -27,47 +29,55 @@ pub fn serve(address: net.Address) {
   var server = Server { socket: net.listen_udp(address.host, address.port) }
   Console.line("listening on {address}")
   started = Clock.monotonic()
-  database.change(rules.no_caller(), (state, _) => gateway.restart_timers(edit state, 0s))
+  var may_have_missed_pings = true
   while not tasks.is_canceled() {
     batch = server.receive_batch()
     now = Clock.monotonic() - started
-    turn = tasks.isolated(limits: tasks.request_limits, () => apply(batch, now)) catch e {
+    turn = tasks.isolated(
+      limits: tasks.request_limits,
+      () => apply(batch, now, may_have_missed_pings),
+    ) catch e {
       // Nothing is acknowledged, so the clients will send these again.
-      Log.line("couldn't save a change: {e}")
+      if not tasks.is_canceled() { Log.line("couldn't save a change: {e}") }
+      may_have_missed_pings = true
       continue
     }
 
+    may_have_missed_pings = false
     for notice in turn.notices { Log.line(notice) }
     for datagram in turn.outgoing { server.send(datagram) }
   }
 }
 
-fn apply(batch: [Datagram], now: Duration) -> Turn {
+fn apply(batch: Batch, now: Duration, may_have_missed_pings: Bool) -> Turn {
   database.change(rules.no_caller(), (state, _) => {
     var turn = Turn { now }
-    for datagram in batch {
+    if may_have_missed_pings { gateway.restart_timers(edit state, now) }
+    for datagram in batch.datagrams {
       gateway.receive(edit state, edit turn, datagram.address, datagram.packet)
     }
 
-    gateway.run_timers(edit state, edit turn)
+    // A client isn't timed out while its packet may still be waiting to be read.
+    if batch.is_caught_up { gateway.run_timers(edit state, edit turn) }
     turn
   })
 }
 
 // Waits a tick at most for the first datagram, and not at all for the others.
-fn Server.receive_batch(edit self) -> List<Datagram> {
+fn Server.receive_batch(edit self) -> Batch {
   @forget_strangers()
-  var batch = List<Datagram>(), bytes = List<u8>()
+  var datagrams = List<Datagram>(), bytes = List<u8>()
   for count in 0..max_batch_size {
     bytes.clear()
-    peer = @receive(edit bytes, waits: count == 0) else break
+    peer = @receive(edit bytes, waits: count == 0)
+      else return Batch { datagrams, is_caught_up: true }
     packet = packet.decode(bytes) else continue
     address = "{peer.endpoint() else panic("a UDP sender has an address")}%{peer.zone}"
     @peers[address] = peer
-    batch.push(Datagram { address, packet })
+    datagrams.push(Datagram { address, packet })
   }
 
-  batch
+  Batch { datagrams, is_caught_up: false }
 }
 
 fn Server.receive(self, edit bytes: List<u8>, waits: Bool) -> net.Peer? {
