@@ -23,6 +23,13 @@ pub fn Bench.wait(edit self, time: Duration) {
   @unread.append(turn.outgoing)
 }
 
+// Loses all that isn't saved.
+pub fn Bench.restart(edit self) {
+  @state.links.clear()
+  @state.released_until.clear()
+  gateway.restart_timers(edit @state, @now)
+}
+
 pub fn Bench.read(edit self, address: Str) -> List<Packet> {
   packets = @unread.filter(each => each.address == address).map(each => each.packet)
   @unread.retain(each => each.address != address)
