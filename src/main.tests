@@ -1,7 +1,11 @@
 // These tests run the real main on a simulated network, disk and clock.
-import server/scenarios { checkpoint, power_loss, send_sigterm, start, udp_connect_to, write_bytes }
-import ./bench { connect }
-import ./packet { Packet }
+import tasks
+import server/scenarios {
+  checkpoint, kill, move_clock, power_loss, send_sigterm, set_disk_fault, start, udp_connect_to,
+  wait, write_bytes,
+}
+import ./bench { connect, heat, setpoint }
+import ./packet { Ack, Packet }
 
 with scenarios
 
@@ -43,5 +47,155 @@ test "a shutdown doesn't wait for clients" {
     since = checkpoint()
     send_sigterm()
     expect since.exit_codes() == [0] and checkpoint().at - since.at < 1000
+  })
+}
+
+// ## A sleeping node
+
+fn registered() -> Ack { Ack { topic_id: heat, message_id: 1 } }
+
+fn start_controller(name: Str) {
+  expect send(name, connect(name)) == :connack(:accepted)
+  expect send(name, :register(0, 1, "bay/heat")) == :regack(registered())
+}
+
+fn with_sleeper(seconds: u16, scenario: fn()) {
+  with_server(() => {
+    start_controller("controller")
+    expect send("node", connect("node")) == :connack(:accepted)
+    expect send("node", :subscribe(1, :exactly_once, :filter("bay/heat")))
+      == :suback(:exactly_once, registered())
+    expect send("node", :disconnect(seconds)) == :disconnect(none)
+    scenario()
+  })
+}
+
+fn once(message_id: u16, payload: Str) -> Packet {
+  :publish(setpoint(message_id, :exactly_once, payload))
+}
+
+// Sends a packet until it gets this reply, as a client would.
+fn insist(client: Str, request: Packet, reply: Packet) {
+  expect [1, 2, 3, 4, 5].any(_ => send(client, request) == reply)
+}
+
+// Plays the node until it's sent back to sleep, and returns the payloads that it applied. It stops
+// early if the gateway goes quiet.
+fn wake(edit unreleased: Set<u16>) -> List<Text> {
+  var applied = List<Text>(), request = Packet.pingreq("node")
+  loop {
+    match send("node", request) {
+      some(:publish(message)) => {
+        if unreleased.add(message.message_id) { applied.push(message.payload.utf8_lossy()) }
+        request = :pubrec(message.message_id)
+      }
+      some(:pubrel(message_id)) => {
+        unreleased.swap_remove(message_id)
+        request = :pubcomp(message_id)
+      }
+      some(:pingresp) | none => return applied
+      some(other) => panic("the node was sent {other}")
+    }
+  }
+}
+
+fn collect() -> List<Text> {
+  var unreleased = Set<u16>()
+  wake(edit unreleased)
+}
+
+test "whatever fails while a setpoint is published, it's held exactly once" {
+  with_sleeper(3_600, () => {
+    reply = simulate(() => send("controller", once(7, "21")))
+    if reply != :pubrec(7) { insist("controller", once(7, "21"), :pubrec(7)) }
+    power_loss()
+    start([])
+    insist("controller", :pubrel(7), :pubcomp(7))
+    expect collect() == ["21"]
+  })
+}
+
+test "whatever fails while a node is awake, it applies each setpoint once and in order" {
+  with_sleeper(3_600, () => {
+    expect send("controller", once(7, "21")) == :pubrec(7)
+    expect send("controller", once(8, "22")) == :pubrec(8)
+    var unreleased = Set<u16>()
+    var applied = simulate(() => wake(edit unreleased))
+    for _ in 0..3 { applied += wake(edit unreleased) }
+    expect applied == ["21", "22"]
+  })
+}
+
+test "controllers that publish at the same time each keep their order" {
+  with_sleeper(3_600, () => {
+    names = ["a", "b", "c"]
+    for name in names { start_controller(name) }
+    _ = simulate(only: [], () => tasks.map(names, name => {
+      for id in u16(1)..=2 { insist(name, once(id, "{name}{id}"), :pubrec(id)) }
+    }))
+
+    applied = collect()
+    for name in names {
+      expect applied.filter(payload => payload.starts_with(name)) == ["{name}1", "{name}2"]
+    }
+  })
+}
+
+test "a late copy of a released message is still ignored after a restart, for half a minute" {
+  with_sleeper(3_600, () => {
+    expect send("controller", once(7, "21")) == :pubrec(7)
+    expect send("controller", :pubrel(7)) == :pubcomp(7)
+    power_loss()
+    start([])
+    expect send("controller", once(7, "21")) is none
+    expect collect() == ["21"]
+    wait(30s)
+    expect send("controller", once(7, "21")) == :pubrec(7)
+  })
+}
+
+test "a lost PUBLISH is sent again" {
+  with_sleeper(3_600, () => {
+    expect send("controller", once(7, "21")) == :pubrec(7)
+    expect send("node", :pingreq("node")) == once(1, "21")
+    wait(5s)
+    expect send_bytes("node", []) == :publish(setpoint(1, :exactly_once, "21", is_repeat: true))
+  })
+}
+
+test "a node that oversleeps is logged as lost, but not because the date changed" {
+  with_sleeper(60, () => {
+    since = checkpoint()
+    move_clock(scenarios.day)
+    wait(88s)
+    expect not since.was_logged("is lost")
+    wait(3s)
+    expect since.was_logged("is lost: it overslept its 60 s")
+    expect send("node", :pingreq("node")) == :disconnect(none)
+  })
+}
+
+test "the time that the gateway is down doesn't count against a node" {
+  with_sleeper(60, () => {
+    kill()
+    wait(1h)
+    start([])
+    wait(80s)
+    expect send("node", :pingreq("node")) == :pingresp
+  })
+}
+
+test "with a full disk, nothing is acknowledged and no node is lost" {
+  with_sleeper(20, () => {
+    expect send("controller", once(7, "21")) == :pubrec(7)
+    set_disk_fault(:full)
+    expect send("controller", once(8, "22")) is none
+    for _ in 0..3 {
+      wait(20s)
+      expect send("node", :pingreq("node")) is none
+    }
+
+    set_disk_fault(:ok)
+    expect collect() == ["21"]
   })
 }
