@@ -10,8 +10,10 @@ import ./state { Address, database }
 import ./turn { Datagram, Turn }
 
 const max_datagram_size = 65_535
-const max_batch_size = 64
 const tick = 250ms
+
+// The largest PUBLISH, held for every client, writes about 2 MB, and a change may write 64 MiB.
+const max_batch_size = 16
 
 type Server {
   socket: net.Socket,

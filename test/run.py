@@ -1,0 +1,151 @@
+#!/usr/bin/env python3
+"""Runs the built gateway on real sockets, with a client that shares no code with it.
+
+PROGRAM is the gateway, and PORT is a free port. With --full, every limit is reached at once.
+"""
+import os, random, socket, struct, subprocess, sys, tempfile, time
+
+ADDRESS = ("127.0.0.1", int(os.environ["PORT"]))
+CONNECT, CONNACK, REGISTER, REGACK = 0x04, 0x05, 0x0A, 0x0B
+PUBLISH, PUBACK, PUBCOMP, PUBREC, PUBREL = 0x0C, 0x0D, 0x0E, 0x0F, 0x10
+SUBSCRIBE, SUBACK, PINGREQ, PINGRESP, DISCONNECT = 0x12, 0x13, 0x16, 0x17, 0x18
+QOS_2 = b"\x40"
+BURST = 50  # How many messages the controller sends without waiting.
+LONGEST_TOPIC = b"bay/" + b"t" * 251
+
+
+def u16(number):
+    return struct.pack(">H", number)
+
+
+def largest_payload(number):
+    return u16(number) * 256
+
+
+class Client:
+    def __init__(self):
+        self.socket = socket.socket(socket.AF_INET, socket.SOCK_DGRAM)
+        self.socket.connect(ADDRESS)
+        self.socket.settimeout(30)
+
+    def ask(self, kind, body):
+        self.send(kind, body)
+        return self.receive()
+
+    def send(self, kind, body):
+        length = bytes([len(body) + 2]) if len(body) < 254 else b"\x01" + u16(len(body) + 4)
+        self.socket.send(length + bytes([kind]) + body)
+
+    def receive(self):
+        reply = self.socket.recv(65535)
+        reply = reply[3:] if reply[0] == 1 else reply[1:]
+        return reply[0], reply[1:]
+
+    def connect(self, name):
+        assert self.ask(CONNECT, b"\x00\x01" + u16(3600) + name) == (CONNACK, b"\x00")
+
+    def wake(self, name):
+        """Returns the payloads that were held for this node."""
+        payloads = []
+        kind, body = self.ask(PINGREQ, name)
+        while kind != PINGRESP:
+            if kind == REGISTER:
+                assert body[4:] == LONGEST_TOPIC
+                kind, body = self.ask(REGACK, body[:4] + b"\x00")
+            assert kind == PUBLISH and body[:1] == QOS_2
+            message_id = body[3:5]
+            payloads.append(body[5:])
+            assert self.ask(PUBREC, message_id) == (PUBREL, message_id)
+            kind, body = self.ask(PUBCOMP, message_id)
+        return payloads
+
+
+def start(folder):
+    command = [os.environ["PROGRAM"], "--listen", "%s:%d" % ADDRESS, "--data", folder + "/data"]
+    return subprocess.Popen(command, stdout=subprocess.PIPE)
+
+
+def wait_until_ready(gateway):
+    assert gateway.stdout.readline().startswith(b"listening on ")
+
+
+def send_noise():
+    rng, stranger = random.Random(1), Client()
+    stranger.socket.send(b"")
+    stranger.socket.send(b"\x01" + u16(65507) + bytes([PUBLISH]) + bytes(65503))
+    for _ in range(100):
+        body = rng.randbytes(rng.randrange(1, 9))
+        stranger.socket.send(bytes([len(body) + 1, body[0] % 32]) + body[1:])
+
+
+def put_to_sleep(nodes, filters):
+    radio = Client()  # A sleeper is known by its id, so they can all use one socket.
+    for name in nodes:
+        radio.connect(name)
+        for pattern in [b"bay/+"] + [b"bay/+/%d" % i for i in range(filters - 1)]:
+            kind, body = radio.ask(SUBSCRIBE, QOS_2 + u16(1) + pattern)
+            assert kind == SUBACK and body[-1] == 0
+        assert radio.ask(DISCONNECT, u16(3600)) == (DISCONNECT, b"")
+
+
+def publish(messages):
+    controller = Client()
+    controller.connect(b"controller")
+    kind, body = controller.ask(REGISTER, u16(0) + u16(1) + LONGEST_TOPIC)
+    assert kind == REGACK and body[-1] == 0
+    topic = body[:2]
+    for first in range(1, messages + 1, BURST):
+        burst = range(first, first + BURST)
+        for number in burst:
+            controller.send(PUBLISH, QOS_2 + topic + u16(number) + largest_payload(number))
+        for number in burst:
+            assert controller.receive() == (PUBREC, u16(number))
+        for number in burst:
+            assert controller.ask(PUBREL, u16(number)) == (PUBCOMP, u16(number))
+    if messages == 500:
+        congestion = (PUBACK, topic + u16(501) + b"\x01")
+        assert controller.ask(PUBLISH, QOS_2 + topic + u16(501)) == congestion
+
+
+def check(node_count, messages, filters):
+    began = time.monotonic()
+
+    def report(stage):
+        print(f"{node_count} nodes, {messages} messages: {stage} at {time.monotonic() - began:.1f} s")
+
+    nodes = [b"node-%d" % i for i in range(node_count)]
+    with tempfile.TemporaryDirectory() as folder:
+        gateway = start(folder)
+        try:
+            wait_until_ready(gateway)
+            send_noise()
+            put_to_sleep(nodes, filters)
+            report("asleep")
+            publish(messages)
+            report("published")
+
+            gateway.kill()
+            gateway.wait()
+            gateway = start(folder)
+            wait_until_ready(gateway)
+            report("restarted")
+
+            expected = [largest_payload(number) for number in range(1, messages + 1)]
+            for name in [nodes[0], nodes[-1]]:
+                node = Client()
+                assert node.wake(name) == expected
+                assert node.wake(name) == []
+            report("two nodes served")
+
+            gateway.terminate()
+            assert gateway.wait(60) == 0
+        finally:
+            gateway.kill()
+            gateway.wait()
+
+
+if sys.argv[1:] == ["--full"]:
+    check(node_count=1999, messages=500, filters=64)
+else:
+    check(node_count=1999, messages=BURST, filters=1)
+    check(node_count=2, messages=500, filters=64)
