@@ -28,7 +28,7 @@ pub fn Inbox.admission(self, message_id: u16) -> Admission {
 }
 
 pub fn Inbox.record(edit self, receipt: Receipt) {
-  require @admission(receipt.message_id) is :fresh
+  proved require @admission(receipt.message_id) is :fresh
   claim every id: u16 {
     @awaits_release(id) == (id == receipt.message_id or (old self).awaits_release(id))
   }

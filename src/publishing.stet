@@ -1,6 +1,6 @@
 // Accepts the messages that clients publish, and holds a copy for each subscriber.
 import sha256
-import ./inbox { Receipt }
+import ./inbox { Inbox, Receipt }
 import ./packet { Packet, Publish, ReturnCode }
 import ./registry
 import ./state { ClientId, Expiry, Mark, Message, Payload, State }
@@ -21,13 +21,21 @@ pub fn publish(edit state: State, edit turn: Turn, client: ClientId, request: Pu
 
 // The message takes effect with its first PUBLISH, which fixes its place in the order.
 fn publish_once(edit state: State, edit turn: Turn, client: ClientId, request: Publish) -> Packet? {
+  // **Exactly once.** A message is only accepted under a fresh id, which is then recorded.
+  claim before accept(_, _, _, _) {
+    Inbox.admission(message_id: request.message_id) returned :fresh
+  }
+
+  claim after accept(_, _, _, _) returned _ { Inbox.record called }
+
   receipt = Receipt { message_id: request.message_id, digest: digest(request) }
 
   // This is either a copy that the PUBREL overtook, or a new message that looks just like the last.
   // Silence suits both. A copy needs no answer, and a new message will be sent again later.
   if state.released.has((client, receipt.message_id, receipt.digest)) { return none }
 
-  match state.session(client).inbox.admission(receipt.message_id) {
+  var inbox = state.session(client).inbox
+  match inbox.admission(receipt.message_id) {
     :repeat => {}
     :no_room => return request.puback(:congestion)
     :fresh => {
@@ -35,7 +43,8 @@ fn publish_once(edit state: State, edit turn: Turn, client: ClientId, request: P
         return request.puback(refusal)
       }
 
-      state.edit_session(client, session => session.inbox.record(receipt))
+      inbox.record(receipt)
+      state.edit_session(client, session => { session.inbox = inbox })
     }
   }
 
@@ -95,6 +104,7 @@ fn has_room(state: State, client: ClientId) -> Bool {
 }
 
 fn hold(edit state: State, client: ClientId, take message: Message) {
+  // allow(slow-guard): it only reads one row.
   require has_room(state, client)
 
   if state.session(client).outbox.is_full() {

@@ -68,7 +68,7 @@ pub fn disconnect(edit state: State, now: Duration, client: ClientId) {
 
 // Losing a client has the same effect as its own DISCONNECT.
 pub fn give_up(edit state: State, edit turn: Turn, client: ClientId) {
-  require state.link(client).is_overdue(turn.now)
+  proved require state.link(client).is_overdue(turn.now)
 
   match state.session(client).presence {
     :active(_) => turn.notices.push("{client} is lost: it missed its keep-alive")
