@@ -8,6 +8,10 @@ import ./state { Address, ClientId, State }
 import ./subscriptions
 import ./turn { Turn }
 
+// Dropping a session removes all of its rows, and one change may only write so much. The rest wait
+// for the next turn.
+const max_give_ups_per_turn = 10
+
 pub fn receive(edit state: State, edit turn: Turn, from: Address, packet: Packet) {
   if packet is :connect(request) {
     outcome = sessions.connect(edit state, turn.now, from, request)
@@ -34,9 +38,12 @@ pub fn restart_timers(edit state: State, now: Duration) {
 // Does whatever has come due.
 pub fn run_timers(edit state: State, edit turn: Turn) {
   publishing.forget_old_releases(edit state, turn.now)
+  var give_ups = 0
   for client in state.links.all_by(it => it.due).through(turn.now.micros()).keys() {
     link = state.link(client)
     if link.is_overdue(turn.now) {
+      if give_ups == max_give_ups_per_turn { continue }
+      give_ups += 1
       sessions.give_up(edit state, edit turn, client)
     } else if link.is_retry_due(turn.now) {
       delivery.retry(edit state, edit turn, client)

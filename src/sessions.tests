@@ -108,3 +108,12 @@ test "a lost node's full backlog gives up its oldest messages, and holds nobody 
   expect gateway.send("node", bench.connect("node"))
     == [:connack(:accepted), :publish(setpoint(1, :at_least_once, "2"))]
 }
+
+test "sessions that expire together are dropped a few at a time" {
+  var gateway = Bench {}
+  for i in 0..25 { gateway.join("node-{i}", is_clean: true) }
+  gateway.wait(1h)
+  expect gateway.state.sessions.size() == 15
+  for _ in 0..2 { gateway.wait(0s) }
+  expect gateway.state.sessions.size() == 0
+}
