@@ -101,6 +101,10 @@ pub fn State.client_at(self, address: Address) -> ClientId? {
   client
 }
 
+pub fn State.addresses(self) -> Set<Address> {
+  Set.of(@sessions.all().values().filter_map(session => session.address))
+}
+
 pub fn State.session(self, client: ClientId) -> Session {
   @sessions.get(client) else panic("the client has a session")
 }

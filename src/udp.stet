@@ -97,8 +97,10 @@ fn Server.receive(self, edit bytes: List<u8>, waits: Bool) -> net.Peer? {
 
 fn Server.forget_strangers(edit self) {
   if @peers.size < 2 * sessions.max_sessions { return }
-  state = database.state()
-  @peers.retain((address, _) => state.client_at(address) is not none)
+
+  // The store may refuse a read while it recovers from a disk error. Then this waits for next time.
+  in_use = tasks.isolated(() => database.state().addresses()) catch _ { return }
+  @peers.retain((address, _) => in_use.has(address))
 }
 
 // A datagram that can't be sent is like one that the network lost.

@@ -78,6 +78,21 @@ def send_noise():
         stranger.socket.send(bytes([len(body) + 1, body[0] % 32]) + body[1:])
 
 
+def check_crowd():
+    """Thousands of strangers don't make the gateway forget how to reach a subscriber."""
+    subscriber, publisher = Client(), Client()
+    subscriber.ask(CONNECT, b"\x04\x01" + u16(3600) + b"subscriber")
+    publisher.ask(CONNECT, b"\x04\x01" + u16(3600) + b"publisher")
+    assert subscriber.ask(SUBSCRIBE, b"\x02" + u16(1) + b"t1")[0] == SUBACK
+    for _ in range(6000):
+        assert Client().ask(PINGREQ, b"") == (DISCONNECT, b"")
+    message = b"\x02t1" + u16(0) + b"21"
+    publisher.send(PUBLISH, message)
+    assert subscriber.receive() == (PUBLISH, message)
+    for client in [subscriber, publisher]:
+        assert client.ask(DISCONNECT, b"") == (DISCONNECT, b"")
+
+
 def put_to_sleep(nodes, filters):
     radio = Client()  # A sleeper is known by its id, so they can all use one socket.
     for name in nodes:
@@ -119,6 +134,7 @@ def check(node_count, messages, filters):
         try:
             wait_until_ready(gateway)
             send_noise()
+            check_crowd()
             put_to_sleep(nodes, filters)
             report("asleep")
             publish(messages)
