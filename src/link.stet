@@ -1,12 +1,12 @@
 // Whether a client is listening, and its timers. A time here is how long the gateway has been
 // running, so setting the machine's clock changes nothing.
 
-pub const retry_interval = 5s
-pub const quick_tries = 5
-pub const slow_retry_interval = 60s
+const retry_interval = 5s
+const quick_tries = 5
+const slow_retry_interval = 60s
 
 // How long the session of a client that's lost or disconnected is kept.
-pub const retention = 24h * 7
+const retention = 24h * 7
 
 // What a client last said that it would do. One that has been lost is away.
 pub type Presence = active(keep_alive_seconds: u16) | asleep(seconds: u16) | away
@@ -54,7 +54,11 @@ pub fn Link.extend(edit self, now: Duration, presence: Presence) {
 }
 
 // A node isn't overdue while it's being sent its backlog, since its sleep only starts afterward.
-pub fn Link.is_overdue(self, now: Duration) -> Bool { not @is_awake and now >= @give_up_at }
+pub fn Link.is_overdue(self, now: Duration) -> Bool {
+  claim if result { now >= @give_up_at }
+
+  not @is_awake and now >= @give_up_at
+}
 
 // Nothing comes due for this client before this time.
 pub fn Link.next_timer(self) -> Duration {

@@ -8,7 +8,7 @@ import ./subscriptions
 import ./turn { Turn }
 
 // How long the network is assumed to be able to delay a datagram.
-pub const max_delay = 30s
+const max_delay = 30s
 
 // Returns the reply to a PUBLISH.
 pub fn publish(edit state: State, edit turn: Turn, client: ClientId, request: Publish) -> Packet? {
@@ -92,6 +92,7 @@ fn accept(edit state: State, edit turn: Turn, publisher: ClientId, request: Publ
   }
 
   for client, granted in subscribers {
+    // allow(slow-guard): checking for room only reads one row.
     hold(edit state, client, Message { topic, qos: request.qos.lower(granted), payload })
     turn.to_serve.add(client)
   }
@@ -104,7 +105,6 @@ fn has_room(state: State, client: ClientId) -> Bool {
 }
 
 fn hold(edit state: State, client: ClientId, take message: Message) {
-  // allow(slow-guard): it only reads one row.
   require has_room(state, client)
 
   if state.session(client).outbox.is_full() {
