@@ -3,6 +3,14 @@
 ## Open questions
 - **Should held setpoints survive a restart of the gateway?** SPEC.md doesn't say. A node may sleep
   for most of a day, so they do: everything is on disk before it's acknowledged.
+- **How late can a datagram be?** The protocol can't tell a very late QoS 2 PUBLISH from a new one.
+  Rule 2 assumes that none is over 30 s late, that a PUBREL doesn't arrive after its id has been used
+  again, and that the network doesn't let the gateway's PUBREL overtake its own repeated PUBLISH on
+  the way to a node. It holds however many datagrams are lost.
+- **Should one full backlog stop a setpoint for everyone?** It does, at QoS 1 and 2, until that node
+  wakes or is lost. The alternative was to acknowledge a setpoint that a live node would never get.
+- **Is 18 hours of sleep enough?** The protocol's duration stops at 65,535 s, so a node can't
+  announce more.
 
 ## Rules that must always hold
 1. My node gets its setpoints in the order that the gateway accepted them.
@@ -10,7 +18,39 @@
    dozes off.
 3. My node is never given up for lost before the sleep that it announced is over.
 4. A setpoint that the gateway acknowledged is kept for every subscriber that isn't lost or
-   disconnected, even through a power cut. If there's no room, my controller is told so.
+   disconnected, even through a power cut. If there's no room, my controller is told so. Only the
+   node itself can throw it away, by refusing it or by asking for a clean session.
 5. No setpoint is sent to my node while it's asleep, and it isn't told to go back to sleep while
    one is still waiting.
 6. No datagram, however malformed, stops the gateway.
+
+## Other rules
+- A message is accepted, and takes its place in the order, at its first PUBLISH and not its PUBREL.
+- A QoS 2 PUBLISH with an unreleased id is a repeat, whatever it holds. So a controller that has
+  forgotten its exchanges must connect with a clean session.
+- For 30 s after a PUBREL, a PUBLISH with the same id, topic and payload gets no answer. If it's
+  really a new message, a later retry is accepted.
+- A repeated QoS 1 PUBLISH is accepted again, so a late one can follow a newer setpoint. QoS 0
+  messages are held and sent in order, but nothing stops the network from losing or reordering them.
+- A client gets one copy of a message, at the highest QoS among its matching subscriptions, but no
+  higher than the message's own. A leading wildcard doesn't match a name that begins with `$`.
+- A message that a node refuses as not supported is dropped, and that's logged. So is one whose
+  REGISTER or short name it calls invalid. After an invalid topic id, it gets a REGISTER and the
+  message again, and after congestion, a retry.
+- A topic name keeps its id for good, and names are never removed. A client may only publish with
+  an id that it has been told in its session.
+- A client id has 1 to 23 bytes. Ids and names are UTF-8, and a packet with anything else is ignored.
+- A client is recognized by its address and port. Only a CONNECT, or a sleeper's ping that gives its
+  id, moves it to another.
+- Any packet from a sleeper starts its time again, and it may publish or subscribe without
+  connecting. Any ping wakes it.
+- A ping that gives a client's id is answered once its backlog is empty, even if it's active.
+- A DISCONNECT with a duration of 0 is an ordinary one. A keep-alive of 0 counts as 65,535 s.
+- A CONNECT is always taken at its word, even a late copy: it ends a sleep, and if it's clean, it
+  drops the session.
+- A CONNACK can't say whether a session was kept, so a client that was told DISCONNECT should
+  subscribe again.
+- A packet from an unknown address gets a DISCONNECT, unless it's a CONNECT or a DISCONNECT itself.
+- After a restart or a failed save, every client gets its full time again, and the 7 days too. After
+  a restart, an active client is sent nothing until it has been heard from.
+- A packet whose effect can't be saved gets no reply.
