@@ -199,3 +199,46 @@ test "with a full disk, nothing is acknowledged and no node is lost" {
     expect collect() == ["21"]
   })
 }
+
+// ## A ping that's waiting to be read
+// In each of these the node pings in time, and its deadline passes before the gateway reads that.
+
+fn post(client: Str, request: Packet) {
+  udp_connect_to(client, 8090)
+  _ = write_bytes(client, packet.encode(request) else panic("the packet is too long"), 0s)
+}
+
+test "a node isn't lost while its ping is behind a crowd, waiting for a slow disk" {
+  crowd = each(0, 15, 16, 40)  // A batch has 16 datagrams.
+  with_sleeper(20, () => {
+    since = checkpoint()
+    wait(15s)
+    set_disk_fault(:slow(20s))
+    post("controller", :register(0, 2, "bay/vent"))
+    wait(1s)
+    set_disk_fault(:ok)
+    for _ in 0..crowd { post("stranger", :pingreq("")) }
+    post("node", :pingreq("node"))
+    wait(15s)
+    expect send_bytes("node", []) is none
+    wait(10s)
+    expect send_bytes("node", []) == :pingresp
+    expect not since.was_logged("is lost")
+  })
+}
+
+test "a node isn't lost because the gateway was frozen when it pinged" {
+  with_sleeper(20, () => {
+    since = checkpoint()
+    wait(15s)
+    simulate(only: [], () => {
+      scenarios.main_host().pause(20s)
+      wait(1s)
+      post("node", :pingreq("node"))
+      wait(20s)
+    })
+
+    expect send_bytes("node", []) == :pingresp
+    expect not since.was_logged("is lost")
+  })
+}

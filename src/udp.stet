@@ -17,27 +17,31 @@ const max_batch_size = 16
 
 type Server {
   socket: net.Socket,
+  started: MonotonicTime,
   // Only a datagram's sender can be replied to, and a Peer can't be saved. So after a restart,
   // nothing is sent to a client until it has been heard from.
   peers: Map<Address, net.Peer> = Map(),
 }
 
-data Batch { datagrams: List<Datagram>, is_caught_up: Bool }
+data Batch {
+  datagrams: List<Datagram>,
+  now: Duration,
+  is_caught_up: Bool,  // Every datagram that had arrived by `now` has been read.
+}
 
 data SocketFailed {}
 
 // Runs until it's canceled, or fails if the socket does.
 pub fn serve(address: net.Address) {
-  var server = Server { socket: net.listen_udp(address.host, address.port) }
+  socket = net.listen_udp(address.host, address.port)
+  var server = Server { socket, started: Clock.monotonic() }
   Console.line("listening on {address}")
-  started = Clock.monotonic()
   var may_have_missed_pings = true
   while not tasks.is_canceled() {
     batch = server.receive_batch()
-    now = Clock.monotonic() - started
     turn = tasks.isolated(
       limits: tasks.request_limits,
-      () => apply(batch, now, may_have_missed_pings),
+      () => apply(batch, may_have_missed_pings),
     ) catch e {
       // Nothing is acknowledged, so the clients will send these again.
       if not tasks.is_canceled() { Log.line("couldn't save a change: {e}") }
@@ -51,15 +55,17 @@ pub fn serve(address: net.Address) {
   }
 }
 
-fn apply(batch: Batch, now: Duration, may_have_missed_pings: Bool) -> Turn {
+fn apply(batch: Batch, may_have_missed_pings: Bool) -> Turn {
+  // A client isn't timed out while its packet may still be waiting to be read.
+  claim before gateway.run_timers(_, _) { batch.is_caught_up }
+
   database.change(rules.no_caller(), (state, _) => {
-    var turn = Turn { now }
-    if may_have_missed_pings { gateway.restart_timers(edit state, now) }
+    var turn = Turn { now: batch.now }
+    if may_have_missed_pings { gateway.restart_timers(edit state, batch.now) }
     for datagram in batch.datagrams {
       gateway.receive(edit state, edit turn, datagram.address, datagram.packet)
     }
 
-    // A client isn't timed out while its packet may still be waiting to be read.
     if batch.is_caught_up { gateway.run_timers(edit state, edit turn) }
     turn
   })
@@ -67,32 +73,41 @@ fn apply(batch: Batch, now: Duration, may_have_missed_pings: Bool) -> Turn {
 
 // Waits a tick at most for the first datagram, and not at all for the others.
 fn Server.receive_batch(edit self) -> Batch {
+  // A wait that timed out doesn't show that nothing arrived, since the process may have been
+  // frozen.
+  claim if succeeds and result.is_caught_up { last Udp.receive_now returned :empty }
+
   @forget_strangers()
   var datagrams = List<Datagram>(), bytes = List<u8>()
-  for count in 0..max_batch_size {
+  if @wait_for_datagram(edit bytes) is some(peer) { @add_datagram(edit datagrams, peer, bytes) }
+  for _ in 1..max_batch_size {
     bytes.clear()
-    peer = @receive(edit bytes, waits: count == 0)
-      else return Batch { datagrams, is_caught_up: true }
-    packet = packet.decode(bytes) else continue
-    address = "{peer.endpoint() else panic("a UDP sender has an address")}%{peer.zone}"
-    @peers[address] = peer
-    datagrams.push(Datagram { address, packet })
+    now = @now()  // This comes before the read, so that a ping can't arrive unseen in between.
+    match Udp.receive_now(@socket, edit bytes, max_datagram_size) {
+      :ok(_, peer) => @add_datagram(edit datagrams, peer, bytes)
+      :empty => return Batch { datagrams, now, is_caught_up: true }
+      :refused | :closed => break
+    }
   }
 
-  Batch { datagrams, is_caught_up: false }
+  Batch { datagrams, now: @now(), is_caught_up: false }
 }
 
-fn Server.receive(self, edit bytes: List<u8>, waits: Bool) -> net.Peer? {
-  if not waits {
-    :ok(_, peer) = Udp.receive_now(@socket, edit bytes, max_datagram_size) else return none
-    return peer
-  }
+fn Server.now(self) -> Duration { Clock.monotonic() - @started }
 
+fn Server.wait_for_datagram(self, edit bytes: List<u8>) -> net.Peer? {
   match tasks.limit_waits(tick, () => Udp.receive(@socket, edit bytes, max_datagram_size)) {
     :ok(_, peer) => peer
     :refused | :timed_out | :canceled => none
     :closed | :malformed => fail SocketFailed {}
   }
+}
+
+fn Server.add_datagram(edit self, edit datagrams: List<Datagram>, peer: net.Peer, bytes: [u8]) {
+  packet = packet.decode(bytes) else return
+  address = "{peer.endpoint() else panic("a UDP sender has an address")}%{peer.zone}"
+  @peers[address] = peer
+  datagrams.push(Datagram { address, packet })
 }
 
 fn Server.forget_strangers(edit self) {
