@@ -46,8 +46,13 @@
   connecting. Any ping wakes it.
 - A ping that gives a client's id is answered once its backlog is empty, even if it's active.
 - A DISCONNECT with a duration of 0 is an ordinary one. A keep-alive of 0 counts as 65,535 s.
-- A CONNECT is always taken at its word, even a late copy: it ends a sleep, and if it's clean, it
-  drops the session.
+- For 30 s after a node announces a sleep, or the gateway restarts, a CONNECT or a DISCONNECT from
+  that sleeper's address may be a late copy. Any other is taken at its word.
+  - Such a DISCONNECT is answered, but leaves it asleep, for the longer of the two durations.
+  - Such a clean CONNECT gets no answer. If it's real, a later retry is accepted.
+  - Any other such CONNECT gets a CONNACK and a PINGREQ, and the node counts as asleep until it sends
+    the PINGRESP. It's asked again at each packet, until it says that it's asleep. Either way it's
+    allowed the longer of its sleep and its keep-alive.
 - A CONNACK can't say whether a session was kept, so a client that was told DISCONNECT should
   subscribe again.
 - A packet from an unknown address gets a DISCONNECT, unless it's a CONNECT or a DISCONNECT itself.

@@ -14,7 +14,7 @@ const max_give_ups_per_turn = 10
 
 pub fn receive(edit state: State, edit turn: Turn, from: Address, packet: Packet) {
   if packet is :connect(request) {
-    outcome = sessions.connect(edit state, turn.now, from, request)
+    outcome = sessions.connect(edit state, turn.now, from, request) else return
     turn.send(from, :connack(outcome))
     if outcome is not :accepted { return }
   }
@@ -24,7 +24,11 @@ pub fn receive(edit state: State, edit turn: Turn, from: Address, packet: Packet
   state.extend_deadline(client, turn.now)
   if answer(edit state, edit turn, client, packet) is some(reply) { turn.send(from, reply) }
 
-  if state.sessions.has(client) { turn.to_serve.add(client) }
+  if state.sessions.has(client) {
+    if state.link(client).is_being_asked { turn.send(from, :pingreq("")) }
+    turn.to_serve.add(client)
+  }
+
   for each in replace(edit turn.to_serve, Set()) { delivery.serve(edit state, edit turn, each) }
 }
 
@@ -108,6 +112,10 @@ fn answer(edit state: State, edit turn: Turn, client: ClientId, packet: Packet) 
       delivery.acknowledge(edit state, client, :pubcomp, message_id)
       none
     }
-    :connect(_) | :connack(_) | :suback(_, _) | :unsuback(_) | :pingresp => none
+    :pingresp => {
+      sessions.confirm(edit state, client)
+      none
+    }
+    :connect(_) | :connack(_) | :suback(_, _) | :unsuback(_) => none
   }
 }

@@ -8,15 +8,23 @@ const slow_retry_interval = 60s
 // How long the session of a client that's lost or disconnected is kept.
 const retention = 24h * 7
 
+// How long the network is assumed to be able to delay a datagram.
+pub const max_delay = 30s
+
 // What a client last said that it would do. One that has been lost is away.
 pub type Presence = active(keep_alive_seconds: u16) | asleep(seconds: u16) | away
+
+// A client turns its keep-alive off by giving 0, which counts as the longest.
+pub fn keep_alive_seconds(given: u16) -> u16 {
+  if given == 0 { 0xffff } else { given }
+}
 
 // How long a client may be silent before it's lost, or if it's away, forgotten. The extra half
 // allows for a node's slow clock and for pings that don't arrive.
 fn Presence.patience(self) -> Duration {
   match self {
-    :active(0) => Duration.from_ms(0xffff * 1_500)  // It has turned its keep-alive off.
-    :active(seconds) | :asleep(seconds) => Duration.from_ms(Int(seconds) * 1_500)
+    :active(given) => Duration.from_ms(Int(keep_alive_seconds(given)) * 1_500)
+    :asleep(seconds) => Duration.from_ms(Int(seconds) * 1_500)
     :away => retention
   }
 }
@@ -28,11 +36,18 @@ pub type Link {
   // This is set while the gateway is waiting for a response.
   pub readonly retry_at: Duration? = none,
   tries: Size = 0,
+  // Until this time, a packet may arrive that the client sent before it announced its sleep.
+  pub readonly doubt_until: Duration,
+  // The client has sent a CONNECT that may be a late copy, and is being asked if it's really there.
+  pub is_being_asked: Bool = false,
 }
 
+// After a restart, any sleeper may have only just announced its sleep.
 pub fn Link.new(now: Duration, presence: Presence) -> Link {
-  Link { give_up_at: now + presence.patience() }
+  Link { give_up_at: now + presence.patience(), doubt_until: now + max_delay }
 }
+
+pub fn Link.start_doubting(edit self, now: Duration) { @doubt_until = now + max_delay }
 
 // ## Giving up
 

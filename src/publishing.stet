@@ -1,14 +1,12 @@
 // Accepts the messages that clients publish, and holds a copy for each subscriber.
 import sha256
 import ./inbox { Inbox, Receipt }
+import ./link { max_delay }
 import ./packet { Packet, Publish, ReturnCode }
 import ./registry
 import ./state { ClientId, Expiry, Mark, Message, Payload, State }
 import ./subscriptions
 import ./turn { Turn }
-
-// How long the network is assumed to be able to delay a datagram.
-const max_delay = 30s
 
 // Returns the reply to a PUBLISH.
 pub fn publish(edit state: State, edit turn: Turn, client: ClientId, request: Publish) -> Packet? {

@@ -1,15 +1,21 @@
 // How a client comes and goes.
-import ./link { Presence }
+import ./link { Presence, keep_alive_seconds }
 import ./packet { Connect, Packet, ReturnCode }
 import ./state { Address, ClientId, Session, State }
 import ./turn { Turn }
 
 pub const max_sessions = 2_000
 
-pub fn connect(edit state: State, now: Duration, from: Address, request: Connect) -> ReturnCode {
+// Returns none if the CONNECT gets no answer.
+pub fn connect(edit state: State, now: Duration, from: Address, request: Connect) -> ReturnCode? {
   client = ClientId.of(request.client) else return :not_supported
   if not request.is_supported() { return :not_supported }
   if not state.sessions.has(client) and state.sessions.size() >= max_sessions { return :congestion }
+
+  if state.sessions.get(client)?.address == from
+      and fresh_sleep(state, now, client) is some(seconds) {
+    return connect_in_doubt(edit state, client, request, seconds)
+  }
 
   if request.is_clean { state.end_session(client) }
   if not state.sessions.has(client) { state.sessions.insert(client, Session { is_clean: false }) }
@@ -35,7 +41,10 @@ pub fn identify(edit state: State, from: Address, packet: Packet) -> ClientId? {
 fn set_presence(edit state: State, now: Duration, client: ClientId, presence: Presence) {
   state.edit_session(client, session => { session.presence = presence })
   state.extend_deadline(client, now)
-  state.edit_link(client, link => link.end_wake())
+  state.edit_link(client, link => {
+    link.end_wake()
+    link.is_being_asked = false
+  })
 }
 
 // Whoever had the address before keeps its session, since a router may have given its port away.
@@ -49,18 +58,31 @@ fn move_to(edit state: State, client: ClientId, address: Address) {
 }
 
 pub fn sleep(edit state: State, now: Duration, client: ClientId, seconds: u16) {
-  set_presence(edit state, now, client, :asleep(seconds))
+  longest = max(seconds, fresh_sleep(state, now, client) else 0)
+  set_presence(edit state, now, client, :asleep(longest))
+  state.edit_link(client, link => link.start_doubting(now))
 }
 
 // Returns the reply to a keep-alive ping. A wake-up ping gets its own once the backlog is empty.
 pub fn ping(edit state: State, client: ClientId, gives_id: Bool) -> Packet? {
   // A client that gives its id believes that it's asleep, even if its DISCONNECT never arrived.
   if not gives_id and state.session(client).presence is :active(_) { return :pingresp }
-  state.edit_link(client, link => link.wake())
+  state.edit_link(client, link => {
+    link.wake()
+    if gives_id { link.is_being_asked = false }
+  })
+
   none
 }
 
 pub fn disconnect(edit state: State, now: Duration, client: ClientId) {
+  match fresh_sleep(state, now, client) {
+    some(seconds) => set_presence(edit state, now, client, :asleep(seconds))
+    none => leave(edit state, now, client)
+  }
+}
+
+fn leave(edit state: State, now: Duration, client: ClientId) {
   if state.session(client).is_clean { return state.end_session(client) }
   set_presence(edit state, now, client, :away)
   state.edit_session(client, session => { session.address = none })
@@ -79,5 +101,43 @@ pub fn give_up(edit state: State, edit turn: Turn, client: ClientId) {
     }
   }
 
-  disconnect(edit state, turn.now, client)
+  leave(edit state, turn.now, client)
+}
+
+// ## Late copies
+// A CONNECT or a DISCONNECT has no number, so one that comes soon after a node has announced its
+// sleep may have been sent before that. It mustn't end the sleep or shorten it.
+
+// The length of a client's sleep, if it was announced so recently that it may have overtaken
+// others.
+fn fresh_sleep(state: State, now: Duration, client: ClientId) -> u16? {
+  :asleep(seconds) = state.session(client).presence else return none
+  if now < state.link(client).doubt_until { seconds } else { none }
+}
+
+// The node stays asleep until it answers a PINGREQ, as only a connected client does.
+fn connect_in_doubt(
+  edit state: State,
+  client: ClientId,
+  request: Connect,
+  seconds: u16,
+) -> ReturnCode? {
+  // A CONNACK would say that the session was dropped. A real CONNECT will be sent again later.
+  if request.is_clean { return none }
+
+  state.edit_session(client, session => {
+    session.is_clean = false
+    session.presence = :asleep(max(seconds, keep_alive_seconds(request.keep_alive)))
+  })
+
+  state.edit_link(client, link => { link.is_being_asked = true })
+  :accepted
+}
+
+// Acts on a PINGRESP. That could be a late copy too, so the client keeps the longer time.
+pub fn confirm(edit state: State, client: ClientId) {
+  :asleep(seconds) = state.session(client).presence else return
+  if not state.link(client).is_being_asked { return }
+  state.edit_session(client, session => { session.presence = :active(seconds) })
+  state.edit_link(client, link => { link.is_being_asked = false })
 }

@@ -117,3 +117,77 @@ test "sessions that expire together are dropped a few at a time" {
   for _ in 0..2 { gateway.wait(0s) }
   expect gateway.state.sessions.size() == 0
 }
+
+// ## Late copies
+
+const asking: List<Packet> = [:connack(:accepted), :pingreq("")]
+
+// The node has a keep-alive of 2 s, has just announced an hour's sleep, and has a setpoint waiting.
+fn with_new_sleeper(is_clean: Bool = false) -> Bench {
+  var gateway = greenhouse(:at_least_once)
+  _ = gateway.send("node", bench.connect("node", is_clean, keep_alive: 2))
+  gateway.sleep("node", 3_600)
+  _ = gateway.subscribe("node", "bay/heat", :at_least_once)
+  gateway.set_heat("21")
+  gateway
+}
+
+fn held_setpoint() -> Packet { :publish(setpoint(1, :at_least_once, "21")) }
+
+test "a late CONNECT or DISCONNECT doesn't end a sleep, shorten it or drop its backlog" {
+  var gateway = with_new_sleeper(is_clean: each(true, false))
+  gateway.wait(each(0s, 30s - 1ms))
+  if each(true, false) { gateway.restart() }
+  (late, replies) = each(
+    (bench.connect("node", keep_alive: 2), asking),
+    (bench.connect("node", is_clean: true, keep_alive: 2), List<Packet>()),
+    (:disconnect(none), [:disconnect(none)]),
+    (:disconnect(2), [:disconnect(none)]),
+  )
+  for _ in 0..2 { expect gateway.send("node", late) == replies }
+
+  gateway.set_heat("22")
+  if each(true, false) { gateway.restart() }
+  gateway.wait(1h)
+  expect gateway.read("node") == []
+  expect gateway.backlog("node") == ["21", "22"]
+  expect gateway.send("node", :pingreq("node")) == [held_setpoint()]
+}
+
+test "a node that really connects so soon is served once it answers a PINGREQ" {
+  var gateway = with_new_sleeper()
+  expect gateway.send("node", :pingresp) == []
+  expect gateway.send("node", bench.connect("node", keep_alive: 2)) == asking
+  expect gateway.send("node", :pingresp) == [held_setpoint()]
+  expect gateway.state.session("node").presence == :active(3_600)
+
+  expect gateway.send("node", :disconnect(none)) == [:disconnect(none)]
+  expect gateway.state.session("node").presence == :away
+}
+
+test "if that PINGREQ is lost, the node has its whole keep-alive, and is asked again" {
+  var gateway = with_new_sleeper()
+  expect gateway.send("node", bench.connect("node", keep_alive: each(u16(0), 0xffff))) == asking
+  gateway.wait(18h)
+  expect gateway.send("node", :pingreq("")) == [:pingreq(""), held_setpoint()]
+  expect gateway.send("node", :pingresp) == []
+  expect gateway.send("node", setpoint(1, :at_least_once, "21").puback(:accepted)) == [:pingresp]
+}
+
+test "a CONNECT is taken at its word after half a minute, or from another address" {
+  var gateway = with_new_sleeper()
+  (delay, from) = each((30s, "node"), (0s, "new port"))
+  is_clean = each(true, false)
+  gateway.wait(delay)
+  expect gateway.send(from, bench.connect("node", is_clean, keep_alive: 2))
+    == if is_clean { [:connack(:accepted)] } else { [:connack(:accepted), held_setpoint()] }
+  expect gateway.state.session("node").presence == :active(2)
+}
+
+test "a DISCONNECT is taken at its word after half a minute" {
+  var gateway = with_new_sleeper()
+  (seconds, presence) = each((u16(2), Presence.asleep(2)), (0, :away))
+  gateway.wait(30s)
+  gateway.sleep("node", seconds)
+  expect gateway.state.session("node").presence == presence
+}
