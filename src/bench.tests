@@ -1,18 +1,31 @@
 // A gateway with no network, disk or clock, for tests. A client's address is the same as its id,
-// unless a test says otherwise.
+// unless a test says otherwise. Whatever the test, all that's sent to a sleeper is checked.
 import ./gateway
 import ./packet { Connect, Packet, Publish, Qos }
 import ./state { State }
 import ./turn { Datagram, Turn }
 
-pub data Bench { state: State = State {}, now: Duration = 0s, unread: List<Datagram> = [] }
+pub data Bench {
+  state: State = State {},
+  now: Duration = 0s,
+  unread: List<Datagram> = [],
+  // The addresses that have pinged, and haven't had a PINGRESP or sent a DISCONNECT since. This
+  // comes from the packets alone, and not from what the gateway believes.
+  woken: Set<Text> = Set(),
+}
 
 // Sends a packet, and returns all that has been sent to that address since it last looked.
 pub fn Bench.send(edit self, from: Str, packet: Packet) -> List<Packet> {
+  @post(from, packet)
+  @read(from)
+}
+
+pub fn Bench.post(edit self, from: Str, packet: Packet) {
+  if packet is :pingreq(_) { @woken.add(from) }
+  if packet is :disconnect(_) { @woken.swap_remove(from) }
   var turn = Turn { now: @now }
   gateway.receive(edit @state, edit turn, from, packet)
-  @unread.append(turn.outgoing)
-  @read(from)
+  @collect(turn)
 }
 
 // Jumps ahead, and then runs the timers once.
@@ -20,13 +33,37 @@ pub fn Bench.wait(edit self, time: Duration) {
   @now += time
   var turn = Turn { now: @now }
   gateway.run_timers(edit @state, edit turn)
-  @unread.append(turn.outgoing)
+  @collect(turn)
+}
+
+fn Bench.collect(edit self, turn: Turn) {
+  for datagram in turn.outgoing {
+    expect packet.encode(datagram.packet) is not none
+    if is_part_of_delivery(datagram.packet) or datagram.packet is :pingresp {
+      @expect_listener(datagram)
+    }
+
+    if datagram.packet is :pingresp { @woken.swap_remove(datagram.address) }
+    @unread.push(datagram)
+  }
+}
+
+pub fn is_part_of_delivery(sent: Packet) -> Bool {
+  sent is :publish(_) | :register(_, _, _) | :pubrel(_)
+}
+
+fn Bench.expect_listener(self, datagram: Datagram) {
+  client = @state.client_at(datagram.address) else panic("nobody is at {datagram.address}")
+  if @state.session(client).presence is :active(_) { return }
+  expect @woken.has(datagram.address)
+  if datagram.packet is :pingresp { expect @backlog(client) == [] }
 }
 
 // Loses all that isn't saved.
 pub fn Bench.restart(edit self) {
   @state.links.clear()
   @state.released_until.clear()
+  @woken.clear()
   gateway.restart_timers(edit @state, @now)
 }
 

@@ -29,6 +29,7 @@ fn Controller.handle(edit self, packet: Packet) {
 data Node {
   name: Text,
   is_radio_on: Bool = false,
+  last_heard: Duration = 0s,  // when a packet of its last reached the gateway
   unreleased: Set<u16> = Set(),
   applied: List<Text> = [],
 }
@@ -124,13 +125,19 @@ fn World.pass_a_second(edit self) {
   now = @gateway.now
   arrivals = @uplink.filter(each => each.0 <= now)
   @uplink.retain(each => each.0 > now)
-  var turn = Turn { now }
-  for (_, from, packet) in arrivals { receive(edit @gateway.state, edit turn, from, packet) }
-  @gateway.unread.append(turn.outgoing)
+  for (_, from, packet) in arrivals {
+    if edit @nodes.first_where(node => node.name == from) is some(node) { node.last_heard = now }
+    @gateway.post(from, packet)
+  }
 
   if @rng.below(100) == 0 { @gateway.restart() }
   @gateway.wait(1s)
   for datagram in replace(edit @gateway.unread, []) {
+    // A node that has dozed off gets five tries, 5 s apart, and is then left alone.
+    if @nodes.first_where(node => node.name == datagram.address) is some(node) {
+      expect @gateway.now <= node.last_heard + 20s
+    }
+
     for _ in 0..@copies() { @deliver(datagram.address, datagram.packet) }
   }
 }
@@ -177,6 +184,13 @@ type Small = u16 where it <= 2
 type Name = ann | bob
 type Topic = ab | long | wild
 
+table Pause   | length: Duration {
+  instant     | 0s
+  second      | 1s
+  retry       | 5s
+  half_minute | 30s
+}
+
 type Step =
   | connect(Name, is_clean: Bool)
   | register(Topic)
@@ -186,6 +200,8 @@ type Step =
   | refuse(is_regack: Bool, topic: Small, id: Small, outcome: packet.ReturnCode)
   | ping(Name?)
   | disconnect(Small)
+  | confirm
+  | restart
   | other(Packet)
 
 table text_of(topic: Topic) -> Str {
@@ -194,7 +210,7 @@ table text_of(topic: Topic) -> Str {
   :wild => "#"
 }
 
-fn Step.packet(self) -> Packet {
+fn Step.packet(self) -> Packet? {
   match self {
     :connect(name, is_clean) => bench.connect(name.name, is_clean, keep_alive: 30)
     :register(topic) => :register(0, 1, text_of(topic))
@@ -214,12 +230,15 @@ fn Step.packet(self) -> Packet {
     }
     :ping(name) => :pingreq(name?.name else "")
     :disconnect(seconds) => :disconnect(seconds)
+    :confirm => :pingresp
+    :restart => none
     :other(packet) => packet
   }
 }
 
 test "no packets make the gateway panic, mislay a message, or send one to a sleeper" (
-  steps: List<(Name, Step, Small)>,
+  steps: List<(Name, Step, Pause)>,
+  starts_asleep: Bool,
 ) {
   var gateway = Bench {}
   for name in Name.all {
@@ -227,22 +246,36 @@ test "no packets make the gateway panic, mislay a message, or send one to a slee
     _ = gateway.subscribe(name.name, "#", :exactly_once)
   }
 
-  _ = gateway.register("ann", "a/b")
+  topic = gateway.register("ann", "a/b")
+  if starts_asleep {
+    // Random steps seldom leave a sleeper with a message in flight, where a retry could go wrong.
+    gateway.post("ann", :publish(packet.Publish {
+      ..setpoint(1, :exactly_once, ""),
+      topic: :registered(topic),
+    }))
+
+    gateway.post("bob", :disconnect(600))
+    gateway.unread.clear()
+  }
+
   for (from, step, pause) in steps {
     sleepers = gateway.state.sessions.all().keys().filter(client => {
       gateway.state.session(client).presence is :asleep(_)
         and not gateway.state.link(client).is_awake
     })
 
-    request = step.packet()
-    sent = gateway.send(from.name, request) + gateway.unread.map(each => each.packet)
-    expect sent.all(each => packet.encode(each) is not none)
+    if step.packet() is some(request) {
+      _ = gateway.send(from.name, request)
+    } else {
+      gateway.restart()
+    }
+
+    gateway.wait(pause.length)
     for client in sleepers {
       address = gateway.state.sessions.get(client)?.address else continue
       if address != from.name { expect gateway.read(address) == [] }
     }
 
-    gateway.wait([0s, 1s, 5s][pause])
     gateway.unread.clear()
     expect_consistent(gateway.state)
   }
