@@ -7,6 +7,16 @@
   Rule 2 assumes that none is over 30 s late, that a PUBREL doesn't arrive after its id has been used
   again, and that the network doesn't let the gateway's PUBREL overtake its own repeated PUBLISH on
   the way to a node. It holds however many datagrams are lost.
+- **Which late packets may be believed?** A late CONNECT or DISCONNECT can't end or shorten a sleep,
+  if it's under 30 s late and the node hasn't changed its address meanwhile. These can't be told from
+  real ones, so they're believed, and rules 2 to 5 hold only that far:
+  - A late ping wakes a node for up to five tries, and a late PINGRESP after a late CONNECT makes it
+    active. It may then be sent setpoints while asleep, and those at QoS 0 are gone.
+  - A late CONNECT or DISCONNECT counts if its client is active or already lost. If that ends a clean
+    session, or the CONNECT is clean, the backlog and the unreleased QoS 2 ids go too.
+  - A late acknowledgment from before a clean CONNECT counts for a new message with the same id.
+- **May a node that really changes its mind be kept waiting?** For 30 s after it announces a sleep it
+  is, a little (see Other rules). The alternative was to let a late copy end the sleep.
 - **Should one full backlog stop a setpoint for everyone?** It does, at QoS 1 and 2, until that node
   wakes or is lost. The alternative was to acknowledge a setpoint that a live node would never get.
 - **Is 18 hours of sleep enough?** The protocol's duration stops at 65,535 s, so a node can't
@@ -23,6 +33,9 @@
 5. No setpoint is sent to my node while it's asleep, and it isn't told to go back to sleep while
    one is still waiting.
 6. No datagram, however malformed, stops the gateway.
+
+A sleep counts from when the gateway reads the DISCONNECT that announces it, and again from each later
+packet. Rules 2 to 5 have the limits on late datagrams that are given above.
 
 ## Other rules
 - A message is accepted, and takes its place in the order, at its first PUBLISH and not its PUBREL.
