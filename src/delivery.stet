@@ -9,11 +9,15 @@ import ./turn { Turn }
 
 // Sends what comes next, unless the gateway is already waiting for a response.
 pub fn serve(edit state: State, edit turn: Turn, client: ClientId) {
+  claim if (old state).is_in_step() { state.is_in_step() }
+
   if state.link(client).retry_at is none { transmit(edit state, edit turn, client) }
 }
 
 // A node that stops responding is taken to be asleep again, and its next ping resumes the exchange.
 pub fn retry(edit state: State, edit turn: Turn, client: ClientId) {
+  claim if (old state).is_in_step() { state.is_in_step() }
+
   if state.link(client).has_dozed_off() {
     state.edit_link(client, link => link.end_wake())
     state.extend_deadline(client, turn.now)
@@ -29,6 +33,8 @@ fn listening_address(state: State, client: ClientId) -> Address? {
 
 // Sends packets until one needs a response, or the backlog is empty.
 fn transmit(edit state: State, edit turn: Turn, client: ClientId) {
+  claim if (old state).is_in_step() { state.is_in_step() }
+
   address =
     listening_address(state, client) else return state.edit_link(client, link => link.end_wake())
 
@@ -108,6 +114,8 @@ fn edit_flight<R: Owned>(edit state: State, client: ClientId, f: fn(edit Outbox)
 // repeated one does nothing. After a congestion response, the packet is retried as if it were lost.
 
 pub fn acknowledge(edit state: State, client: ClientId, response: Response, message_id: u16) {
+  claim if (old state).is_in_step() { state.is_in_step() }
+
   if edit_flight(edit state, client, outbox => outbox.acknowledge(response, message_id)) {
     state.edit_link(client, link => link.stop_waiting())
   }
@@ -152,6 +160,8 @@ fn pending_packet(state: State, client: ClientId) -> Packet? {
 
 // A message that its client refuses mustn't hold up the ones behind it.
 fn abandon(edit state: State, edit turn: Turn, client: ClientId, message_id: u16) {
+  claim if (old state).is_in_step() { state.is_in_step() }
+
   if edit_flight(edit state, client, outbox => outbox.abandon(message_id)) {
     state.edit_link(client, link => link.stop_waiting())
     turn.notices.push("{client} refused a message, which was dropped")

@@ -13,6 +13,8 @@ import ./turn { Turn }
 const max_give_ups_per_turn = 10
 
 pub fn receive(edit state: State, edit turn: Turn, from: Address, packet: Packet) {
+  claim if (old state).is_in_step() { state.is_in_step() }
+
   if packet is :connect(request) {
     outcome = sessions.connect(edit state, turn.now, from, request) else return
     turn.send(from, :connack(outcome))
@@ -35,12 +37,16 @@ pub fn receive(edit state: State, edit turn: Turn, from: Address, packet: Packet
 // Gives every client its full time again. Call this whenever the gateway may have missed pings, as
 // it has after a restart.
 pub fn restart_timers(edit state: State, now: Duration) {
+  claim if (old state).is_in_step() { state.is_in_step() }
+
   for client in state.sessions.all().keys() { state.extend_deadline(client, now) }
   publishing.restart_timers(edit state, now)
 }
 
 // Does whatever has come due.
 pub fn run_timers(edit state: State, edit turn: Turn) {
+  claim if (old state).is_in_step() { state.is_in_step() }
+
   publishing.forget_old_releases(edit state, turn.now)
   var give_ups = 0
   for client in state.links.all_by(it => it.due).through(turn.now.micros()).keys() {
@@ -63,6 +69,8 @@ fn turn_away(edit turn: Turn, from: Address, packet: Packet) {
 
 // Acts on a packet from a connected client, and returns the reply if there is one.
 fn answer(edit state: State, edit turn: Turn, client: ClientId, packet: Packet) -> Packet? {
+  claim if (old state).is_in_step() { state.is_in_step() }
+
   match packet {
     :register(_, message_id, name) => {
       topic_id = registry.register(edit state, client, name) catch outcome {

@@ -43,6 +43,11 @@ pub Outbox is store.Row
 
 pub fn Outbox.new() -> Outbox { Outbox {} }
 
+// Whether the message with this number is in flight or waiting.
+pub spec fn Outbox.lists(self, number: Int) -> Bool {
+  (@flight is some(flight) and flight.number == number) or @first_waiting <= number < @next_number
+}
+
 pub fn Outbox.has_waiting(self) -> Bool { @first_waiting < @next_number }
 
 pub fn Outbox.is_full(self) -> Bool { @next_number - @first_waiting >= capacity }

@@ -78,6 +78,8 @@ pub fn restart_timers(edit state: State, now: Duration) {
 // If this fails, no subscriber gets the message, so it's safe for the publisher to try again.
 fn accept(edit state: State, edit turn: Turn, publisher: ClientId, request: Publish)
     fails ReturnCode {
+  claim if (old state).is_in_step() { state.is_in_step() }
+
   topic = registry.name_of(state, publisher, request.topic)
   payload = Payload.of(copy request.payload) else fail :not_supported
   var subscribers = subscriptions.subscribers(state, topic)
@@ -103,6 +105,8 @@ fn has_room(state: State, client: ClientId) -> Bool {
 }
 
 fn hold(edit state: State, client: ClientId, take message: Message) {
+  claim if (old state).is_in_step() { state.is_in_step() }
+
   require has_room(state, client)
 
   if state.session(client).outbox.is_full() {

@@ -8,6 +8,8 @@ pub const max_sessions = 2_000
 
 // Returns none if the CONNECT gets no answer.
 pub fn connect(edit state: State, now: Duration, from: Address, request: Connect) -> ReturnCode? {
+  claim if (old state).is_in_step() { state.is_in_step() }
+
   client = ClientId.of(request.client) else return :not_supported
   if not request.is_supported() { return :not_supported }
   if not state.sessions.has(client) and state.sessions.size() >= max_sessions { return :congestion }
@@ -39,6 +41,8 @@ pub fn identify(edit state: State, from: Address, packet: Packet) -> ClientId? {
 
 // Whatever was in flight stays there, and is sent again as soon as the client is listening.
 fn set_presence(edit state: State, now: Duration, client: ClientId, presence: Presence) {
+  claim if (old state).is_in_step() { state.is_in_step() }
+
   state.edit_session(client, session => { session.presence = presence })
   state.extend_deadline(client, now)
   state.edit_link(client, link => {
@@ -49,6 +53,8 @@ fn set_presence(edit state: State, now: Duration, client: ClientId, presence: Pr
 
 // Whoever had the address before keeps its session, since a router may have given its port away.
 fn move_to(edit state: State, client: ClientId, address: Address) {
+  claim if (old state).is_in_step() { state.is_in_step() }
+
   if state.client_at(address) is some(previous) {
     if previous == client { return }
     state.edit_session(previous, session => { session.address = none })
@@ -83,6 +89,8 @@ pub fn disconnect(edit state: State, now: Duration, client: ClientId) {
 }
 
 fn leave(edit state: State, now: Duration, client: ClientId) {
+  claim if (old state).is_in_step() { state.is_in_step() }
+
   if state.session(client).is_clean { return state.end_session(client) }
   set_presence(edit state, now, client, :away)
   state.edit_session(client, session => { session.address = none })
@@ -90,6 +98,7 @@ fn leave(edit state: State, now: Duration, client: ClientId) {
 
 // Losing a client has the same effect as its own DISCONNECT.
 pub fn give_up(edit state: State, edit turn: Turn, client: ClientId) {
+  claim if (old state).is_in_step() { state.is_in_step() }
   proved require state.link(client).is_overdue(turn.now)
 
   match state.session(client).presence {

@@ -91,8 +91,30 @@ pub data State {
 pub State is store.Tables
 
 pub State is saved_state.Stored {
-  fn rules(_before: State, _after: State, edit _tx: saved_state.Tx) {}
+  fn rules(before: State, after: State, edit _tx: saved_state.Tx) {
+    proved require if before.is_in_step() { after.is_in_step() }
+  }
 }
+
+// **Nothing is mislaid.** The messages that are held are exactly those that the outboxes list, and
+// a flight has its message's QoS. A new gateway starts that way, and `rules` says that every change
+// keeps it so.
+pub spec fn State.is_in_step(self) -> Bool {
+  every client: ClientId {
+    every number: Int {
+      match @held.row((client, number)) {
+        some(message) => @sessions.row(client) is some(session)
+          and session.outbox.lists(number)
+          and if session.outbox.flight is some(flight) and flight.number == number {
+            flight.qos == message.qos
+          }
+        none => if @sessions.row(client) is some(session) { not session.outbox.lists(number) }
+      }
+    }
+  }
+}
+
+pub proof fn starts_in_step() { claim State {}.is_in_step() }
 
 pub const database = saved_state.Database<State>.new()
 
@@ -138,6 +160,8 @@ pub fn State.extend_deadline(edit self, client: ClientId, now: Duration) {
 
 // Removes all that's kept for a client.
 pub fn State.end_session(edit self, client: ClientId) {
+  claim if (old self).is_in_step() { @is_in_step() }
+
   @sessions.remove(client)
   @links.remove(client)
   _ = @known_topics.remove_range(:under(client))
