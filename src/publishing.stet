@@ -2,17 +2,71 @@
 import sha256
 import ./inbox { Inbox, Receipt }
 import ./link { max_delay }
-import ./packet { Packet, Publish, ReturnCode }
+import ./packet { Packet, Publish, Qos, ReturnCode }
 import ./registry
 import ./state { ClientId, Expiry, Mark, Message, Payload, State }
 import ./subscriptions
+import ./topic { TopicName }
 import ./turn { Turn }
 
 // Returns the reply to a PUBLISH.
 pub fn publish(edit state: State, edit turn: Turn, client: ClientId, request: Publish) -> Packet? {
+  // **An acknowledged message is held,** unless it's a repeat of one that was.
+  claim if is_acknowledgment(result) and not is_repeat(old state, client, request) {
+    has_accepted(state, old state, client, request)
+  }
+
+  // **Exactly once.** A repeat changes no backlog, and nor does a message that has to be sent
+  // again.
+  claim if is_repeat(old state, client, request)
+      or (request.qos is not :at_most_once and not is_acknowledgment(result)) {
+    identical(state, old state)
+  }
+
+  // The id is saved with the message, so from now until its PUBREL, a copy is a repeat.
+  claim if request.qos is :exactly_once and is_acknowledgment(result) {
+    is_repeat(state, client, request)
+  }
+
   if request.qos is :exactly_once { return publish_once(edit state, edit turn, client, request) }
   accept(edit state, edit turn, client, request) catch refusal { return request.puback(refusal) }
   if request.qos is :at_least_once { request.puback(:accepted) } else { none }
+}
+
+spec fn is_acknowledgment(reply: Packet?) -> Bool {
+  reply is some(:pubrec(_)) or (reply is some(:puback(ack)) and ack.outcome is :accepted)
+}
+
+spec fn is_repeat(state: State, client: ClientId, request: Publish) -> Bool {
+  request.qos is :exactly_once
+    and state.sessions.row(client) is some(session)
+    and session.inbox.awaits_release(request.message_id)
+}
+
+// Each subscriber has one more message, which is this one, and nobody else has any more.
+spec fn has_accepted(after: State, before: State, publisher: ClientId, request: Publish) -> Bool {
+  registry.name_of(before, publisher, request.topic) returns topic and every client: ClientId {
+    match subscriptions.subscribers(before, topic).get(client) {
+      some(granted) => has_added(after, before, client, topic, request, granted)
+      none => after.next_number(client) == before.next_number(client)
+    }
+  }
+}
+
+spec fn has_added(
+  after: State,
+  before: State,
+  client: ClientId,
+  topic: TopicName,
+  request: Publish,
+  granted: Qos,
+) -> Bool {
+  after.next_number(client) == before.next_number(client) + 1
+    and after.sessions.row(client) is some(session)
+    and after.held.row((client, session.outbox.next_number - 1)) is some(message)
+    and message.topic == topic
+    and message.payload == request.payload
+    and Int(message.qos) == min(Int(request.qos), Int(granted))
 }
 
 // ## QoS 2
@@ -78,6 +132,11 @@ pub fn restart_timers(edit state: State, now: Duration) {
 // If this fails, no subscriber gets the message, so it's safe for the publisher to try again.
 fn accept(edit state: State, edit turn: Turn, publisher: ClientId, request: Publish)
     fails ReturnCode {
+  claim if fails { identical(state, old state) }
+  claim if succeeds and request.qos is not :at_most_once {
+    has_accepted(state, old state, publisher, request)
+  }
+
   claim if (old state).is_in_step() { state.is_in_step() }
 
   topic = registry.name_of(state, publisher, request.topic)
@@ -92,6 +151,14 @@ fn accept(edit state: State, edit turn: Turn, publisher: ClientId, request: Publ
   }
 
   for client, granted in subscribers {
+    invariant every each: ClientId {
+      if subscribers.get(each) is some(qos) and not _rest.has(each) {
+        has_added(state, old state, each, topic, request, qos)
+      } else {
+        state.next_number(each) == (old state).next_number(each)
+      }
+    }
+
     // allow(slow-guard): checking for room only reads one row.
     hold(edit state, client, Message { topic, qos: request.qos.lower(granted), payload })
     turn.to_serve.add(client)
@@ -105,9 +172,19 @@ fn has_room(state: State, client: ClientId) -> Bool {
 }
 
 fn hold(edit state: State, client: ClientId, take message: Message) {
-  claim if (old state).is_in_step() { state.is_in_step() }
-
   require has_room(state, client)
+  claim state.sessions.differs_only_at(old state.sessions, client)
+  claim state.next_number(client) == (old state).next_number(client) + 1
+  claim state.sessions.row(client) is some(session)
+    and state.held.row((client, session.outbox.next_number - 1)) == some(message)
+  claim every other: ClientId {
+    every number: Int {
+      other == client
+        or identical(state.held.row((other, number)), (old state).held.row((other, number)))
+    }
+  }
+
+  claim if (old state).is_in_step() { state.is_in_step() }
 
   if state.session(client).outbox.is_full() {
     oldest = state.edit_session(client, session => session.outbox.drop_oldest())

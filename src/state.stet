@@ -114,6 +114,11 @@ pub spec fn State.is_in_step(self) -> Bool {
   }
 }
 
+// The number that a client's next message will get. All that it has been given before are lower.
+pub spec fn State.next_number(self, client: ClientId) -> Int {
+  @sessions.row(client)?.outbox.next_number else 0
+}
+
 pub proof fn starts_in_step() { claim State {}.is_in_step() }
 
 pub const database = saved_state.Database<State>.new()
