@@ -34,9 +34,32 @@ fn filter_of(selector: Selector) -> Filter fails ReturnCode {
 
 // A client with several matching filters is listed once, with the highest QoS among them.
 pub fn subscribers(state: State, name: TopicName) -> Map<ClientId, Qos> {
+  // **Nobody is missed,** and nobody is listed who didn't ask.
+  claim every key: (ClientId, Filter) { counts(result, state, key, name) } by {
+    topic.stems_lead_to_every_match(key.1, name)
+  }
+
+  claim every client, qos in result {
+    any filter: Filter {
+      state.subscriptions.row((client, filter))?.qos == qos and topic.matches(filter, name)
+    }
+  }
+
   var found = Map<ClientId, Qos>()
-  for stem in topic.stems_for(name) {
+  stems = topic.stems_for(name)
+  for done, stem in stems {
+    invariant every key: (ClientId, Filter) {
+      if stems[..done].has(topic.stem(key.1)) { counts(found, state, key, name) }
+    }
+
     for row in state.subscriptions.all_with_key(it => it.stem, stem) {
+      invariant every key: (ClientId, Filter) {
+        if stems[..done].has(topic.stem(key.1))
+            or (topic.stem(key.1) == stem and not _rest.rows_left().has(key)) {
+          counts(found, state, key, name)
+        }
+      }
+
       (client, filter) = row.key()
       if not topic.matches(filter, name) { continue }
       qos = row.value().qos
@@ -46,4 +69,17 @@ pub fn subscribers(state: State, name: TopicName) -> Map<ClientId, Qos> {
   }
 
   found
+}
+
+// If there's such a subscription and it matches the name, its client was found, at its QoS or
+// higher.
+spec fn counts(
+  found: Map<ClientId, Qos>,
+  state: State,
+  key: (ClientId, Filter),
+  name: TopicName,
+) -> Bool {
+  if state.subscriptions.row(key) is some(row) and topic.matches(key.1, name) {
+    found.get(key.0) is some(qos) and Int(qos) >= Int(row.qos)
+  }
 }
