@@ -2,7 +2,7 @@
 import ./outbox { Flight, Outbox, Response }
 import ./packet { Ack, Packet, Publish, TopicRef }
 import ./registry
-import ./state { Address, ClientId, Message, State }
+import ./state { ClientId, Message, State }
 import ./turn { Turn }
 
 // ## Sending
@@ -26,25 +26,25 @@ pub fn retry(edit state: State, edit turn: Turn, client: ClientId) {
   transmit(edit state, edit turn, client)
 }
 
-fn listening_address(state: State, client: ClientId) -> Address? {
+fn is_listening(state: State, client: ClientId) -> Bool {
   session = state.session(client)
-  if state.link(client).is_listening(session.presence) { session.address } else { none }
+  session.address is not none and state.link(client).is_listening(session.presence)
 }
 
 // Sends packets until one needs a response, or the backlog is empty.
 fn transmit(edit state: State, edit turn: Turn, client: ClientId) {
   claim if (old state).is_in_step() { state.is_in_step() }
 
-  address =
-    listening_address(state, client) else return state.edit_link(client, link => link.end_wake())
+  if not is_listening(state, client) { return state.edit_link(client, link => link.end_wake()) }
 
   while next_flight(edit state, client) is some(flight) {
     packet = packet_for(state, client, flight)
-    if packet is :publish(_) {
+    is_publish = packet is :publish(_)
+    turn.deliver(state, client, packet)
+    if is_publish {
       edit_flight(edit state, client, outbox => outbox.mark_published())
     }
 
-    turn.send(address, packet)
     if state.session(client).outbox.flight is not none {
       return state.edit_link(client, link => link.await_response(turn.now))
     }
@@ -53,7 +53,7 @@ fn transmit(edit state: State, edit turn: Turn, client: ClientId) {
   }
 
   if state.link(client).is_awake {
-    turn.send(address, :pingresp)
+    turn.deliver(state, client, :pingresp)
     state.edit_link(client, link => link.end_wake())
   }
 }

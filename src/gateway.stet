@@ -17,17 +17,17 @@ pub fn receive(edit state: State, edit turn: Turn, from: Address, packet: Packet
 
   if packet is :connect(request) {
     outcome = sessions.connect(edit state, turn.now, from, request) else return
-    turn.send(from, :connack(outcome))
+    turn.reply(from, :connack(outcome))
     if outcome is not :accepted { return }
   }
 
   client =
     sessions.identify(edit state, from, packet) else return turn_away(edit turn, from, packet)
   state.extend_deadline(client, turn.now)
-  if answer(edit state, edit turn, client, packet) is some(reply) { turn.send(from, reply) }
+  if answer(edit state, edit turn, client, packet) is some(reply) { turn.reply(from, reply) }
 
   if state.sessions.has(client) {
-    if state.link(client).is_being_asked { turn.send(from, :pingreq("")) }
+    if state.link(client).is_being_asked { turn.reply(from, :pingreq("")) }
     turn.to_serve.add(client)
   }
 
@@ -64,11 +64,14 @@ pub fn run_timers(edit state: State, edit turn: Turn) {
 // Tells a stranger to connect first. Its DISCONNECT gets no answer, or two gateways could be set to
 // answer each other forever.
 fn turn_away(edit turn: Turn, from: Address, packet: Packet) {
-  if packet is not :disconnect(_) { turn.send(from, :disconnect(none)) }
+  if packet is not :disconnect(_) { turn.reply(from, :disconnect(none)) }
 }
 
 // Acts on a packet from a connected client, and returns the reply if there is one.
 fn answer(edit state: State, edit turn: Turn, client: ClientId, packet: Packet) -> Packet? {
+  // A sleeper would take this as leave to go back to sleep, so its own only comes from `delivery`.
+  claim if result is some(:pingresp) { state.sessions.row(client)?.presence is some(:active(_)) }
+  claim result is not some(:publish(_) | :register(_, _, _) | :pubrel(_))
   claim if (old state).is_in_step() { state.is_in_step() }
 
   match packet {

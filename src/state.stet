@@ -119,6 +119,14 @@ pub spec fn State.next_number(self, client: ClientId) -> Int {
   @sessions.row(client)?.outbox.next_number else 0
 }
 
+// It's connected, or it's a sleeper that a ping has woken.
+pub spec fn State.is_listening(self, client: ClientId) -> Bool {
+  @sessions.row(client) is some(session)
+    and session.address is not none
+    and (session.presence is :active(_)
+      or (session.presence is :asleep(_) and @links.row(client)?.is_awake == true))
+}
+
 pub proof fn starts_in_step() { claim State {}.is_in_step() }
 
 pub const database = saved_state.Database<State>.new()

@@ -60,7 +60,7 @@ fn apply(batch: Batch, may_have_missed_pings: Bool) -> Turn {
   claim before gateway.run_timers(_, _) { batch.is_caught_up }
 
   database.change(rules.no_caller(), (state, _) => {
-    var turn = Turn { now: batch.now }
+    var turn = Turn(batch.now)
     if may_have_missed_pings { gateway.restart_timers(edit state, batch.now) }
     for datagram in batch.datagrams {
       gateway.receive(edit state, edit turn, datagram.address, datagram.packet)
