@@ -1,21 +1,34 @@
 // Sends each client its backlog, one message at a time, and acts on its responses.
 import ./outbox { Flight, Outbox, Response }
 import ./packet { Ack, Packet, Publish, TopicRef }
+import ./promises
 import ./registry
 import ./state { ClientId, Message, State }
 import ./turn { Turn }
 
 // ## Sending
 
-// Sends what comes next, unless the gateway is already waiting for a response.
-pub fn serve(edit state: State, edit turn: Turn, client: ClientId) {
+// Sends what comes next to each client that may have something new, unless the gateway is already
+// waiting for its response.
+pub fn serve(edit state: State, edit turn: Turn) {
+  claim promises.disturbs_nobody(state, old state)
   claim if (old state).is_in_step() { state.is_in_step() }
 
-  if state.link(client).retry_at is none { transmit(edit state, edit turn, client) }
+  for client in replace(edit turn.to_serve, Set()) {
+    if state.link(client).retry_at is none { transmit(edit state, edit turn, client) }
+  }
 }
 
 // A node that stops responding is taken to be asleep again, and its next ping resumes the exchange.
 pub fn retry(edit state: State, edit turn: Turn, client: ClientId) {
+  claim promises.disturbs_only(state, old state, client)
+  claim promises.is_undisturbed(state, old state, client)
+  claim promises.has_same_times(state, old state, client)
+    or promises.has_whole_sleep(state, client, turn.now)
+  claim if promises.has_time(old state, client, turn.now) {
+    promises.has_time(state, client, turn.now)
+  }
+
   claim if (old state).is_in_step() { state.is_in_step() }
 
   if state.link(client).has_dozed_off() {
@@ -33,6 +46,7 @@ fn is_listening(state: State, client: ClientId) -> Bool {
 
 // Sends packets until one needs a response, or the backlog is empty.
 fn transmit(edit state: State, edit turn: Turn, client: ClientId) {
+  claim promises.disturbs_nobody(state, old state)
   claim if (old state).is_in_step() { state.is_in_step() }
 
   if not is_listening(state, client) { return state.edit_link(client, link => link.end_wake()) }
@@ -114,6 +128,7 @@ fn edit_flight<R: Owned>(edit state: State, client: ClientId, f: fn(edit Outbox)
 // repeated one does nothing. After a congestion response, the packet is retried as if it were lost.
 
 pub fn acknowledge(edit state: State, client: ClientId, response: Response, message_id: u16) {
+  claim promises.disturbs_nobody(state, old state)
   claim if (old state).is_in_step() { state.is_in_step() }
 
   if edit_flight(edit state, client, outbox => outbox.acknowledge(response, message_id)) {
@@ -160,6 +175,7 @@ fn pending_packet(state: State, client: ClientId) -> Packet? {
 
 // A message that its client refuses mustn't hold up the ones behind it.
 fn abandon(edit state: State, edit turn: Turn, client: ClientId, message_id: u16) {
+  claim promises.disturbs_nobody(state, old state)
   claim if (old state).is_in_step() { state.is_in_step() }
 
   if edit_flight(edit state, client, outbox => outbox.abandon(message_id)) {

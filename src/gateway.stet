@@ -1,6 +1,7 @@
 // Decides what each packet does. Nothing here waits or reads a clock.
 import ./delivery
 import ./packet { Ack, Packet }
+import ./promises { has_same_times, has_time, has_whole_sleep, is_own, is_undisturbed }
 import ./publishing
 import ./registry
 import ./sessions
@@ -13,6 +14,20 @@ import ./turn { Turn }
 const max_give_ups_per_turn = 10
 
 pub fn receive(edit state: State, edit turn: Turn, from: Address, packet: Packet) {
+  // **Nobody else's packet ends a sleep,** or brings its deadline forward.
+  claim every client: ClientId {
+    is_own(old state, from, packet, client)
+      or (is_undisturbed(state, old state, client) and has_same_times(state, old state, client))
+  }
+
+  // A sleeper's own packet starts its whole sleep again, unless it's a CONNECT that does nothing.
+  claim every client: ClientId {
+    if is_own(old state, from, packet, client) {
+      has_whole_sleep(state, client, turn.now)
+        or (packet is :connect(_) and identical(state, old state))
+    }
+  }
+
   claim if (old state).is_in_step() { state.is_in_step() }
 
   if packet is :connect(request) {
@@ -31,12 +46,19 @@ pub fn receive(edit state: State, edit turn: Turn, from: Address, packet: Packet
     turn.to_serve.add(client)
   }
 
-  for each in replace(edit turn.to_serve, Set()) { delivery.serve(edit state, edit turn, each) }
+  delivery.serve(edit state, edit turn)
 }
 
 // Gives every client its full time again. Call this whenever the gateway may have missed pings, as
 // it has after a restart.
 pub fn restart_timers(edit state: State, now: Duration) {
+  claim every client: ClientId { has_whole_sleep(state, client, now) }
+  claim identical(state, State {
+    ..old state,
+    links: state.links,
+    released_until: state.released_until,
+  })
+
   claim if (old state).is_in_step() { state.is_in_step() }
 
   for client in state.sessions.all().keys() { state.extend_deadline(client, now) }
@@ -45,11 +67,27 @@ pub fn restart_timers(edit state: State, now: Duration) {
 
 // Does whatever has come due.
 pub fn run_timers(edit state: State, edit turn: Turn) {
+  // **Never early.** Until its deadline, no timer ends a client's sleep or cuts it short.
+  claim every client: ClientId {
+    if has_time(old state, client, turn.now) {
+      is_undisturbed(state, old state, client)
+        and (has_same_times(state, old state, client) or has_whole_sleep(state, client, turn.now))
+    }
+  }
+
   claim if (old state).is_in_step() { state.is_in_step() }
 
   publishing.forget_old_releases(edit state, turn.now)
   var give_ups = 0
   for client in state.links.all_by(it => it.due).through(turn.now.micros()).keys() {
+    invariant every each: ClientId {
+      if has_time(old state, each, turn.now) {
+        has_time(state, each, turn.now)
+          and is_undisturbed(state, old state, each)
+          and (has_same_times(state, old state, each) or has_whole_sleep(state, each, turn.now))
+      }
+    }
+
     link = state.link(client)
     if link.is_overdue(turn.now) {
       if give_ups == max_give_ups_per_turn { continue }
@@ -69,6 +107,9 @@ fn turn_away(edit turn: Turn, from: Address, packet: Packet) {
 
 // Acts on a packet from a connected client, and returns the reply if there is one.
 fn answer(edit state: State, edit turn: Turn, client: ClientId, packet: Packet) -> Packet? {
+  claim promises.disturbs_only(state, old state, client)
+  claim if has_whole_sleep(old state, client, turn.now) { has_whole_sleep(state, client, turn.now) }
+
   // A sleeper would take this as leave to go back to sleep, so its own only comes from `delivery`.
   claim if result is some(:pingresp) { state.sessions.row(client)?.presence is some(:active(_)) }
   claim result is not some(:publish(_) | :register(_, _, _) | :pubrel(_))

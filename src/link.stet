@@ -30,7 +30,7 @@ fn Presence.patience(self) -> Duration {
 }
 
 pub type Link {
-  give_up_at: Duration,
+  pub readonly give_up_at: Duration,
   // This is true from a wake-up ping until its PINGRESP, which sends the client back to sleep.
   pub readonly is_awake: Bool = false,
   // This is set while the gateway is waiting for a response.

@@ -3,6 +3,7 @@ import sha256
 import ./inbox { Inbox, Receipt }
 import ./link { max_delay }
 import ./packet { Packet, Publish, Qos, ReturnCode }
+import ./promises
 import ./registry
 import ./state { ClientId, Expiry, Mark, Message, Payload, State }
 import ./subscriptions
@@ -11,6 +12,10 @@ import ./turn { Turn }
 
 // Returns the reply to a PUBLISH.
 pub fn publish(edit state: State, edit turn: Turn, client: ClientId, request: Publish) -> Packet? {
+  claim promises.disturbs_only(state, old state, client)
+  claim promises.presence_of(state, client) == promises.presence_of(old state, client)
+  claim promises.has_same_times(state, old state, client)
+
   // **An acknowledged message is held,** unless it's a repeat of one that was.
   claim if is_acknowledgment(result) and not is_repeat(old state, client, request) {
     has_accepted(state, old state, client, request)
@@ -115,6 +120,12 @@ pub fn release(edit state: State, now: Duration, client: ClientId, message_id: u
 }
 
 pub fn forget_old_releases(edit state: State, now: Duration) {
+  claim identical(state, State {
+    ..old state,
+    released: state.released,
+    released_until: state.released_until,
+  })
+
   for key in state.released_until.all_by(it => it.due).through(now.micros()).keys() {
     state.released.remove(key)
     state.released_until.remove(key)
@@ -132,6 +143,7 @@ pub fn restart_timers(edit state: State, now: Duration) {
 // If this fails, no subscriber gets the message, so it's safe for the publisher to try again.
 fn accept(edit state: State, edit turn: Turn, publisher: ClientId, request: Publish)
     fails ReturnCode {
+  claim promises.disturbs_nobody(state, old state)
   claim if fails { identical(state, old state) }
   claim if succeeds and request.qos is not :at_most_once {
     has_accepted(state, old state, publisher, request)
@@ -172,6 +184,7 @@ fn has_room(state: State, client: ClientId) -> Bool {
 }
 
 fn hold(edit state: State, client: ClientId, take message: Message) {
+  claim promises.disturbs_nobody(state, old state)
   require has_room(state, client)
   claim state.sessions.differs_only_at(old state.sessions, client)
   claim state.next_number(client) == (old state).next_number(client) + 1

@@ -1,6 +1,7 @@
 // How a client comes and goes.
 import ./link { Presence, keep_alive_seconds }
 import ./packet { Connect, Packet, ReturnCode }
+import ./promises
 import ./state { Address, ClientId, Session, State }
 import ./turn { Turn }
 
@@ -8,6 +9,18 @@ pub const max_sessions = 2_000
 
 // Returns none if the CONNECT gets no answer.
 pub fn connect(edit state: State, now: Duration, from: Address, request: Connect) -> ReturnCode? {
+  claim every other: ClientId {
+    other == request.client
+      or (promises.is_undisturbed(state, old state, other)
+        and promises.has_same_times(state, old state, other))
+  }
+
+  claim if result is some(:accepted) {
+    ClientId.of(request.client) is some(client) and state.sessions.row(client)?.address == from
+  } else {
+    identical(state, old state)
+  }
+
   claim if (old state).is_in_step() { state.is_in_step() }
 
   client = ClientId.of(request.client) else return :not_supported
@@ -29,6 +42,23 @@ pub fn connect(edit state: State, now: Duration, from: Address, request: Connect
 
 // Works out whose packet this is. A sleeper's ping gives its id, and may come from a new address.
 pub fn identify(edit state: State, from: Address, packet: Packet) -> ClientId? {
+  claim promises.disturbs_nobody(state, old state)
+  claim if (old state).is_in_step() { state.is_in_step() }
+  claim result is not none or identical(state, old state)
+  claim if packet is :pingreq(id) and id.size > 0 {
+    if result is some(client) {
+      client == id
+    } else {
+      every client: ClientId {
+        client != id or promises.presence_of(state, client) is not some(:asleep(_))
+      }
+    }
+  } else {
+    every client: ClientId {
+      (result == client) == ((old state).sessions.row(client)?.address == from)
+    }
+  }
+
   :pingreq(id) = packet else return state.client_at(from)
   if id.is_empty() { return state.client_at(from) }
 
@@ -41,6 +71,7 @@ pub fn identify(edit state: State, from: Address, packet: Packet) -> ClientId? {
 
 // Whatever was in flight stays there, and is sent again as soon as the client is listening.
 fn set_presence(edit state: State, now: Duration, client: ClientId, presence: Presence) {
+  claim promises.disturbs_only(state, old state, client)
   claim if (old state).is_in_step() { state.is_in_step() }
 
   state.edit_session(client, session => { session.presence = presence })
@@ -53,6 +84,8 @@ fn set_presence(edit state: State, now: Duration, client: ClientId, presence: Pr
 
 // Whoever had the address before keeps its session, since a router may have given its port away.
 fn move_to(edit state: State, client: ClientId, address: Address) {
+  claim state.sessions.row(client)?.address == address
+  claim promises.disturbs_nobody(state, old state)
   claim if (old state).is_in_step() { state.is_in_step() }
 
   if state.client_at(address) is some(previous) {
@@ -89,6 +122,7 @@ pub fn disconnect(edit state: State, now: Duration, client: ClientId) {
 }
 
 fn leave(edit state: State, now: Duration, client: ClientId) {
+  claim promises.disturbs_only(state, old state, client)
   claim if (old state).is_in_step() { state.is_in_step() }
 
   if state.session(client).is_clean { return state.end_session(client) }
@@ -98,6 +132,7 @@ fn leave(edit state: State, now: Duration, client: ClientId) {
 
 // Losing a client has the same effect as its own DISCONNECT.
 pub fn give_up(edit state: State, edit turn: Turn, client: ClientId) {
+  claim promises.disturbs_only(state, old state, client)
   claim if (old state).is_in_step() { state.is_in_step() }
   proved require state.link(client).is_overdue(turn.now)
 

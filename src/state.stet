@@ -5,6 +5,7 @@ import ./inbox { Inbox }
 import ./link { Link, Presence }
 import ./outbox { Outbox }
 import ./packet { Qos }
+import ./promises
 import ./topic { Filter, TopicName }
 
 pub type ClientId = Text where 1 <= it.size <= 23
@@ -132,6 +133,10 @@ pub proof fn starts_in_step() { claim State {}.is_in_step() }
 pub const database = saved_state.Database<State>.new()
 
 pub fn State.client_at(self, address: Address) -> ClientId? {
+  claim every client: ClientId {
+    (result == client) == (@sessions.row(client)?.address == address)
+  }
+
   (client, _) = try @sessions.find(it => it.address, address)
   client
 }
@@ -173,6 +178,8 @@ pub fn State.extend_deadline(edit self, client: ClientId, now: Duration) {
 
 // Removes all that's kept for a client.
 pub fn State.end_session(edit self, client: ClientId) {
+  claim promises.disturbs_only(self, old self, client)
+  claim @sessions.row(client) is none
   claim if (old self).is_in_step() { @is_in_step() }
 
   @sessions.remove(client)

@@ -1,0 +1,76 @@
+// The terms in which the gateway's claims compare the state before and after a packet or a timer.
+// None of this runs, and it calls nothing that the gateway's own code does.
+import ./link { Presence }
+import ./packet { Packet }
+import ./state { Address, ClientId, State }
+import ./topic { Filter }
+
+// A packet is a client's own if it gives that client's id, or gives none and comes from its
+// address.
+pub spec fn is_own(state: State, from: Address, packet: Packet, client: ClientId) -> Bool {
+  match packet {
+    :connect(request) => request.client == client
+    :pingreq(id) if id.size > 0 => id == client
+    else => state.sessions.row(client) is some(session) and session.address == from
+  }
+}
+
+pub spec fn presence_of(state: State, client: ClientId) -> Presence? {
+  state.sessions.row(client)?.presence
+}
+
+// ## Sleep
+
+// A client's session goes on as it was, and it isn't woken.
+pub spec fn is_undisturbed(after: State, before: State, client: ClientId) -> Bool {
+  was = before.sessions.row(client) else return after.sessions.row(client) is none
+  after.sessions.row(client) is some(now)
+    and now.presence == was.presence
+    and now.is_clean == was.is_clean
+    and identical(now.inbox, was.inbox)
+    and (is_woken(before, client) or not is_woken(after, client))
+    and every filter: Filter {
+      after.subscriptions.row((client, filter)) == before.subscriptions.row((client, filter))
+    }
+}
+
+spec fn is_woken(state: State, client: ClientId) -> Bool {
+  state.links.row(client) is some(link) and link.is_awake
+}
+
+pub spec fn has_same_times(after: State, before: State, client: ClientId) -> Bool {
+  if before.links.row(client) is some(was) {
+    after.links.row(client) is some(now)
+      and now.give_up_at == was.give_up_at
+      and now.doubt_until == was.doubt_until
+  }
+}
+
+// If the client is asleep, its deadline is at least a whole sleep from now.
+pub spec fn has_whole_sleep(state: State, client: ClientId, now: Duration) -> Bool {
+  if presence_of(state, client) is some(:asleep(seconds)) {
+    state.links.row(client) is some(link)
+      and link.give_up_at >= now + Duration.from_seconds(seconds)
+  }
+}
+
+// Its deadline is still to come. No sleep is 0 s long, since that's an ordinary DISCONNECT.
+pub spec fn has_time(state: State, client: ClientId, now: Duration) -> Bool {
+  state.links.row(client) is some(link)
+    and now < link.give_up_at
+    and presence_of(state, client) is not some(:asleep(0))
+}
+
+// Nobody's session or times are affected.
+pub spec fn disturbs_nobody(after: State, before: State) -> Bool {
+  every client: ClientId {
+    is_undisturbed(after, before, client) and has_same_times(after, before, client)
+  }
+}
+
+pub spec fn disturbs_only(after: State, before: State, client: ClientId) -> Bool {
+  every other: ClientId {
+    other == client
+      or (is_undisturbed(after, before, other) and has_same_times(after, before, other))
+  }
+}
