@@ -28,6 +28,22 @@ pub fn receive(edit state: State, edit turn: Turn, from: Address, packet: Packet
     }
   }
 
+  // A sleep is never recorded as shorter than it was announced.
+  claim every client: ClientId {
+    if packet is :disconnect(some(seconds))
+        and seconds > 0
+        and is_own(old state, from, packet, client) {
+      promises.has_begun_sleep(state, client, seconds, turn.now)
+    }
+  }
+
+  // **Nor does a late copy of its own** CONNECT or DISCONNECT.
+  claim every client: ClientId {
+    if (old state).sessions.row(client)?.address == from and packet is not :pingresp {
+      promises.keeps_fresh_sleep(state, old state, client, turn.now)
+    }
+  }
+
   claim if (old state).is_in_step() { state.is_in_step() }
 
   if packet is :connect(request) {
@@ -107,6 +123,14 @@ fn turn_away(edit turn: Turn, from: Address, packet: Packet) {
 
 // Acts on a packet from a connected client, and returns the reply if there is one.
 fn answer(edit state: State, edit turn: Turn, client: ClientId, packet: Packet) -> Packet? {
+  claim if packet is :disconnect(some(seconds)) and seconds > 0 {
+    promises.has_begun_sleep(state, client, seconds, turn.now)
+  }
+
+  claim if packet is not :pingresp {
+    promises.keeps_fresh_sleep(state, old state, client, turn.now)
+  }
+
   claim promises.disturbs_only(state, old state, client)
   claim if has_whole_sleep(old state, client, turn.now) { has_whole_sleep(state, client, turn.now) }
 

@@ -61,6 +61,38 @@ pub spec fn has_time(state: State, client: ClientId, now: Duration) -> Bool {
     and presence_of(state, client) is not some(:asleep(0))
 }
 
+pub spec fn sleeps_at_least(state: State, client: ClientId, seconds: u16) -> Bool {
+  presence_of(state, client) is some(:asleep(length)) and length >= seconds
+}
+
+// The gateway is on its guard against late copies at this time.
+pub spec fn is_in_doubt(state: State, client: ClientId, now: Duration) -> Bool {
+  state.links.row(client) is some(link) and now < link.doubt_until
+}
+
+// A packet other than a PINGRESP doesn't end or shorten a sleep that's in doubt.
+pub spec fn keeps_fresh_sleep(
+  after: State,
+  before: State,
+  client: ClientId,
+  now: Duration,
+) -> Bool {
+  if presence_of(before, client) is some(:asleep(seconds)) and is_in_doubt(before, client, now) {
+    sleeps_at_least(after, client, seconds) and every later: Duration {
+      if is_in_doubt(before, client, later) and later < now + 30s {
+        is_in_doubt(after, client, later)
+      }
+    }
+  }
+}
+
+// The gateway has taken in an announcement, and doubts whatever comes in the next 30 s.
+pub spec fn has_begun_sleep(state: State, client: ClientId, seconds: u16, now: Duration) -> Bool {
+  sleeps_at_least(state, client, seconds)
+    and not is_woken(state, client)
+    and state.links.row(client)?.doubt_until == now + 30s
+}
+
 // Nobody's session or times are affected.
 pub spec fn disturbs_nobody(after: State, before: State) -> Bool {
   every client: ClientId {

@@ -9,6 +9,12 @@ pub const max_sessions = 2_000
 
 // Returns none if the CONNECT gets no answer.
 pub fn connect(edit state: State, now: Duration, from: Address, request: Connect) -> ReturnCode? {
+  claim every client: ClientId {
+    if (old state).sessions.row(client)?.address == from {
+      promises.keeps_fresh_sleep(state, old state, client, now)
+    }
+  }
+
   claim every other: ClientId {
     other == request.client
       or (promises.is_undisturbed(state, old state, other)
