@@ -11,6 +11,10 @@ import ./turn { Turn }
 // Sends what comes next to each client that may have something new, unless the gateway is already
 // waiting for its response.
 pub fn serve(edit state: State, edit turn: Turn) {
+  claim if (old state).is_in_step() {
+    every each: ClientId { promises.keeps_backlog(state, old state, each) }
+  }
+
   claim promises.disturbs_nobody(state, old state)
   claim if (old state).is_in_step() { state.is_in_step() }
 
@@ -21,6 +25,10 @@ pub fn serve(edit state: State, edit turn: Turn) {
 
 // A node that stops responding is taken to be asleep again, and its next ping resumes the exchange.
 pub fn retry(edit state: State, edit turn: Turn, client: ClientId) {
+  claim if (old state).is_in_step() {
+    every each: ClientId { promises.keeps_backlog(state, old state, each) }
+  }
+
   claim promises.disturbs_only(state, old state, client)
   claim promises.is_undisturbed(state, old state, client)
   claim promises.has_same_times(state, old state, client)
@@ -46,6 +54,10 @@ fn is_listening(state: State, client: ClientId) -> Bool {
 
 // Sends packets until one needs a response, or the backlog is empty.
 fn transmit(edit state: State, edit turn: Turn, client: ClientId) {
+  claim if (old state).is_in_step() {
+    every each: ClientId { promises.keeps_backlog(state, old state, each) }
+  }
+
   claim promises.disturbs_nobody(state, old state)
   claim if (old state).is_in_step() { state.is_in_step() }
 
@@ -128,6 +140,15 @@ fn edit_flight<R: Owned>(edit state: State, client: ClientId, f: fn(edit Outbox)
 // repeated one does nothing. After a congestion response, the packet is retried as if it were lost.
 
 pub fn acknowledge(edit state: State, client: ClientId, response: Response, message_id: u16) {
+  claim promises.keeps_other_backlogs(state, old state, client)
+  claim every number: Int {
+    promises.keeps(state, old state, client, number)
+      or (promises.flight_of(old state, client) is some(flight)
+        and flight.number == number
+        and flight.message_id == message_id
+        and (response is :puback or (response is :pubcomp and flight.stage is :received)))
+  }
+
   claim promises.disturbs_nobody(state, old state)
   claim if (old state).is_in_step() { state.is_in_step() }
 
@@ -175,6 +196,14 @@ fn pending_packet(state: State, client: ClientId) -> Packet? {
 
 // A message that its client refuses mustn't hold up the ones behind it.
 fn abandon(edit state: State, edit turn: Turn, client: ClientId, message_id: u16) {
+  claim promises.keeps_other_backlogs(state, old state, client)
+  claim every number: Int {
+    promises.keeps(state, old state, client, number)
+      or (promises.flight_of(old state, client) is some(flight)
+        and flight.number == number
+        and flight.message_id == message_id)
+  }
+
   claim promises.disturbs_nobody(state, old state)
   claim if (old state).is_in_step() { state.is_in_step() }
 

@@ -44,6 +44,15 @@ pub fn receive(edit state: State, edit turn: Turn, from: Address, packet: Packet
     }
   }
 
+  // **Only a node itself can throw a setpoint away,** unless it's lost or disconnected.
+  claim every client: ClientId {
+    if (old state).is_in_step() and promises.presence_of(old state, client) is not some(:away) {
+      promises.keeps_backlog(state, old state, client)
+        or (is_own(old state, from, packet, client)
+          and promises.loses_only_by_choice(state, old state, packet, client))
+    }
+  }
+
   claim if (old state).is_in_step() { state.is_in_step() }
 
   if packet is :connect(request) {
@@ -91,6 +100,13 @@ pub fn run_timers(edit state: State, edit turn: Turn) {
     }
   }
 
+  // Nor does one remove its backlog.
+  claim every client: ClientId {
+    if (old state).is_in_step() and has_time(old state, client, turn.now) {
+      promises.keeps_backlog(state, old state, client)
+    }
+  }
+
   claim if (old state).is_in_step() { state.is_in_step() }
 
   publishing.forget_old_releases(edit state, turn.now)
@@ -101,6 +117,12 @@ pub fn run_timers(edit state: State, edit turn: Turn) {
         has_time(state, each, turn.now)
           and is_undisturbed(state, old state, each)
           and (has_same_times(state, old state, each) or has_whole_sleep(state, each, turn.now))
+      }
+    }
+
+    invariant if (old state).is_in_step() {
+      state.is_in_step() and every each: ClientId {
+        if has_time(old state, each, turn.now) { promises.keeps_backlog(state, old state, each) }
       }
     }
 
@@ -123,6 +145,17 @@ fn turn_away(edit turn: Turn, from: Address, packet: Packet) {
 
 // Acts on a packet from a connected client, and returns the reply if there is one.
 fn answer(edit state: State, edit turn: Turn, client: ClientId, packet: Packet) -> Packet? {
+  claim every each: ClientId {
+    if (old state).is_in_step() and promises.presence_of(old state, each) is not some(:away) {
+      if each == client {
+        promises.loses_only_by_choice(state, old state, packet, client)
+      } else {
+        promises.keeps_backlog(state, old state, each)
+      }
+    }
+  }
+
+  claim if packet is :connect(_) { identical(state, old state) }
   claim if packet is :disconnect(some(seconds)) and seconds > 0 {
     promises.has_begun_sleep(state, client, seconds, turn.now)
   }

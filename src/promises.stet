@@ -1,6 +1,7 @@
 // The terms in which the gateway's claims compare the state before and after a packet or a timer.
 // None of this runs, and it calls nothing that the gateway's own code does.
 import ./link { Presence }
+import ./outbox { Flight }
 import ./packet { Packet }
 import ./state { Address, ClientId, State }
 import ./topic { Filter }
@@ -104,5 +105,74 @@ pub spec fn disturbs_only(after: State, before: State, client: ClientId) -> Bool
   every other: ClientId {
     other == client
       or (is_undisturbed(after, before, other) and has_same_times(after, before, other))
+  }
+}
+
+// ## Backlogs
+
+// A message that was held still is. One at QoS 0 goes as it's sent, so it's only safe while its
+// client is asleep.
+pub spec fn keeps(after: State, before: State, client: ClientId, number: Int) -> Bool {
+  message = before.held.row((client, number)) else return true
+  is_dormant = presence_of(before, client) is some(:asleep(_)) and not is_woken(before, client)
+  identical(after.held.row((client, number)), some(message))
+    or (message.qos is :at_most_once and not is_dormant)
+}
+
+pub spec fn keeps_backlog(after: State, before: State, client: ClientId) -> Bool {
+  every number: Int { keeps(after, before, client, number) }
+}
+
+// Nothing is lost, except by a client that's away, whose oldest message may have to make room.
+pub spec fn keeps_live_backlogs(after: State, before: State) -> Bool {
+  if before.is_in_step() {
+    every client: ClientId {
+      presence_of(before, client) is some(:away) or keeps_backlog(after, before, client)
+    }
+  }
+}
+
+pub spec fn keeps_other_backlogs(after: State, before: State, client: ClientId) -> Bool {
+  if before.is_in_step() {
+    every other: ClientId { other == client or keeps_backlog(after, before, other) }
+  }
+}
+
+// Whether this packet, if it's the client's own, throws away its whole session.
+pub spec fn ends_session(state: State, packet: Packet, client: ClientId) -> Bool {
+  match packet {
+    :connect(request) => request.is_clean
+    :disconnect(none) | :disconnect(some(0)) => state.sessions.row(client)?.is_clean == true
+    else => false
+  }
+}
+
+// Whether this packet, if it's the client's own, has finished with this message or refuses it.
+pub spec fn is_done_with(state: State, packet: Packet, client: ClientId, number: Int) -> Bool {
+  flight = flight_of(state, client) else return false
+  flight.number == number and match packet {
+    :puback(ack) => ack.message_id == flight.message_id and ack.outcome is not :congestion
+    :regack(ack) =>
+      ack.message_id == flight.message_id and ack.outcome is :invalid_topic_id | :not_supported
+    :pubcomp(message_id) => message_id == flight.message_id and flight.stage is :received
+    else => false
+  }
+}
+
+pub spec fn flight_of(state: State, client: ClientId) -> Flight? {
+  state.sessions.row(client)?.outbox.flight
+}
+
+// All that a client's own packet may take from its backlog. A QoS 0 message may be sent to it.
+pub spec fn loses_only_by_choice(
+  after: State,
+  before: State,
+  packet: Packet,
+  client: ClientId,
+) -> Bool {
+  ends_session(before, packet, client) or every number: Int {
+    keeps(after, before, client, number)
+      or is_done_with(before, packet, client, number)
+      or before.held.row((client, number))?.qos is some(:at_most_once)
   }
 }

@@ -12,6 +12,7 @@ import ./turn { Turn }
 
 // Returns the reply to a PUBLISH.
 pub fn publish(edit state: State, edit turn: Turn, client: ClientId, request: Publish) -> Packet? {
+  claim promises.keeps_live_backlogs(state, old state)
   claim promises.disturbs_only(state, old state, client)
   claim promises.presence_of(state, client) == promises.presence_of(old state, client)
   claim promises.has_same_times(state, old state, client)
@@ -143,6 +144,7 @@ pub fn restart_timers(edit state: State, now: Duration) {
 // If this fails, no subscriber gets the message, so it's safe for the publisher to try again.
 fn accept(edit state: State, edit turn: Turn, publisher: ClientId, request: Publish)
     fails ReturnCode {
+  claim promises.keeps_live_backlogs(state, old state)
   claim promises.disturbs_nobody(state, old state)
   claim if fails { identical(state, old state) }
   claim if succeeds and request.qos is not :at_most_once {
@@ -184,6 +186,7 @@ fn has_room(state: State, client: ClientId) -> Bool {
 }
 
 fn hold(edit state: State, client: ClientId, take message: Message) {
+  claim promises.keeps_live_backlogs(state, old state)
   claim promises.disturbs_nobody(state, old state)
   require has_room(state, client)
   claim state.sessions.differs_only_at(old state.sessions, client)

@@ -9,6 +9,13 @@ pub const max_sessions = 2_000
 
 // Returns none if the CONNECT gets no answer.
 pub fn connect(edit state: State, now: Duration, from: Address, request: Connect) -> ReturnCode? {
+  claim if (old state).is_in_step() {
+    every client: ClientId {
+      (request.is_clean and client == request.client)
+        or promises.keeps_backlog(state, old state, client)
+    }
+  }
+
   claim every client: ClientId {
     if (old state).sessions.row(client)?.address == from {
       promises.keeps_fresh_sleep(state, old state, client, now)
@@ -48,6 +55,11 @@ pub fn connect(edit state: State, now: Duration, from: Address, request: Connect
 
 // Works out whose packet this is. A sleeper's ping gives its id, and may come from a new address.
 pub fn identify(edit state: State, from: Address, packet: Packet) -> ClientId? {
+  claim identical(state.held, (old state).held)
+  claim every each: ClientId {
+    identical(promises.flight_of(state, each), promises.flight_of(old state, each))
+  }
+
   claim promises.disturbs_nobody(state, old state)
   claim if (old state).is_in_step() { state.is_in_step() }
   claim result is not none or identical(state, old state)
@@ -77,6 +89,11 @@ pub fn identify(edit state: State, from: Address, packet: Packet) -> ClientId? {
 
 // Whatever was in flight stays there, and is sent again as soon as the client is listening.
 fn set_presence(edit state: State, now: Duration, client: ClientId, presence: Presence) {
+  claim identical(state.held, (old state).held)
+  claim every each: ClientId {
+    identical(promises.flight_of(state, each), promises.flight_of(old state, each))
+  }
+
   claim promises.disturbs_only(state, old state, client)
   claim if (old state).is_in_step() { state.is_in_step() }
 
@@ -90,6 +107,11 @@ fn set_presence(edit state: State, now: Duration, client: ClientId, presence: Pr
 
 // Whoever had the address before keeps its session, since a router may have given its port away.
 fn move_to(edit state: State, client: ClientId, address: Address) {
+  claim identical(state.held, (old state).held)
+  claim every each: ClientId {
+    identical(promises.flight_of(state, each), promises.flight_of(old state, each))
+  }
+
   claim state.sessions.row(client)?.address == address
   claim promises.disturbs_nobody(state, old state)
   claim if (old state).is_in_step() { state.is_in_step() }
@@ -128,6 +150,9 @@ pub fn disconnect(edit state: State, now: Duration, client: ClientId) {
 }
 
 fn leave(edit state: State, now: Duration, client: ClientId) {
+  claim promises.keeps_other_backlogs(state, old state, client)
+  claim (old state).sessions.row(client)?.is_clean == true
+    or identical(state.held, (old state).held)
   claim promises.disturbs_only(state, old state, client)
   claim if (old state).is_in_step() { state.is_in_step() }
 
@@ -138,6 +163,7 @@ fn leave(edit state: State, now: Duration, client: ClientId) {
 
 // Losing a client has the same effect as its own DISCONNECT.
 pub fn give_up(edit state: State, edit turn: Turn, client: ClientId) {
+  claim promises.keeps_other_backlogs(state, old state, client)
   claim promises.disturbs_only(state, old state, client)
   claim if (old state).is_in_step() { state.is_in_step() }
   proved require state.link(client).is_overdue(turn.now)
