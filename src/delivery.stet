@@ -11,6 +11,7 @@ import ./turn { Turn }
 // Sends what comes next to each client that may have something new, unless the gateway is already
 // waiting for its response.
 pub fn serve(edit state: State, edit turn: Turn) {
+  claim promises.all_move_on(state, old state)
   claim if (old state).is_in_step() {
     every each: ClientId { promises.keeps_backlog(state, old state, each) }
   }
@@ -25,6 +26,7 @@ pub fn serve(edit state: State, edit turn: Turn) {
 
 // A node that stops responding is taken to be asleep again, and its next ping resumes the exchange.
 pub fn retry(edit state: State, edit turn: Turn, client: ClientId) {
+  claim promises.all_move_on(state, old state)
   claim if (old state).is_in_step() {
     every each: ClientId { promises.keeps_backlog(state, old state, each) }
   }
@@ -54,6 +56,7 @@ fn is_listening(state: State, client: ClientId) -> Bool {
 
 // Sends packets until one needs a response, or the backlog is empty.
 fn transmit(edit state: State, edit turn: Turn, client: ClientId) {
+  claim promises.all_move_on(state, old state)
   claim if (old state).is_in_step() {
     every each: ClientId { promises.keeps_backlog(state, old state, each) }
   }
@@ -140,6 +143,7 @@ fn edit_flight<R: Owned>(edit state: State, client: ClientId, f: fn(edit Outbox)
 // repeated one does nothing. After a congestion response, the packet is retried as if it were lost.
 
 pub fn acknowledge(edit state: State, client: ClientId, response: Response, message_id: u16) {
+  claim promises.all_move_on(state, old state)
   claim promises.keeps_other_backlogs(state, old state, client)
   claim every number: Int {
     promises.keeps(state, old state, client, number)
@@ -196,6 +200,7 @@ fn pending_packet(state: State, client: ClientId) -> Packet? {
 
 // A message that its client refuses mustn't hold up the ones behind it.
 fn abandon(edit state: State, edit turn: Turn, client: ClientId, message_id: u16) {
+  claim promises.all_move_on(state, old state)
   claim promises.keeps_other_backlogs(state, old state, client)
   claim every number: Int {
     promises.keeps(state, old state, client, number)

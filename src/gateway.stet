@@ -53,6 +53,16 @@ pub fn receive(edit state: State, edit turn: Turn, from: Address, packet: Packet
     }
   }
 
+  // **Order, and exactly once,** for as long as a session lasts.
+  claim every client: ClientId {
+    if (old state).is_in_step()
+        and not (is_own(old state, from, packet, client)
+          and promises.ends_session(old state, packet, client)) {
+      promises.only_moves_on(state, old state, client)
+        and promises.keeps_receipts(state, old state, packet, client)
+    }
+  }
+
   claim if (old state).is_in_step() { state.is_in_step() }
 
   if packet is :connect(request) {
@@ -104,6 +114,7 @@ pub fn run_timers(edit state: State, edit turn: Turn) {
   claim every client: ClientId {
     if (old state).is_in_step() and has_time(old state, client, turn.now) {
       promises.keeps_backlog(state, old state, client)
+        and promises.only_moves_on(state, old state, client)
     }
   }
 
@@ -122,7 +133,10 @@ pub fn run_timers(edit state: State, edit turn: Turn) {
 
     invariant if (old state).is_in_step() {
       state.is_in_step() and every each: ClientId {
-        if has_time(old state, each, turn.now) { promises.keeps_backlog(state, old state, each) }
+        if has_time(old state, each, turn.now) {
+          promises.keeps_backlog(state, old state, each)
+            and promises.only_moves_on(state, old state, each)
+        }
       }
     }
 
@@ -145,6 +159,12 @@ fn turn_away(edit turn: Turn, from: Address, packet: Packet) {
 
 // Acts on a packet from a connected client, and returns the reply if there is one.
 fn answer(edit state: State, edit turn: Turn, client: ClientId, packet: Packet) -> Packet? {
+  claim promises.others_move_on(state, old state, client)
+  claim if (old state).is_in_step() and not promises.ends_session(old state, packet, client) {
+    promises.only_moves_on(state, old state, client)
+      and promises.keeps_receipts(state, old state, packet, client)
+  }
+
   claim every each: ClientId {
     if (old state).is_in_step() and promises.presence_of(old state, each) is not some(:away) {
       if each == client {

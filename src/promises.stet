@@ -176,3 +176,50 @@ pub spec fn loses_only_by_choice(
       or before.held.row((client, number))?.qos is some(:at_most_once)
   }
 }
+
+// ## Exactly once
+
+// New messages only join the end of a backlog, and none changes or comes back once it has gone. The
+// one in flight keeps its place and its id until it goes, and once it's received, it stays
+// received.
+pub spec fn only_moves_on(after: State, before: State, client: ClientId) -> Bool {
+  after.next_number(client) >= before.next_number(client)
+    and every number: Int {
+      if after.held.row((client, number)) is some(message) {
+        identical(before.held.row((client, number)), some(message))
+          or number >= before.next_number(client)
+      }
+    }
+    and if flight_of(before, client) is some(was)
+        and after.held.row((client, was.number)) is not none {
+          flight_of(after, client) is some(now)
+            and now.number == was.number
+            and now.message_id == was.message_id
+            and (was.stage is not :received or now.stage is :received)
+        }
+}
+
+pub spec fn all_move_on(after: State, before: State) -> Bool {
+  if before.is_in_step() {
+    every client: ClientId { only_moves_on(after, before, client) }
+  }
+}
+
+pub spec fn others_move_on(after: State, before: State, client: ClientId) -> Bool {
+  if before.is_in_step() {
+    every other: ClientId { other == client or only_moves_on(after, before, other) }
+  }
+}
+
+pub spec fn awaits_release(state: State, client: ClientId, message_id: u16) -> Bool {
+  state.sessions.row(client) is some(session) and session.inbox.awaits_release(message_id)
+}
+
+// Each QoS 2 id that the client hadn't released is still on record, unless this is its PUBREL.
+pub spec fn keeps_receipts(after: State, before: State, packet: Packet, client: ClientId) -> Bool {
+  every id: u16 {
+    if awaits_release(before, client, id) {
+      awaits_release(after, client, id) or (packet is :pubrel(released) and released == id)
+    }
+  }
+}

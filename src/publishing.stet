@@ -12,6 +12,8 @@ import ./turn { Turn }
 
 // Returns the reply to a PUBLISH.
 pub fn publish(edit state: State, edit turn: Turn, client: ClientId, request: Publish) -> Packet? {
+  claim promises.keeps_receipts(state, old state, :publish(request), client)
+  claim promises.all_move_on(state, old state)
   claim promises.keeps_live_backlogs(state, old state)
   claim promises.disturbs_only(state, old state, client)
   claim promises.presence_of(state, client) == promises.presence_of(old state, client)
@@ -44,9 +46,7 @@ spec fn is_acknowledgment(reply: Packet?) -> Bool {
 }
 
 spec fn is_repeat(state: State, client: ClientId, request: Publish) -> Bool {
-  request.qos is :exactly_once
-    and state.sessions.row(client) is some(session)
-    and session.inbox.awaits_release(request.message_id)
+  request.qos is :exactly_once and promises.awaits_release(state, client, request.message_id)
 }
 
 // Each subscriber has one more message, which is this one, and nobody else has any more.
@@ -144,6 +144,7 @@ pub fn restart_timers(edit state: State, now: Duration) {
 // If this fails, no subscriber gets the message, so it's safe for the publisher to try again.
 fn accept(edit state: State, edit turn: Turn, publisher: ClientId, request: Publish)
     fails ReturnCode {
+  claim promises.all_move_on(state, old state)
   claim promises.keeps_live_backlogs(state, old state)
   claim promises.disturbs_nobody(state, old state)
   claim if fails { identical(state, old state) }
@@ -186,6 +187,7 @@ fn has_room(state: State, client: ClientId) -> Bool {
 }
 
 fn hold(edit state: State, client: ClientId, take message: Message) {
+  claim promises.all_move_on(state, old state)
   claim promises.keeps_live_backlogs(state, old state)
   claim promises.disturbs_nobody(state, old state)
   require has_room(state, client)

@@ -9,6 +9,13 @@ pub const max_sessions = 2_000
 
 // Returns none if the CONNECT gets no answer.
 pub fn connect(edit state: State, now: Duration, from: Address, request: Connect) -> ReturnCode? {
+  claim every client: ClientId {
+    if (old state).is_in_step() and not (request.is_clean and client == request.client) {
+      promises.only_moves_on(state, old state, client)
+        and promises.keeps_receipts(state, old state, :connect(request), client)
+    }
+  }
+
   claim if (old state).is_in_step() {
     every client: ClientId {
       (request.is_clean and client == request.client)
@@ -55,6 +62,7 @@ pub fn connect(edit state: State, now: Duration, from: Address, request: Connect
 
 // Works out whose packet this is. A sleeper's ping gives its id, and may come from a new address.
 pub fn identify(edit state: State, from: Address, packet: Packet) -> ClientId? {
+  claim promises.all_move_on(state, old state)
   claim identical(state.held, (old state).held)
   claim every each: ClientId {
     identical(promises.flight_of(state, each), promises.flight_of(old state, each))
@@ -89,6 +97,8 @@ pub fn identify(edit state: State, from: Address, packet: Packet) -> ClientId? {
 
 // Whatever was in flight stays there, and is sent again as soon as the client is listening.
 fn set_presence(edit state: State, now: Duration, client: ClientId, presence: Presence) {
+  claim identical(state.sessions.row(client)?.inbox, (old state).sessions.row(client)?.inbox)
+  claim promises.all_move_on(state, old state)
   claim identical(state.held, (old state).held)
   claim every each: ClientId {
     identical(promises.flight_of(state, each), promises.flight_of(old state, each))
@@ -107,6 +117,7 @@ fn set_presence(edit state: State, now: Duration, client: ClientId, presence: Pr
 
 // Whoever had the address before keeps its session, since a router may have given its port away.
 fn move_to(edit state: State, client: ClientId, address: Address) {
+  claim promises.all_move_on(state, old state)
   claim identical(state.held, (old state).held)
   claim every each: ClientId {
     identical(promises.flight_of(state, each), promises.flight_of(old state, each))
@@ -150,6 +161,10 @@ pub fn disconnect(edit state: State, now: Duration, client: ClientId) {
 }
 
 fn leave(edit state: State, now: Duration, client: ClientId) {
+  claim promises.others_move_on(state, old state, client)
+  claim (old state).sessions.row(client)?.is_clean == true
+    or (promises.all_move_on(state, old state)
+      and identical(state.sessions.row(client)?.inbox, (old state).sessions.row(client)?.inbox))
   claim promises.keeps_other_backlogs(state, old state, client)
   claim (old state).sessions.row(client)?.is_clean == true
     or identical(state.held, (old state).held)
@@ -163,6 +178,7 @@ fn leave(edit state: State, now: Duration, client: ClientId) {
 
 // Losing a client has the same effect as its own DISCONNECT.
 pub fn give_up(edit state: State, edit turn: Turn, client: ClientId) {
+  claim promises.others_move_on(state, old state, client)
   claim promises.keeps_other_backlogs(state, old state, client)
   claim promises.disturbs_only(state, old state, client)
   claim if (old state).is_in_step() { state.is_in_step() }
