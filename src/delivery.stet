@@ -11,13 +11,7 @@ import ./turn { Turn }
 // Sends what comes next to each client that may have something new, unless the gateway is already
 // waiting for its response.
 pub fn serve(edit state: State, edit turn: Turn) {
-  claim promises.all_move_on(state, old state)
-  claim if (old state).is_in_step() {
-    every each: ClientId { promises.keeps_backlog(state, old state, each) }
-  }
-
-  claim promises.disturbs_nobody(state, old state)
-  claim if (old state).is_in_step() { state.is_in_step() }
+  claim promises.harms_nobody(state, old state)
 
   for client in replace(edit turn.to_serve, Set()) {
     if state.link(client).retry_at is none { transmit(edit state, edit turn, client) }
@@ -26,20 +20,8 @@ pub fn serve(edit state: State, edit turn: Turn) {
 
 // A node that stops responding is taken to be asleep again, and its next ping resumes the exchange.
 pub fn retry(edit state: State, edit turn: Turn, client: ClientId) {
-  claim promises.all_move_on(state, old state)
-  claim if (old state).is_in_step() {
-    every each: ClientId { promises.keeps_backlog(state, old state, each) }
-  }
-
-  claim promises.disturbs_only(state, old state, client)
-  claim promises.is_undisturbed(state, old state, client)
-  claim promises.has_same_times(state, old state, client)
-    or promises.has_whole_sleep(state, client, turn.now)
-  claim if promises.has_time(old state, client, turn.now) {
-    promises.has_time(state, client, turn.now)
-  }
-
-  claim if (old state).is_in_step() { state.is_in_step() }
+  claim promises.affects_only(state, old state, client)
+  claim promises.survives_timers(state, old state, client, turn.now)
 
   if state.link(client).has_dozed_off() {
     state.edit_link(client, link => link.end_wake())
@@ -56,24 +38,14 @@ fn is_listening(state: State, client: ClientId) -> Bool {
 
 // Sends packets until one needs a response, or the backlog is empty.
 fn transmit(edit state: State, edit turn: Turn, client: ClientId) {
-  claim promises.all_move_on(state, old state)
-  claim if (old state).is_in_step() {
-    every each: ClientId { promises.keeps_backlog(state, old state, each) }
-  }
-
-  claim promises.disturbs_nobody(state, old state)
-  claim if (old state).is_in_step() { state.is_in_step() }
+  claim promises.harms_nobody(state, old state)
 
   if not is_listening(state, client) { return state.edit_link(client, link => link.end_wake()) }
 
   while next_flight(edit state, client) is some(flight) {
-    packet = packet_for(state, client, flight)
-    is_publish = packet is :publish(_)
-    turn.deliver(state, client, packet)
-    if is_publish {
-      edit_flight(edit state, client, outbox => outbox.mark_published())
-    }
+    invariant promises.harms_nobody(state, old state) and state.is_listening(client)
 
+    send_flight(edit state, edit turn, client, flight)
     if state.session(client).outbox.flight is not none {
       return state.edit_link(client, link => link.await_response(turn.now))
     }
@@ -87,8 +59,26 @@ fn transmit(edit state: State, edit turn: Turn, client: ClientId) {
   }
 }
 
+fn send_flight(edit state: State, edit turn: Turn, client: ClientId, flight: Flight) {
+  proved require state.is_listening(client) and state.sessions.row(client)?.outbox.flight == flight
+  claim promises.harms_nobody(state, old state) and state.is_listening(client)
+
+  packet = packet_for(state, client, flight)
+  is_publish = packet is :publish(_)
+  turn.deliver(state, client, packet)
+  if is_publish {
+    edit_flight(edit state, client, outbox => outbox.mark_published())
+  }
+}
+
 // Returns the message in flight, and starts one if need be.
 fn next_flight(edit state: State, client: ClientId) -> Flight? {
+  claim state.sessions.row(client) is some(session)
+    and result == session.outbox.flight
+    and (result is not none or not session.outbox.has_waiting())
+  claim promises.harms_nobody(state, old state)
+    and state.is_listening(client) == (old state).is_listening(client)
+
   outbox = state.session(client).outbox
   if outbox.flight is none and outbox.has_waiting() {
     qos = message(state, client, outbox.first_waiting).qos
@@ -143,19 +133,6 @@ fn edit_flight<R: Owned>(edit state: State, client: ClientId, f: fn(edit Outbox)
 // repeated one does nothing. After a congestion response, the packet is retried as if it were lost.
 
 pub fn acknowledge(edit state: State, client: ClientId, response: Response, message_id: u16) {
-  claim promises.all_move_on(state, old state)
-  claim promises.keeps_other_backlogs(state, old state, client)
-  claim every number: Int {
-    promises.keeps(state, old state, client, number)
-      or (promises.flight_of(old state, client) is some(flight)
-        and flight.number == number
-        and flight.message_id == message_id
-        and (response is :puback or (response is :pubcomp and flight.stage is :received)))
-  }
-
-  claim promises.disturbs_nobody(state, old state)
-  claim if (old state).is_in_step() { state.is_in_step() }
-
   if edit_flight(edit state, client, outbox => outbox.acknowledge(response, message_id)) {
     state.edit_link(client, link => link.stop_waiting())
   }
@@ -200,18 +177,6 @@ fn pending_packet(state: State, client: ClientId) -> Packet? {
 
 // A message that its client refuses mustn't hold up the ones behind it.
 fn abandon(edit state: State, edit turn: Turn, client: ClientId, message_id: u16) {
-  claim promises.all_move_on(state, old state)
-  claim promises.keeps_other_backlogs(state, old state, client)
-  claim every number: Int {
-    promises.keeps(state, old state, client, number)
-      or (promises.flight_of(old state, client) is some(flight)
-        and flight.number == number
-        and flight.message_id == message_id)
-  }
-
-  claim promises.disturbs_nobody(state, old state)
-  claim if (old state).is_in_step() { state.is_in_step() }
-
   if edit_flight(edit state, client, outbox => outbox.abandon(message_id)) {
     state.edit_link(client, link => link.stop_waiting())
     turn.notices.push("{client} refused a message, which was dropped")

@@ -1,7 +1,11 @@
 // Decides what each packet does. Nothing here waits or reads a clock.
 import ./delivery
 import ./packet { Ack, Packet }
-import ./promises { has_same_times, has_time, has_whole_sleep, is_own, is_undisturbed }
+import ./promises {
+  ends_session, has_begun_sleep, has_same_times, has_whole_sleep, is_own, is_undisturbed, is_woken,
+  keeps_backlog, keeps_fresh_sleep, keeps_receipts, loses_only_by_choice, only_gains, only_moves_on,
+  presence_of, stays_in_step, survives_timers,
+}
 import ./publishing
 import ./registry
 import ./sessions
@@ -20,6 +24,13 @@ pub fn receive(edit state: State, edit turn: Turn, from: Address, packet: Packet
       or (is_undisturbed(state, old state, client) and has_same_times(state, old state, client))
   }
 
+  // Only a ping wakes a sleeper.
+  claim every client: ClientId {
+    if is_woken(state, client) and is_own(old state, from, packet, client) {
+      is_woken(old state, client) or packet is :pingreq(_)
+    }
+  }
+
   // A sleeper's own packet starts its whole sleep again, unless it's a CONNECT that does nothing.
   claim every client: ClientId {
     if is_own(old state, from, packet, client) {
@@ -33,23 +44,23 @@ pub fn receive(edit state: State, edit turn: Turn, from: Address, packet: Packet
     if packet is :disconnect(some(seconds))
         and seconds > 0
         and is_own(old state, from, packet, client) {
-      promises.has_begun_sleep(state, client, seconds, turn.now)
+      has_begun_sleep(state, client, seconds, turn.now)
     }
   }
 
-  // **Nor does a late copy of its own** CONNECT or DISCONNECT.
+  // **A late copy of a node's CONNECT or DISCONNECT doesn't end its sleep,** or shorten it.
   claim every client: ClientId {
     if (old state).sessions.row(client)?.address == from and packet is not :pingresp {
-      promises.keeps_fresh_sleep(state, old state, client, turn.now)
+      keeps_fresh_sleep(state, old state, client, turn.now)
     }
   }
 
   // **Only a node itself can throw a setpoint away,** unless it's lost or disconnected.
   claim every client: ClientId {
-    if (old state).is_in_step() and promises.presence_of(old state, client) is not some(:away) {
-      promises.keeps_backlog(state, old state, client)
+    if (old state).is_in_step() and presence_of(old state, client) is not some(:away) {
+      keeps_backlog(state, old state, client)
         or (is_own(old state, from, packet, client)
-          and promises.loses_only_by_choice(state, old state, packet, client))
+          and loses_only_by_choice(state, old state, packet, client))
     }
   }
 
@@ -57,13 +68,12 @@ pub fn receive(edit state: State, edit turn: Turn, from: Address, packet: Packet
   claim every client: ClientId {
     if (old state).is_in_step()
         and not (is_own(old state, from, packet, client)
-          and promises.ends_session(old state, packet, client)) {
-      promises.only_moves_on(state, old state, client)
-        and promises.keeps_receipts(state, old state, packet, client)
+          and ends_session(old state, packet, client)) {
+      only_moves_on(state, old state, client) and keeps_receipts(state, old state, packet, client)
     }
   }
 
-  claim if (old state).is_in_step() { state.is_in_step() }
+  claim stays_in_step(state, old state)
 
   if packet is :connect(request) {
     outcome = sessions.connect(edit state, turn.now, from, request) else return
@@ -94,7 +104,7 @@ pub fn restart_timers(edit state: State, now: Duration) {
     released_until: state.released_until,
   })
 
-  claim if (old state).is_in_step() { state.is_in_step() }
+  claim stays_in_step(state, old state)
 
   for client in state.sessions.all().keys() { state.extend_deadline(client, now) }
   publishing.restart_timers(edit state, now)
@@ -102,43 +112,16 @@ pub fn restart_timers(edit state: State, now: Duration) {
 
 // Does whatever has come due.
 pub fn run_timers(edit state: State, edit turn: Turn) {
-  // **Never early.** Until its deadline, no timer ends a client's sleep or cuts it short.
-  claim every client: ClientId {
-    if has_time(old state, client, turn.now) {
-      is_undisturbed(state, old state, client)
-        and (has_same_times(state, old state, client) or has_whole_sleep(state, client, turn.now))
-    }
-  }
-
-  // Nor does one remove its backlog.
-  claim every client: ClientId {
-    if (old state).is_in_step() and has_time(old state, client, turn.now) {
-      promises.keeps_backlog(state, old state, client)
-        and promises.only_moves_on(state, old state, client)
-    }
-  }
-
-  claim if (old state).is_in_step() { state.is_in_step() }
+  // **Never early.** Until its deadline, no timer ends a client's sleep, cuts it short or removes
+  // its backlog.
+  claim every client: ClientId { survives_timers(state, old state, client, turn.now) }
+  claim stays_in_step(state, old state)
 
   publishing.forget_old_releases(edit state, turn.now)
   var give_ups = 0
   for client in state.links.all_by(it => it.due).through(turn.now.micros()).keys() {
-    invariant every each: ClientId {
-      if has_time(old state, each, turn.now) {
-        has_time(state, each, turn.now)
-          and is_undisturbed(state, old state, each)
-          and (has_same_times(state, old state, each) or has_whole_sleep(state, each, turn.now))
-      }
-    }
-
-    invariant if (old state).is_in_step() {
-      state.is_in_step() and every each: ClientId {
-        if has_time(old state, each, turn.now) {
-          promises.keeps_backlog(state, old state, each)
-            and promises.only_moves_on(state, old state, each)
-        }
-      }
-    }
+    invariant every each: ClientId { survives_timers(state, old state, each, turn.now) }
+    invariant stays_in_step(state, old state)
 
     link = state.link(client)
     if link.is_overdue(turn.now) {
@@ -159,38 +142,27 @@ fn turn_away(edit turn: Turn, from: Address, packet: Packet) {
 
 // Acts on a packet from a connected client, and returns the reply if there is one.
 fn answer(edit state: State, edit turn: Turn, client: ClientId, packet: Packet) -> Packet? {
-  claim promises.others_move_on(state, old state, client)
-  claim if (old state).is_in_step() and not promises.ends_session(old state, packet, client) {
-    promises.only_moves_on(state, old state, client)
-      and promises.keeps_receipts(state, old state, packet, client)
-  }
+  // A sleeper would take this as leave to go back to sleep, so its own only comes from `delivery`.
+  claim if result is some(:pingresp) { presence_of(state, client) is some(:active(_)) }
+  claim result is not some(:publish(_) | :register(_, _, _) | :pubrel(_))
 
-  claim every each: ClientId {
-    if (old state).is_in_step() and promises.presence_of(old state, each) is not some(:away) {
-      if each == client {
-        promises.loses_only_by_choice(state, old state, packet, client)
-      } else {
-        promises.keeps_backlog(state, old state, each)
-      }
-    }
-  }
-
+  // The rest are for the proof of `receive`.
+  claim stays_in_step(state, old state)
+  claim every other: ClientId { other == client or only_gains(state, old state, other) }
   claim if packet is :connect(_) { identical(state, old state) }
   claim if packet is :disconnect(some(seconds)) and seconds > 0 {
-    promises.has_begun_sleep(state, client, seconds, turn.now)
+    has_begun_sleep(state, client, seconds, turn.now)
   }
 
-  claim if packet is not :pingresp {
-    promises.keeps_fresh_sleep(state, old state, client, turn.now)
-  }
-
-  claim promises.disturbs_only(state, old state, client)
+  claim packet is :pingresp or keeps_fresh_sleep(state, old state, client, turn.now)
+  claim if is_woken(state, client) { is_woken(old state, client) or packet is :pingreq(_) }
   claim if has_whole_sleep(old state, client, turn.now) { has_whole_sleep(state, client, turn.now) }
-
-  // A sleeper would take this as leave to go back to sleep, so its own only comes from `delivery`.
-  claim if result is some(:pingresp) { state.sessions.row(client)?.presence is some(:active(_)) }
-  claim result is not some(:publish(_) | :register(_, _, _) | :pubrel(_))
-  claim if (old state).is_in_step() { state.is_in_step() }
+  claim if (old state).is_in_step() and not ends_session(old state, packet, client) {
+    only_moves_on(state, old state, client)
+      and keeps_receipts(state, old state, packet, client)
+      and (presence_of(old state, client) is some(:away)
+        or loses_only_by_choice(state, old state, packet, client))
+  }
 
   match packet {
     :register(_, message_id, name) => {

@@ -1,5 +1,5 @@
 // The terms in which the gateway's claims compare the state before and after a packet or a timer.
-// None of this runs, and it calls nothing that the gateway's own code does.
+// None of this runs, and it reads the tables directly, so it shares no helper with the code.
 import ./link { Presence }
 import ./outbox { Flight }
 import ./packet { Packet }
@@ -24,18 +24,18 @@ pub spec fn presence_of(state: State, client: ClientId) -> Presence? {
 
 // A client's session goes on as it was, and it isn't woken.
 pub spec fn is_undisturbed(after: State, before: State, client: ClientId) -> Bool {
+  if is_woken(after, client) and not is_woken(before, client) { return false }
   was = before.sessions.row(client) else return after.sessions.row(client) is none
   after.sessions.row(client) is some(now)
     and now.presence == was.presence
     and now.is_clean == was.is_clean
     and identical(now.inbox, was.inbox)
-    and (is_woken(before, client) or not is_woken(after, client))
     and every filter: Filter {
       after.subscriptions.row((client, filter)) == before.subscriptions.row((client, filter))
     }
 }
 
-spec fn is_woken(state: State, client: ClientId) -> Bool {
+pub spec fn is_woken(state: State, client: ClientId) -> Bool {
   state.links.row(client) is some(link) and link.is_awake
 }
 
@@ -56,18 +56,18 @@ pub spec fn has_whole_sleep(state: State, client: ClientId, now: Duration) -> Bo
 }
 
 // Its deadline is still to come. No sleep is 0 s long, since that's an ordinary DISCONNECT.
-pub spec fn has_time(state: State, client: ClientId, now: Duration) -> Bool {
+spec fn has_time(state: State, client: ClientId, now: Duration) -> Bool {
   state.links.row(client) is some(link)
     and now < link.give_up_at
     and presence_of(state, client) is not some(:asleep(0))
 }
 
-pub spec fn sleeps_at_least(state: State, client: ClientId, seconds: u16) -> Bool {
+spec fn sleeps_at_least(state: State, client: ClientId, seconds: u16) -> Bool {
   presence_of(state, client) is some(:asleep(length)) and length >= seconds
 }
 
 // The gateway is on its guard against late copies at this time.
-pub spec fn is_in_doubt(state: State, client: ClientId, now: Duration) -> Bool {
+spec fn is_in_doubt(state: State, client: ClientId, now: Duration) -> Bool {
   state.links.row(client) is some(link) and now < link.doubt_until
 }
 
@@ -94,25 +94,11 @@ pub spec fn has_begun_sleep(state: State, client: ClientId, seconds: u16, now: D
     and state.links.row(client)?.doubt_until == now + 30s
 }
 
-// Nobody's session or times are affected.
-pub spec fn disturbs_nobody(after: State, before: State) -> Bool {
-  every client: ClientId {
-    is_undisturbed(after, before, client) and has_same_times(after, before, client)
-  }
-}
-
-pub spec fn disturbs_only(after: State, before: State, client: ClientId) -> Bool {
-  every other: ClientId {
-    other == client
-      or (is_undisturbed(after, before, other) and has_same_times(after, before, other))
-  }
-}
-
 // ## Backlogs
 
 // A message that was held still is. One at QoS 0 goes as it's sent, so it's only safe while its
 // client is asleep.
-pub spec fn keeps(after: State, before: State, client: ClientId, number: Int) -> Bool {
+spec fn keeps(after: State, before: State, client: ClientId, number: Int) -> Bool {
   message = before.held.row((client, number)) else return true
   is_dormant = presence_of(before, client) is some(:asleep(_)) and not is_woken(before, client)
   identical(after.held.row((client, number)), some(message))
@@ -121,21 +107,6 @@ pub spec fn keeps(after: State, before: State, client: ClientId, number: Int) ->
 
 pub spec fn keeps_backlog(after: State, before: State, client: ClientId) -> Bool {
   every number: Int { keeps(after, before, client, number) }
-}
-
-// Nothing is lost, except by a client that's away, whose oldest message may have to make room.
-pub spec fn keeps_live_backlogs(after: State, before: State) -> Bool {
-  if before.is_in_step() {
-    every client: ClientId {
-      presence_of(before, client) is some(:away) or keeps_backlog(after, before, client)
-    }
-  }
-}
-
-pub spec fn keeps_other_backlogs(after: State, before: State, client: ClientId) -> Bool {
-  if before.is_in_step() {
-    every other: ClientId { other == client or keeps_backlog(after, before, other) }
-  }
 }
 
 // Whether this packet, if it's the client's own, throws away its whole session.
@@ -148,7 +119,7 @@ pub spec fn ends_session(state: State, packet: Packet, client: ClientId) -> Bool
 }
 
 // Whether this packet, if it's the client's own, has finished with this message or refuses it.
-pub spec fn is_done_with(state: State, packet: Packet, client: ClientId, number: Int) -> Bool {
+spec fn is_done_with(state: State, packet: Packet, client: ClientId, number: Int) -> Bool {
   flight = flight_of(state, client) else return false
   flight.number == number and match packet {
     :puback(ack) => ack.message_id == flight.message_id and ack.outcome is not :congestion
@@ -159,7 +130,7 @@ pub spec fn is_done_with(state: State, packet: Packet, client: ClientId, number:
   }
 }
 
-pub spec fn flight_of(state: State, client: ClientId) -> Flight? {
+spec fn flight_of(state: State, client: ClientId) -> Flight? {
   state.sessions.row(client)?.outbox.flight
 }
 
@@ -199,18 +170,6 @@ pub spec fn only_moves_on(after: State, before: State, client: ClientId) -> Bool
         }
 }
 
-pub spec fn all_move_on(after: State, before: State) -> Bool {
-  if before.is_in_step() {
-    every client: ClientId { only_moves_on(after, before, client) }
-  }
-}
-
-pub spec fn others_move_on(after: State, before: State, client: ClientId) -> Bool {
-  if before.is_in_step() {
-    every other: ClientId { other == client or only_moves_on(after, before, other) }
-  }
-}
-
 pub spec fn awaits_release(state: State, client: ClientId, message_id: u16) -> Bool {
   state.sessions.row(client) is some(session) and session.inbox.awaits_release(message_id)
 }
@@ -221,5 +180,65 @@ pub spec fn keeps_receipts(after: State, before: State, packet: Packet, client: 
     if awaits_release(before, client, id) {
       awaits_release(after, client, id) or (packet is :pubrel(released) and released == id)
     }
+  }
+}
+
+// ## For the helpers
+// Each helper claims one of these, which is most of what its callers' proofs need.
+
+pub spec fn stays_in_step(after: State, before: State) -> Bool {
+  if before.is_in_step() { after.is_in_step() }
+}
+
+pub spec fn carries_on(after: State, before: State, client: ClientId) -> Bool {
+  if before.is_in_step() {
+    keeps_backlog(after, before, client) and only_moves_on(after, before, client)
+  }
+}
+
+spec fn is_unharmed(after: State, before: State, client: ClientId) -> Bool {
+  is_undisturbed(after, before, client)
+    and has_same_times(after, before, client)
+    and carries_on(after, before, client)
+}
+
+pub spec fn harms_nobody(after: State, before: State) -> Bool {
+  stays_in_step(after, before) and every client: ClientId { is_unharmed(after, before, client) }
+}
+
+pub spec fn affects_only(after: State, before: State, client: ClientId) -> Bool {
+  stays_in_step(after, before)
+    and every other: ClientId { other == client or is_unharmed(after, before, other) }
+}
+
+// Like `is_unharmed`, except that a client that's away may lose a message to make room.
+pub spec fn only_gains(after: State, before: State, client: ClientId) -> Bool {
+  is_undisturbed(after, before, client)
+    and has_same_times(after, before, client)
+    and if before.is_in_step() {
+      only_moves_on(after, before, client)
+        and (presence_of(before, client) is some(:away) or keeps_backlog(after, before, client))
+    }
+}
+
+pub spec fn only_adds_messages(after: State, before: State) -> Bool {
+  stays_in_step(after, before) and every client: ClientId { only_gains(after, before, client) }
+}
+
+// The client's messages and its unreleased ids are as they were.
+pub spec fn keeps_messages(after: State, before: State, client: ClientId) -> Bool {
+  identical(after.held, before.held)
+    and identical(after.sessions.row(client)?.outbox, before.sessions.row(client)?.outbox)
+    and identical(after.sessions.row(client)?.inbox, before.sessions.row(client)?.inbox)
+}
+
+// If a client's deadline hadn't come, it still hasn't, and the client is unharmed. But a node that
+// dozed off may have been given its whole sleep again.
+pub spec fn survives_timers(after: State, before: State, client: ClientId, now: Duration) -> Bool {
+  if has_time(before, client, now) {
+    has_time(after, client, now)
+      and is_undisturbed(after, before, client)
+      and (has_same_times(after, before, client) or has_whole_sleep(after, client, now))
+      and carries_on(after, before, client)
   }
 }

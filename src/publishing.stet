@@ -12,13 +12,6 @@ import ./turn { Turn }
 
 // Returns the reply to a PUBLISH.
 pub fn publish(edit state: State, edit turn: Turn, client: ClientId, request: Publish) -> Packet? {
-  claim promises.keeps_receipts(state, old state, :publish(request), client)
-  claim promises.all_move_on(state, old state)
-  claim promises.keeps_live_backlogs(state, old state)
-  claim promises.disturbs_only(state, old state, client)
-  claim promises.presence_of(state, client) == promises.presence_of(old state, client)
-  claim promises.has_same_times(state, old state, client)
-
   // **An acknowledged message is held,** unless it's a repeat of one that was.
   claim if is_acknowledgment(result) and not is_repeat(old state, client, request) {
     has_accepted(state, old state, client, request)
@@ -144,15 +137,12 @@ pub fn restart_timers(edit state: State, now: Duration) {
 // If this fails, no subscriber gets the message, so it's safe for the publisher to try again.
 fn accept(edit state: State, edit turn: Turn, publisher: ClientId, request: Publish)
     fails ReturnCode {
-  claim promises.all_move_on(state, old state)
-  claim promises.keeps_live_backlogs(state, old state)
-  claim promises.disturbs_nobody(state, old state)
   claim if fails { identical(state, old state) }
   claim if succeeds and request.qos is not :at_most_once {
     has_accepted(state, old state, publisher, request)
   }
 
-  claim if (old state).is_in_step() { state.is_in_step() }
+  claim promises.only_adds_messages(state, old state)
 
   topic = registry.name_of(state, publisher, request.topic)
   payload = Payload.of(copy request.payload) else fail :not_supported
@@ -187,22 +177,16 @@ fn has_room(state: State, client: ClientId) -> Bool {
 }
 
 fn hold(edit state: State, client: ClientId, take message: Message) {
-  claim promises.all_move_on(state, old state)
-  claim promises.keeps_live_backlogs(state, old state)
-  claim promises.disturbs_nobody(state, old state)
   require has_room(state, client)
-  claim state.sessions.differs_only_at(old state.sessions, client)
   claim state.next_number(client) == (old state).next_number(client) + 1
   claim state.sessions.row(client) is some(session)
     and state.held.row((client, session.outbox.next_number - 1)) == some(message)
-  claim every other: ClientId {
-    every number: Int {
-      other == client
-        or identical(state.held.row((other, number)), (old state).held.row((other, number)))
-    }
+  claim state.sessions.differs_only_at(old state.sessions, client)
+  claim every key: (ClientId, Int) {
+    key.0 == client or identical(state.held.row(key), (old state).held.row(key))
   }
 
-  claim if (old state).is_in_step() { state.is_in_step() }
+  claim promises.only_adds_messages(state, old state)
 
   if state.session(client).outbox.is_full() {
     oldest = state.edit_session(client, session => session.outbox.drop_oldest())

@@ -9,39 +9,20 @@ pub const max_sessions = 2_000
 
 // Returns none if the CONNECT gets no answer.
 pub fn connect(edit state: State, now: Duration, from: Address, request: Connect) -> ReturnCode? {
-  claim every client: ClientId {
-    if (old state).is_in_step() and not (request.is_clean and client == request.client) {
-      promises.only_moves_on(state, old state, client)
-        and promises.keeps_receipts(state, old state, :connect(request), client)
-    }
-  }
-
-  claim if (old state).is_in_step() {
-    every client: ClientId {
-      (request.is_clean and client == request.client)
-        or promises.keeps_backlog(state, old state, client)
-    }
-  }
-
-  claim every client: ClientId {
-    if (old state).sessions.row(client)?.address == from {
-      promises.keeps_fresh_sleep(state, old state, client, now)
-    }
-  }
-
-  claim every other: ClientId {
-    other == request.client
-      or (promises.is_undisturbed(state, old state, other)
-        and promises.has_same_times(state, old state, other))
-  }
-
   claim if result is some(:accepted) {
-    ClientId.of(request.client) is some(client) and state.sessions.row(client)?.address == from
+    ClientId.of(request.client) is some(client)
+      and state.sessions.row(client)?.address == from
+      and promises.affects_only(state, old state, client)
+      and (promises.is_woken(old state, client) or not promises.is_woken(state, client))
+      and (request.is_clean
+        or (promises.carries_on(state, old state, client)
+          and promises.keeps_receipts(state, old state, :connect(request), client)))
+      and if (old state).sessions.row(client)?.address == from {
+        promises.keeps_fresh_sleep(state, old state, client, now)
+      }
   } else {
     identical(state, old state)
   }
-
-  claim if (old state).is_in_step() { state.is_in_step() }
 
   client = ClientId.of(request.client) else return :not_supported
   if not request.is_supported() { return :not_supported }
@@ -62,14 +43,8 @@ pub fn connect(edit state: State, now: Duration, from: Address, request: Connect
 
 // Works out whose packet this is. A sleeper's ping gives its id, and may come from a new address.
 pub fn identify(edit state: State, from: Address, packet: Packet) -> ClientId? {
-  claim promises.all_move_on(state, old state)
-  claim identical(state.held, (old state).held)
-  claim every each: ClientId {
-    identical(promises.flight_of(state, each), promises.flight_of(old state, each))
-  }
-
-  claim promises.disturbs_nobody(state, old state)
-  claim if (old state).is_in_step() { state.is_in_step() }
+  claim promises.harms_nobody(state, old state)
+  claim every client: ClientId { promises.keeps_messages(state, old state, client) }
   claim result is not none or identical(state, old state)
   claim if packet is :pingreq(id) and id.size > 0 {
     if result is some(client) {
@@ -97,15 +72,8 @@ pub fn identify(edit state: State, from: Address, packet: Packet) -> ClientId? {
 
 // Whatever was in flight stays there, and is sent again as soon as the client is listening.
 fn set_presence(edit state: State, now: Duration, client: ClientId, presence: Presence) {
-  claim identical(state.sessions.row(client)?.inbox, (old state).sessions.row(client)?.inbox)
-  claim promises.all_move_on(state, old state)
-  claim identical(state.held, (old state).held)
-  claim every each: ClientId {
-    identical(promises.flight_of(state, each), promises.flight_of(old state, each))
-  }
-
-  claim promises.disturbs_only(state, old state, client)
-  claim if (old state).is_in_step() { state.is_in_step() }
+  claim promises.affects_only(state, old state, client)
+  claim promises.keeps_messages(state, old state, client)
 
   state.edit_session(client, session => { session.presence = presence })
   state.extend_deadline(client, now)
@@ -117,15 +85,9 @@ fn set_presence(edit state: State, now: Duration, client: ClientId, presence: Pr
 
 // Whoever had the address before keeps its session, since a router may have given its port away.
 fn move_to(edit state: State, client: ClientId, address: Address) {
-  claim promises.all_move_on(state, old state)
-  claim identical(state.held, (old state).held)
-  claim every each: ClientId {
-    identical(promises.flight_of(state, each), promises.flight_of(old state, each))
-  }
-
   claim state.sessions.row(client)?.address == address
-  claim promises.disturbs_nobody(state, old state)
-  claim if (old state).is_in_step() { state.is_in_step() }
+  claim promises.harms_nobody(state, old state)
+  claim every each: ClientId { promises.keeps_messages(state, old state, each) }
 
   if state.client_at(address) is some(previous) {
     if previous == client { return }
@@ -161,15 +123,9 @@ pub fn disconnect(edit state: State, now: Duration, client: ClientId) {
 }
 
 fn leave(edit state: State, now: Duration, client: ClientId) {
-  claim promises.others_move_on(state, old state, client)
+  claim promises.affects_only(state, old state, client)
   claim (old state).sessions.row(client)?.is_clean == true
-    or (promises.all_move_on(state, old state)
-      and identical(state.sessions.row(client)?.inbox, (old state).sessions.row(client)?.inbox))
-  claim promises.keeps_other_backlogs(state, old state, client)
-  claim (old state).sessions.row(client)?.is_clean == true
-    or identical(state.held, (old state).held)
-  claim promises.disturbs_only(state, old state, client)
-  claim if (old state).is_in_step() { state.is_in_step() }
+    or promises.keeps_messages(state, old state, client)
 
   if state.session(client).is_clean { return state.end_session(client) }
   set_presence(edit state, now, client, :away)
@@ -178,11 +134,8 @@ fn leave(edit state: State, now: Duration, client: ClientId) {
 
 // Losing a client has the same effect as its own DISCONNECT.
 pub fn give_up(edit state: State, edit turn: Turn, client: ClientId) {
-  claim promises.others_move_on(state, old state, client)
-  claim promises.keeps_other_backlogs(state, old state, client)
-  claim promises.disturbs_only(state, old state, client)
-  claim if (old state).is_in_step() { state.is_in_step() }
   proved require state.link(client).is_overdue(turn.now)
+  claim promises.affects_only(state, old state, client)
 
   match state.session(client).presence {
     :active(_) => turn.notices.push("{client} is lost: it missed its keep-alive")

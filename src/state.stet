@@ -178,11 +178,7 @@ pub fn State.extend_deadline(edit self, client: ClientId, now: Duration) {
 
 // Removes all that's kept for a client.
 pub fn State.end_session(edit self, client: ClientId) {
-  claim promises.others_move_on(self, old self, client)
-  claim promises.keeps_other_backlogs(self, old self, client)
-  claim promises.disturbs_only(self, old self, client)
-  claim @sessions.row(client) is none
-  claim if (old self).is_in_step() { @is_in_step() }
+  claim promises.affects_only(self, old self, client) and @sessions.row(client) is none
 
   @sessions.remove(client)
   @links.remove(client)

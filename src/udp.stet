@@ -60,9 +60,12 @@ fn apply(batch: Batch, may_have_missed_pings: Bool) -> Turn {
   claim before gateway.run_timers(_, _) { batch.is_caught_up }
 
   database.change(rules.no_caller(), (state, _) => {
+    spec was_in_step = state.is_in_step()
     var turn = Turn(batch.now)
     if may_have_missed_pings { gateway.restart_timers(edit state, batch.now) }
     for datagram in batch.datagrams {
+      invariant if was_in_step { state.is_in_step() }  // The rules' proof is far quicker with this.
+
       gateway.receive(edit state, edit turn, datagram.address, datagram.packet)
     }
 
