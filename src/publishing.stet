@@ -29,6 +29,8 @@ pub fn publish(edit state: State, edit turn: Turn, client: ClientId, request: Pu
     is_repeat(state, client, request)
   }
 
+  claim if promises.is_woken(state, client) { promises.is_woken(old state, client) }
+
   if request.qos is :exactly_once { return publish_once(edit state, edit turn, client, request) }
   accept(edit state, edit turn, client, request) catch refusal { return request.puback(refusal) }
   if request.qos is :at_least_once { request.puback(:accepted) } else { none }

@@ -73,7 +73,7 @@ pub fn identify(edit state: State, from: Address, packet: Packet) -> ClientId? {
 // Whatever was in flight stays there, and is sent again as soon as the client is listening.
 fn set_presence(edit state: State, now: Duration, client: ClientId, presence: Presence) {
   claim promises.affects_only(state, old state, client)
-  claim promises.keeps_messages(state, old state, client)
+  claim promises.keeps_messages(state, old state, client) and not promises.is_woken(state, client)
 
   state.edit_session(client, session => { session.presence = presence })
   state.extend_deadline(client, now)
@@ -124,6 +124,7 @@ pub fn disconnect(edit state: State, now: Duration, client: ClientId) {
 
 fn leave(edit state: State, now: Duration, client: ClientId) {
   claim promises.affects_only(state, old state, client)
+  claim not promises.is_woken(state, client)
   claim (old state).sessions.row(client)?.is_clean == true
     or promises.keeps_messages(state, old state, client)
 

@@ -101,6 +101,8 @@ pub State is saved_state.Stored {
 // a flight has its message's QoS. A new gateway starts that way, and `rules` says that every change
 // keeps it so.
 pub spec fn State.is_in_step(self) -> Bool {
+  opaque
+
   every client: ClientId {
     every number: Int {
       match @held.row((client, number)) {

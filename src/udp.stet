@@ -5,8 +5,9 @@ import tasks
 import server/rules
 import ./gateway
 import ./packet
+import ./promises { stays_in_step }
 import ./sessions
-import ./state { Address, database }
+import ./state { Address, State, database }
 import ./turn { Datagram, Turn }
 
 const max_datagram_size = 65_535
@@ -56,22 +57,27 @@ pub fn serve(address: net.Address) {
 }
 
 fn apply(batch: Batch, may_have_missed_pings: Bool) -> Turn {
+  database.change(
+    rules.no_caller(),
+    (state, _) => take_turn(edit state, batch, may_have_missed_pings),
+  )
+}
+
+fn take_turn(edit state: State, batch: Batch, may_have_missed_pings: Bool) -> Turn {
   // A client isn't timed out while its packet may still be waiting to be read.
   claim before gateway.run_timers(_, _) { batch.is_caught_up }
+  claim stays_in_step(state, old state)
 
-  database.change(rules.no_caller(), (state, _) => {
-    spec was_in_step = state.is_in_step()
-    var turn = Turn(batch.now)
-    if may_have_missed_pings { gateway.restart_timers(edit state, batch.now) }
-    for datagram in batch.datagrams {
-      invariant if was_in_step { state.is_in_step() }  // The rules' proof is far quicker with this.
+  var turn = Turn(batch.now)
+  if may_have_missed_pings { gateway.restart_timers(edit state, batch.now) }
+  for datagram in batch.datagrams {
+    invariant stays_in_step(state, old state)
 
-      gateway.receive(edit state, edit turn, datagram.address, datagram.packet)
-    }
+    gateway.receive(edit state, edit turn, datagram.address, datagram.packet)
+  }
 
-    if batch.is_caught_up { gateway.run_timers(edit state, edit turn) }
-    turn
-  })
+  if batch.is_caught_up { gateway.run_timers(edit state, edit turn) }
+  turn
 }
 
 // Waits a tick at most for the first datagram, and not at all for the others.
