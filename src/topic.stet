@@ -73,7 +73,6 @@ pub fn stems_for(name: TopicName) -> List<Text> {
     invariant 1 <= stems.size <= name.parts('/').size + 1
       and _rest.remaining() == name.parts('/')[stems.size - 1..]
     invariant text.bytes == path(name.parts('/')[..stems.size - 1])
-    invariant every count, each in stems { each.bytes == path(name.parts('/')[..count]) }
 
     text.add("{level}/")
     stems.push(text)

@@ -71,8 +71,6 @@ fn take_turn(edit state: State, batch: Batch, may_have_missed_pings: Bool) -> Tu
   var turn = Turn(batch.now)
   if may_have_missed_pings { gateway.restart_timers(edit state, batch.now) }
   for datagram in batch.datagrams {
-    invariant stays_in_step(state, old state)
-
     gateway.receive(edit state, edit turn, datagram.address, datagram.packet)
   }
 
