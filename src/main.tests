@@ -200,6 +200,18 @@ test "with a full disk, nothing is acknowledged and no node is lost" {
   })
 }
 
+test "a node whose ping couldn't be saved has its whole sleep again once the disk works" {
+  with_sleeper(60, () => {
+    expect send("controller", once(7, "21")) == :pubrec(7)
+    wait(55s)
+    set_disk_fault(each(scenarios.DiskFault.full, :error))
+    expect send("node", :pingreq("node")) is none
+    set_disk_fault(:ok)
+    wait(55s)
+    expect collect() == ["21"]
+  })
+}
+
 // ## A ping that's waiting to be read
 // In each of these the node pings in time, and its deadline passes before the gateway reads that.
 

@@ -74,6 +74,15 @@ test "a copy that arrives after the PUBREL is ignored, but its id is free for ot
   expect gateway.backlog("node") == ["21", "22"]
 }
 
+test "a released id is free at once for the same payload on another topic" {
+  var gateway = greenhouse(:exactly_once)
+  request = setpoint(7, :exactly_once, "21")
+  _ = gateway.send("controller", :publish(request))
+  _ = gateway.send("controller", :pubrel(7))
+  topic = TopicRef.registered(gateway.register("controller", "bay/vent"))
+  expect gateway.send("controller", :publish(Publish { ..request, topic })) == [:pubrec(7)]
+}
+
 test "the very same message is new again after half a minute, or in a clean session" {
   var gateway = greenhouse(:exactly_once)
   request = setpoint(7, :exactly_once, "21")

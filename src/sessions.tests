@@ -191,3 +191,19 @@ test "a DISCONNECT is taken at its word after half a minute" {
   gateway.sleep("node", seconds)
   expect gateway.state.session("node").presence == presence
 }
+
+test "a node that goes back to sleep is asked no more, and a late PINGRESP doesn't wake it" {
+  var gateway = with_new_sleeper()
+  expect gateway.send("node", bench.connect("node")) == asking
+  gateway.sleep("node")
+  expect gateway.send("node", :pingresp) == []
+}
+
+test "a clean session becomes a lasting one at a CONNECT that isn't clean, however soon" {
+  var gateway = with_new_sleeper(is_clean: true)
+  gateway.wait(each(0s, 30s))
+  _ = gateway.send("node", bench.connect("node"))
+  _ = gateway.send("node", :pingresp)
+  expect gateway.send("node", :disconnect(none)) == [:disconnect(none)]
+  expect gateway.backlog("node") == ["21"]
+}
