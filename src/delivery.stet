@@ -22,6 +22,7 @@ pub fn serve(edit state: State, edit turn: Turn) {
 pub fn retry(edit state: State, edit turn: Turn, client: ClientId) {
   claim promises.affects_only(state, old state, client)
   claim promises.survives_timers(state, old state, client, turn.now)
+  claim promises.forgets_no_exchange(state, old state, client)
 
   if state.link(client).has_dozed_off() {
     state.edit_link(client, link => link.end_wake())

@@ -2,9 +2,9 @@
 import ./delivery
 import ./packet { Ack, Packet }
 import ./promises {
-  ends_session, has_begun_sleep, has_same_times, has_whole_sleep, is_own, is_undisturbed, is_woken,
-  keeps_backlog, keeps_fresh_sleep, keeps_receipts, loses_only_by_choice, only_gains, only_moves_on,
-  presence_of, stays_in_step, survives_timers,
+  ends_session, forgets_no_exchange, has_begun_sleep, has_same_times, has_whole_sleep, is_own,
+  is_undisturbed, is_woken, keeps_backlog, keeps_fresh_sleep, keeps_receipts, loses_only_by_choice,
+  only_gains, only_moves_on, presence_of, stays_in_step, stays_on_guard, survives_timers,
 }
 import ./publishing
 import ./registry
@@ -73,6 +73,11 @@ pub fn receive(edit state: State, edit turn: Turn, from: Address, packet: Packet
     }
   }
 
+  // The only PINGRESP that's sent as a reply is the one that `answer` gives an active client.
+  claim before Turn.reply(_, _, sent) {
+    if sent is :pingresp { answer returned some(:pingresp) }
+  }
+
   claim stays_in_step(state, old state)
 
   if packet is :connect(request) {
@@ -98,6 +103,7 @@ pub fn receive(edit state: State, edit turn: Turn, from: Address, packet: Packet
 // it has after a restart.
 pub fn restart_timers(edit state: State, now: Duration) {
   claim every client: ClientId { has_whole_sleep(state, client, now) }
+  claim every client: ClientId { stays_on_guard(state, old state, client, now) }
   claim identical(state, State {
     ..old state,
     links: state.links,
@@ -115,12 +121,14 @@ pub fn run_timers(edit state: State, edit turn: Turn) {
   // **Never early.** Until its deadline, no timer ends a client's sleep, cuts it short or removes
   // its backlog.
   claim every client: ClientId { survives_timers(state, old state, client, turn.now) }
+  claim every client: ClientId { forgets_no_exchange(state, old state, client) }
   claim stays_in_step(state, old state)
 
   publishing.forget_old_releases(edit state, turn.now)
   var give_ups = 0
   for client in state.links.all_by(it => it.due).through(turn.now.micros()).keys() {
     invariant every each: ClientId { survives_timers(state, old state, each, turn.now) }
+    invariant every each: ClientId { forgets_no_exchange(state, old state, each) }
     invariant stays_in_step(state, old state)
 
     link = state.link(client)

@@ -239,6 +239,24 @@ pub spec fn survives_timers(after: State, before: State, client: ClientId, now: 
     has_time(after, client, now)
       and is_undisturbed(after, before, client)
       and (has_same_times(after, before, client) or has_whole_sleep(after, client, now))
+      and after.links.row(client)?.doubt_until == before.links.row(client)?.doubt_until
       and carries_on(after, before, client)
+  }
+}
+
+// Even if the client is lost, its exchanges stay where they were for as long as its session lasts.
+pub spec fn forgets_no_exchange(after: State, before: State, client: ClientId) -> Bool {
+  if before.is_in_step() and after.sessions.row(client) is some(session) {
+    identical(before.sessions.row(client)?.inbox, some(session.inbox))
+      and only_moves_on(after, before, client)
+  }
+}
+
+// A client isn't woken, and late copies are doubted for as long as they were. With no record of
+// that, it's 30 s.
+pub spec fn stays_on_guard(after: State, before: State, client: ClientId, now: Duration) -> Bool {
+  if after.links.row(client) is some(link) {
+    (is_woken(before, client) or not link.is_awake)
+      and link.doubt_until == (before.links.row(client)?.doubt_until else now + 30s)
   }
 }

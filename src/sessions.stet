@@ -125,8 +125,11 @@ pub fn disconnect(edit state: State, now: Duration, client: ClientId) {
 fn leave(edit state: State, now: Duration, client: ClientId) {
   claim promises.affects_only(state, old state, client)
   claim not promises.is_woken(state, client)
-  claim (old state).sessions.row(client)?.is_clean == true
-    or promises.keeps_messages(state, old state, client)
+  claim if (old state).sessions.row(client)?.is_clean == true {
+    state.sessions.row(client) is none
+  } else {
+    promises.keeps_messages(state, old state, client)
+  }
 
   if state.session(client).is_clean { return state.end_session(client) }
   set_presence(edit state, now, client, :away)
@@ -137,6 +140,7 @@ fn leave(edit state: State, now: Duration, client: ClientId) {
 pub fn give_up(edit state: State, edit turn: Turn, client: ClientId) {
   proved require state.link(client).is_overdue(turn.now)
   claim promises.affects_only(state, old state, client)
+  claim promises.forgets_no_exchange(state, old state, client)
 
   match state.session(client).presence {
     :active(_) => turn.notices.push("{client} is lost: it missed its keep-alive")
