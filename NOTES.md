@@ -4,19 +4,22 @@
 - **Should held setpoints survive a restart of the gateway?** SPEC.md doesn't say. A node may sleep
   for most of a day, so they do: everything is on disk before it's acknowledged.
 - **How late can a datagram be?** The protocol can't tell a very late QoS 2 PUBLISH from a new one.
-  Rule 2 assumes that none is over 30 s late, that a PUBREL doesn't arrive after its id has been used
-  again, and that the network doesn't let the gateway's PUBREL overtake its own repeated PUBLISH on
-  the way to a node. It holds however many datagrams are lost.
+  Rule 2 assumes that none is over 30 s late, that a PUBREL doesn't arrive after its id has been
+  used again, and that the network doesn't let the gateway's PUBREL overtake its own repeated
+  PUBLISH on the way to a node. It holds however many datagrams are lost.
 - **Which late packets may be believed?** A late CONNECT or DISCONNECT can't end or shorten a sleep,
-  if it's under 30 s late and the node hasn't changed its address meanwhile. These can't be told from
-  real ones, so they're believed, and rules 2 to 5 hold only that far:
+  if it's under 30 s late and the node hasn't changed its address meanwhile. The ones below can't be
+  told from real ones, so they're believed, and rules 2 to 5 hold only that far:
   - A late ping wakes a node for up to five tries, and a late PINGRESP after a late CONNECT makes it
     active. It may then be sent setpoints while asleep, and those at QoS 0 are gone.
-  - A late CONNECT or DISCONNECT counts if its client is active or already lost. If that ends a clean
-    session, or the CONNECT is clean, the backlog and the unreleased QoS 2 ids go too.
+  - A late CONNECT or DISCONNECT counts if its client is active or already lost. If that ends a
+    clean session, or the CONNECT is clean, the backlog and the unreleased QoS 2 ids go too.
+  - A node can take the answer to a late DISCONNECT for the answer to an announcement that was lost.
+    The gateway then doesn't know of that sleep.
   - A late acknowledgment from before a clean CONNECT counts for a new message with the same id.
-- **May a node that really changes its mind be kept waiting?** For 30 s after it announces a sleep it
-  is, a little (see Other rules). The alternative was to let a late copy end the sleep.
+- **May a node that really changes its mind be kept waiting?** For 30 s after it announces a sleep,
+  it may: a clean CONNECT has to wait them out, and any other has to answer a PINGREQ (see Other
+  rules). The alternative was to let a late copy end the sleep.
 - **Should one full backlog stop a setpoint for everyone?** It does, at QoS 1 and 2, until that node
   wakes or is lost. The alternative was to acknowledge a setpoint that a live node would never get.
 - **Is 18 hours of sleep enough?** The protocol's duration stops at 65,535 s, so a node can't
@@ -34,8 +37,8 @@
    one is still waiting.
 6. No datagram, however malformed, stops the gateway.
 
-A sleep counts from when the gateway reads the DISCONNECT that announces it, and again from each later
-packet. Rules 2 to 5 have the limits on late datagrams that are given above.
+A sleep counts from when the gateway reads the DISCONNECT that announces it, and again from each
+later packet. Rules 2 to 5 have the limits on late datagrams that are given above.
 
 ## Other rules
 - A message is accepted, and takes its place in the order, at its first PUBLISH and not its PUBREL.
@@ -52,20 +55,21 @@ packet. Rules 2 to 5 have the limits on late datagrams that are given above.
   message again, and after congestion, a retry.
 - A topic name keeps its id for good, and names are never removed. A client may only publish with
   an id that it has been told in its session.
-- A client id has 1 to 23 bytes. Ids and names are UTF-8, and a packet with anything else is ignored.
+- A client id has 1 to 23 bytes. Ids and names are UTF-8, and a packet with anything else is
+  ignored.
 - A client is recognized by its address and port. Only a CONNECT, or a sleeper's ping that gives its
   id, moves it to another.
-- Any packet from a sleeper starts its time again, and it may publish or subscribe without
-  connecting. Any ping wakes it.
+- Any packet from a sleeper starts its time again, unless it's a CONNECT that isn't accepted. It may
+  publish or subscribe without connecting. Any ping wakes it.
 - A ping that gives a client's id is answered once its backlog is empty, even if it's active.
 - A DISCONNECT with a duration of 0 is an ordinary one. A keep-alive of 0 counts as 65,535 s.
 - For 30 s after a node announces a sleep, or the gateway restarts, a CONNECT or a DISCONNECT from
   that sleeper's address may be a late copy. Any other is taken at its word.
   - Such a DISCONNECT is answered, but leaves it asleep, for the longer of the two durations.
   - Such a clean CONNECT gets no answer. If it's real, a later retry is accepted.
-  - Any other such CONNECT gets a CONNACK and a PINGREQ, and the node counts as asleep until it sends
-    the PINGRESP. It's asked again at each packet, until it says that it's asleep. Either way it's
-    allowed the longer of its sleep and its keep-alive.
+  - Any other such CONNECT gets a CONNACK and a PINGREQ, and the node counts as asleep until it
+    sends the PINGRESP. It's asked again at each packet, until it says that it's asleep. Either way
+    it's allowed the longer of its sleep and its keep-alive.
 - A CONNACK can't say whether a session was kept, so a client that was told DISCONNECT should
   subscribe again.
 - A packet from an unknown address gets a DISCONNECT, unless it's a CONNECT or a DISCONNECT itself.

@@ -44,6 +44,7 @@ predefined topic ids (refused), retained messages (the flag is ignored), and any
 |-|-|
 | Retries | Every 5 s. After five tries, a woken node is taken to be asleep again, and its next ping resumes the exchange. An active client is then retried once a minute. |
 | Lost | After a silence of 1.5 times the announced sleep, or the keep-alive if it's active. Its pings then get DISCONNECT until it connects again. |
+| Late copies | For 30 s after a node announces a sleep, a CONNECT or a DISCONNECT from its address leaves it asleep. One that has really connected shows it by answering a PINGREQ, but a clean CONNECT has to wait out the 30 s. |
 | A lost or disconnected client's backlog | Dropped with a clean session. Otherwise it's kept for 7 days, and when it's full, the oldest waiting message makes way. |
 | Any other full backlog | A QoS 1 or 2 PUBLISH is refused with "congestion", and goes to nobody. A QoS 0 one skips that client. |
 | Limits | 2,000 clients, each with 500 waiting messages, 64 subscriptions and 256 unreleased QoS 2 messages. 512 bytes in a payload, 255 in a topic name, and 65,534 topic names in all. |
@@ -53,28 +54,58 @@ NOTES.md has the finer rules, and what exactly-once assumes of the network.
 
 ## How sure it is
 
-Proved:
-- A client's outbox has one message in flight at a time, always starts the oldest waiting one, and
-  never goes back. An acknowledgment counts only if it has the awaited kind and message id.
-- A message in flight keeps its id, and once its PUBREC has counted, the packet built for it is
-  always PUBREL.
-- A QoS 2 PUBLISH is accepted only if its id isn't among its sender's unreleased ones. Recording or
-  releasing one id leaves the others as they were.
-- A sleeper's deadline is set to 1.5 times its sleep from that moment, and a client is given up only
-  if its deadline has passed.
+Proved, of the whole state and for any packets at all:
+- **Held once.** When a new QoS 1 or 2 PUBLISH is acknowledged, each client with a matching
+  subscription has gained one copy at the end of its backlog, and nobody else has. One that's
+  refused, or repeats an unreleased QoS 2 id, changes no backlog. An id stays unreleased until its
+  PUBREL or its session's end.
+- **Kept.** A held message goes only when its own node acknowledges it, refuses it, connects clean
+  or ends a clean session, or once that node has disconnected or passed its deadline. One at QoS 0
+  is only proved to be kept while its node sleeps and sends nothing.
+- **In order.** A PUBLISH that's sent is the oldest message held for that client, with its topic,
+  payload and QoS. Within a session, a message never changes or comes back. It keeps its message id,
+  and once its PUBREC has counted, it's never published again.
+- **Never early.** A sleep is recorded at no less than its announced length, and starts again at a
+  restart and at each of the node's packets, apart from a CONNECT that isn't accepted. Nobody else's
+  packet ends or shortens it, and no timer does before it's over. For 30 s after the announcement,
+  nor does a CONNECT or a DISCONNECT from the node's address.
+- **Left alone.** A message is only sent to a client that's connected, or that its own ping has
+  woken. A sleeper is only sent PINGRESP when nothing is held for it.
+- The timers only run after a read has found no datagram waiting.
 - Reading or writing a packet never panics.
 
-Checked on every call: an old message only makes way in the backlog of a lost or disconnected client.
+Where the proofs stop:
+- Each is about one packet or one run of the timers, as the gateway sees it. They say nothing of the
+  network or the node, so NOTES.md's limits on late datagrams apply.
+- They say what never happens. That a valid PUBLISH is accepted, and that a held message is ever
+  sent, are only tested.
+- Several rely on the held messages being just those that the outboxes list. That's proved of a new
+  gateway and kept by every change, but isn't checked of the data that's read from disk.
+- They take the store's word for its tables, and leave out a change that panics, which saves
+  nothing.
 
-Only tested: that those parts are joined up and saved properly, which includes order and
-exactly-once from controller to node, and renewing a deadline at each packet. So are topic matching,
-the wire format, retries, and silence toward a sleeper. src/gateway.tests runs controllers and drowsy
-nodes over a network that loses, repeats and delays datagrams. src/main.tests adds crashes, a bad
-disk and a changed clock. test/run.py and slow/full.sh drive the built program at its limits. It
-hasn't been tried with anyone else's MQTT-SN client.
+Checked on every call: a full backlog only makes way if its client is lost or disconnected.
+
+Only tested:
+- That a reply goes to the right address, and only once its change is on disk. That the state
+  survives a crash, and that the timers start again after one or after a failed save.
+- Order and exactly-once from controller to node, including a copy that comes after its PUBREL.
+- That a wake ends with its PINGRESP or after five tries, and that a late CONNECT or DISCONNECT
+  leaves a sleeper's backlog alone.
+- Which names a filter matches, which name a publisher's id stands for, holding a QoS 0 PUBLISH, the
+  wire format, the retry times, and that no packet panics once it's decoded.
+
+src/gateway.tests runs controllers and drowsy nodes over a network that loses, repeats and delays
+datagrams. In src/sleepers.tests, nodes reconnect and get lost while their CONNECTs and DISCONNECTs
+come late. src/main.tests adds crashes, a bad disk, a frozen process and a changed clock.
+test/run.py and slow/full.sh drive the built program at its limits. It hasn't been tried with anyone
+else's MQTT-SN client.
 
 ## Where things are
 
 In src/, udp.stet is the only loop, and gateway.stet passes each packet to sessions, registry,
 subscriptions, publishing or delivery. They edit the tables in state.stet, and never wait. The rules
 for one client are in outbox, inbox and link, and the formats are in packet and topic.
+
+The main claims are on `gateway.receive`, `gateway.run_timers`, `publishing.publish` and
+`Turn.deliver`, and promises.stet defines their terms.

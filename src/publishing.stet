@@ -29,6 +29,7 @@ pub fn publish(edit state: State, edit turn: Turn, client: ClientId, request: Pu
     is_repeat(state, client, request)
   }
 
+  // This is for the proof of `gateway.answer`.
   claim if promises.is_woken(state, client) { promises.is_woken(old state, client) }
 
   if request.qos is :exactly_once { return publish_once(edit state, edit turn, client, request) }
