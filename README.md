@@ -87,8 +87,8 @@ Where the proofs stop:
 Checked on every call: a full backlog only makes way if its client is lost or disconnected.
 
 Only tested:
-- That a reply goes to the right address, and only once its change is on disk. That the state
-  survives a crash, and that the timers start again after one or after a failed save.
+- That each packet goes to the right address, and only once its change is on disk. That the state
+  survives a crash, and that the loop restarts the timers after a crash or a failed save.
 - Order and exactly-once from controller to node, including a copy that comes after its PUBREL.
 - That a wake ends with its PINGRESP or after five tries, and that a late CONNECT or DISCONNECT
   leaves a sleeper's backlog alone.
