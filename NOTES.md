@@ -5,8 +5,8 @@
   for most of a day, so they do: everything is on disk before it's acknowledged.
 - **How late can a datagram be?** The protocol can't tell a very late QoS 2 PUBLISH from a new one.
   Rule 2 assumes that none is over 30 s late, that a PUBREL doesn't arrive after its id has been
-  used again, and that the network doesn't let the gateway's PUBREL overtake its own repeated
-  PUBLISH on the way to a node. It holds however many datagrams are lost.
+  used again, and that the network doesn't let the gateway's PUBREL overtake a retry or a copy
+  of its PUBLISH on the way to a node. It holds however many datagrams are lost.
 - **Which late packets may be believed?** A late CONNECT or DISCONNECT can't end or shorten a sleep,
   if it's under 30 s late and the node hasn't changed its address meanwhile. The ones below can't be
   told from real ones, so they're believed, and rules 2 to 5 hold only that far:
