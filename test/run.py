@@ -2,8 +2,9 @@
 """Runs the built gateway on real sockets, with a client that shares no code with it.
 
 PROGRAM is the gateway, and PORT is a free port. With --full, every limit is reached at once.
+With --flood, it's sent QoS 2 messages as fast as it will take them.
 """
-import os, random, socket, struct, subprocess, sys, tempfile, time
+import contextlib, os, random, socket, struct, subprocess, sys, tempfile, time
 
 ADDRESS = ("127.0.0.1", int(os.environ["PORT"]))
 CONNECT, CONNACK, REGISTER, REGACK = 0x04, 0x05, 0x0A, 0x0B
@@ -160,8 +161,57 @@ def check(node_count, messages, filters):
             gateway.wait()
 
 
+@contextlib.contextmanager
+def running(folder):
+    gateway = start(folder)
+    try:
+        wait_until_ready(gateway)
+        yield gateway
+    finally:
+        gateway.kill()
+        gateway.wait()
+
+
+def send_steadily(client, requests):
+    """Keeps 200 requests unanswered, so that the gateway always has more waiting."""
+    unanswered = 0
+    for kind, body in requests:
+        client.send(kind, body)
+        if unanswered < 200:
+            unanswered += 1
+        else:
+            client.receive()
+    for _ in range(unanswered):
+        client.receive()
+
+
+def exchanges(count):
+    for number in range(count):
+        message_id = u16(number % 60000 + 1)
+        yield PUBLISH, b"\x42t1" + message_id + b"%d" % number
+        yield PUBREL, message_id
+
+
+def expect_service():
+    """A new QoS 2 message is accepted, once the timers have had a minute to catch up."""
+    time.sleep(60)
+    client = Client()
+    assert client.ask(CONNECT, b"\x04\x01" + u16(3600) + b"c" * 23) == (CONNACK, b"\x00")
+    assert client.ask(PUBLISH, b"\x42t1" + u16(1) + b"after") == (PUBREC, u16(1))
+
+
+def check_flood():
+    with tempfile.TemporaryDirectory() as folder, running(folder):
+        controller = Client()
+        controller.connect(b"c" * 23)
+        send_steadily(controller, exchanges(1_500_000))
+        expect_service()
+
+
 if sys.argv[1:] == ["--full"]:
     check(node_count=1999, messages=500, filters=64)
+elif sys.argv[1:] == ["--flood"]:
+    check_flood()
 else:
     check(node_count=1999, messages=BURST, filters=1)
     check(node_count=2, messages=500, filters=64)
