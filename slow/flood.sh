@@ -1,4 +1,4 @@
 #!/bin/sh
-# Floods the gateway for a few minutes. It needs PROGRAM and PORT, as test/run.py does.
+# Floods the gateway for about ten minutes. It needs PROGRAM and PORT, as test/run.py does.
 set -e
 python3 "$(dirname "$0")/../test/run.py" --flood

@@ -2,9 +2,10 @@
 """Runs the built gateway on real sockets, with a client that shares no code with it.
 
 PROGRAM is the gateway, and PORT is a free port. With --full, every limit is reached at once.
-With --flood, it's sent QoS 2 messages as fast as it will take them.
+With --flood, it's sent QoS 2 messages as fast as it will take them, and then given all the timed
+work that clients can leave it.
 """
-import contextlib, os, random, socket, struct, subprocess, sys, tempfile, time
+import contextlib, os, random, signal, socket, struct, subprocess, sys, tempfile, time
 
 ADDRESS = ("127.0.0.1", int(os.environ["PORT"]))
 CONNECT, CONNACK, REGISTER, REGACK = 0x04, 0x05, 0x0A, 0x0B
@@ -208,10 +209,49 @@ def check_flood():
         expect_service()
 
 
+def check_pile_up(interruption):
+    """However much clients leave for the timers or a restart to do at once, it gets done."""
+    with tempfile.TemporaryDirectory() as folder:
+        with running(folder) as gateway:
+            hoarders = [Client() for _ in range(10)]
+            for i, client in enumerate(hoarders):
+                client.ask(CONNECT, b"\x04\x01" + u16(3600) + b"h%022d" % i)
+                send_steadily(client, ((REGISTER, bytes(4) + b"t%d" % n) for n in range(65534)))
+
+            # Every other client has as many unreleased messages as it may, and the longest id.
+            radio, names = Client(), [b"n%022d" % i for i in range(1989)]
+            ids = [u16(n) for n in range(1, 257)]
+            for name in names:
+                radio.connect(name)
+                send_steadily(radio, ((PUBLISH, b"\x42t1" + each) for each in ids))
+
+            # These go on until the last release, so the gateway never has a quiet moment.
+            def releases():
+                yield CONNECT, b"\x00\x01" + u16(3600) + b"c" * 23
+                yield from exchanges(1_500_000)
+                for name in names:
+                    yield CONNECT, b"\x00\x01" + u16(3600) + name
+                    yield from ((PUBREL, each) for each in ids)
+
+            send_steadily(radio, releases())
+            for client in hoarders:
+                assert client.ask(DISCONNECT, u16(10)) == (DISCONNECT, b"")
+            if interruption == "freeze":
+                gateway.send_signal(signal.SIGSTOP)
+                time.sleep(31)
+                gateway.send_signal(signal.SIGCONT)
+                return expect_service()
+
+        with running(folder):
+            expect_service()
+
+
 if sys.argv[1:] == ["--full"]:
     check(node_count=1999, messages=500, filters=64)
 elif sys.argv[1:] == ["--flood"]:
     check_flood()
+    check_pile_up("freeze")
+    check_pile_up("restart")
 else:
     check(node_count=1999, messages=BURST, filters=1)
     check(node_count=2, messages=500, filters=64)
