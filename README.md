@@ -47,7 +47,7 @@ predefined topic ids (refused), retained messages (the flag is ignored), and any
 | Late copies | For 30 s after a node announces a sleep, a CONNECT or a DISCONNECT from its address leaves it asleep. One that has really connected shows it by answering a PINGREQ, but a clean CONNECT has to wait out the 30 s. |
 | A lost or disconnected client's backlog | Dropped with a clean session. Otherwise it's kept for 7 days, and when it's full, the oldest waiting message makes way. |
 | Any other full backlog | A QoS 1 or 2 PUBLISH is refused with "congestion", and goes to nobody. A QoS 0 one skips that client. |
-| Limits | 2,000 clients, each with 500 waiting messages, 64 subscriptions and 256 unreleased QoS 2 messages. 512 bytes in a payload, 255 in a topic name, and 65,534 topic names in all. |
+| Limits | 2,000 clients, each with 500 waiting messages, 64 subscriptions and 256 unreleased QoS 2 messages. 512 bytes in a payload, 255 in a topic name, and 65,534 topic names in all. After 100,000 QoS 2 messages in 30 s, new ones are refused with "congestion". |
 
 With every backlog full of the largest messages, it uses about 800 MB and restarts in about 10 s.
 NOTES.md has the finer rules, and what exactly-once assumes of the network.

@@ -10,6 +10,13 @@ import ./subscriptions
 import ./topic { TopicName }
 import ./turn { Turn }
 
+// A restart goes through all the released messages in one change, which may only be so large. No
+// new QoS 2 message is accepted while there are this many, so only those in the inboxes can follow.
+const max_released = 100_000
+
+// For the same reason, the rest wait for the next turn.
+const max_forgotten_per_turn = 10_000
+
 // Returns the reply to a PUBLISH.
 pub fn publish(edit state: State, edit turn: Turn, client: ClientId, request: Publish) -> Packet? {
   // **An acknowledged message is held,** unless it's a repeat of one that was.
@@ -92,6 +99,7 @@ fn publish_once(edit state: State, edit turn: Turn, client: ClientId, request: P
   match inbox.admission(receipt.message_id) {
     :repeat => {}
     :no_room => return request.puback(:congestion)
+    :fresh if state.released.size() >= max_released => return request.puback(:congestion)
     :fresh => {
       accept(edit state, edit turn, client, request) catch refusal {
         return request.puback(refusal)
@@ -123,7 +131,8 @@ pub fn forget_old_releases(edit state: State, now: Duration) {
     released_until: state.released_until,
   })
 
-  for key in state.released_until.all_by(it => it.due).through(now.micros()).keys() {
+  due = state.released_until.all_by(it => it.due).through(now.micros())
+  for key in due.limit(max_forgotten_per_turn).keys() {
     state.released.remove(key)
     state.released_until.remove(key)
   }

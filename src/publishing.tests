@@ -113,3 +113,22 @@ test "a refused QoS 2 message can be sent again with the same id" {
   expect gateway.send("controller", :publish(request)) == [:pubrec(999)]
   expect gateway.backlog("node").count(payload => payload == "22") == 1
 }
+
+test "while too many released messages are remembered, only a new QoS 2 one is refused" {
+  set_time_limit(120s)
+  var gateway = greenhouse(:exactly_once)
+  (unreleased, request) = (setpoint(7, :exactly_once, "21"), setpoint(8, :exactly_once, "22"))
+  for i in 1..max_released { gateway.state.released.put(("c{i}", 1, [0; 32]), Mark {}) }
+  gateway.restart()
+  expect gateway.send("controller", :publish(unreleased)) == [:pubrec(7)]
+  expect gateway.send("controller", :publish(setpoint(6, :exactly_once, "20"))) == [:pubrec(6)]
+  expect gateway.send("controller", :pubrel(6)) == [:pubcomp(6)]
+
+  expect gateway.send("controller", :publish(request)) == [request.puback(:congestion)]
+  expect gateway.send("controller", :publish(unreleased)) == [:pubrec(7)]
+  gateway.set_heat("23")
+
+  gateway.wait(max_delay)
+  expect gateway.state.released.size() == max_released - max_forgotten_per_turn
+  expect gateway.send("controller", :publish(request)) == [:pubrec(8)]
+}
