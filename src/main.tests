@@ -263,3 +263,29 @@ test "a node isn't lost because the gateway was frozen when it pinged" {
     expect not since.was_logged("is lost")
   })
 }
+
+// ## A gateway that's never idle
+
+// Each change takes a second to save. A client sends a burst, and then 16 packets a second, which
+// is all that the gateway can save.
+fn keep_busy(burst: Int, seconds: Int) {
+  expect send("busy", connect("busy")) == :connack(:accepted)
+  set_disk_fault(:slow(1s))
+  began = Clock.monotonic()
+  for second in 1..=seconds {
+    for i in 0..if second == 1 { burst } else { 16 } {
+      post("busy", :register(0, 1, "busy/{second}/{i}"))
+    }
+
+    wait(began + 1s * second - Clock.monotonic())
+  }
+}
+
+test "a lost PUBLISH is sent again while the gateway is busy" {
+  with_sleeper(3_600, () => {
+    expect send("controller", once(7, "21")) == :pubrec(7)
+    expect send("node", :pingreq("node")) == once(1, "21")
+    keep_busy(burst: 48, seconds: 15)
+    expect send_bytes("node", []) == :publish(setpoint(1, :exactly_once, "21", is_repeat: true))
+  })
+}
