@@ -289,3 +289,21 @@ test "a lost PUBLISH is sent again while the gateway is busy" {
     expect send_bytes("node", []) == :publish(setpoint(1, :exactly_once, "21", is_repeat: true))
   })
 }
+
+test "every timer goes off, however many packets are always waiting" {
+  set_time_limit(120s)
+  burst = each(0, 16, 32, 64)
+  with_sleeper(10, () => {
+    since = checkpoint()
+    expect send("controller", once(7, "21")) == :pubrec(7)
+    expect send("controller", :pubrel(7)) == :pubcomp(7)
+    expect send("node", :pingreq("node")) == once(1, "21")
+
+    // The node has its five tries and then oversleeps, and the release is forgotten.
+    keep_busy(burst, seconds: 70)
+    expect since.was_logged("is lost: it overslept its 10 s")
+    post("controller", once(7, "21"))
+    wait(10s)
+    expect send_bytes("controller", []) == :pubrec(7)
+  })
+}
