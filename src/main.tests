@@ -299,11 +299,13 @@ test "every timer goes off, however many packets are always waiting" {
     expect send("controller", :pubrel(7)) == :pubcomp(7)
     expect send("node", :pingreq("node")) == once(1, "21")
 
-    // The node has its five tries and then oversleeps, and the release is forgotten.
-    keep_busy(burst, seconds: 70)
+    // The node has its five tries and then oversleeps, and the release is forgotten. Each of those
+    // may wait for the whole queue, which takes many seconds on this disk.
+    keep_busy(burst, seconds: 120)
     expect since.was_logged("is lost: it overslept its 10 s")
     post("controller", once(7, "21"))
-    wait(10s)
+    set_disk_fault(:ok)
+    wait(2s)
     expect send_bytes("controller", []) == :pubrec(7)
   })
 }

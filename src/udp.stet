@@ -1,5 +1,5 @@
-// The gateway's one loop. It takes the datagrams that have arrived, applies them in order as one
-// change, and sends the replies once that's on disk.
+// The gateway's one loop. It reads all the datagrams that have arrived, applies them in order, and
+// then runs the timers. Each batch is one change, and its replies are sent once that's on disk.
 import net
 import tasks
 import server/rules
@@ -16,19 +16,24 @@ const tick = 250ms
 // The largest PUBLISH, held for every client, writes about 2 MB, and a change may write 64 MiB.
 const max_batch_size = 16
 
+// Reading is far quicker than saving, so only a flood keeps the socket from being emptied by then.
+const max_reads_per_round = 1_024
+
 type Server {
   socket: net.Socket,
   started: MonotonicTime,
   // Only a datagram's sender can be replied to, and a Peer can't be saved. So after a restart,
   // nothing is sent to a client until it has been heard from.
   peers: Map<Address, net.Peer> = Map(),
+  may_have_missed_pings: Bool = true,
 }
 
-data Batch {
+data Arrivals {
   datagrams: List<Datagram>,
-  now: Duration,
-  is_caught_up: Bool,  // Every datagram that had arrived by `now` has been read.
+  caught_up_at: Duration?,  // Every datagram that had arrived by this time has been read.
 }
+
+type Work = batch(List<Datagram>) | timers
 
 data SocketFailed {}
 
@@ -37,67 +42,81 @@ pub fn serve(address: net.Address) {
   socket = net.listen_udp(address.host, address.port)
   var server = Server { socket, started: Clock.monotonic() }
   Console.line("listening on {address}")
-  var may_have_missed_pings = true
-  while not tasks.is_canceled() {
-    batch = server.receive_batch()
-    turn = tasks.isolated(
-      limits: tasks.request_limits,
-      () => apply(batch, may_have_missed_pings),
-    ) catch e {
-      // Nothing is acknowledged, so the clients will send these again.
-      if not tasks.is_canceled() { Log.line("couldn't save a change: {e}") }
-      may_have_missed_pings = true
-      continue
-    }
-
-    may_have_missed_pings = false
-    for notice in turn.notices { Log.line(notice) }
-    for datagram in turn.outgoing { server.send(datagram) }
-  }
+  while not tasks.is_canceled() { server.run_round() }
 }
 
-fn apply(batch: Batch, may_have_missed_pings: Bool) -> Turn {
+fn Server.run_round(edit self) {
+  // A client isn't timed out while its packet may still be waiting to be read.
+  claim before Server.run(_, work, now) {
+    if work is :timers {
+      any Server.receive_all returned read { read.caught_up_at == now }
+    }
+  }
+
+  arrivals = @receive_all()
+  for batch in arrivals.datagrams.chunks(max_batch_size) { @run(:batch(copy batch), @now()) }
+  if arrivals.caught_up_at is some(time) { @run(:timers, time) }
+}
+
+fn Server.run(edit self, work: Work, now: Duration) {
+  turn = tasks.isolated(
+    limits: tasks.request_limits,
+    () => apply(work, now, @may_have_missed_pings),
+  ) catch e {
+    // Nothing is acknowledged, so the clients will send these again.
+    if not tasks.is_canceled() { Log.line("couldn't save a change: {e}") }
+    @may_have_missed_pings = true
+    return
+  }
+
+  @may_have_missed_pings = false
+  for notice in turn.notices { Log.line(notice) }
+  for datagram in turn.outgoing { @send(datagram) }
+}
+
+fn apply(work: Work, now: Duration, may_have_missed_pings: Bool) -> Turn {
   database.change(
     rules.no_caller(),
-    (state, _) => take_turn(edit state, batch, may_have_missed_pings),
+    (state, _) => take_turn(edit state, work, now, may_have_missed_pings),
   )
 }
 
-fn take_turn(edit state: State, batch: Batch, may_have_missed_pings: Bool) -> Turn {
-  // A client isn't timed out while its packet may still be waiting to be read.
-  claim before gateway.run_timers(_, _) { batch.is_caught_up }
+fn take_turn(edit state: State, work: Work, now: Duration, may_have_missed_pings: Bool) -> Turn {
+  claim before gateway.run_timers(_, _) { work is :timers }
   claim stays_in_step(state, old state)
 
-  var turn = Turn(batch.now)
-  if may_have_missed_pings { gateway.restart_timers(edit state, batch.now) }
-  for datagram in batch.datagrams {
-    gateway.receive(edit state, edit turn, datagram.address, datagram.packet)
+  var turn = Turn(now)
+  if may_have_missed_pings { gateway.restart_timers(edit state, now) }
+  match work {
+    :batch(datagrams) => for datagram in datagrams {
+      gateway.receive(edit state, edit turn, datagram.address, datagram.packet)
+    }
+    :timers => gateway.run_timers(edit state, edit turn)
   }
 
-  if batch.is_caught_up { gateway.run_timers(edit state, edit turn) }
   turn
 }
 
 // Waits a tick at most for the first datagram, and not at all for the others.
-fn Server.receive_batch(edit self) -> Batch {
+fn Server.receive_all(edit self) -> Arrivals {
   // A wait that timed out doesn't show that nothing arrived, since the process may have been
   // frozen.
-  claim if succeeds and result.is_caught_up { last Udp.receive_now returned :empty }
+  claim if succeeds and result.caught_up_at is not none { last Udp.receive_now returned :empty }
 
   @forget_strangers()
   var datagrams = List<Datagram>(), bytes = List<u8>()
   if @wait_for_datagram(edit bytes) is some(peer) { @add_datagram(edit datagrams, peer, bytes) }
-  for _ in 1..max_batch_size {
+  for _ in 1..max_reads_per_round {
     bytes.clear()
     now = @now()  // This comes before the read, so that a ping can't arrive unseen in between.
     match Udp.receive_now(@socket, edit bytes, max_datagram_size) {
       :ok(_, peer) => @add_datagram(edit datagrams, peer, bytes)
-      :empty => return Batch { datagrams, now, is_caught_up: true }
+      :empty => return Arrivals { datagrams, caught_up_at: now }
       :refused | :closed => break
     }
   }
 
-  Batch { datagrams, now: @now(), is_caught_up: false }
+  Arrivals { datagrams, caught_up_at: none }
 }
 
 fn Server.now(self) -> Duration { Clock.monotonic() - @started }
