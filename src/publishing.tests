@@ -132,3 +132,17 @@ test "while too many released messages are remembered, only a new QoS 2 one is r
   expect gateway.state.released.size() == max_released - max_forgotten_per_turn
   expect gateway.send("controller", :publish(request)) == [:pubrec(8)]
 }
+
+test "a copy is still ignored once its sender has begun a clean session" {
+  var gateway = greenhouse(:exactly_once)
+  first = Publish { ..setpoint(1, :exactly_once, "21"), topic: :short(['t', '1']) }
+  _ = gateway.subscribe("node", "t1", :exactly_once)
+  expect gateway.send("controller", :publish(first)) == [:pubrec(1)]
+  expect gateway.send("controller", :pubrel(1)) == [:pubcomp(1)]
+  gateway.join("controller", is_clean: true)
+
+  _ = gateway.send("controller", :publish(first))
+  expect gateway.send("controller", :publish(Publish { ..first, payload: "22".bytes }))
+    == [:pubrec(1)]
+  expect gateway.backlog("node") == ["21", "22"]
+}
