@@ -1,0 +1,77 @@
+// A controller with clean sessions publishes at QoS 2, while the network repeats what it has sent.
+// It has only one message id, and each of its setpoints is different.
+import ./bench { Bench }
+import ./packet { Packet, Publish }
+
+type Step =
+  | publish  // It sends its setpoint, or sends it again because the PUBREC was lost.
+  | release
+  | reconnect(says_goodbye: Bool)  // It forgets any exchange that it had begun.
+  | repeat(which: u8)              // The network delivers a copy of an earlier packet.
+  | pause
+  | restart
+
+data World {
+  gateway: Bench = Bench {},
+  acknowledged: List<Text> = [],
+  is_in_exchange: Bool = false,
+  // What the network may repeat, and when it was sent.
+  sent: List<(Duration, Packet)> = [],
+}
+
+// Sends a packet every 5 s until it's answered, which mustn't take longer than a copy can live.
+fn World.insist(edit self, request: Packet, reply: Packet) {
+  for _ in 0..7 {
+    if request is :publish(_) { @sent.push((@gateway.now, request)) }
+    replies = @gateway.send("controller", request)
+    if replies == [reply] { return }
+    expect replies == []
+    @gateway.wait(5s)
+  }
+
+  panic("{request} was never answered")
+}
+
+fn World.connect(edit self) {
+  @insist(bench.connect("controller", is_clean: true, keep_alive: 0), :connack(:accepted))
+}
+
+fn World.take_step(edit self, step: Step) {
+  match step {
+    :publish => {
+      if not @is_in_exchange { @acknowledged.push("{@acknowledged.size}") }
+      @is_in_exchange = true
+      payload = "{@acknowledged.size - 1}"
+      request = Publish { ..bench.setpoint(1, :exactly_once, payload), topic: :short(['t', '1']) }
+      @insist(:publish(request), :pubrec(1))
+    }
+    :release => {
+      @insist(:pubrel(1), :pubcomp(1))
+      @is_in_exchange = false
+    }
+    :reconnect(says_goodbye) => {
+      if says_goodbye { @insist(:disconnect(none), :disconnect(none)) }
+      @connect()
+      @is_in_exchange = false
+    }
+    :repeat(which) => {
+      now = @gateway.now
+      @sent.retain(each => now - each.0 < 30s)
+      if not @sent.is_empty() { _ = @gateway.send("controller", @sent[which % @sent.size].1) }
+    }
+    :pause => @gateway.wait(10s)
+    :restart => @gateway.restart()
+  }
+}
+
+test "whatever the network repeats, each acknowledged setpoint is held once and in order" (
+  steps: List<Step>,
+) {
+  var world = World {}
+  world.gateway.join("node")
+  _ = world.gateway.subscribe("node", "t1", :exactly_once)
+  world.gateway.sleep("node", 0xffff)
+  world.connect()
+  for step in steps { world.take_step(step) }
+  expect world.gateway.backlog("node") == world.acknowledged
+}
