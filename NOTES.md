@@ -44,8 +44,9 @@ later packet. Rules 2 to 5 have the limits on late datagrams that are given abov
 - A message is accepted, and takes its place in the order, at its first PUBLISH and not its PUBREL.
 - A QoS 2 PUBLISH with an unreleased id is a repeat, whatever it holds. So a controller that has
   forgotten its exchanges must connect with a clean session.
-- For 30 s after a PUBREL, a PUBLISH with the same id, topic and payload gets no answer. If it's
-  really a new message, a later retry is accepted.
+- For 30 s after a PUBREL, or the end of a session that never sent it, a PUBLISH from that client
+  with the same id, topic and payload gets no answer, even in a new session. If it's really a new
+  message, a later retry is accepted.
 - A repeated QoS 1 PUBLISH is accepted again, so a late one can follow a newer setpoint. QoS 0
   messages are held and sent in order, but nothing stops the network from losing or reordering them.
 - A client gets one copy of a message, at the highest QoS among its matching subscriptions, but no

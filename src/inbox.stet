@@ -9,7 +9,7 @@ pub data Receipt { message_id: u16, digest: [u8; 32] }
 
 pub type Admission = fresh | repeat | no_room
 
-pub type Inbox { receipts: List<Receipt> = [] }
+pub type Inbox { pub readonly receipts: List<Receipt> = [] }
 
 pub Inbox is store.Row
 

@@ -119,9 +119,7 @@ fn digest(request: Publish) -> [u8; 32] {
 
 pub fn release(edit state: State, now: Duration, client: ClientId, message_id: u16) {
   receipt = state.edit_session(client, session => session.inbox.release(message_id)) else return
-  key = (client, message_id, receipt.digest)
-  state.released.put(key, Mark {})
-  state.released_until.put(key, Expiry { at: now + max_delay })
+  state.mark_released(now, client, receipt)
 }
 
 pub fn forget_old_releases(edit state: State, now: Duration) {

@@ -83,18 +83,18 @@ test "a released id is free at once for the same payload on another topic" {
   expect gateway.send("controller", :publish(Publish { ..request, topic })) == [:pubrec(7)]
 }
 
-test "the very same message is new again after half a minute, or in a clean session" {
+test "the very same message is new again after half a minute, even in a clean session" {
   var gateway = greenhouse(:exactly_once)
   request = setpoint(7, :exactly_once, "21")
   _ = gateway.send("controller", :publish(request))
   _ = gateway.send("controller", :pubrel(7))
   if each(true, false) {
-    gateway.wait(30s)
-  } else {
     gateway.join("controller", is_clean: true)
     _ = gateway.register("controller", "bay/heat")
   }
 
+  expect gateway.send("controller", :publish(request)) == []
+  gateway.wait(30s)
   expect gateway.send("controller", :publish(request)) == [:pubrec(7)]
   expect gateway.backlog("node") == ["21", "21"]
 }

@@ -33,7 +33,7 @@ pub fn connect(edit state: State, now: Duration, from: Address, request: Connect
     return connect_in_doubt(edit state, client, request, seconds)
   }
 
-  if request.is_clean { state.end_session(client) }
+  if request.is_clean { state.end_session(now, client) }
   if not state.sessions.has(client) { state.sessions.insert(client, Session { is_clean: false }) }
   state.edit_session(client, session => { session.is_clean = request.is_clean })
   set_presence(edit state, now, client, :active(request.keep_alive))
@@ -131,7 +131,7 @@ fn leave(edit state: State, now: Duration, client: ClientId) {
     promises.keeps_messages(state, old state, client)
   }
 
-  if state.session(client).is_clean { return state.end_session(client) }
+  if state.session(client).is_clean { return state.end_session(now, client) }
   set_presence(edit state, now, client, :away)
   state.edit_session(client, session => { session.address = none })
 }
@@ -147,7 +147,7 @@ pub fn give_up(edit state: State, edit turn: Turn, client: ClientId) {
     :asleep(seconds) => turn.notices.push("{client} is lost: it overslept its {seconds} s")
     :away => {
       turn.notices.push("{client} hasn't come back, so its session was dropped")
-      return state.end_session(client)
+      return state.end_session(turn.now, client)
     }
   }
 

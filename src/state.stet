@@ -1,8 +1,8 @@
 // What the gateway knows. All of it is in the store, so a change is saved whole or not at all.
 import server/saved_state
 import server/store
-import ./inbox { Inbox }
-import ./link { Link, Presence }
+import ./inbox { Inbox, Receipt }
+import ./link { Link, Presence, max_delay }
 import ./outbox { Outbox }
 import ./packet { Qos }
 import ./promises
@@ -57,7 +57,8 @@ pub type Payload = List<u8> where it.size <= 512
 
 pub data Message { topic: TopicName, qos: Qos, payload: Payload }
 
-// A QoS 2 message that its publisher has released: who that was, its message id and its digest.
+// A QoS 2 message that its publisher has released, by a PUBREL or by ending its session: who that
+// was, its message id and its digest.
 pub type Released = (ClientId, u16, [u8; 32])
 
 pub data Expiry { at: Duration }
@@ -178,15 +179,24 @@ pub fn State.extend_deadline(edit self, client: ClientId, now: Duration) {
   @links.put(client, link)
 }
 
-// Removes all that's kept for a client.
-pub fn State.end_session(edit self, client: ClientId) {
+// Remembers a QoS 2 message for as long as a copy of it may be in the network.
+pub fn State.mark_released(edit self, now: Duration, client: ClientId, receipt: Receipt) {
+  key = (client, receipt.message_id, receipt.digest)
+  @released.put(key, Mark {})
+  @released_until.put(key, Expiry { at: now + max_delay })
+}
+
+// Removes all that's kept for a client, except what's needed to know a late copy of its messages.
+pub fn State.end_session(edit self, now: Duration, client: ClientId) {
   claim promises.affects_only(self, old self, client) and @sessions.row(client) is none
+
+  if @sessions.get(client) is some(session) {
+    for receipt in session.inbox.receipts { @mark_released(now, client, receipt) }
+  }
 
   @sessions.remove(client)
   @links.remove(client)
   _ = @known_topics.remove_range(:under(client))
   _ = @subscriptions.remove_range(:under(client))
   _ = @held.remove_range(:under(client))
-  _ = @released.remove_range(:under(client))
-  _ = @released_until.remove_range(:under(client))
 }
