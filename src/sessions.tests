@@ -207,3 +207,24 @@ test "a clean session becomes a lasting one at a CONNECT that isn't clean, howev
   expect gateway.send("node", :disconnect(none)) == [:disconnect(none)]
   expect gateway.backlog("node") == ["21"]
 }
+
+test "a copy of a clean CONNECT doesn't undo what the client has done since" {
+  var gateway = greenhouse(:exactly_once, is_clean: true)
+  _ = gateway.send("node", bench.connect("node", is_clean: true))
+  gateway.sleep("node")
+  gateway.set_heat("21")
+  expect gateway.backlog("node") == ["21"]
+}
+
+test "a copy of a clean CONNECT doesn't let a QoS 2 message take effect twice" {
+  var gateway = greenhouse(:exactly_once)
+  gateway.join("controller", is_clean: true)
+  for _ in 0..2 {
+    _ = gateway.register("controller", "bay/heat")
+    expect gateway.send("controller", :publish(setpoint(7, :exactly_once, "21"))) == [:pubrec(7)]
+    _ = gateway.send("controller", bench.connect("controller", is_clean: true))
+    gateway.wait(30s)
+  }
+
+  expect gateway.backlog("node") == ["21"]
+}
