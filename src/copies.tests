@@ -1,11 +1,12 @@
 // A controller with clean sessions publishes at QoS 2, while the network repeats what it has sent.
-// It has only one message id, and each of its setpoints is different.
+// It has only one message id, and each of its setpoints is different. It also subscribes to alarms.
 import ./bench { Bench }
 import ./packet { Packet, Publish }
 
 type Step =
   | publish  // It sends its setpoint, or sends it again because the PUBREC was lost.
   | release
+  | subscribe
   | reconnect(says_goodbye: Bool)  // It forgets any exchange that it had begun.
   | repeat(which: u8)              // The network delivers a copy of an earlier packet.
   | pause
@@ -15,6 +16,7 @@ data World {
   gateway: Bench = Bench {},
   acknowledged: List<Text> = [],
   is_in_exchange: Bool = false,
+  is_subscribed: Bool = false,
   // What the network may repeat, and when it was sent.
   sent: List<(Duration, Packet)> = [],
 }
@@ -22,7 +24,7 @@ data World {
 // Sends a packet every 5 s until it's answered, which mustn't take longer than a copy can live.
 fn World.insist(edit self, request: Packet, reply: Packet) {
   for _ in 0..7 {
-    if request is :publish(_) { @sent.push((@gateway.now, request)) }
+    if request is :publish(_) | :connect(_) { @sent.push((@gateway.now, request)) }
     replies = @gateway.send("controller", request)
     if replies == [reply] { return }
     expect replies == []
@@ -49,10 +51,14 @@ fn World.take_step(edit self, step: Step) {
       @insist(:pubrel(1), :pubcomp(1))
       @is_in_exchange = false
     }
+    :subscribe => {
+      _ = @gateway.subscribe("controller", "alarms/#", :exactly_once)
+      @is_subscribed = true
+    }
     :reconnect(says_goodbye) => {
       if says_goodbye { @insist(:disconnect(none), :disconnect(none)) }
       @connect()
-      @is_in_exchange = false
+      (@is_in_exchange, @is_subscribed) = (false, false)
     }
     :repeat(which) => {
       now = @gateway.now
@@ -64,7 +70,7 @@ fn World.take_step(edit self, step: Step) {
   }
 }
 
-test "whatever the network repeats, each acknowledged setpoint is held once and in order" (
+test "whatever the network repeats, each setpoint is held once and in order, and no session is lost" (
   steps: List<Step>,
 ) {
   var world = World {}
@@ -72,6 +78,10 @@ test "whatever the network repeats, each acknowledged setpoint is held once and 
   _ = world.gateway.subscribe("node", "t1", :exactly_once)
   world.gateway.sleep("node", 0xffff)
   world.connect()
-  for step in steps { world.take_step(step) }
+  for step in steps {
+    world.take_step(step)
+    expect world.gateway.state.subscriptions.has(("controller", "alarms/#")) == world.is_subscribed
+  }
+
   expect world.gateway.backlog("node") == world.acknowledged
 }
