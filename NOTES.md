@@ -71,6 +71,9 @@ later packet. Rules 2 to 5 have the limits on late datagrams that are given abov
   - Any other such CONNECT gets a CONNACK and a PINGREQ, and the node counts as asleep until it
     sends the PINGRESP. It's asked again at each packet, until it says that it's asleep. Either way
     it's allowed the longer of its sleep and its keep-alive.
+- For 30 s after a clean session begins, or the gateway restarts, another clean CONNECT from its
+  address gets no answer if the session has a subscription, a held message or an unreleased QoS 2
+  id. If it's real, a later retry is accepted.
 - A CONNACK can't say whether a session was kept, so a client that was told DISCONNECT should
   subscribe again.
 - A packet from an unknown address gets a DISCONNECT, unless it's a CONNECT or a DISCONNECT itself.

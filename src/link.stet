@@ -36,13 +36,14 @@ pub type Link {
   // This is set while the gateway is waiting for a response.
   pub readonly retry_at: Duration? = none,
   tries: Size = 0,
-  // Until this time, a packet may arrive that the client sent before it announced its sleep.
+  // Until this time, a packet may arrive that the client sent before it began its session, or
+  // announced its sleep.
   pub readonly doubt_until: Duration,
   // The client has sent a CONNECT that may be a late copy, and is being asked if it's really there.
   pub is_being_asked: Bool = false,
 }
 
-// After a restart, any sleeper may have only just announced its sleep.
+// After a restart, any client may have only just done either.
 pub fn Link.new(now: Duration, presence: Presence) -> Link {
   Link { give_up_at: now + presence.patience(), doubt_until: now + max_delay }
 }

@@ -28,9 +28,18 @@ pub fn connect(edit state: State, now: Duration, from: Address, request: Connect
   if not request.is_supported() { return :not_supported }
   if not state.sessions.has(client) and state.sessions.size() >= max_sessions { return :congestion }
 
-  if state.sessions.get(client)?.address == from
-      and fresh_sleep(state, now, client) is some(seconds) {
-    return connect_in_doubt(edit state, client, request, seconds)
+  if state.sessions.get(client)?.address == from {
+    asleep_for = fresh_sleep(state, now, client)
+
+    // A CONNACK would say that the session was dropped. A real CONNECT will be sent again later.
+    if request.is_clean and (asleep_for is not none or has_fresh_session(state, now, client)) {
+      return none
+    }
+
+    if asleep_for is some(seconds) {
+      connect_in_doubt(edit state, client, request, seconds)
+      return :accepted
+    }
   }
 
   if request.is_clean { state.end_session(now, client) }
@@ -156,7 +165,8 @@ pub fn give_up(edit state: State, edit turn: Turn, client: ClientId) {
 
 // ## Late copies
 // A CONNECT or a DISCONNECT has no number, so one that comes soon after a node has announced its
-// sleep may have been sent before that. It mustn't end the sleep or shorten it.
+// sleep may have been sent before that. It mustn't end the sleep or shorten it. Nor may a copy of a
+// clean CONNECT wipe the session that it began.
 
 // The length of a client's sleep, if it was announced so recently that it may have overtaken
 // others.
@@ -165,23 +175,25 @@ fn fresh_sleep(state: State, now: Duration, client: ClientId) -> u16? {
   if now < state.link(client).doubt_until { seconds } else { none }
 }
 
-// The node stays asleep until it answers a PINGREQ, as only a connected client does.
-fn connect_in_doubt(
-  edit state: State,
-  client: ClientId,
-  request: Connect,
-  seconds: u16,
-) -> ReturnCode? {
-  // A CONNACK would say that the session was dropped. A real CONNECT will be sent again later.
-  if request.is_clean { return none }
+// Whether a clean session began so recently that a copy of its CONNECT may arrive, and has
+// something to lose by that. Its topic ids don't count, since a client is told when one is invalid.
+fn has_fresh_session(state: State, now: Duration, client: ClientId) -> Bool {
+  session = state.session(client)
+  session.is_clean
+    and now < state.link(client).doubt_until
+    and (not session.inbox.receipts.is_empty()
+      or state.subscriptions.count_under(client) > 0
+      or state.held.count_under(client) > 0)
+}
 
+// The node stays asleep until it answers a PINGREQ, as only a connected client does.
+fn connect_in_doubt(edit state: State, client: ClientId, request: Connect, seconds: u16) {
   state.edit_session(client, session => {
     session.is_clean = false
     session.presence = :asleep(max(seconds, keep_alive_seconds(request.keep_alive)))
   })
 
   state.edit_link(client, link => { link.is_being_asked = true })
-  :accepted
 }
 
 // Acts on a PINGRESP. That could be a late copy too, so the client keeps the longer time.

@@ -228,3 +228,29 @@ test "a copy of a clean CONNECT doesn't let a QoS 2 message take effect twice" {
 
   expect gateway.backlog("node") == ["21"]
 }
+
+test "a clean CONNECT needn't wait if it can't be a copy, or if there's nothing to lose" {
+  var gateway = greenhouse(:at_least_once, is_clean: true)
+  again = bench.connect("node", is_clean: true)
+  var from = "node"
+  match each(0..3) {
+    0 => {
+      gateway.wait(30s - 1ms)
+      expect gateway.send(from, again) == []
+      gateway.wait(1ms)
+    }
+    1 => from = "new port"
+    else => expect gateway.send(from, :unsubscribe(2, :filter("bay/heat"))) == [:unsuback(2)]
+  }
+
+  expect gateway.send(from, again) == [:connack(:accepted)]
+  expect gateway.state.subscriptions.size() == 0
+}
+
+test "a copy of a clean CONNECT doesn't drop a message that's held from an old subscription" {
+  var gateway = greenhouse(:at_least_once, is_clean: true)
+  gateway.set_heat("21")
+  _ = gateway.send("node", :unsubscribe(2, :filter("bay/heat")))
+  expect gateway.send("node", bench.connect("node", is_clean: true)) == []
+  expect gateway.backlog("node") == ["21"]
+}
