@@ -309,3 +309,23 @@ test "every timer goes off, however many packets are always waiting" {
     expect send_bytes("controller", []) == :pubrec(7)
   })
 }
+
+// ## A late copy that's waiting to be read
+
+fn freeze_while_posting(client: Str, request: Packet) {
+  simulate(only: [], () => {
+    scenarios.main_host().pause(40s)
+    wait(1s)
+    post(client, request)
+    wait(41s)
+  })
+}
+
+test "a late CONNECT isn't believed because the gateway was frozen when it arrived" {
+  with_sleeper(3_600, () => {
+    expect send("controller", once(7, "21")) == :pubrec(7)
+    freeze_while_posting("node", connect("node", is_clean: true))
+    expect send_bytes("node", []) is none
+    expect collect() == ["21"]
+  })
+}
