@@ -329,3 +329,41 @@ test "a late CONNECT isn't believed because the gateway was frozen when it arriv
     expect collect() == ["21"]
   })
 }
+
+fn stall_while_posting(client: Str, request: Packet) {
+  if each(true, false) { return freeze_while_posting(client, request) }
+  set_disk_fault(:slow(40s))
+  post("controller", :register(0, 2, "bay/vent"))
+  wait(1s)
+  set_disk_fault(:ok)
+  post(client, request)
+  wait(41s)
+  expect send_bytes("controller", []) is some(:regack(_))
+}
+
+test "however the gateway stalls, no copy that arrived in time does any harm" {
+  set_time_limit(120s)
+  (sender, late) = each(
+    ("node", connect("node", is_clean: true, keep_alive: 2)),
+    ("node", connect("node", keep_alive: 2)),
+    ("node", :disconnect(none)),
+    ("node", :disconnect(2)),
+    ("grower", once(7, "21")),
+    ("grower", connect("grower", is_clean: true)),
+  )
+  with_sleeper(3_600, () => {
+    expect send("grower", connect("grower", is_clean: true)) == :connack(:accepted)
+    expect send("grower", :register(0, 1, "bay/heat")) == :regack(registered())
+    expect send("grower", once(7, "21")) == :pubrec(7)
+    expect send("grower", :pubrel(7)) == :pubcomp(7)
+    expect send("grower", once(8, "22")) == :pubrec(8)
+    since = checkpoint()
+    stall_while_posting(sender, late)
+    wait(10s)
+    _ = send_bytes(sender, [])  // It may have had an answer.
+
+    expect send("grower", once(8, "22")) == :pubrec(8)
+    expect not since.was_logged("is lost")
+    expect collect() == ["21", "22"]
+  })
+}
