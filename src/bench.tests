@@ -23,7 +23,7 @@ pub fn Bench.send(edit self, from: Str, packet: Packet) -> List<Packet> {
 pub fn Bench.post(edit self, from: Str, packet: Packet) {
   if packet is :pingreq(_) { @woken.add(from) }
   if packet is :disconnect(_) { @woken.swap_remove(from) }
-  var turn = Turn(@now)
+  var turn = Turn(@now, arrived_after: @now)
   gateway.receive(edit @state, edit turn, from, packet)
   @collect(turn)
 }
@@ -31,7 +31,7 @@ pub fn Bench.post(edit self, from: Str, packet: Packet) {
 // Jumps ahead, and then runs the timers once.
 pub fn Bench.wait(edit self, time: Duration) {
   @now += time
-  var turn = Turn(@now)
+  var turn = Turn(@now, arrived_after: @now)
   gateway.run_timers(edit @state, edit turn)
   @collect(turn)
 }

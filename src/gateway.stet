@@ -51,7 +51,7 @@ pub fn receive(edit state: State, edit turn: Turn, from: Address, packet: Packet
   // **A late copy of a node's CONNECT or DISCONNECT doesn't end its sleep,** or shorten it.
   claim every client: ClientId {
     if (old state).sessions.row(client)?.address == from and packet is not :pingresp {
-      keeps_fresh_sleep(state, old state, client, turn.now)
+      keeps_fresh_sleep(state, old state, client, turn.arrived_after)
     }
   }
 
@@ -81,7 +81,7 @@ pub fn receive(edit state: State, edit turn: Turn, from: Address, packet: Packet
   claim stays_in_step(state, old state)
 
   if packet is :connect(request) {
-    outcome = sessions.connect(edit state, turn.now, from, request) else return
+    outcome = sessions.connect(edit state, turn, from, request) else return
     turn.reply(from, :connack(outcome))
     if outcome is not :accepted { return }
   }
@@ -162,7 +162,7 @@ fn answer(edit state: State, edit turn: Turn, client: ClientId, packet: Packet) 
     has_begun_sleep(state, client, seconds, turn.now)
   }
 
-  claim packet is :pingresp or keeps_fresh_sleep(state, old state, client, turn.now)
+  claim packet is :pingresp or keeps_fresh_sleep(state, old state, client, turn.arrived_after)
   claim if is_woken(state, client) { is_woken(old state, client) or packet is :pingreq(_) }
   claim if has_whole_sleep(old state, client, turn.now) { has_whole_sleep(state, client, turn.now) }
   claim if (old state).is_in_step() and not ends_session(old state, packet, client) {
@@ -194,11 +194,11 @@ fn answer(edit state: State, edit turn: Turn, client: ClientId, packet: Packet) 
     }
     :pingreq(id) => sessions.ping(edit state, client, gives_id: not id.is_empty())
     :disconnect(some(seconds)) if seconds > 0 => {
-      sessions.sleep(edit state, turn.now, client, seconds)
+      sessions.sleep(edit state, turn, client, seconds)
       :disconnect(none)
     }
     :disconnect(_) => {
-      sessions.disconnect(edit state, turn.now, client)
+      sessions.disconnect(edit state, turn, client)
       :disconnect(none)
     }
     :regack(ack) => {

@@ -360,7 +360,9 @@ test "however the gateway stalls, no copy that arrived in time does any harm" {
     since = checkpoint()
     stall_while_posting(sender, late)
     wait(10s)
-    _ = send_bytes(sender, [])  // It may have had an answer.
+    while send_bytes(sender, []) is some(reply) {
+      expect reply is :connack(:accepted) | :pingreq(_) | :disconnect(none)
+    }
 
     expect send("grower", once(8, "22")) == :pubrec(8)
     expect not since.was_logged("is lost")

@@ -8,7 +8,7 @@ import ./turn { Turn }
 pub const max_sessions = 2_000
 
 // Returns none if the CONNECT gets no answer.
-pub fn connect(edit state: State, now: Duration, from: Address, request: Connect) -> ReturnCode? {
+pub fn connect(edit state: State, turn: Turn, from: Address, request: Connect) -> ReturnCode? {
   claim if result is some(:accepted) {
     ClientId.of(request.client) is some(client)
       and state.sessions.row(client)?.address == from
@@ -18,7 +18,7 @@ pub fn connect(edit state: State, now: Duration, from: Address, request: Connect
         or (promises.carries_on(state, old state, client)
           and promises.keeps_receipts(state, old state, :connect(request), client)))
       and if (old state).sessions.row(client)?.address == from {
-        promises.keeps_fresh_sleep(state, old state, client, now)
+        promises.keeps_fresh_sleep(state, old state, client, turn.arrived_after)
       }
   } else {
     identical(state, old state)
@@ -29,10 +29,10 @@ pub fn connect(edit state: State, now: Duration, from: Address, request: Connect
   if not state.sessions.has(client) and state.sessions.size() >= max_sessions { return :congestion }
 
   if state.sessions.get(client)?.address == from {
-    asleep_for = fresh_sleep(state, now, client)
+    asleep_for = fresh_sleep(state, turn, client)
 
     // A CONNACK would say that the session was dropped. A real CONNECT will be sent again later.
-    if request.is_clean and (asleep_for is not none or has_fresh_session(state, now, client)) {
+    if request.is_clean and (asleep_for is not none or has_fresh_session(state, turn, client)) {
       return none
     }
 
@@ -42,10 +42,10 @@ pub fn connect(edit state: State, now: Duration, from: Address, request: Connect
     }
   }
 
-  if request.is_clean { state.end_session(now, client) }
+  if request.is_clean { state.end_session(turn.now, client) }
   if not state.sessions.has(client) { state.sessions.insert(client, Session { is_clean: false }) }
   state.edit_session(client, session => { session.is_clean = request.is_clean })
-  set_presence(edit state, now, client, :active(request.keep_alive))
+  set_presence(edit state, turn.now, client, :active(request.keep_alive))
   move_to(edit state, client, from)
   :accepted
 }
@@ -106,10 +106,10 @@ fn move_to(edit state: State, client: ClientId, address: Address) {
   state.edit_session(client, session => { session.address = address })
 }
 
-pub fn sleep(edit state: State, now: Duration, client: ClientId, seconds: u16) {
-  longest = max(seconds, fresh_sleep(state, now, client) else 0)
-  set_presence(edit state, now, client, :asleep(longest))
-  state.edit_link(client, link => link.start_doubting(now))
+pub fn sleep(edit state: State, turn: Turn, client: ClientId, seconds: u16) {
+  longest = max(seconds, fresh_sleep(state, turn, client) else 0)
+  set_presence(edit state, turn.now, client, :asleep(longest))
+  state.edit_link(client, link => link.start_doubting(turn.now))
 }
 
 // Returns the reply to a keep-alive ping. A wake-up ping gets its own once the backlog is empty.
@@ -124,10 +124,10 @@ pub fn ping(edit state: State, client: ClientId, gives_id: Bool) -> Packet? {
   none
 }
 
-pub fn disconnect(edit state: State, now: Duration, client: ClientId) {
-  match fresh_sleep(state, now, client) {
-    some(seconds) => set_presence(edit state, now, client, :asleep(seconds))
-    none => leave(edit state, now, client)
+pub fn disconnect(edit state: State, turn: Turn, client: ClientId) {
+  match fresh_sleep(state, turn, client) {
+    some(seconds) => set_presence(edit state, turn.now, client, :asleep(seconds))
+    none => leave(edit state, turn.now, client)
   }
 }
 
@@ -170,17 +170,17 @@ pub fn give_up(edit state: State, edit turn: Turn, client: ClientId) {
 
 // The length of a client's sleep, if it was announced so recently that it may have overtaken
 // others.
-fn fresh_sleep(state: State, now: Duration, client: ClientId) -> u16? {
+fn fresh_sleep(state: State, turn: Turn, client: ClientId) -> u16? {
   :asleep(seconds) = state.session(client).presence else return none
-  if now < state.link(client).doubt_until { seconds } else { none }
+  if turn.arrived_after < state.link(client).doubt_until { seconds } else { none }
 }
 
 // Whether a clean session began so recently that a copy of its CONNECT may arrive, and has
 // something to lose by that. Its topic ids don't count, since a client is told when one is invalid.
-fn has_fresh_session(state: State, now: Duration, client: ClientId) -> Bool {
+fn has_fresh_session(state: State, turn: Turn, client: ClientId) -> Bool {
   session = state.session(client)
   session.is_clean
-    and now < state.link(client).doubt_until
+    and turn.arrived_after < state.link(client).doubt_until
     and (not session.inbox.receipts.is_empty()
       or state.subscriptions.count_under(client) > 0
       or state.held.count_under(client) > 0)

@@ -10,13 +10,20 @@ pub data Datagram { address: Address, packet: Packet }
 // is saved.
 pub type Turn {
   pub readonly now: Duration,  // since the gateway started
+  // This turn's packets came no earlier than this, though they may have waited long to be read.
+  pub readonly arrived_after: Duration,
   pub readonly outgoing: List<Datagram> = [],
   pub notices: List<LogLine> = [],
   // The clients that may have something new to be sent, once the current packet has its reply.
   pub to_serve: Set<ClientId> = Set(),
 }
+  claim @arrived_after <= @now
 
-pub fn Turn.new(now: Duration) -> Turn { Turn { now } }
+pub fn Turn.new(now: Duration, arrived_after: Duration) -> Turn {
+  require arrived_after <= now
+
+  Turn { now, arrived_after }
+}
 
 // Answers the packet that has just arrived.
 pub fn Turn.reply(edit self, address: Address, take packet: Packet) {

@@ -26,6 +26,7 @@ type Server {
   // nothing is sent to a client until it has been heard from.
   peers: Map<Address, net.Peer> = Map(),
   may_have_missed_pings: Bool = true,
+  done_through: Duration = 0s,  // Every datagram that had arrived by this time has had its turn.
 }
 
 data Arrivals {
@@ -55,13 +56,16 @@ fn Server.run_round(edit self) {
 
   arrivals = @receive_all()
   for batch in arrivals.datagrams.chunks(max_batch_size) { @run(:batch(copy batch), @now()) }
-  if arrivals.caught_up_at is some(time) { @run(:timers, time) }
+  if arrivals.caught_up_at is some(time) {
+    @done_through = time
+    @run(:timers, time)
+  }
 }
 
 fn Server.run(edit self, work: Work, now: Duration) {
   turn = tasks.isolated(
     limits: tasks.request_limits,
-    () => apply(work, now, @may_have_missed_pings),
+    () => apply(work, Turn(now, arrived_after: @done_through), @may_have_missed_pings),
   ) catch e {
     // Nothing is acknowledged, so the clients will send these again.
     if not tasks.is_canceled() { Log.line("couldn't save a change: {e}") }
@@ -74,19 +78,18 @@ fn Server.run(edit self, work: Work, now: Duration) {
   for datagram in turn.outgoing { @send(datagram) }
 }
 
-fn apply(work: Work, now: Duration, may_have_missed_pings: Bool) -> Turn {
+fn apply(work: Work, turn: Turn, may_have_missed_pings: Bool) -> Turn {
   database.change(
     rules.no_caller(),
-    (state, _) => take_turn(edit state, work, now, may_have_missed_pings),
+    (state, _) => take_turn(edit state, work, turn, may_have_missed_pings),
   )
 }
 
-fn take_turn(edit state: State, work: Work, now: Duration, may_have_missed_pings: Bool) -> Turn {
+fn take_turn(edit state: State, work: Work, take turn: Turn, may_have_missed_pings: Bool) -> Turn {
   claim before gateway.run_timers(_, _) { work is :timers }
   claim stays_in_step(state, old state)
 
-  var turn = Turn(now)
-  if may_have_missed_pings { gateway.restart_timers(edit state, now) }
+  if may_have_missed_pings { gateway.restart_timers(edit state, turn.now) }
   match work {
     :batch(datagrams) => for datagram in datagrams {
       gateway.receive(edit state, edit turn, datagram.address, datagram.packet)
