@@ -254,3 +254,10 @@ test "a copy of a clean CONNECT doesn't drop a message that's held from an old s
   expect gateway.send("node", bench.connect("node", is_clean: true)) == []
   expect gateway.backlog("node") == ["21"]
 }
+
+test "a node that has had its CONNACK is served, even if the gateway restarts before its PINGRESP" {
+  var gateway = with_new_sleeper()
+  expect gateway.send("node", bench.connect("node")) == asking
+  gateway.restart()
+  expect gateway.send("node", :pingresp) == [held_setpoint()]
+}
