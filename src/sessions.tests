@@ -261,3 +261,24 @@ test "a node that has had its CONNACK is served, even if the gateway restarts be
   gateway.restart()
   expect gateway.send("node", :pingresp) == [held_setpoint()]
 }
+
+type Move = connect | sleep | ping | wake | answer | leave
+
+table packet_for(move: Move) -> Packet {
+  :connect => bench.connect("node")
+  :sleep   => :disconnect(60)
+  :ping    => :pingreq("")
+  :wake    => :pingreq("node")
+  :answer  => :pingresp
+  :leave   => :disconnect(none)
+}
+
+test "restarts don't change what a node is told, or whether it counts as connected" {
+  var steady = greenhouse(:at_least_once), restarting = greenhouse(:at_least_once)
+  for _ in 0..4 {
+    request = packet_for(each(Move.all))
+    restarting.restart()
+    expect restarting.send("node", request) == steady.send("node", request)
+    expect restarting.state.session("node") == steady.state.session("node")
+  }
+}
