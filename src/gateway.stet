@@ -92,7 +92,7 @@ pub fn receive(edit state: State, edit turn: Turn, from: Address, packet: Packet
   if answer(edit state, edit turn, client, packet) is some(reply) { turn.reply(from, reply) }
 
   if state.sessions.has(client) {
-    if state.link(client).is_being_asked { turn.reply(from, :pingreq("")) }
+    if state.session(client).is_being_asked { turn.reply(from, :pingreq("")) }
     turn.to_serve.add(client)
   }
 

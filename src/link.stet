@@ -39,8 +39,6 @@ pub type Link {
   // Until this time, a packet may arrive that the client sent before it began its session, or
   // announced its sleep.
   pub readonly doubt_until: Duration,
-  // The client has sent a CONNECT that may be a late copy, and is being asked if it's really there.
-  pub is_being_asked: Bool = false,
 }
 
 // After a restart, any client may have only just done either.

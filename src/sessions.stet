@@ -84,12 +84,13 @@ fn set_presence(edit state: State, now: Duration, client: ClientId, presence: Pr
   claim promises.affects_only(state, old state, client)
   claim promises.keeps_messages(state, old state, client) and not promises.is_woken(state, client)
 
-  state.edit_session(client, session => { session.presence = presence })
-  state.extend_deadline(client, now)
-  state.edit_link(client, link => {
-    link.end_wake()
-    link.is_being_asked = false
+  state.edit_session(client, session => {
+    session.presence = presence
+    session.is_being_asked = false
   })
+
+  state.extend_deadline(client, now)
+  state.edit_link(client, link => link.end_wake())
 }
 
 // Whoever had the address before keeps its session, since a router may have given its port away.
@@ -116,11 +117,11 @@ pub fn sleep(edit state: State, turn: Turn, client: ClientId, seconds: u16) {
 pub fn ping(edit state: State, client: ClientId, gives_id: Bool) -> Packet? {
   // A client that gives its id believes that it's asleep, even if its DISCONNECT never arrived.
   if not gives_id and state.session(client).presence is :active(_) { return :pingresp }
-  state.edit_link(client, link => {
-    link.wake()
-    if gives_id { link.is_being_asked = false }
-  })
+  if gives_id {
+    state.edit_session(client, session => { session.is_being_asked = false })
+  }
 
+  state.edit_link(client, link => link.wake())
   none
 }
 
@@ -191,15 +192,16 @@ fn connect_in_doubt(edit state: State, client: ClientId, request: Connect, secon
   state.edit_session(client, session => {
     session.is_clean = false
     session.presence = :asleep(max(seconds, keep_alive_seconds(request.keep_alive)))
+    session.is_being_asked = true
   })
-
-  state.edit_link(client, link => { link.is_being_asked = true })
 }
 
 // Acts on a PINGRESP. That could be a late copy too, so the client keeps the longer time.
 pub fn confirm(edit state: State, client: ClientId) {
   :asleep(seconds) = state.session(client).presence else return
-  if not state.link(client).is_being_asked { return }
-  state.edit_session(client, session => { session.presence = :active(seconds) })
-  state.edit_link(client, link => { link.is_being_asked = false })
+  if not state.session(client).is_being_asked { return }
+  state.edit_session(client, session => {
+    session.presence = :active(seconds)
+    session.is_being_asked = false
+  })
 }

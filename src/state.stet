@@ -19,6 +19,8 @@ pub data Session {
   address: Address? = none,
   inbox: Inbox = Inbox(),
   outbox: Outbox = Outbox(),
+  // The client has sent a CONNECT that may be a late copy, and is being asked if it's really there.
+  is_being_asked: Bool = false,
 }
 
 pub data SessionIndexes { address: store.Index<Address> }
