@@ -369,3 +369,19 @@ test "however the gateway stalls, no copy that arrived in time does any harm" {
     expect collect() == ["21", "22"]
   })
 }
+
+// ## A connected client that hasn't been heard from since a restart
+
+test "an acknowledged setpoint is kept until the gateway can reach its subscriber" {
+  with_server(() => {
+    start_controller("controller")
+    expect send("node", connect("node")) == :connack(:accepted)
+    expect send("node", :subscribe(1, :at_most_once, :filter("bay/heat")))
+      == :suback(:at_most_once, registered())
+    power_loss()
+    start([])
+    expect send("controller", once(7, "21")) == :pubrec(7)
+    expect send("node", :pingreq("")) == :pingresp
+    expect send_bytes("node", []) == :publish(setpoint(0, :at_most_once, "21"))
+  })
+}
