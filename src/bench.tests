@@ -12,6 +12,8 @@ pub data Bench {
   // The addresses that have pinged, and haven't had a PINGRESP or sent a DISCONNECT since. This
   // comes from the packets alone, and not from what the gateway believes.
   woken: Set<Text> = Set(),
+  // The addresses that have sent something since the last restart. No other can be sent to.
+  reachable: Set<Text> = Set(),
 }
 
 // Sends a packet, and returns all that has been sent to that address since it last looked.
@@ -21,6 +23,7 @@ pub fn Bench.send(edit self, from: Str, packet: Packet) -> List<Packet> {
 }
 
 pub fn Bench.post(edit self, from: Str, packet: Packet) {
+  @reachable.add(from)
   if packet is :pingreq(_) { @woken.add(from) }
   if packet is :disconnect(_) { @woken.swap_remove(from) }
   var turn = Turn(@now, arrived_after: @now)
@@ -38,6 +41,7 @@ pub fn Bench.wait(edit self, time: Duration) {
 
 fn Bench.collect(edit self, turn: Turn) {
   for datagram in turn.outgoing {
+    expect @reachable.has(datagram.address)
     expect packet.encode(datagram.packet) is not none
     if is_part_of_delivery(datagram.packet) or datagram.packet is :pingresp {
       @expect_listener(datagram)
@@ -64,6 +68,7 @@ pub fn Bench.restart(edit self) {
   @state.links.clear()
   @state.released_until.clear()
   @woken.clear()
+  @reachable.clear()
   gateway.restart_timers(edit @state, @now)
 }
 
