@@ -78,5 +78,5 @@ later packet. Rules 2 to 5 have the limits on late datagrams that are given abov
   subscribe again.
 - A packet from an unknown address gets a DISCONNECT, unless it's a CONNECT or a DISCONNECT itself.
 - After a restart or a failed save, every client gets its full time again, and the 7 days too. After
-  a restart, an active client is sent nothing until it has been heard from.
+  a restart, an active client's messages are held until it has been heard from, and then sent.
 - A packet whose effect can't be saved gets no reply.

@@ -89,6 +89,7 @@ pub fn receive(edit state: State, edit turn: Turn, from: Address, packet: Packet
   client =
     sessions.identify(edit state, from, packet) else return turn_away(edit turn, from, packet)
   state.extend_deadline(client, turn.now)
+  state.edit_link(client, link => { link.is_reachable = true })
   if answer(edit state, edit turn, client, packet) is some(reply) { turn.reply(from, reply) }
 
   if state.sessions.has(client) {

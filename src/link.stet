@@ -31,6 +31,8 @@ fn Presence.patience(self) -> Duration {
 
 pub type Link {
   pub readonly give_up_at: Duration,
+  // After a restart, nothing can be sent to a client until it has sent something itself.
+  pub is_reachable: Bool = false,
   // This is true from a wake-up ping until its PINGRESP, which sends the client back to sleep.
   pub readonly is_awake: Bool = false,
   // This is set while the gateway is waiting for a response.
@@ -83,7 +85,7 @@ pub fn Link.next_timer(self) -> Duration {
 
 pub fn Link.is_listening(self, presence: Presence) -> Bool {
   match presence {
-    :active(_) => true
+    :active(_) => @is_reachable
     :asleep(_) => @is_awake
     :away => false
   }

@@ -125,11 +125,11 @@ pub spec fn State.next_number(self, client: ClientId) -> Int {
   @sessions.row(client)?.outbox.next_number else 0
 }
 
-// It's connected, or it's a sleeper that a ping has woken.
+// It's connected and can be reached, or it's a sleeper that a ping has woken.
 pub spec fn State.is_listening(self, client: ClientId) -> Bool {
   @sessions.row(client) is some(session)
     and session.address is not none
-    and (session.presence is :active(_)
+    and ((session.presence is :active(_) and @links.row(client)?.is_reachable == true)
       or (session.presence is :asleep(_) and @links.row(client)?.is_awake == true))
 }
 
