@@ -8,18 +8,33 @@
   used again, and that the network doesn't let the gateway's PUBREL overtake a retry or a copy
   of its PUBLISH on the way to a node. It holds however many datagrams are lost.
 - **Which late packets may be believed?** A late CONNECT or DISCONNECT can't end or shorten a sleep,
-  if it's under 30 s late and the node hasn't changed its address meanwhile. The ones below can't be
-  told from real ones, so they're believed, and rules 2 to 5 hold only that far:
+  if it's under 30 s late and the node hasn't changed its address meanwhile. Nor can a copy of a
+  clean CONNECT wipe the session that it began, in that session's first 30 s. The ones below can't
+  be told from real ones, so they're believed, and rules 2 to 5 hold only that far:
   - A late ping wakes a node for up to five tries, and a late PINGRESP after a late CONNECT makes it
     active. It may then be sent setpoints while asleep, and those at QoS 0 are gone.
-  - A late CONNECT or DISCONNECT counts if its client is active or already lost. If that ends a
-    clean session, or the CONNECT is clean, the backlog and the unreleased QoS 2 ids go too.
+  - Any other late CONNECT or DISCONNECT counts if its client is active or already lost. If that
+    ends a clean session, or a clean CONNECT reaches a lasting one, the subscriptions, the backlog
+    and the unreleased QoS 2 ids go too.
   - A node can take the answer to a late DISCONNECT for the answer to an announcement that was lost.
     The gateway then doesn't know of that sleep.
   - A late acknowledgment from before a clean CONNECT counts for a new message with the same id.
-- **May a node that really changes its mind be kept waiting?** For 30 s after it announces a sleep,
-  it may: a clean CONNECT has to wait them out, and any other has to answer a PINGREQ (see Other
-  rules). The alternative was to let a late copy end the sleep.
+- **May a client be kept waiting because its packet looks like a late copy?** For up to 30 s it may
+  (see Other rules): if it connects just after announcing a sleep, starts a clean session over, or
+  sends the very same QoS 2 message again, even in a new session. The alternative was to let a late
+  copy end a sleep, wipe a session or take effect twice.
+- **Does a node connect clean after it has been lost?** If its session was dropped, the gateway's
+  message ids start again from 1, and a CONNACK can't say so. A node that still holds an unreleased
+  QoS 2 id then takes one new setpoint for a repeat. The alternative was to keep sessions for good.
+- **Do nodes keep their addresses to themselves?** Most packets carry no client id. If a router
+  gives a sleeper's address and port to another node, which goes on without connecting, its packets
+  count as the sleeper's, and its ping collects the sleeper's setpoints. The alternative was to
+  accept nothing from a sleeper but a CONNECT or a ping that gives its id.
+- **Should QoS 0 setpoints be paced?** A waking node is sent all of them at once, up to 500, and
+  loses those that overflow its buffer, which are the newest. Pacing would keep it awake longer.
+  QoS 1 and 2 go one at a time.
+- **May clients that have gone keep a new one out?** A lasting session counts toward the 2,000 for
+  its 7 days, and a topic name toward the 65,534 for good. The alternative was to evict the oldest.
 - **Should one full backlog stop a setpoint for everyone?** It does, at QoS 1 and 2, until that node
   wakes or is lost. The alternative was to acknowledge a setpoint that a live node would never get.
 - **Is 18 hours of sleep enough?** The protocol's duration stops at 65,535 s, so a node can't

@@ -44,7 +44,7 @@ predefined topic ids (refused), retained messages (the flag is ignored), and any
 |-|-|
 | Retries | Every 5 s. After five tries, a woken node is taken to be asleep again, and its next ping resumes the exchange. An active client is then retried once a minute. |
 | Lost | After a silence of 1.5 times the announced sleep, or the keep-alive if it's active. Its pings then get DISCONNECT until it connects again. |
-| Late copies | For 30 s after a node announces a sleep, a CONNECT or a DISCONNECT from its address leaves it asleep. One that has really connected shows it by answering a PINGREQ, but a clean CONNECT has to wait out the 30 s. |
+| Late copies | For 30 s after a node announces a sleep, a CONNECT or a DISCONNECT from its address leaves it asleep. One that has really connected shows it by answering a PINGREQ, but a clean CONNECT has to wait out the 30 s. So does a second clean CONNECT in a clean session's first 30 s, if that would lose anything. |
 | A lost or disconnected client's backlog | Dropped with a clean session. Otherwise it's kept for 7 days, and when it's full, the oldest waiting message makes way. |
 | Any other full backlog | A QoS 1 or 2 PUBLISH is refused with "congestion", and goes to nobody. A QoS 0 one skips that client. |
 | Limits | 2,000 clients, each with 500 waiting messages, 64 subscriptions and 256 unreleased QoS 2 messages. 512 bytes in a payload, 255 in a topic name, and 65,534 topic names in all. After 100,000 QoS 2 messages in 30 s, new ones are refused with "congestion". |
@@ -76,9 +76,10 @@ Proved, of the whole state and for any packets at all:
 
 Where the proofs stop:
 - Each is about one packet or one run of the timers, as the gateway sees it. They say nothing of the
-  network or the node, so NOTES.md's limits on late datagrams apply.
-- They say what never happens. That a valid PUBLISH is accepted, and that a held message is ever
-  sent, are only tested.
+  network or the node, so NOTES.md's limits on late datagrams apply. A packet counts as a node's own
+  if it gives the node's id, or gives none and comes from its address.
+- They say what never happens. That a valid PUBLISH is accepted, that a held message is ever
+  sent, and that the timers run at all, are only tested.
 - Several rely on the held messages being just those that the outboxes list. That's proved of a new
   gateway and kept by every change, but isn't checked of the data that's read from disk.
 - They take the store's word for its tables, and leave out a change that panics, which saves
@@ -89,7 +90,11 @@ Checked on every call: a full backlog only makes way if its client is lost or di
 Only tested:
 - That each packet goes to the right address, and only once its change is on disk. That the state
   survives a crash, and that the loop restarts the timers after a crash or a failed save.
-- Order and exactly-once from controller to node, including a copy that comes after its PUBREL.
+- Order and exactly-once from controller to node, including a copy that comes after its PUBREL or
+  its session's end.
+- That a SUBSCRIBE takes effect, and that none of the client's own packets undoes it by mistake, as a
+  copy of its clean CONNECT could.
+- That a late copy is still doubted if it had to wait for a stalled gateway.
 - That a wake ends with its PINGRESP or after five tries, and that a late CONNECT or DISCONNECT
   leaves a sleeper's backlog alone.
 - Which names a filter matches, which name a publisher's id stands for, holding a QoS 0 PUBLISH, the
@@ -97,9 +102,10 @@ Only tested:
 
 src/gateway.tests runs controllers and drowsy nodes over a network that loses, repeats and delays
 datagrams. In src/sleepers.tests, nodes reconnect and get lost while their CONNECTs and DISCONNECTs
-come late. src/main.tests adds crashes, a bad disk, a frozen process and a changed clock.
-test/run.py and slow/full.sh drive the built program at its limits. It hasn't been tried with anyone
-else's MQTT-SN client.
+come late, and in src/copies.tests, a controller's packets are repeated across its clean sessions.
+src/main.tests adds crashes, a bad disk, a frozen process, steady traffic and a changed clock.
+test/run.py and the scripts in slow/ drive the built program at its limits. It hasn't been tried
+with anyone else's MQTT-SN client.
 
 ## Where things are
 
