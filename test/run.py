@@ -175,6 +175,7 @@ def running(folder):
 
 def send_steadily(client, requests):
     """Keeps 200 requests unanswered, so that the gateway always has more waiting."""
+    client.socket.setsockopt(socket.SOL_SOCKET, socket.SO_RCVBUF, 1 << 20)  # for all their replies
     unanswered = 0
     for kind, body in requests:
         client.send(kind, body)
