@@ -43,7 +43,7 @@ pub type Link {
   pub readonly doubt_until: Duration,
 }
 
-// After a restart, any client may have only just done either.
+// After a restart, any client may have only just connected, or announced its sleep.
 pub fn Link.new(now: Duration, presence: Presence) -> Link {
   Link { give_up_at: now + presence.patience(), doubt_until: now + max_delay }
 }

@@ -14,7 +14,7 @@ import ./turn { Turn }
 // new QoS 2 message is accepted while there are this many, so only those in the inboxes can follow.
 const max_released = 100_000
 
-// For the same reason, the rest wait for the next turn.
+// Forgetting them is a change too, so any more that are due wait for the next turn.
 const max_forgotten_per_turn = 10_000
 
 // Returns the reply to a PUBLISH.

@@ -16,7 +16,7 @@ const tick = 250ms
 // The largest PUBLISH, held for every client, writes about 2 MB, and a change may write 64 MiB.
 const max_batch_size = 16
 
-// Reading is far quicker than saving, so only a flood keeps the socket from being emptied by then.
+// Reading is far quicker than saving, so only a flood can outlast this, and hold off the timers.
 const max_reads_per_round = 1_024
 
 type Server {
