@@ -1,69 +1,94 @@
 # Notes
 
 ## Open questions
-- **Should held setpoints survive a restart of the gateway?** SPEC.md doesn't say. A node may sleep
-  for most of a day, so they do: everything is on disk before it's acknowledged.
-- **How late can a datagram be?** The protocol can't tell a very late QoS 2 PUBLISH from a new one.
-  Rule 2 assumes that none is over 30 s late, that a PUBREL doesn't arrive after its id has been
-  used again, and that the network doesn't let the gateway's PUBREL overtake a retry or a copy
-  of its PUBLISH on the way to a node. It holds however many datagrams are lost.
-- **Which late packets may be believed?** A late CONNECT or DISCONNECT can't end or shorten a sleep,
-  if it's under 30 s late and the node hasn't changed its address meanwhile. Nor can a copy of a
-  clean CONNECT wipe the session that it began, in that session's first 30 s. The ones below can't
-  be told from real ones, so they're believed, and rules 2 to 5 hold only that far:
-  - A late ping wakes a node for up to five tries, and a late PINGRESP after a late CONNECT makes it
-    active. It may then be sent setpoints while asleep, and those at QoS 0 are gone.
-  - Any other late CONNECT or DISCONNECT counts if its client is active or already lost. If that
-    ends a clean session, or a clean CONNECT reaches a lasting one, the subscriptions, the backlog
-    and the unreleased QoS 2 ids go too.
-  - A node can take the answer to a late DISCONNECT for the answer to an announcement that was lost.
-    The gateway then doesn't know of that sleep.
-  - A late acknowledgment from before a clean CONNECT counts for a new message with the same id.
-- **May a client be kept waiting because its packet looks like a late copy?** For up to 30 s it may
-  (see Other rules): if it connects just after announcing a sleep, starts a clean session over, or
-  sends the very same QoS 2 message again, even in a new session. The alternative was to let a late
-  copy end a sleep, wipe a session or take effect twice.
-- **Does a node connect clean after it has been lost?** If its session was dropped, the gateway's
-  message ids start again from 1, and a CONNACK can't say so. A node that still holds an unreleased
-  QoS 2 id then takes one new setpoint for a repeat. The alternative was to keep sessions for good.
-- **Do nodes keep their addresses to themselves?** Most packets carry no client id. If a router
-  gives a sleeper's address and port to another node, which goes on without connecting, its packets
-  count as the sleeper's, and its ping collects the sleeper's setpoints. The alternative was to
-  accept nothing from a sleeper but a CONNECT or a ping that gives its id.
-- **Should QoS 0 setpoints be paced?** A waking node is sent all of them at once, up to 500, and
-  loses those that overflow its buffer, which are the newest. Pacing would keep it awake longer.
-  QoS 1 and 2 go one at a time.
-- **May clients that have gone keep a new one out?** A lasting session counts toward the 2,000 for
-  its 7 days, and a topic name toward the 65,534 for good. The alternative was to evict the oldest.
-- **Should one full backlog stop a setpoint for everyone?** It does, at QoS 1 and 2, until that node
-  wakes or is lost. The alternative was to acknowledge a setpoint that a live node would never get.
-- **Is 18 hours of sleep enough?** The protocol's duration stops at 65,535 s, so a node can't
-  announce more.
+- **Has a setpoint been sent if the node refused its REGISTER?** The gateway says no, since no
+  PUBLISH went out, so the node's next matching SUBSCRIBE holds it again. One whose PUBLISH went out
+  has been sent, even if the node refused it or the network lost it.
 
 ## Rules that must always hold
-1. My node gets its setpoints in the order that the gateway accepted them.
+1. My node gets its setpoints in the order that the gateway accepted them. Those that a SUBSCRIBE
+   holds for it count as accepted at that SUBSCRIBE.
 2. A QoS 2 message never takes effect twice, whichever acknowledgments vanish and whenever a node
-   dozes off.
+   dozes off. But a new session is given the current setpoints afresh.
 3. My node is never given up for lost before the sleep that it announced is over.
 4. A setpoint that the gateway acknowledged is kept for every subscriber that isn't lost or
-   disconnected, even through a power cut. If there's no room, my controller is told so. Only the
-   node itself can throw it away, by refusing it or by asking for a clean session.
+   disconnected, even through a power cut, unless it's replaced as rule 7 allows. If there's no room,
+   my controller is told so. Only the node itself can throw it away, by refusing it or by asking for
+   a clean session.
 5. No setpoint is sent to my node while it's asleep, and it isn't told to go back to sleep while
    one is still waiting.
 6. No datagram, however malformed, stops the gateway.
+7. Replacing only ever takes a setpoint from my node when a newer one on the same topic is held for
+   it, at no lower a QoS. What's left arrives in order.
+8. However my node subscribes, it's never given the same message twice in one session.
+9. A topic's current setpoint is the last retained message that the gateway accepted for it, or none
+   if that was empty, even through a power cut.
 
 A sleep counts from when the gateway reads the DISCONNECT that announces it, and again from each
-later packet. Rules 2 to 5 have the limits on late datagrams that are given above.
+later packet.
+
+### Their limits
+The owner has settled these.
+- **Restarts.** Held setpoints survive one, since everything is on disk before it's acknowledged.
+- **Late datagrams.** The protocol can't tell a very late QoS 2 PUBLISH from a new one. Rule 2
+  assumes that none is over 30 s late, that a PUBREL doesn't arrive after its id has been used
+  again, and that the network doesn't let the gateway's PUBREL overtake a retry or a copy of its
+  PUBLISH on the way to a node. It holds however many datagrams are lost.
+- **Late packets that are believed.** A late CONNECT or DISCONNECT can't end or shorten a sleep, if
+  it's under 30 s late and the node hasn't changed its address meanwhile. Nor can a copy of a clean
+  CONNECT wipe the session that it began, in that session's first 30 s. The ones below can't be told
+  from real ones, so they're believed, and rules 2 to 5 and 8 hold only that far:
+  - A late ping wakes a node for up to five tries, and a late PINGRESP after a late CONNECT makes it
+    active. It may then be sent setpoints while asleep, and those at QoS 0 are gone.
+  - Any other late CONNECT or DISCONNECT counts if its client is active or already lost. If that
+    ends a clean session, or a clean CONNECT reaches a lasting one, the subscriptions, the backlog,
+    the unreleased QoS 2 ids and the record of which current setpoints were sent go too.
+  - A node can take the answer to a late DISCONNECT for the answer to an announcement that was lost.
+    The gateway then doesn't know of that sleep.
+  - A late acknowledgment from before a clean CONNECT counts for a new message with the same id.
+- **A packet that looks like a late copy** may keep its client waiting for up to 30 s (see Other
+  rules): if it connects just after announcing a sleep, starts a clean session over, or sends the
+  very same QoS 2 message again, even in a new session.
+- **A node that has been lost has to connect clean.** If its session was dropped, the gateway's
+  message ids start again from 1, and a CONNACK can't say so. A node that still holds an unreleased
+  QoS 2 id then takes one new setpoint for a repeat.
+- **Nodes have to keep their addresses to themselves.** Most packets carry no client id. If a router
+  gives a sleeper's address and port to another node, which goes on without connecting, its packets
+  count as the sleeper's, and its ping collects the sleeper's setpoints.
+- **QoS 0 setpoints aren't paced.** A node that wakes or subscribes is sent all of them at once, up
+  to 500, and loses those that overflow its buffer, which are the newest. QoS 1 and 2 go one at a
+  time.
+- **Clients that have gone can keep a new one out.** A lasting session counts toward the 2,000 for
+  its 7 days, and a topic name toward the 65,534 for good.
+- **One full backlog stops a setpoint for everyone,** at QoS 1 and 2, until that node wakes or is
+  lost. The exception is a retained one that replaces something in that backlog.
+- **A sleep lasts 18 hours at most.** The protocol's duration stops at 65,535 s.
 
 ## Other rules
 - A message is accepted, and takes its place in the order, at its first PUBLISH and not its PUBREL.
 - A QoS 2 PUBLISH with an unreleased id is a repeat, whatever it holds. So a controller that has
   forgotten its exchanges must connect with a clean session.
 - For 30 s after a PUBREL, or the end of a session that never sent it, a PUBLISH from that client
-  with the same id, topic and payload gets no answer, even in a new session. If it's really a new
-  message, a later retry is accepted.
-- A repeated QoS 1 PUBLISH is accepted again, so a late one can follow a newer setpoint. QoS 0
-  messages are held and sent in order, but nothing stops the network from losing or reordering them.
+  with the same id, topic and payload gets no answer, even in a new session or with another retain
+  flag. If it's really a new message, a later retry is accepted.
+- A repeated QoS 1 PUBLISH is accepted again as a new message, so a late one can follow a newer
+  setpoint, and if it's retained, replace it and become current. QoS 0 messages are held and sent in
+  order, but nothing stops the network from losing or reordering them.
+- An accepted retained PUBLISH becomes its topic's current setpoint at any QoS, on a short name too,
+  and even if nobody subscribes or it skips a full client. An empty one leaves the topic with none,
+  but is held like any other. A refused PUBLISH, a QoS 2 repeat and a late copy change nothing.
+- A retained message that's held for a client replaces each retained one on its topic that's waiting
+  for that client at the same QoS or a lower one, going by the QoS at which that client gets them.
+  It joins the end of the backlog. A message stops waiting once its REGISTER or PUBLISH is sent.
+- A replaced message stops counting toward the 500 at once. So a full backlog has room for a message
+  that replaces something, and nothing else makes way for it.
+- An accepted SUBSCRIBE holds each matching topic's current setpoint, in the order that they were
+  accepted, at the lower of its own QoS and that SUBSCRIBE's. They follow the SUBACK, replace and are
+  replaced like other retained messages, and are the only ones sent with the retain flag.
+- A SUBSCRIBE leaves out a current setpoint that's held for the session or has been sent in it, even
+  at a lower QoS. One that skipped the client, or made way in its full backlog, is neither.
+- If a SUBSCRIBE's setpoints won't all fit among the 500, it gets "congestion" and changes nothing.
+- Messages that were held before the gateway honored the retain flag count as not retained.
 - A client gets one copy of a message, at the highest QoS among its matching subscriptions, but no
   higher than the message's own. A leading wildcard doesn't match a name that begins with `$`.
 - A message that a node refuses as not supported is dropped, and that's logged. So is one whose
@@ -88,7 +113,7 @@ later packet. Rules 2 to 5 have the limits on late datagrams that are given abov
     it's allowed the longer of its sleep and its keep-alive.
 - For 30 s after a clean session begins, or the gateway restarts, another clean CONNECT from its
   address gets no answer if the session has a subscription, a held message or an unreleased QoS 2
-  id. If it's real, a later retry is accepted.
+  id, or has been sent a setpoint that's still current. If it's real, a later retry is accepted.
 - A CONNACK can't say whether a session was kept, so a client that was told DISCONNECT should
   subscribe again.
 - A packet from an unknown address gets a DISCONNECT, unless it's a CONNECT or a DISCONNECT itself.
