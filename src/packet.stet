@@ -7,6 +7,7 @@ const protocol_id: u8 = 1
 const long_form: u8 = 1  // A first byte that says that the length is in the next two.
 
 const repeat_flag: u8 = 0x80  // DUP
+const retain_flag: u8 = 0x10
 const will_flag: u8 = 0x08
 const clean_flag: u8 = 0x04
 const qos_mask: u8 = 0x60
@@ -89,6 +90,7 @@ pub data Publish {
   qos: Qos,
   payload: List<u8>,
   is_repeat: Bool = false,
+  is_retained: Bool = false,
 }
 
 pub fn Publish.puback(self, outcome: ReturnCode) -> Packet {
@@ -159,6 +161,7 @@ fn read_body(edit input: Cursor, kind: Kind) -> Packet {
         qos: qos_in(flags),
         payload: input.bytes(input.remaining()),
         is_repeat: (flags & repeat_flag) != 0,
+        is_retained: (flags & retain_flag) != 0,
       })
     }
     :puback => :puback(read_ack(edit input))
@@ -264,9 +267,9 @@ fn publish_bytes(message: Publish) -> List<u8> {
     :short(_) => short_form
   }
 
-  flags = flag(repeat_flag, message.is_repeat) | message.qos.flags | form
+  flags = flag(repeat_flag, message.is_repeat) | flag(retain_flag, message.is_retained)
   concat([
-    [flags],
+    [flags | message.qos.flags | form],
     message.topic.number().be_bytes(),
     message.message_id.be_bytes(),
     message.payload,

@@ -34,16 +34,15 @@ test "the packets for publishing have the protocol's bytes" {
   expect_format(:publish(message), [8, 0x0c, 0x40, 0, 7, 0, 9, 'x'])
   repeat = Publish { ..message, topic: :short(['t', '1']), is_repeat: true }
   expect_format(:publish(repeat), [8, 0x0c, 0xc2, 't', '1', 0, 9, 'x'])
+  retained = Publish { ..message, is_retained: true }
+  expect_format(:publish(retained), [8, 0x0c, 0x50, 0, 7, 0, 9, 'x'])
   expect_format(message.puback(:congestion), [7, 0x0d, 0, 7, 0, 9, 1])
   expect_format(:pubcomp(9), [4, 0x0e, 0, 9])
   expect_format(:pubrec(9), [4, 0x0f, 0, 9])
   expect_format(:pubrel(9), [4, 0x10, 0, 9])
 }
 
-test "the retain flag is ignored, and QoS -1 is left out" {
-  expect decode([7, 0x0c, 0x30, 0, 7, 0, 9]) == decode([7, 0x0c, 0x20, 0, 7, 0, 9])
-  expect decode([7, 0x0c, 0x62, 't', '1', 0, 0]) is none
-}
+test "QoS -1 is left out" { expect decode([7, 0x0c, 0x62, 't', '1', 0, 0]) is none }
 
 test "a packet of over 255 bytes has a three-byte length, and any packet may" {
   expect_format(:pingreq("a".repeat(253)), concat([[255, 0x16], "a".repeat(253)]))
