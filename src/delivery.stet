@@ -1,4 +1,5 @@
 // Sends each client its backlog, one message at a time, and acts on its responses.
+import ./backlog
 import ./outbox { Flight, Outbox, Response }
 import ./packet { Ack, Packet, Publish, TopicRef }
 import ./promises
@@ -74,23 +75,25 @@ fn send_flight(edit state: State, edit turn: Turn, client: ClientId, flight: Fli
 
 // Returns the message in flight, and starts one if need be.
 fn next_flight(edit state: State, client: ClientId) -> Flight? {
-  claim state.sessions.row(client) is some(session)
-    and result == session.outbox.flight
-    and (result is not none or not session.outbox.has_waiting())
+  claim state.sessions.row(client) is some(session) and result == session.outbox.flight
+  claim if result is none and state.is_in_step() {
+    every number: Int { state.held.row((client, number)) is none }
+  }
+
   claim promises.harms_nobody(state, old state)
     and state.is_listening(client) == (old state).is_listening(client)
 
-  outbox = state.session(client).outbox
-  if outbox.flight is none and outbox.has_waiting() {
-    qos = message(state, client, outbox.first_waiting).qos
-    state.edit_session(client, session => session.outbox.start(qos))
+  if state.session(client).outbox.flight is none {
+    number = try backlog.oldest(state, client)
+    qos = message(state, client, number).qos
+    state.edit_session(client, session => session.outbox.start(number, qos))
   }
 
   state.session(client).outbox.flight
 }
 
 fn message(state: State, client: ClientId, number: Int) -> Message {
-  state.held.get((client, number)) else panic("each message in an outbox is held")
+  state.held.get((client, number)) else panic("a message that's being sent is held")
 }
 
 fn packet_for(state: State, client: ClientId, flight: Flight) -> Packet {

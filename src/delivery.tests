@@ -188,3 +188,17 @@ test "a node whose DISCONNECT was lost still gets its backlog before the PINGRES
   expect gateway.send("node", :pingreq("node")) == [nth(1, "21", is_repeat: true)]
   expect gateway.send("node", puback(1)) == [:pingresp]
 }
+
+test "a gap in a backlog is skipped, wherever it is" {
+  var gateway = greenhouse(:at_least_once)
+  gateway.sleep("node")
+  for payload in ["20", "21", "22"] { gateway.set_heat(payload) }
+  (gap, first, second) = each((0, "21", "22"), (1, "20", "22"), (2, "20", "21"))
+  gateway.state.held.remove(("node", gap))
+  expect backlog.room(gateway.state, "node") == 498
+
+  expect gateway.send("node", :pingreq("node")) == [nth(1, first)]
+  expect backlog.room(gateway.state, "node") == 499
+  expect gateway.send("node", puback(1)) == [nth(2, second)]
+  expect gateway.send("node", puback(2)) == [:pingresp]
+}

@@ -283,12 +283,14 @@ test "no packets make the gateway panic, mislay a message, or send one to a slee
 
 fn expect_consistent(state: State) {
   expect state.links.all().keys() == state.sessions.all().keys()
-  var expected = List<(ClientId, Int)>()
   for row in state.sessions.all() {
-    outbox = row.value().outbox
-    if outbox.flight is some(flight) { expected.push((row.key(), flight.number)) }
-    for number in outbox.first_waiting..outbox.next_number { expected.push((row.key(), number)) }
+    if row.value().outbox.flight is some(flight) {
+      expect state.held.has((row.key(), flight.number))
+    }
   }
 
-  expect state.held.all().keys() == expected
+  for (client, number) in state.held.all().keys() {
+    outbox = state.session(client).outbox
+    expect outbox.flight?.number == number or outbox.first_waiting <= number < outbox.next_number
+  }
 }

@@ -3,8 +3,6 @@
 import server/store
 import ./packet { Qos }
 
-pub const capacity = 500
-
 pub type Stage =
   | unsent
   | published
@@ -14,7 +12,8 @@ pub data Flight { number: Int, message_id: u16, qos: Qos, stage: Stage = :unsent
 
 pub type Response = puback | pubrec | pubcomp
 
-// The messages from `first_waiting` up to `next_number` are waiting behind the one in flight.
+// The messages that are waiting behind the one in flight have numbers from `first_waiting` up to
+// `next_number`. One that's removed while it waits leaves a gap.
 pub type Outbox {
   pub readonly flight: Flight? = none,
   pub readonly first_waiting: Size = 0,
@@ -24,12 +23,11 @@ pub type Outbox {
   claim @first_waiting <= @next_number
   claim if @flight is some(flight) { flight.number < @first_waiting }
   claim every method {
-    // **Order.** The line never moves back, and a flight only starts with the oldest waiting
-    // message.
+    // **Order.** The line never moves back, and a flight only starts with a waiting message.
     @first_waiting >= old @first_waiting
       and if @flight is some(now) {
         match old @flight {
-          none => now.number == old @first_waiting
+          none => now.number >= old @first_waiting
           // **Exactly once.** A message keeps its id, and once it's received, it stays received.
           some(before) => now.number == before.number
             and now.message_id == before.message_id
@@ -43,14 +41,10 @@ pub Outbox is store.Row
 
 pub fn Outbox.new() -> Outbox { Outbox {} }
 
-// Whether the message with this number is in flight or waiting.
+// Whether this is the number of the message in flight, or may be that of a waiting one.
 pub spec fn Outbox.lists(self, number: Int) -> Bool {
   (@flight is some(flight) and flight.number == number) or @first_waiting <= number < @next_number
 }
-
-pub fn Outbox.has_waiting(self) -> Bool { @first_waiting < @next_number }
-
-pub fn Outbox.is_full(self) -> Bool { @next_number - @first_waiting >= capacity }
 
 // Returns the number for a newly accepted message.
 pub fn Outbox.push(edit self) -> Int {
@@ -61,25 +55,18 @@ pub fn Outbox.push(edit self) -> Int {
   @next_number - 1
 }
 
-// Drops the oldest waiting message, and returns its number.
-pub fn Outbox.drop_oldest(edit self) -> Int {
-  require @has_waiting()
-  claim result == old @first_waiting and @first_waiting == result + 1
-  claim @next_number == old @next_number and @flight == old @flight
-
-  @first_waiting += 1
-  @first_waiting - 1
-}
-
-// Puts the oldest waiting message in flight. `qos` is that message's.
-pub fn Outbox.start(edit self, qos: Qos) {
-  require @flight is none and @has_waiting()
-  claim @flight is some(flight) and flight.qos == qos and flight.stage is :unsent
-  claim @first_waiting == old @first_waiting + 1 and @next_number == old @next_number
+// Puts the oldest waiting message in flight, given its number and its QoS.
+pub fn Outbox.start(edit self, number: Int, qos: Qos) {
+  require @flight is none and @first_waiting <= number < @next_number
+  claim @flight is some(flight)
+    and flight.number == number
+    and flight.qos == qos
+    and flight.stage is :unsent
+  claim @first_waiting == number + 1 and @next_number == old @next_number
 
   @last_message_id = if @last_message_id == 0xffff { 1 } else { @last_message_id + 1 }
-  @flight = Flight { number: @first_waiting, message_id: @last_message_id, qos }
-  @first_waiting += 1
+  @flight = Flight { number, message_id: @last_message_id, qos }
+  @first_waiting = number + 1
 }
 
 // Records that a PUBLISH is being sent. That's the end of a QoS 0 message.

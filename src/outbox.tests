@@ -1,7 +1,7 @@
 fn published(qos: Qos) -> Outbox {
   var outbox = Outbox()
-  _ = outbox.push()
-  outbox.start(qos)
+  number = outbox.push()
+  outbox.start(number, qos)
   outbox.mark_published()
   outbox
 }
@@ -26,7 +26,7 @@ test "QoS 2 takes a PUBREC and then a PUBCOMP" {
 
 test "message ids go from 65,535 back to 1" {
   var outbox = Outbox { last_message_id: 0xffff }
-  _ = outbox.push()
-  outbox.start(:at_least_once)
+  number = outbox.push()
+  outbox.start(number, :at_least_once)
   expect outbox.flight?.message_id == 1
 }

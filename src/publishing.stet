@@ -1,5 +1,6 @@
 // Accepts the messages that clients publish, and holds a copy for each subscriber.
 import sha256
+import ./backlog
 import ./inbox { Inbox, Receipt }
 import ./link { max_delay }
 import ./packet { Packet, Publish, Qos, ReturnCode }
@@ -182,8 +183,7 @@ fn accept(edit state: State, edit turn: Turn, publisher: ClientId, request: Publ
 
 // A client that's away always has room, so that a dead node can't stop the others' setpoints.
 fn has_room(state: State, client: ClientId) -> Bool {
-  session = state.session(client)
-  session.presence is :away or not session.outbox.is_full()
+  backlog.room(state, client) > 0 or state.session(client).presence is :away
 }
 
 fn hold(edit state: State, client: ClientId, take message: Message) {
@@ -198,11 +198,10 @@ fn hold(edit state: State, client: ClientId, take message: Message) {
 
   claim promises.only_adds_messages(state, old state)
 
-  if state.session(client).outbox.is_full() {
-    oldest = state.edit_session(client, session => session.outbox.drop_oldest())
+  if backlog.room(state, client) <= 0 {
+    oldest = backlog.oldest(state, client) else panic("a full backlog has a message")
     state.held.remove((client, oldest))
   }
 
-  number = state.edit_session(client, session => session.outbox.push())
-  state.held.insert((client, number), message)
+  backlog.push(edit state, client, message)
 }

@@ -1,5 +1,4 @@
 import ./bench { greenhouse, setpoint }
-import ./outbox
 import ./packet { Qos, TopicRef }
 
 test "a message is held at the lower of its own QoS and the subscription's" {
@@ -31,12 +30,12 @@ test "a payload may have 512 bytes" {
 test "a full backlog refuses a QoS 1 message for everyone, but a QoS 0 one only for itself" {
   var gateway = greenhouse(:at_least_once)
   request = setpoint(7, :at_least_once, "21")
-  while not gateway.state.session("node").outbox.is_full() {
+  while backlog.room(gateway.state, "node") > 0 {
     expect gateway.send("controller", :publish(request)) == [request.puback(:accepted)]
   }
 
   full = gateway.backlog("node")
-  expect full.size >= outbox.capacity
+  expect full.size >= backlog.capacity
   gateway.join("other")
   _ = gateway.subscribe("other", "bay/heat", :at_least_once)
   _ = gateway.send("other", :disconnect(none))

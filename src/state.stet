@@ -100,8 +100,8 @@ pub State is saved_state.Stored {
   }
 }
 
-// **Nothing is mislaid.** The messages that are held are exactly those that the outboxes list, and
-// a flight has its message's QoS. A new gateway starts that way, and `rules` says that every change
+// **Nothing is mislaid.** Each held message is listed by its client's outbox, and each flight has
+// a held message with its QoS. A new gateway starts that way, and `rules` says that every change
 // keeps it so.
 pub spec fn State.is_in_step(self) -> Bool {
   opaque
@@ -114,7 +114,7 @@ pub spec fn State.is_in_step(self) -> Bool {
           and if session.outbox.flight is some(flight) and flight.number == number {
             flight.qos == message.qos
           }
-        none => if @sessions.row(client) is some(session) { not session.outbox.lists(number) }
+        none => @sessions.row(client)?.outbox.flight?.number != number
       }
     }
   }
