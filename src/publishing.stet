@@ -6,6 +6,7 @@ import ./link { max_delay }
 import ./packet { Packet, Publish, Qos, ReturnCode }
 import ./promises
 import ./registry
+import ./retained
 import ./state { ClientId, Expiry, Mark, Message, Payload, State }
 import ./subscriptions
 import ./topic { TopicName }
@@ -178,6 +179,10 @@ fn accept(edit state: State, edit turn: Turn, publisher: ClientId, request: Publ
     // allow(slow-guard): checking for room only reads one row.
     hold(edit state, client, Message { topic, qos: request.qos.lower(granted), payload })
     turn.to_serve.add(client)
+  }
+
+  if request.is_retained {
+    retained.make_current(edit state, topic, request.qos, payload)
   }
 }
 

@@ -59,6 +59,9 @@ pub type Payload = List<u8> where it.size <= 512
 
 pub data Message { topic: TopicName, qos: Qos, payload: Payload }
 
+// A topic's current setpoint. Retained messages get their serials in the order they're accepted.
+pub data Setpoint { serial: Int, qos: Qos, payload: Payload }
+
 // A QoS 2 message that its publisher has released, by a PUBREL or by ending its session: who that
 // was, its message id and its digest.
 pub type Released = (ClientId, u16, [u8; 32])
@@ -90,6 +93,8 @@ pub data State {
     ClientId,
     Filter,
   ), Subscription, store.InMemory, SubscriptionIndexes> = store.Table(),
+  setpoints: store.Table<TopicName, Setpoint> = store.Table(),
+  next_serial: Int = 0,
 }
 
 pub State is store.Tables
