@@ -17,7 +17,28 @@ pub fn oldest(state: State, client: ClientId) -> Int? {
   none
 }
 
+// Returns the numbers of the waiting messages that this one would replace.
+pub fn replaced_by(state: State, client: ClientId, message: Message) -> List<Int> {
+  var numbers = List<Int>()
+  if message.serial is none { return numbers }
+
+  in_flight = state.session(client).outbox.flight?.number
+  for row in state.held.all_with_key(it => it.retained, (client, message.topic)) {
+    number = row.key().1
+    if number != in_flight and Int(row.value().qos) <= Int(message.qos) { numbers.push(number) }
+  }
+
+  numbers
+}
+
+// Whether a message can be added with nothing making way, except what it replaces.
+pub fn fits(state: State, client: ClientId, message: Message) -> Bool {
+  room(state, client) > 0 or not replaced_by(state, client, message).is_empty()
+}
+
+// Adds a message at the end, and removes those that it replaces.
 pub fn push(edit state: State, client: ClientId, take message: Message) {
+  for number in replaced_by(state, client, message) { state.held.remove((client, number)) }
   number = state.edit_session(client, session => session.outbox.push())
   state.held.insert((client, number), message)
 }

@@ -158,12 +158,16 @@ fn accept(edit state: State, edit turn: Turn, publisher: ClientId, request: Publ
 
   topic = registry.name_of(state, publisher, request.topic)
   payload = Payload.of(copy request.payload) else fail :not_supported
+  serial = if request.is_retained { state.next_serial } else { none }
+  message = Message { topic, qos: request.qos, payload, serial }
   var subscribers = subscriptions.subscribers(state, topic)
 
   if request.qos is :at_most_once {
     // The publisher won't try again, so a full backlog shouldn't cost the others their copies.
-    subscribers.retain((client, _) => has_room(state, client))
-  } else if subscribers.any((client, _) => not has_room(state, client)) {
+    subscribers.retain((client, granted) => has_room(state, client, message.at_most(granted)))
+  } else if subscribers.any(
+    (client, granted) => not has_room(state, client, message.at_most(granted))
+  ) {
     fail :congestion
   }
 
@@ -176,8 +180,8 @@ fn accept(edit state: State, edit turn: Turn, publisher: ClientId, request: Publ
       }
     }
 
-    // allow(slow-guard): checking for room only reads one row.
-    hold(edit state, client, Message { topic, qos: request.qos.lower(granted), payload })
+    // allow(slow-guard): checking for room only reads a few rows.
+    hold(edit state, client, message.at_most(granted))
     turn.to_serve.add(client)
   }
 
@@ -187,12 +191,12 @@ fn accept(edit state: State, edit turn: Turn, publisher: ClientId, request: Publ
 }
 
 // A client that's away always has room, so that a dead node can't stop the others' setpoints.
-fn has_room(state: State, client: ClientId) -> Bool {
-  backlog.room(state, client) > 0 or state.session(client).presence is :away
+fn has_room(state: State, client: ClientId, message: Message) -> Bool {
+  backlog.fits(state, client, message) or state.session(client).presence is :away
 }
 
 fn hold(edit state: State, client: ClientId, take message: Message) {
-  require has_room(state, client)
+  require has_room(state, client, message)
   claim state.next_number(client) == (old state).next_number(client) + 1
   claim state.sessions.row(client) is some(session)
     and state.held.row((client, session.outbox.next_number - 1)) == some(message)
@@ -203,7 +207,7 @@ fn hold(edit state: State, client: ClientId, take message: Message) {
 
   claim promises.only_adds_messages(state, old state)
 
-  if backlog.room(state, client) <= 0 {
+  if not backlog.fits(state, client, message) {
     oldest = backlog.oldest(state, client) else panic("a full backlog has a message")
     state.held.remove((client, oldest))
   }

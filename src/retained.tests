@@ -1,5 +1,5 @@
 import ./bench { Bench }
-import ./packet { Packet, Publish, ReturnCode }
+import ./packet { Ack, Packet, Publish, ReturnCode }
 
 // A gateway with a controller, and a sleeper N that has subscribed to bay/+.
 fn with_sleeper() -> Bench {
@@ -54,6 +54,51 @@ fn Bench.current(self, topic: TopicName) -> Text? {
   (try @state.setpoints.get(topic)).payload.utf8_lossy()
 }
 
+// Sends a client's packet, and answers all that follows. Returns what the client was sent. A
+// message has a star if it had the retain flag, and its QoS unless that was 2.
+fn Bench.follow(edit self, client: Str, first: Packet) -> List<Text> {
+  var seen = List<Text>()
+  @post(client, first)
+  while @unread.find_where(each => each.address == client) is some(at) {
+    match @unread.remove(at).packet {
+      :register(topic_id, message_id, name) => {
+        seen.push("REGISTER {name.trim_prefix("bay/")}")
+        @post(client, :regack(Ack { topic_id, message_id }))
+      }
+      :publish(message) => {
+        seen.push(@describe(message))
+        if message.qos is :exactly_once { @post(client, :pubrec(message.message_id)) }
+        if message.qos is :at_least_once { @post(client, message.puback(:accepted)) }
+      }
+      :pubrel(message_id) => @post(client, :pubcomp(message_id))
+      :suback(_, ack) => seen.push("SUBACK {ack.outcome.name}")
+      :pingresp => seen.push("PINGRESP")
+      other => panic("{client} was sent {other}")
+    }
+  }
+
+  seen
+}
+
+fn Bench.describe(self, message: Publish) -> Text {
+  name: Text = match message.topic {
+    :short(bytes) => bytes.utf8_lossy()
+    else => @state.topics.get(message.topic.number())?.name else panic("the id is unknown")
+  }
+
+  star = if message.is_retained { "*" } else { "" }
+  level = if message.qos is :exactly_once { "" } else { " at {Int(message.qos)}" }
+  "{name.trim_prefix("bay/")}={message.payload.utf8_lossy()}{star}{level}"
+}
+
+// Returns the messages that a sleeper gets between its ping and the PINGRESP.
+fn Bench.wake(edit self, client: Str) -> List<Text> {
+  expect @read(client) == []
+  var seen = @follow(client, :pingreq(client))
+  expect seen.pop() == "PINGRESP"
+  seen.filter(each => not each.starts_with("REGISTER"))
+}
+
 // ## Storing
 
 test "the last retained message is current, at any QoS and with no subscriber, until an empty one" {
@@ -76,4 +121,100 @@ test "a refused message or a QoS 2 repeat doesn't become current" {
   expect gateway.send("controller", :publish(first)) == [:pubrec(7)]
   expect gateway.try_publish("temp={"9".repeat(513)}*", each(Qos.all)) == :not_supported
   expect gateway.current("bay/temp") == "21"
+}
+
+// ## Replacing
+
+test "a retained message replaces a retained one, and the rest keep their order" {
+  var gateway = with_sleeper()
+  for text in ["temp=20*", "feed=1", "vent=40*", "temp=19", "feed=1", "temp=22*"] {
+    gateway.publish(text)
+  }
+
+  expect gateway.wake("N") == ["feed=1", "vent=40", "temp=19", "feed=1", "temp=22"]
+}
+
+test "600 rounds of three setpoints cost a sleeper three messages" {
+  set_time_limit(120s)
+  var gateway = with_sleeper()
+  for round in 1..=600 {
+    for name in ["temp", "vent", "mist"] { gateway.publish("{name}={round}*") }
+  }
+
+  expect gateway.wake("N") == ["temp=600", "vent=600", "mist=600"]
+}
+
+test "a message isn't replaced once its REGISTER or its PUBLISH has been sent" {
+  var gateway = with_sleeper()
+  is_known = each(true, false)
+  if is_known { _ = gateway.register("N", "bay/temp") }
+  gateway.publish("temp=20*")
+  sent = gateway.send("N", :pingreq("N"))
+  expect if is_known { sent[..] is [:publish(_)] } else { sent == [:register(1, 1, "bay/temp")] }
+
+  for text in ["temp=21*", "temp=22*"] { gateway.publish(text) }
+  expect gateway.wake("N") == ["temp=20", "temp=22"]
+}
+
+test "a message only replaces those that the client would get at no higher a QoS" {
+  var gateway = with_sleeper()
+  gateway.add_sleeper("M", "bay/temp", :at_most_once)
+  gateway.publish("temp=20*")
+  gateway.publish("temp=21*", :at_most_once)
+  gateway.publish("temp=22*", :at_least_once)
+  expect gateway.wake("N") == ["temp=20", "temp=22 at 1"]
+  expect gateway.wake("M") == ["temp=22 at 0"]
+}
+
+test "an empty retained message replaces several, and is delivered" {
+  var gateway = with_sleeper()
+  for qos in Qos.all.reversed() { gateway.publish("temp=20*", qos) }
+  expect gateway.backlog("N").size == 3
+  gateway.publish("temp=*")
+  expect gateway.wake("N") == ["temp="]
+}
+
+// ## Room
+
+fn Bench.feed(edit self, times: Int) {
+  for _ in 0..times { @publish("feed=1") }
+}
+
+fn feeds(times: Size) -> List<Text> { List.filled(times, "feed=1") }
+
+test "a refusal replaces nothing for anyone" {
+  var gateway = with_sleeper()
+  other = each("A", "Z")
+  gateway.add_sleeper(other, "bay/temp", :exactly_once)
+  gateway.publish("temp=20*")
+  expect gateway.wake("N") == ["temp=20"]
+  gateway.feed(500)
+
+  expect gateway.try_publish("temp=21*") == :congestion
+  expect gateway.wake(other) == ["temp=20"]
+  expect gateway.current("bay/temp") == "20"
+}
+
+test "a retained QoS 0 message that replaces nothing skips a full client, but becomes current" {
+  var gateway = with_sleeper()
+  gateway.publish("temp=20*")
+  gateway.publish("vent=40*", :at_most_once)
+  gateway.feed(498)
+  for text in ["temp=21*", "vent=41*"] { gateway.publish(text, :at_most_once) }
+  expect gateway.current("bay/temp") == "21"
+  expect gateway.wake("N") == ["temp=20"] + feeds(498) + ["vent=41 at 0"]
+}
+
+test "nothing else makes way in a lost node's full backlog for a message that replaces one" {
+  var gateway = with_sleeper()
+  for text in ["mist=on", "mist=off", "temp=20*"] { gateway.publish(text) }
+  gateway.feed(497)
+  gateway.wait(48h)
+  expect gateway.state.session("N").presence is :away
+  gateway.join("controller")
+
+  gateway.publish("temp=21*")
+  expect gateway.backlog("N") == ["on", "off"] + List<Text>.filled(497, "1") + ["21"]
+  gateway.publish("vent=40*")
+  expect gateway.backlog("N") == ["off"] + List<Text>.filled(497, "1") + ["21", "40"]
 }

@@ -57,9 +57,28 @@ pub SubscriptionIndexes is store.Indexes<(ClientId, Filter), Subscription> {
 
 pub type Payload = List<u8> where it.size <= 512
 
-pub data Message { topic: TopicName, qos: Qos, payload: Payload }
+pub data Message {
+  topic: TopicName,
+  qos: Qos,
+  payload: Payload,
+  // Only a retained message has a serial. They're given in the order that messages are accepted.
+  serial: Int? = none,
+}
 
-// A topic's current setpoint. Retained messages get their serials in the order they're accepted.
+// The copy of a message for a subscription that was granted this QoS.
+pub fn Message.at_most(self, granted: Qos) -> Message {
+  Message { ..self, qos: @qos.lower(granted) }
+}
+
+pub data HeldIndexes { retained: store.Index<(ClientId, Text)> }
+
+pub HeldIndexes is store.Indexes<(ClientId, Int), Message> {
+  fn add_keys(edit self, key: (ClientId, Int), message: Message) {
+    if message.serial is not none { @retained.add((key.0, message.topic)) }
+  }
+}
+
+// A topic's current setpoint.
 pub data Setpoint { serial: Int, qos: Qos, payload: Payload }
 
 // A QoS 2 message that its publisher has released, by a PUBREL or by ending its session: who that
@@ -88,7 +107,7 @@ pub data State {
   released: store.Table<Released, Mark> = store.Table(),
   released_until: store.Table<Released, Expiry, store.Unsaved, ExpiryIndexes> = store.Table(),
   // Each client's backlog, by the numbers that its outbox gave.
-  held: store.Table<(ClientId, Int), Message> = store.Table(),
+  held: store.Table<(ClientId, Int), Message, store.InMemory, HeldIndexes> = store.Table(),
   subscriptions: store.Table<(
     ClientId,
     Filter,
