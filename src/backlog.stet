@@ -36,6 +36,12 @@ pub fn fits(state: State, client: ClientId, message: Message) -> Bool {
   room(state, client) > 0 or not replaced_by(state, client, message).is_empty()
 }
 
+// The same for several messages, each on a topic of its own.
+pub fn all_fit(state: State, client: ClientId, messages: [Message]) -> Bool {
+  replaced = messages.sum(message => replaced_by(state, client, message).size)
+  messages.size - replaced <= room(state, client)
+}
+
 // Adds a message at the end, and removes those that it replaces.
 pub fn push(edit state: State, client: ClientId, take message: Message) {
   for number in replaced_by(state, client, message) { state.held.remove((client, number)) }

@@ -4,6 +4,7 @@ import ./outbox { Flight, Outbox, Response }
 import ./packet { Ack, Packet, Publish, TopicRef }
 import ./promises
 import ./registry
+import ./retained
 import ./state { ClientId, Message, State }
 import ./turn { Turn }
 
@@ -69,6 +70,7 @@ fn send_flight(edit state: State, edit turn: Turn, client: ClientId, flight: Fli
   is_publish = packet is :publish(_)
   turn.deliver(state, client, packet)
   if is_publish {
+    retained.mark_sent(edit state, client, message(state, client, flight.number))
     edit_flight(edit state, client, outbox => outbox.mark_published())
   }
 }
@@ -118,6 +120,7 @@ fn packet_for(state: State, client: ClientId, flight: Flight) -> Packet {
     qos: flight.qos,
     payload: held.payload,
     is_repeat: flight.stage is :published,
+    is_retained: held.is_from_subscribe,
   })
 }
 

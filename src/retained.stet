@@ -1,10 +1,17 @@
 // Each topic's current setpoint, which is the last retained message that was accepted for it.
-import ./packet { Qos }
-import ./state { Payload, Setpoint, State }
-import ./topic { TopicName }
+import ./backlog
+import ./packet { Qos, ReturnCode }
+import ./state { ClientId, Mark, Message, Payload, Setpoint, State }
+import ./topic { Filter, TopicName }
 
 // Call this once for each retained message that's accepted, which uses up the next serial.
 pub fn make_current(edit state: State, topic: TopicName, qos: Qos, payload: Payload) {
+  if state.setpoints.get(topic) is some(previous) {
+    for key in state.sent_setpoints.all_with_key(it => it.serial, previous.serial).keys() {
+      state.sent_setpoints.remove(key)
+    }
+  }
+
   if payload.is_empty() {
     state.setpoints.remove(topic)
   } else {
@@ -12,4 +19,48 @@ pub fn make_current(edit state: State, topic: TopicName, qos: Qos, payload: Payl
   }
 
   state.next_serial += 1
+}
+
+// Returns the messages that a SUBSCRIBE has to hold, oldest first. Fails if they won't all fit.
+pub fn due(state: State, client: ClientId, filter: Filter, granted: Qos) -> List<Message>
+    fails ReturnCode {
+  var messages = List<Message>()
+
+  // The stem's last slash is dropped, since bay/# also matches bay.
+  for row in state.setpoints.all().with_prefix(topic.stem(filter).trim_suffix("/")) {
+    name = row.key()
+    if not topic.matches(filter, name) { continue }
+    setpoint = row.value()
+    if has_had(state, client, name, setpoint.serial) { continue }
+    if messages.size == backlog.capacity { fail :congestion }
+    messages.push(Message {
+      topic: name,
+      qos: setpoint.qos.lower(granted),
+      payload: setpoint.payload,
+      serial: setpoint.serial,
+      is_from_subscribe: true,
+    })
+  }
+
+  if not backlog.all_fit(state, client, messages) { fail :congestion }
+  messages.sorted_by(message => message.serial else panic("each of them is retained"))
+}
+
+// Whether this current setpoint is held for the client, or has been sent in its session.
+fn has_had(state: State, client: ClientId, name: TopicName, serial: Int) -> Bool {
+  state.sent_setpoints.has((client, serial))
+    or state.held
+      .all_with_key(it => it.retained, (client, name))
+      .values()
+      .any(message => message.serial == serial)
+}
+
+// Call this as a message's PUBLISH is sent. One that's no longer current needs no record, since no
+// SUBSCRIBE can hold it again.
+pub fn mark_sent(edit state: State, client: ClientId, message: Message) {
+  serial = message.serial else return
+  if state.setpoints.get(message.topic)?.serial == serial
+      and not state.sent_setpoints.has((client, serial)) {
+    state.sent_setpoints.insert((client, serial), Mark {})
+  }
 }

@@ -218,3 +218,172 @@ test "nothing else makes way in a lost node's full backlog for a message that re
   gateway.publish("vent=40*")
   expect gateway.backlog("N") == ["off"] + List<Text>.filled(497, "1") + ["21", "40"]
 }
+
+test "a full backlog has room for a message that replaces one, and for no other" {
+  var gateway = with_sleeper()
+  gateway.add_sleeper("M", "bay/vent", :exactly_once)
+  gateway.publish("temp=20*")
+  gateway.feed(499)
+  gateway.publish("temp=21*")
+  expect gateway.try_publish("vent=40*") == :congestion
+
+  expect gateway.wake("M") == []
+  expect gateway.newcomer_gets("bay/vent") == []
+  expect gateway.wake("N") == feeds(499) + ["temp=21"]
+}
+
+// ## Subscribing
+
+fn Bench.ask(edit self, client: Str, filter: Str, qos: Qos = :exactly_once) -> List<Text> {
+  @follow(client, :subscribe(1, qos, :filter(filter)))
+}
+
+fn Bench.unsubscribe(edit self, client: Str, filter: Str) {
+  expect @send(client, :unsubscribe(2, :filter(filter))) == [:unsuback(2)]
+}
+
+// Returns what a new session is sent after its SUBACK.
+fn Bench.newcomer_gets(edit self, filter: Str, qos: Qos = :exactly_once) -> List<Text> {
+  @join("newcomer", is_clean: true)
+  var seen = @ask("newcomer", filter, qos)
+  expect seen.remove(0) == "SUBACK accepted"
+  expect @send("newcomer", :disconnect(none)) == [:disconnect(none)]
+  seen
+}
+
+test "a late copy of a QoS 2 message replaces nothing, and doesn't become current" {
+  var gateway = with_sleeper()
+  for text in ["temp=20*", "temp=21*"] { gateway.publish(text) }
+  gateway.wait(1s)
+  late = gateway.request("temp=20*", :exactly_once, 1)
+  expect gateway.send("controller", :publish(late)) == []
+  expect gateway.wake("N") == ["temp=21"]
+  expect gateway.newcomer_gets("bay/temp") == ["temp=21*"]
+}
+
+test "each session gets the current setpoints once, in the order that they were accepted" {
+  var gateway = with_controller()
+  gateway.publish("temp=20*")
+  gateway.publish("vent=40*", :at_least_once)
+  for text in ["temp=21*", "mist=on*", "mist=*"] { gateway.publish(text) }
+  gateway.restart()
+
+  both: List<Text> = [
+    "SUBACK accepted", "REGISTER vent", "vent=40* at 1", "REGISTER temp", "temp=21*",
+  ]
+  gateway.join("new", is_clean: each(true, false))
+  expect gateway.ask("new", "bay/#") == both
+  for filter in ["bay/#", "bay/temp"] { expect gateway.ask("new", filter) == ["SUBACK accepted"] }
+  for filter in ["bay/#", "bay/temp"] { gateway.unsubscribe("new", filter) }
+  if each(true, false) { gateway.restart() }
+  expect gateway.ask("new", "bay/#") == ["SUBACK accepted"]
+
+  expect gateway.send("new", :disconnect(none)) == [:disconnect(none)]
+  gateway.join("new", is_clean: true)
+  expect gateway.ask("new", "bay/#") == both
+}
+
+test "a SUBSCRIBE whose setpoints won't all fit is refused" {
+  var gateway = with_sleeper()
+  for i in 1..=501 { gateway.publish("big/{i}=on*") }
+  expect gateway.ask("N", "big/#") == ["SUBACK congestion"]
+  gateway.publish("big/1=*")
+  expect gateway.ask("N", "big/#") == ["SUBACK accepted"]
+  expect gateway.wake("N") == List.filled_by(500, i => "big/{i + 2}=on*")
+}
+
+test "a full backlog takes a SUBSCRIBE's setpoints if they replace as many, and else is unchanged" {
+  var gateway = with_sleeper()
+  gateway.publish("temp=20*")
+  gateway.publish("temp=21*", :at_least_once)
+  gateway.feed(498)
+  gateway.unsubscribe("N", "bay/+")
+  for text in ["vent=40*", "temp=22*"] { gateway.publish(text) }
+
+  expect gateway.ask("N", "bay/+", :at_least_once) == ["SUBACK congestion"]
+  expect gateway.ask("N", "bay/vent") == ["SUBACK congestion"]
+  expect gateway.state.subscriptions.count_under("N") == 0
+  expect gateway.state.known_topics.count_under("N") == 0
+
+  for _ in 0..2 { expect gateway.ask("N", "bay/+") == ["SUBACK accepted"] }
+  expect gateway.wake("N") == feeds(498) + ["vent=40*", "temp=22*"]
+}
+
+test "a SUBSCRIBE finds just the topics that its filter matches" {
+  var gateway = with_controller()
+  for name in ["bay", "bay/", "bay/temp", "bay/temper", "bays/temp", "/temp", "$bay/temp"] {
+    topic = packet.TopicRef.registered(gateway.register("controller", name))
+    gateway.post("controller", :publish(Publish {
+      topic,
+      message_id: 0,
+      qos: :at_most_once,
+      payload: name.bytes,
+      is_retained: true,
+    }))
+  }
+
+  (filter, names) = each<(Text, List<Text>)>(
+    ("bay", ["bay"]),
+    ("bay/", ["bay/"]),
+    ("bay/temp", ["bay/temp"]),
+    ("bay/#", ["bay", "bay/", "bay/temp", "bay/temper"]),
+    ("+/temp", ["bay/temp", "bays/temp", "/temp"]),
+    ("/#", ["/temp"]),
+    ("$bay/+", ["$bay/temp"]),
+  )
+  gateway.add_sleeper("N", "other", :exactly_once)
+  _ = gateway.subscribe("N", filter, :exactly_once)
+  expect gateway.backlog("N") == names
+}
+
+test "a short name has a current setpoint, which keeps its flag when it's sent again" {
+  var gateway = with_controller()
+  request = Publish {
+    ..bench.setpoint(1, :at_least_once, "21"),
+    topic: :short(['t', '1']),
+    is_retained: true,
+  }
+
+  expect gateway.send("controller", :publish(request)) == [request.puback(:accepted)]
+
+  gateway.join("node")
+  expect gateway.send("node", :subscribe(4, :exactly_once, :short(['t', '1'])))
+    == [:suback(:exactly_once, Ack { topic_id: 0, message_id: 4 }), :publish(request)]
+  gateway.wait(5s)
+  expect gateway.read("node") == [:publish(Publish { ..request, is_repeat: true })]
+}
+
+test "a setpoint that was published to a client isn't held again by its SUBSCRIBE" {
+  var gateway = with_sleeper()
+  gateway.publish("temp=20*", each(Qos.all))
+  if each(true, false) { expect gateway.wake("N").size == 1 }
+  before = gateway.backlog("N")
+  expect gateway.ask("N", "#") == ["SUBACK accepted"]
+  expect gateway.backlog("N") == before
+}
+
+test "a setpoint whose REGISTER was refused hasn't been sent, but one whose PUBLISH was has" {
+  var gateway = with_sleeper()
+  is_known = each(true, false)
+  if is_known { _ = gateway.register("N", "bay/temp") }
+  gateway.publish("temp=20*")
+  _ = gateway.send("N", :pingreq("N"))
+  expect gateway.ask("N", "bay/#") == ["SUBACK accepted"]
+  refusal = Ack { topic_id: 1, message_id: 1, outcome: :not_supported }
+  expect gateway.send("N", if is_known { :puback(refusal) } else { :regack(refusal) })
+    == [:pingresp]
+
+  expect gateway.ask("N", "bay/temp") == ["SUBACK accepted"]
+  expect gateway.wake("N") == if is_known { [] } else { ["temp=20*"] }
+}
+
+test "a setpoint that made way in a lost node's backlog is held again by its SUBSCRIBE" {
+  var gateway = with_sleeper()
+  gateway.publish("temp=20*")
+  gateway.wait(48h)
+  gateway.join("controller")
+  gateway.feed(500)
+  _ = gateway.send("N", bench.connect("N"))
+  expect gateway.wake("N") == feeds(500)
+  expect gateway.ask("N", "bay/temp") == ["SUBACK accepted", "temp=20*"]
+}

@@ -63,6 +63,8 @@ pub data Message {
   payload: Payload,
   // Only a retained message has a serial. They're given in the order that messages are accepted.
   serial: Int? = none,
+  // It's a current setpoint that a SUBSCRIBE held, so it's sent with the retain flag.
+  is_from_subscribe: Bool = false,
 }
 
 // The copy of a message for a subscription that was granted this QoS.
@@ -96,6 +98,12 @@ pub ExpiryIndexes is store.Indexes<Released, Expiry> {
 // The row of a table that's only a set of keys.
 pub data Mark {}
 
+pub data SentIndexes { serial: store.Index<Int> }
+
+pub SentIndexes is store.Indexes<(ClientId, Int), Mark> {
+  fn add_keys(edit self, key: (ClientId, Int), _row: Mark) { @serial.add(key.1) }
+}
+
 pub data State {
   sessions: store.Table<ClientId, Session, store.InMemory, SessionIndexes> = store.Table(),
   // One for each session. They aren't saved, so `gateway.restart_timers` makes them again.
@@ -113,6 +121,8 @@ pub data State {
     Filter,
   ), Subscription, store.InMemory, SubscriptionIndexes> = store.Table(),
   setpoints: store.Table<TopicName, Setpoint> = store.Table(),
+  // The serials of the current setpoints that each client has been sent in its session.
+  sent_setpoints: store.Table<(ClientId, Int), Mark, store.InMemory, SentIndexes> = store.Table(),
   next_serial: Int = 0,
 }
 
@@ -225,4 +235,5 @@ pub fn State.end_session(edit self, now: Duration, client: ClientId) {
   _ = @known_topics.remove_range(:under(client))
   _ = @subscriptions.remove_range(:under(client))
   _ = @held.remove_range(:under(client))
+  _ = @sent_setpoints.remove_range(:under(client))
 }

@@ -1,21 +1,26 @@
 // Who wants which topics.
+import ./backlog
 import ./packet { Qos, ReturnCode, Selector }
 import ./registry
+import ./retained
 import ./state { ClientId, State, Subscription }
 import ./topic { Filter, TopicName }
 
 const max_per_client = 64
 
-// Returns the topic's id for the SUBACK, which is 0 for a short name or a wildcard.
+// Also holds the current setpoints that the client lacks. Returns the topic's id for the SUBACK,
+// which is 0 for a short name or a wildcard.
 pub fn subscribe(edit state: State, client: ClientId, selector: Selector, qos: Qos) -> u16
     fails ReturnCode {
   filter = filter_of(selector)
   is_new = not state.subscriptions.has((client, filter))
   if is_new and state.subscriptions.count_under(client) >= max_per_client { fail :congestion }
+  setpoints = retained.due(state, client, filter, qos)
 
   needs_id = selector is :filter(_) and TopicName.of(filter) is not none
   topic_id = if needs_id { registry.register(edit state, client, filter) } else { 0 }
   state.subscriptions.put((client, filter), Subscription { qos })
+  for message in setpoints { backlog.push(edit state, client, message) }
   topic_id
 }
 
