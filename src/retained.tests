@@ -387,3 +387,18 @@ test "a setpoint that made way in a lost node's backlog is held again by its SUB
   expect gateway.wake("N") == feeds(500)
   expect gateway.ask("N", "bay/temp") == ["SUBACK accepted", "temp=20*"]
 }
+
+test "a copy of a clean CONNECT doesn't make the gateway forget which setpoints it has sent" {
+  var gateway = with_controller()
+  gateway.publish("temp=20*")
+  gateway.join("node", is_clean: true)
+  expect gateway.ask("node", "bay/temp") == ["SUBACK accepted", "temp=20*"]
+  gateway.unsubscribe("node", "bay/temp")
+
+  expect gateway.send("node", bench.connect("node", is_clean: true)) == []
+  expect gateway.ask("node", "bay/temp") == ["SUBACK accepted"]
+
+  gateway.wait(30s)
+  gateway.join("node", is_clean: true)
+  expect gateway.ask("node", "bay/temp") == ["SUBACK accepted", "temp=20*"]
+}

@@ -184,7 +184,8 @@ fn has_fresh_session(state: State, turn: Turn, client: ClientId) -> Bool {
     and turn.arrived_after < state.link(client).doubt_until
     and (not session.inbox.receipts.is_empty()
       or state.subscriptions.count_under(client) > 0
-      or state.held.count_under(client) > 0)
+      or state.held.count_under(client) > 0
+      or state.sent_setpoints.count_under(client) > 0)
 }
 
 // The node stays asleep until it answers a PINGREQ, as only a connected client does.
