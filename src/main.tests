@@ -5,7 +5,7 @@ import server/scenarios {
   wait, write_bytes,
 }
 import ./bench { connect, heat, setpoint }
-import ./packet { Ack, Packet }
+import ./packet { Ack, Packet, Publish }
 
 with scenarios
 
@@ -383,5 +383,87 @@ test "an acknowledged setpoint is kept until the gateway can reach its subscribe
     expect send("controller", once(7, "21")) == :pubrec(7)
     expect send("node", :pingreq("")) == :pingresp
     expect send_bytes("node", []) == :publish(setpoint(0, :at_most_once, "21"))
+  })
+}
+
+// ## Retained messages
+
+fn retained(message_id: u16, payload: Str, is_repeat: Bool = false) -> Packet {
+  :publish(Publish { ..setpoint(message_id, :exactly_once, payload, is_repeat), is_retained: true })
+}
+
+fn subscribe_to_heat() -> Packet { :subscribe(1, :exactly_once, :filter("bay/heat")) }
+
+fn expect_current(payload: Str) {
+  expect send("newcomer", connect("newcomer")) == :connack(:accepted)
+  expect send("newcomer", subscribe_to_heat()) == :suback(:exactly_once, registered())
+  expect send_bytes("newcomer", []) == if payload.is_empty() { none } else { retained(1, payload) }
+}
+
+test "a message that a node dozed off on isn't replaced, even across a restart" {
+  with_sleeper(3_600, () => {
+    expect send("controller", retained(7, "20")) == :pubrec(7)
+    expect send("node", :pingreq("node")) == once(1, "20")
+    wait(1m)
+    while send_bytes("node", []) is not none {}
+    expect send("controller", retained(8, "21")) == :pubrec(8)
+    expect send("controller", retained(9, "22")) == :pubrec(9)
+    kill()
+    start([])
+    expect send("node", :pingreq("node"))
+      == :publish(setpoint(1, :exactly_once, "20", is_repeat: true))
+    expect collect() == ["20", "22"]
+  })
+}
+
+test "whatever fails, a retained message that was acknowledged is current, and has replaced" {
+  set_time_limit(120s)
+  payload = each("21", "")
+  with_sleeper(3_600, () => {
+    expect send("controller", retained(7, "20")) == :pubrec(7)
+    reply = simulate(() => send("controller", retained(8, payload)))
+    if reply != :pubrec(8) { insist("controller", retained(8, payload), :pubrec(8)) }
+    power_loss()
+    start([])
+    expect_current(payload)
+    expect collect() == [payload]
+  })
+}
+
+test "whatever fails while a node subscribes, it's given the current setpoint once" {
+  set_time_limit(120s)
+  with_server(() => {
+    start_controller("controller")
+    expect send("controller", retained(7, "20")) == :pubrec(7)
+    expect send("node", connect("node")) == :connack(:accepted)
+    expect send("node", :disconnect(3_600)) == :disconnect(none)
+    _ = simulate(() => send("node", subscribe_to_heat()))
+
+    for expected in [List<Text>.filled(1, "20"), []] {
+      insist("node", subscribe_to_heat(), :suback(:exactly_once, registered()))
+      while send_bytes("node", []) is some(late) { expect late is :suback(_, _) }
+      expect collect() == expected
+      power_loss()
+      start([])
+    }
+  })
+}
+
+test "a node that subscribes while two controllers publish ends up with just the current setpoint" {
+  with_server(() => {
+    for name in ["a", "b"] { start_controller(name) }
+    expect send("node", connect("node")) == :connack(:accepted)
+    expect send("node", :disconnect(3_600)) == :disconnect(none)
+    _ = simulate(only: [], () => tasks.map(["a", "b", "node"], name => {
+      if name == "node" {
+        insist(name, subscribe_to_heat(), :suback(:exactly_once, registered()))
+      } else {
+        for id in u16(1)..=2 { insist(name, retained(id, "{name}{id}"), :pubrec(id)) }
+      }
+    }))
+
+    [last] = collect()[..] else panic("the node didn't get just one setpoint")
+    expect last == "a2" or last == "b2"
+    expect_current(last)
   })
 }
