@@ -33,7 +33,10 @@ pub fn replaced_by(state: State, client: ClientId, message: Message) -> List<Int
 
 // Whether a message can be added with nothing making way, except what it replaces.
 pub fn fits(state: State, client: ClientId, message: Message) -> Bool {
-  room(state, client) > 0 or not replaced_by(state, client, message).is_empty()
+  // Counting is slow enough to matter when there are many subscribers, and is seldom needed.
+  state.session(client).outbox.span() < capacity
+    or room(state, client) > 0
+    or not replaced_by(state, client, message).is_empty()
 }
 
 // The same for several messages, each on a topic of its own.

@@ -46,6 +46,9 @@ pub spec fn Outbox.lists(self, number: Int) -> Bool {
   (@flight is some(flight) and flight.number == number) or @first_waiting <= number < @next_number
 }
 
+// No more messages than this are waiting.
+pub fn Outbox.span(self) -> Int { @next_number - @first_waiting }
+
 // Returns the number for a newly accepted message.
 pub fn Outbox.push(edit self) -> Int {
   claim result == old @next_number and @next_number == result + 1

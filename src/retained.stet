@@ -7,8 +7,9 @@ import ./topic { Filter, TopicName }
 // Call this once for each retained message that's accepted, which uses up the next serial.
 pub fn make_current(edit state: State, topic: TopicName, qos: Qos, payload: Payload) {
   if state.setpoints.get(topic) is some(previous) {
-    for key in state.sent_setpoints.all_with_key(it => it.serial, previous.serial).keys() {
-      state.sent_setpoints.remove(key)
+    // An index by serial would save this search, but make a large session far slower to end.
+    for client in state.sessions.all().keys() {
+      state.sent_setpoints.remove((client, previous.serial))
     }
   }
 

@@ -98,12 +98,6 @@ pub ExpiryIndexes is store.Indexes<Released, Expiry> {
 // The row of a table that's only a set of keys.
 pub data Mark {}
 
-pub data SentIndexes { serial: store.Index<Int> }
-
-pub SentIndexes is store.Indexes<(ClientId, Int), Mark> {
-  fn add_keys(edit self, key: (ClientId, Int), _row: Mark) { @serial.add(key.1) }
-}
-
 pub data State {
   sessions: store.Table<ClientId, Session, store.InMemory, SessionIndexes> = store.Table(),
   // One for each session. They aren't saved, so `gateway.restart_timers` makes them again.
@@ -122,7 +116,7 @@ pub data State {
   ), Subscription, store.InMemory, SubscriptionIndexes> = store.Table(),
   setpoints: store.Table<TopicName, Setpoint> = store.Table(),
   // The serials of the current setpoints that each client has been sent in its session.
-  sent_setpoints: store.Table<(ClientId, Int), Mark, store.InMemory, SentIndexes> = store.Table(),
+  sent_setpoints: store.Table<(ClientId, Int), Mark> = store.Table(),
   next_serial: Int = 0,
 }
 

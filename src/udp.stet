@@ -13,7 +13,7 @@ import ./turn { Datagram, Turn }
 const max_datagram_size = 65_535
 const tick = 250ms
 
-// The largest PUBLISH, held for every client, writes about 2 MB, and a change may write 64 MiB.
+// The largest PUBLISH, held for every client, writes about 2 MB, and a change may write 128 MiB.
 const max_batch_size = 16
 
 // Reading is far quicker than saving, so only a flood can outlast this, and hold off the timers.

@@ -3,15 +3,15 @@
 
 PROGRAM is the gateway, and PORT is a free port. With --full, every limit is reached at once.
 With --flood, it's sent QoS 2 messages as fast as it will take them, and then given all the timed
-work that clients can leave it.
+work that clients can leave it. With --retained, the limits are reached with retained messages.
 """
-import contextlib, os, random, signal, socket, struct, subprocess, sys, tempfile, time
+import contextlib, os, random, select, signal, socket, struct, subprocess, sys, tempfile, time
 
 ADDRESS = ("127.0.0.1", int(os.environ["PORT"]))
 CONNECT, CONNACK, REGISTER, REGACK = 0x04, 0x05, 0x0A, 0x0B
 PUBLISH, PUBACK, PUBCOMP, PUBREC, PUBREL = 0x0C, 0x0D, 0x0E, 0x0F, 0x10
 SUBSCRIBE, SUBACK, PINGREQ, PINGRESP, DISCONNECT = 0x12, 0x13, 0x16, 0x17, 0x18
-QOS_2 = b"\x40"
+QOS_2, RETAINED_QOS_1 = b"\x40", b"\x30"
 BURST = 50  # How many messages the controller sends without waiting.
 LONGEST_TOPIC = b"bay/" + b"t" * 251
 
@@ -42,6 +42,10 @@ class Client:
         reply = self.socket.recv(65535)
         reply = reply[3:] if reply[0] == 1 else reply[1:]
         return reply[0], reply[1:]
+
+    def discard_unread(self):
+        while select.select([self.socket], [], [], 0)[0]:
+            self.socket.recv(65535)
 
     def connect(self, name):
         assert self.ask(CONNECT, b"\x00\x01" + u16(3600) + name) == (CONNACK, b"\x00")
@@ -247,7 +251,124 @@ def check_pile_up(interruption):
             expect_service()
 
 
-if sys.argv[1:] == ["--full"]:
+def long_name(number):
+    return b"bay/%0251d" % number
+
+
+def register_all(client, names):
+    """On a new gateway, their ids count from 1."""
+    send_steadily(client, ((REGISTER, bytes(4) + name) for name in names))
+
+
+def retain_all(controller, ids, payload):
+    for first in range(0, len(ids), BURST):
+        burst = ids[first : first + BURST]
+        for each in burst:
+            controller.send(PUBLISH, RETAINED_QOS_1 + u16(each) + u16(1) + payload)
+        for each in burst:
+            assert controller.receive() == (PUBACK, u16(each) + u16(1) + b"\x00")
+
+
+def collect(node, name):
+    """Wakes a node, and returns the flags, topic id and payload of each of its QoS 1 messages."""
+    messages = []
+    kind, body = node.ask(PINGREQ, name)
+    while kind != PINGRESP:
+        if kind == REGISTER:
+            kind, body = node.ask(REGACK, body[:4] + b"\x00")
+        assert kind == PUBLISH
+        messages.append((body[:1], body[1:3], body[5:]))
+        kind, body = node.ask(PUBACK, body[1:5] + b"\x00")
+    return messages
+
+
+def check_setpoints(node_count, topics):
+    """Each node subscribes to every topic's largest setpoint, and most of those are replaced."""
+    began = time.monotonic()
+
+    def report(stage):
+        print(f"{node_count} nodes, {topics} setpoints: {stage} at {time.monotonic() - began:.1f} s")
+
+    nodes, ids = [b"%023d" % i for i in range(node_count)], range(1, topics + 1)
+    with tempfile.TemporaryDirectory() as folder:
+        with running(folder):
+            controller, radio = Client(), Client()
+            controller.connect(b"controller")
+            register_all(controller, map(long_name, ids))
+            retain_all(controller, ids, largest_payload(1))
+            for name in nodes:
+                radio.connect(name)
+                assert radio.ask(DISCONNECT, u16(3600)) == (DISCONNECT, b"")
+                assert radio.ask(SUBSCRIBE, QOS_2 + u16(1) + b"bay/+")[1][-1] == 0
+            report("subscribed")
+            retain_all(controller, ids[:-1], largest_payload(2))
+            report("replaced")
+
+        with running(folder):
+            report("restarted")
+            expected = [(RETAINED_QOS_1, u16(ids[-1]), largest_payload(1))]
+            expected += [(b"\x20", u16(each), largest_payload(2)) for each in ids[:-1]]
+            for name in [nodes[0], nodes[-1]]:
+                node = Client()
+                assert collect(node, name) == expected
+                assert node.ask(SUBSCRIBE, QOS_2 + u16(2) + b"#")[1][-1] == 0
+                assert collect(node, name) == []
+            report("two nodes served")
+
+
+def check_search():
+    """A whole batch of SUBSCRIBEs each go through every topic, whose names have the most levels."""
+    with tempfile.TemporaryDirectory() as folder, running(folder):
+        client, ids = Client(), range(1, 65535)
+        client.connect(b"client")
+        register_all(client, (b"a/" * 125 + b"%05d" % each for each in ids))
+        retain_all(client, ids, largest_payload(1))
+        for pattern, outcome in [(b"+/" * 125 + b"+/x", 0), (b"#", 1)]:
+            began = time.monotonic()
+            for _ in range(17):
+                client.send(SUBSCRIBE, QOS_2 + u16(1) + pattern)
+            for _ in range(17):
+                assert client.receive()[1][-1] == outcome
+            print(f"17 SUBSCRIBEs to {pattern[:6]} took {time.monotonic() - began:.1f} s")
+
+
+def check_departures(how):
+    """Sessions that have been sent every topic's setpoint can all end at once."""
+    with tempfile.TemporaryDirectory() as folder, running(folder) as gateway:
+        controller, hoarders = Client(), [Client() for _ in range(17)]
+        controller.connect(b"controller")
+        names = [b"t/%d" % n for n in range(65534)]
+        register_all(controller, names)
+        for i, client in enumerate(hoarders):
+            client.ask(CONNECT, b"\x04\x01" + u16(3600) + b"h%022d" % i)
+            register_all(client, names)
+            assert client.ask(SUBSCRIBE, b"\x00" + u16(1) + b"#")[1][-1] == 0
+
+        retain_all(controller, range(1, 65535), b"1")
+        pairs = (u16(n) for n in range(65536))
+        short_names = (each for each in pairs if each.decode(errors="ignore").encode() == each)
+        send_steadily(controller, ((PUBLISH, b"\x32" + each + u16(1) + b"1") for each in short_names))
+
+        gateway.send_signal(signal.SIGSTOP)
+        for client in hoarders:
+            client.discard_unread()
+            client.send(DISCONNECT, b"" if how == "disconnect" else u16(1))
+        gateway.send_signal(signal.SIGCONT)
+        began = time.monotonic()
+        for client in hoarders:
+            assert client.receive() == (DISCONNECT, b"")
+        print(f"17 DISCONNECTs took {time.monotonic() - began:.1f} s")
+        time.sleep(30)
+        for client in hoarders:
+            assert client.ask(PINGREQ, b"") == (DISCONNECT, b"")
+
+
+if sys.argv[1:] == ["--retained"]:
+    check_search()
+    check_departures("disconnect")
+    check_departures("oversleep")
+    check_setpoints(node_count=1999, topics=500)
+elif sys.argv[1:] == ["--full"]:
     check(node_count=1999, messages=500, filters=64)
 elif sys.argv[1:] == ["--flood"]:
     check_flood()
@@ -256,3 +377,5 @@ elif sys.argv[1:] == ["--flood"]:
 else:
     check(node_count=1999, messages=BURST, filters=1)
     check(node_count=2, messages=500, filters=64)
+    check_setpoints(node_count=1999, topics=10)
+    check_setpoints(node_count=2, topics=500)
