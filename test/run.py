@@ -5,7 +5,7 @@ PROGRAM is the gateway, and PORT is a free port. With --full, every limit is rea
 With --flood, it's sent QoS 2 messages as fast as it will take them, and then given all the timed
 work that clients can leave it. With --retained, the limits are reached with retained messages.
 """
-import contextlib, os, random, select, signal, socket, struct, subprocess, sys, tempfile, time
+import contextlib, os, random, select, signal, socket, struct, subprocess, sys, tempfile, time, zipfile
 
 ADDRESS = ("127.0.0.1", int(os.environ["PORT"]))
 CONNECT, CONNACK, REGISTER, REGACK = 0x04, 0x05, 0x0A, 0x0B
@@ -363,6 +363,21 @@ def check_departures(how):
             assert client.ask(PINGREQ, b"") == (DISCONNECT, b"")
 
 
+def check_old_data():
+    """old-data.zip is from a gateway that ignored the retain flag. It was sent 18, 19 and 20 on
+    bay/temp, all with that flag, and its sleeping subscriber has dozed off on the first."""
+    with tempfile.TemporaryDirectory() as folder:
+        zipfile.ZipFile(os.path.join(os.path.dirname(__file__), "old-data.zip")).extractall(folder)
+        with running(folder):
+            controller, node = Client(), Client()
+            controller.connect(b"controller")
+            for payload in [b"21", b"22"]:
+                retain_all(controller, [1], payload)
+            expected = [(b"\xa0", u16(1), b"18")]
+            expected += [(b"\x20", u16(1), payload) for payload in [b"19", b"20", b"22"]]
+            assert collect(node, b"node") == expected
+
+
 if sys.argv[1:] == ["--retained"]:
     check_search()
     check_departures("disconnect")
@@ -379,3 +394,4 @@ else:
     check(node_count=2, messages=500, filters=64)
     check_setpoints(node_count=1999, topics=10)
     check_setpoints(node_count=2, topics=500)
+    check_old_data()
