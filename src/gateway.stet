@@ -3,8 +3,9 @@ import ./delivery
 import ./packet { Ack, Packet }
 import ./promises {
   ends_session, forgets_no_exchange, has_begun_sleep, has_same_times, has_whole_sleep, is_own,
-  is_undisturbed, is_woken, keeps_backlog, keeps_fresh_sleep, keeps_receipts, loses_only_by_choice,
-  only_gains, only_moves_on, presence_of, stays_in_step, stays_on_guard, survives_timers,
+  is_undisturbed, is_woken, keeps_fresh_sleep, keeps_or_replaces, keeps_receipts,
+  loses_only_by_choice, only_gains, only_moves_on, presence_of, stays_in_step, stays_on_guard,
+  survives_timers,
 }
 import ./publishing
 import ./registry
@@ -55,10 +56,11 @@ pub fn receive(edit state: State, edit turn: Turn, from: Address, packet: Packet
     }
   }
 
-  // **Only a node itself can throw a setpoint away,** unless it's lost or disconnected.
+  // **Only a node itself can throw a setpoint away,** unless it's lost or disconnected, or a
+  // newer one is held in its place.
   claim every client: ClientId {
     if (old state).is_in_step() and presence_of(old state, client) is not some(:away) {
-      keeps_backlog(state, old state, client)
+      keeps_or_replaces(state, old state, client)
         or (is_own(old state, from, packet, client)
           and loses_only_by_choice(state, old state, packet, client))
     }
@@ -72,6 +74,10 @@ pub fn receive(edit state: State, edit turn: Turn, from: Address, packet: Packet
       only_moves_on(state, old state, client) and keeps_receipts(state, old state, packet, client)
     }
   }
+
+  // Only a retained PUBLISH changes a current setpoint.
+  claim identical(state.setpoints, (old state).setpoints)
+    or (packet is :publish(request) and request.is_retained)
 
   // The only PINGRESP that's sent as a reply is the one that `answer` gives an active client.
   claim before Turn.reply(_, _, sent) {
@@ -123,6 +129,7 @@ pub fn run_timers(edit state: State, edit turn: Turn) {
   // its backlog.
   claim every client: ClientId { survives_timers(state, old state, client, turn.now) }
   claim every client: ClientId { forgets_no_exchange(state, old state, client) }
+  claim identical(state.setpoints, (old state).setpoints)
   claim stays_in_step(state, old state)
 
   publishing.forget_old_releases(edit state, turn.now)
@@ -159,6 +166,8 @@ fn answer(edit state: State, edit turn: Turn, client: ClientId, packet: Packet) 
   claim stays_in_step(state, old state)
   claim every other: ClientId { other == client or only_gains(state, old state, other) }
   claim if packet is :connect(_) { identical(state, old state) }
+  claim identical(state.setpoints, (old state).setpoints)
+    or (packet is :publish(request) and request.is_retained)
   claim if packet is :disconnect(some(seconds)) and seconds > 0 {
     has_begun_sleep(state, client, seconds, turn.now)
   }

@@ -3,7 +3,7 @@
 import ./link { Presence }
 import ./outbox { Flight }
 import ./packet { Packet }
-import ./state { Address, ClientId, State }
+import ./state { Address, ClientId, Message, State }
 import ./topic { Filter }
 
 // A packet is a client's own if it gives that client's id, or gives none and comes from its
@@ -109,6 +109,31 @@ pub spec fn keeps_backlog(after: State, before: State, client: ClientId) -> Bool
   every number: Int { keeps(after, before, client, number) }
 }
 
+// Both are retained messages on one topic, and the newer is held at no lower a QoS.
+pub spec fn may_replace(newer: Message, older: Message) -> Bool {
+  newer.serial is not none
+    and older.serial is not none
+    and newer.topic == older.topic
+    and Int(newer.qos) >= Int(older.qos)
+}
+
+// This message wasn't in flight, and one that may replace it has joined the backlog and is held.
+spec fn is_replaced(after: State, before: State, client: ClientId, number: Int) -> Bool {
+  before.held.row((client, number)) is some(older)
+    and flight_of(before, client)?.number != number
+    and any later: Int {
+      later >= before.next_number(client)
+        and after.held.row((client, later)) is some(newer)
+        and may_replace(newer, older)
+    }
+}
+
+pub spec fn keeps_or_replaces(after: State, before: State, client: ClientId) -> Bool {
+  every number: Int {
+    keeps(after, before, client, number) or is_replaced(after, before, client, number)
+  }
+}
+
 // Whether this packet, if it's the client's own, throws away its whole session.
 pub spec fn ends_session(state: State, packet: Packet, client: ClientId) -> Bool {
   match packet {
@@ -143,6 +168,7 @@ pub spec fn loses_only_by_choice(
 ) -> Bool {
   ends_session(before, packet, client) or every number: Int {
     keeps(after, before, client, number)
+      or is_replaced(after, before, client, number)
       or is_done_with(before, packet, client, number)
       or before.held.row((client, number))?.qos is some(:at_most_once)
   }
@@ -211,18 +237,47 @@ pub spec fn affects_only(after: State, before: State, client: ClientId) -> Bool 
     and every other: ClientId { other == client or is_unharmed(after, before, other) }
 }
 
-// Like `is_unharmed`, except that a client that's away may lose a message to make room.
+// Like `is_unharmed`, except that a message may be replaced, and a client that's away may lose one
+// to make room.
 pub spec fn only_gains(after: State, before: State, client: ClientId) -> Bool {
   is_undisturbed(after, before, client)
     and has_same_times(after, before, client)
     and if before.is_in_step() {
       only_moves_on(after, before, client)
-        and (presence_of(before, client) is some(:away) or keeps_backlog(after, before, client))
+        and (presence_of(before, client) is some(:away) or keeps_or_replaces(after, before, client))
     }
 }
 
 pub spec fn only_adds_messages(after: State, before: State) -> Bool {
   stays_in_step(after, before) and every client: ClientId { only_gains(after, before, client) }
+}
+
+// One addition after another is an addition, even if the second replaces the first.
+pub proof fn additions_add_up(first: State, second: State, third: State) {
+  require only_adds_messages(second, first), only_adds_messages(third, second)
+  claim stays_in_step(third, first)
+  claim every client: ClientId { only_gains(third, first, client) } by {
+    gains_add_up(first, second, third, client)
+  }
+}
+
+proof fn gains_add_up(first: State, second: State, third: State, client: ClientId) {
+  require stays_in_step(second, first)
+  require only_gains(second, first, client), only_gains(third, second, client)
+  claim only_gains(third, first, client)
+
+  prove is_undisturbed(third, first, client) and has_same_times(third, first, client)
+
+  if first.is_in_step() {
+    prove only_moves_on(third, first, client)
+    if presence_of(first, client) is not some(:away) {
+      prove every number: Int {
+        keeps(third, first, client, number) or is_replaced(third, first, client, number)
+      } by {
+        cases keeps(second, first, client, number)
+      }
+    }
+  }
 }
 
 // The client's messages and its unreleased ids are as they were.

@@ -38,6 +38,17 @@ pub fn publish(edit state: State, edit turn: Turn, client: ClientId, request: Pu
     is_repeat(state, client, request)
   }
 
+  // **The last retained message is current.** One that's acknowledged becomes so, and nothing else
+  // about the current setpoints changes.
+  claim if request.is_retained
+      and is_acknowledgment(result)
+      and not is_repeat(old state, client, request) {
+    has_become_current(state, old state, client, request)
+  }
+
+  claim identical(state.setpoints, (old state).setpoints)
+    or (request.is_retained and has_become_current(state, old state, client, request))
+
   // This is for the proof of `gateway.answer`.
   claim if promises.is_woken(state, client) { promises.is_woken(old state, client) }
 
@@ -77,7 +88,25 @@ spec fn has_added(
     and after.held.row((client, session.outbox.next_number - 1)) is some(message)
     and message.topic == topic
     and message.payload == request.payload
+    and (message.serial is not none) == request.is_retained
+    and not message.is_from_subscribe
     and Int(message.qos) == min(Int(request.qos), Int(granted))
+}
+
+spec fn has_become_current(
+  after: State,
+  before: State,
+  publisher: ClientId,
+  request: Publish,
+) -> Bool {
+  registry.name_of(before, publisher, request.topic) returns topic
+    and after.setpoints.differs_only_at(before.setpoints, topic)
+    and match after.setpoints.row(topic) {
+      some(current) => request.payload.size > 0
+        and current.payload == request.payload
+        and current.qos == request.qos
+      none => request.payload.size == 0
+    }
 }
 
 // ## QoS 2
@@ -154,6 +183,12 @@ fn accept(edit state: State, edit turn: Turn, publisher: ClientId, request: Publ
     has_accepted(state, old state, publisher, request)
   }
 
+  claim if succeeds and request.is_retained {
+    has_become_current(state, old state, publisher, request)
+  } else {
+    identical(state.setpoints, (old state).setpoints)
+  }
+
   claim promises.only_adds_messages(state, old state)
 
   topic = registry.name_of(state, publisher, request.topic)
@@ -172,6 +207,7 @@ fn accept(edit state: State, edit turn: Turn, publisher: ClientId, request: Publ
   }
 
   for client, granted in subscribers {
+    invariant promises.only_adds_messages(state, old state)
     invariant every each: ClientId {
       if subscribers.get(each) is some(qos) and not _rest.has(each) {
         has_added(state, old state, each, topic, request, qos)
@@ -180,13 +216,18 @@ fn accept(edit state: State, edit turn: Turn, publisher: ClientId, request: Publ
       }
     }
 
+    spec earlier = state
+
     // allow(slow-guard): checking for room only reads a few rows.
     hold(edit state, client, message.at_most(granted))
+    proof promises.additions_add_up(old state, earlier, state)
     turn.to_serve.add(client)
   }
 
   if request.is_retained {
+    spec earlier = state
     retained.make_current(edit state, topic, request.qos, payload)
+    proof promises.additions_add_up(old state, earlier, state)
   }
 }
 

@@ -12,6 +12,9 @@ const max_per_client = 64
 // which is 0 for a short name or a wildcard.
 pub fn subscribe(edit state: State, client: ClientId, selector: Selector, qos: Qos) -> u16
     fails ReturnCode {
+  // A SUBSCRIBE that's refused changes nothing.
+  claim if fails { identical(state, old state) }
+
   filter = filter_of(selector)
   is_new = not state.subscriptions.has((client, filter))
   if is_new and state.subscriptions.count_under(client) >= max_per_client { fail :congestion }
@@ -20,7 +23,7 @@ pub fn subscribe(edit state: State, client: ClientId, selector: Selector, qos: Q
   needs_id = selector is :filter(_) and TopicName.of(filter) is not none
   topic_id = if needs_id { registry.register(edit state, client, filter) } else { 0 }
   state.subscriptions.put((client, filter), Subscription { qos })
-  for message in setpoints { backlog.push(edit state, client, message) }
+  backlog.push_all(edit state, client, setpoints)
   topic_id
 }
 
