@@ -32,13 +32,45 @@ ask(node, b"\x16node")                            # PINGREQ, which gets the setp
 ask(node, b"\x0dt1\x00\x01\x00")                  # PUBACK, which gets the PINGRESP
 ```
 
+## Keeping a current setpoint
+
+Publish a setpoint with the retain flag, and it becomes its topic's current one. It replaces the
+older retained ones on that topic that are still waiting for a sleeper, and a node that subscribes
+later gets it without waiting for the next publish. This goes on from the example above:
+
+```python
+ask(controller, b"\x0c\x32t1\x00\x0222")          # PUBLISH 22, with the retain flag (0x10)
+ask(controller, b"\x0c\x32t1\x00\x0323")          # PUBLISH 23, which replaces it
+ask(node, b"\x16node")                            # PINGREQ, which gets just 23
+ask(node, b"\x0dt1\x00\x02\x00")                  # PUBACK, which gets the PINGRESP
+
+newcomer = socket.socket(type=socket.SOCK_DGRAM)
+ask(newcomer, b"\x04\x04\x01\x00\x3cnew")         # CONNECT
+ask(newcomer, b"\x12\x22\x00\x01t1")              # SUBSCRIBE to t1 at QoS 1
+print(newcomer.recv(1024)[1:])                    # 23, with the retain flag
+```
+
+- **Send one-off commands, such as a dose of feed, without the flag.** A retained one could be
+  replaced before it arrives, and every new session that subscribes would get it again.
+- **Publish each topic at one QoS.** A message doesn't replace one that a node would get at a higher
+  QoS, or one whose delivery has begun.
+- To leave a topic with no current setpoint, publish an empty retained message. Subscribers get that
+  too.
+- A SUBSCRIBE brings each matching topic's current setpoint, unless that session has it already.
+  Only those copies have the retain flag, and a sleeper gets them when it pings.
+- **A SUBSCRIBE's setpoints have to fit among the node's 500 waiting messages.** Otherwise the SUBACK
+  says "congestion", and the node isn't subscribed. It can collect its backlog and try again, or use
+  narrower filters.
+- **A node with a small buffer should subscribe at QoS 1 or 2,** which go one at a time. At QoS 0 they
+  all come at once, and subscribing again won't bring back one that it dropped.
+
 ## What it covers
 
 Connecting with a clean or a lasting session, keep-alives, REGISTER in both directions, short topic
-names, subscribing with `+` and `#`, unsubscribing, QoS 0 to 2, and sleep.
+names, subscribing with `+` and `#`, unsubscribing, QoS 0 to 2, retained messages, and sleep.
 
 It leaves out discovery, forwarders and QoS -1 (all ignored), wills (such a CONNECT is refused),
-predefined topic ids (refused), retained messages (the flag is ignored), and any upstream broker.
+predefined topic ids (refused), and any upstream broker.
 
 | Choice | |
 |-|-|
@@ -46,11 +78,12 @@ predefined topic ids (refused), retained messages (the flag is ignored), and any
 | Lost | After a silence of 1.5 times the announced sleep, or the keep-alive if it's active. Its pings then get DISCONNECT until it connects again. |
 | Late copies | For 30 s after a node announces a sleep, a CONNECT or a DISCONNECT from its address leaves it asleep. One that has really connected shows it by answering a PINGREQ, but a clean CONNECT has to wait out the 30 s. So does a second clean CONNECT in a clean session's first 30 s, if that would lose anything. |
 | A lost or disconnected client's backlog | Dropped with a clean session. Otherwise it's kept for 7 days, and when it's full, the oldest waiting message makes way. |
-| Any other full backlog | A QoS 1 or 2 PUBLISH is refused with "congestion", and goes to nobody. A QoS 0 one skips that client. |
+| Any other full backlog | A QoS 1 or 2 PUBLISH is refused with "congestion", and goes to nobody. A QoS 0 one skips that client. But any backlog has room for a retained message that replaces something in it. |
 | Limits | 2,000 clients, each with 500 waiting messages, 64 subscriptions and 256 unreleased QoS 2 messages. 512 bytes in a payload, 255 in a topic name, and 65,534 topic names in all. After 100,000 QoS 2 messages in 30 s, new ones are refused with "congestion". |
 
-With every backlog full of the largest messages, it uses about 800 MB and restarts in about 10 s.
-NOTES.md has the finer rules, and what exactly-once assumes of the network.
+With every backlog full of the largest messages, it uses about 800 MB and restarts in about 10 s, or
+about 1.3 GB if they're all retained. NOTES.md has the finer rules and the stated limits, such as
+what exactly-once assumes of the network.
 
 ## How sure it is
 
@@ -60,8 +93,16 @@ Proved, of the whole state and for any packets at all:
   refused, or repeats an unreleased QoS 2 id, changes no backlog. An id stays unreleased until its
   PUBREL or its session's end.
 - **Kept.** A held message goes only when its own node acknowledges it, refuses it, connects clean
-  or ends a clean session, or once that node has disconnected or passed its deadline. One at QoS 0
-  is only proved to be kept while its node sleeps and sends nothing.
+  or ends a clean session, once that node has disconnected or passed its deadline, or when it's
+  replaced. One at QoS 0 is only proved to be kept while its node sleeps and sends nothing.
+- **Replaced fairly.** Only a retained message that's still waiting is replaced, and only when
+  another retained one on its topic has joined the end of that backlog, at no lower a QoS.
+- **Current.** A new retained PUBLISH that's acknowledged becomes its topic's current setpoint, or
+  leaves it with none if it's empty. No other kind of packet changes a current setpoint, and nor does
+  a timer, a refused QoS 1 or 2 PUBLISH, or a repeat of an unreleased QoS 2 id.
+- **Subscribing.** Each message that's picked for a SUBSCRIBE is a matching topic's current setpoint
+  that's neither held for that client nor on record as sent to it. A refused SUBSCRIBE leaves the
+  subscriptions and the backlogs as they were.
 - **In order.** A PUBLISH that's sent is the oldest message held for that client, with its topic,
   payload and QoS. Within a session, a message never changes or comes back. It keeps its message id,
   and once its PUBREC has counted, it's never published again.
@@ -80,8 +121,8 @@ Where the proofs stop:
   if it gives the node's id, or gives none and comes from its address.
 - They say what never happens. That a valid PUBLISH is accepted, that a held message is ever
   sent, and that the timers run at all, are only tested.
-- Several rely on the held messages being just those that the outboxes list. That's proved of a new
-  gateway and kept by every change, but isn't checked of the data that's read from disk.
+- Several rely on the outboxes agreeing with the held messages. That's proved of a new gateway and
+  kept by every change, but isn't checked of the data that's read from disk.
 - They take the store's word for its tables, and leave out a change that panics, which saves
   nothing.
 
@@ -94,6 +135,10 @@ Only tested:
   its session's end.
 - That a SUBSCRIBE takes effect, and that none of the client's own packets undoes it by mistake, as a
   copy of its clean CONNECT could.
+- That a retained message replaces all that it should, and which messages fit among the 500.
+- That a SUBSCRIBE brings every setpoint that it should, in order, at the right QoS and with the
+  retain flag. That the record of what a session was sent is right, so that nothing comes twice.
+- That a retained QoS 0 PUBLISH becomes current, and that data from before retained messages opens.
 - That a late copy is still doubted if it had to wait for a stalled gateway.
 - That a wake ends with its PINGRESP or after five tries, and that a late CONNECT or DISCONNECT
   leaves a sleeper's backlog alone.
@@ -103,6 +148,7 @@ Only tested:
 src/gateway.tests runs controllers and drowsy nodes over a network that loses, repeats and delays
 datagrams. In src/sleepers.tests, nodes reconnect and get lost while their CONNECTs and DISCONNECTs
 come late, and in src/copies.tests, a controller's packets are repeated across its clean sessions.
+src/model.tests compares the handling of retained messages with a plain model.
 src/main.tests adds crashes, a bad disk, a frozen process, steady traffic and a changed clock.
 test/run.py and the scripts in slow/ drive the built program at its limits. It hasn't been tried
 with anyone else's MQTT-SN client.
@@ -111,7 +157,8 @@ with anyone else's MQTT-SN client.
 
 In src/, udp.stet is the only loop, and gateway.stet passes each packet to sessions, registry,
 subscriptions, publishing or delivery. They edit the tables in state.stet, and never wait. The rules
-for one client are in outbox, inbox and link, and the formats are in packet and topic.
+for one client are in backlog, outbox, inbox and link, the current setpoints are in retained, and
+the formats are in packet and topic.
 
 The main claims are on `gateway.receive`, `gateway.run_timers`, `publishing.publish` and
 `Turn.deliver`, and promises.stet defines their terms.
