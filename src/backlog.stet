@@ -96,8 +96,6 @@ pub fn push_all(edit state: State, client: ClientId, messages: [Message]) {
   claim promises.only_adds_messages(state, old state)
 
   for message in messages {
-    invariant promises.only_adds_messages(state, old state)
-
     spec earlier = state
     push(edit state, client, message)
     proof promises.additions_add_up(old state, earlier, state)

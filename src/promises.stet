@@ -256,28 +256,7 @@ pub spec fn only_adds_messages(after: State, before: State) -> Bool {
 pub proof fn additions_add_up(first: State, second: State, third: State) {
   require only_adds_messages(second, first), only_adds_messages(third, second)
   claim stays_in_step(third, first)
-  claim every client: ClientId { only_gains(third, first, client) } by {
-    gains_add_up(first, second, third, client)
-  }
-}
-
-proof fn gains_add_up(first: State, second: State, third: State, client: ClientId) {
-  require stays_in_step(second, first)
-  require only_gains(second, first, client), only_gains(third, second, client)
-  claim only_gains(third, first, client)
-
-  prove is_undisturbed(third, first, client) and has_same_times(third, first, client)
-
-  if first.is_in_step() {
-    prove only_moves_on(third, first, client)
-    if presence_of(first, client) is not some(:away) {
-      prove every number: Int {
-        keeps(third, first, client, number) or is_replaced(third, first, client, number)
-      } by {
-        cases keeps(second, first, client, number)
-      }
-    }
-  }
+  claim every client: ClientId { only_gains(third, first, client) }
 }
 
 // The client's messages and its unreleased ids are as they were.

@@ -120,6 +120,13 @@ fn publish_once(edit state: State, edit turn: Turn, client: ClientId, request: P
 
   claim after accept(_, _, _, _) returned _ { Inbox.record called }
 
+  // This is for the proof of `publish`.
+  claim if request.qos is :exactly_once
+      and is_acknowledgment(result)
+      and not is_repeat(old state, client, request) {
+    has_accepted(state, old state, client, request)
+  }
+
   receipt = Receipt { message_id: request.message_id, digest: digest(request) }
 
   // This is either a copy that the PUBREL overtook, or a new message that looks just like the last.

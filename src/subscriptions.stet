@@ -44,6 +44,7 @@ fn filter_of(selector: Selector) -> Filter fails ReturnCode {
 pub fn subscribers(state: State, name: TopicName) -> Map<ClientId, Qos> {
   // **Nobody is missed,** and nobody is listed who didn't ask.
   claim every key: (ClientId, Filter) { counts(result, state, key, name) } by {
+    // This is why it's enough to look under the name's stems.
     topic.stems_lead_to_every_match(key.1, name)
   }
 
