@@ -1,9 +1,10 @@
 # Notes
 
 ## Open questions
-- **Has a setpoint been sent if the node refused its REGISTER?** The gateway says no, since no
-  PUBLISH went out, so the node's next matching SUBSCRIBE holds it again. One whose PUBLISH went out
-  has been sent, even if the node refused it or the network lost it.
+- **May a client be forgotten while it has an unreleased QoS 2 id?** The gateway says no, by rule 2.
+  If its PUBREC was lost, it will send that PUBLISH again when it comes back, and a new session would
+  pass it on a second time. So it keeps its place for its 7 days, and 2,000 such clients keep a new
+  one out. A retry after those 7 days does count as a new message.
 
 ## Rules that must always hold
 1. My node gets its setpoints in the order that the gateway accepted them. Those that a SUBSCRIBE
@@ -23,6 +24,9 @@
 8. However my node subscribes, it's never given the same message twice in one session.
 9. A topic's current setpoint is the last retained message that the gateway accepted for it, or none
    if that was empty, even through a power cut.
+10. There are never more than 2,000 sessions.
+11. A client is only forgotten to make room when the gateway is full and a new client is accepted in
+    its place, one for one.
 
 A sleep counts from when the gateway reads the DISCONNECT that announces it, and again from each
 later packet.
@@ -58,8 +62,7 @@ The owner has settled these.
 - **QoS 0 setpoints aren't paced.** A node that wakes or subscribes is sent all of them at once, up
   to 500, and loses those that overflow its buffer, which are the newest. QoS 1 and 2 go one at a
   time.
-- **Clients that have gone can keep a new one out.** A lasting session counts toward the 2,000 for
-  its 7 days, and a topic name toward the 65,534 for good.
+- **A topic name counts toward the 65,534 for good.**
 - **One full backlog stops a setpoint for everyone,** at QoS 1 and 2, until that node wakes or is
   lost. The exception is a retained one that replaces something in that backlog.
 - **A sleep lasts 18 hours at most.** The protocol's duration stops at 65,535 s.
@@ -86,7 +89,8 @@ The owner has settled these.
   accepted, at the lower of its own QoS and that SUBSCRIBE's. They follow the SUBACK, replace and are
   replaced like other retained messages, and are the only ones sent with the retain flag.
 - A SUBSCRIBE leaves out a current setpoint that's held for the session or has been sent in it, even
-  at a lower QoS. One that skipped the client, or made way in its full backlog, is neither.
+  at a lower QoS. One that skipped the client, made way in its full backlog or had its REGISTER
+  refused is neither. One whose PUBLISH went out has been sent, even if it was refused or lost.
 - If a SUBSCRIBE's setpoints won't all fit among the 500, it gets "congestion" and changes nothing.
 - Messages that were held before the gateway honored the retain flag count as not retained.
 - A client gets one copy of a message, at the highest QoS among its matching subscriptions, but no
@@ -98,6 +102,15 @@ The owner has settled these.
   an id that it has been told in its session.
 - A client id has 1 to 23 bytes. Ids and names are UTF-8, and a packet with anything else is
   ignored.
+- With 2,000 sessions, a CONNECT with a new id that would otherwise be accepted makes the gateway
+  forget one client that's lost or disconnected, and has no unreleased QoS 2 id. A sleeper counts as
+  connected, by rules 3 and 4, and so does a client whose address has gone to another.
+  - It's the one that has been silent longest, or of two that tie, the id that's first by its bytes.
+    If none can go, the CONNECT gets "congestion".
+  - A silence counts from the client's last packet, or the last restart. A CONNECT or a ping that
+    gives its id counts even if it's turned away. Packets that are saved together tie.
+  - Its session is dropped as it would be after 7 days, so the limit on a node that has been lost
+    applies to it. What it published stays. The swap is saved before the CONNACK, and logged.
 - A client is recognized by its address and port. Only a CONNECT, or a sleeper's ping that gives its
   id, moves it to another.
 - Any packet from a sleeper starts its time again, unless it's a CONNECT that isn't accepted. It may
