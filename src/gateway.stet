@@ -86,6 +86,7 @@ pub fn receive(edit state: State, edit turn: Turn, from: Address, packet: Packet
 
   claim stays_in_step(state, old state)
 
+  sessions.hear_by_id(edit state, turn.now, packet)
   if packet is :connect(request) {
     outcome = sessions.connect(edit state, turn, from, request) else return
     turn.reply(from, :connack(outcome))
@@ -95,7 +96,11 @@ pub fn receive(edit state: State, edit turn: Turn, from: Address, packet: Packet
   client =
     sessions.identify(edit state, from, packet) else return turn_away(edit turn, from, packet)
   state.extend_deadline(client, turn.now)
-  state.edit_link(client, link => { link.is_reachable = true })
+  state.edit_link(client, link => {
+    link.is_reachable = true
+    link.silent_since = turn.now
+  })
+
   if answer(edit state, edit turn, client, packet) is some(reply) { turn.reply(from, reply) }
 
   if state.sessions.has(client) {

@@ -41,6 +41,8 @@ pub type Link {
   // Until this time, a packet may arrive that the client sent before it began its session, or
   // announced its sleep.
   pub readonly doubt_until: Duration,
+  // When its last packet was read. Until there has been one, it's when the gateway started.
+  pub silent_since: Duration = 0s,
 }
 
 // After a restart, any client may have only just connected, or announced its sleep.

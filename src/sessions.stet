@@ -79,6 +79,20 @@ pub fn identify(edit state: State, from: Address, packet: Packet) -> ClientId? {
   client
 }
 
+// A packet that gives a client's id ends its silence, even if it's turned away.
+pub fn hear_by_id(edit state: State, now: Duration, packet: Packet) {
+  id = match packet {
+    :connect(request) => request.client
+    :pingreq(given) => given
+    else => return
+  }
+
+  client = ClientId.of(copy id) else return
+  if state.links.has(client) {
+    state.edit_link(client, link => { link.silent_since = now })
+  }
+}
+
 // Whatever was in flight stays there, and is sent again as soon as the client is listening.
 fn set_presence(edit state: State, now: Duration, client: ClientId, presence: Presence) {
   claim promises.affects_only(state, old state, client)

@@ -118,6 +118,56 @@ test "sessions that expire together are dropped a few at a time" {
   expect gateway.state.sessions.size() == 0
 }
 
+// ## Silence
+
+test "any packet from a connected client ends its silence, and no timer does" {
+  var gateway = greenhouse(:at_least_once)
+  gateway.sleep("node", 10)
+  gateway.set_heat("21")
+  gateway.wait(1s)
+  gateway.post(
+    "node",
+    each(
+      :pingreq("node"),
+      :pingreq(""),
+      :pubrel(9),
+      :disconnect(none),
+      bench.connect("node", is_clean: true),
+    ),
+  )
+
+  for _ in 0..20 { gateway.wait(5s) }
+  expect gateway.state.session("node").presence == :away
+  expect gateway.state.link("node").silent_since == 1s
+  expect gateway.state.link("controller").silent_since == 0s
+}
+
+test "a packet that's turned away ends a client's silence if it gives that client's id" {
+  var gateway = Bench {}
+  gateway.join("node")
+  gateway.post("node", :disconnect(none))
+  gateway.wait(1s)
+  will = Connect { client: "node", keep_alive: 60, is_clean: false, has_will: true }
+  (request, silent_since) = each<(Packet, Duration)>(
+    (:pingreq("node"), 1s),
+    (:connect(will), 1s),
+    (:pingreq(""), 0s),
+    (:connect(Connect { ..will, client: "other" }), 0s),
+  )
+  gateway.post("node", request)
+  expect gateway.state.session("node").presence == :away
+  expect gateway.state.link("node").silent_since == silent_since
+}
+
+test "a restart starts a silence afresh, but being given more time after a failed save doesn't" {
+  var gateway = Bench { now: 1s }
+  gateway.join("node")
+  gateway.state.extend_deadline("node", 2s)
+  expect gateway.state.link("node").silent_since == 1s
+  gateway.restart()
+  expect gateway.state.link("node").silent_since == 0s
+}
+
 // ## Late copies
 
 const asking: List<Packet> = [:connack(:accepted), :pingreq("")]
