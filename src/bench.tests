@@ -9,6 +9,7 @@ pub data Bench {
   state: State = State {},
   now: Duration = 0s,
   unread: List<Datagram> = [],
+  log: List<Text> = [],
   // The addresses that have pinged, and haven't had a PINGRESP or sent a DISCONNECT since. This
   // comes from the packets alone, and not from what the gateway believes.
   woken: Set<Text> = Set(),
@@ -40,6 +41,7 @@ pub fn Bench.wait(edit self, time: Duration) {
 }
 
 fn Bench.collect(edit self, turn: Turn) {
+  for notice in turn.notices { @log.push(notice.unquoted()) }
   for datagram in turn.outgoing {
     expect @reachable.has(datagram.address)
     expect packet.encode(datagram.packet) is not none

@@ -88,7 +88,7 @@ pub fn receive(edit state: State, edit turn: Turn, from: Address, packet: Packet
 
   sessions.hear_by_id(edit state, turn.now, packet)
   if packet is :connect(request) {
-    outcome = sessions.connect(edit state, turn, from, request) else return
+    outcome = sessions.connect(edit state, edit turn, from, request) else return
     turn.reply(from, :connack(outcome))
     if outcome is not :accepted { return }
   }

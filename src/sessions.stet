@@ -1,4 +1,5 @@
 // How a client comes and goes.
+import ./eviction
 import ./link { Presence, keep_alive_seconds }
 import ./packet { Connect, Packet, ReturnCode }
 import ./promises
@@ -8,7 +9,7 @@ import ./turn { Turn }
 pub const max_sessions = 2_000
 
 // Returns none if the CONNECT gets no answer.
-pub fn connect(edit state: State, turn: Turn, from: Address, request: Connect) -> ReturnCode? {
+pub fn connect(edit state: State, edit turn: Turn, from: Address, request: Connect) -> ReturnCode? {
   claim if result is some(:accepted) {
     ClientId.of(request.client) is some(client)
       and state.sessions.row(client)?.address == from
@@ -26,7 +27,9 @@ pub fn connect(edit state: State, turn: Turn, from: Address, request: Connect) -
 
   client = ClientId.of(request.client) else return :not_supported
   if not request.is_supported() { return :not_supported }
-  if not state.sessions.has(client) and state.sessions.size() >= max_sessions { return :congestion }
+  if not state.sessions.has(client) and state.sessions.size() >= max_sessions {
+    if not eviction.make_room(edit state, edit turn, client) { return :congestion }
+  }
 
   if state.sessions.get(client)?.address == from {
     asleep_for = fresh_sleep(state, turn, client)

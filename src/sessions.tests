@@ -33,7 +33,7 @@ test "a client has one address, and an address has one client" {
   expect gateway.state.session("node").address is none
 }
 
-test "a full gateway takes back its own clients, but no new one" {
+test "a gateway that's full of connected clients takes them back, but no new one" {
   var gateway = Bench {}
   for i in 0..max_sessions { gateway.join("node-{i}") }
   expect gateway.send("late", bench.connect("late")) == [:connack(:congestion)]
