@@ -1,3 +1,4 @@
+import random
 import ./bench { Bench, connect }
 import ./packet { Ack, Connect, Packet, Publish, Qos }
 
@@ -203,4 +204,98 @@ test "a late copy of a forgotten client's released message is still ignored" {
   gateway.join("controller")
   expect gateway.send("controller", dose) == []
   expect gateway.backlog("node") == ["dose"]
+}
+
+// ## Against a plain model
+// Six clients come and go in the last four places. The model only sees their packets and the clock.
+
+data Seat {
+  client: Text,
+  last_packet: Duration,
+  patience: Duration? = none,  // how long it may be silent for, unless it's lost or disconnected
+  has_unreleased: Bool = false,
+}
+
+data World { gateway: Bench, seats: List<Seat> = [] }
+
+fn World.connect(edit self, client: Str) {
+  now = @gateway.now
+  if @seats.size == 4 and not @seats.any(seat => seat.client == client) {
+    spare = @seats.filter(seat => seat.patience is none and not seat.has_unreleased)
+    gone = spare.sorted_by(seat => (seat.last_packet, seat.client[..])).first() else {
+      expect @gateway.send(client, connect(client)) == [:connack(:congestion)]
+      return
+    }
+
+    expect @gateway.send(client, connect(client, keep_alive: 100)) == [:connack(:accepted)]
+    @gateway.expect_forgotten(gone.client, client)
+    @seats.retain(seat => seat.client != gone.client)
+  } else {
+    expect @gateway.send(client, connect(client, keep_alive: 100)) == [:connack(:accepted)]
+  }
+
+  has_unreleased = @seats.any(seat => seat.client == client and seat.has_unreleased)
+  @seats.retain(seat => seat.client != client)
+  @seats.push(Seat { client, last_packet: now, patience: 150s, has_unreleased })
+}
+
+fn World.send(edit self, client: Str, request: Packet) {
+  _ = @gateway.send(client, request)
+  edit seat = @seats.first_where(each => each.client == client) else return
+  if seat.patience is not none or request is :pingreq(_) { seat.last_packet = @gateway.now }
+  if seat.patience is none { return }
+  match request {
+    :disconnect(none) => seat.patience = none
+    :disconnect(some(seconds)) => seat.patience = Duration.from_seconds(seconds) * 3 / 2
+    :publish(_) => seat.has_unreleased = true
+    :pubrel(_) => seat.has_unreleased = false
+    else => {}
+  }
+}
+
+// This is long enough that no packet after it could be a late copy.
+fn World.pause(edit self) {
+  @gateway.wait(30s)
+  @gateway.log.clear()
+  for edit seat in @seats {
+    if seat.patience is some(patience) and @gateway.now >= seat.last_packet + patience {
+      seat.patience = none
+    }
+  }
+}
+
+fn World.restart(edit self) {
+  @gateway.restart()
+  for edit seat in @seats { seat.last_packet = @gateway.now }
+}
+
+test "whoever comes and goes, the gateway forgets just the client that the model does" {
+  set_time_limit(120s)
+  var rng = random.new(u64(each(0..4))), world = World { gateway: Bench {} }
+  for number in 1..=1_996 {
+    world.gateway.post("{number}", connect("{number}", keep_alive: 0))
+  }
+
+  world.gateway.unread.clear()
+
+  // Each client acts at most once between pauses, so that some tie and none looks like a copy.
+  for _ in 0..300 {
+    for client in ["é", "b", "a9", "a10", "a", "Z"] {
+      match rng.below(14) {
+        0..=2 => world.connect(client)
+        3 | 4 => world.send(client, :disconnect(none))
+        5 => world.send(client, :disconnect(200))
+        6 => world.send(client, :pingreq(client))
+        7 => world.send(client, :publish(on_t1("{world.gateway.now}", :exactly_once)))
+        8 | 9 => world.send(client, :pubrel(1))
+        else => {}
+      }
+
+      expect world.gateway.log == []
+        and world.gateway.state.sessions.size() == 1_996 + world.seats.size
+    }
+
+    if rng.below(30) == 0 { world.restart() }
+    world.pause()
+  }
 }
