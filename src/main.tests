@@ -467,3 +467,72 @@ test "a node that subscribes while two controllers publish ends up with just the
     expect_current(last)
   })
 }
+
+// ## A full gateway
+
+// The jobs have all left, "b" first and then "a" and "c". The other clients are connected.
+fn with_full_gateway(scenario: fn()) {
+  with_server(() => {
+    for number in 1..=1_997 { post("crowd", connect("stayer{number}")) }
+    for job in ["b", "a", "c"] {
+      expect send(job, connect(job)) == :connack(:accepted)
+      expect send(job, :disconnect(none)) == :disconnect(none)
+    }
+
+    scenario()
+  })
+}
+
+fn forgotten(since: scenarios.Checkpoint) -> List<Text> {
+  since.log_lines().filter(line => line.contains("was forgotten"))
+}
+
+test "whatever fails, a new client that's accepted has taken just one place" {
+  set_time_limit(120s)
+  with_full_gateway(() => {
+    // After a restart "a" is the first to go, whether or not there's another.
+    kill()
+    start([])
+    reply = simulate(() => send("new", connect("new")))
+    if reply != :connack(:accepted) { insist("new", connect("new"), :connack(:accepted)) }
+    power_loss()
+    start([])
+    insist("new", :pingreq(""), :pingresp)
+
+    since = checkpoint()
+    for name in ["x", "y"] { expect send(name, connect(name)) == :connack(:accepted) }
+    expect send("z", connect("z")) == :connack(:congestion)
+    expect forgotten(since)
+      == [`"b" was forgotten to make room for "x"`, `"c" was forgotten to make room for "y"`]
+  })
+}
+
+test "a swap that can't be saved forgets nobody, and doesn't start the silences afresh" {
+  with_full_gateway(() => {
+    since = checkpoint()
+    set_disk_fault(each(scenarios.DiskFault.full, :error))
+    expect send("new", connect("new")) is none
+    expect forgotten(since) == []
+    set_disk_fault(:ok)
+    wait(1m)
+    expect send("other", connect("other")) == :connack(:accepted)
+    expect forgotten(since) == [`"b" was forgotten to make room for "other"`]
+  })
+}
+
+test "four new clients that connect at once get the three places" {
+  set_time_limit(120s)
+  with_full_gateway(() => {
+    since = checkpoint()
+    names = ["w", "x", "y", "z"]
+    replies = simulate(only: [], () => tasks.map(names, name => send(name, connect(name))))
+    expect replies.count(reply => reply == :connack(:accepted)) == 3
+    expect replies.count(reply => reply == :connack(:congestion)) == 1
+    expect forgotten(since).map(line => line.first_bytes(3)) == [`"b"`, `"a"`, `"c"`]
+    for i, name in names {
+      is_accepted = replies[i] == :connack(:accepted)
+      expect since.was_logged("room for \"{name}\"") == is_accepted
+      expect send(name, :pingreq("")) == if is_accepted { :pingresp } else { :disconnect(none) }
+    }
+  })
+}
