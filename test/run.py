@@ -66,9 +66,9 @@ class Client:
         return payloads
 
 
-def start(folder):
+def start(folder, log=None):
     command = [os.environ["PROGRAM"], "--listen", "%s:%d" % ADDRESS, "--data", folder + "/data"]
-    return subprocess.Popen(command, stdout=subprocess.PIPE)
+    return subprocess.Popen(command, stdout=subprocess.PIPE, stderr=log)
 
 
 def wait_until_ready(gateway):
@@ -167,8 +167,8 @@ def check(node_count, messages, filters):
 
 
 @contextlib.contextmanager
-def running(folder):
-    gateway = start(folder)
+def running(folder, log=None):
+    gateway = start(folder, log)
     try:
         wait_until_ready(gateway)
         yield gateway
@@ -334,13 +334,14 @@ def check_search():
 
 def check_departures(how):
     """Sessions that have been sent every topic's setpoint can all end at once."""
+    flags = b"\x00" if how == "forgotten" else b"\x04"  # The others need a clean session.
     with tempfile.TemporaryDirectory() as folder, running(folder) as gateway:
         controller, hoarders = Client(), [Client() for _ in range(17)]
         controller.connect(b"controller")
         names = [b"t/%d" % n for n in range(65534)]
         register_all(controller, names)
         for i, client in enumerate(hoarders):
-            client.ask(CONNECT, b"\x04\x01" + u16(3600) + b"h%022d" % i)
+            client.ask(CONNECT, flags + b"\x01" + u16(3600) + b"h%022d" % i)
             register_all(client, names)
             assert client.ask(SUBSCRIBE, b"\x00" + u16(1) + b"#")[1][-1] == 0
 
@@ -348,6 +349,8 @@ def check_departures(how):
         pairs = (u16(n) for n in range(65536))
         short_names = (each for each in pairs if each.decode(errors="ignore").encode() == each)
         send_steadily(controller, ((PUBLISH, b"\x32" + each + u16(1) + b"1") for each in short_names))
+        if how == "forgotten":
+            return take_places(gateway, hoarders)
 
         gateway.send_signal(signal.SIGSTOP)
         for client in hoarders:
@@ -361,6 +364,50 @@ def check_departures(how):
         time.sleep(30)
         for client in hoarders:
             assert client.ask(PINGREQ, b"") == (DISCONNECT, b"")
+
+
+def take_places(gateway, leavers):
+    """These clients leave, the gateway fills up, and as many new ones connect all at once."""
+    for client in leavers:
+        client.discard_unread()
+        assert client.ask(DISCONNECT, b"") == (DISCONNECT, b"")
+    radio = Client()
+    for i in range(1999 - len(leavers)):
+        radio.connect(b"stayer-%d" % i)
+
+    gateway.send_signal(signal.SIGSTOP)
+    for i in range(len(leavers) + 1):
+        radio.send(CONNECT, b"\x00\x01" + u16(3600) + b"new-%d" % i)
+    gateway.send_signal(signal.SIGCONT)
+    began = time.monotonic()
+    for _ in leavers:
+        assert radio.receive() == (CONNACK, b"\x00")
+    assert radio.receive() == (CONNACK, b"\x01")
+    print(f"{len(leavers)} swaps took {time.monotonic() - began:.1f} s")
+
+
+def check_turnover():
+    """2,000 jobs give way in the order that they ran, or after a restart, in that of their ids."""
+    jobs = [b"job%04d" % i for i in range(2000, 0, -1)]
+    newcomers = [b"new%04d" % i for i in range(2000)]
+    with tempfile.TemporaryDirectory() as folder, tempfile.TemporaryFile() as log:
+        radio = Client()
+        with running(folder, log):
+            for name in jobs:
+                radio.connect(name)
+                assert radio.ask(DISCONNECT, b"") == (DISCONNECT, b"")
+            for name in newcomers[:1000]:
+                radio.connect(name)
+
+        with running(folder, log):
+            for name in newcomers[1000:]:
+                radio.connect(name)
+            assert radio.ask(CONNECT, b"\x00\x01" + u16(3600) + b"late") == (CONNACK, b"\x01")
+
+        log.seek(0)
+        swaps = zip(jobs[:1000] + sorted(jobs[1000:]), newcomers)
+        expected = [b'"%s" was forgotten to make room for "%s"\n' % swap for swap in swaps]
+        assert [line for line in log if b"forgotten" in line] == expected
 
 
 def check_old_data():
@@ -382,6 +429,7 @@ if sys.argv[1:] == ["--retained"]:
     check_search()
     check_departures("disconnect")
     check_departures("oversleep")
+    check_departures("forgotten")
     check_setpoints(node_count=1999, topics=500)
 elif sys.argv[1:] == ["--full"]:
     check(node_count=1999, messages=500, filters=64)
@@ -394,4 +442,5 @@ else:
     check(node_count=2, messages=500, filters=64)
     check_setpoints(node_count=1999, topics=10)
     check_setpoints(node_count=2, topics=500)
+    check_turnover()
     check_old_data()
