@@ -2,10 +2,10 @@
 import ./delivery
 import ./packet { Ack, Packet }
 import ./promises {
-  ends_session, forgets_no_exchange, has_begun_sleep, has_same_times, has_whole_sleep, is_own,
-  is_undisturbed, is_woken, keeps_fresh_sleep, keeps_or_replaces, keeps_receipts,
-  loses_only_by_choice, only_gains, only_moves_on, presence_of, stays_in_step, stays_on_guard,
-  survives_timers,
+  ends_session, forgets_no_exchange, has_begun_sleep, has_made_way, has_same_times, has_whole_sleep,
+  is_own, is_undisturbed, is_woken, keeps_fresh_sleep, keeps_or_replaces, keeps_receipts,
+  loses_only_by_choice, only_ends_silence, only_gains, only_moves_on, presence_of, stays_in_step,
+  stays_on_guard, survives_timers,
 }
 import ./publishing
 import ./registry
@@ -19,10 +19,12 @@ import ./turn { Turn }
 const max_give_ups_per_turn = 10
 
 pub fn receive(edit state: State, edit turn: Turn, from: Address, packet: Packet) {
-  // **Nobody else's packet ends a sleep,** or brings its deadline forward.
+  // **Nobody else's packet ends a sleep,** or brings its deadline forward. It only ends a session
+  // to make room, **one for one.**
   claim every client: ClientId {
     is_own(old state, from, packet, client)
       or (is_undisturbed(state, old state, client) and has_same_times(state, old state, client))
+      or has_made_way(state, old state, packet, client)
   }
 
   // Only a ping wakes a sleeper.
@@ -36,7 +38,7 @@ pub fn receive(edit state: State, edit turn: Turn, from: Address, packet: Packet
   claim every client: ClientId {
     if is_own(old state, from, packet, client) {
       has_whole_sleep(state, client, turn.now)
-        or (packet is :connect(_) and identical(state, old state))
+        or (packet is :connect(_) and only_ends_silence(state, old state))
     }
   }
 
@@ -71,7 +73,8 @@ pub fn receive(edit state: State, edit turn: Turn, from: Address, packet: Packet
     if (old state).is_in_step()
         and not (is_own(old state, from, packet, client)
           and ends_session(old state, packet, client)) {
-      only_moves_on(state, old state, client) and keeps_receipts(state, old state, packet, client)
+      (only_moves_on(state, old state, client) or has_made_way(state, old state, packet, client))
+        and keeps_receipts(state, old state, packet, client)
     }
   }
 
@@ -101,14 +104,48 @@ pub fn receive(edit state: State, edit turn: Turn, from: Address, packet: Packet
     link.silent_since = turn.now
   })
 
+  prove stays_in_step(state, old state)
+  prove packet is :connect(_) or every each: ClientId {
+    promises.keeps_messages(state, old state, each)
+      and promises.is_undisturbed(state, old state, each)
+  }
+
   if answer(edit state, edit turn, client, packet) is some(reply) { turn.reply(from, reply) }
+
+  prove every other: ClientId {
+    other == client
+      or only_gains(state, old state, other)
+      or has_made_way(state, old state, packet, other)
+  }
+
+  prove if (old state).is_in_step() and not ends_session(old state, packet, client) {
+    only_moves_on(state, old state, client)
+      and keeps_receipts(state, old state, packet, client)
+      and (presence_of(old state, client) is some(:away)
+        or loses_only_by_choice(state, old state, packet, client))
+  }
 
   if state.sessions.has(client) {
     if state.session(client).is_being_asked { turn.reply(from, :pingreq("")) }
     turn.to_serve.add(client)
   }
 
+  spec answered = state
   delivery.serve(edit state, edit turn)
+
+  prove every each: ClientId {
+    if (old state).is_in_step() and only_moves_on(answered, old state, each) {
+      only_moves_on(state, old state, each)
+    }
+  }
+
+  prove every each: ClientId {
+    if has_made_way(answered, old state, packet, each) {
+      has_made_way(state, old state, packet, each)
+    }
+  }
+
+  prove is_own(old state, from, packet, client)
 }
 
 // Gives every client its full time again. Call this whenever the gateway may have missed pings, as

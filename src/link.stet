@@ -50,6 +50,10 @@ pub fn Link.new(now: Duration, presence: Presence) -> Link {
   Link { give_up_at: now + presence.patience(), doubt_until: now + max_delay }
 }
 
+pub spec fn Link.differs_only_in_silence(self, other: Link) -> Bool {
+  identical(self, Link { ..other, silent_since: @silent_since })
+}
+
 pub fn Link.start_doubting(edit self, now: Duration) { @doubt_until = now + max_delay }
 
 // ## Giving up

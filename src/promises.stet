@@ -209,11 +209,45 @@ pub spec fn keeps_receipts(after: State, before: State, packet: Packet, client: 
   }
 }
 
+// ## Making room
+
+// It's lost or disconnected, and has no QoS 2 message that it might publish again.
+pub spec fn may_be_forgotten(state: State, client: ClientId) -> Bool {
+  presence_of(state, client) is some(:away)
+    and every id: u16 { not awaits_release(state, client, id) }
+}
+
+// This client has been forgotten, and nobody else has. The gateway was full, and the packet is a
+// CONNECT with a new id, whose client is now connected.
+pub spec fn has_made_way(after: State, before: State, packet: Packet, client: ClientId) -> Bool {
+  may_be_forgotten(before, client)
+    and after.sessions.row(client) is none
+    and before.sessions.size() >= 2_000
+    and packet is :connect(request)
+    and ClientId.of(request.client) is some(newcomer)
+    and before.sessions.row(newcomer) is none
+    and presence_of(after, newcomer) is some(:active(_))
+    and every other: ClientId {
+      other == client or before.sessions.row(other) is none or after.sessions.row(other) is not none
+    }
+}
+
+// Nothing has changed, except for how long a client has been silent.
+pub spec fn only_ends_silence(after: State, before: State) -> Bool {
+  identical(after, State { ..before, links: after.links }) and every client: ClientId {
+    match before.links.row(client) {
+      some(was) => after.links.row(client) is some(now) and now.differs_only_in_silence(was)
+      none => after.links.row(client) is none
+    }
+  }
+}
+
 // ## For the helpers
 // Each helper claims one of these, which is most of what its callers' proofs need.
 
 pub spec fn stays_in_step(after: State, before: State) -> Bool {
-  if before.is_in_step() { after.is_in_step() }
+  (if before.is_in_step() { after.is_in_step() })
+    and if before.is_within_limit() { after.is_within_limit() }
 }
 
 pub spec fn carries_on(after: State, before: State, client: ClientId) -> Bool {
@@ -222,7 +256,7 @@ pub spec fn carries_on(after: State, before: State, client: ClientId) -> Bool {
   }
 }
 
-spec fn is_unharmed(after: State, before: State, client: ClientId) -> Bool {
+pub spec fn is_unharmed(after: State, before: State, client: ClientId) -> Bool {
   is_undisturbed(after, before, client)
     and has_same_times(after, before, client)
     and carries_on(after, before, client)

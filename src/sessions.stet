@@ -13,7 +13,12 @@ pub fn connect(edit state: State, edit turn: Turn, from: Address, request: Conne
   claim if result is some(:accepted) {
     ClientId.of(request.client) is some(client)
       and state.sessions.row(client)?.address == from
-      and promises.affects_only(state, old state, client)
+      and promises.stays_in_step(state, old state)
+      and every other: ClientId {
+        other == client
+          or promises.is_unharmed(state, old state, other)
+          or promises.has_made_way(state, old state, :connect(request), other)
+      }
       and (promises.is_woken(old state, client) or not promises.is_woken(state, client))
       and (request.is_clean
         or (promises.carries_on(state, old state, client)
@@ -23,6 +28,14 @@ pub fn connect(edit state: State, edit turn: Turn, from: Address, request: Conne
       }
   } else {
     identical(state, old state)
+  }
+
+  // A client is only told that there's no room if it's new, and nobody can go.
+  claim if result is some(:congestion) {
+    state.sessions.size() >= 2_000 and every client: ClientId {
+      not promises.may_be_forgotten(state, client)
+        and (client != request.client or state.sessions.row(client) is none)
+    }
   }
 
   client = ClientId.of(request.client) else return :not_supported
@@ -84,6 +97,8 @@ pub fn identify(edit state: State, from: Address, packet: Packet) -> ClientId? {
 
 // A packet that gives a client's id ends its silence, even if it's turned away.
 pub fn hear_by_id(edit state: State, now: Duration, packet: Packet) {
+  claim promises.only_ends_silence(state, old state) and promises.harms_nobody(state, old state)
+
   id = match packet {
     :connect(request) => request.client
     :pingreq(given) => given

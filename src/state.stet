@@ -125,8 +125,12 @@ pub State is store.Tables
 pub State is saved_state.Stored {
   fn rules(before: State, after: State, edit _tx: saved_state.Tx) {
     proved require if before.is_in_step() { after.is_in_step() }
+    proved require if before.is_within_limit() { after.is_within_limit() }
   }
 }
+
+// **There are never more than 2,000 sessions.**
+pub spec fn State.is_within_limit(self) -> Bool { @sessions.size() <= 2_000 }
 
 // **Nothing is mislaid.** Each held message is listed by its client's outbox, and each flight has
 // a held message with its QoS. A new gateway starts that way, and `rules` says that every change
@@ -161,7 +165,7 @@ pub spec fn State.is_listening(self, client: ClientId) -> Bool {
       or (session.presence is :asleep(_) and @links.row(client)?.is_awake == true))
 }
 
-pub proof fn starts_in_step() { claim State {}.is_in_step() }
+pub proof fn starts_in_step() { claim State {}.is_in_step() and State {}.is_within_limit() }
 
 pub const database = saved_state.Database<State>.new()
 
@@ -219,6 +223,7 @@ pub fn State.mark_released(edit self, now: Duration, client: ClientId, receipt: 
 // Removes all that's kept for a client, except what's needed to know a late copy of its messages.
 pub fn State.end_session(edit self, now: Duration, client: ClientId) {
   claim promises.affects_only(self, old self, client) and @sessions.row(client) is none
+  claim @sessions.differs_only_at(old @sessions, client)
 
   if @sessions.get(client) is some(session) {
     for receipt in session.inbox.receipts { @mark_released(now, client, receipt) }
