@@ -104,6 +104,7 @@ pub fn receive(edit state: State, edit turn: Turn, from: Address, packet: Packet
     link.silent_since = turn.now
   })
 
+  // So far, only a CONNECT has changed anything that the claims are about.
   prove stays_in_step(state, old state)
   prove packet is :connect(_) or every each: ClientId {
     promises.keeps_messages(state, old state, each)
@@ -112,6 +113,7 @@ pub fn receive(edit state: State, edit turn: Turn, from: Address, packet: Packet
 
   if answer(edit state, edit turn, client, packet) is some(reply) { turn.reply(from, reply) }
 
+  // What `answer` claims now holds of the whole call.
   prove every other: ClientId {
     other == client
       or only_gains(state, old state, other)
@@ -133,6 +135,7 @@ pub fn receive(edit state: State, edit turn: Turn, from: Address, packet: Packet
   spec answered = state
   delivery.serve(edit state, edit turn)
 
+  // Sending undoes none of that.
   prove every each: ClientId {
     if (old state).is_in_step() and only_moves_on(answered, old state, each) {
       only_moves_on(state, old state, each)

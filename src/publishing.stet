@@ -214,6 +214,7 @@ fn accept(edit state: State, edit turn: Turn, publisher: ClientId, request: Publ
   }
 
   for client, granted in subscribers {
+    // Each copy that's held so far has harmed nobody.
     invariant promises.only_adds_messages(state, old state)
     invariant every each: ClientId {
       if subscribers.get(each) is some(qos) and not _rest.has(each) {
@@ -234,6 +235,8 @@ fn accept(edit state: State, edit turn: Turn, publisher: ClientId, request: Publ
   if request.is_retained {
     spec earlier = state
     retained.make_current(edit state, topic, request.qos, payload)
+
+    // That changes no backlog, so it counts as one more addition.
     proof promises.additions_add_up(old state, earlier, state)
   }
 }
