@@ -2,9 +2,9 @@
 
 ## Open questions
 - **May a client be forgotten while it has an unreleased QoS 2 id?** The gateway says no, by rule 2.
-  If its PUBREC was lost, it will send that PUBLISH again when it comes back, and a new session would
-  pass it on a second time. So it keeps its place for its 7 days, and 2,000 such clients keep a new
-  one out. A retry after those 7 days does count as a new message.
+  If its PUBREC was lost, it will send that PUBLISH again when it comes back, and a new session
+  would pass it on a second time. So it keeps its place for its 7 days, and 2,000 such clients keep
+  a new one out. A retry after those 7 days does count as a new message.
 
 ## Rules that must always hold
 1. My node gets its setpoints in the order that the gateway accepted them. Those that a SUBSCRIBE

@@ -9,8 +9,9 @@ its own broker, and saves everything to disk before acknowledging it.
     stet build
     tmp/main --listen 127.0.0.1:1884 --data data
 
-SIGTERM stops it, and it logs lost nodes to standard error. MQTT-SN has no passwords, so anyone who
-can reach the port can act as any client, or fill the gateway. Keep it on a network that you trust.
+SIGTERM stops it, and it logs lost and forgotten clients to standard error. MQTT-SN has no
+passwords, so anyone who can reach the port can act as any client, or fill the gateway. Keep it on a
+network that you trust.
 
 In another terminal, this puts a node to sleep, publishes a setpoint, and wakes the node:
 
@@ -64,6 +65,26 @@ print(newcomer.recv(1024)[1:])                    # 23, with the retain flag
 - **A node with a small buffer should subscribe at QoS 1 or 2,** which go one at a time. At QoS 0 they
   all come at once, and subscribing again won't bring back one that it dropped.
 
+## When the gateway is full
+
+It keeps 2,000 sessions at most. When a client with a new id connects to a full gateway, the gateway
+forgets one that's lost or disconnected, saves the swap before it sends the CONNACK, and logs it:
+
+    "job0001" was forgotten to make room for "new"
+
+- **The one that has been silent longest goes,** counting from its last packet. A restart starts
+  everyone's silence afresh, and of two that tie, the id that comes first by its bytes goes.
+- Its subscriptions and backlog go with it, and it's a new client if it comes back, so it should
+  connect clean and subscribe again. What it published stays, both held messages and current
+  setpoints.
+- **A sleeping node keeps its place** until it's lost.
+- **So does a client that left midway through publishing at QoS 2,** until it sends its PUBREL or
+  its 7 days are over. Otherwise its retry could take effect twice.
+- If nobody can go, the CONNECT gets "congestion". Nobody is forgotten for a CONNECT that's refused,
+  or that has a known id.
+
+A script that uses a new id each time should ask for a clean session, which leaves nothing behind.
+
 ## What it covers
 
 Connecting with a clean or a lasting session, keep-alives, REGISTER in both directions, short topic
@@ -77,7 +98,7 @@ predefined topic ids (refused), and any upstream broker.
 | Retries | Every 5 s. After five tries, a woken node is taken to be asleep again, and its next ping resumes the exchange. An active client is then retried once a minute. |
 | Lost | After a silence of 1.5 times the announced sleep, or the keep-alive if it's active. Its pings then get DISCONNECT until it connects again. |
 | Late copies | For 30 s after a node announces a sleep, a CONNECT or a DISCONNECT from its address leaves it asleep. One that has really connected shows it by answering a PINGREQ, but a clean CONNECT has to wait out the 30 s. So does a second clean CONNECT in a clean session's first 30 s, if that would lose anything. |
-| A lost or disconnected client's backlog | Dropped with a clean session. Otherwise it's kept for 7 days, and when it's full, the oldest waiting message makes way. |
+| A lost or disconnected client's backlog | Dropped with a clean session. Otherwise it's kept for 7 days, unless a full gateway forgets the client first. When the backlog is full, the oldest waiting message makes way. |
 | Any other full backlog | A QoS 1 or 2 PUBLISH is refused with "congestion", and goes to nobody. A QoS 0 one skips that client. But any backlog has room for a retained message that replaces something in it. |
 | Limits | 2,000 clients, each with 500 waiting messages, 64 subscriptions and 256 unreleased QoS 2 messages. 512 bytes in a payload, 255 in a topic name, and 65,534 topic names in all. After 100,000 QoS 2 messages in 30 s, new ones are refused with "congestion". |
 
@@ -112,6 +133,12 @@ Proved, of the whole state and for any packets at all:
   nor does a CONNECT or a DISCONNECT from the node's address.
 - **Left alone.** A message is only sent to a client that's connected, or that its own ping has
   woken. A sleeper is only sent PINGRESP when nothing is held for it.
+- **Never overfull.** No change takes the gateway past 2,000 sessions.
+- **One for one.** A packet only ends another client's session if it's a CONNECT with a new id, the
+  gateway was full, and the new client is then connected. It ends just one, whose client was lost or
+  disconnected and had no unreleased QoS 2 id. Of those, the one that's picked has the longest
+  silence on record, or the first id in a tie. A CONNECT only gets "congestion" if its id is new,
+  the gateway is full, and there's no such client.
 - The timers only run after a read has found no datagram waiting.
 - Reading or writing a packet never panics.
 
@@ -139,6 +166,8 @@ Only tested:
 - That a SUBSCRIBE brings every setpoint that it should, in order, at the right QoS and with the
   retain flag. That the record of what a session was sent is right, so that nothing comes twice.
 - That a retained QoS 0 PUBLISH becomes current, and that data from before retained messages opens.
+- That the record of each client's silence is right. That a forgotten client's subscriptions and
+  backlog go, and that the swap is logged.
 - That a late copy is still doubted if it had to wait for a stalled gateway.
 - That a wake ends with its PINGRESP or after five tries, and that a late CONNECT or DISCONNECT
   leaves a sleeper's backlog alone.
@@ -148,7 +177,8 @@ Only tested:
 src/gateway.tests runs controllers and drowsy nodes over a network that loses, repeats and delays
 datagrams. In src/sleepers.tests, nodes reconnect and get lost while their CONNECTs and DISCONNECTs
 come late, and in src/copies.tests, a controller's packets are repeated across its clean sessions.
-src/model.tests compares the handling of retained messages with a plain model.
+src/model.tests compares the handling of retained messages with a plain model, and
+src/eviction.tests does the same for a full gateway.
 src/main.tests adds crashes, a bad disk, a frozen process, steady traffic and a changed clock.
 test/run.py and the scripts in slow/ drive the built program at its limits. It hasn't been tried
 with anyone else's MQTT-SN client.
@@ -157,8 +187,8 @@ with anyone else's MQTT-SN client.
 
 In src/, udp.stet is the only loop, and gateway.stet passes each packet to sessions, registry,
 subscriptions, publishing or delivery. They edit the tables in state.stet, and never wait. The rules
-for one client are in backlog, outbox, inbox and link, the current setpoints are in retained, and
-the formats are in packet and topic.
+for one client are in backlog, outbox, inbox and link, the current setpoints are in retained, a full
+gateway makes room in eviction, and the formats are in packet and topic.
 
 The main claims are on `gateway.receive`, `gateway.run_timers`, `publishing.publish` and
 `Turn.deliver`, and promises.stet defines their terms.
