@@ -108,37 +108,39 @@ what exactly-once assumes of the network.
 
 ## How sure it is
 
-Proved, of the whole state and for any packets at all:
+Proved, for any packets at all:
 - **Held once.** When a new QoS 1 or 2 PUBLISH is acknowledged, each client with a matching
   subscription has gained one copy at the end of its backlog, and nobody else has. One that's
   refused, or repeats an unreleased QoS 2 id, changes no backlog. An id stays unreleased until its
   PUBREL or its session's end.
-- **Kept.** A held message goes only when its own node acknowledges it, refuses it, connects clean
-  or ends a clean session, once that node has disconnected or passed its deadline, or when it's
-  replaced. One at QoS 0 is only proved to be kept while its node sleeps and sends nothing.
+- **Kept.** Until a node is lost or disconnected, a message that's held for it only goes if it's
+  replaced, or the node acknowledges it, refuses it or connects clean. One at QoS 0 is only proved
+  to be kept while its node sleeps and sends nothing.
 - **Replaced fairly.** Only a retained message that's still waiting is replaced, and only when
   another retained one on its topic has joined the end of that backlog, at no lower a QoS.
 - **Current.** A new retained PUBLISH that's acknowledged becomes its topic's current setpoint, or
   leaves it with none if it's empty. No other kind of packet changes a current setpoint, and nor does
   a timer, a refused QoS 1 or 2 PUBLISH, or a repeat of an unreleased QoS 2 id.
-- **Subscribing.** Each message that's picked for a SUBSCRIBE is a matching topic's current setpoint
-  that's neither held for that client nor on record as sent to it. A refused SUBSCRIBE leaves the
+- **Subscribing.** A SUBSCRIBE only picks the current setpoints of matching topics, and none that's
+  already held for that client or on record as sent to it. A refused SUBSCRIBE leaves the
   subscriptions and the backlogs as they were.
 - **In order.** A PUBLISH that's sent is the oldest message held for that client, with its topic,
-  payload and QoS. Within a session, a message never changes or comes back. It keeps its message id,
-  and once its PUBREC has counted, it's never published again.
-- **Never early.** A sleep is recorded at no less than its announced length, and starts again at a
-  restart and at each of the node's packets, apart from a CONNECT that isn't accepted. Nobody else's
-  packet ends or shortens it, and no timer does before it's over. For 30 s after the announcement,
-  nor does a CONNECT or a DISCONNECT from the node's address.
+  payload and QoS. Messages only join the end of a backlog. While one is held, it never changes, it
+  keeps its message id, and once its PUBREC has counted, it isn't published again.
+- **Never early.** A sleep is recorded at no less than its announced length. Nobody else's packet
+  ends or shortens it, and no timer does before it's over. For 30 s after the announcement, nor does
+  a CONNECT or a DISCONNECT from the node's address. The sleep that's on record starts again at a
+  restart and at each of the node's packets, apart from a CONNECT that isn't accepted.
 - **Left alone.** A message is only sent to a client that's connected, or that its own ping has
   woken. A sleeper is only sent PINGRESP when nothing is held for it.
 - **Never overfull.** No change takes the gateway past 2,000 sessions.
 - **One for one.** A packet only ends another client's session if it's a CONNECT with a new id, the
   gateway was full, and the new client is then connected. It ends just one, whose client was lost or
-  disconnected and had no unreleased QoS 2 id. Of those, the one that's picked has the longest
-  silence on record, or the first id in a tie. A CONNECT only gets "congestion" if its id is new,
+  disconnected and had no unreleased QoS 2 id. A CONNECT only gets "congestion" if its id is new,
   the gateway is full, and there's no such client.
+- **Longest silent.** The search for a client to forget finds the one with the longest silence on
+  record, or the first id in a tie. That the record is right, and that this client is the one that
+  goes, are only tested.
 - The timers only run after a read has found no datagram waiting.
 - Reading or writing a packet never panics.
 
@@ -146,8 +148,12 @@ Where the proofs stop:
 - Each is about one packet or one run of the timers, as the gateway sees it. They say nothing of the
   network or the node, so NOTES.md's limits on late datagrams apply. A packet counts as a node's own
   if it gives the node's id, or gives none and comes from its address.
-- They say what never happens. That a valid PUBLISH is accepted, that a held message is ever
-  sent, and that the timers run at all, are only tested.
+- A late copy of a SUBSCRIBE, an UNSUBSCRIBE or a refused PUBLISH counts as a new packet. That can
+  repeat or lose a setpoint, as REVIEWS.md shows.
+- They say what never happens. That a valid CONNECT or PUBLISH is accepted, that a held message is
+  ever sent, and that the timers run at all, are only tested.
+- "Acknowledged" and "refused" mean what the gateway decided. That its reply says the same is only
+  tested.
 - Several rely on the outboxes agreeing with the held messages. That's proved of a new gateway and
   kept by every change, but isn't checked of the data that's read from disk.
 - They take the store's word for its tables, and leave out a change that panics, which saves
@@ -159,15 +165,18 @@ Only tested:
 - That each packet goes to the right address, and only once its change is on disk. That the state
   survives a crash, and that the loop restarts the timers after a crash or a failed save.
 - Order and exactly-once from controller to node, including a copy that comes after its PUBREL or
-  its session's end.
-- That a SUBSCRIBE takes effect, and that none of the client's own packets undoes it by mistake, as a
-  copy of its clean CONNECT could.
+  its session's end. That nothing but a PUBLISH or a SUBSCRIBE adds to a backlog, so that a
+  delivered message doesn't come back.
+- That a client's own packets don't cut its sleep short after the first 30 s, or make it count as
+  connected or disconnected, unless it asks for that.
+- That a connected client gets its whole keep-alive before it's lost, and that a lost or
+  disconnected client's backlog is kept for its 7 days.
+- That a SUBSCRIBE takes effect, and that a copy of the client's clean CONNECT doesn't undo it.
 - That a retained message replaces all that it should, and which messages fit among the 500.
 - That a SUBSCRIBE brings every setpoint that it should, in order, at the right QoS and with the
   retain flag. That the record of what a session was sent is right, so that nothing comes twice.
 - That a retained QoS 0 PUBLISH becomes current, and that data from before retained messages opens.
-- That the record of each client's silence is right. That a forgotten client's subscriptions and
-  backlog go, and that the swap is logged.
+- That a forgotten client's subscriptions and backlog go, and that the swap is logged.
 - That a late copy is still doubted if it had to wait for a stalled gateway.
 - That a wake ends with its PINGRESP or after five tries, and that a late CONNECT or DISCONNECT
   leaves a sleeper's backlog alone.
