@@ -70,3 +70,81 @@ read late got 256 of 500 at QoS 0. One full backlog stops a topic for everyone, 
 client can use up the topic names for good.
 
 Not tried: the 7 days, a PUBLISH that reaches a node after its PUBREL, and the scripts in slow/.
+
+## 2027-01-07, at dbc99d3
+
+This looked where the review above didn't, and its two bugs are still open. All of it was seen on
+the built program, over UDP, apart from the 7 days.
+
+**Tried, with nothing wrong:** the three scripts in slow/; the 7 days, on the real main with a
+simulated clock; README.md's examples; a save that fails and recovers on a quiet, full gateway; 30
+QoS 2 messages to 1,999 active subscribers (10 s, all in order and once); 1,600 publishes to 1,999
+departed jobs (54 ms each once they're full); ids that are prefixes of each other or hold a zero
+byte; listening on every interface; a second gateway on the same port.
+
+### Bugs, worst first
+
+**1. One failed save at the end of a busy spell loses a punctual node, and its setpoint.**
+- Input: 1,500 sleepers subscribe to `t1` at QoS 2. `node`, with a clean session, subscribes to `t2`
+  at QoS 2 and sleeps for 2 s at a time. These are sent without waiting: 340 QoS 1 publishes of 512
+  bytes on `t1`, `node`'s ping, 21 on `t2` at QoS 2, and 16 more on `t1`. `node` gets its PINGRESP
+  about 6 s later, and 21 gets its PUBREC. The burst's last save fails, and then the disk works
+  again. (The file size limit was set to 1 at the PINGRESP, with SIGXFSZ ignored, and lifted at
+  "couldn't save a change".) `node` pings 2 s after its PINGRESP.
+- Right: 21. SPEC.md says that the gateway "never gives up early", and NOTES.md that after a failed
+  save "every client gets its full time again".
+- Seen, 4 times of 4: **0.3 to 0.4 s after the PINGRESP,** `"node" is lost: it overslept its 2 s`.
+  Its ping got DISCONNECT, and the acknowledged 21 was gone with its session.
+- It also happened with a sound disk, when `STET_MEMORY=512M` ran out and 60 publishes followed.
+  With no failed save, `node` got 21.
+
+**2. Once memory is full, sleepers can't collect their setpoints, so it stays full.**
+- Input: `STET_MEMORY=1G`, which is more than README.md's "about 800 MB". 1,999 nodes subscribe to
+  `#` at QoS 2 and sleep. `grower` publishes 512 bytes at a time at QoS 1, on a 255-byte name, and
+  retries when it gets no answer. The 421st gets none in six tries. Then 20 nodes wake, one by one.
+- Right: each gets its 420 acknowledged setpoints, as SPEC.md says, which would free the memory.
+  By rule 4, `grower` is also told that there's no room.
+- Seen: each got a REGISTER and sent its REGACK, and **none got a setpoint or a PINGRESP,** over
+  two minutes. The log said "memory is full, so nothing was saved". After a restart, nodes were
+  served. `grower` never got "congestion".
+- It's the same with the name `bay/x`, at 256M and 512M. A node that needed no REGISTER was served.
+
+**3. A late CONNECT can end a sleep at the node's next wake, with nothing else late.**
+- Input: `node` subscribes to `t1` at QoS 2 and sleeps for an hour, and a copy of its CONNECT
+  arrives at once. 35 s later it wakes and publishes a reading, as a sleeper may. It gets a PUBACK
+  and a PINGREQ, and answers that. It pings with its id, gets PINGRESP and sleeps. `grower`
+  publishes 21 at QoS 0, and `node` pings again.
+- Right: 21 at that ping, by rule 5. NOTES.md says that a CONNECT that's under 30 s late can't end a
+  sleep, and excepts only "a late PINGRESP".
+- Seen: 21 was sent while `node` slept, and its ping got just a PINGRESP.
+- A node that wakes with a plain ping is asked too. After it answered, a QoS 2 22 was sent while it
+  slept, and **its next ping got PINGRESP with 22 still waiting.**
+- This needs a node that answers any PINGREQ while its radio is on. NOTES.md's other rules describe
+  the asking, but its limits don't give this result.
+
+### For the owner to decide
+- **Should a sleep count from the gateway's answer?** The gateway was frozen for 7 s while it worked
+  on a ping and 15 publishes. It then sent the PINGRESP, and within 0.6 s logged the node as having
+  overslept its 4 s. No save failed. NOTES.md counts from when the packet is read, but a node
+  starts to sleep when it's answered.
+- **Scripts that use a new id each time from one port can give a dose twice.** `job1` published
+  `dose` at QoS 2 with id 1, finished and left. `job2` connected from the same port, and a copy of
+  that PUBLISH arrived. The node got `dose` twice, and never got `job2`'s acknowledged id 1.
+  NOTES.md says that nodes have to keep their addresses to themselves, but README.md's advice to
+  such scripts doesn't mention it.
+- **A CONNECT that a ping overtakes ends a sleep.** 32 s into an hour's sleep, a node's ping was
+  answered, and then a CONNECT arrived, as if the node had given up on it and pinged. The node was
+  lost by its 2 s keep-alive. NOTES.md's limits say that a CONNECT under 30 s late can't end a
+  sleep, but its other rules only promise that for 30 s after the announcement.
+- **A node with no room for one more topic gets nothing more, and stops its topics for everyone.**
+  It answered each REGISTER with "congestion". The 499 messages behind that one waited, the next
+  publish was refused, and nothing was logged. It pings on time, so it's never lost.
+- **After a restart, an active subscriber with no keep-alive is sent nothing until it speaks,** and
+  it has no reason to. The 501st publish on its topic was refused. By NOTES.md, it isn't lost for
+  27 hours.
+
+One more stated limit can hurt. A repeated ping gets a second copy of a QoS 2 PUBLISH at once, and
+the PUBREL follows as soon as the first is answered. So a moment's reordering is enough for that
+copy to reach the node after its PUBREL, when it would look new.
+
+Not tried: a disk that's really full, a real power cut, and anyone else's MQTT-SN client.
