@@ -264,6 +264,48 @@ test "a node isn't lost because the gateway was frozen when it pinged" {
   })
 }
 
+// ## An answer that's waiting to be saved
+
+fn next_packet(client: Str) -> Packet? { packet.decode(write_bytes(client, [], 2m).bytes()) }
+
+// Has the disk take this long over each change. What's posted next waits behind the first, and is
+// then read in one go.
+fn begin_busy_spell(delay: Duration) {
+  set_disk_fault(:slow(delay))
+  post("controller", :register(0, 2, "bay/vent"))
+  wait(100ms)
+}
+
+// Fills a batch that has this many datagrams so far, and gives the next one something to save.
+fn post_another_batch(so_far: Int) {
+  for _ in so_far..16 { post("stranger", :pingreq("")) }
+  post("controller", :register(0, 3, "bay/light"))
+}
+
+test "a failed save at the end of a busy spell doesn't lose a punctual node" {
+  with_server(() => {
+    start_controller("controller")
+    expect send("node", connect("node", is_clean: true)) == :connack(:accepted)
+    expect send("node", subscribe_to_heat()) == :suback(:exactly_once, registered())
+    expect send("node", :disconnect(2)) == :disconnect(none)
+
+    since = checkpoint()
+    begin_busy_spell(4s)
+    post("node", :pingreq("node"))
+    post("controller", once(7, "21"))
+    post_another_batch(so_far: 2)
+    wait(5s)
+    set_disk_fault(:full)  // The ping's batch has been written, and is being synced.
+    expect next_packet("node") == :pingresp
+    wait(100ms)
+    set_disk_fault(:ok)
+
+    wait(1_900ms)
+    expect since.was_logged("couldn't save") and not since.was_logged("is lost")
+    expect collect() == ["21"]
+  })
+}
+
 // ## A gateway that's never idle
 
 // Each change takes a second to save. A client sends a burst, and then 16 packets a second, which
