@@ -306,6 +306,50 @@ test "a failed save at the end of a busy spell doesn't lose a punctual node" {
   })
 }
 
+// What a node sends, and is then sent to sleep for.
+type LastWord = announcement | ping | acknowledgment
+
+// What comes right after that packet's batch.
+type Sequel = nothing | slow_save | failed_save
+
+test "however long its answer takes, a node has its whole sleep from then, and is then lost" {
+  set_time_limit(120s)
+  (last_word, sequel, delay) = (each(LastWord.all), each(Sequel.all), each(2s, 4s, 40s))
+  with_sleeper(2, () => {
+    if last_word is :acknowledgment {
+      expect send("controller", once(7, "21")) == :pubrec(7)
+      expect send("node", :pingreq("node")) == once(1, "21")
+      expect send("node", :pubrec(1)) == :pubrel(1)
+    }
+
+    since = checkpoint()
+    begin_busy_spell(delay)
+    (request, answer) = match last_word {
+      :announcement => (Packet.disconnect(2), Packet.disconnect(none))
+      :ping => (Packet.pingreq("node"), Packet.pingresp)
+      :acknowledgment => (Packet.pubcomp(1), Packet.pingresp)
+    }
+
+    post("node", request)
+    post("controller", :register(0, 4, "bay/mist"))  // so that the batch has something to save
+    if sequel is not :nothing { post_another_batch(so_far: 2) }
+    wait(delay)
+    if sequel is not :slow_save {
+      set_disk_fault(if sequel is :nothing { :ok } else { :full })
+    }
+
+    expect next_packet("node") == answer
+    wait(100ms)
+    set_disk_fault(:ok)
+
+    wait(1_900ms)
+    expect since.was_logged("couldn't save") == (sequel is :failed_save)
+    expect not since.was_logged("is lost")
+    wait(if sequel is :slow_save { delay + 2s } else { 2s })
+    expect since.was_logged("is lost: it overslept its 2 s")
+  })
+}
+
 // ## A gateway that's never idle
 
 // Each change takes a second to save. A client sends a burst, and then 16 packets a second, which
