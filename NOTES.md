@@ -11,7 +11,8 @@
    holds for it count as accepted at that SUBSCRIBE.
 2. A QoS 2 message never takes effect twice, whichever acknowledgments vanish and whenever a node
    dozes off. But a new session is given the current setpoints afresh.
-3. My node is never given up for lost before the sleep that it announced is over.
+3. My node is never given up for lost before the sleep that it announced is over, counting from the
+   DISCONNECT or PINGRESP that sent it to sleep, however slow or faulty the disk is.
 4. A setpoint that the gateway acknowledged is kept for every subscriber that isn't lost or
    disconnected, even through a power cut, unless it's replaced as rule 7 allows. If there's no room,
    my controller is told so. Only the node itself can throw it away, by refusing it or by asking for
@@ -27,9 +28,6 @@
 10. There are never more than 2,000 sessions.
 11. A client is only forgotten to make room when the gateway is full and a new client is accepted in
     its place, one for one.
-
-A sleep counts from when the gateway reads the DISCONNECT that announces it, and again from each
-later packet.
 
 ### Their limits
 The owner has settled these.
@@ -113,8 +111,9 @@ The owner has settled these.
     applies to it. What it published stays. The swap is saved before the CONNACK, and logged.
 - A client is recognized by its address and port. Only a CONNECT, or a sleeper's ping that gives its
   id, moves it to another.
-- Any packet from a sleeper starts its time again, unless it's a CONNECT that isn't accepted. It may
-  publish or subscribe without connecting. Any ping wakes it.
+- Any packet from a client starts its time again, unless it's a CONNECT that isn't accepted. That
+  time counts from when the packet has been saved and answered.
+- A sleeper may publish or subscribe without connecting. Any ping wakes it.
 - A ping that gives a client's id is answered once its backlog is empty, even if it's active.
 - A DISCONNECT with a duration of 0 is an ordinary one. A keep-alive of 0 counts as 65,535 s.
 - For 30 s after a node announces a sleep, or the gateway restarts, a CONNECT or a DISCONNECT from

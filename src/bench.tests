@@ -41,6 +41,7 @@ pub fn Bench.wait(edit self, time: Duration) {
 }
 
 fn Bench.collect(edit self, turn: Turn) {
+  gateway.count_from_answers(edit @state, turn.answered, @now)
   for notice in turn.notices { @log.push(notice.unquoted()) }
   for datagram in turn.outgoing {
     expect @reachable.has(datagram.address)

@@ -99,6 +99,7 @@ pub fn receive(edit state: State, edit turn: Turn, from: Address, packet: Packet
   client =
     sessions.identify(edit state, from, packet) else return turn_away(edit turn, from, packet)
   state.extend_deadline(client, turn.now)
+  turn.answered.add(client)
   state.edit_link(client, link => {
     link.is_reachable = true
     link.silent_since = turn.now
@@ -166,6 +167,19 @@ pub fn restart_timers(edit state: State, now: Duration) {
 
   for client in state.sessions.all().keys() { state.extend_deadline(client, now) }
   publishing.restart_timers(edit state, now)
+}
+
+// A node can't start to sleep until it's answered, and a turn's answers wait for the disk. So call
+// this once they've been sent, and before the timers run.
+pub fn count_from_answers(edit state: State, answered: Set<ClientId>, now: Duration) {
+  claim every client in answered { has_whole_sleep(state, client, now) }
+  claim every client: ClientId { stays_on_guard(state, old state, client, now) }
+  claim identical(state, State { ..old state, links: state.links })
+  claim stays_in_step(state, old state)
+
+  for client in answered {
+    if state.sessions.has(client) { state.extend_deadline(client, now) }
+  }
 }
 
 // Does whatever has come due.

@@ -266,7 +266,7 @@ test "a node isn't lost because the gateway was frozen when it pinged" {
 
 // ## An answer that's waiting to be saved
 
-fn next_packet(client: Str) -> Packet? { packet.decode(write_bytes(client, [], 2m).bytes()) }
+fn next_packet(client: Str) -> Packet? { packet.decode(write_bytes(client, [], 10m).bytes()) }
 
 // Has the disk take this long over each change. What's posted next waits behind the first, and is
 // then read in one go.
@@ -323,7 +323,7 @@ test "however long its answer takes, a node has its whole sleep from then, and i
     }
 
     since = checkpoint()
-    begin_busy_spell(delay)
+    begin_busy_spell(1s)
     (request, answer) = match last_word {
       :announcement => (Packet.disconnect(2), Packet.disconnect(none))
       :ping => (Packet.pingreq("node"), Packet.pingresp)
@@ -333,7 +333,8 @@ test "however long its answer takes, a node has its whole sleep from then, and i
     post("node", request)
     post("controller", :register(0, 4, "bay/mist"))  // so that the batch has something to save
     if sequel is not :nothing { post_another_batch(so_far: 2) }
-    wait(delay)
+    set_disk_fault(:slow(delay))
+    wait(1_500ms)  // The node's batch is now being synced.
     if sequel is not :slow_save {
       set_disk_fault(if sequel is :nothing { :ok } else { :full })
     }

@@ -16,6 +16,8 @@ pub type Turn {
   pub notices: List<LogLine> = [],
   // The clients that may have something new to be sent, once the current packet has its reply.
   pub to_serve: Set<ClientId> = Set(),
+  // The clients that may be waiting for this turn's datagrams before they start to sleep.
+  pub answered: Set<ClientId> = Set(),
 }
   claim @arrived_after <= @now
 
@@ -41,6 +43,7 @@ pub fn Turn.deliver(edit self, state: State, client: ClientId, take packet: Pack
   proved require if state.is_in_step() { comes_next(state, client, packet) }
 
   address = state.session(client).address else panic("a client that's listening has an address")
+  if packet is :pingresp { @answered.add(client) }
   @outgoing.push(Datagram { address, packet })
 }
 

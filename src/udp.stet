@@ -7,7 +7,7 @@ import ./gateway
 import ./packet
 import ./promises { stays_in_step }
 import ./sessions
-import ./state { Address, State, database }
+import ./state { Address, ClientId, State, database }
 import ./turn { Datagram, Turn }
 
 const max_datagram_size = 65_535
@@ -26,6 +26,7 @@ type Server {
   // nothing is sent to a client until it has been heard from.
   peers: Map<Address, net.Peer> = Map(),
   may_have_missed_pings: Bool = true,
+  answered: Set<ClientId> = Set(),  // by the last turn
   done_through: Duration = 0s,  // Every datagram that had arrived by this time has had its turn.
 }
 
@@ -35,6 +36,14 @@ data Arrivals {
 }
 
 type Work = batch(List<Datagram>) | timers
+
+// The clients whose time starts again before a turn does its work.
+data Handover {
+  // All that earlier turns sent had gone by this time. The timers' own time may be well before it.
+  at: Duration,
+  answered: Set<ClientId>,
+  may_have_missed_pings: Bool,  // Then it's everyone.
+}
 
 data SocketFailed {}
 
@@ -63,9 +72,15 @@ fn Server.run_round(edit self) {
 }
 
 fn Server.run(edit self, work: Work, now: Duration) {
+  handover = Handover {
+    at: @now(),
+    answered: @answered,
+    may_have_missed_pings: @may_have_missed_pings,
+  }
+
   turn = tasks.isolated(
     limits: tasks.request_limits,
-    () => apply(work, Turn(now, arrived_after: @done_through), @may_have_missed_pings),
+    () => apply(work, Turn(now, arrived_after: @done_through), handover),
   ) catch e {
     // Nothing is acknowledged, so the clients will send these again.
     if not tasks.is_canceled() { Log.line("couldn't save a change: {e}") }
@@ -74,22 +89,21 @@ fn Server.run(edit self, work: Work, now: Duration) {
   }
 
   @may_have_missed_pings = false
+  @answered = turn.answered
   for notice in turn.notices { Log.line(notice) }
   for datagram in turn.outgoing { @send(datagram) }
 }
 
-fn apply(work: Work, turn: Turn, may_have_missed_pings: Bool) -> Turn {
-  database.change(
-    rules.no_caller(),
-    (state, _) => take_turn(edit state, work, turn, may_have_missed_pings),
-  )
+fn apply(work: Work, turn: Turn, handover: Handover) -> Turn {
+  database.change(rules.no_caller(), (state, _) => take_turn(edit state, work, turn, handover))
 }
 
-fn take_turn(edit state: State, work: Work, take turn: Turn, may_have_missed_pings: Bool) -> Turn {
+fn take_turn(edit state: State, work: Work, take turn: Turn, handover: Handover) -> Turn {
   claim before gateway.run_timers(_, _) { work is :timers }
   claim stays_in_step(state, old state)
 
-  if may_have_missed_pings { gateway.restart_timers(edit state, turn.now) }
+  if handover.may_have_missed_pings { gateway.restart_timers(edit state, handover.at) }
+  gateway.count_from_answers(edit state, handover.answered, handover.at)
   match work {
     :batch(datagrams) => for datagram in datagrams {
       gateway.receive(edit state, edit turn, datagram.address, datagram.packet)
