@@ -312,6 +312,30 @@ test "a node that has had its CONNACK is served, even if the gateway restarts be
   expect gateway.send("node", :pingresp) == [held_setpoint()]
 }
 
+// ## A CONNECT that's kept waiting
+
+test "a sleeper that sends a clean CONNECT each second is accepted, and is never lost" {
+  var gateway = Bench {}
+  gateway.join("node", is_clean: true)
+  gateway.sleep("node", 5)
+  gateway.wait(5s)
+  while gateway.send("node", bench.connect("node", is_clean: true)) == [] { gateway.wait(1s) }
+  expect gateway.log == []
+  expect gateway.now == 30s and gateway.state.session("node").presence == :active(600)
+}
+
+test "a sleeper that sends just one is still lost" {
+  var gateway = Bench {}
+  gateway.join("node", is_clean: true)
+  gateway.sleep("node", 5)
+  gateway.wait(5s)
+  expect gateway.send("node", bench.connect("node", is_clean: true)) == []
+  gateway.wait(39s)
+  expect gateway.log == [`"node" is lost: it overslept its 5 s`]
+}
+
+// ## Restarts
+
 type Move = connect | sleep | ping | wake | answer | leave
 
 table packet_for(move: Move) -> Packet {
