@@ -75,6 +75,9 @@ pub fn Bench.restart(edit self) {
   gateway.restart_timers(edit @state, @now)
 }
 
+// Does what the gateway does after a change that it couldn't save.
+pub fn Bench.fail_to_save(edit self) { gateway.restart_timers(edit @state, @now) }
+
 pub fn Bench.read(edit self, address: Str) -> List<Packet> {
   packets = @unread.filter(each => each.address == address).map(each => each.packet)
   @unread.retain(each => each.address != address)

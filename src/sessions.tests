@@ -334,6 +334,40 @@ test "a sleeper that sends just one is still lost" {
   expect gateway.log == [`"node" is lost: it overslept its 5 s`]
 }
 
+type Seconds = u16 where 1 <= it <= 40
+type RetrySeconds = Int where 1 <= it <= 12
+
+// What else may start its time again while it waits.
+type Meanwhile = nothing | ping | failed_save
+
+test "no client that asks to connect in time, and goes on asking, is lost" (
+  is_asleep: Bool,
+  seconds: Seconds,
+  begins_after: Seconds,
+  interval: RetrySeconds,
+  meanwhile: Meanwhile,
+) {
+  var gateway = Bench {}
+  request = bench.connect("node", is_clean: true, keep_alive: seconds)
+  expect gateway.send("node", request) == [:connack(:accepted)]
+  _ = gateway.subscribe("node", "t1", :exactly_once)
+  if is_asleep { gateway.sleep("node", seconds) }
+  gateway.wait(Duration.from_seconds(min(begins_after, seconds)))
+
+  while gateway.send("node", request) != [:connack(:accepted)] {
+    expect gateway.now < 30s
+    match meanwhile {
+      :nothing => {}
+      :ping => expect gateway.send("node", :pingreq("")) == [:pingresp]
+      :failed_save => gateway.fail_to_save()
+    }
+
+    gateway.wait(1s * interval)
+  }
+
+  expect gateway.log == []
+}
+
 // ## Restarts
 
 type Move = connect | sleep | ping | wake | answer | leave
