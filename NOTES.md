@@ -111,8 +111,10 @@ The owner has settled these.
     applies to it. What it published stays. The swap is saved before the CONNACK, and logged.
 - A client is recognized by its address and port. Only a CONNECT, or a sleeper's ping that gives its
   id, moves it to another.
-- Any packet from a client starts its time again, unless it's a CONNECT that isn't accepted. That
-  time counts from when the packet has been saved and answered.
+- Any packet from a client starts its time again, unless it's a CONNECT that's refused. That time
+  counts from when the packet has been saved and answered.
+- A client whose clean CONNECT is kept waiting isn't lost until at least 12 s after the wait is over,
+  which is 42 s after it announced its sleep or began its session. A restart forgets that it asked.
 - A sleeper may publish or subscribe without connecting. Any ping wakes it.
 - A ping that gives a client's id is answered once its backlog is empty, even if it's active.
 - A DISCONNECT with a duration of 0 is an ordinary one. A keep-alive of 0 counts as 65,535 s.

@@ -11,6 +11,9 @@ const retention = 24h * 7
 // How long the network is assumed to be able to delay a datagram.
 pub const max_delay = 30s
 
+// How long a client that has been kept waiting has for its next try, once that would be accepted.
+const time_to_retry = 12s
+
 // What a client last said that it would do. One that has been lost is away.
 pub type Presence = active(keep_alive_seconds: u16) | asleep(seconds: u16) | away
 
@@ -41,6 +44,8 @@ pub type Link {
   // Until this time, a packet may arrive that the client sent before it began its session, or
   // announced its sleep.
   pub readonly doubt_until: Duration,
+  // Its CONNECT has been kept waiting, so however short its own time is, it isn't lost before this.
+  pub readonly spared_until: Duration = 0s,
   // When its last packet was read. Until there has been one, it's when the gateway started.
   pub silent_since: Duration = 0s,
 }
@@ -63,7 +68,7 @@ pub fn Link.extend(edit self, now: Duration, presence: Presence) {
   // **Never early.** A sleeper isn't overdue until it has had all of its sleep, and half as much
   // again.
   claim if presence is :asleep(seconds) {
-    @give_up_at == now + Duration.from_ms(Int(seconds) * 1_500)
+    @give_up_at == max(now + Duration.from_ms(Int(seconds) * 1_500), @spared_until)
   }
 
   claim if presence is :asleep(seconds) {
@@ -72,7 +77,13 @@ pub fn Link.extend(edit self, now: Duration, presence: Presence) {
     }
   }
 
-  @give_up_at = now + presence.patience()
+  @give_up_at = max(now + presence.patience(), @spared_until)
+}
+
+// Call this when a CONNECT gets no answer because it may be a late copy.
+pub fn Link.keep_waiting(edit self, now: Duration, presence: Presence) {
+  @spared_until = max(now, @doubt_until) + time_to_retry
+  @extend(now, presence)
 }
 
 // A node isn't overdue while it's being sent its backlog, since its sleep only starts afterward.

@@ -94,6 +94,19 @@ pub spec fn has_begun_sleep(state: State, client: ClientId, seconds: u16, now: D
     and state.links.row(client)?.doubt_until == now + 30s
 }
 
+// Only this client's deadline has changed. It has its whole sleep again, and outlasts the doubt by
+// long enough to try again.
+pub spec fn is_kept_waiting(after: State, before: State, client: ClientId, now: Duration) -> Bool {
+  identical(after, State { ..before, links: after.links })
+    and after.links.differs_only_at(before.links, client)
+    and has_whole_sleep(after, client, now)
+    and before.links.row(client) is some(was)
+    and after.links.row(client) is some(link)
+    and link.is_awake == was.is_awake
+    and link.doubt_until == was.doubt_until
+    and link.give_up_at >= max(now, was.doubt_until) + 12s
+}
+
 // ## Backlogs
 
 // A message that was held still is. One at QoS 0 goes as it's sent, so it's only safe while its

@@ -26,6 +26,9 @@ pub fn connect(edit state: State, edit turn: Turn, from: Address, request: Conne
       and if (old state).sessions.row(client)?.address == from {
         promises.keeps_fresh_sleep(state, old state, client, turn.arrived_after)
       }
+  } else if result is none {
+    ClientId.of(request.client) is some(client)
+      and promises.is_kept_waiting(state, old state, client, turn.now)
   } else {
     identical(state, old state)
   }
@@ -49,6 +52,8 @@ pub fn connect(edit state: State, edit turn: Turn, from: Address, request: Conne
 
     // A CONNACK would say that the session was dropped. A real CONNECT will be sent again later.
     if request.is_clean and (asleep_for is not none or has_fresh_session(state, turn, client)) {
+      presence = state.session(client).presence
+      state.edit_link(client, link => link.keep_waiting(turn.now, presence))
       return none
     }
 
