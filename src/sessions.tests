@@ -1,4 +1,5 @@
 import ./bench { Bench, greenhouse, setpoint }
+import ./packet { Publish }
 
 test "a client is served from its CONNECT to its DISCONNECT" {
   var gateway = Bench {}
@@ -310,6 +311,36 @@ test "a node that has had its CONNACK is served, even if the gateway restarts be
   expect gateway.send("node", bench.connect("node")) == asking
   gateway.restart()
   expect gateway.send("node", :pingresp) == [held_setpoint()]
+}
+
+// ## A PINGREQ that asks if a node is connected
+
+// Sends a packet from a node that answers any PINGREQ, and returns all that it's sent.
+fn Bench.speak(edit self, request: Packet) -> List<Packet> {
+  replies = @send("node", request)
+  if replies.has(:pingreq("")) { replies + @send("node", :pingresp) } else { replies }
+}
+
+fn reading() -> Publish {
+  Publish { ..setpoint(5, :at_least_once, "19"), topic: :short(['r', '1']) }
+}
+
+test "a node that wakes 35 s after a late CONNECT isn't asked, and stays a sleeper" {
+  var gateway = greenhouse(:exactly_once)
+  gateway.sleep("node")
+  expect gateway.send("node", bench.connect("node")) == asking
+  gateway.wait(35s)
+  if each(true, false) {
+    expect gateway.speak(:publish(reading())) == [reading().puback(:accepted)]
+    expect gateway.speak(:pingreq("node")) == [:pingresp]
+  } else {
+    expect gateway.speak(:pingreq("")) == [:pingresp]
+  }
+
+  held = Packet.publish(setpoint(0, :at_most_once, "21"))
+  gateway.post("controller", held)
+  expect gateway.read("node") == []
+  expect gateway.speak(:pingreq("node")) == [held, :pingresp]
 }
 
 // ## A CONNECT that's kept waiting
