@@ -343,6 +343,62 @@ test "a node that wakes 35 s after a late CONNECT isn't asked, and stays a sleep
   expect gateway.speak(:pingreq("node")) == [held, :pingresp]
 }
 
+type Event =
+  | late_connect
+  | pause(Seconds)
+  | stall(Seconds)  // Time passes, but the timers don't get to run.
+  | restart
+  | failed_save
+  | speak(Packet)
+  | publish
+  | plain_ping
+  | stray_answer
+
+test "a node that's silent for 30 s after each late CONNECT is never taken for connected" (
+  events: List<Event>,
+) {
+  var gateway = greenhouse(:exactly_once)
+  gateway.sleep("node", 0xffff)
+  var silent_until = 0s, has_timer_run = true
+  for event in [Event.late_connect] + events {
+    request: Packet = match event {
+      :late_connect if gateway.now < 30s => {
+        gateway.post("node", bench.connect("node"))
+        (silent_until, has_timer_run) = (gateway.now + 30s, false)
+        gateway.unread.clear()
+        continue
+      }
+      :pause(seconds) => {
+        gateway.wait(Duration.from_seconds(seconds))
+        has_timer_run = gateway.now >= silent_until
+        continue
+      }
+      :stall(seconds) => {
+        gateway.now += Duration.from_seconds(seconds)
+        continue
+      }
+      :restart => {
+        gateway.restart()
+        if not has_timer_run { silent_until = gateway.now + 30s }
+        continue
+      }
+      :failed_save => {
+        gateway.fail_to_save()
+        continue
+      }
+      :late_connect | :speak(:connect(_) | :disconnect(_)) => continue
+      :speak(packet) => packet
+      :publish => :publish(reading())
+      :plain_ping => :pingreq("")
+      :stray_answer => :pingresp
+    }
+
+    if gateway.now < silent_until { continue }
+    expect not gateway.speak(request).has(:pingreq(""))
+    expect gateway.state.session("node").presence == :asleep(0xffff)
+  }
+}
+
 // ## A CONNECT that's kept waiting
 
 test "a sleeper that sends a clean CONNECT each second is accepted, and is never lost" {
