@@ -40,8 +40,9 @@ The owner has settled these.
   it's under 30 s late and the node hasn't changed its address meanwhile. Nor can a copy of a clean
   CONNECT wipe the session that it began, in that session's first 30 s. The ones below can't be told
   from real ones, so they're believed, and rules 2 to 5 and 8 hold only that far:
-  - A late ping wakes a node for up to five tries, and a late PINGRESP after a late CONNECT makes it
-    active. It may then be sent setpoints while asleep, and those at QoS 0 are gone.
+  - A late ping wakes a node for up to five tries. Any PINGRESP within 30 s of a late CONNECT makes
+    it active, whether that's late too or the node has woken and been asked. It may then be sent
+    setpoints while asleep, and those at QoS 0 are gone.
   - Any other late CONNECT or DISCONNECT counts if its client is active or already lost. If that
     ends a clean session, or a clean CONNECT reaches a lasting one, the subscriptions, the backlog,
     the unreleased QoS 2 ids and the record of which current setpoints were sent go too.
@@ -123,8 +124,9 @@ The owner has settled these.
   - Such a DISCONNECT is answered, but leaves it asleep, for the longer of the two durations.
   - Such a clean CONNECT gets no answer. If it's real, a later retry is accepted.
   - Any other such CONNECT gets a CONNACK and a PINGREQ, and the node counts as asleep until it
-    sends the PINGRESP. It's asked again at each packet, until it says that it's asleep. Either way
-    it's allowed the longer of its sleep and its keep-alive.
+    sends the PINGRESP. For 30 s it's asked again at each packet, unless it says that it's asleep.
+    After that a PINGRESP does nothing, and it gets its setpoints at its pings. Either way it's
+    allowed the longer of its sleep and its keep-alive.
 - For 30 s after a clean session begins, or the gateway restarts, another clean CONNECT from its
   address gets no answer if the session has a subscription, a held message or an unreleased QoS 2
   id, or has been sent a setpoint that's still current. If it's real, a later retry is accepted.

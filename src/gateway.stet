@@ -129,7 +129,7 @@ pub fn receive(edit state: State, edit turn: Turn, from: Address, packet: Packet
   }
 
   if state.sessions.has(client) {
-    if state.session(client).is_being_asked { turn.reply(from, :pingreq("")) }
+    if sessions.is_being_asked(state, turn.now, client) { turn.reply(from, :pingreq("")) }
     turn.to_serve.add(client)
   }
 
@@ -199,6 +199,7 @@ pub fn run_timers(edit state: State, edit turn: Turn) {
     invariant stays_in_step(state, old state)
 
     link = state.link(client)
+    if not link.may_ask(turn.now) { sessions.stop_asking(edit state, client) }
     if link.is_overdue(turn.now) {
       if give_ups == max_give_ups_per_turn { continue }
       give_ups += 1
@@ -291,7 +292,7 @@ fn answer(edit state: State, edit turn: Turn, client: ClientId, packet: Packet) 
       none
     }
     :pingresp => {
-      sessions.confirm(edit state, client)
+      sessions.confirm(edit state, turn.now, client)
       none
     }
     :connect(_) | :connack(_) | :suback(_, _) | :unsuback(_) => none

@@ -44,6 +44,8 @@ pub type Link {
   // Until this time, a packet may arrive that the client sent before it began its session, or
   // announced its sleep.
   pub readonly doubt_until: Duration,
+  // If the client is being asked whether it has really connected, that ends at this time.
+  pub readonly asking_until: Duration?,
   // Its CONNECT has been kept waiting, so however short its own time is, it isn't lost before this.
   pub readonly spared_until: Duration = 0s,
   // When its last packet was read. Until there has been one, it's when the gateway started.
@@ -52,7 +54,11 @@ pub type Link {
 
 // After a restart, any client may have only just connected, or announced its sleep.
 pub fn Link.new(now: Duration, presence: Presence) -> Link {
-  Link { give_up_at: now + presence.patience(), doubt_until: now + max_delay }
+  Link {
+    give_up_at: now + presence.patience(),
+    doubt_until: now + max_delay,
+    asking_until: now + max_delay,
+  }
 }
 
 pub spec fn Link.differs_only_in_silence(self, other: Link) -> Bool {
@@ -60,6 +66,12 @@ pub spec fn Link.differs_only_in_silence(self, other: Link) -> Bool {
 }
 
 pub fn Link.start_doubting(edit self, now: Duration) { @doubt_until = now + max_delay }
+
+pub fn Link.start_asking(edit self, now: Duration) { @asking_until = now + max_delay }
+
+pub fn Link.stop_asking(edit self) { @asking_until = none }
+
+pub fn Link.may_ask(self, now: Duration) -> Bool { @asking_until is some(time) and now < time }
 
 // ## Giving up
 
@@ -95,7 +107,7 @@ pub fn Link.is_overdue(self, now: Duration) -> Bool {
 
 // Nothing comes due for this client before this time.
 pub fn Link.next_timer(self) -> Duration {
-  if @retry_at is some(time) and time < @give_up_at { time } else { @give_up_at }
+  min(@give_up_at, min(@retry_at else forever, @asking_until else forever))
 }
 
 // ## Waking and retrying

@@ -58,7 +58,7 @@ pub fn connect(edit state: State, edit turn: Turn, from: Address, request: Conne
     }
 
     if asleep_for is some(seconds) {
-      connect_in_doubt(edit state, client, request, seconds)
+      connect_in_doubt(edit state, turn.now, client, request, seconds)
       return :accepted
     }
   }
@@ -226,18 +226,40 @@ fn has_fresh_session(state: State, turn: Turn, client: ClientId) -> Bool {
 }
 
 // The node stays asleep until it answers a PINGREQ, as only a connected client does.
-fn connect_in_doubt(edit state: State, client: ClientId, request: Connect, seconds: u16) {
+fn connect_in_doubt(
+  edit state: State,
+  now: Duration,
+  client: ClientId,
+  request: Connect,
+  seconds: u16,
+) {
   state.edit_session(client, session => {
     session.is_clean = false
     session.presence = :asleep(max(seconds, keep_alive_seconds(request.keep_alive)))
     session.is_being_asked = true
   })
+
+  state.edit_link(client, link => link.start_asking(now))
+}
+
+// A sleeper may answer a PINGREQ too when it next wakes, so it's only asked soon after its CONNECT.
+pub fn is_being_asked(state: State, now: Duration, client: ClientId) -> Bool {
+  state.session(client).is_being_asked and state.link(client).may_ask(now)
+}
+
+// Saves that the time for asking is over, so that a restart doesn't begin it again.
+pub fn stop_asking(edit state: State, client: ClientId) {
+  claim promises.harms_nobody(state, old state)
+  claim every each: ClientId { promises.keeps_messages(state, old state, each) }
+
+  state.edit_session(client, session => { session.is_being_asked = false })
+  state.edit_link(client, link => link.stop_asking())
 }
 
 // Acts on a PINGRESP. That could be a late copy too, so the client keeps the longer time.
-pub fn confirm(edit state: State, client: ClientId) {
+pub fn confirm(edit state: State, now: Duration, client: ClientId) {
   :asleep(seconds) = state.session(client).presence else return
-  if not state.session(client).is_being_asked { return }
+  if not is_being_asked(state, now, client) { return }
   state.edit_session(client, session => {
     session.presence = :active(seconds)
     session.is_being_asked = false

@@ -216,12 +216,24 @@ test "a node that really connects so soon is served once it answers a PINGREQ" {
   expect gateway.state.session("node").presence == :away
 }
 
-test "if that PINGREQ is lost, the node has its whole keep-alive, and is asked again" {
+test "if that PINGREQ is lost, the node is asked again for 30 s" {
   var gateway = with_new_sleeper()
-  expect gateway.send("node", bench.connect("node", keep_alive: each(u16(0), 0xffff))) == asking
-  gateway.wait(18h)
+  gateway.wait(20s)
+  expect gateway.send("node", bench.connect("node")) == asking
+  gateway.wait(30s - 1ms)
   expect gateway.send("node", :pingreq("")) == [:pingreq(""), held_setpoint()]
   expect gateway.send("node", :pingresp) == []
+  expect gateway.state.session("node").presence == :active(3_600)
+  expect gateway.send("node", setpoint(1, :at_least_once, "21").puback(:accepted)) == [:pingresp]
+}
+
+test "after that it has its whole keep-alive, and gets its setpoints at its pings" {
+  var gateway = with_new_sleeper()
+  expect gateway.send("node", bench.connect("node", keep_alive: each(u16(0), 0xffff))) == asking
+  gateway.wait(each(30s, 18h))
+  if each(true, false) { gateway.restart() }
+  expect gateway.send("node", :pingresp) == []
+  expect gateway.send("node", :pingreq("")) == [held_setpoint()]
   expect gateway.send("node", setpoint(1, :at_least_once, "21").puback(:accepted)) == [:pingresp]
 }
 
