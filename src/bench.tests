@@ -1,7 +1,7 @@
 // A gateway with no network, disk or clock, for tests. A client's address is the same as its id,
 // unless a test says otherwise. Whatever the test, all that's sent to a sleeper is checked.
 import ./gateway
-import ./packet { Connect, Packet, Publish, Qos }
+import ./packet { Ack, Connect, Packet, Publish, Qos }
 import ./state { State }
 import ./turn { Datagram, Turn }
 
@@ -125,6 +125,30 @@ pub fn setpoint(message_id: u16, qos: Qos, payload: Str, is_repeat: Bool = false
 
 pub fn Bench.sleep(edit self, client: Str, seconds: u16 = 3_600) {
   expect @send(client, :disconnect(seconds)) == [:disconnect(none)]
+}
+
+// Plays a sleeper from its ping to its PINGRESP, and returns the payloads that it's sent.
+pub fn Bench.drain(edit self, client: Str) -> List<Text> {
+  var payloads = List<Text>()
+  var sent = @send(client, :pingreq(client))
+  loop {
+    response: Packet = match sent.remove(0) {
+      :register(topic_id, message_id, _) => :regack(Ack { topic_id, message_id })
+      :publish(message) => {
+        payloads.push(message.payload.utf8_lossy())
+        match message.qos {
+          :at_most_once => continue
+          :at_least_once => message.puback(:accepted)
+          :exactly_once => :pubrec(message.message_id)
+        }
+      }
+      :pubrel(message_id) => :pubcomp(message_id)
+      :pingresp => return payloads
+      other => panic("{client} was sent {other}")
+    }
+
+    sent += @send(client, response)
+  }
 }
 
 // Has the controller publish a setpoint at QoS 1.
