@@ -59,3 +59,96 @@ test "after an invalid topic id, a retry waits for 30 s unless it has a new mess
 
   expect gateway.drain("node") == ["dose"]
 }
+
+// ## Any refusals and any copies
+// The controller gives one dose after another, and has just three message ids.
+
+type Step =
+  | dose(has_new_id: Bool)  // It tries its next dose, or the one that was refused.
+  | block                   // A node with a full backlog subscribes, or unsubscribes.
+  | register
+  | reconnect          // It begins a clean session, where its topic id is invalid.
+  | repeat(which: u8)  // The network delivers a copy of an earlier PUBLISH.
+  | pause
+  | restart
+
+data World {
+  gateway: Bench,
+  message_id: u16 = 1,
+  given: List<Text> = [],
+  is_blocked: Bool = false,
+  requests: u16 = 1,  // how many the blocker has sent
+  sent: List<(Duration, Publish)> = [],
+}
+
+fn World.dose(edit self) {
+  payload = "{@given.size}"
+  request = bench.setpoint(@message_id, :exactly_once, payload)
+  is_first_try = not @sent.any(each => each.1 == request)
+  for _ in 0..7 {
+    @sent.push((@gateway.now, request))
+    replies = @gateway.send("grower", :publish(request))
+    if replies[..] is [:puback(_)] { return }
+    if replies == [:pubrec(@message_id)] {
+      expect @gateway.send("grower", :pubrel(@message_id)) == [:pubcomp(@message_id)]
+      return @given.push(payload)
+    }
+
+    expect replies == [] and not is_first_try
+    @gateway.wait(5s)
+  }
+
+  panic("{request} was never answered")
+}
+
+fn World.take_step(edit self, step: Step) {
+  match step {
+    :dose(has_new_id) => {
+      if has_new_id { @message_id = @message_id % 3 + 1 }
+      @dose()
+    }
+    :block => {
+      (@is_blocked, @requests) = (not @is_blocked, @requests + 1)
+      request: Packet = if @is_blocked {
+        :subscribe(@requests, :exactly_once, :filter("bay/feed"))
+      } else {
+        :unsubscribe(@requests, :filter("bay/feed"))
+      }
+
+      expect @gateway.send("blocker", request).size == 1
+    }
+    :register => expect @gateway.register("grower", "bay/feed") == bench.heat
+    :reconnect => {
+      request = bench.connect("grower", is_clean: true, keep_alive: 0)
+      expect @gateway.send("grower", request) == [:connack(:accepted)]
+    }
+    :repeat(which) => {
+      recent = @sent.filter(each => @gateway.now - each.0 < 30s)
+      if recent.is_empty() { return }
+      _ = @gateway.send("grower", :publish(recent[which % recent.size].1))
+    }
+    :pause => @gateway.wait(10s)
+    :restart => @gateway.restart()
+  }
+}
+
+test "whatever is refused and repeated, a node gets just the doses that were acknowledged, once" (
+  steps: List<Step>,
+) {
+  set_time_limit(120s)
+  var gateway = with_sleeper("bay/feed")
+  gateway.join("blocker")
+  _ = gateway.subscribe("blocker", "t1", :exactly_once)
+  gateway.sleep("blocker")
+  for _ in 0..500 {
+    _ = gateway.send("grower", :publish(Publish { ..on_t1(1, ""), qos: :at_most_once }))
+  }
+
+  _ = gateway.send("grower", bench.connect("grower", keep_alive: 0))
+
+  var world = World { gateway }
+  for step in steps {
+    world.take_step(step)
+    expect world.gateway.backlog("node") == world.given
+  }
+}
