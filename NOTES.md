@@ -10,7 +10,8 @@
 1. My node gets its setpoints in the order that the gateway accepted them. Those that a SUBSCRIBE
    holds for it count as accepted at that SUBSCRIBE.
 2. A QoS 2 message never takes effect twice, whichever acknowledgments vanish and whenever a node
-   dozes off. But a new session is given the current setpoints afresh.
+   dozes off. Nor does one that was refused and then tried again, if its copies come within 30 s of
+   the refusal. But a new session is given the current setpoints afresh.
 3. My node is never given up for lost before the sleep that it announced is over, counting from the
    DISCONNECT or PINGRESP that sent it to sleep, however slow or faulty the disk is.
 4. A setpoint that the gateway acknowledged is kept for every subscriber that isn't lost or
@@ -73,6 +74,9 @@ The owner has settled these.
 - For 30 s after a PUBREL, or the end of a session that never sent it, a PUBLISH from that client
   with the same id, topic and payload gets no answer, even in a new session or with another retain
   flag. If it's really a new message, a later retry is accepted.
+- For 30 s after a QoS 2 PUBLISH is refused, or a restart in that time, none is accepted from that
+  client with the same id, topic and payload, even in a new session. It's refused again if there's
+  still a reason, which starts the 30 s again, and otherwise gets no answer. A new id doesn't wait.
 - A repeated QoS 1 PUBLISH is accepted again as a new message, so a late one can follow a newer
   setpoint, and if it's retained, replace it and become current. QoS 0 messages are held and sent in
   order, but nothing stops the network from losing or reordering them.

@@ -70,9 +70,11 @@ fn Bench.expect_listener(self, datagram: Datagram) {
 pub fn Bench.restart(edit self) {
   @state.links.clear()
   @state.released_until.clear()
+  @state.stamp_timers.clear()
   @woken.clear()
   @reachable.clear()
   gateway.restart_timers(edit @state, @now)
+  gateway.count_from_answers(edit @state, Set(), @now)
 }
 
 // Does what the gateway does after a change that it couldn't save.

@@ -8,6 +8,7 @@ import ./promises {
   stays_on_guard, survives_timers,
 }
 import ./publishing
+import ./recent
 import ./registry
 import ./sessions
 import ./state { Address, ClientId, State }
@@ -170,16 +171,23 @@ pub fn restart_timers(edit state: State, now: Duration) {
 }
 
 // A node can't start to sleep until it's answered, and a turn's answers wait for the disk. So call
-// this once they've been sent, and before the timers run.
+// this once they've been sent, and before the timers run. A refusal's 30 s count from then too.
 pub fn count_from_answers(edit state: State, answered: Set<ClientId>, now: Duration) {
   claim every client in answered { has_whole_sleep(state, client, now) }
   claim every client: ClientId { stays_on_guard(state, old state, client, now) }
-  claim identical(state, State { ..old state, links: state.links })
+  claim identical(state, State {
+    ..old state,
+    links: state.links,
+    stamp_timers: state.stamp_timers,
+  })
+
   claim stays_in_step(state, old state)
 
   for client in answered {
     if state.sessions.has(client) { state.extend_deadline(client, now) }
   }
+
+  recent.start_timer(edit state, now)
 }
 
 // Does whatever has come due.
@@ -192,6 +200,7 @@ pub fn run_timers(edit state: State, edit turn: Turn) {
   claim stays_in_step(state, old state)
 
   publishing.forget_old_releases(edit state, turn.now)
+  recent.forget_old(edit state, turn.now)
   var give_ups = 0
   for client in state.links.all_by(it => it.due).through(turn.now.micros()).keys() {
     invariant every each: ClientId { survives_timers(state, old state, each, turn.now) }

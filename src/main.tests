@@ -163,6 +163,22 @@ test "a late copy of a released message is still ignored after a restart, for ha
   })
 }
 
+test "so is a late copy of a message that was refused" {
+  with_sleeper(3_600, () => {
+    expect send("grower", connect("grower")) == :connack(:accepted)
+    expect send("grower", once(7, "dose"))
+      == setpoint(7, :exactly_once, "dose").puback(:invalid_topic_id)
+    if each(true, false) { power_loss() } else { kill() }
+    start([])
+    expect send("grower", :register(0, 1, "bay/heat")) == :regack(registered())
+    expect send("grower", once(8, "dose")) == :pubrec(8)
+    expect send("grower", once(7, "dose")) is none
+    expect collect() == ["dose"]
+    wait(30s)
+    expect send("grower", once(7, "dose")) == :pubrec(7)
+  })
+}
+
 test "a lost PUBLISH is sent again" {
   with_sleeper(3_600, () => {
     expect send("controller", once(7, "21")) == :pubrec(7)
@@ -348,6 +364,22 @@ test "however long its answer takes, a node has its whole sleep from then, and i
     expect not since.was_logged("is lost")
     wait(if sequel is :slow_save { delay + 2s } else { 2s })
     expect since.was_logged("is lost: it overslept its 2 s")
+  })
+}
+
+test "a refusal's half a minute counts from when it's sent, however long it took to save" {
+  with_sleeper(3_600, () => {
+    expect send("grower", connect("grower")) == :connack(:accepted)
+    set_disk_fault(:slow(20s))
+    post("grower", once(7, "dose"))
+    wait(1s)
+    set_disk_fault(:ok)
+    expect next_packet("grower") is some(:puback(_))
+    expect send("grower", :register(0, 1, "bay/heat")) == :regack(registered())
+    wait(28s)
+    expect send("grower", once(7, "dose")) is none
+    wait(2s)
+    expect send("grower", once(7, "dose")) == :pubrec(7)
   })
 }
 

@@ -5,6 +5,7 @@ import ./inbox { Inbox, Receipt }
 import ./link { max_delay }
 import ./packet { Packet, Publish, Qos, ReturnCode }
 import ./promises
+import ./recent
 import ./registry
 import ./retained
 import ./state { ClientId, Expiry, Mark, Message, Payload, State }
@@ -30,7 +31,17 @@ pub fn publish(edit state: State, edit turn: Turn, client: ClientId, request: Pu
   // again.
   claim if is_repeat(old state, client, request)
       or (request.qos is not :at_most_once and not is_acknowledgment(result)) {
-    identical(state, old state)
+    identical(state, State { ..old state, refused: state.refused, next_stamp: state.next_stamp })
+  }
+
+  // **Refused means refused.** Each refusal of a QoS 2 message is put on record, and no message
+  // that's on record is acknowledged.
+  claim if request.qos is :exactly_once and result is some(:puback(_)) {
+    was_refused(state, client, request)
+  }
+
+  claim if request.qos is :exactly_once and was_refused(old state, client, request) {
+    not is_acknowledgment(result)
   }
 
   // The id is saved with the message, so from now until its PUBREL, a copy is a repeat.
@@ -63,6 +74,10 @@ spec fn is_acknowledgment(reply: Packet?) -> Bool {
 
 spec fn is_repeat(state: State, client: ClientId, request: Publish) -> Bool {
   request.qos is :exactly_once and promises.awaits_release(state, client, request.message_id)
+}
+
+spec fn was_refused(state: State, client: ClientId, request: Publish) -> Bool {
+  state.refused.row((client, request.message_id, digest(request))) is not none
 }
 
 // Each subscriber has one more message, which is this one, and nobody else has any more.
@@ -113,42 +128,61 @@ spec fn has_become_current(
 
 // The message takes effect with its first PUBLISH, which fixes its place in the order.
 fn publish_once(edit state: State, edit turn: Turn, client: ClientId, request: Publish) -> Packet? {
+  receipt = Receipt { message_id: request.message_id, digest: digest(request) }
+  key = (client, receipt.message_id, receipt.digest)
+
+  // This is either a copy that the PUBREL overtook, or a new message that looks just like the last.
+  // Silence suits both. A copy needs no answer, and a new message will be sent again later.
+  if state.released.has(key) { return none }
+
+  accept_once(edit state, edit turn, client, request, receipt) catch refusal {
+    stamp = recent.stamp(edit state)
+    state.refused.put(key, stamp)
+    return request.puback(refusal)
+  }
+}
+
+// Returns the PUBREC, or none if the message has to wait.
+fn accept_once(
+  edit state: State,
+  edit turn: Turn,
+  client: ClientId,
+  request: Publish,
+  receipt: Receipt,
+) -> Packet? fails ReturnCode {
   // **Exactly once.** A message is only accepted under a fresh id, which is then recorded.
   claim before accept(_, _, _, _) {
-    Inbox.admission(message_id: request.message_id) returned :fresh
+    Inbox.admission(message_id: receipt.message_id) returned :fresh
   }
 
   claim after accept(_, _, _, _) returned _ { Inbox.record called }
 
   // This is for the proof of `publish`.
-  claim if request.qos is :exactly_once
-      and is_acknowledgment(result)
-      and not is_repeat(old state, client, request) {
+  claim if succeeds
+      and request.qos is :exactly_once
+      and result is not none
+      and not promises.awaits_release(old state, client, receipt.message_id) {
     has_accepted(state, old state, client, request)
   }
 
-  receipt = Receipt { message_id: request.message_id, digest: digest(request) }
-
-  // This is either a copy that the PUBREL overtook, or a new message that looks just like the last.
-  // Silence suits both. A copy needs no answer, and a new message will be sent again later.
-  if state.released.has((client, receipt.message_id, receipt.digest)) { return none }
+  // A message that was refused may since have been accepted under another id, so this may be a copy
+  // too. It's refused again for as long as there's a reason, and otherwise gets the same silence.
+  may_be_copy = state.refused.has((client, receipt.message_id, receipt.digest))
 
   var inbox = state.session(client).inbox
   match inbox.admission(receipt.message_id) {
-    :repeat => {}
-    :no_room => return request.puback(:congestion)
-    :fresh if state.released.size() >= max_released => return request.puback(:congestion)
+    :no_room => fail :congestion
+    :fresh if state.released.size() >= max_released => fail :congestion
+    :fresh if may_be_copy => _ = prepare(state, client, request)
     :fresh => {
-      accept(edit state, edit turn, client, request) catch refusal {
-        return request.puback(refusal)
-      }
-
+      accept(edit state, edit turn, client, request)
       inbox.record(receipt)
       state.edit_session(client, session => { session.inbox = inbox })
     }
+    :repeat => {}
   }
 
-  :pubrec(receipt.message_id)
+  if may_be_copy { none } else { :pubrec(receipt.message_id) }
 }
 
 fn digest(request: Publish) -> [u8; 32] {
@@ -198,27 +232,13 @@ fn accept(edit state: State, edit turn: Turn, publisher: ClientId, request: Publ
 
   claim promises.only_adds_messages(state, old state)
 
-  topic = registry.name_of(state, publisher, request.topic)
-  payload = Payload.of(copy request.payload) else fail :not_supported
-  serial = if request.is_retained { state.next_serial } else { none }
-  message = Message { topic, qos: request.qos, payload, serial }
-  var subscribers = subscriptions.subscribers(state, topic)
-
-  if request.qos is :at_most_once {
-    // The publisher won't try again, so a full backlog shouldn't cost the others their copies.
-    subscribers.retain((client, granted) => has_room(state, client, message.at_most(granted)))
-  } else if subscribers.any(
-    (client, granted) => not has_room(state, client, message.at_most(granted))
-  ) {
-    fail :congestion
-  }
-
+  (message, subscribers) = prepare(state, publisher, request)
   for client, granted in subscribers {
     // Each copy that's held so far has harmed nobody.
     invariant promises.only_adds_messages(state, old state)
     invariant every each: ClientId {
       if subscribers.get(each) is some(qos) and not _rest.has(each) {
-        has_added(state, old state, each, topic, request, qos)
+        has_added(state, old state, each, message.topic, request, qos)
       } else {
         state.next_number(each) == (old state).next_number(each)
       }
@@ -234,11 +254,32 @@ fn accept(edit state: State, edit turn: Turn, publisher: ClientId, request: Publ
 
   if request.is_retained {
     spec earlier = state
-    retained.make_current(edit state, topic, request.qos, payload)
+    retained.make_current(edit state, message.topic, request.qos, message.payload)
 
     // That changes no backlog, so it counts as one more addition.
     proof promises.additions_add_up(old state, earlier, state)
   }
+}
+
+// Returns a PUBLISH's message, and who gets it at what QoS. Fails if it has to be refused.
+fn prepare(state: State, publisher: ClientId, request: Publish) -> (Message, Map<ClientId, Qos>)
+    fails ReturnCode {
+  topic = registry.name_of(state, publisher, request.topic)
+  payload = Payload.of(copy request.payload) else fail :not_supported
+  serial = if request.is_retained { state.next_serial } else { none }
+  message = Message { topic, qos: request.qos, payload, serial }
+  var subscribers = subscriptions.subscribers(state, topic)
+
+  if request.qos is :at_most_once {
+    // The publisher won't try again, so a full backlog shouldn't cost the others their copies.
+    subscribers.retain((client, granted) => has_room(state, client, message.at_most(granted)))
+  } else if subscribers.any(
+    (client, granted) => not has_room(state, client, message.at_most(granted))
+  ) {
+    fail :congestion
+  }
+
+  (message, subscribers)
 }
 
 // A client that's away always has room, so that a dead node can't stop the others' setpoints.

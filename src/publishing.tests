@@ -98,7 +98,7 @@ test "the very same message is new again after half a minute, even in a clean se
   expect gateway.backlog("node") == ["21", "21"]
 }
 
-test "a refused QoS 2 message can be sent again with the same id" {
+test "a refused QoS 2 message can be sent again with the same id, half a minute later" {
   var gateway = greenhouse(:exactly_once)
   for id in 1..=inbox.capacity {
     _ = gateway.send("controller", :publish(setpoint(u16(id), :exactly_once, "21")))
@@ -109,6 +109,9 @@ test "a refused QoS 2 message can be sent again with the same id" {
   _ = gateway.send("controller", :pubrel(1))
   unknown = Publish { ..request, topic: :registered(99) }
   expect gateway.send("controller", :publish(unknown)) == [unknown.puback(:invalid_topic_id)]
+  gateway.wait(30s - 1ms)
+  expect gateway.send("controller", :publish(request)) == []
+  gateway.wait(1ms)
   expect gateway.send("controller", :publish(request)) == [:pubrec(999)]
   expect gateway.backlog("node").count(payload => payload == "22") == 1
 }

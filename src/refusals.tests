@@ -60,6 +60,43 @@ test "after an invalid topic id, a retry waits for 30 s unless it has a new mess
   expect gateway.drain("node") == ["dose"]
 }
 
+test "a retry is refused again while there's no room, and its 30 s count from the last refusal" {
+  var gateway = with_sleeper("t1")
+  gateway.fill()
+  refused = on_t1(7, "dose")
+  for _ in 0..2 {
+    expect gateway.send("grower", :publish(refused)) == [refused.puback(:congestion)]
+    gateway.wait(20s)
+  }
+
+  _ = gateway.drain("node")
+  expect gateway.send("grower", :publish(refused)) == []
+  gateway.wait(10s)
+  gateway.publish(refused)
+}
+
+test "a refusal holds up no other client, topic or payload" {
+  var gateway = with_sleeper("bay/feed")
+  refused = bench.setpoint(7, :exactly_once, "dose")
+  expect gateway.send("grower", :publish(refused)) == [refused.puback(:invalid_topic_id)]
+  _ = gateway.register("grower", "bay/feed")
+  expect gateway.send("node", :publish(refused)) == [:pubrec(7)]
+  gateway.publish(Publish { ..refused, payload: "other".bytes })
+  gateway.publish(on_t1(7, "dose"))
+}
+
+test "refusals that are due together are forgotten a part at a time" {
+  var gateway = with_sleeper("t1")
+  for id in u16(1)..=10_001 {
+    _ = gateway.send("grower", :publish(bench.setpoint(id, :exactly_once, "")))
+  }
+
+  for (time, left) in [(30s - 1ms, 10_001), (1ms, 1), (0s, 0)] {
+    gateway.wait(time)
+    expect gateway.state.refused.size() == left
+  }
+}
+
 // ## Any refusals and any copies
 // The controller gives one dose after another, and has just three message ids.
 

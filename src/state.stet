@@ -95,6 +95,15 @@ pub ExpiryIndexes is store.Indexes<Released, Expiry> {
   fn add_keys(edit self, _key: Released, expiry: Expiry) { @due.add(expiry.at.micros()) }
 }
 
+// When a row was written, as a place in the order of all the rows that recent.stet looks after.
+pub data Stamp { number: Int }
+
+pub data StampIndexes<K: store.SavedKey> { number: store.Index<Int> }
+
+pub StampIndexes<K> is store.Indexes<K, Stamp> {
+  fn add_keys(edit self, _key: K, stamp: Stamp) { @number.add(stamp.number) }
+}
+
 // The row of a table that's only a set of keys.
 pub data Mark {}
 
@@ -118,6 +127,11 @@ pub data State {
   // The serials of the current setpoints that each client has been sent in its session.
   sent_setpoints: store.Table<(ClientId, Int), Mark> = store.Table(),
   next_serial: Int = 0,
+  // The QoS 2 messages that were refused so recently that a copy may still be in the network.
+  refused: store.Table<Released, Stamp, store.InMemory, StampIndexes<Released>> = store.Table(),
+  next_stamp: Int = 0,
+  // When the rows whose stamps are below each key can be forgotten.
+  stamp_timers: store.Table<Int, Expiry, store.Unsaved> = store.Table(),
 }
 
 pub State is store.Tables

@@ -1,0 +1,44 @@
+// How long the gateway remembers a request, so as to know a late copy of it. Each such row has a
+// stamp, and they're forgotten in the order of those. There may be any number of rows, so one timer
+// serves for all that a turn stamped, and after a restart, one serves for them all.
+import ./link { max_delay }
+import ./state { Expiry, Stamp, State }
+
+// Forgetting is a change too, so any more that are due wait for the next turn.
+const max_forgotten_per_turn = 10_000
+
+pub fn stamp(edit state: State) -> Stamp {
+  state.next_stamp += 1
+  Stamp { number: state.next_stamp - 1 }
+}
+
+// Starts the 30 s of the rows that have no timer yet.
+pub fn start_timer(edit state: State, now: Duration) {
+  if not state.stamp_timers.has(state.next_stamp) {
+    state.stamp_timers.insert(state.next_stamp, Expiry { at: now + max_delay })
+  }
+}
+
+pub fn forget_old(edit state: State, now: Duration) {
+  claim identical(state, State {
+    ..old state,
+    refused: state.refused,
+    stamp_timers: state.stamp_timers,
+  })
+
+  end = first_to_keep(state, now) else return
+  limit = max_forgotten_per_turn
+  refusals = state.refused.remove_range_by(it => it.number, :before(end), limit)
+  if refusals.size < limit { _ = state.stamp_timers.remove_range(:before(end + 1)) }
+}
+
+// Returns none if no timer is due.
+fn first_to_keep(state: State, now: Duration) -> Int? {
+  var end: Int? = none
+  for timer in state.stamp_timers.all() {
+    if timer.value().at > now { break }
+    end = timer.key()
+  }
+
+  end
+}
