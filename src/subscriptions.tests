@@ -1,5 +1,5 @@
 import ./bench { Bench }
-import ./packet { Ack, Packet }
+import ./packet { Ack, Packet, Publish }
 
 fn refusal(outcome: ReturnCode) -> List<Packet> {
   [:suback(:at_most_once, Ack { topic_id: 0, message_id: 4, outcome })]
@@ -46,4 +46,59 @@ test "a client at its limit can still change a subscription's QoS" {
   expect gateway.send("node", :subscribe(4, :at_most_once, :filter("#"))) == refusal(:congestion)
   _ = gateway.subscribe("node", "bay/0", :exactly_once)
   expect subscribers(gateway.state, "bay/0").values() == [:exactly_once]
+}
+
+// ## Late copies
+
+const t1 = Selector.short(['t', '1'])
+
+fn granted(message_id: u16, qos: Qos) -> List<Packet> {
+  [:suback(qos, Ack { topic_id: 0, message_id })]
+}
+
+fn with_grower() -> Bench {
+  var gateway = Bench {}
+  for client in ["grower", "node"] { gateway.join(client) }
+  gateway
+}
+
+fn dose(payload: Str) -> Packet {
+  :publish(Publish {
+    topic: :short(['t', '1']),
+    message_id: 1,
+    qos: :exactly_once,
+    payload: payload.bytes,
+  })
+}
+
+test "a late UNSUBSCRIBE doesn't undo a newer SUBSCRIBE, but is new again after half a minute" {
+  var gateway = with_grower()
+  expect gateway.send("node", :subscribe(1, :exactly_once, t1)) == granted(1, :exactly_once)
+  expect gateway.send("node", :unsubscribe(2, t1)) == [:unsuback(2)]
+  expect gateway.send("node", :subscribe(3, :exactly_once, t1)) == granted(3, :exactly_once)
+  gateway.sleep("node")
+  if each(false, true) { gateway.restart() }
+
+  expect gateway.send("node", :unsubscribe(2, t1)) == []
+  expect gateway.send("grower", dose("21")) == [:pubrec(1)]
+  expect gateway.drain("node") == ["21"]
+
+  gateway.wait(31s)
+  expect gateway.send("node", :unsubscribe(2, t1)) == [:unsuback(2)]
+  expect subscribers(gateway.state, "t1").is_empty()
+}
+
+test "a late SUBSCRIBE doesn't lower the QoS, and one that undoes nothing is answered" {
+  var gateway = with_grower()
+  expect gateway.send("node", :subscribe(1, :at_least_once, t1)) == granted(1, :at_least_once)
+  expect gateway.send("node", :subscribe(2, :exactly_once, t1)) == granted(2, :exactly_once)
+  gateway.sleep("node")
+
+  expect gateway.send("node", :subscribe(1, :at_least_once, t1)) == []
+  if each(false, true) {
+    expect gateway.send("node", :subscribe(2, :exactly_once, t1)) == granted(2, :exactly_once)
+  }
+
+  expect gateway.send("grower", dose("dose")) == [:pubrec(1)]
+  expect gateway.send("node", :pingreq("node")) == [dose("dose")]
 }
