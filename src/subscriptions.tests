@@ -102,3 +102,102 @@ test "a late SUBSCRIBE doesn't lower the QoS, and one that undoes nothing is ans
   expect gateway.send("grower", dose("dose")) == [:pubrec(1)]
   expect gateway.send("node", :pingreq("node")) == [dose("dose")]
 }
+
+// A node changes its mind about two filters, and has just two message ids. None is an UNSUBSCRIBE.
+data Wish { is_wild: Bool, has_odd_id: Bool, qos: Qos? }
+
+fn Wish.filter(self) -> Filter {
+  if @is_wild { "#" } else { "t1" }
+}
+
+fn Wish.packet(self) -> Packet {
+  message_id: u16 = if @has_odd_id { 1 } else { 2 }
+  selector = Selector.filter(@filter())
+  if @qos is some(qos) {
+    :subscribe(message_id, qos, selector)
+  } else {
+    :unsubscribe(message_id, selector)
+  }
+}
+
+type Step =
+  | ask(Wish)
+  | repeat(which: u8)  // The network delivers a copy of an earlier request.
+  | crowd  // It fills its 64 subscriptions, so that a new one is refused, or drops them.
+  | pause
+  | restart
+
+data World {
+  gateway: Bench,
+  sent: List<(Duration, Wish)> = [],
+  // Those that were refused, with nothing accepted on their filters since. They may yet succeed.
+  pending: List<Wish> = [],
+  is_crowded: Bool = false,
+  next_id: u16 = 3,
+}
+
+fn World.qos(self, filter: Filter) -> Qos? {
+  @gateway.state.subscriptions.get(("node", filter))?.qos
+}
+
+// Sends a request every 5 s until it's answered, which only a repeat may have to wait for.
+fn World.ask(edit self, wish: Wish) {
+  is_repeat = @sent.any(each => each.1 == wish)
+  for _ in 0..7 {
+    @sent.push((@gateway.now, wish))
+    before = @qos(wish.filter())
+    match @gateway.send("node", wish.packet())[..] {
+      [] => expect is_repeat and before != wish.qos and @qos(wish.filter()) == before
+      [:suback(_, ack)] if ack.outcome is :congestion => return @pending.push(wish)
+      else => {
+        expect @qos(wish.filter()) == wish.qos
+        return @pending.retain(each => each.filter() != wish.filter())
+      }
+    }
+
+    @gateway.wait(5s)
+  }
+
+  panic("{wish} was never answered")
+}
+
+fn World.repeat(edit self, wish: Wish) {
+  before = @qos(wish.filter())
+  replies = @gateway.send("node", wish.packet())
+  if before == wish.qos { expect replies.size == 1 }
+  expect @qos(wish.filter()) == before or @pending.has(wish)
+}
+
+fn World.crowd(edit self) {
+  @is_crowded = not @is_crowded
+  for i in 0..max_per_client {
+    (filter, id) = (Selector.filter("other/{i}"), @next_id)
+    @gateway.post(
+      "node",
+      if @is_crowded { :subscribe(id, :at_most_once, filter) } else { :unsubscribe(id, filter) },
+    )
+  }
+
+  @next_id += 1
+  expect @gateway.read("node").size == max_per_client
+}
+
+test "whatever the network repeats, a node is subscribed as it last asked to be" (
+  steps: List<Step>,
+) {
+  set_time_limit(120s)
+  var world = World { gateway: Bench {} }
+  _ = world.gateway.send("node", bench.connect("node", keep_alive: 0))
+  for step in steps {
+    match step {
+      :ask(wish) => world.ask(wish)
+      :repeat(which) => {
+        recent = world.sent.filter(each => world.gateway.now - each.0 < 30s)
+        if not recent.is_empty() { world.repeat(recent[which % recent.size].1) }
+      }
+      :crowd => world.crowd()
+      :pause => world.gateway.wait(10s)
+      :restart => world.gateway.restart()
+    }
+  }
+}
