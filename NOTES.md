@@ -29,6 +29,8 @@
 10. There are never more than 2,000 sessions.
 11. A client is only forgotten to make room when the gateway is full and a new client is accepted in
     its place, one for one.
+12. For 30 s after a SUBSCRIBE or an UNSUBSCRIBE, a copy of it never undoes a later request on that
+    filter in that session.
 
 ### Their limits
 The owner has settled these.
@@ -96,6 +98,10 @@ The owner has settled these.
   refused is neither. One whose PUBLISH went out has been sent, even if it was refused or lost.
 - If a SUBSCRIBE's setpoints won't all fit among the 500, it gets "congestion" and changes nothing.
 - Messages that were held before the gateway honored the retain flag count as not retained.
+- For 30 s after a SUBSCRIBE or an UNSUBSCRIBE is answered, even with "congestion", or a restart in
+  that time, a repeat with the same id, filter and QoS gets no answer if it would change what a later
+  accepted request left. If it's really new, a later retry is accepted. Any other repeat counts as a
+  new request.
 - A client gets one copy of a message, at the highest QoS among its matching subscriptions, but no
   higher than the message's own. A leading wildcard doesn't match a name that begins with `$`.
 - A message that a node refuses as not supported is dropped, and that's logged. So is one whose

@@ -15,6 +15,13 @@ pub data Bench {
   woken: Set<Text> = Set(),
   // The addresses that have sent something since the last restart. No other can be sent to.
   reachable: Set<Text> = Set(),
+  last_id: u16 = 0,
+}
+
+// A message id for a request that mustn't be taken for a late copy.
+pub fn Bench.new_id(edit self) -> u16 {
+  @last_id += 1
+  @last_id
 }
 
 // Sends a packet, and returns all that has been sent to that address since it last looked.
@@ -102,9 +109,10 @@ pub fn Bench.register(edit self, client: Str, name: Str) -> u16 {
 
 // Returns the topic id in the SUBACK.
 pub fn Bench.subscribe(edit self, client: Str, filter: Str, qos: Qos) -> u16 {
-  replies = @send(client, :subscribe(1, qos, :filter(filter)))
+  id = @new_id()
+  replies = @send(client, :subscribe(id, qos, :filter(filter)))
   [:suback(granted, ack)] = replies[..] else panic("there was no SUBACK")
-  expect granted == qos and ack.outcome == :accepted and ack.message_id == 1
+  expect granted == qos and ack.outcome == :accepted and ack.message_id == id
   ack.topic_id
 }
 

@@ -171,7 +171,7 @@ pub fn restart_timers(edit state: State, now: Duration) {
 }
 
 // A node can't start to sleep until it's answered, and a turn's answers wait for the disk. So call
-// this once they've been sent, and before the timers run. A refusal's 30 s count from then too.
+// this once they've been sent, and before the timers run. A request's 30 s count from then too.
 pub fn count_from_answers(edit state: State, answered: Set<ClientId>, now: Duration) {
   claim every client in answered { has_whole_sleep(state, client, now) }
   claim every client: ClientId { stays_on_guard(state, old state, client, now) }
@@ -261,15 +261,10 @@ fn answer(edit state: State, edit turn: Turn, client: ClientId, packet: Packet) 
     }
     :publish(request) => publishing.publish(edit state, edit turn, client, request)
     :subscribe(message_id, qos, selector) => {
-      topic_id = subscriptions.subscribe(edit state, client, selector, qos) catch outcome {
-        return :suback(:at_most_once, Ack { topic_id: 0, message_id, outcome })
-      }
-
-      :suback(qos, Ack { topic_id, message_id })
+      subscriptions.subscribe(edit state, client, message_id, selector, qos)
     }
     :unsubscribe(message_id, selector) => {
-      subscriptions.unsubscribe(edit state, client, selector)
-      :unsuback(message_id)
+      subscriptions.unsubscribe(edit state, client, message_id, selector)
     }
     :pingreq(id) => sessions.ping(edit state, client, gives_id: not id.is_empty())
     :disconnect(some(seconds)) if seconds > 0 => {

@@ -179,6 +179,21 @@ test "so is a late copy of a message that was refused" {
   })
 }
 
+test "and so is a late UNSUBSCRIBE that would undo a newer SUBSCRIBE" {
+  with_sleeper(3_600, () => {
+    late = Packet.unsubscribe(2, :filter("bay/heat"))
+    expect send("node", late) == :unsuback(2)
+    expect send("node", :subscribe(3, :exactly_once, :filter("bay/heat"))) is some(:suback(_, _))
+    power_loss()
+    start([])
+    expect send("node", late) is none
+    expect send("controller", once(7, "21")) == :pubrec(7)
+    expect collect() == ["21"]
+    wait(30s)
+    expect send("node", late) == :unsuback(2)
+  })
+}
+
 test "a lost PUBLISH is sent again" {
   with_sleeper(3_600, () => {
     expect send("controller", once(7, "21")) == :pubrec(7)

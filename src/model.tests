@@ -186,13 +186,15 @@ fn World.take_step(edit self, step: Step) {
     :subscribe(name, _, _) | :unsubscribe(name, _) | :leave(name)
       if @model.nodes[Int(name)].is_away => @wake(name, 0)
     :subscribe(name, filter, qos) => {
-      replies = @gateway.send(name.name, :subscribe(1, qos, :filter(filter.text)))
+      id = @gateway.new_id()
+      replies = @gateway.send(name.name, :subscribe(id, qos, :filter(filter.text)))
       [:suback(_, ack)] = replies[..] else panic("a sleeper was sent {replies}")
       current = copy @model.current
       expect ack.outcome == @model.nodes[Int(name)].subscribe(current, filter, qos)
     }
     :unsubscribe(name, filter) => {
-      expect @gateway.send(name.name, :unsubscribe(1, :filter(filter.text))) == [:unsuback(1)]
+      id = @gateway.new_id()
+      expect @gateway.send(name.name, :unsubscribe(id, :filter(filter.text))) == [:unsuback(id)]
       @model.nodes[Int(name)].filters.retain(each => each.0 != filter)
     }
     :wake(name, answers) => @wake(name, answers)

@@ -23,13 +23,17 @@ pub fn forget_old(edit state: State, now: Duration) {
   claim identical(state, State {
     ..old state,
     refused: state.refused,
+    requests: state.requests,
+    settled: state.settled,
     stamp_timers: state.stamp_timers,
   })
 
   end = first_to_keep(state, now) else return
-  limit = max_forgotten_per_turn
-  refusals = state.refused.remove_range_by(it => it.number, :before(end), limit)
-  if refusals.size < limit { _ = state.stamp_timers.remove_range(:before(end + 1)) }
+  var left = max_forgotten_per_turn
+  left -= state.refused.remove_range_by(it => it.number, :before(end), left).size
+  left -= state.requests.remove_range_by(it => it.number, :before(end), left).size
+  left -= state.settled.remove_range_by(it => it.number, :before(end), left).size
+  if left > 0 { _ = state.stamp_timers.remove_range(:before(end + 1)) }
 }
 
 // Returns none if no timer is due.

@@ -114,7 +114,6 @@ data World {
   message_id: u16 = 1,
   given: List<Text> = [],
   is_blocked: Bool = false,
-  requests: u16 = 1,  // how many the blocker has sent
   sent: List<(Duration, Publish)> = [],
 }
 
@@ -145,11 +144,12 @@ fn World.take_step(edit self, step: Step) {
       @dose()
     }
     :block => {
-      (@is_blocked, @requests) = (not @is_blocked, @requests + 1)
+      @is_blocked = not @is_blocked
+      id = @gateway.new_id()
       request: Packet = if @is_blocked {
-        :subscribe(@requests, :exactly_once, :filter("bay/feed"))
+        :subscribe(id, :exactly_once, :filter("bay/feed"))
       } else {
-        :unsubscribe(@requests, :filter("bay/feed"))
+        :unsubscribe(id, :filter("bay/feed"))
       }
 
       expect @gateway.send("blocker", request).size == 1

@@ -235,11 +235,13 @@ test "a full backlog has room for a message that replaces one, and for no other"
 // ## Subscribing
 
 fn Bench.ask(edit self, client: Str, filter: Str, qos: Qos = :exactly_once) -> List<Text> {
-  @follow(client, :subscribe(1, qos, :filter(filter)))
+  id = @new_id()
+  @follow(client, :subscribe(id, qos, :filter(filter)))
 }
 
 fn Bench.unsubscribe(edit self, client: Str, filter: Str) {
-  expect @send(client, :unsubscribe(2, :filter(filter))) == [:unsuback(2)]
+  id = @new_id()
+  expect @send(client, :unsubscribe(id, :filter(filter))) == [:unsuback(id)]
 }
 
 // Returns what a new session is sent after its SUBACK.

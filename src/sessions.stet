@@ -64,7 +64,10 @@ pub fn connect(edit state: State, edit turn: Turn, from: Address, request: Conne
   }
 
   if request.is_clean { state.end_session(turn.now, client) }
-  if not state.sessions.has(client) { state.sessions.insert(client, Session { is_clean: false }) }
+  if not state.sessions.has(client) {
+    state.sessions.insert(client, Session { is_clean: false, first_stamp: state.next_stamp })
+  }
+
   state.edit_session(client, session => { session.is_clean = request.is_clean })
   set_presence(edit state, turn.now, client, :active(request.keep_alive))
   move_to(edit state, client, from)

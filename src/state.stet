@@ -21,6 +21,7 @@ pub data Session {
   outbox: Outbox = Outbox(),
   // The client has sent a CONNECT that may be a late copy, and is being asked if it's really there.
   is_being_asked: Bool = false,
+  first_stamp: Int = 0,  // Its client's rows with lower stamps are from earlier sessions.
 }
 
 pub data SessionIndexes { address: store.Index<Address> }
@@ -44,6 +45,8 @@ pub data TopicIndexes { name: store.Index<Text> }
 pub TopicIndexes is store.Indexes<u16, Topic> {
   fn add_keys(edit self, _id: u16, topic: Topic) { @name.add_unique(topic.name) }
 }
+
+pub type Subscriber = (ClientId, Filter)
 
 pub data Subscription { qos: Qos }
 
@@ -95,6 +98,10 @@ pub ExpiryIndexes is store.Indexes<Released, Expiry> {
   fn add_keys(edit self, _key: Released, expiry: Expiry) { @due.add(expiry.at.micros()) }
 }
 
+// A SUBSCRIBE or an UNSUBSCRIBE: who sent it, its filter, its message id, and the name of its QoS,
+// which is empty for an UNSUBSCRIBE.
+pub type Request = (ClientId, Filter, u16, Text)
+
 // When a row was written, as a place in the order of all the rows that recent.stet looks after.
 pub data Stamp { number: Int }
 
@@ -129,6 +136,9 @@ pub data State {
   next_serial: Int = 0,
   // The QoS 2 messages that were refused so recently that a copy may still be in the network.
   refused: store.Table<Released, Stamp, store.InMemory, StampIndexes<Released>> = store.Table(),
+  // The requests that were answered as recently, and the last to be accepted on each filter.
+  requests: store.Table<Request, Stamp, store.InMemory, StampIndexes<Request>> = store.Table(),
+  settled: store.Table<Subscriber, Stamp, store.InMemory, StampIndexes<Subscriber>> = store.Table(),
   next_stamp: Int = 0,
   // When the rows whose stamps are below each key can be forgotten.
   stamp_timers: store.Table<Int, Expiry, store.Unsaved> = store.Table(),

@@ -1,35 +1,70 @@
 // Who wants which topics.
 import ./backlog
-import ./packet { Qos, ReturnCode, Selector }
+import ./packet { Ack, Packet, Qos, ReturnCode, Selector }
+import ./recent
 import ./registry
 import ./retained
-import ./state { ClientId, State, Subscription }
+import ./state { ClientId, Request, State, Subscription }
 import ./topic { Filter, TopicName }
 
 const max_per_client = 64
 
+// Returns the SUBACK, or none if this may be a late copy.
+pub fn subscribe(
+  edit state: State,
+  client: ClientId,
+  message_id: u16,
+  selector: Selector,
+  qos: Qos,
+) -> Packet? {
+  filter = filter_of(selector) catch outcome { return refuse(message_id, outcome) }
+  if may_undo(state, client, filter, message_id, qos) { return none }
+
+  needs_id = selector is :filter(_) and TopicName.of(filter) is not none
+  topic_id = add(edit state, client, filter, qos, needs_id) catch outcome {
+    remember(edit state, client, filter, message_id, qos, is_accepted: false)
+    return refuse(message_id, outcome)
+  }
+
+  remember(edit state, client, filter, message_id, qos, is_accepted: true)
+  :suback(qos, Ack { topic_id, message_id })
+}
+
+fn refuse(message_id: u16, outcome: ReturnCode) -> Packet {
+  :suback(:at_most_once, Ack { topic_id: 0, message_id, outcome })
+}
+
 // Also holds the current setpoints that the client lacks. Returns the topic's id for the SUBACK,
 // which is 0 for a short name or a wildcard.
-pub fn subscribe(edit state: State, client: ClientId, selector: Selector, qos: Qos) -> u16
+fn add(edit state: State, client: ClientId, filter: Filter, qos: Qos, needs_id: Bool) -> u16
     fails ReturnCode {
   // A SUBSCRIBE that's refused changes nothing.
   claim if fails { identical(state, old state) }
 
-  filter = filter_of(selector)
   is_new = not state.subscriptions.has((client, filter))
   if is_new and state.subscriptions.count_under(client) >= max_per_client { fail :congestion }
   setpoints = retained.due(state, client, filter, qos)
 
-  needs_id = selector is :filter(_) and TopicName.of(filter) is not none
   topic_id = if needs_id { registry.register(edit state, client, filter) } else { 0 }
   state.subscriptions.put((client, filter), Subscription { qos })
   backlog.push_all(edit state, client, setpoints)
   topic_id
 }
 
-pub fn unsubscribe(edit state: State, client: ClientId, selector: Selector) {
-  filter = filter_of(selector) catch _ { return }  // Nobody can have subscribed to it.
+// Returns the UNSUBACK, or none if this may be a late copy.
+pub fn unsubscribe(
+  edit state: State,
+  client: ClientId,
+  message_id: u16,
+  selector: Selector,
+) -> Packet? {
+  // Nobody can have subscribed to a bad filter.
+  filter = filter_of(selector) catch _ { return :unsuback(message_id) }
+  if may_undo(state, client, filter, message_id, none) { return none }
+
   state.subscriptions.remove((client, filter))
+  remember(edit state, client, filter, message_id, none, is_accepted: true)
+  :unsuback(message_id)
 }
 
 fn filter_of(selector: Selector) -> Filter fails ReturnCode {
@@ -39,6 +74,37 @@ fn filter_of(selector: Selector) -> Filter fails ReturnCode {
     :predefined(_) => fail :invalid_topic_id
   }
 }
+
+// ## Late copies
+// Here `wanted` is the QoS that a request asks for, or none for an UNSUBSCRIBE.
+
+// Whether this repeats a recent request, and would change what a later one settled.
+fn may_undo(state: State, client: ClientId, filter: Filter, message_id: u16, wanted: Qos?) -> Bool {
+  earlier = state.requests.get(request(client, filter, message_id, wanted)) else return false
+  last = state.settled.get((client, filter)) else return false
+  state.session(client).first_stamp <= earlier.number < last.number
+    and state.subscriptions.get((client, filter))?.qos != wanted
+}
+
+// A request that's refused counts too, since there may be room for its copy.
+fn remember(
+  edit state: State,
+  client: ClientId,
+  filter: Filter,
+  message_id: u16,
+  wanted: Qos?,
+  is_accepted: Bool,
+) {
+  stamp = recent.stamp(edit state)
+  state.requests.put(request(client, filter, message_id, wanted), stamp)
+  if is_accepted { state.settled.put((client, filter), stamp) }
+}
+
+fn request(client: ClientId, filter: Filter, message_id: u16, wanted: Qos?) -> Request {
+  (client, filter, message_id, wanted?.name else "")
+}
+
+// ## Finding subscribers
 
 // A client with several matching filters is listed once, with the highest QoS among them.
 pub fn subscribers(state: State, name: TopicName) -> Map<ClientId, Qos> {

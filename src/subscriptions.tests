@@ -103,6 +103,32 @@ test "a late SUBSCRIBE doesn't lower the QoS, and one that undoes nothing is ans
   expect gateway.send("node", :pingreq("node")) == [dose("dose")]
 }
 
+test "a SUBSCRIBE that was refused can be retried at once, but not after an UNSUBSCRIBE" {
+  var gateway = with_grower()
+  for i in 0..max_per_client { _ = gateway.subscribe("node", "bay/{i}", :at_most_once) }
+  expect gateway.send("node", :subscribe(4, :exactly_once, t1)) == refusal(:congestion)
+  expect gateway.send("node", :unsubscribe(5, :filter("bay/0"))) == [:unsuback(5)]
+  has_given_up = each(false, true)
+  if has_given_up {
+    expect gateway.send("node", :unsubscribe(6, t1)) == [:unsuback(6)]
+  }
+
+  expect gateway.send("node", :subscribe(4, :exactly_once, t1))
+    == if has_given_up { [] } else { granted(4, :exactly_once) }
+}
+
+test "a new session can make the same requests again at once, and nothing is kept for good" {
+  var gateway = with_grower()
+  for _ in 0..2 {
+    expect gateway.send("node", :subscribe(1, :exactly_once, t1)) == granted(1, :exactly_once)
+    expect gateway.send("node", :unsubscribe(2, t1)) == [:unsuback(2)]
+    gateway.join("node", is_clean: true)
+  }
+
+  gateway.wait(30s)
+  expect gateway.state.requests.size() == 0 and gateway.state.settled.size() == 0
+}
+
 // A node changes its mind about two filters, and has just two message ids. None is an UNSUBSCRIBE.
 data Wish { is_wild: Bool, has_odd_id: Bool, qos: Qos? }
 
@@ -133,7 +159,6 @@ data World {
   // Those that were refused, with nothing accepted on their filters since. They may yet succeed.
   pending: List<Wish> = [],
   is_crowded: Bool = false,
-  next_id: u16 = 3,
 }
 
 fn World.qos(self, filter: Filter) -> Qos? {
@@ -171,14 +196,13 @@ fn World.repeat(edit self, wish: Wish) {
 fn World.crowd(edit self) {
   @is_crowded = not @is_crowded
   for i in 0..max_per_client {
-    (filter, id) = (Selector.filter("other/{i}"), @next_id)
+    (filter, id) = (Selector.filter("other/{i}"), @gateway.new_id())
     @gateway.post(
       "node",
       if @is_crowded { :subscribe(id, :at_most_once, filter) } else { :unsubscribe(id, filter) },
     )
   }
 
-  @next_id += 1
   expect @gateway.read("node").size == max_per_client
 }
 
