@@ -4,6 +4,7 @@
 PROGRAM is the gateway, and PORT is a free port. With --full, every limit is reached at once.
 With --flood, it's sent QoS 2 messages as fast as it will take them, and then given all the timed
 work that clients can leave it. With --retained, the limits are reached with retained messages.
+With --memory, it runs out of 1 GB.
 """
 import contextlib, os, random, select, signal, socket, struct, subprocess, sys, tempfile, time, zipfile
 
@@ -66,9 +67,10 @@ class Client:
         return payloads
 
 
-def start(folder, log=None):
+def start(folder, log=None, memory=None):
     command = [os.environ["PROGRAM"], "--listen", "%s:%d" % ADDRESS, "--data", folder + "/data"]
-    return subprocess.Popen(command, stdout=subprocess.PIPE, stderr=log)
+    settings = dict(os.environ, STET_MEMORY=memory) if memory else None
+    return subprocess.Popen(command, stdout=subprocess.PIPE, stderr=log, env=settings)
 
 
 def wait_until_ready(gateway):
@@ -167,8 +169,8 @@ def check(node_count, messages, filters):
 
 
 @contextlib.contextmanager
-def running(folder, log=None):
-    gateway = start(folder, log)
+def running(folder, log=None, memory=None):
+    gateway = start(folder, log, memory)
     try:
         wait_until_ready(gateway)
         yield gateway
@@ -425,7 +427,78 @@ def check_old_data():
             assert collect(node, b"node") == expected
 
 
-if sys.argv[1:] == ["--retained"]:
+def wake_all(nodes, expected):
+    """The nodes wake 64 at a time. Each has to get these QoS 1 payloads, and then its PINGRESP."""
+    waiting, awake = list(nodes), {}
+
+    def wake_next(radio):
+        if waiting:
+            awake[radio.socket] = (radio, [])
+            radio.send(PINGREQ, waiting.pop())
+
+    for _ in range(64):
+        wake_next(Client())
+    while awake:
+        ready = select.select(list(awake), [], [], 30)[0]
+        assert ready, "the nodes got no answer"
+        for each in ready:
+            radio, payloads = awake[each]
+            kind, body = radio.receive()
+            if kind == REGISTER:
+                radio.send(REGACK, body[:4] + b"\x00")
+            elif kind == PUBLISH:
+                if body[:1] != b"\xa0" or payloads[-1:] != [body[5:]]:  # A retry isn't a new one.
+                    payloads.append(body[5:])
+                radio.send(PUBACK, body[1:5] + b"\x00")
+            else:
+                assert kind == PINGRESP and payloads == expected
+                del awake[each]
+                wake_next(radio)
+
+
+def sleep_on_everything(nodes):
+    radio = Client()
+    for name in nodes:
+        radio.connect(name)
+        assert radio.ask(SUBSCRIBE, QOS_2 + u16(1) + b"#")[1][-1] == 0
+        assert radio.ask(DISCONNECT, u16(3600)) == (DISCONNECT, b"")
+
+
+def publish_until_refused(grower, burst):
+    """Returns the payloads that were acknowledged. The topic's id is 1."""
+    accepted = []
+    for first in range(1, 501, burst):
+        numbers = range(first, first + burst)
+        for number in numbers:
+            grower.send(PUBLISH, b"\x20" + u16(1) + u16(number) + largest_payload(number))
+        outcomes = [grower.receive() for _ in numbers]
+        for number, (kind, body) in zip(numbers, outcomes):
+            assert kind == PUBACK and body[:4] == u16(1) + u16(number) and body[4] in [0, 1]
+            if body[4] == 0:
+                accepted.append(largest_payload(number))
+        if len(accepted) < numbers[-1]:
+            return accepted
+    assert False, "memory didn't run out"
+
+
+def check_full_memory(memory):
+    """The controller is told when memory is full, and the nodes make room by collecting."""
+    nodes = [b"node-%d" % i for i in range(1999)]
+    with tempfile.TemporaryDirectory() as folder, running(folder, memory=memory):
+        sleep_on_everything(nodes)
+        grower = Client()
+        grower.connect(b"grower")
+        register_all(grower, [LONGEST_TOPIC])
+        accepted = publish_until_refused(grower, burst=1)
+        print(f"{memory} held {len(accepted)} messages for each node")
+        assert len(accepted) >= 10
+        wake_all(nodes, accepted)
+        assert grower.ask(PUBLISH, b"\x20" + u16(1) + u16(1) + largest_payload(1))[1][-1] == 0
+
+
+if sys.argv[1:] == ["--memory"]:
+    check_full_memory("1G")
+elif sys.argv[1:] == ["--retained"]:
     check_search()
     check_departures("disconnect")
     check_departures("oversleep")
@@ -444,3 +517,4 @@ else:
     check_setpoints(node_count=2, topics=500)
     check_turnover()
     check_old_data()
+    check_full_memory("128M")
