@@ -6,12 +6,14 @@ With --flood, it's sent QoS 2 messages as fast as it will take them, and then gi
 work that clients can leave it. With --retained, the limits are reached with retained messages.
 With --memory, it runs out of 1 GB.
 """
-import contextlib, os, random, select, signal, socket, struct, subprocess, sys, tempfile, time, zipfile
+import contextlib, itertools, os, random, select, signal, socket, struct, subprocess, sys
+import tempfile, time, zipfile
 
 ADDRESS = ("127.0.0.1", int(os.environ["PORT"]))
 CONNECT, CONNACK, REGISTER, REGACK = 0x04, 0x05, 0x0A, 0x0B
 PUBLISH, PUBACK, PUBCOMP, PUBREC, PUBREL = 0x0C, 0x0D, 0x0E, 0x0F, 0x10
-SUBSCRIBE, SUBACK, PINGREQ, PINGRESP, DISCONNECT = 0x12, 0x13, 0x16, 0x17, 0x18
+SUBSCRIBE, SUBACK, UNSUBSCRIBE = 0x12, 0x13, 0x14
+PINGREQ, PINGRESP, DISCONNECT = 0x16, 0x17, 0x18
 QOS_2, RETAINED_QOS_1 = b"\x40", b"\x30"
 BURST = 50  # How many messages the controller sends without waiting.
 LONGEST_TOPIC = b"bay/" + b"t" * 251
@@ -496,6 +498,86 @@ def check_full_memory(memory):
         assert grower.ask(PUBLISH, b"\x20" + u16(1) + u16(1) + largest_payload(1))[1][-1] == 0
 
 
+def pour(client, requests):
+    """Sends requests that may get no answer. After each burst, a ping has to get one."""
+    requests = iter(requests)
+    while burst := list(itertools.islice(requests, BURST)):
+        for kind, body in burst + [(PINGREQ, b"")]:
+            client.send(kind, body)
+        while client.receive()[0] != PINGRESP:
+            pass
+
+
+def hoard_names():
+    client = Client()
+    client.connect(b"hoarder")
+    pour(client, ((REGISTER, bytes(4) + long_name(n)) for n in range(60000)))
+
+
+def hoard_subscriptions():
+    client = Client()
+    for i in range(900):
+        client.connect(b"hoarder-%d" % i)
+        pour(client, ((SUBSCRIBE, QOS_2 + u16(1) + b"%0253d/#" % n) for n in range(64)))
+
+
+def hoard_setpoints():
+    client = Client()
+    for i in range(200):
+        client.connect(b"hoarder-%d" % i)
+        assert client.ask(DISCONNECT, u16(3600)) == (DISCONNECT, b"")
+        assert client.ask(SUBSCRIBE, QOS_2 + u16(1) + b"$/+")[0] == SUBACK
+
+
+def hoard_at_qos_0():
+    client = Client()
+    client.connect(b"hoarder")
+    pour(client, ((PUBLISH, b"\x02$0" + u16(0) + largest_payload(n)) for n in range(400)))
+
+
+def hoard_refusals():
+    client = Client()
+    client.connect(b"hoarder")
+    pour(client, ((PUBLISH, QOS_2 + u16(0) + u16(1) + b"%d" % n) for n in range(200_000)))
+
+
+def hoard_requests():
+    client = Client()
+    client.connect(b"hoarder")
+    pour(client, ((UNSUBSCRIBE, b"\x00" + u16(1) + long_name(n)) for n in range(60000)))
+
+
+HOARDS = [
+    hoard_names, hoard_subscriptions, hoard_setpoints, hoard_at_qos_0, hoard_refusals, hoard_requests
+]
+
+
+def check_hoarding(hoard):
+    """Whatever clients ask a full gateway to keep, it can still save, and every node can collect."""
+    nodes = [b"node-%d" % i for i in range(200)]
+    with tempfile.TemporaryDirectory() as folder, tempfile.TemporaryFile() as log:
+        with running(folder, log, "64M"):
+            sleep_on_everything(nodes)
+            grower, radio = Client(), Client()
+            grower.connect(b"grower")
+            register_all(grower, [LONGEST_TOPIC] + [b"$/%d" % n for n in range(500)])
+            retain_all(grower, range(2, 502), largest_payload(1))
+            for i in range(200):
+                radio.connect(b"sleeper-%d" % i)
+                assert radio.ask(SUBSCRIBE, b"\x02" + u16(1) + b"$0")[1][-1] == 0
+                assert radio.ask(DISCONNECT, u16(3600)) == (DISCONNECT, b"")
+            accepted = publish_until_refused(grower, BURST)
+            hoard()
+            wake_all(nodes[:10], accepted)
+            hoard()
+
+        with running(folder, log, "64M"):
+            wake_all(nodes[10:], accepted)
+
+        log.seek(0)
+        assert b"couldn't save" not in log.read(), hoard.__name__
+
+
 if sys.argv[1:] == ["--memory"]:
     check_full_memory("1G")
 elif sys.argv[1:] == ["--retained"]:
@@ -518,3 +600,5 @@ else:
     check_turnover()
     check_old_data()
     check_full_memory("128M")
+    for each in HOARDS:
+        check_hoarding(each)
