@@ -31,6 +31,8 @@
     its place, one for one.
 12. For 30 s after a SUBSCRIBE or an UNSUBSCRIBE, a copy of it never undoes a later request on that
     filter in that session.
+13. My node can always collect the setpoints that were acknowledged for it, even when the gateway has
+    no room for more.
 
 ### Their limits
 The owner has settled these.
@@ -109,6 +111,11 @@ The owner has settled these.
   message again, and after congestion, a retry.
 - A topic name keeps its id for good, and names are never removed. A client may only publish with
   an id that it has been told in its session.
+- Memory counts as full at 70% of the limit, or sooner for a packet that needs much of it. A new
+  PUBLISH then gets "congestion" at any QoS, and so does a REGISTER or a SUBSCRIBE that would add
+  something. Connecting, sleeping and collecting go on.
+- While it's full, only 2,000 refused QoS 2 messages and 2,000 subscription requests are sure to be
+  remembered at a time. One that can't be gets no answer and does nothing.
 - A client id has 1 to 23 bytes. Ids and names are UTF-8, and a packet with anything else is
   ignored.
 - With 2,000 sessions, a CONNECT with a new id that would otherwise be accepted makes the gateway

@@ -16,6 +16,7 @@ pub data Bench {
   // The addresses that have sent something since the last restart. No other can be sent to.
   reachable: Set<Text> = Set(),
   last_id: u16 = 0,
+  spare_bytes: Size = 1 << 30,  // for each turn
 }
 
 // A message id for a request that mustn't be taken for a late copy.
@@ -34,7 +35,7 @@ pub fn Bench.post(edit self, from: Str, packet: Packet) {
   @reachable.add(from)
   if packet is :pingreq(_) { @woken.add(from) }
   if packet is :disconnect(_) { @woken.swap_remove(from) }
-  var turn = Turn(@now, arrived_after: @now)
+  var turn = Turn(@now, arrived_after: @now, spare_bytes: @spare_bytes)
   gateway.receive(edit @state, edit turn, from, packet)
   @collect(turn)
 }
@@ -42,7 +43,7 @@ pub fn Bench.post(edit self, from: Str, packet: Packet) {
 // Jumps ahead, and then runs the timers once.
 pub fn Bench.wait(edit self, time: Duration) {
   @now += time
-  var turn = Turn(@now, arrived_after: @now)
+  var turn = Turn(@now, arrived_after: @now, spare_bytes: @spare_bytes)
   gateway.run_timers(edit @state, edit turn)
   @collect(turn)
 }

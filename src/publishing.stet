@@ -11,7 +11,7 @@ import ./retained
 import ./state { ClientId, Expiry, Mark, Message, Payload, State }
 import ./subscriptions
 import ./topic { TopicName }
-import ./turn { Turn }
+import ./turn { Turn, row_cost }
 
 // A restart goes through all the released messages in one change, which may only be so large. No
 // new QoS 2 message is accepted while there are this many, so only those in the inboxes can follow.
@@ -136,6 +136,7 @@ fn publish_once(edit state: State, edit turn: Turn, client: ClientId, request: P
   if state.released.has(key) { return none }
 
   accept_once(edit state, edit turn, client, request, receipt) catch refusal {
+    if not recent.find_room(edit turn, state.refused.size(), receipt.digest.size) { return none }
     stamp = recent.stamp(edit state)
     state.refused.put(key, stamp)
     return request.puback(refusal)
@@ -173,7 +174,7 @@ fn accept_once(
   match inbox.admission(receipt.message_id) {
     :no_room => fail :congestion
     :fresh if state.released.size() >= max_released => fail :congestion
-    :fresh if may_be_copy => _ = prepare(state, client, request)
+    :fresh if may_be_copy => _ = prepare(state, edit turn, client, request)
     :fresh => {
       accept(edit state, edit turn, client, request)
       inbox.record(receipt)
@@ -232,7 +233,7 @@ fn accept(edit state: State, edit turn: Turn, publisher: ClientId, request: Publ
 
   claim promises.only_adds_messages(state, old state)
 
-  (message, subscribers) = prepare(state, publisher, request)
+  (message, subscribers) = prepare(state, edit turn, publisher, request)
   for client, granted in subscribers {
     // Each copy that's held so far has harmed nobody.
     invariant promises.only_adds_messages(state, old state)
@@ -262,8 +263,12 @@ fn accept(edit state: State, edit turn: Turn, publisher: ClientId, request: Publ
 }
 
 // Returns a PUBLISH's message, and who gets it at what QoS. Fails if it has to be refused.
-fn prepare(state: State, publisher: ClientId, request: Publish) -> (Message, Map<ClientId, Qos>)
-    fails ReturnCode {
+fn prepare(
+  state: State,
+  edit turn: Turn,
+  publisher: ClientId,
+  request: Publish,
+) -> (Message, Map<ClientId, Qos>) fails ReturnCode {
   topic = registry.name_of(state, publisher, request.topic)
   payload = Payload.of(copy request.payload) else fail :not_supported
   serial = if request.is_retained { state.next_serial } else { none }
@@ -279,6 +284,8 @@ fn prepare(state: State, publisher: ClientId, request: Publish) -> (Message, Map
     fail :congestion
   }
 
+  // One more row stands for its receipt, or for it as the current setpoint.
+  if not turn.spend((subscribers.size + 1) * row_cost(message.size())) { fail :congestion }
   (message, subscribers)
 }
 

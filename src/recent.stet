@@ -3,9 +3,19 @@
 // serves for all that a turn stamped, and after a restart, one serves for them all.
 import ./link { max_delay }
 import ./state { Expiry, Stamp, State }
+import ./turn { Turn, row_cost }
 
 // Forgetting is a change too, so any more that are due wait for the next turn.
 const max_forgotten_per_turn = 10_000
+
+// A table may have this many rows even when memory is full, so that clients can be told so.
+const rows_in_reserve = 2_000
+
+// Whether a table with this many rows can have one more. If not, the request mustn't be answered,
+// since its copy wouldn't be known.
+pub fn find_room(edit turn: Turn, rows: Int, data_bytes: Int) -> Bool {
+  turn.spend(row_cost(data_bytes)) or rows < rows_in_reserve
+}
 
 pub fn stamp(edit state: State) -> Stamp {
   state.next_stamp += 1

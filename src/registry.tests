@@ -27,8 +27,8 @@ test "a filter can't be registered" {
 }
 
 test "when the ids run out, only a new name is refused" {
-  var state = State {}
-  for i in 1..=0xfffe { expect register(edit state, "node", "t{i}") == i }
-  expect register(edit state, "node", "one more") fails :congestion
-  expect register(edit state, "other", "t9") == 9
+  var state = State {}, turn = Turn(0s, arrived_after: 0s, spare_bytes: 1 << 30)
+  for i in 1..=0xfffe { expect register(edit state, edit turn, "node", "t{i}") == i }
+  expect register(edit state, edit turn, "node", "one more") fails :congestion
+  expect register(edit state, edit turn, "other", "t9") == 9
 }

@@ -75,6 +75,8 @@ pub fn Message.at_most(self, granted: Qos) -> Message {
   Message { ..self, qos: @qos.lower(granted) }
 }
 
+pub fn Message.size(self) -> Int { @topic.size + @payload.size }
+
 pub data HeldIndexes { retained: store.Index<(ClientId, Text)> }
 
 pub HeldIndexes is store.Indexes<(ClientId, Int), Message> {

@@ -12,6 +12,9 @@ pub type Turn {
   pub readonly now: Duration,  // since the gateway started
   // This turn's packets came no earlier than this, though they may have waited long to be read.
   pub readonly arrived_after: Duration,
+  // How many more bytes of memory its packets may add. What delivery needs isn't counted, since
+  // that frees more than it takes.
+  pub readonly spare_bytes: Size,
   pub readonly outgoing: List<Datagram> = [],
   pub notices: List<LogLine> = [],
   // The clients that may have something new to be sent, once the current packet has its reply.
@@ -21,10 +24,20 @@ pub type Turn {
 }
   claim @arrived_after <= @now
 
-pub fn Turn.new(now: Duration, arrived_after: Duration) -> Turn {
+pub fn Turn.new(now: Duration, arrived_after: Duration, spare_bytes: Size) -> Turn {
   require arrived_after <= now
 
-  Turn { now, arrived_after }
+  Turn { now, arrived_after, spare_bytes }
+}
+
+// Roughly the most memory that a new row takes, with its indexes and while it's being saved.
+pub fn row_cost(data_bytes: Int) -> Int { 4 * (data_bytes + 128) }
+
+// Returns false, and spends nothing, if there isn't that much.
+pub fn Turn.spend(edit self, bytes: Int) -> Bool {
+  if bytes > @spare_bytes { return false }
+  @spare_bytes -= bytes
+  true
 }
 
 // Answers the packet that has just arrived.

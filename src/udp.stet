@@ -2,6 +2,7 @@
 // then runs the timers. Each batch is one change, and its replies are sent once that's on disk.
 import net
 import tasks
+import server/config
 import server/rules
 import ./gateway
 import ./packet
@@ -80,7 +81,11 @@ fn Server.run(edit self, work: Work, now: Duration) {
 
   turn = tasks.isolated(
     limits: tasks.request_limits,
-    () => apply(work, Turn(now, arrived_after: @done_through), handover),
+    () => apply(
+      work,
+      Turn(now, arrived_after: @done_through, spare_bytes: spare_memory()),
+      handover,
+    ),
   ) catch e {
     // Nothing is acknowledged, so the clients will send these again.
     if not tasks.is_canceled() { Log.line("couldn't save a change: {e}") }
@@ -95,7 +100,21 @@ fn Server.run(edit self, work: Work, now: Duration) {
 }
 
 fn apply(work: Work, turn: Turn, handover: Handover) -> Turn {
-  database.change(rules.no_caller(), (state, _) => take_turn(edit state, work, turn, handover))
+  database.change(rules.no_caller(), (state, tx) => {
+    // Such a turn adds next to nothing, and only by taking it can the nodes make room.
+    if turn.spare_bytes == 0 { tx.allow_when_full() }
+    take_turn(edit state, work, turn, handover)
+  })
+}
+
+// How much may be added before 70% of the memory limit is in use. The store stops at about 75%.
+fn spare_memory() -> Size {
+  var bytes = 0
+  for bit in reverse 10..30 {
+    if config.has_memory_for_growth(bytes + (1 << bit)) { bytes += 1 << bit }
+  }
+
+  bytes
 }
 
 fn take_turn(edit state: State, work: Work, take turn: Turn, handover: Handover) -> Turn {

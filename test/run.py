@@ -508,6 +508,9 @@ def pour(client, requests):
             pass
 
 
+SERIALS = itertools.count()
+
+
 def hoard_names():
     client = Client()
     client.connect(b"hoarder")
@@ -523,8 +526,8 @@ def hoard_subscriptions():
 
 def hoard_setpoints():
     client = Client()
-    for i in range(200):
-        client.connect(b"hoarder-%d" % i)
+    for _ in range(200):
+        client.connect(b"hoarder-%d" % next(SERIALS))
         assert client.ask(DISCONNECT, u16(3600)) == (DISCONNECT, b"")
         assert client.ask(SUBSCRIBE, QOS_2 + u16(1) + b"$/+")[0] == SUBACK
 
