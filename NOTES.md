@@ -150,6 +150,7 @@ The owner has settled these.
 - A CONNACK can't say whether a session was kept, so a client that was told DISCONNECT should
   subscribe again.
 - A packet from an unknown address gets a DISCONNECT, unless it's a CONNECT or a DISCONNECT itself.
-- After a restart or a failed save, every client gets its full time again, and the 7 days too. After
-  a restart, an active client's messages are held until it has been heard from, and then sent.
+- After a restart or a failed save, every client gets its full time again, and the 7 days too. The
+  30 s start again for each PUBLISH, SUBSCRIBE and UNSUBSCRIBE that's still remembered. After a
+  restart, an active client's messages are held until it has been heard from, and then sent.
 - A packet whose effect can't be saved gets no reply.

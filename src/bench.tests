@@ -82,7 +82,6 @@ pub fn Bench.restart(edit self) {
   @woken.clear()
   @reachable.clear()
   gateway.restart_timers(edit @state, @now)
-  gateway.count_from_answers(edit @state, Set(), @now)
 }
 
 // Does what the gateway does after a change that it couldn't save.

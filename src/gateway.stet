@@ -162,12 +162,14 @@ pub fn restart_timers(edit state: State, now: Duration) {
     ..old state,
     links: state.links,
     released_until: state.released_until,
+    stamp_timers: state.stamp_timers,
   })
 
   claim stays_in_step(state, old state)
 
   for client in state.sessions.all().keys() { state.extend_deadline(client, now) }
   publishing.restart_timers(edit state, now)
+  recent.restart_timer(edit state, now)
 }
 
 // A node can't start to sleep until it's answered, and a turn's answers wait for the disk. So call

@@ -240,6 +240,16 @@ test "with a full disk, nothing is acknowledged and no node is lost" {
   })
 }
 
+test "a request that can't be forgotten for want of disk doesn't make every turn fail" {
+  with_sleeper(3_600, () => {
+    since = checkpoint()
+    set_disk_fault(:full)
+    wait(50s)
+    expect since.log_lines().count(line => line.contains("couldn't save")) == 1
+    expect send("node", :pingreq("node")) == :pingresp
+  })
+}
+
 test "a node whose ping couldn't be saved has its whole sleep again once the disk works" {
   with_sleeper(60, () => {
     expect send("controller", once(7, "21")) == :pubrec(7)

@@ -29,6 +29,12 @@ pub fn start_timer(edit state: State, now: Duration) {
   }
 }
 
+// Forgetting has to be saved, so while the disk is failing it's only tried every 30 s.
+pub fn restart_timer(edit state: State, now: Duration) {
+  state.stamp_timers.clear()
+  start_timer(edit state, now)
+}
+
 pub fn forget_old(edit state: State, now: Duration) {
   claim identical(state, State {
     ..old state,
