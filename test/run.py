@@ -4,10 +4,11 @@
 PROGRAM is the gateway, and PORT is a free port. With --full, every limit is reached at once.
 With --flood, it's sent QoS 2 messages as fast as it will take them, and then given all the timed
 work that clients can leave it. With --retained, the limits are reached with retained messages.
-With --memory, it runs out of 1 GB.
+With --memory, it runs out of 1 GB, and with --little-memory, of far less. With --busy, a save
+fails at the end of a busy spell.
 """
-import contextlib, itertools, os, random, select, signal, socket, struct, subprocess, sys
-import tempfile, time, zipfile
+import contextlib, itertools, os, random, resource, select, signal, socket, struct, subprocess
+import sys, tempfile, time, zipfile
 
 ADDRESS = ("127.0.0.1", int(os.environ["PORT"]))
 CONNECT, CONNACK, REGISTER, REGACK = 0x04, 0x05, 0x0A, 0x0B
@@ -17,6 +18,7 @@ PINGREQ, PINGRESP, DISCONNECT = 0x16, 0x17, 0x18
 QOS_2, RETAINED_QOS_1 = b"\x40", b"\x30"
 BURST = 50  # How many messages the controller sends without waiting.
 LONGEST_TOPIC = b"bay/" + b"t" * 251
+ENOUGH_MEMORY = "2560M"  # README.md says that this is enough for a full gateway.
 
 
 def u16(number):
@@ -69,10 +71,13 @@ class Client:
         return payloads
 
 
-def start(folder, log=None, memory=None):
+def start(folder, log=None, memory=ENOUGH_MEMORY):
     command = [os.environ["PROGRAM"], "--listen", "%s:%d" % ADDRESS, "--data", folder + "/data"]
-    settings = dict(os.environ, STET_MEMORY=memory) if memory else None
-    return subprocess.Popen(command, stdout=subprocess.PIPE, stderr=log, env=settings)
+    settings = dict(os.environ, STET_MEMORY=memory)
+    # Python ignores SIGXFSZ, and the gateway has to as well for a limit on file size to fail a save.
+    return subprocess.Popen(
+        command, stdout=subprocess.PIPE, stderr=log, env=settings, restore_signals=False
+    )
 
 
 def wait_until_ready(gateway):
@@ -171,7 +176,7 @@ def check(node_count, messages, filters):
 
 
 @contextlib.contextmanager
-def running(folder, log=None, memory=None):
+def running(folder, log=None, memory=ENOUGH_MEMORY):
     gateway = start(folder, log, memory)
     try:
         wait_until_ready(gateway)
@@ -581,8 +586,52 @@ def check_hoarding(hoard):
         assert b"couldn't save" not in log.read(), hoard.__name__
 
 
+def check_busy_spell():
+    """A node is answered late in a burst, the next save fails, and it pings after its 2 s."""
+    with tempfile.TemporaryDirectory() as folder, running(folder, subprocess.PIPE) as gateway:
+        radio, grower, node = Client(), Client(), Client()
+        for i in range(1500):
+            radio.connect(b"sleeper-%d" % i)
+            assert radio.ask(SUBSCRIBE, b"\x42" + u16(1) + b"t1")[1][-1] == 0
+            assert radio.ask(DISCONNECT, u16(3600)) == (DISCONNECT, b"")
+        grower.connect(b"grower")
+        assert node.ask(CONNECT, b"\x04\x01" + u16(600) + b"node") == (CONNACK, b"\x00")
+        assert node.ask(SUBSCRIBE, b"\x42" + u16(1) + b"t2")[1][-1] == 0
+        assert node.ask(DISCONNECT, u16(2)) == (DISCONNECT, b"")
+
+        def send_burst(count):
+            for number in range(1, count + 1):
+                grower.send(PUBLISH, b"\x22t1" + u16(number) + largest_payload(number))
+
+        def limit_files(size):
+            resource.prlimit(gateway.pid, resource.RLIMIT_FSIZE, (size, resource.RLIM_INFINITY))
+
+        gateway.send_signal(signal.SIGSTOP)  # so that they're read in one go, with a known last batch
+        send_burst(340)
+        node.send(PINGREQ, b"node")
+        grower.send(PUBLISH, b"\x42t2" + u16(1) + b"21")
+        send_burst(16)
+        gateway.send_signal(signal.SIGCONT)
+        assert node.receive() == (PINGRESP, b"")
+        answered = time.monotonic()
+        limit_files(1)
+        assert any(b"couldn't save" in line for line in gateway.stderr)
+        limit_files(resource.RLIM_INFINITY)
+
+        time.sleep(max(0, answered + 2 - time.monotonic()))
+        assert node.ask(PINGREQ, b"node") == (PUBLISH, b"\x42t2" + u16(1) + b"21")
+        gateway.kill()
+        assert b"is lost" not in gateway.stderr.read()
+
+
 if sys.argv[1:] == ["--memory"]:
     check_full_memory("1G")
+elif sys.argv[1:] == ["--little-memory"]:
+    check_full_memory("128M")
+    for each in HOARDS:
+        check_hoarding(each)
+elif sys.argv[1:] == ["--busy"]:
+    check_busy_spell()
 elif sys.argv[1:] == ["--retained"]:
     check_search()
     check_departures("disconnect")
@@ -602,6 +651,3 @@ else:
     check_setpoints(node_count=2, topics=500)
     check_turnover()
     check_old_data()
-    check_full_memory("128M")
-    for each in HOARDS:
-        check_hoarding(each)
