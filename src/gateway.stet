@@ -43,6 +43,14 @@ pub fn receive(edit state: State, edit turn: Turn, from: Address, packet: Packet
     }
   }
 
+  // And it's listed, so that the sleep can start again once the answer has been sent.
+  claim every client: ClientId {
+    if is_own(old state, from, packet, client)
+        and presence_of(old state, client) is some(:asleep(_)) {
+      packet is :connect(_) or turn.answered.has(client)
+    }
+  }
+
   // A sleep is never recorded as shorter than it was announced.
   claim every client: ClientId {
     if packet is :disconnect(some(seconds))
@@ -100,7 +108,6 @@ pub fn receive(edit state: State, edit turn: Turn, from: Address, packet: Packet
   client =
     sessions.identify(edit state, from, packet) else return turn_away(edit turn, from, packet)
   state.extend_deadline(client, turn.now)
-  turn.answered.add(client)
   state.edit_link(client, link => {
     link.is_reachable = true
     link.silent_since = turn.now
@@ -136,6 +143,7 @@ pub fn receive(edit state: State, edit turn: Turn, from: Address, packet: Packet
 
   spec answered = state
   delivery.serve(edit state, edit turn)
+  turn.answered.add(client)
 
   // Sending undoes none of that.
   prove every each: ClientId {
@@ -232,6 +240,9 @@ fn answer(edit state: State, edit turn: Turn, client: ClientId, packet: Packet) 
   // A sleeper would take this as leave to go back to sleep, so its own only comes from `delivery`.
   claim if result is some(:pingresp) { presence_of(state, client) is some(:active(_)) }
   claim result is not some(:publish(_) | :register(_, _, _) | :pubrel(_))
+
+  // **A PINGRESP is only believed while the asking lasts,** and nothing else here ends a sleep.
+  claim promises.stays_a_sleeper(state, old state, packet, client, turn.now) by { cases packet }
 
   // The rest are for the proof of `receive`.
   claim stays_in_step(state, old state)

@@ -94,6 +94,20 @@ pub spec fn has_begun_sleep(state: State, client: ClientId, seconds: u16, now: D
     and state.links.row(client)?.doubt_until == now + 30s
 }
 
+// A sleeper hasn't become active, unless this is a PINGRESP that came while it was being asked.
+pub spec fn stays_a_sleeper(
+  after: State,
+  before: State,
+  packet: Packet,
+  client: ClientId,
+  now: Duration,
+) -> Bool {
+  if presence_of(before, client) is some(:asleep(_))
+      and presence_of(after, client) is some(:active(_)) {
+    packet is :pingresp and before.links.row(client)?.asking_until is some(end) and now < end
+  }
+}
+
 // Only this client's deadline has changed. It has its whole sleep again, and outlasts the doubt by
 // long enough to try again.
 pub spec fn is_kept_waiting(after: State, before: State, client: ClientId, now: Duration) -> Bool {

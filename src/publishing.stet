@@ -44,6 +44,9 @@ pub fn publish(edit state: State, edit turn: Turn, client: ClientId, request: Pu
     not is_acknowledgment(result)
   }
 
+  // With no memory to spare, no backlog grows.
+  claim if (old turn).spare_bytes == 0 { identical(state.held, (old state).held) }
+
   // The id is saved with the message, so from now until its PUBREL, a copy is a repeat.
   claim if request.qos is :exactly_once and is_acknowledgment(result) {
     is_repeat(state, client, request)
@@ -128,6 +131,15 @@ spec fn has_become_current(
 
 // The message takes effect with its first PUBLISH, which fixes its place in the order.
 fn publish_once(edit state: State, edit turn: Turn, client: ClientId, request: Publish) -> Packet? {
+  // These are for the proof of `publish`.
+  claim if request.qos is :exactly_once
+      and is_acknowledgment(result)
+      and not is_repeat(old state, client, request) {
+    has_accepted(state, old state, client, request)
+  }
+
+  claim if is_acknowledgment(result) { promises.awaits_release(state, client, request.message_id) }
+
   receipt = Receipt { message_id: request.message_id, digest: digest(request) }
   key = (client, receipt.message_id, receipt.digest)
 

@@ -19,6 +19,11 @@ pub fn subscribe(
   selector: Selector,
   qos: Qos,
 ) -> Packet? {
+  claim if filter_of(selector) returns asked {
+    undoes_nothing(state, old state, client, asked, message_id, qos)
+      and (result is none or is_on_record(state, old state, client, asked, message_id, qos))
+  }
+
   filter = filter_of(selector) catch outcome { return refuse(message_id, outcome) }
   if may_undo(state, client, filter, message_id, qos) { return none }
   if not can_remember(state, edit turn, filter) { return none }
@@ -70,6 +75,11 @@ pub fn unsubscribe(
   message_id: u16,
   selector: Selector,
 ) -> Packet? {
+  claim if filter_of(selector) returns asked {
+    undoes_nothing(state, old state, client, asked, message_id, none)
+      and (result is none or is_on_record(state, old state, client, asked, message_id, none))
+  }
+
   // Nobody can have subscribed to a bad filter.
   filter = filter_of(selector) catch _ { return :unsuback(message_id) }
   if may_undo(state, client, filter, message_id, none) { return none }
@@ -90,6 +100,39 @@ fn filter_of(selector: Selector) -> Filter fails ReturnCode {
 
 // ## Late copies
 // Here `wanted` is the QoS that a request asks for, or none for an UNSUBSCRIBE.
+
+// **A late copy undoes nothing.** If a request is on record in this session, and so is a later one
+// that was accepted, the subscription stays as it was.
+spec fn undoes_nothing(
+  after: State,
+  before: State,
+  client: ClientId,
+  filter: Filter,
+  message_id: u16,
+  wanted: Qos?,
+) -> Bool {
+  if before.requests.row(request(client, filter, message_id, wanted)) is some(earlier)
+      and before.settled.row((client, filter)) is some(later)
+      and before.sessions.row(client) is some(session)
+      and session.first_stamp <= earlier.number < later.number {
+    after.subscriptions.row((client, filter)) == before.subscriptions.row((client, filter))
+  }
+}
+
+// The request has the newest stamp. If it changed the subscription, it's also the last accepted.
+spec fn is_on_record(
+  after: State,
+  before: State,
+  client: ClientId,
+  filter: Filter,
+  message_id: u16,
+  wanted: Qos?,
+) -> Bool {
+  after.next_stamp > before.next_stamp
+    and after.requests.row(request(client, filter, message_id, wanted))?.number == before.next_stamp
+    and (after.settled.row((client, filter))?.number == before.next_stamp
+      or after.subscriptions.row((client, filter)) == before.subscriptions.row((client, filter)))
+}
 
 // Whether this repeats a recent request, and would change what a later one settled.
 fn may_undo(state: State, client: ClientId, filter: Filter, message_id: u16, wanted: Qos?) -> Bool {
