@@ -1,10 +1,12 @@
 # Notes
 
 ## Open questions
-- **May a client be forgotten while it has an unreleased QoS 2 id?** The gateway says no, by rule 2.
-  If its PUBREC was lost, it will send that PUBLISH again when it comes back, and a new session
-  would pass it on a second time. So it keeps its place for its 7 days, and 2,000 such clients keep
-  a new one out. A retry after those 7 days does count as a new message.
+- **Does rule 13's "no room" include a full disk?** The gateway takes it to mean memory and
+  backlogs. Each step of a delivery has to be saved for rule 2 to hold, so while the disk is full or
+  broken, nodes can't collect. Nothing is lost, and they go on once it works.
+- **Should rule 2 cover a PUBLISH that gets DISCONNECT, and rule 12 an earlier session's copies?**
+  The gateway says no. It doesn't know who sent the first, and the second would keep a node that has
+  started over waiting. See "Retries and requests" below.
 
 ## Rules that must always hold
 1. My node gets its setpoints in the order that the gateway accepted them. Those that a SUBSCRIBE
@@ -35,16 +37,24 @@
     no room for more.
 
 ### Their limits
-The owner has settled these.
+The owner has settled these, apart from the open questions.
 - **Restarts.** Held setpoints survive one, since everything is on disk before it's acknowledged.
 - **Late datagrams.** The protocol can't tell a very late QoS 2 PUBLISH from a new one. Rule 2
   assumes that none is over 30 s late, that a PUBREL doesn't arrive after its id has been used
   again, and that the network doesn't let the gateway's PUBREL overtake a retry or a copy of its
-  PUBLISH on the way to a node. It holds however many datagrams are lost.
+  PUBLISH on the way to a node. A repeated ping gets a retry at once, so a moment's reordering can
+  do that. The rule holds however many datagrams are lost.
+- **Retries and requests.** Rules 2 and 12 only cover a copy of a packet that was answered in the
+  last 30 s. So a controller that gets silence or DISCONNECT should keep its message id, and only
+  take a new one straight after a refusal. A request that arrives late for the first time counts as
+  new, and so does a copy from before a clean CONNECT was accepted, even if that was a copy too.
 - **Late packets that are believed.** A late CONNECT or DISCONNECT can't end or shorten a sleep, if
-  it's under 30 s late and the node hasn't changed its address meanwhile. Nor can a copy of a clean
-  CONNECT wipe the session that it began, in that session's first 30 s. The ones below can't be told
-  from real ones, so they're believed, and rules 2 to 5 and 8 hold only that far:
+  it comes within 30 s of the announcement and the node hasn't changed its address meanwhile. Nor
+  can a copy of a clean CONNECT wipe what's in the session that it began, in that session's first
+  30 s. The ones below can't be told from real ones, so they're believed, and rules 2 to 5 and 8
+  hold only that far:
+  - A CONNECT that comes later in a sleep ends it, even if a ping has just overtaken it. The node
+    can then be lost by its keep-alive.
   - A late ping wakes a node for up to five tries. Any PINGRESP within 30 s of a late CONNECT makes
     it active, whether that's late too or the node has woken and been asked. It may then be sent
     setpoints while asleep, and those at QoS 0 are gone.
@@ -55,20 +65,40 @@ The owner has settled these.
     The gateway then doesn't know of that sleep.
   - A late acknowledgment from before a clean CONNECT counts for a new message with the same id.
 - **A packet that looks like a late copy** may keep its client waiting for up to 30 s (see Other
-  rules): if it connects just after announcing a sleep, starts a clean session over, or sends the
-  very same QoS 2 message again, even in a new session.
+  rules): if it connects just after announcing a sleep, starts a clean session over, sends the very
+  same QoS 2 message again, or goes back to an earlier subscription request with the same id.
 - **A node that has been lost has to connect clean.** If its session was dropped, the gateway's
   message ids start again from 1, and a CONNACK can't say so. A node that still holds an unreleased
-  QoS 2 id then takes one new setpoint for a repeat.
+  QoS 2 id then takes one new setpoint for a repeat. That goes for one that's forgotten to make room
+  too, which can't tell that it has been.
+- **Unreleased QoS 2 ids end with their session.** If a clean session is lost, a retry that comes
+  over 30 s later is a new message. A lasting one keeps its place for its 7 days, so 2,000 clients
+  that leave without a PUBREL keep a new one out. A retry after those 7 days is new too.
+- **Who is forgotten first is rough.** A lost client's packets only end its silence if they give its
+  id. After a restart all tie, so a real node can go before week-old jobs.
 - **Nodes have to keep their addresses to themselves.** Most packets carry no client id. If a router
   gives a sleeper's address and port to another node, which goes on without connecting, its packets
-  count as the sleeper's, and its ping collects the sleeper's setpoints.
+  count as the sleeper's, and its ping collects the sleeper's setpoints. Likewise, if scripts with
+  different ids use one port, a late copy from one counts as the next one's. It can take effect
+  twice, and use up the message id of a real one.
 - **QoS 0 setpoints aren't paced.** A node that wakes or subscribes is sent all of them at once, up
   to 500, and loses those that overflow its buffer, which are the newest. QoS 1 and 2 go one at a
   time.
+- **A QoS 0 setpoint is only sent once.** A rebooted node that has forgotten its topic id loses it,
+  and subscribing again won't bring it back.
 - **A topic name counts toward the 65,534 for good.**
 - **One full backlog stops a setpoint for everyone,** at QoS 1 and 2, until that node wakes or is
-  lost. The exception is a retained one that replaces something in that backlog.
+  lost. The exception is a retained one that replaces something in that backlog. A backlog can fill
+  unnoticed in two ways:
+  - A node that answers every REGISTER with "congestion" gets nothing more, and nothing is logged.
+  - After a restart, an active subscriber is sent nothing until it speaks. With no keep-alive it
+    needn't, and isn't lost for 27 hours.
+- **Full memory stops every setpoint,** until nodes collect theirs. If it's full of the backlogs of
+  clients that are away, that can take their 7 days. README.md says how much is enough.
+- **A long stall can overflow the socket,** and a ping that's dropped there is like one that the
+  network lost. Its node may be given up once its time is over.
+- **The data folder mustn't be moved or swapped while in use.** That isn't noticed, and what's
+  acknowledged afterward is missing after a restart.
 - **A sleep lasts 18 hours at most.** The protocol's duration stops at 65,535 s.
 
 ## Other rules
@@ -108,7 +138,7 @@ The owner has settled these.
   higher than the message's own. A leading wildcard doesn't match a name that begins with `$`.
 - A message that a node refuses as not supported is dropped, and that's logged. So is one whose
   REGISTER or short name it calls invalid. After an invalid topic id, it gets a REGISTER and the
-  message again, and after congestion, a retry.
+  message again unless that was at QoS 0, and after congestion, a retry.
 - A topic name keeps its id for good, and names are never removed. A client may only publish with
   an id that it has been told in its session.
 - Memory counts as full at 70% of the limit, or sooner for a packet that needs much of it. A new
@@ -123,8 +153,8 @@ The owner has settled these.
   connected, by rules 3 and 4, and so does a client whose address has gone to another.
   - It's the one that has been silent longest, or of two that tie, the id that's first by its bytes.
     If none can go, the CONNECT gets "congestion".
-  - A silence counts from the client's last packet, or the last restart. A CONNECT or a ping that
-    gives its id counts even if it's turned away. Packets that are saved together tie.
+  - A silence counts from the client's last packet, or the last restart. One that's turned away only
+    counts if it's a CONNECT or a ping that gives its id. Packets that are saved together tie.
   - Its session is dropped as it would be after 7 days, so the limit on a node that has been lost
     applies to it. What it published stays. The swap is saved before the CONNACK, and logged.
 - A client is recognized by its address and port. Only a CONNECT, or a sleeper's ping that gives its

@@ -72,8 +72,9 @@ forgets one that's lost or disconnected, saves the swap before it sends the CONN
 
     "job0001" was forgotten to make room for "new"
 
-- **The one that has been silent longest goes,** counting from its last packet. A restart starts
-  everyone's silence afresh, and of two that tie, the id that comes first by its bytes goes.
+- **The one that has been silent longest goes,** counting from its last packet. Once it's lost or
+  disconnected, only one that gives its id counts. A restart starts everyone's silence afresh, and
+  of two that tie, the id that comes first by its bytes goes.
 - Its subscriptions and backlog go with it, and it's a new client if it comes back, so it should
   connect clean and subscribe again. What it published stays, both held messages and current
   setpoints.
@@ -84,6 +85,36 @@ forgets one that's lost or disconnected, saves the swap before it sends the CONN
   or that has a known id.
 
 A script that uses a new id each time should ask for a clean session, which leaves nothing behind.
+It should use a new port each time too, or a late copy of one run's dose can count as the next's.
+
+## How much memory it needs
+
+**Give a full gateway a limit of 2.5 GB,** as in `STET_MEMORY=2560M`. Without that setting, the
+limit is the container's or the machine's memory. Only 70% of it is used for data. With every
+backlog full of the largest messages, that data is about 900 MB, or 1.3 GB if they're all retained,
+and a restart takes about 10 s. Clients that each use tens of thousands of topics need more.
+
+With less, it fills sooner: 1 GB holds about 385 of the largest messages for each of 1,999 nodes. A
+new PUBLISH then gets "congestion", and so does a REGISTER or a SUBSCRIBE that would add anything.
+Nodes still collect all that was acknowledged, which makes room. A full disk is different: nothing
+that has to be saved is answered until there's space.
+
+## Late copies
+
+UDP can deliver a packet twice, and late. The gateway guards against a copy for 30 s, and a restart
+or a failed save may start those again. After that, a copy counts as a new packet.
+
+- **To retry a refused QoS 2 message, give it a new id.** The same id, topic and payload aren't
+  accepted until 30 s after their last refusal. But after silence or a DISCONNECT, keep the id,
+  since the message may have been accepted.
+- **Give each SUBSCRIBE and UNSUBSCRIBE a new id.** For 30 s, a repeat that would undo a later
+  request on that filter gets no answer. A copy from an earlier session isn't recognized.
+- **A CONNECT or a DISCONNECT leaves a node asleep,** for 30 s after it announces its sleep. One
+  that has really connected shows it by answering a PINGREQ within 30 s of its CONNECT, or else gets
+  its setpoints at its pings. A sleeper that wakes and answers in those 30 s is taken for connected.
+- **A clean CONNECT has to wait out those 30 s.** So does a second one in a clean session's first
+  30 s, if that would lose anything. Its client isn't lost meanwhile if it retries at least every
+  12 s.
 
 ## What it covers
 
@@ -96,15 +127,13 @@ predefined topic ids (refused), and any upstream broker.
 | Choice | |
 |-|-|
 | Retries | Every 5 s. After five tries, a woken node is taken to be asleep again, and its next ping resumes the exchange. An active client is then retried once a minute. |
-| Lost | After a silence of 1.5 times the announced sleep, or the keep-alive if it's active. Its pings then get DISCONNECT until it connects again. |
-| Late copies | For 30 s after a node announces a sleep, a CONNECT or a DISCONNECT from its address leaves it asleep. One that has really connected shows it by answering a PINGREQ, but a clean CONNECT has to wait out the 30 s. So does a second clean CONNECT in a clean session's first 30 s, if that would lose anything. |
+| Lost | After a silence of 1.5 times the announced sleep, or the keep-alive if it's active, counting from the gateway's answer. Its pings then get DISCONNECT until it connects again. |
 | A lost or disconnected client's backlog | Dropped with a clean session. Otherwise it's kept for 7 days, unless a full gateway forgets the client first. When the backlog is full, the oldest waiting message makes way. |
 | Any other full backlog | A QoS 1 or 2 PUBLISH is refused with "congestion", and goes to nobody. A QoS 0 one skips that client. But any backlog has room for a retained message that replaces something in it. |
 | Limits | 2,000 clients, each with 500 waiting messages, 64 subscriptions and 256 unreleased QoS 2 messages. 512 bytes in a payload, 255 in a topic name, and 65,534 topic names in all. After 100,000 QoS 2 messages in 30 s, new ones are refused with "congestion". |
 
-With every backlog full of the largest messages, it uses about 800 MB and restarts in about 10 s, or
-about 1.3 GB if they're all retained. NOTES.md has the finer rules and the stated limits, such as
-what exactly-once assumes of the network.
+NOTES.md has the finer rules and the stated limits, such as what exactly-once assumes of the
+network.
 
 ## How sure it is
 
@@ -113,6 +142,8 @@ Proved, for any packets at all:
   subscription has gained one copy at the end of its backlog, and nobody else has. One that's
   refused, or repeats an unreleased QoS 2 id, changes no backlog. An id stays unreleased until its
   PUBREL or its session's end.
+- **Refused means refused.** Each refusal of a QoS 2 PUBLISH is put on record, and none that's on
+  record is acknowledged. With no memory to spare, no PUBLISH adds to a backlog.
 - **Kept.** Until a node is lost or disconnected, a message that's held for it only goes if it's
   replaced, or the node acknowledges it, refuses it or connects clean. One at QoS 0 is only proved
   to be kept while its node sleeps and sends nothing.
@@ -124,13 +155,17 @@ Proved, for any packets at all:
 - **Subscribing.** A SUBSCRIBE only picks the current setpoints of matching topics, and none that's
   already held for that client or on record as sent to it. A refused SUBSCRIBE leaves the
   subscriptions and the backlogs as they were.
+- **Not undone.** Each SUBSCRIBE or UNSUBSCRIBE with a valid filter that's answered is put on
+  record. A repeat doesn't change its subscription while it's on record in that session, along with
+  a later request that was accepted.
 - **In order.** A PUBLISH that's sent is the oldest message held for that client, with its topic,
   payload and QoS. Messages only join the end of a backlog. While one is held, it never changes, it
   keeps its message id, and once its PUBREC has counted, it isn't published again.
 - **Never early.** A sleep is recorded at no less than its announced length. Nobody else's packet
   ends or shortens it, and no timer does before it's over. For 30 s after the announcement, nor does
   a CONNECT or a DISCONNECT from the node's address. The sleep that's on record starts again at a
-  restart and at each of the node's packets, apart from a CONNECT that isn't accepted.
+  restart and at each of the node's packets, apart from a CONNECT that's refused. A PINGRESP only
+  makes a sleeper active until the time on record for asking it.
 - **Left alone.** A message is only sent to a client that's connected, or that its own ping has
   woken. A sleeper is only sent PINGRESP when nothing is held for it.
 - **Never overfull.** No change takes the gateway past 2,000 sessions.
@@ -148,8 +183,6 @@ Where the proofs stop:
 - Each is about one packet or one run of the timers, as the gateway sees it. They say nothing of the
   network or the node, so NOTES.md's limits on late datagrams apply. A packet counts as a node's own
   if it gives the node's id, or gives none and comes from its address.
-- A late copy of a SUBSCRIBE, an UNSUBSCRIBE or a refused PUBLISH counts as a new packet. That can
-  repeat or lose a setpoint, as REVIEWS.md shows.
 - They say what never happens. That a valid CONNECT or PUBLISH is accepted, that a held message is
   ever sent, and that the timers run at all, are only tested.
 - "Acknowledged" and "refused" mean what the gateway decided. That its reply says the same is only
@@ -177,6 +210,11 @@ Only tested:
   retain flag. That the record of what a session was sent is right, so that nothing comes twice.
 - That a retained QoS 0 PUBLISH becomes current, and that data from before retained messages opens.
 - That a forgotten client's subscriptions and backlog go, and that the swap is logged.
+- That a sleep counts from when its answer was sent, however slow the disk is, and that a client
+  isn't lost while its CONNECT is kept waiting.
+- That refusals and subscription requests stay on record for their 30 s, even across a restart, and
+  no longer. Which packets count as the same. That a sleeper is only asked for 30 s.
+- That the gateway refuses in time when memory runs out, and that nodes can then collect.
 - That a late copy is still doubted if it had to wait for a stalled gateway.
 - That a wake ends with its PINGRESP or after five tries, and that a late CONNECT or DISCONNECT
   leaves a sleeper's backlog alone.
@@ -186,18 +224,20 @@ Only tested:
 src/gateway.tests runs controllers and drowsy nodes over a network that loses, repeats and delays
 datagrams. In src/sleepers.tests, nodes reconnect and get lost while their CONNECTs and DISCONNECTs
 come late, and in src/copies.tests, a controller's packets are repeated across its clean sessions.
+src/refusals.tests and src/subscriptions.tests repeat refused messages and subscription requests.
 src/model.tests compares the handling of retained messages with a plain model, and
 src/eviction.tests does the same for a full gateway.
 src/main.tests adds crashes, a bad disk, a frozen process, steady traffic and a changed clock.
-test/run.py and the scripts in slow/ drive the built program at its limits. It hasn't been tried
-with anyone else's MQTT-SN client.
+The scripts in test/ and slow/ drive the built program at its limits, and run it out of memory. It
+hasn't been tried with anyone else's MQTT-SN client.
 
 ## Where things are
 
 In src/, udp.stet is the only loop, and gateway.stet passes each packet to sessions, registry,
 subscriptions, publishing or delivery. They edit the tables in state.stet, and never wait. The rules
 for one client are in backlog, outbox, inbox and link, the current setpoints are in retained, a full
-gateway makes room in eviction, and the formats are in packet and topic.
+gateway makes room in eviction, the record of late copies expires in recent, and the formats are in
+packet and topic.
 
 The main claims are on `gateway.receive`, `gateway.run_timers`, `publishing.publish` and
 `Turn.deliver`, and promises.stet defines their terms.

@@ -1,5 +1,8 @@
 # Reviews
 
+The five bugs below have since been mended, and a sleep now counts from the gateway's answer. The
+owner accepted the other points as limits, and NOTES.md states them.
+
 ## 2027-01-06, at 90d0fd1
 
 All of this was seen on the built program, over UDP.
