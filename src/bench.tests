@@ -1,7 +1,7 @@
 // A gateway with no network, disk or clock, for tests. A client's address is the same as its id,
 // unless a test says otherwise. Whatever the test, all that's sent to a sleeper is checked.
 import ./gateway
-import ./packet { Ack, Connect, Packet, Publish, Qos }
+import ./packet { Ack, Connect, Packet, Publish, Qos, ReturnCode }
 import ./state { State }
 import ./turn { Datagram, Turn }
 
@@ -93,6 +93,13 @@ pub fn Bench.read(edit self, address: Str) -> List<Packet> {
   packets
 }
 
+// The payloads that are held for a client, oldest first.
+pub fn Bench.backlog(self, client: Str) -> List<Text> {
+  @state.held.all().under(client).values().map(message => message.payload.utf8_lossy())
+}
+
+// ## What clients do
+
 pub fn connect(client: Str, is_clean: Bool = false, keep_alive: u16 = 600) -> Packet {
   :connect(Connect { client, keep_alive, is_clean })
 }
@@ -116,25 +123,38 @@ pub fn Bench.subscribe(edit self, client: Str, filter: Str, qos: Qos) -> u16 {
   ack.topic_id
 }
 
-// The id of "bay/heat", which is the first topic that `greenhouse` registers.
-pub const heat: u16 = 1
-
-// A gateway with a controller, and a node that has subscribed to bay/heat.
-pub fn greenhouse(qos: Qos, is_clean: Bool = false) -> Bench {
-  var bench = Bench {}
-  bench.join("controller")
-  expect bench.register("controller", "bay/heat") == heat
-  bench.join("node", is_clean)
-  expect bench.subscribe("node", "bay/heat", qos) == heat
-  bench
+pub fn Bench.unsubscribe(edit self, client: Str, filter: Str) {
+  id = @new_id()
+  expect @send(client, :unsubscribe(id, :filter(filter))) == [:unsuback(id)]
 }
 
-pub fn setpoint(message_id: u16, qos: Qos, payload: Str, is_repeat: Bool = false) -> Publish {
-  Publish { topic: :registered(heat), message_id, qos, payload: payload.bytes, is_repeat }
+// Takes a PUBLISH through its whole exchange, unless it's refused.
+pub fn Bench.try_publish(edit self, client: Str, request: Publish) -> ReturnCode {
+  replies = @send(client, :publish(request))
+  if replies[..] is [:puback(ack)] and ack.outcome is not :accepted { return ack.outcome }
+  id = request.message_id
+  match request.qos {
+    :at_most_once => expect replies == []
+    :at_least_once => expect replies == [request.puback(:accepted)]
+    :exactly_once => {
+      expect replies == [:pubrec(id)]
+      expect @send(client, :pubrel(id)) == [:pubcomp(id)]
+    }
+  }
+
+  :accepted
+}
+
+pub fn Bench.publish(edit self, client: Str, request: Publish) {
+  expect @try_publish(client, request) == :accepted
 }
 
 pub fn Bench.sleep(edit self, client: Str, seconds: u16 = 3_600) {
   expect @send(client, :disconnect(seconds)) == [:disconnect(none)]
+}
+
+pub fn Bench.leave(edit self, client: Str) {
+  expect @send(client, :disconnect(none)) == [:disconnect(none)]
 }
 
 // Plays a sleeper from its ping to its PINGRESP, and returns the payloads that it's sent.
@@ -161,13 +181,56 @@ pub fn Bench.drain(edit self, client: Str) -> List<Text> {
   }
 }
 
-// Has the controller publish a setpoint at QoS 1.
-pub fn Bench.set_heat(edit self, payload: Str) {
-  request = setpoint(99, :at_least_once, payload)
-  expect @send("controller", :publish(request)) == [request.puback(:accepted)]
+// ## Messages
+
+// The id of "bay/heat", which is the first topic that `greenhouse` registers.
+pub const heat: u16 = 1
+
+// A short name, which needs no REGISTER.
+pub const t1: [u8; 2] = ['t', '1']
+
+pub fn setpoint(message_id: u16, qos: Qos, payload: Str, is_repeat: Bool = false) -> Publish {
+  Publish { topic: :registered(heat), message_id, qos, payload: payload.bytes, is_repeat }
 }
 
-// The payloads that are held for a client, oldest first.
-pub fn Bench.backlog(self, client: Str) -> List<Text> {
-  @state.held.all().under(client).values().map(message => message.payload.utf8_lossy())
+pub fn on_t1(message_id: u16, qos: Qos, payload: Str) -> Publish {
+  Publish { ..setpoint(message_id, qos, payload), topic: :short(t1) }
+}
+
+pub fn with_retain_flag(request: Publish) -> Publish { Publish { ..request, is_retained: true } }
+
+// Has the controller publish a setpoint at QoS 1.
+pub fn Bench.set_heat(edit self, payload: Str) {
+  @publish("controller", setpoint(99, :at_least_once, payload))
+}
+
+// ## Gateways to start from
+
+pub fn with_clients(clients: [Str]) -> Bench {
+  var bench = Bench {}
+  for client in clients { bench.join(client) }
+  bench
+}
+
+// A gateway with a controller, and a node that has subscribed to bay/heat.
+pub fn greenhouse(qos: Qos, is_clean: Bool = false) -> Bench {
+  var bench = with_clients(["controller"])
+  expect bench.register("controller", "bay/heat") == heat
+  bench.join("node", is_clean)
+  expect bench.subscribe("node", "bay/heat", qos) == heat
+  bench
+}
+
+// A gateway with a controller that has registered nothing, and a sleeping node.
+pub fn with_sleeper(filter: Str) -> Bench {
+  var bench = with_clients(["controller"])
+  bench.add_sleeper("node", filter, :exactly_once)
+  bench
+}
+
+// It subscribes, and then announces the longest sleep that there is.
+pub fn Bench.add_sleeper(edit self, client: Str, filter: Str, qos: Qos) {
+  @join(client)
+  _ = @subscribe(client, filter, qos)
+  @sleep(client, 0xffff)
 }

@@ -1,7 +1,7 @@
 // A controller with clean sessions publishes at QoS 2, while the network repeats what it has sent.
 // It has only one message id, and each of its setpoints is different. It also subscribes to alarms.
-import ./bench { Bench }
-import ./packet { Packet, Publish }
+import ./bench { Bench, on_t1 }
+import ./packet { Packet }
 
 type Step =
   | publish  // It sends its setpoint, or sends it again because the PUBREC was lost.
@@ -43,9 +43,7 @@ fn World.take_step(edit self, step: Step) {
     :publish => {
       if not @is_in_exchange { @acknowledged.push("{@acknowledged.size}") }
       @is_in_exchange = true
-      payload = "{@acknowledged.size - 1}"
-      request = Publish { ..bench.setpoint(1, :exactly_once, payload), topic: :short(['t', '1']) }
-      @insist(:publish(request), :pubrec(1))
+      @insist(:publish(on_t1(1, :exactly_once, "{@acknowledged.size - 1}")), :pubrec(1))
     }
     :release => {
       @insist(:pubrel(1), :pubcomp(1))
@@ -74,9 +72,7 @@ test "whatever the network repeats, each setpoint is held once and in order, and
   steps: List<Step>,
 ) {
   var world = World {}
-  world.gateway.join("node")
-  _ = world.gateway.subscribe("node", "t1", :exactly_once)
-  world.gateway.sleep("node", 0xffff)
+  world.gateway.add_sleeper("node", "t1", :exactly_once)
   world.connect()
   for step in steps {
     world.take_step(step)

@@ -1,4 +1,4 @@
-import ./bench { Bench, greenhouse, heat, setpoint }
+import ./bench { Bench, greenhouse, heat, on_t1, setpoint }
 import ./packet { ReturnCode }
 
 fn nth(message_id: u16, payload: Str, is_repeat: Bool = false) -> Packet {
@@ -70,7 +70,7 @@ test "a wildcard subscriber is told a topic's id first, and only once" {
 
 test "a short name needs no id" {
   var gateway = with_wildcard()
-  request = Publish { ..setpoint(1, :at_least_once, "21"), topic: :short(['t', '1']) }
+  request = on_t1(1, :at_least_once, "21")
   _ = gateway.send("controller", :publish(request))
   expect gateway.read("node") == [:publish(request)]
   expect gateway.send("node", request.puback(:invalid_topic_id)) == []

@@ -1,12 +1,8 @@
 import random
-import ./bench { Bench, connect }
-import ./packet { Ack, Connect, Packet, Publish, Qos }
+import ./bench { Bench, connect, on_t1, t1, with_retain_flag }
+import ./packet { Ack, Connect, Packet }
 
 fn job(number: Int) -> Text { "job{number.zero_pad(4)}" }
-
-fn Bench.leave(edit self, client: Str) {
-  expect @send(client, :disconnect(none)) == [:disconnect(none)]
-}
 
 fn Bench.run(edit self, client: Str) {
   @join(client)
@@ -32,15 +28,7 @@ fn Bench.expect_no_room(edit self) {
   expect @log == [] and @state.sessions.size() == 2_000
 }
 
-fn on_t1(payload: Str, qos: Qos = :at_least_once, is_retained: Bool = false) -> Publish {
-  Publish { topic: :short(['t', '1']), message_id: 1, qos, payload: payload.bytes, is_retained }
-}
-
-fn Bench.publish(edit self, client: Str, request: Publish) {
-  expect @send(client, :publish(request)) == [request.puback(:accepted)]
-}
-
-const subscribe_to_t1 = Packet.subscribe(1, :at_least_once, :short(['t', '1']))
+const subscribe_to_t1 = Packet.subscribe(1, :at_least_once, :short(t1))
 const subscribed = Packet.suback(:at_least_once, Ack { topic_id: 0, message_id: 1 })
 
 // ## The ticket's cases
@@ -55,8 +43,9 @@ test "a new client takes the first job's place, and that job is a new client if 
 
   gateway.join("new")
   gateway.expect_forgotten("job0001", "new")
-  gateway.publish("new", on_t1("21"))
-  expect gateway.send("job0002", connect("job0002")) == [:connack(:accepted), :publish(on_t1("21"))]
+  gateway.publish("new", on_t1(1, :at_least_once, "21"))
+  expect gateway.send("job0002", connect("job0002"))
+    == [:connack(:accepted), :publish(on_t1(1, :at_least_once, "21"))]
   expect gateway.log == []
 
   gateway.join("job0001")
@@ -127,7 +116,7 @@ test "nobody is forgotten for a CONNECT that's refused or repeated, or when ther
 
 test "a forgotten client's setpoint stays current, and after a restart everyone ties" {
   var gateway = Bench {}
-  current = on_t1("20", is_retained: true)
+  current = with_retain_flag(on_t1(1, :at_least_once, "20"))
   gateway.join("job0001")
   gateway.publish("job0001", current)
   gateway.run_jobs(1_999)
@@ -171,7 +160,7 @@ fn with_dose(dose: Packet) -> Bench {
 }
 
 test "a client that may repeat a QoS 2 PUBLISH keeps its place until it has released it" {
-  dose = Packet.publish(on_t1("dose", :exactly_once))
+  dose = Packet.publish(on_t1(1, :exactly_once, "dose"))
   var gateway = with_dose(dose)
   if each(true, false) { gateway.leave("controller") }
   gateway.wait(15m)  // If it hasn't left, it's now lost.
@@ -193,7 +182,7 @@ test "a client that may repeat a QoS 2 PUBLISH keeps its place until it has rele
 }
 
 test "a late copy of a forgotten client's released message is still ignored" {
-  dose = Packet.publish(on_t1("dose", :exactly_once))
+  dose = Packet.publish(on_t1(1, :exactly_once, "dose"))
   var gateway = with_dose(dose)
   expect gateway.send("controller", :pubrel(1)) == [:pubcomp(1)]
   gateway.leave("controller")
@@ -286,7 +275,7 @@ test "whoever comes and goes, the gateway forgets just the client that the model
         3 | 4 => world.send(client, :disconnect(none))
         5 => world.send(client, :disconnect(200))
         6 => world.send(client, :pingreq(client))
-        7 => world.send(client, :publish(on_t1("{world.gateway.now}", :exactly_once)))
+        7 => world.send(client, :publish(on_t1(1, :exactly_once, "{world.gateway.now}")))
         8 | 9 => world.send(client, :pubrel(1))
         else => {}
       }

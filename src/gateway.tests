@@ -88,9 +88,7 @@ fn new_world(seed: u64) -> World {
   }
 
   // This one never wakes, so its backlog is a record of what was accepted.
-  gateway.join("witness")
-  _ = gateway.subscribe("witness", "#", :exactly_once)
-  gateway.sleep("witness", 0xffff)
+  gateway.add_sleeper("witness", "#", :exactly_once)
   World { rng: random.new(seed), gateway, controllers, nodes }
 }
 

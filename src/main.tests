@@ -4,8 +4,8 @@ import server/scenarios {
   checkpoint, kill, move_clock, power_loss, send_sigterm, set_disk_fault, start, udp_connect_to,
   wait, write_bytes,
 }
-import ./bench { connect, heat, setpoint }
-import ./packet { Ack, Packet, Publish }
+import ./bench { connect, heat, setpoint, with_retain_flag }
+import ./packet { Ack, Packet }
 
 with scenarios
 
@@ -532,8 +532,8 @@ test "an acknowledged setpoint is kept until the gateway can reach its subscribe
 
 // ## Retained messages
 
-fn retained(message_id: u16, payload: Str, is_repeat: Bool = false) -> Packet {
-  :publish(Publish { ..setpoint(message_id, :exactly_once, payload, is_repeat), is_retained: true })
+fn retained(message_id: u16, payload: Str) -> Packet {
+  :publish(with_retain_flag(setpoint(message_id, :exactly_once, payload)))
 }
 
 fn subscribe_to_heat() -> Packet { :subscribe(1, :exactly_once, :filter("bay/heat")) }

@@ -1,22 +1,14 @@
 // A gateway that has no memory to spare. test/run.py has the real thing.
-import ./bench { Bench, greenhouse, heat, setpoint }
-import ./packet { Ack, Packet, Publish, Qos }
+import ./bench { Bench, greenhouse, heat, setpoint, with_retain_flag, with_sleeper }
+import ./packet { Ack, Packet, Qos }
 import ./state { State }
 
 // A sleeper has two setpoints waiting, on a topic whose id it hasn't been told.
 fn with_full_memory() -> Bench {
-  var gateway = Bench {}
-  gateway.join("controller")
+  var gateway = with_sleeper("#")
   expect gateway.register("controller", "bay/heat") == heat
-  gateway.join("node")
-  _ = gateway.subscribe("node", "#", :exactly_once)
-  gateway.sleep("node")
-  gateway.post("controller", :publish(Publish {
-    ..setpoint(1, :exactly_once, "20"),
-    is_retained: true,
-  }))
-
-  expect gateway.read("controller") == [:pubrec(1)]
+  unreleased = with_retain_flag(setpoint(1, :exactly_once, "20"))
+  expect gateway.send("controller", :publish(unreleased)) == [:pubrec(1)]
   gateway.set_heat("21")
   gateway.spare_bytes = 0
   gateway

@@ -120,7 +120,7 @@ fn World.publish(edit self, topic: Topic, qos: Qos, kind: Kind) {
   message = Message { id: @published, topic, qos, kind }
   request = Publish {
     topic: match topic {
-      :short => :short(['t', '1'])
+      :short => :short(bench.t1)
       else => :registered(@gateway.register("controller", topic.text))
     },
     message_id: u16(@published),

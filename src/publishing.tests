@@ -1,4 +1,4 @@
-import ./bench { greenhouse, setpoint }
+import ./bench { greenhouse, on_t1, setpoint }
 import ./packet { Qos, TopicRef }
 
 test "a message is held at the lower of its own QoS and the subscription's" {
@@ -137,7 +137,7 @@ test "while too many released messages are remembered, only a new QoS 2 one is r
 
 test "a copy is still ignored once its sender has begun a clean session" {
   var gateway = greenhouse(:exactly_once)
-  first = Publish { ..setpoint(1, :exactly_once, "21"), topic: :short(['t', '1']) }
+  first = on_t1(1, :exactly_once, "21")
   _ = gateway.subscribe("node", "t1", :exactly_once)
   expect gateway.send("controller", :publish(first)) == [:pubrec(1)]
   expect gateway.send("controller", :pubrel(1)) == [:pubcomp(1)]

@@ -1,60 +1,41 @@
 // A controller tries a QoS 2 message again after it's refused, and the network repeats its packets.
-import ./bench { Bench }
+import ./bench { Bench, on_t1, with_sleeper }
 import ./packet { Packet, Publish }
 
-fn on_t1(message_id: u16, payload: Str) -> Publish {
-  Publish { ..bench.setpoint(message_id, :exactly_once, payload), topic: :short(['t', '1']) }
-}
-
-fn with_sleeper(filter: Str) -> Bench {
-  var gateway = Bench {}
-  gateway.join("node")
-  _ = gateway.subscribe("node", filter, :exactly_once)
-  gateway.sleep("node")
-  gateway.join("grower")
-  gateway
-}
-
-fn Bench.publish(edit self, request: Publish) {
-  id = request.message_id
-  expect @send("grower", :publish(request)) == [:pubrec(id)]
-  expect @send("grower", :pubrel(id)) == [:pubcomp(id)]
-}
-
 fn Bench.fill(edit self) {
-  for id in u16(1_000)..1_500 { @publish(on_t1(id, "filler")) }
+  for id in u16(1_000)..1_500 { @publish("controller", on_t1(id, :exactly_once, "filler")) }
 }
 
 test "a late copy of a PUBLISH that got congestion isn't accepted, and doesn't take its id" {
   var gateway = with_sleeper("t1")
   gateway.fill()
-  refused = on_t1(7, "dose")
-  expect gateway.send("grower", :publish(refused)) == [refused.puback(:congestion)]
+  refused = on_t1(7, :exactly_once, "dose")
+  expect gateway.send("controller", :publish(refused)) == [refused.puback(:congestion)]
   expect gateway.drain("node").size == 500
-  gateway.publish(on_t1(8, "dose"))
+  gateway.publish("controller", on_t1(8, :exactly_once, "dose"))
 
   if each(false, true) { gateway.restart() }
-  expect gateway.send("grower", :publish(refused)) == []
+  expect gateway.send("controller", :publish(refused)) == []
   expect gateway.drain("node") == ["dose"]
-  gateway.publish(on_t1(7, "other"))
+  gateway.publish("controller", on_t1(7, :exactly_once, "other"))
   expect gateway.drain("node") == ["other"]
 }
 
 test "after an invalid topic id, a retry waits for 30 s unless it has a new message id" {
   var gateway = with_sleeper("bay/feed")
   refused = bench.setpoint(7, :exactly_once, "dose")
-  expect gateway.send("grower", :publish(refused)) == [refused.puback(:invalid_topic_id)]
-  expect gateway.register("grower", "bay/feed") == 1
+  expect gateway.send("controller", :publish(refused)) == [refused.puback(:invalid_topic_id)]
+  expect gateway.register("controller", "bay/feed") == 1
   if each(false, true) {
-    gateway.publish(Publish { ..refused, message_id: 8 })
-    expect gateway.send("grower", :publish(refused)) == []
+    gateway.publish("controller", Publish { ..refused, message_id: 8 })
+    expect gateway.send("controller", :publish(refused)) == []
   } else {
     for _ in 0..30 {
-      expect gateway.send("grower", :publish(refused)) == []
+      expect gateway.send("controller", :publish(refused)) == []
       gateway.wait(1s)
     }
 
-    gateway.publish(refused)
+    gateway.publish("controller", refused)
   }
 
   expect gateway.drain("node") == ["dose"]
@@ -63,32 +44,32 @@ test "after an invalid topic id, a retry waits for 30 s unless it has a new mess
 test "a retry is refused again while there's no room, and its 30 s count from the last refusal" {
   var gateway = with_sleeper("t1")
   gateway.fill()
-  refused = on_t1(7, "dose")
+  refused = on_t1(7, :exactly_once, "dose")
   for _ in 0..2 {
-    expect gateway.send("grower", :publish(refused)) == [refused.puback(:congestion)]
+    expect gateway.send("controller", :publish(refused)) == [refused.puback(:congestion)]
     gateway.wait(20s)
   }
 
   _ = gateway.drain("node")
-  expect gateway.send("grower", :publish(refused)) == []
+  expect gateway.send("controller", :publish(refused)) == []
   gateway.wait(10s)
-  gateway.publish(refused)
+  gateway.publish("controller", refused)
 }
 
 test "a refusal holds up no other client, topic or payload" {
   var gateway = with_sleeper("bay/feed")
   refused = bench.setpoint(7, :exactly_once, "dose")
-  expect gateway.send("grower", :publish(refused)) == [refused.puback(:invalid_topic_id)]
-  _ = gateway.register("grower", "bay/feed")
+  expect gateway.send("controller", :publish(refused)) == [refused.puback(:invalid_topic_id)]
+  _ = gateway.register("controller", "bay/feed")
   expect gateway.send("node", :publish(refused)) == [:pubrec(7)]
-  gateway.publish(Publish { ..refused, payload: "other".bytes })
-  gateway.publish(on_t1(7, "dose"))
+  gateway.publish("controller", Publish { ..refused, payload: "other".bytes })
+  gateway.publish("controller", on_t1(7, :exactly_once, "dose"))
 }
 
 test "refusals that are due together are forgotten a part at a time" {
   var gateway = with_sleeper("t1")
   for id in u16(1)..=10_001 {
-    _ = gateway.send("grower", :publish(bench.setpoint(id, :exactly_once, "")))
+    _ = gateway.send("controller", :publish(bench.setpoint(id, :exactly_once, "")))
   }
 
   for (time, left) in [(30s - 1ms, 10_001), (1ms, 1), (0s, 0)] {
@@ -123,10 +104,10 @@ fn World.dose(edit self) {
   is_first_try = not @sent.any(each => each.1 == request)
   for _ in 0..7 {
     @sent.push((@gateway.now, request))
-    replies = @gateway.send("grower", :publish(request))
+    replies = @gateway.send("controller", :publish(request))
     if replies[..] is [:puback(_)] { return }
     if replies == [:pubrec(@message_id)] {
-      expect @gateway.send("grower", :pubrel(@message_id)) == [:pubcomp(@message_id)]
+      expect @gateway.send("controller", :pubrel(@message_id)) == [:pubcomp(@message_id)]
       return @given.push(payload)
     }
 
@@ -154,15 +135,15 @@ fn World.take_step(edit self, step: Step) {
 
       expect @gateway.send("blocker", request).size == 1
     }
-    :register => expect @gateway.register("grower", "bay/feed") == bench.heat
+    :register => expect @gateway.register("controller", "bay/feed") == bench.heat
     :reconnect => {
-      request = bench.connect("grower", is_clean: true, keep_alive: 0)
-      expect @gateway.send("grower", request) == [:connack(:accepted)]
+      request = bench.connect("controller", is_clean: true, keep_alive: 0)
+      expect @gateway.send("controller", request) == [:connack(:accepted)]
     }
     :repeat(which) => {
       recent = @sent.filter(each => @gateway.now - each.0 < 30s)
       if recent.is_empty() { return }
-      _ = @gateway.send("grower", :publish(recent[which % recent.size].1))
+      _ = @gateway.send("controller", :publish(recent[which % recent.size].1))
     }
     :pause => @gateway.wait(10s)
     :restart => @gateway.restart()
@@ -174,14 +155,10 @@ test "whatever is refused and repeated, a node gets just the doses that were ack
 ) {
   set_time_limit(120s)
   var gateway = with_sleeper("bay/feed")
-  gateway.join("blocker")
-  _ = gateway.subscribe("blocker", "t1", :exactly_once)
-  gateway.sleep("blocker")
-  for _ in 0..500 {
-    _ = gateway.send("grower", :publish(Publish { ..on_t1(1, ""), qos: :at_most_once }))
-  }
+  gateway.add_sleeper("blocker", "t1", :exactly_once)
+  for _ in 0..500 { gateway.publish("controller", on_t1(1, :at_most_once, "")) }
 
-  _ = gateway.send("grower", bench.connect("grower", keep_alive: 0))
+  _ = gateway.send("controller", bench.connect("controller", keep_alive: 0))
 
   var world = World { gateway }
   for step in steps {

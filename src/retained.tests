@@ -1,27 +1,8 @@
-import ./bench { Bench }
+import ./bench { Bench, on_t1, t1, with_clients, with_retain_flag, with_sleeper }
 import ./packet { Ack, Packet, Publish, ReturnCode }
 
-// A gateway with a controller, and a sleeper N that has subscribed to bay/+.
-fn with_sleeper() -> Bench {
-  var gateway = with_controller()
-  gateway.add_sleeper("N", "bay/+", :exactly_once)
-  gateway
-}
-
-fn with_controller() -> Bench {
-  var gateway = Bench {}
-  gateway.join("controller")
-  gateway
-}
-
-fn Bench.add_sleeper(edit self, client: Str, filter: Str, qos: Qos) {
-  @join(client)
-  _ = @subscribe(client, filter, qos)
-  @sleep(client, 0xffff)
-}
-
-// Reads a message as the ticket writes it. "temp=20*" is a retained 20 on bay/temp, and a name that
-// has a slash is taken as it is.
+// Reads this file's shorthand for a message. "temp=20*" is a retained 20 on bay/temp, and a name
+// that has a slash is taken as it is.
 fn Bench.request(edit self, text: Str, qos: Qos, message_id: u16) -> Publish {
   (name, some(value)) = text.cut('=') else panic("{text} has no value")
   id = @register("controller", if name.has('/') { name } else { "bay/{name}" })
@@ -29,25 +10,15 @@ fn Bench.request(edit self, text: Str, qos: Qos, message_id: u16) -> Publish {
   Publish { topic: :registered(id), message_id, qos, payload, is_retained: value.ends_with("*") }
 }
 
-// Has the controller publish a message and finish the exchange. Its id is one that won't be taken
-// for a late copy's.
-fn Bench.try_publish(edit self, text: Str, qos: Qos = :exactly_once) -> ReturnCode {
-  message_id = u16(@state.released.size() + 1)
-  request = @request(text, qos, message_id)
-  replies = @send("controller", :publish(request))
-  if replies[..] is [:puback(ack)] { return ack.outcome }
-  if qos is :at_most_once {
-    expect replies == []
-  } else {
-    expect replies == [:pubrec(message_id)]
-    expect @send("controller", :pubrel(message_id)) == [:pubcomp(message_id)]
-  }
-
-  :accepted
+// Has the controller publish a message in that shorthand. Its id is one that won't be taken for a
+// late copy's.
+fn Bench.try_set(edit self, text: Str, qos: Qos = :exactly_once) -> ReturnCode {
+  request = @request(text, qos, message_id: u16(@state.released.size() + 1))
+  @try_publish("controller", request)
 }
 
-fn Bench.publish(edit self, text: Str, qos: Qos = :exactly_once) {
-  expect @try_publish(text, qos) == :accepted
+fn Bench.set(edit self, text: Str, qos: Qos = :exactly_once) {
+  expect @try_set(text, qos) == :accepted
 }
 
 fn Bench.current(self, topic: TopicName) -> Text? {
@@ -102,134 +73,134 @@ fn Bench.wake(edit self, client: Str) -> List<Text> {
 // ## Storing
 
 test "the last retained message is current, at any QoS and with no subscriber, until an empty one" {
-  var gateway = with_controller()
+  var gateway = with_clients(["controller"])
   qos = each(Qos.all)
-  for text in ["temp=20*", "vent=40*"] { gateway.publish(text) }
-  for text in ["temp=21*", "temp=19", "temp="] { gateway.publish(text, qos) }
+  for text in ["temp=20*", "vent=40*"] { gateway.set(text) }
+  for text in ["temp=21*", "temp=19", "temp="] { gateway.set(text, qos) }
   expect gateway.current("bay/temp") == "21"
 
-  gateway.publish("temp=*", qos)
+  gateway.set("temp=*", qos)
   expect gateway.current("bay/temp") is none and gateway.current("bay/vent") == "40"
 }
 
 test "a refused message or a QoS 2 repeat doesn't become current" {
-  var gateway = with_sleeper()
+  var gateway = with_sleeper("bay/+")
   first = gateway.request("temp=20*", :exactly_once, 7)
   expect gateway.send("controller", :publish(first)) == [:pubrec(7)]
-  gateway.publish("temp=21*")
+  gateway.set("temp=21*")
 
   expect gateway.send("controller", :publish(first)) == [:pubrec(7)]
-  expect gateway.try_publish("temp={"9".repeat(513)}*", each(Qos.all)) == :not_supported
+  expect gateway.try_set("temp={"9".repeat(513)}*", each(Qos.all)) == :not_supported
   expect gateway.current("bay/temp") == "21"
 }
 
 // ## Replacing
 
 test "a retained message replaces a retained one, and the rest keep their order" {
-  var gateway = with_sleeper()
+  var gateway = with_sleeper("bay/+")
   for text in ["temp=20*", "feed=1", "vent=40*", "temp=19", "feed=1", "temp=22*"] {
-    gateway.publish(text)
+    gateway.set(text)
   }
 
-  expect gateway.wake("N") == ["feed=1", "vent=40", "temp=19", "feed=1", "temp=22"]
+  expect gateway.wake("node") == ["feed=1", "vent=40", "temp=19", "feed=1", "temp=22"]
 }
 
 test "600 rounds of three setpoints cost a sleeper three messages" {
   set_time_limit(120s)
-  var gateway = with_sleeper()
+  var gateway = with_sleeper("bay/+")
   for round in 1..=600 {
-    for name in ["temp", "vent", "mist"] { gateway.publish("{name}={round}*") }
+    for name in ["temp", "vent", "mist"] { gateway.set("{name}={round}*") }
   }
 
-  expect gateway.wake("N") == ["temp=600", "vent=600", "mist=600"]
+  expect gateway.wake("node") == ["temp=600", "vent=600", "mist=600"]
 }
 
 test "a message isn't replaced once its REGISTER or its PUBLISH has been sent" {
-  var gateway = with_sleeper()
+  var gateway = with_sleeper("bay/+")
   is_known = each(true, false)
-  if is_known { _ = gateway.register("N", "bay/temp") }
-  gateway.publish("temp=20*")
-  sent = gateway.send("N", :pingreq("N"))
+  if is_known { _ = gateway.register("node", "bay/temp") }
+  gateway.set("temp=20*")
+  sent = gateway.send("node", :pingreq("node"))
   expect if is_known { sent[..] is [:publish(_)] } else { sent == [:register(1, 1, "bay/temp")] }
 
-  for text in ["temp=21*", "temp=22*"] { gateway.publish(text) }
-  expect gateway.wake("N") == ["temp=20", "temp=22"]
+  for text in ["temp=21*", "temp=22*"] { gateway.set(text) }
+  expect gateway.wake("node") == ["temp=20", "temp=22"]
 }
 
 test "a message only replaces those that the client would get at no higher a QoS" {
-  var gateway = with_sleeper()
-  gateway.add_sleeper("M", "bay/temp", :at_most_once)
-  gateway.publish("temp=20*")
-  gateway.publish("temp=21*", :at_most_once)
-  gateway.publish("temp=22*", :at_least_once)
-  expect gateway.wake("N") == ["temp=20", "temp=22 at 1"]
-  expect gateway.wake("M") == ["temp=22 at 0"]
+  var gateway = with_sleeper("bay/+")
+  gateway.add_sleeper("neighbor", "bay/temp", :at_most_once)
+  gateway.set("temp=20*")
+  gateway.set("temp=21*", :at_most_once)
+  gateway.set("temp=22*", :at_least_once)
+  expect gateway.wake("node") == ["temp=20", "temp=22 at 1"]
+  expect gateway.wake("neighbor") == ["temp=22 at 0"]
 }
 
 test "an empty retained message replaces several, and is delivered" {
-  var gateway = with_sleeper()
-  for qos in Qos.all.reversed() { gateway.publish("temp=20*", qos) }
-  expect gateway.backlog("N").size == 3
-  gateway.publish("temp=*")
-  expect gateway.wake("N") == ["temp="]
+  var gateway = with_sleeper("bay/+")
+  for qos in Qos.all.reversed() { gateway.set("temp=20*", qos) }
+  expect gateway.backlog("node").size == 3
+  gateway.set("temp=*")
+  expect gateway.wake("node") == ["temp="]
 }
 
 // ## Room
 
 fn Bench.feed(edit self, times: Int) {
-  for _ in 0..times { @publish("feed=1") }
+  for _ in 0..times { @set("feed=1") }
 }
 
 fn feeds(times: Size) -> List<Text> { List.filled(times, "feed=1") }
 
 test "a refusal replaces nothing for anyone" {
-  var gateway = with_sleeper()
-  other = each("A", "Z")
+  var gateway = with_sleeper("bay/+")
+  other = each("a", "z")  // Its id comes before the full node's, or after it.
   gateway.add_sleeper(other, "bay/temp", :exactly_once)
-  gateway.publish("temp=20*")
-  expect gateway.wake("N") == ["temp=20"]
+  gateway.set("temp=20*")
+  expect gateway.wake("node") == ["temp=20"]
   gateway.feed(500)
 
-  expect gateway.try_publish("temp=21*") == :congestion
+  expect gateway.try_set("temp=21*") == :congestion
   expect gateway.wake(other) == ["temp=20"]
   expect gateway.current("bay/temp") == "20"
 }
 
 test "a retained QoS 0 message that replaces nothing skips a full client, but becomes current" {
-  var gateway = with_sleeper()
-  gateway.publish("temp=20*")
-  gateway.publish("vent=40*", :at_most_once)
+  var gateway = with_sleeper("bay/+")
+  gateway.set("temp=20*")
+  gateway.set("vent=40*", :at_most_once)
   gateway.feed(498)
-  for text in ["temp=21*", "vent=41*"] { gateway.publish(text, :at_most_once) }
+  for text in ["temp=21*", "vent=41*"] { gateway.set(text, :at_most_once) }
   expect gateway.current("bay/temp") == "21"
-  expect gateway.wake("N") == ["temp=20"] + feeds(498) + ["vent=41 at 0"]
+  expect gateway.wake("node") == ["temp=20"] + feeds(498) + ["vent=41 at 0"]
 }
 
 test "nothing else makes way in a lost node's full backlog for a message that replaces one" {
-  var gateway = with_sleeper()
-  for text in ["mist=on", "mist=off", "temp=20*"] { gateway.publish(text) }
+  var gateway = with_sleeper("bay/+")
+  for text in ["mist=on", "mist=off", "temp=20*"] { gateway.set(text) }
   gateway.feed(497)
   gateway.wait(48h)
-  expect gateway.state.session("N").presence is :away
+  expect gateway.state.session("node").presence is :away
   gateway.join("controller")
 
-  gateway.publish("temp=21*")
-  expect gateway.backlog("N") == ["on", "off"] + List<Text>.filled(497, "1") + ["21"]
-  gateway.publish("vent=40*")
-  expect gateway.backlog("N") == ["off"] + List<Text>.filled(497, "1") + ["21", "40"]
+  gateway.set("temp=21*")
+  expect gateway.backlog("node") == ["on", "off"] + List<Text>.filled(497, "1") + ["21"]
+  gateway.set("vent=40*")
+  expect gateway.backlog("node") == ["off"] + List<Text>.filled(497, "1") + ["21", "40"]
 }
 
 test "a full backlog has room for a message that replaces one, and for no other" {
-  var gateway = with_sleeper()
-  gateway.add_sleeper("M", "bay/vent", :exactly_once)
-  gateway.publish("temp=20*")
+  var gateway = with_sleeper("bay/+")
+  gateway.add_sleeper("neighbor", "bay/vent", :exactly_once)
+  gateway.set("temp=20*")
   gateway.feed(499)
-  gateway.publish("temp=21*")
-  expect gateway.try_publish("vent=40*") == :congestion
+  gateway.set("temp=21*")
+  expect gateway.try_set("vent=40*") == :congestion
 
-  expect gateway.wake("M") == []
+  expect gateway.wake("neighbor") == []
   expect gateway.newcomer_gets("bay/vent") == []
-  expect gateway.wake("N") == feeds(499) + ["temp=21"]
+  expect gateway.wake("node") == feeds(499) + ["temp=21"]
 }
 
 // ## Subscribing
@@ -239,35 +210,30 @@ fn Bench.ask(edit self, client: Str, filter: Str, qos: Qos = :exactly_once) -> L
   @follow(client, :subscribe(id, qos, :filter(filter)))
 }
 
-fn Bench.unsubscribe(edit self, client: Str, filter: Str) {
-  id = @new_id()
-  expect @send(client, :unsubscribe(id, :filter(filter))) == [:unsuback(id)]
-}
-
 // Returns what a new session is sent after its SUBACK.
 fn Bench.newcomer_gets(edit self, filter: Str, qos: Qos = :exactly_once) -> List<Text> {
   @join("newcomer", is_clean: true)
   var seen = @ask("newcomer", filter, qos)
   expect seen.remove(0) == "SUBACK accepted"
-  expect @send("newcomer", :disconnect(none)) == [:disconnect(none)]
+  @leave("newcomer")
   seen
 }
 
 test "a late copy of a QoS 2 message replaces nothing, and doesn't become current" {
-  var gateway = with_sleeper()
-  for text in ["temp=20*", "temp=21*"] { gateway.publish(text) }
+  var gateway = with_sleeper("bay/+")
+  for text in ["temp=20*", "temp=21*"] { gateway.set(text) }
   gateway.wait(1s)
   late = gateway.request("temp=20*", :exactly_once, 1)
   expect gateway.send("controller", :publish(late)) == []
-  expect gateway.wake("N") == ["temp=21"]
+  expect gateway.wake("node") == ["temp=21"]
   expect gateway.newcomer_gets("bay/temp") == ["temp=21*"]
 }
 
 test "each session gets the current setpoints once, in the order that they were accepted" {
-  var gateway = with_controller()
-  gateway.publish("temp=20*")
-  gateway.publish("vent=40*", :at_least_once)
-  for text in ["temp=21*", "mist=on*", "mist=*"] { gateway.publish(text) }
+  var gateway = with_clients(["controller"])
+  gateway.set("temp=20*")
+  gateway.set("vent=40*", :at_least_once)
+  for text in ["temp=21*", "mist=on*", "mist=*"] { gateway.set(text) }
   gateway.restart()
 
   both: List<Text> = [
@@ -280,39 +246,39 @@ test "each session gets the current setpoints once, in the order that they were 
   if each(true, false) { gateway.restart() }
   expect gateway.ask("new", "bay/#") == ["SUBACK accepted"]
 
-  expect gateway.send("new", :disconnect(none)) == [:disconnect(none)]
+  gateway.leave("new")
   gateway.join("new", is_clean: true)
   expect gateway.ask("new", "bay/#") == both
 }
 
 test "a SUBSCRIBE whose setpoints won't all fit is refused" {
-  var gateway = with_sleeper()
-  for i in 1..=501 { gateway.publish("big/{i}=on*") }
-  expect gateway.ask("N", "big/#") == ["SUBACK congestion"]
-  gateway.publish("big/1=*")
-  expect gateway.ask("N", "big/#") == ["SUBACK accepted"]
-  expect gateway.wake("N") == List.filled_by(500, i => "big/{i + 2}=on*")
+  var gateway = with_sleeper("bay/+")
+  for i in 1..=501 { gateway.set("big/{i}=on*") }
+  expect gateway.ask("node", "big/#") == ["SUBACK congestion"]
+  gateway.set("big/1=*")
+  expect gateway.ask("node", "big/#") == ["SUBACK accepted"]
+  expect gateway.wake("node") == List.filled_by(500, i => "big/{i + 2}=on*")
 }
 
 test "a full backlog takes a SUBSCRIBE's setpoints if they replace as many, and else is unchanged" {
-  var gateway = with_sleeper()
-  gateway.publish("temp=20*")
-  gateway.publish("temp=21*", :at_least_once)
+  var gateway = with_sleeper("bay/+")
+  gateway.set("temp=20*")
+  gateway.set("temp=21*", :at_least_once)
   gateway.feed(498)
-  gateway.unsubscribe("N", "bay/+")
-  for text in ["vent=40*", "temp=22*"] { gateway.publish(text) }
+  gateway.unsubscribe("node", "bay/+")
+  for text in ["vent=40*", "temp=22*"] { gateway.set(text) }
 
-  expect gateway.ask("N", "bay/+", :at_least_once) == ["SUBACK congestion"]
-  expect gateway.ask("N", "bay/vent") == ["SUBACK congestion"]
-  expect gateway.state.subscriptions.count_under("N") == 0
-  expect gateway.state.known_topics.count_under("N") == 0
+  expect gateway.ask("node", "bay/+", :at_least_once) == ["SUBACK congestion"]
+  expect gateway.ask("node", "bay/vent") == ["SUBACK congestion"]
+  expect gateway.state.subscriptions.count_under("node") == 0
+  expect gateway.state.known_topics.count_under("node") == 0
 
-  for _ in 0..2 { expect gateway.ask("N", "bay/+") == ["SUBACK accepted"] }
-  expect gateway.wake("N") == feeds(498) + ["vent=40*", "temp=22*"]
+  for _ in 0..2 { expect gateway.ask("node", "bay/+") == ["SUBACK accepted"] }
+  expect gateway.wake("node") == feeds(498) + ["vent=40*", "temp=22*"]
 }
 
 test "a SUBSCRIBE finds just the topics that its filter matches" {
-  var gateway = with_controller()
+  var gateway = with_clients(["controller"])
   for name in ["bay", "bay/", "bay/temp", "bay/temper", "bays/temp", "/temp", "$bay/temp"] {
     topic = packet.TopicRef.registered(gateway.register("controller", name))
     gateway.post("controller", :publish(Publish {
@@ -333,66 +299,61 @@ test "a SUBSCRIBE finds just the topics that its filter matches" {
     ("/#", ["/temp"]),
     ("$bay/+", ["$bay/temp"]),
   )
-  gateway.add_sleeper("N", "other", :exactly_once)
-  _ = gateway.subscribe("N", filter, :exactly_once)
-  expect gateway.backlog("N") == names
+  gateway.add_sleeper("node", "other", :exactly_once)
+  _ = gateway.subscribe("node", filter, :exactly_once)
+  expect gateway.backlog("node") == names
 }
 
 test "a short name has a current setpoint, which keeps its flag when it's sent again" {
-  var gateway = with_controller()
-  request = Publish {
-    ..bench.setpoint(1, :at_least_once, "21"),
-    topic: :short(['t', '1']),
-    is_retained: true,
-  }
-
-  expect gateway.send("controller", :publish(request)) == [request.puback(:accepted)]
+  var gateway = with_clients(["controller"])
+  request = with_retain_flag(on_t1(1, :at_least_once, "21"))
+  gateway.publish("controller", request)
 
   gateway.join("node")
-  expect gateway.send("node", :subscribe(4, :exactly_once, :short(['t', '1'])))
+  expect gateway.send("node", :subscribe(4, :exactly_once, :short(t1)))
     == [:suback(:exactly_once, Ack { topic_id: 0, message_id: 4 }), :publish(request)]
   gateway.wait(5s)
   expect gateway.read("node") == [:publish(Publish { ..request, is_repeat: true })]
 }
 
 test "a setpoint that was published to a client isn't held again by its SUBSCRIBE" {
-  var gateway = with_sleeper()
-  gateway.publish("temp=20*", each(Qos.all))
-  if each(true, false) { expect gateway.wake("N").size == 1 }
-  before = gateway.backlog("N")
-  expect gateway.ask("N", "#") == ["SUBACK accepted"]
-  expect gateway.backlog("N") == before
+  var gateway = with_sleeper("bay/+")
+  gateway.set("temp=20*", each(Qos.all))
+  if each(true, false) { expect gateway.wake("node").size == 1 }
+  before = gateway.backlog("node")
+  expect gateway.ask("node", "#") == ["SUBACK accepted"]
+  expect gateway.backlog("node") == before
 }
 
 test "a setpoint whose REGISTER was refused hasn't been sent, but one whose PUBLISH was has" {
-  var gateway = with_sleeper()
+  var gateway = with_sleeper("bay/+")
   is_known = each(true, false)
-  if is_known { _ = gateway.register("N", "bay/temp") }
-  gateway.publish("temp=20*")
-  _ = gateway.send("N", :pingreq("N"))
-  expect gateway.ask("N", "bay/#") == ["SUBACK accepted"]
+  if is_known { _ = gateway.register("node", "bay/temp") }
+  gateway.set("temp=20*")
+  _ = gateway.send("node", :pingreq("node"))
+  expect gateway.ask("node", "bay/#") == ["SUBACK accepted"]
   refusal = Ack { topic_id: 1, message_id: 1, outcome: :not_supported }
-  expect gateway.send("N", if is_known { :puback(refusal) } else { :regack(refusal) })
+  expect gateway.send("node", if is_known { :puback(refusal) } else { :regack(refusal) })
     == [:pingresp]
 
-  expect gateway.ask("N", "bay/temp") == ["SUBACK accepted"]
-  expect gateway.wake("N") == if is_known { [] } else { ["temp=20*"] }
+  expect gateway.ask("node", "bay/temp") == ["SUBACK accepted"]
+  expect gateway.wake("node") == if is_known { [] } else { ["temp=20*"] }
 }
 
 test "a setpoint that made way in a lost node's backlog is held again by its SUBSCRIBE" {
-  var gateway = with_sleeper()
-  gateway.publish("temp=20*")
+  var gateway = with_sleeper("bay/+")
+  gateway.set("temp=20*")
   gateway.wait(48h)
   gateway.join("controller")
   gateway.feed(500)
-  _ = gateway.send("N", bench.connect("N"))
-  expect gateway.wake("N") == feeds(500)
-  expect gateway.ask("N", "bay/temp") == ["SUBACK accepted", "temp=20*"]
+  _ = gateway.send("node", bench.connect("node"))
+  expect gateway.wake("node") == feeds(500)
+  expect gateway.ask("node", "bay/temp") == ["SUBACK accepted", "temp=20*"]
 }
 
 test "a copy of a clean CONNECT doesn't make the gateway forget which setpoints it has sent" {
-  var gateway = with_controller()
-  gateway.publish("temp=20*")
+  var gateway = with_clients(["controller"])
+  gateway.set("temp=20*")
   gateway.join("node", is_clean: true)
   expect gateway.ask("node", "bay/temp") == ["SUBACK accepted", "temp=20*"]
   gateway.unsubscribe("node", "bay/temp")

@@ -1,5 +1,5 @@
-import ./bench { Bench }
-import ./packet { Ack, Packet, Publish }
+import ./bench { Bench, on_t1, t1, with_clients }
+import ./packet { Ack, Packet }
 
 fn refusal(outcome: ReturnCode) -> List<Packet> {
   [:suback(:at_most_once, Ack { topic_id: 0, message_id: 4, outcome })]
@@ -10,7 +10,7 @@ test "a SUBACK gives an id for a name, but not for a wildcard or a short name" {
   gateway.join("node")
   expect gateway.subscribe("node", "bay/heat", :exactly_once) == 1
   expect gateway.subscribe("node", "bay/+", :exactly_once) == 0
-  expect gateway.send("node", :subscribe(4, :at_least_once, :short(['t', '1'])))
+  expect gateway.send("node", :subscribe(4, :at_least_once, :short(t1)))
     == [:suback(:at_least_once, Ack { topic_id: 0, message_id: 4 })]
   expect subscribers(gateway.state, "t1").keys() == ["node"]
 }
@@ -50,78 +50,66 @@ test "a client at its limit can still change a subscription's QoS" {
 
 // ## Late copies
 
-const t1 = Selector.short(['t', '1'])
-
 fn granted(message_id: u16, qos: Qos) -> List<Packet> {
   [:suback(qos, Ack { topic_id: 0, message_id })]
 }
 
-fn with_grower() -> Bench {
-  var gateway = Bench {}
-  for client in ["grower", "node"] { gateway.join(client) }
-  gateway
-}
-
-fn dose(payload: Str) -> Packet {
-  :publish(Publish {
-    topic: :short(['t', '1']),
-    message_id: 1,
-    qos: :exactly_once,
-    payload: payload.bytes,
-  })
-}
+fn dose(payload: Str) -> Packet { :publish(on_t1(1, :exactly_once, payload)) }
 
 test "a late UNSUBSCRIBE doesn't undo a newer SUBSCRIBE, but is new again after half a minute" {
-  var gateway = with_grower()
-  expect gateway.send("node", :subscribe(1, :exactly_once, t1)) == granted(1, :exactly_once)
-  expect gateway.send("node", :unsubscribe(2, t1)) == [:unsuback(2)]
-  expect gateway.send("node", :subscribe(3, :exactly_once, t1)) == granted(3, :exactly_once)
+  var gateway = with_clients(["controller", "node"])
+  expect gateway.send("node", :subscribe(1, :exactly_once, :short(t1))) == granted(1, :exactly_once)
+  expect gateway.send("node", :unsubscribe(2, :short(t1))) == [:unsuback(2)]
+  expect gateway.send("node", :subscribe(3, :exactly_once, :short(t1))) == granted(3, :exactly_once)
   gateway.sleep("node")
   if each(false, true) { gateway.restart() }
 
-  expect gateway.send("node", :unsubscribe(2, t1)) == []
-  expect gateway.send("grower", dose("21")) == [:pubrec(1)]
+  expect gateway.send("node", :unsubscribe(2, :short(t1))) == []
+  expect gateway.send("controller", dose("21")) == [:pubrec(1)]
   expect gateway.drain("node") == ["21"]
 
   gateway.wait(31s)
-  expect gateway.send("node", :unsubscribe(2, t1)) == [:unsuback(2)]
+  expect gateway.send("node", :unsubscribe(2, :short(t1))) == [:unsuback(2)]
   expect subscribers(gateway.state, "t1").is_empty()
 }
 
 test "a late SUBSCRIBE doesn't lower the QoS, and one that undoes nothing is answered" {
-  var gateway = with_grower()
-  expect gateway.send("node", :subscribe(1, :at_least_once, t1)) == granted(1, :at_least_once)
-  expect gateway.send("node", :subscribe(2, :exactly_once, t1)) == granted(2, :exactly_once)
+  var gateway = with_clients(["controller", "node"])
+  expect gateway.send("node", :subscribe(1, :at_least_once, :short(t1)))
+    == granted(1, :at_least_once)
+  expect gateway.send("node", :subscribe(2, :exactly_once, :short(t1))) == granted(2, :exactly_once)
   gateway.sleep("node")
 
-  expect gateway.send("node", :subscribe(1, :at_least_once, t1)) == []
+  expect gateway.send("node", :subscribe(1, :at_least_once, :short(t1))) == []
   if each(false, true) {
-    expect gateway.send("node", :subscribe(2, :exactly_once, t1)) == granted(2, :exactly_once)
+    expect gateway.send("node", :subscribe(2, :exactly_once, :short(t1)))
+      == granted(2, :exactly_once)
   }
 
-  expect gateway.send("grower", dose("dose")) == [:pubrec(1)]
+  expect gateway.send("controller", dose("dose")) == [:pubrec(1)]
   expect gateway.send("node", :pingreq("node")) == [dose("dose")]
 }
 
 test "a SUBSCRIBE that was refused can be retried at once, but not after an UNSUBSCRIBE" {
-  var gateway = with_grower()
+  var gateway = with_clients(["controller", "node"])
   for i in 0..max_per_client { _ = gateway.subscribe("node", "bay/{i}", :at_most_once) }
-  expect gateway.send("node", :subscribe(4, :exactly_once, t1)) == refusal(:congestion)
+  expect gateway.send("node", :subscribe(4, :exactly_once, :short(t1))) == refusal(:congestion)
   expect gateway.send("node", :unsubscribe(5, :filter("bay/0"))) == [:unsuback(5)]
   has_given_up = each(false, true)
   if has_given_up {
-    expect gateway.send("node", :unsubscribe(6, t1)) == [:unsuback(6)]
+    expect gateway.send("node", :unsubscribe(6, :short(t1))) == [:unsuback(6)]
   }
 
-  expect gateway.send("node", :subscribe(4, :exactly_once, t1))
+  expect gateway.send("node", :subscribe(4, :exactly_once, :short(t1)))
     == if has_given_up { [] } else { granted(4, :exactly_once) }
 }
 
 test "a new session can make the same requests again at once, and nothing is kept for good" {
-  var gateway = with_grower()
+  var gateway = with_clients(["controller", "node"])
   for _ in 0..2 {
-    expect gateway.send("node", :subscribe(1, :exactly_once, t1)) == granted(1, :exactly_once)
-    expect gateway.send("node", :unsubscribe(2, t1)) == [:unsuback(2)]
+    expect gateway.send("node", :subscribe(1, :exactly_once, :short(t1)))
+      == granted(1, :exactly_once)
+    expect gateway.send("node", :unsubscribe(2, :short(t1))) == [:unsuback(2)]
     gateway.join("node", is_clean: true)
   }
 
