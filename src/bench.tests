@@ -15,6 +15,8 @@ pub data Bench {
   woken: Set<Text> = Set(),
   // The addresses that have sent something since the last restart. No other can be sent to.
   reachable: Set<Text> = Set(),
+  // What `insist` has sent, and when. The network may repeat these.
+  tries: List<(Duration, Packet)> = [],
   last_id: u16 = 0,
   spare_bytes: Size = 1 << 30,  // for each turn
 }
@@ -157,28 +159,71 @@ pub fn Bench.leave(edit self, client: Str) {
   expect @send(client, :disconnect(none)) == [:disconnect(none)]
 }
 
-// Plays a sleeper from its ping to its PINGRESP, and returns the payloads that it's sent.
-pub fn Bench.drain(edit self, client: Str) -> List<Text> {
-  var payloads = List<Text>()
-  var sent = @send(client, :pingreq(client))
-  loop {
-    response: Packet = match sent.remove(0) {
-      :register(topic_id, message_id, _) => :regack(Ack { topic_id, message_id })
-      :publish(message) => {
-        payloads.push(message.payload.utf8_lossy())
-        match message.qos {
-          :at_most_once => continue
-          :at_least_once => message.puback(:accepted)
-          :exactly_once => :pubrec(message.message_id)
-        }
-      }
-      :pubrel(message_id) => :pubcomp(message_id)
-      :pingresp => return payloads
-      other => panic("{client} was sent {other}")
-    }
+// ## A node that answers everything
 
-    sent += @send(client, response)
+// Sends a packet, and answers all that follows. Returns all that the client was sent.
+pub fn Bench.follow(edit self, client: Str, first: Packet) -> List<Packet> {
+  var sent = @send(client, first), seen = 0
+  while seen < sent.size {
+    if response_to(sent[seen]) is some(response) { sent += @send(client, response) }
+    seen += 1
   }
+
+  sent
+}
+
+fn response_to(sent: Packet) -> Packet? {
+  match sent {
+    :register(topic_id, message_id, _) => :regack(Ack { topic_id, message_id })
+    :publish(message) => match message.qos {
+      :at_most_once => none
+      :at_least_once => message.puback(:accepted)
+      :exactly_once => :pubrec(message.message_id)
+    }
+    :pubrel(message_id) => :pubcomp(message_id)
+    else => none
+  }
+}
+
+// Plays a sleeper from its ping to its PINGRESP, and returns the messages that it's sent.
+pub fn Bench.wake(edit self, client: Str) -> List<Publish> {
+  var sent = @follow(client, :pingreq(client))
+  expect sent.pop() == :pingresp and sent.all(is_part_of_delivery)
+  sent.filter_map(each => if each is :publish(message) { message } else { none })
+}
+
+// Wakes a sleeper, and returns just the payloads.
+pub fn Bench.drain(edit self, client: Str) -> List<Text> {
+  @wake(client).map(message => message.payload.utf8_lossy())
+}
+
+// ## Retries and late copies
+
+// Sends a packet every 5 s until it's answered, which mustn't take longer than a copy can live.
+// Returns the answer. `check_silence` is called after each try that gets none.
+pub fn Bench.insist(
+  edit self,
+  client: Str,
+  request: Packet,
+  check_silence: fn(Bench),
+) -> List<Packet> {
+  for _ in 0..7 {
+    @tries.push((@now, request))
+    replies = @send(client, request)
+    if not replies.is_empty() { return replies }
+    check_silence(self)
+    @wait(5s)
+  }
+
+  panic("{request} was never answered")
+}
+
+pub fn Bench.has_tried(self, request: Packet) -> Bool { @tries.any(each => each.1 == request) }
+
+// Picks a packet that `insist` sent under 30 s ago, for the network to repeat.
+pub fn Bench.late_copy(self, which: u8) -> Packet? {
+  recent = @tries.filter(each => @now - each.0 < 30s)
+  if recent.is_empty() { none } else { recent[which % recent.size].1 }
 }
 
 // ## Messages

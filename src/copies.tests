@@ -17,21 +17,11 @@ data World {
   acknowledged: List<Text> = [],
   is_in_exchange: Bool = false,
   is_subscribed: Bool = false,
-  // What the network may repeat, and when it was sent.
-  sent: List<(Duration, Packet)> = [],
 }
 
-// Sends a packet every 5 s until it's answered, which mustn't take longer than a copy can live.
+// Any of its PUBLISHes and CONNECTs may look like a copy, and have to wait.
 fn World.insist(edit self, request: Packet, reply: Packet) {
-  for _ in 0..7 {
-    if request is :publish(_) | :connect(_) { @sent.push((@gateway.now, request)) }
-    replies = @gateway.send("controller", request)
-    if replies == [reply] { return }
-    expect replies == []
-    @gateway.wait(5s)
-  }
-
-  panic("{request} was never answered")
+  expect @gateway.insist("controller", request, _ => {}) == [reply]
 }
 
 fn World.connect(edit self) {
@@ -46,7 +36,7 @@ fn World.take_step(edit self, step: Step) {
       @insist(:publish(on_t1(1, :exactly_once, "{@acknowledged.size - 1}")), :pubrec(1))
     }
     :release => {
-      @insist(:pubrel(1), :pubcomp(1))
+      expect @gateway.send("controller", :pubrel(1)) == [:pubcomp(1)]
       @is_in_exchange = false
     }
     :subscribe => {
@@ -54,14 +44,12 @@ fn World.take_step(edit self, step: Step) {
       @is_subscribed = true
     }
     :reconnect(says_goodbye) => {
-      if says_goodbye { @insist(:disconnect(none), :disconnect(none)) }
+      if says_goodbye { @gateway.leave("controller") }
       @connect()
       (@is_in_exchange, @is_subscribed) = (false, false)
     }
-    :repeat(which) => {
-      now = @gateway.now
-      @sent.retain(each => now - each.0 < 30s)
-      if not @sent.is_empty() { _ = @gateway.send("controller", @sent[which % @sent.size].1) }
+    :repeat(which) => if @gateway.late_copy(which) is some(late) {
+      _ = @gateway.send("controller", late)
     }
     :pause => @gateway.wait(10s)
     :restart => @gateway.restart()

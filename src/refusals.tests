@@ -90,32 +90,17 @@ type Step =
   | pause
   | restart
 
-data World {
-  gateway: Bench,
-  message_id: u16 = 1,
-  given: List<Text> = [],
-  is_blocked: Bool = false,
-  sent: List<(Duration, Publish)> = [],
-}
+data World { gateway: Bench, message_id: u16 = 1, given: List<Text> = [], is_blocked: Bool = false }
 
 fn World.dose(edit self) {
   payload = "{@given.size}"
-  request = bench.setpoint(@message_id, :exactly_once, payload)
-  is_first_try = not @sent.any(each => each.1 == request)
-  for _ in 0..7 {
-    @sent.push((@gateway.now, request))
-    replies = @gateway.send("controller", :publish(request))
-    if replies[..] is [:puback(_)] { return }
-    if replies == [:pubrec(@message_id)] {
-      expect @gateway.send("controller", :pubrel(@message_id)) == [:pubcomp(@message_id)]
-      return @given.push(payload)
-    }
-
-    expect replies == [] and not is_first_try
-    @gateway.wait(5s)
-  }
-
-  panic("{request} was never answered")
+  request = Packet.publish(bench.setpoint(@message_id, :exactly_once, payload))
+  is_retry = @gateway.has_tried(request)
+  replies = @gateway.insist("controller", request, _ => { expect is_retry })
+  if replies[..] is [:puback(_)] { return }
+  expect replies == [:pubrec(@message_id)]
+  expect @gateway.send("controller", :pubrel(@message_id)) == [:pubcomp(@message_id)]
+  @given.push(payload)
 }
 
 fn World.take_step(edit self, step: Step) {
@@ -140,10 +125,8 @@ fn World.take_step(edit self, step: Step) {
       request = bench.connect("controller", is_clean: true, keep_alive: 0)
       expect @gateway.send("controller", request) == [:connack(:accepted)]
     }
-    :repeat(which) => {
-      recent = @sent.filter(each => @gateway.now - each.0 < 30s)
-      if recent.is_empty() { return }
-      _ = @gateway.send("controller", :publish(recent[which % recent.size].1))
+    :repeat(which) => if @gateway.late_copy(which) is some(late) {
+      _ = @gateway.send("controller", late)
     }
     :pause => @gateway.wait(10s)
     :restart => @gateway.restart()

@@ -25,32 +25,7 @@ fn Bench.current(self, topic: TopicName) -> Text? {
   (try @state.setpoints.get(topic)).payload.utf8_lossy()
 }
 
-// Sends a client's packet, and answers all that follows. Returns what the client was sent. A
-// message has a star if it had the retain flag, and its QoS unless that was 2.
-fn Bench.follow(edit self, client: Str, first: Packet) -> List<Text> {
-  var seen = List<Text>()
-  @post(client, first)
-  while @unread.find_where(each => each.address == client) is some(at) {
-    match @unread.remove(at).packet {
-      :register(topic_id, message_id, name) => {
-        seen.push("REGISTER {name.trim_prefix("bay/")}")
-        @post(client, :regack(Ack { topic_id, message_id }))
-      }
-      :publish(message) => {
-        seen.push(@describe(message))
-        if message.qos is :exactly_once { @post(client, :pubrec(message.message_id)) }
-        if message.qos is :at_least_once { @post(client, message.puback(:accepted)) }
-      }
-      :pubrel(message_id) => @post(client, :pubcomp(message_id))
-      :suback(_, ack) => seen.push("SUBACK {ack.outcome.name}")
-      :pingresp => seen.push("PINGRESP")
-      other => panic("{client} was sent {other}")
-    }
-  }
-
-  seen
-}
-
+// Writes a message in that shorthand, with its QoS unless that's 2.
 fn Bench.describe(self, message: Publish) -> Text {
   name: Text = match message.topic {
     :short(bytes) => bytes.utf8_lossy()
@@ -63,11 +38,10 @@ fn Bench.describe(self, message: Publish) -> Text {
 }
 
 // Returns the messages that a sleeper gets between its ping and the PINGRESP.
-fn Bench.wake(edit self, client: Str) -> List<Text> {
+fn Bench.sleeper_gets(edit self, client: Str) -> List<Text> {
   expect @read(client) == []
-  var seen = @follow(client, :pingreq(client))
-  expect seen.pop() == "PINGRESP"
-  seen.filter(each => not each.starts_with("REGISTER"))
+  messages = @wake(client)
+  messages.map(message => @describe(message))
 }
 
 // ## Storing
@@ -102,7 +76,7 @@ test "a retained message replaces a retained one, and the rest keep their order"
     gateway.set(text)
   }
 
-  expect gateway.wake("node") == ["feed=1", "vent=40", "temp=19", "feed=1", "temp=22"]
+  expect gateway.sleeper_gets("node") == ["feed=1", "vent=40", "temp=19", "feed=1", "temp=22"]
 }
 
 test "600 rounds of three setpoints cost a sleeper three messages" {
@@ -112,7 +86,7 @@ test "600 rounds of three setpoints cost a sleeper three messages" {
     for name in ["temp", "vent", "mist"] { gateway.set("{name}={round}*") }
   }
 
-  expect gateway.wake("node") == ["temp=600", "vent=600", "mist=600"]
+  expect gateway.sleeper_gets("node") == ["temp=600", "vent=600", "mist=600"]
 }
 
 test "a message isn't replaced once its REGISTER or its PUBLISH has been sent" {
@@ -124,7 +98,7 @@ test "a message isn't replaced once its REGISTER or its PUBLISH has been sent" {
   expect if is_known { sent[..] is [:publish(_)] } else { sent == [:register(1, 1, "bay/temp")] }
 
   for text in ["temp=21*", "temp=22*"] { gateway.set(text) }
-  expect gateway.wake("node") == ["temp=20", "temp=22"]
+  expect gateway.sleeper_gets("node") == ["temp=20", "temp=22"]
 }
 
 test "a message only replaces those that the client would get at no higher a QoS" {
@@ -133,8 +107,8 @@ test "a message only replaces those that the client would get at no higher a QoS
   gateway.set("temp=20*")
   gateway.set("temp=21*", :at_most_once)
   gateway.set("temp=22*", :at_least_once)
-  expect gateway.wake("node") == ["temp=20", "temp=22 at 1"]
-  expect gateway.wake("neighbor") == ["temp=22 at 0"]
+  expect gateway.sleeper_gets("node") == ["temp=20", "temp=22 at 1"]
+  expect gateway.sleeper_gets("neighbor") == ["temp=22 at 0"]
 }
 
 test "an empty retained message replaces several, and is delivered" {
@@ -142,7 +116,7 @@ test "an empty retained message replaces several, and is delivered" {
   for qos in Qos.all.reversed() { gateway.set("temp=20*", qos) }
   expect gateway.backlog("node").size == 3
   gateway.set("temp=*")
-  expect gateway.wake("node") == ["temp="]
+  expect gateway.sleeper_gets("node") == ["temp="]
 }
 
 // ## Room
@@ -158,11 +132,11 @@ test "a refusal replaces nothing for anyone" {
   other = each("a", "z")  // Its id comes before the full node's, or after it.
   gateway.add_sleeper(other, "bay/temp", :exactly_once)
   gateway.set("temp=20*")
-  expect gateway.wake("node") == ["temp=20"]
+  expect gateway.sleeper_gets("node") == ["temp=20"]
   gateway.feed(500)
 
   expect gateway.try_set("temp=21*") == :congestion
-  expect gateway.wake(other) == ["temp=20"]
+  expect gateway.sleeper_gets(other) == ["temp=20"]
   expect gateway.current("bay/temp") == "20"
 }
 
@@ -173,7 +147,7 @@ test "a retained QoS 0 message that replaces nothing skips a full client, but be
   gateway.feed(498)
   for text in ["temp=21*", "vent=41*"] { gateway.set(text, :at_most_once) }
   expect gateway.current("bay/temp") == "21"
-  expect gateway.wake("node") == ["temp=20"] + feeds(498) + ["vent=41 at 0"]
+  expect gateway.sleeper_gets("node") == ["temp=20"] + feeds(498) + ["vent=41 at 0"]
 }
 
 test "nothing else makes way in a lost node's full backlog for a message that replaces one" {
@@ -198,16 +172,28 @@ test "a full backlog has room for a message that replaces one, and for no other"
   gateway.set("temp=21*")
   expect gateway.try_set("vent=40*") == :congestion
 
-  expect gateway.wake("neighbor") == []
+  expect gateway.sleeper_gets("neighbor") == []
   expect gateway.newcomer_gets("bay/vent") == []
-  expect gateway.wake("node") == feeds(499) + ["temp=21"]
+  expect gateway.sleeper_gets("node") == feeds(499) + ["temp=21"]
 }
 
 // ## Subscribing
 
+// Subscribes, and returns all that the client is then sent, apart from any PUBREL.
 fn Bench.ask(edit self, client: Str, filter: Str, qos: Qos = :exactly_once) -> List<Text> {
   id = @new_id()
-  @follow(client, :subscribe(id, qos, :filter(filter)))
+  var seen = List<Text>()
+  for sent in @follow(client, :subscribe(id, qos, :filter(filter))) {
+    match sent {
+      :suback(_, ack) => seen.push("SUBACK {ack.outcome.name}")
+      :register(_, _, name) => seen.push("REGISTER {name.trim_prefix("bay/")}")
+      :publish(message) => seen.push(@describe(message))
+      :pubrel(_) => {}
+      other => panic("{client} was sent {other}")
+    }
+  }
+
+  seen
 }
 
 // Returns what a new session is sent after its SUBACK.
@@ -225,7 +211,7 @@ test "a late copy of a QoS 2 message replaces nothing, and doesn't become curren
   gateway.wait(1s)
   late = gateway.request("temp=20*", :exactly_once, 1)
   expect gateway.send("controller", :publish(late)) == []
-  expect gateway.wake("node") == ["temp=21"]
+  expect gateway.sleeper_gets("node") == ["temp=21"]
   expect gateway.newcomer_gets("bay/temp") == ["temp=21*"]
 }
 
@@ -257,7 +243,7 @@ test "a SUBSCRIBE whose setpoints won't all fit is refused" {
   expect gateway.ask("node", "big/#") == ["SUBACK congestion"]
   gateway.set("big/1=*")
   expect gateway.ask("node", "big/#") == ["SUBACK accepted"]
-  expect gateway.wake("node") == List.filled_by(500, i => "big/{i + 2}=on*")
+  expect gateway.sleeper_gets("node") == List.filled_by(500, i => "big/{i + 2}=on*")
 }
 
 test "a full backlog takes a SUBSCRIBE's setpoints if they replace as many, and else is unchanged" {
@@ -274,7 +260,7 @@ test "a full backlog takes a SUBSCRIBE's setpoints if they replace as many, and 
   expect gateway.state.known_topics.count_under("node") == 0
 
   for _ in 0..2 { expect gateway.ask("node", "bay/+") == ["SUBACK accepted"] }
-  expect gateway.wake("node") == feeds(498) + ["vent=40*", "temp=22*"]
+  expect gateway.sleeper_gets("node") == feeds(498) + ["vent=40*", "temp=22*"]
 }
 
 test "a SUBSCRIBE finds just the topics that its filter matches" {
@@ -319,7 +305,7 @@ test "a short name has a current setpoint, which keeps its flag when it's sent a
 test "a setpoint that was published to a client isn't held again by its SUBSCRIBE" {
   var gateway = with_sleeper("bay/+")
   gateway.set("temp=20*", each(Qos.all))
-  if each(true, false) { expect gateway.wake("node").size == 1 }
+  if each(true, false) { expect gateway.sleeper_gets("node").size == 1 }
   before = gateway.backlog("node")
   expect gateway.ask("node", "#") == ["SUBACK accepted"]
   expect gateway.backlog("node") == before
@@ -337,7 +323,7 @@ test "a setpoint whose REGISTER was refused hasn't been sent, but one whose PUBL
     == [:pingresp]
 
   expect gateway.ask("node", "bay/temp") == ["SUBACK accepted"]
-  expect gateway.wake("node") == if is_known { [] } else { ["temp=20*"] }
+  expect gateway.sleeper_gets("node") == if is_known { [] } else { ["temp=20*"] }
 }
 
 test "a setpoint that made way in a lost node's backlog is held again by its SUBSCRIBE" {
@@ -347,7 +333,7 @@ test "a setpoint that made way in a lost node's backlog is held again by its SUB
   gateway.join("controller")
   gateway.feed(500)
   _ = gateway.send("node", bench.connect("node"))
-  expect gateway.wake("node") == feeds(500)
+  expect gateway.sleeper_gets("node") == feeds(500)
   expect gateway.ask("node", "bay/temp") == ["SUBACK accepted", "temp=20*"]
 }
 

@@ -143,42 +143,37 @@ type Step =
 
 data World {
   gateway: Bench,
-  sent: List<(Duration, Wish)> = [],
+  asked: List<Wish> = [],
   // Those that were refused, with nothing accepted on their filters since. They may yet succeed.
   pending: List<Wish> = [],
   is_crowded: Bool = false,
 }
 
-fn World.qos(self, filter: Filter) -> Qos? {
-  @gateway.state.subscriptions.get(("node", filter))?.qos
+// The QoS at which the node is subscribed to this wish's filter.
+fn qos_now(gateway: Bench, wish: Wish) -> Qos? {
+  gateway.state.subscriptions.get(("node", wish.filter()))?.qos
 }
 
-// Sends a request every 5 s until it's answered, which only a repeat may have to wait for.
+// Only a repeat that would change the subscription may have to wait.
 fn World.ask(edit self, wish: Wish) {
-  is_repeat = @sent.any(each => each.1 == wish)
-  for _ in 0..7 {
-    @sent.push((@gateway.now, wish))
-    before = @qos(wish.filter())
-    match @gateway.send("node", wish.packet())[..] {
-      [] => expect is_repeat and before != wish.qos and @qos(wish.filter()) == before
-      [:suback(_, ack)] if ack.outcome is :congestion => return @pending.push(wish)
-      else => {
-        expect @qos(wish.filter()) == wish.qos
-        return @pending.retain(each => each.filter() != wish.filter())
-      }
-    }
+  is_repeat = @gateway.has_tried(wish.packet())
+  @asked.push(wish)
+  before = qos_now(@gateway, wish)
+  replies = @gateway.insist("node", wish.packet(), gateway => {
+    expect is_repeat and before != wish.qos and qos_now(gateway, wish) == before
+  })
 
-    @gateway.wait(5s)
-  }
-
-  panic("{wish} was never answered")
+  if replies[..] is [:suback(_, ack)] and ack.outcome is :congestion { return @pending.push(wish) }
+  expect qos_now(@gateway, wish) == wish.qos
+  @pending.retain(each => each.filter() != wish.filter())
 }
 
-fn World.repeat(edit self, wish: Wish) {
-  before = @qos(wish.filter())
-  replies = @gateway.send("node", wish.packet())
+fn World.repeat(edit self, late: Packet) {
+  wish = @asked.first_where(each => each.packet() == late) else panic("{late} was never sent")
+  before = qos_now(@gateway, wish)
+  replies = @gateway.send("node", late)
   if before == wish.qos { expect replies.size == 1 }
-  expect @qos(wish.filter()) == before or @pending.has(wish)
+  expect qos_now(@gateway, wish) == before or @pending.has(wish)
 }
 
 fn World.crowd(edit self) {
@@ -203,10 +198,7 @@ test "whatever the network repeats, a node is subscribed as it last asked to be"
   for step in steps {
     match step {
       :ask(wish) => world.ask(wish)
-      :repeat(which) => {
-        recent = world.sent.filter(each => world.gateway.now - each.0 < 30s)
-        if not recent.is_empty() { world.repeat(recent[which % recent.size].1) }
-      }
+      :repeat(which) => if world.gateway.late_copy(which) is some(late) { world.repeat(late) }
       :crowd => world.crowd()
       :pause => world.gateway.wait(10s)
       :restart => world.gateway.restart()
