@@ -31,7 +31,7 @@ fn Bench.expect_no_room(edit self) {
 const subscribe_to_t1 = Packet.subscribe(1, :at_least_once, :short(t1))
 const subscribed = Packet.suback(:at_least_once, Ack { topic_id: 0, message_id: 1 })
 
-// ## The ticket's cases
+// ## Who is forgotten
 
 test "a new client takes the first job's place, and that job is a new client if it comes back" {
   var gateway = Bench {}
@@ -131,7 +131,7 @@ test "a forgotten client's setpoint stays current, and after a restart everyone 
   gateway.expect_forgotten("audit", "other")
 }
 
-// ## The other rules still hold
+// ## Sleepers and QoS 2 publishers
 
 test "a sleeper isn't forgotten until it's lost" {
   var gateway = Bench {}

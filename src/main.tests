@@ -163,7 +163,7 @@ test "a late copy of a released message is still ignored after a restart, for ha
   })
 }
 
-test "so is a late copy of a message that was refused" {
+test "a late copy of a refused message is still ignored after a restart, for half a minute" {
   with_sleeper(3_600, () => {
     expect send("grower", connect("grower")) == :connack(:accepted)
     expect send("grower", once(7, "dose"))
@@ -179,7 +179,7 @@ test "so is a late copy of a message that was refused" {
   })
 }
 
-test "and so is a late UNSUBSCRIBE that would undo a newer SUBSCRIBE" {
+test "a late UNSUBSCRIBE doesn't undo a newer SUBSCRIBE after a restart, for half a minute" {
   with_sleeper(3_600, () => {
     late = Packet.unsubscribe(2, :filter("bay/heat"))
     expect send("node", late) == :unsuback(2)

@@ -238,7 +238,7 @@ test "each node gets what the model says" (steps: List<Step>) {
   for name in Name.all { world.wake(name, answers: 501) }
 }
 
-test "and so it does from a backlog that's nearly full" {
+test "each node gets what the model says from a backlog that's nearly full" {
   set_time_limit(120s)
   var start = new_world()
   start.take_step(:unsubscribe(:bob, :bay))

@@ -205,7 +205,7 @@ test "a late CONNECT or DISCONNECT doesn't end a sleep, shorten it or drop its b
   expect gateway.send("node", :pingreq("node")) == [held_setpoint()]
 }
 
-test "a node that really connects so soon is served once it answers a PINGREQ" {
+test "a node that connects just after announcing a sleep is served once it answers a PINGREQ" {
   var gateway = with_new_sleeper()
   expect gateway.send("node", :pingresp) == []
   expect gateway.send("node", bench.connect("node", keep_alive: 2)) == asking
@@ -216,7 +216,7 @@ test "a node that really connects so soon is served once it answers a PINGREQ" {
   expect gateway.state.session("node").presence == :away
 }
 
-test "if that PINGREQ is lost, the node is asked again for 30 s" {
+test "a sleeper that misses the PINGREQ after its CONNACK is asked again for 30 s" {
   var gateway = with_new_sleeper()
   gateway.wait(20s)
   expect gateway.send("node", bench.connect("node")) == asking
@@ -227,7 +227,7 @@ test "if that PINGREQ is lost, the node is asked again for 30 s" {
   expect gateway.send("node", setpoint(1, :at_least_once, "21").puback(:accepted)) == [:pingresp]
 }
 
-test "after that it has its whole keep-alive, and gets its setpoints at its pings" {
+test "a sleeper that's no longer asked has its whole keep-alive, and is served at its pings" {
   var gateway = with_new_sleeper()
   expect gateway.send("node", bench.connect("node", keep_alive: each(u16(0), 0xffff))) == asking
   gateway.wait(each(30s, 18h))
@@ -423,7 +423,7 @@ test "a sleeper that sends a clean CONNECT each second is accepted, and is never
   expect gateway.now == 30s and gateway.state.session("node").presence == :active(600)
 }
 
-test "a sleeper that sends just one is still lost" {
+test "a sleeper that sends just one clean CONNECT is still lost" {
   var gateway = Bench {}
   gateway.join("node", is_clean: true)
   gateway.sleep("node", 5)
