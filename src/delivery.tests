@@ -87,6 +87,35 @@ test "a client that has forgotten an id is told it again" {
     == [nth(1, "21", is_repeat: true)]
 }
 
+test "a QoS 0 message whose id was forgotten is gone, and the id is told again before the next" {
+  var gateway = greenhouse(:at_most_once)
+  gateway.set_heat("21")
+  expect gateway.read("node") == [:publish(setpoint(0, :at_most_once, "21"))]
+  expect gateway.send("node", puback(0, :invalid_topic_id)) == []
+
+  gateway.set_heat("22")
+  expect gateway.read("node") == [:register(heat, 2, "bay/heat")]
+  expect gateway.send("node", :regack(Ack { topic_id: heat, message_id: 2 }))
+    == [:publish(setpoint(0, :at_most_once, "22"))]
+  gateway.wait(1m)
+  expect gateway.read("node") == [] and gateway.backlog("node") == []
+}
+
+test "a REGISTER that gets congestion is sent again five seconds after it was first sent" {
+  var gateway = with_wildcard()
+  gateway.set_heat("21")
+  expect gateway.read("node") == [:register(heat, 1, "bay/heat")]
+  gateway.wait(1s)
+  ack = Ack { topic_id: heat, message_id: 1 }
+  expect gateway.send("node", :regack(Ack { ..ack, outcome: :congestion })) == []
+
+  gateway.wait(4s - 1ms)
+  expect gateway.read("node") == []
+  gateway.wait(1ms)
+  expect gateway.read("node") == [:register(heat, 1, "bay/heat")]
+  expect gateway.send("node", :regack(ack)) == [nth(1, "21")]
+}
+
 test "a refused message doesn't hold up the next" {
   var gateway = with_wildcard()
   for payload in ["21", "22", "23"] { gateway.set_heat(payload) }

@@ -66,6 +66,19 @@ test "a refusal holds up no other client, topic or payload" {
   gateway.publish("controller", on_t1(7, :exactly_once, "dose"))
 }
 
+test "a late copy of a refused message isn't taken for a repeat of the one that now has its id" {
+  var gateway = with_sleeper("bay/feed")
+  (dose, other) =
+    (bench.setpoint(7, :exactly_once, "dose"), bench.setpoint(7, :exactly_once, "other"))
+  expect gateway.try_publish("controller", dose) == :invalid_topic_id
+  expect gateway.register("controller", "bay/feed") == 1
+  expect gateway.send("controller", :publish(other)) == [:pubrec(7)]
+
+  expect gateway.send("controller", :publish(dose)) == []
+  expect gateway.send("controller", :publish(other)) == [:pubrec(7)]
+  expect gateway.drain("node") == ["other"]
+}
+
 test "refusals that are due together are forgotten a part at a time" {
   var gateway = with_sleeper("t1")
   for id in u16(1)..=10_001 {

@@ -215,6 +215,17 @@ test "a late copy of a QoS 2 message replaces nothing, and doesn't become curren
   expect gateway.newcomer_gets("bay/temp") == ["temp=21*"]
 }
 
+test "a late copy of a refused message doesn't become current" {
+  var gateway = with_clients(["controller", "node"])
+  refused = with_retain_flag(bench.setpoint(7, :exactly_once, "20"))
+  expect gateway.try_publish("controller", refused) == :invalid_topic_id
+  expect gateway.register("controller", "bay/temp") == 1
+  gateway.publish("controller", with_retain_flag(bench.setpoint(8, :exactly_once, "21")))
+
+  expect gateway.send("controller", :publish(refused)) == []
+  expect gateway.ask("node", "bay/temp") == ["SUBACK accepted", "temp=21*"]
+}
+
 test "each session gets the current setpoints once, in the order that they were accepted" {
   var gateway = with_clients(["controller"])
   gateway.set("temp=20*")

@@ -1,4 +1,4 @@
-import ./bench { Bench, on_t1, t1, with_clients }
+import ./bench { Bench, on_t1, t1, with_clients, with_retain_flag }
 import ./packet { Ack, Packet }
 
 fn refusal(outcome: ReturnCode) -> List<Packet> {
@@ -88,6 +88,20 @@ test "a late SUBSCRIBE doesn't lower the QoS, and one that undoes nothing is ans
 
   expect gateway.send("controller", dose("dose")) == [:pubrec(1)]
   expect gateway.send("node", :pingreq("node")) == [dose("dose")]
+}
+
+test "a late SUBSCRIBE is known whether its filter is a short name or not, and brings no setpoint" {
+  var gateway = with_clients(["controller", "node"])
+  expect gateway.send("node", :subscribe(1, :exactly_once, :short(t1))) == granted(1, :exactly_once)
+  expect gateway.send("node", :unsubscribe(2, :filter("t1"))) == [:unsuback(2)]
+  current = with_retain_flag(on_t1(1, :at_least_once, "21"))
+  gateway.publish("controller", current)
+
+  selector = each(Selector.short(t1), :filter("t1"))
+  expect gateway.send("node", :subscribe(1, :exactly_once, selector)) == []
+  expect gateway.backlog("node") == []
+  expect gateway.send("node", :subscribe(3, :exactly_once, :short(t1)))
+    == granted(3, :exactly_once) + [:publish(current)]
 }
 
 test "a SUBSCRIBE that was refused can be retried at once, but not after an UNSUBSCRIBE" {
