@@ -1,0 +1,110 @@
+"""A gateway that runs out of memory."""
+import itertools, tempfile
+
+from .client import *
+from .gateway import running
+
+
+def publish_until_refused(grower, burst):
+    """Returns the payloads that were acknowledged. The topic's id is 1."""
+    accepted = []
+    for first in range(1, 501, burst):
+        numbers = range(first, first + burst)
+        for number in numbers:
+            grower.send(PUBLISH, b"\x20" + u16(1) + u16(number) + largest_payload(number))
+        outcomes = [grower.receive() for _ in numbers]
+        for number, (kind, body) in zip(numbers, outcomes):
+            assert kind == PUBACK and body[:4] == u16(1) + u16(number) and body[4] in [0, 1]
+            if body[4] == 0:
+                accepted.append(largest_payload(number))
+        if len(accepted) < numbers[-1]:
+            return accepted
+    assert False, "memory didn't run out"
+
+
+def check_full_memory(memory):
+    """The controller is told when memory is full, and the nodes make room by collecting."""
+    nodes = [b"node-%d" % i for i in range(1999)]
+    with tempfile.TemporaryDirectory() as folder, running(folder, memory=memory):
+        sleep_on_everything(nodes)
+        grower = Client()
+        grower.connect(b"grower")
+        register_all(grower, [LONGEST_TOPIC])
+        accepted = publish_until_refused(grower, burst=1)
+        print(f"{memory} held {len(accepted)} messages for each node")
+        assert len(accepted) >= 10
+        wake_all(nodes, accepted)
+        assert grower.ask(PUBLISH, b"\x20" + u16(1) + u16(1) + largest_payload(1))[1][-1] == 0
+
+
+SERIALS = itertools.count()
+
+
+def hoard_names():
+    client = Client()
+    client.connect(b"hoarder")
+    pour(client, ((REGISTER, bytes(4) + long_name(n)) for n in range(60000)))
+
+
+def hoard_subscriptions():
+    client = Client()
+    for i in range(900):
+        client.connect(b"hoarder-%d" % i)
+        pour(client, ((SUBSCRIBE, QOS_2 + u16(1) + b"%0253d/#" % n) for n in range(64)))
+
+
+def hoard_setpoints():
+    client = Client()
+    for _ in range(200):
+        client.connect(b"hoarder-%d" % next(SERIALS))
+        assert client.ask(DISCONNECT, u16(3600)) == (DISCONNECT, b"")
+        assert client.ask(SUBSCRIBE, QOS_2 + u16(1) + b"$/+")[0] == SUBACK
+
+
+def hoard_at_qos_0():
+    client = Client()
+    client.connect(b"hoarder")
+    pour(client, ((PUBLISH, b"\x02$0" + u16(0) + largest_payload(n)) for n in range(400)))
+
+
+def hoard_refusals():
+    client = Client()
+    client.connect(b"hoarder")
+    pour(client, ((PUBLISH, QOS_2 + u16(0) + u16(1) + b"%d" % n) for n in range(200_000)))
+
+
+def hoard_requests():
+    client = Client()
+    client.connect(b"hoarder")
+    pour(client, ((UNSUBSCRIBE, b"\x00" + u16(1) + long_name(n)) for n in range(60000)))
+
+
+HOARDS = [
+    hoard_names, hoard_subscriptions, hoard_setpoints, hoard_at_qos_0, hoard_refusals, hoard_requests
+]
+
+
+def check_hoarding(hoard):
+    """Whatever clients ask a full gateway to keep, it can still save, and every node can collect."""
+    nodes = [b"node-%d" % i for i in range(200)]
+    with tempfile.TemporaryDirectory() as folder, tempfile.TemporaryFile() as log:
+        with running(folder, log, "64M"):
+            sleep_on_everything(nodes)
+            grower, radio = Client(), Client()
+            grower.connect(b"grower")
+            register_all(grower, [LONGEST_TOPIC] + [b"$/%d" % n for n in range(500)])
+            retain_all(grower, range(2, 502), largest_payload(1))
+            for i in range(200):
+                radio.connect(b"sleeper-%d" % i)
+                assert radio.ask(SUBSCRIBE, b"\x02" + u16(1) + b"$0")[1][-1] == 0
+                assert radio.ask(DISCONNECT, u16(3600)) == (DISCONNECT, b"")
+            accepted = publish_until_refused(grower, BURST)
+            hoard()
+            wake_all(nodes[:10], accepted)
+            hoard()
+
+        with running(folder, log, "64M"):
+            wake_all(nodes[10:], accepted)
+
+        log.seek(0)
+        assert b"couldn't save" not in log.read(), hoard.__name__

@@ -1,0 +1,20 @@
+"""Data that an earlier gateway saved."""
+import os, tempfile, zipfile
+
+from .client import *
+from .gateway import running
+
+
+def check_old_data():
+    """old-data.zip is from a gateway that ignored the retain flag. It was sent 18, 19 and 20 on
+    bay/temp, all with that flag, and its sleeping subscriber has dozed off on the first."""
+    with tempfile.TemporaryDirectory() as folder:
+        zipfile.ZipFile(os.path.join(os.path.dirname(__file__), "..", "old-data.zip")).extractall(folder)
+        with running(folder):
+            controller, node = Client(), Client()
+            controller.connect(b"controller")
+            for payload in [b"21", b"22"]:
+                retain_all(controller, [1], payload)
+            expected = [(b"\xa0", u16(1), b"18")]
+            expected += [(b"\x20", u16(1), payload) for payload in [b"19", b"20", b"22"]]
+            assert collect(node, b"node") == expected
