@@ -1,8 +1,9 @@
 """The most clients, subscriptions and waiting messages that the gateway allows."""
-import random, tempfile, time
+import random, tempfile
 
 from .client import *
-from .gateway import running, start, wait_until_ready
+from .gateway import running, stopwatch
+from .nodes import Message, put_to_sleep, wake
 
 
 def send_noise():
@@ -50,38 +51,26 @@ def publish(messages):
 
 def check_backlogs(node_count, messages, filters):
     """Each sleeper is held the largest messages, which it collects after the gateway is killed."""
-    began = time.monotonic()
-
-    def report(stage):
-        print(f"{node_count} nodes, {messages} messages: {stage} at {time.monotonic() - began:.1f} s")
-
+    report = stopwatch(f"{node_count} nodes, {messages} messages")
     nodes = [b"node-%d" % i for i in range(node_count)]
     with tempfile.TemporaryDirectory() as folder:
-        gateway = start(folder)
-        try:
-            wait_until_ready(gateway)
+        with running(folder):
             send_noise()
             check_crowd()
-            put_to_sleep(nodes, filters)
+            put_to_sleep(nodes, [b"bay/+"] + [b"bay/+/%d" % i for i in range(filters - 1)])
             report("asleep")
             publish(messages)
             report("published")
 
-            gateway.kill()
-            gateway.wait()
-            gateway = start(folder)
-            wait_until_ready(gateway)
+        with running(folder) as gateway:
             report("restarted")
-
-            expected = [largest_payload(number) for number in range(1, messages + 1)]
+            expected = [Message(QOS_2, u16(1), largest_payload(1), LONGEST_TOPIC)]
+            expected += [Message(QOS_2, u16(1), largest_payload(n)) for n in range(2, messages + 1)]
             for name in [nodes[0], nodes[-1]]:
                 node = Client()
-                assert node.wake(name) == expected
-                assert node.wake(name) == []
+                assert wake(node, name) == expected
+                assert wake(node, name) == []
             report("two nodes served")
 
             gateway.terminate()
             assert gateway.wait(60) == 0
-        finally:
-            gateway.kill()
-            gateway.wait()

@@ -3,16 +3,14 @@ import resource, signal, subprocess, tempfile, time
 
 from .client import *
 from .gateway import running
+from .nodes import put_to_sleep
 
 
 def check_busy_spell():
     """A node is answered late in a burst, the next save fails, and it pings after its 2 s."""
     with tempfile.TemporaryDirectory() as folder, running(folder, subprocess.PIPE) as gateway:
-        radio, grower, node = Client(), Client(), Client()
-        for i in range(1500):
-            radio.connect(b"sleeper-%d" % i)
-            assert radio.ask(SUBSCRIBE, b"\x42" + u16(1) + b"t1")[1][-1] == 0
-            assert radio.ask(DISCONNECT, u16(3600)) == (DISCONNECT, b"")
+        put_to_sleep([b"sleeper-%d" % i for i in range(1500)], [b"t1"], b"\x42")
+        grower, node = Client(), Client()
         grower.connect(b"grower")
         assert node.ask(CONNECT, b"\x04\x01" + u16(600) + b"node") == (CONNACK, b"\x00")
         assert node.ask(SUBSCRIBE, b"\x42" + u16(1) + b"t2")[1][-1] == 0

@@ -7,6 +7,7 @@ PUBLISH, PUBACK, PUBCOMP, PUBREC, PUBREL = 0x0C, 0x0D, 0x0E, 0x0F, 0x10
 SUBSCRIBE, SUBACK, UNSUBSCRIBE = 0x12, 0x13, 0x14
 PINGREQ, PINGRESP, DISCONNECT = 0x16, 0x17, 0x18
 QOS_2, RETAINED_QOS_1 = b"\x40", b"\x30"
+DUP = 0x80
 BURST = 50  # How many messages the controller sends without waiting.
 LONGEST_TOPIC = b"bay/" + b"t" * 251
 
@@ -48,81 +49,6 @@ class Client:
 
     def connect(self, name):
         assert self.ask(CONNECT, b"\x00\x01" + u16(3600) + name) == (CONNACK, b"\x00")
-
-    def wake(self, name):
-        """Returns the payloads that were held for this node."""
-        payloads = []
-        kind, body = self.ask(PINGREQ, name)
-        while kind != PINGRESP:
-            if kind == REGISTER:
-                assert body[4:] == LONGEST_TOPIC
-                kind, body = self.ask(REGACK, body[:4] + b"\x00")
-            assert kind == PUBLISH and body[:1] == QOS_2
-            message_id = body[3:5]
-            payloads.append(body[5:])
-            assert self.ask(PUBREC, message_id) == (PUBREL, message_id)
-            kind, body = self.ask(PUBCOMP, message_id)
-        return payloads
-
-
-def put_to_sleep(nodes, filters):
-    radio = Client()  # A sleeper is known by its id, so they can all use one socket.
-    for name in nodes:
-        radio.connect(name)
-        for pattern in [b"bay/+"] + [b"bay/+/%d" % i for i in range(filters - 1)]:
-            kind, body = radio.ask(SUBSCRIBE, QOS_2 + u16(1) + pattern)
-            assert kind == SUBACK and body[-1] == 0
-        assert radio.ask(DISCONNECT, u16(3600)) == (DISCONNECT, b"")
-
-
-def sleep_on_everything(nodes):
-    radio = Client()
-    for name in nodes:
-        radio.connect(name)
-        assert radio.ask(SUBSCRIBE, QOS_2 + u16(1) + b"#")[1][-1] == 0
-        assert radio.ask(DISCONNECT, u16(3600)) == (DISCONNECT, b"")
-
-
-def collect(node, name):
-    """Wakes a node, and returns the flags, topic id and payload of each of its QoS 1 messages."""
-    messages = []
-    kind, body = node.ask(PINGREQ, name)
-    while kind != PINGRESP:
-        if kind == REGISTER:
-            kind, body = node.ask(REGACK, body[:4] + b"\x00")
-        assert kind == PUBLISH
-        messages.append((body[:1], body[1:3], body[5:]))
-        kind, body = node.ask(PUBACK, body[1:5] + b"\x00")
-    return messages
-
-
-def wake_all(nodes, expected):
-    """The nodes wake 64 at a time. Each has to get these QoS 1 payloads, and then its PINGRESP."""
-    waiting, awake = list(nodes), {}
-
-    def wake_next(radio):
-        if waiting:
-            awake[radio.socket] = (radio, [])
-            radio.send(PINGREQ, waiting.pop())
-
-    for _ in range(64):
-        wake_next(Client())
-    while awake:
-        ready = select.select(list(awake), [], [], 30)[0]
-        assert ready, "the nodes got no answer"
-        for each in ready:
-            radio, payloads = awake[each]
-            kind, body = radio.receive()
-            if kind == REGISTER:
-                radio.send(REGACK, body[:4] + b"\x00")
-            elif kind == PUBLISH:
-                if body[:1] != b"\xa0" or payloads[-1:] != [body[5:]]:  # A retry isn't a new one.
-                    payloads.append(body[5:])
-                radio.send(PUBACK, body[1:5] + b"\x00")
-            else:
-                assert kind == PINGRESP and payloads == expected
-                del awake[each]
-                wake_next(radio)
 
 
 def send_steadily(client, requests):

@@ -3,6 +3,7 @@ import itertools, tempfile
 
 from .client import *
 from .gateway import running
+from .nodes import put_to_sleep, wake_crowd
 
 
 def publish_until_refused(grower, burst):
@@ -22,18 +23,23 @@ def publish_until_refused(grower, burst):
     assert False, "memory didn't run out"
 
 
+def expect_backlogs(nodes, payloads):
+    for messages in wake_crowd(nodes):
+        assert [message.payload for message in messages] == payloads
+
+
 def check_full_memory(memory):
     """The controller is told when memory is full, and the nodes make room by collecting."""
     nodes = [b"node-%d" % i for i in range(1999)]
     with tempfile.TemporaryDirectory() as folder, running(folder, memory=memory):
-        sleep_on_everything(nodes)
+        put_to_sleep(nodes, [b"#"])
         grower = Client()
         grower.connect(b"grower")
         register_all(grower, [LONGEST_TOPIC])
         accepted = publish_until_refused(grower, burst=1)
         print(f"{memory} held {len(accepted)} messages for each node")
         assert len(accepted) >= 10
-        wake_all(nodes, accepted)
+        expect_backlogs(nodes, accepted)
         assert grower.ask(PUBLISH, b"\x20" + u16(1) + u16(1) + largest_payload(1))[1][-1] == 0
 
 
@@ -54,10 +60,8 @@ def hoard_subscriptions():
 
 
 def hoard_setpoints():
-    client = Client()
     for _ in range(200):
-        client.connect(b"hoarder-%d" % next(SERIALS))
-        assert client.ask(DISCONNECT, u16(3600)) == (DISCONNECT, b"")
+        client = put_to_sleep([b"hoarder-%d" % next(SERIALS)])
         assert client.ask(SUBSCRIBE, QOS_2 + u16(1) + b"$/+")[0] == SUBACK
 
 
@@ -89,22 +93,19 @@ def check_hoarding(hoard):
     nodes = [b"node-%d" % i for i in range(200)]
     with tempfile.TemporaryDirectory() as folder, tempfile.TemporaryFile() as log:
         with running(folder, log, "64M"):
-            sleep_on_everything(nodes)
-            grower, radio = Client(), Client()
+            put_to_sleep(nodes, [b"#"])
+            grower = Client()
             grower.connect(b"grower")
             register_all(grower, [LONGEST_TOPIC] + [b"$/%d" % n for n in range(500)])
             retain_all(grower, range(2, 502), largest_payload(1))
-            for i in range(200):
-                radio.connect(b"sleeper-%d" % i)
-                assert radio.ask(SUBSCRIBE, b"\x02" + u16(1) + b"$0")[1][-1] == 0
-                assert radio.ask(DISCONNECT, u16(3600)) == (DISCONNECT, b"")
+            put_to_sleep([b"sleeper-%d" % i for i in range(200)], [b"$0"], b"\x02")
             accepted = publish_until_refused(grower, BURST)
             hoard()
-            wake_all(nodes[:10], accepted)
+            expect_backlogs(nodes[:10], accepted)
             hoard()
 
         with running(folder, log, "64M"):
-            wake_all(nodes[10:], accepted)
+            expect_backlogs(nodes[10:], accepted)
 
         log.seek(0)
         assert b"couldn't save" not in log.read(), hoard.__name__

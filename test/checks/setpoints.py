@@ -2,26 +2,22 @@
 import signal, tempfile, time
 
 from .client import *
-from .gateway import running
+from .gateway import running, stopwatch
+from .nodes import Message, put_to_sleep, wake
 
 
 def check_setpoints(node_count, topics):
     """Each node subscribes to every topic's largest setpoint, and most of those are replaced."""
-    began = time.monotonic()
-
-    def report(stage):
-        print(f"{node_count} nodes, {topics} setpoints: {stage} at {time.monotonic() - began:.1f} s")
-
+    report = stopwatch(f"{node_count} nodes, {topics} setpoints")
     nodes, ids = [b"%023d" % i for i in range(node_count)], range(1, topics + 1)
     with tempfile.TemporaryDirectory() as folder:
         with running(folder):
-            controller, radio = Client(), Client()
+            controller = Client()
             controller.connect(b"controller")
             register_all(controller, map(long_name, ids))
             retain_all(controller, ids, largest_payload(1))
             for name in nodes:
-                radio.connect(name)
-                assert radio.ask(DISCONNECT, u16(3600)) == (DISCONNECT, b"")
+                radio = put_to_sleep([name])  # first, so that its setpoints are held and not sent
                 assert radio.ask(SUBSCRIBE, QOS_2 + u16(1) + b"bay/+")[1][-1] == 0
             report("subscribed")
             retain_all(controller, ids[:-1], largest_payload(2))
@@ -29,13 +25,13 @@ def check_setpoints(node_count, topics):
 
         with running(folder):
             report("restarted")
-            expected = [(RETAINED_QOS_1, u16(ids[-1]), largest_payload(1))]
-            expected += [(b"\x20", u16(each), largest_payload(2)) for each in ids[:-1]]
+            expected = [Message(RETAINED_QOS_1, u16(ids[-1]), largest_payload(1), long_name(ids[-1]))]
+            expected += [Message(b"\x20", u16(each), largest_payload(2), long_name(each)) for each in ids[:-1]]
             for name in [nodes[0], nodes[-1]]:
                 node = Client()
-                assert collect(node, name) == expected
+                assert wake(node, name) == expected
                 assert node.ask(SUBSCRIBE, QOS_2 + u16(2) + b"#")[1][-1] == 0
-                assert collect(node, name) == []
+                assert wake(node, name) == []
             report("two nodes served")
 
 

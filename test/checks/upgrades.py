@@ -3,6 +3,7 @@ import os, tempfile, zipfile
 
 from .client import *
 from .gateway import running
+from .nodes import Message, wake
 
 
 def check_old_data():
@@ -15,6 +16,6 @@ def check_old_data():
             controller.connect(b"controller")
             for payload in [b"21", b"22"]:
                 retain_all(controller, [1], payload)
-            expected = [(b"\xa0", u16(1), b"18")]
-            expected += [(b"\x20", u16(1), payload) for payload in [b"19", b"20", b"22"]]
-            assert collect(node, b"node") == expected
+            expected = [Message(b"\xa0", u16(1), b"18")]
+            expected += [Message(b"\x20", u16(1), payload) for payload in [b"19", b"20", b"22"]]
+            assert wake(node, b"node") == expected
