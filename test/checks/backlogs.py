@@ -9,7 +9,7 @@ from .nodes import Message, put_to_sleep, wake
 def send_noise():
     rng, stranger = random.Random(1), Client()
     stranger.socket.send(b"")
-    stranger.socket.send(b"\x01" + u16(65507) + bytes([PUBLISH]) + bytes(65503))
+    stranger.send((PUBLISH, bytes(65503)))  # the largest datagram that UDP carries
     for _ in range(100):
         body = rng.randbytes(rng.randrange(1, 9))
         stranger.socket.send(bytes([len(body) + 1, body[0] % 32]) + body[1:])
@@ -18,35 +18,32 @@ def send_noise():
 def check_crowd():
     """Thousands of strangers don't make the gateway forget how to reach a subscriber."""
     subscriber, publisher = Client(), Client()
-    subscriber.ask(CONNECT, b"\x04\x01" + u16(3600) + b"subscriber")
-    publisher.ask(CONNECT, b"\x04\x01" + u16(3600) + b"publisher")
-    assert subscriber.ask(SUBSCRIBE, b"\x02" + u16(1) + b"t1")[0] == SUBACK
+    subscriber.connect(b"subscriber", CLEAN)
+    publisher.connect(b"publisher", CLEAN)
+    subscriber.subscribe(QOS_0 | SHORT_NAME, b"t1")
     for _ in range(6000):
-        assert Client().ask(PINGREQ, b"") == (DISCONNECT, b"")
-    message = b"\x02t1" + u16(0) + b"21"
-    publisher.send(PUBLISH, message)
-    assert subscriber.receive() == (PUBLISH, message)
+        assert Client().ask(pingreq()) == disconnect()
+    message = publish(QOS_0, b"t1", 0, b"21")
+    publisher.send(message)
+    assert subscriber.receive() == message
     for client in [subscriber, publisher]:
-        assert client.ask(DISCONNECT, b"") == (DISCONNECT, b"")
+        client.disconnect()
 
 
-def publish(messages):
+def publish_largest(messages):
     controller = Client()
     controller.connect(b"controller")
-    kind, body = controller.ask(REGISTER, u16(0) + u16(1) + LONGEST_TOPIC)
-    assert kind == REGACK and body[-1] == 0
-    topic = body[:2]
+    assert return_code(controller.ask(register(LONGEST_TOPIC)), REGACK) == ACCEPTED  # Its id is 1.
     for first in range(1, messages + 1, BURST):
         burst = range(first, first + BURST)
         for number in burst:
-            controller.send(PUBLISH, QOS_2 + topic + u16(number) + largest_payload(number))
+            controller.send(publish(QOS_2, 1, number, largest_payload(number)))
         for number in burst:
-            assert controller.receive() == (PUBREC, u16(number))
+            assert controller.receive() == pubrec(number)
         for number in burst:
-            assert controller.ask(PUBREL, u16(number)) == (PUBCOMP, u16(number))
+            assert controller.ask(pubrel(number)) == pubcomp(number)
     if messages == 500:
-        congestion = (PUBACK, topic + u16(501) + b"\x01")
-        assert controller.ask(PUBLISH, QOS_2 + topic + u16(501)) == congestion
+        assert controller.ask(publish(QOS_2, 1, 501, b"")) == puback(1, 501, CONGESTION)
 
 
 def check_backlogs(node_count, messages, filters):
@@ -59,13 +56,13 @@ def check_backlogs(node_count, messages, filters):
             check_crowd()
             put_to_sleep(nodes, [b"bay/+"] + [b"bay/+/%d" % i for i in range(filters - 1)])
             report("asleep")
-            publish(messages)
+            publish_largest(messages)
             report("published")
 
         with running(folder) as gateway:
             report("restarted")
-            expected = [Message(QOS_2, u16(1), largest_payload(1), LONGEST_TOPIC)]
-            expected += [Message(QOS_2, u16(1), largest_payload(n)) for n in range(2, messages + 1)]
+            expected = [Message(QOS_2, 1, largest_payload(1), LONGEST_TOPIC)]
+            expected += [Message(QOS_2, 1, largest_payload(n)) for n in range(2, messages + 1)]
             for name in [nodes[0], nodes[-1]]:
                 node = Client()
                 assert wake(node, name) == expected

@@ -11,7 +11,7 @@ def running(folder, log=None, memory=ENOUGH_MEMORY):
     """Starts a gateway whose data is in this folder, and kills it at the end."""
     command = [os.environ["PROGRAM"], "--listen", "%s:%d" % ADDRESS, "--data", folder + "/data"]
     settings = dict(os.environ, STET_MEMORY=memory)
-    # Python ignores SIGXFSZ, and the gateway has to as well for a limit on file size to fail a save.
+    # The gateway has to ignore SIGXFSZ, as Python does, for a limit on file size to fail a save.
     gateway = subprocess.Popen(
         command, stdout=subprocess.PIPE, stderr=log, env=settings, restore_signals=False
     )

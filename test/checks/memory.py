@@ -12,12 +12,13 @@ def publish_until_refused(grower, burst):
     for first in range(1, 501, burst):
         numbers = range(first, first + burst)
         for number in numbers:
-            grower.send(PUBLISH, b"\x20" + u16(1) + u16(number) + largest_payload(number))
-        outcomes = [grower.receive() for _ in numbers]
-        for number, (kind, body) in zip(numbers, outcomes):
-            assert kind == PUBACK and body[:4] == u16(1) + u16(number) and body[4] in [0, 1]
-            if body[4] == 0:
+            grower.send(publish(QOS_1, 1, number, largest_payload(number)))
+        for number in numbers:
+            reply = grower.receive()
+            if reply == puback(1, number, ACCEPTED):
                 accepted.append(largest_payload(number))
+            else:
+                assert reply == puback(1, number, CONGESTION)
         if len(accepted) < numbers[-1]:
             return accepted
     assert False, "memory didn't run out"
@@ -40,7 +41,7 @@ def check_full_memory(memory):
         print(f"{memory} held {len(accepted)} messages for each node")
         assert len(accepted) >= 10
         expect_backlogs(nodes, accepted)
-        assert grower.ask(PUBLISH, b"\x20" + u16(1) + u16(1) + largest_payload(1))[1][-1] == 0
+        assert grower.ask(publish(QOS_1, 1, 1, largest_payload(1))) == puback(1, 1, ACCEPTED)
 
 
 SERIALS = itertools.count()
@@ -49,47 +50,48 @@ SERIALS = itertools.count()
 def hoard_names():
     client = Client()
     client.connect(b"hoarder")
-    pour(client, ((REGISTER, bytes(4) + long_name(n)) for n in range(60000)))
+    pour(client, (register(long_name(n)) for n in range(60000)))
 
 
 def hoard_subscriptions():
     client = Client()
     for i in range(900):
         client.connect(b"hoarder-%d" % i)
-        pour(client, ((SUBSCRIBE, QOS_2 + u16(1) + b"%0253d/#" % n) for n in range(64)))
+        pour(client, (subscribe(QOS_2, b"%0253d/#" % n) for n in range(64)))
 
 
 def hoard_setpoints():
     for _ in range(200):
         client = put_to_sleep([b"hoarder-%d" % next(SERIALS)])
-        assert client.ask(SUBSCRIBE, QOS_2 + u16(1) + b"$/+")[0] == SUBACK
+        assert client.ask(subscribe(QOS_2, b"$/+"))[0] == SUBACK
 
 
 def hoard_at_qos_0():
     client = Client()
     client.connect(b"hoarder")
-    pour(client, ((PUBLISH, b"\x02$0" + u16(0) + largest_payload(n)) for n in range(400)))
+    pour(client, (publish(QOS_0, b"$0", 0, largest_payload(n)) for n in range(400)))
 
 
 def hoard_refusals():
     client = Client()
     client.connect(b"hoarder")
-    pour(client, ((PUBLISH, QOS_2 + u16(0) + u16(1) + b"%d" % n) for n in range(200_000)))
+    pour(client, (publish(QOS_2, 0, 1, b"%d" % n) for n in range(200_000)))
 
 
 def hoard_requests():
     client = Client()
     client.connect(b"hoarder")
-    pour(client, ((UNSUBSCRIBE, b"\x00" + u16(1) + long_name(n)) for n in range(60000)))
+    pour(client, (unsubscribe(0, long_name(n)) for n in range(60000)))
 
 
 HOARDS = [
-    hoard_names, hoard_subscriptions, hoard_setpoints, hoard_at_qos_0, hoard_refusals, hoard_requests
+    hoard_names, hoard_subscriptions, hoard_setpoints, hoard_at_qos_0, hoard_refusals,
+    hoard_requests,
 ]
 
 
 def check_hoarding(hoard):
-    """Whatever clients ask a full gateway to keep, it can still save, and every node can collect."""
+    """Whatever a full gateway is asked to keep, it can still save, and each node can collect."""
     nodes = [b"node-%d" % i for i in range(200)]
     with tempfile.TemporaryDirectory() as folder, tempfile.TemporaryFile() as log:
         with running(folder, log, "64M"):
@@ -98,7 +100,7 @@ def check_hoarding(hoard):
             grower.connect(b"grower")
             register_all(grower, [LONGEST_TOPIC] + [b"$/%d" % n for n in range(500)])
             retain_all(grower, range(2, 502), largest_payload(1))
-            put_to_sleep([b"sleeper-%d" % i for i in range(200)], [b"$0"], b"\x02")
+            put_to_sleep([b"sleeper-%d" % i for i in range(200)], [b"$0"], QOS_0 | SHORT_NAME)
             accepted = publish_until_refused(grower, BURST)
             hoard()
             expect_backlogs(nodes[:10], accepted)

@@ -13,9 +13,8 @@ def put_to_sleep(names, filters=(), flags=QOS_2):
     for name in names:
         radio.connect(name)
         for each in filters:
-            kind, body = radio.ask(SUBSCRIBE, flags + u16(1) + each)
-            assert kind == SUBACK and body[-1] == 0
-        assert radio.ask(DISCONNECT, u16(3600)) == (DISCONNECT, b"")
+            radio.subscribe(flags, each)
+        radio.disconnect(sleep_seconds=3600)
     return radio
 
 
@@ -38,7 +37,7 @@ def play_wakes(radios, names):
     def wake_next(radio):
         if waiting:
             awake[radio.socket] = (radio, [])
-            radio.send(PINGREQ, waiting.pop())
+            radio.send(pingreq(waiting.pop()))
 
     for radio in radios:
         wake_next(radio)
@@ -48,22 +47,22 @@ def play_wakes(radios, names):
         for each in ready:
             radio, packets = awake[each]
             packet = radio.receive()
-            if packet == (PINGRESP, b""):
+            if packet == pingresp():
                 del awake[each]
                 wake_next(radio)
                 yield packets
             else:
                 packets.append(packet)
-                radio.send(*response_to(*packet))
+                radio.send(response_to(*packet))
 
 
 def response_to(kind, body):
     if kind == REGISTER:
-        return REGACK, body[:4] + b"\x00"
+        return REGACK, body[:4] + bytes([ACCEPTED])
     if kind == PUBREL:
         return PUBCOMP, body
     assert kind == PUBLISH
-    return (PUBREC, body[3:5]) if body[0] & QOS_2[0] else (PUBACK, body[1:5] + b"\x00")
+    return (PUBREC, body[3:5]) if body[0] & QOS_2 else (PUBACK, body[1:5] + bytes([ACCEPTED]))
 
 
 def without_retries(packets):
@@ -81,9 +80,9 @@ def messages_in(packets):
         name = None
         if kind == REGISTER:
             name = body[4:]
-            kind, body = next(packets, (PINGRESP, b""))
+            kind, body = next(packets, pingresp())
         assert kind == PUBLISH
-        if body[0] & QOS_2[0]:
+        if body[0] & QOS_2:
             assert next(packets, None) == (PUBREL, body[3:5])
-        messages.append(Message(body[:1], body[1:3], body[5:], name))
+        messages.append(Message(body[0], int.from_bytes(body[1:3], "big"), body[5:], name))
     return messages

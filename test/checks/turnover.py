@@ -14,14 +14,14 @@ def check_turnover():
         with running(folder, log):
             for name in jobs:
                 radio.connect(name)
-                assert radio.ask(DISCONNECT, b"") == (DISCONNECT, b"")
+                radio.disconnect()
             for name in newcomers[:1000]:
                 radio.connect(name)
 
         with running(folder, log):
             for name in newcomers[1000:]:
                 radio.connect(name)
-            assert radio.ask(CONNECT, b"\x00\x01" + u16(3600) + b"late") == (CONNACK, b"\x01")
+            assert radio.ask(connect(b"late")) == connack(CONGESTION)
 
         log.seek(0)
         swaps = zip(jobs[:1000] + sorted(jobs[1000:]), newcomers)
