@@ -5,7 +5,7 @@ The option says which script's checks to run, and they're all in checks/.
 """
 import sys
 
-from checks import backlogs, busy, flood, memory, setpoints, turnover, upgrades
+from checks import backlogs, busy, flood, memory, setpoints, starting, turnover, upgrades
 
 match sys.argv[1:]:
     case []:
@@ -14,7 +14,10 @@ match sys.argv[1:]:
         setpoints.check_setpoints(node_count=1999, topics=10)
         setpoints.check_setpoints(node_count=2, topics=500)
         turnover.check_turnover()
+        starting.check_exit_codes()
+    case ["--upgrades"]:  # test/upgrades.sh
         upgrades.check_old_data()
+        upgrades.check_late_copies()
     case ["--little-memory"]:  # test/memory.sh
         memory.check_full_memory("128M")
         for hoard in memory.HOARDS:

@@ -17,8 +17,12 @@ def long_name(number):
 
 
 class Client:
-    def __init__(self):
+    def __init__(self, port=None):
+        """The port is for a client whose address is in saved data."""
         self.socket = socket.socket(socket.AF_INET, socket.SOCK_DGRAM)
+        if port:
+            self.socket.setsockopt(socket.SOL_SOCKET, socket.SO_REUSEADDR, 1)
+            self.socket.bind(("127.0.0.1", port))
         self.socket.connect(ADDRESS)
         self.socket.settimeout(30)
 
@@ -31,6 +35,10 @@ class Client:
 
     def receive(self):
         return decode(self.socket.recv(65535))
+
+    def is_ignored(self, packet):
+        self.send(packet)
+        return not select.select([self.socket], [], [], 1)[0]
 
     def discard_unread(self):
         while select.select([self.socket], [], [], 0)[0]:

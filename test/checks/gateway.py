@@ -6,14 +6,17 @@ from .client import ADDRESS
 ENOUGH_MEMORY = "2560M"  # README.md says that this is enough for a full gateway.
 
 
+def command(folder, port=ADDRESS[1]):
+    return [os.environ["PROGRAM"], "--listen", f"{ADDRESS[0]}:{port}", "--data", folder + "/data"]
+
+
 @contextlib.contextmanager
 def running(folder, log=None, memory=ENOUGH_MEMORY):
     """Starts a gateway whose data is in this folder, and kills it at the end."""
-    command = [os.environ["PROGRAM"], "--listen", "%s:%d" % ADDRESS, "--data", folder + "/data"]
     settings = dict(os.environ, STET_MEMORY=memory)
     # The gateway has to ignore SIGXFSZ, as Python does, for a limit on file size to fail a save.
     gateway = subprocess.Popen(
-        command, stdout=subprocess.PIPE, stderr=log, env=settings, restore_signals=False
+        command(folder), stdout=subprocess.PIPE, stderr=log, env=settings, restore_signals=False
     )
     try:
         assert gateway.stdout.readline().startswith(b"listening on ")
