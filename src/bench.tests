@@ -1,6 +1,7 @@
 // A gateway with no network, disk or clock, for tests. A client's address is the same as its id,
 // unless a test says otherwise. Whatever the test, all that's sent to a sleeper is checked.
 import ./gateway
+import ./memory { Budget }
 import ./packet { Ack, Connect, Packet, Publish, Qos, ReturnCode }
 import ./state { State }
 import ./turn { Datagram, Turn }
@@ -37,7 +38,7 @@ pub fn Bench.post(edit self, from: Str, packet: Packet) {
   @reachable.add(from)
   if packet is :pingreq(_) { @woken.add(from) }
   if packet is :disconnect(_) { @woken.swap_remove(from) }
-  var turn = Turn(@now, arrived_after: @now, spare_bytes: @spare_bytes)
+  var turn = Turn(@now, arrived_after: @now, budget: Budget(@spare_bytes))
   gateway.receive(edit @state, edit turn, from, packet)
   @collect(turn)
 }
@@ -45,7 +46,7 @@ pub fn Bench.post(edit self, from: Str, packet: Packet) {
 // Jumps ahead, and then runs the timers once.
 pub fn Bench.wait(edit self, time: Duration) {
   @now += time
-  var turn = Turn(@now, arrived_after: @now, spare_bytes: @spare_bytes)
+  var turn = Turn(@now, arrived_after: @now, budget: Budget(@spare_bytes))
   gateway.run_timers(edit @state, edit turn)
   @collect(turn)
 }

@@ -266,7 +266,7 @@ fn answer(edit state: State, edit turn: Turn, client: ClientId, packet: Packet) 
 
   match packet {
     :register(_, message_id, name) => {
-      topic_id = registry.register(edit state, edit turn, client, name) catch outcome {
+      topic_id = registry.register(edit state, edit turn.budget, client, name) catch outcome {
         return :regack(Ack { topic_id: 0, message_id, outcome })
       }
 
@@ -274,10 +274,10 @@ fn answer(edit state: State, edit turn: Turn, client: ClientId, packet: Packet) 
     }
     :publish(request) => publishing.publish(edit state, edit turn, client, request)
     :subscribe(message_id, qos, selector) => {
-      subscriptions.subscribe(edit state, edit turn, client, message_id, selector, qos)
+      subscriptions.subscribe(edit state, edit turn.budget, client, message_id, selector, qos)
     }
     :unsubscribe(message_id, selector) => {
-      subscriptions.unsubscribe(edit state, edit turn, client, message_id, selector)
+      subscriptions.unsubscribe(edit state, edit turn.budget, client, message_id, selector)
     }
     :pingreq(id) => sessions.ping(edit state, client, gives_id: not id.is_empty())
     :disconnect(some(seconds)) if seconds > 0 => {

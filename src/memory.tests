@@ -1,4 +1,4 @@
-// A gateway that has no memory to spare. test/run.py has the real thing.
+// A gateway that has no memory to spare. test/memory.sh has the real thing.
 import ./bench { Bench, greenhouse, heat, setpoint, with_retain_flag, with_sleeper }
 import ./packet { Ack, Packet, Qos }
 import ./state { State }

@@ -3,6 +3,7 @@ import sha256
 import ./backlog
 import ./inbox { Inbox, Receipt }
 import ./link { max_delay }
+import ./memory { row_cost }
 import ./packet { Packet, Publish, Qos, ReturnCode }
 import ./promises
 import ./recent
@@ -11,7 +12,7 @@ import ./retained
 import ./state { ClientId, Expiry, Mark, Message, Payload, State }
 import ./subscriptions
 import ./topic { TopicName }
-import ./turn { Turn, row_cost }
+import ./turn { Turn }
 
 // A restart goes through all the released messages in one change, which may only be so large. No
 // new QoS 2 message is accepted while there are this many, so only those in the inboxes can follow.
@@ -45,7 +46,7 @@ pub fn publish(edit state: State, edit turn: Turn, client: ClientId, request: Pu
   }
 
   // With no memory to spare, no backlog grows.
-  claim if (old turn).spare_bytes == 0 { identical(state.held, (old state).held) }
+  claim if (old turn).budget.spare_bytes == 0 { identical(state.held, (old state).held) }
 
   // The id is saved with the message, so from now until its PUBREL, a copy is a repeat.
   claim if request.qos is :exactly_once and is_acknowledgment(result) {
@@ -148,7 +149,10 @@ fn publish_once(edit state: State, edit turn: Turn, client: ClientId, request: P
   if state.released.has(key) { return none }
 
   accept_once(edit state, edit turn, client, request, receipt) catch refusal {
-    if not recent.find_room(edit turn, state.refused.size(), receipt.digest.size) { return none }
+    if not recent.find_room(edit turn.budget, state.refused.size(), receipt.digest.size) {
+      return none
+    }
+
     stamp = recent.stamp(edit state)
     state.refused.put(key, stamp)
     return request.puback(refusal)
@@ -297,7 +301,7 @@ fn prepare(
   }
 
   // One more row stands for its receipt, or for it as the current setpoint.
-  if not turn.spend((subscribers.size + 1) * row_cost(message.size())) { fail :congestion }
+  if not turn.budget.spend((subscribers.size + 1) * row_cost(message.size())) { fail :congestion }
   (message, subscribers)
 }
 

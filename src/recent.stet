@@ -2,8 +2,8 @@
 // stamp, and they're forgotten in the order of those. There may be any number of rows, so one timer
 // serves for all that a turn stamped, and after a restart, one serves for them all.
 import ./link { max_delay }
+import ./memory { Budget, row_cost }
 import ./state { Expiry, Stamp, State }
-import ./turn { Turn, row_cost }
 
 // Forgetting is a change too, so any more that are due wait for the next turn.
 const max_forgotten_per_turn = 10_000
@@ -13,8 +13,8 @@ const rows_in_reserve = 2_000
 
 // Whether a table with this many rows can have one more. If not, the request mustn't be answered,
 // since its copy wouldn't be known.
-pub fn find_room(edit turn: Turn, rows: Int, data_bytes: Int) -> Bool {
-  turn.spend(row_cost(data_bytes)) or rows < rows_in_reserve
+pub fn find_room(edit budget: Budget, rows: Int, data_bytes: Int) -> Bool {
+  budget.spend(row_cost(data_bytes)) or rows < rows_in_reserve
 }
 
 pub fn stamp(edit state: State) -> Stamp {

@@ -1,18 +1,18 @@
 // Topic ids. A name has the same id for every client and for good, so a late datagram's id can't
 // have come to mean another topic.
+import ./memory { Budget, row_cost }
 import ./packet { ReturnCode, TopicRef }
 import ./state { ClientId, Mark, State, Topic }
 import ./topic { TopicName }
-import ./turn { Turn, row_cost }
 
 const max_topics = 0xfffe  // The protocol reserves the ids 0 and 0xffff.
 
 // Returns a name's id, which the caller has to tell the client.
-pub fn register(edit state: State, edit turn: Turn, client: ClientId, text: Str) -> u16
+pub fn register(edit state: State, edit budget: Budget, client: ClientId, text: Str) -> u16
     fails ReturnCode {
   name = TopicName.of(text) else fail :not_supported
   if id_of(state, name) is some(id) and is_known(state, client, id) { return id }
-  if not turn.spend(row_cost(name.size)) { fail :congestion }
+  if not budget.spend(row_cost(name.size)) { fail :congestion }
   id = id_of(state, name) else add(edit state, name)
   mark_known(edit state, client, id)
   id

@@ -27,8 +27,11 @@ test "a filter can't be registered" {
 }
 
 test "when the ids run out, only a new name is refused" {
-  var state = State {}, turn = Turn(0s, arrived_after: 0s, spare_bytes: 1 << 30)
-  for i in 1..=0xfffe { expect register(edit state, edit turn, "node", "t{i}") == i }
-  expect register(edit state, edit turn, "node", "one more") fails :congestion
-  expect register(edit state, edit turn, "other", "t9") == 9
+  var state = State {}, budget = Budget(1 << 30)
+  for i in 1..=0xfffe {
+    expect register(edit state, edit budget, "node", "t{i}") == i
+  }
+
+  expect register(edit state, edit budget, "node", "one more") fails :congestion
+  expect register(edit state, edit budget, "other", "t9") == 9
 }

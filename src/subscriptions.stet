@@ -1,19 +1,19 @@
 // Who wants which topics.
 import ./backlog
+import ./memory { Budget, row_cost }
 import ./packet { Ack, Packet, Qos, ReturnCode, Selector }
 import ./recent
 import ./registry
 import ./retained
 import ./state { ClientId, Request, State, Subscription }
 import ./topic { Filter, TopicName }
-import ./turn { Turn, row_cost }
 
 const max_per_client = 64
 
 // Returns the SUBACK, or none if the client has to try again later.
 pub fn subscribe(
   edit state: State,
-  edit turn: Turn,
+  edit budget: Budget,
   client: ClientId,
   message_id: u16,
   selector: Selector,
@@ -26,10 +26,10 @@ pub fn subscribe(
 
   filter = filter_of(selector) catch outcome { return refuse(message_id, outcome) }
   if may_undo(state, client, filter, message_id, qos) { return none }
-  if not can_remember(state, edit turn, filter) { return none }
+  if not can_remember(state, edit budget, filter) { return none }
 
   needs_id = selector is :filter(_) and TopicName.of(filter) is not none
-  topic_id = add(edit state, edit turn, client, filter, qos, needs_id) catch outcome {
+  topic_id = add(edit state, edit budget, client, filter, qos, needs_id) catch outcome {
     remember(edit state, client, filter, message_id, qos, is_accepted: false)
     return refuse(message_id, outcome)
   }
@@ -46,7 +46,7 @@ fn refuse(message_id: u16, outcome: ReturnCode) -> Packet {
 // which is 0 for a short name or a wildcard.
 fn add(
   edit state: State,
-  edit turn: Turn,
+  edit budget: Budget,
   client: ClientId,
   filter: Filter,
   qos: Qos,
@@ -59,9 +59,9 @@ fn add(
   if is_new and state.subscriptions.count_under(client) >= max_per_client { fail :congestion }
   setpoints = retained.due(state, client, filter, qos)
   own_cost = if is_new { row_cost(filter.size) } else { 0 }
-  if not turn.spend(own_cost + setpoints.sum(each => row_cost(each.size()))) { fail :congestion }
+  if not budget.spend(own_cost + setpoints.sum(each => row_cost(each.size()))) { fail :congestion }
 
-  topic_id = if needs_id { registry.register(edit state, edit turn, client, filter) } else { 0 }
+  topic_id = if needs_id { registry.register(edit state, edit budget, client, filter) } else { 0 }
   state.subscriptions.put((client, filter), Subscription { qos })
   backlog.push_all(edit state, client, setpoints)
   topic_id
@@ -70,7 +70,7 @@ fn add(
 // Returns the UNSUBACK, or none if the client has to try again later.
 pub fn unsubscribe(
   edit state: State,
-  edit turn: Turn,
+  edit budget: Budget,
   client: ClientId,
   message_id: u16,
   selector: Selector,
@@ -83,7 +83,7 @@ pub fn unsubscribe(
   // Nobody can have subscribed to a bad filter.
   filter = filter_of(selector) catch _ { return :unsuback(message_id) }
   if may_undo(state, client, filter, message_id, none) { return none }
-  if not can_remember(state, edit turn, filter) { return none }
+  if not can_remember(state, edit budget, filter) { return none }
 
   state.subscriptions.remove((client, filter))
   remember(edit state, client, filter, message_id, none, is_accepted: true)
@@ -142,8 +142,9 @@ fn may_undo(state: State, client: ClientId, filter: Filter, message_id: u16, wan
     and state.subscriptions.get((client, filter))?.qos != wanted
 }
 
-fn can_remember(state: State, edit turn: Turn, filter: Filter) -> Bool {
-  recent.find_room(edit turn, state.requests.size(), 2 * filter.size)
+// A request may add two rows, in `requests` and in `settled`, and its filter is in the key of each.
+fn can_remember(state: State, edit budget: Budget, filter: Filter) -> Bool {
+  recent.find_room(edit budget, state.requests.size(), 2 * filter.size)
 }
 
 // A request that's refused counts too, since there may be room for its copy.

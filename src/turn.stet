@@ -1,4 +1,6 @@
-// What the gateway may send. A datagram can only be queued here, so these rules cover all of them.
+// A turn is one change to the state, for a batch of packets or a run of the timers. A datagram can
+// only be queued here, so the rules for what may be sent cover all of them.
+import ./memory { Budget }
 import ./outbox { Flight }
 import ./packet { Packet, TopicRef }
 import ./state { Address, ClientId, Message, State }
@@ -6,15 +8,13 @@ import ./topic { TopicName }
 
 pub data Datagram { address: Address, packet: Packet }
 
-// Collects what one change to the state has to send and log. None of it goes out until the change
-// is saved.
+// When a turn happens, what it may add to memory, and what it has to send and log. None of that
+// goes out until its change is saved.
 pub type Turn {
   pub readonly now: Duration,  // since the gateway started
   // This turn's packets came no earlier than this, though they may have waited long to be read.
   pub readonly arrived_after: Duration,
-  // How many more bytes of memory its packets may add. What delivery needs isn't counted, since
-  // that frees more than it takes.
-  pub readonly spare_bytes: Size,
+  pub budget: Budget,
   pub readonly outgoing: List<Datagram> = [],
   pub notices: List<LogLine> = [],
   // The clients that may have something new to be sent, once the current packet has its reply.
@@ -24,20 +24,10 @@ pub type Turn {
 }
   claim @arrived_after <= @now
 
-pub fn Turn.new(now: Duration, arrived_after: Duration, spare_bytes: Size) -> Turn {
+pub fn Turn.new(now: Duration, arrived_after: Duration, budget: Budget) -> Turn {
   require arrived_after <= now
 
-  Turn { now, arrived_after, spare_bytes }
-}
-
-// Roughly the most memory that a new row takes, with its indexes and while it's being saved.
-pub fn row_cost(data_bytes: Int) -> Int { 4 * (data_bytes + 128) }
-
-// Returns false, and spends nothing, if there isn't that much.
-pub fn Turn.spend(edit self, bytes: Int) -> Bool {
-  if bytes > @spare_bytes { return false }
-  @spare_bytes -= bytes
-  true
+  Turn { now, arrived_after, budget }
 }
 
 // Answers the packet that has just arrived.

@@ -2,9 +2,9 @@
 // then runs the timers. Each batch is one change, and its replies are sent once that's on disk.
 import net
 import tasks
-import server/config
 import server/rules
 import ./gateway
+import ./memory
 import ./packet
 import ./promises { stays_in_step }
 import ./sessions
@@ -83,7 +83,7 @@ fn Server.run(edit self, work: Work, now: Duration) {
     limits: tasks.request_limits,
     () => apply(
       work,
-      Turn(now, arrived_after: @done_through, spare_bytes: spare_memory()),
+      Turn(now, arrived_after: @done_through, budget: memory.measure_budget()),
       handover,
     ),
   ) catch e {
@@ -102,19 +102,9 @@ fn Server.run(edit self, work: Work, now: Duration) {
 fn apply(work: Work, turn: Turn, handover: Handover) -> Turn {
   database.change(rules.no_caller(), (state, tx) => {
     // Such a turn adds next to nothing, and only by taking it can the nodes make room.
-    if turn.spare_bytes == 0 { tx.allow_when_full() }
+    if turn.budget.spare_bytes == 0 { tx.allow_when_full() }
     take_turn(edit state, work, turn, handover)
   })
-}
-
-// How much may be added before 70% of the memory limit is in use. The store stops at about 75%.
-fn spare_memory() -> Size {
-  var bytes = 0
-  for bit in reverse 10..30 {
-    if config.has_memory_for_growth(bytes + (1 << bit)) { bytes += 1 << bit }
-  }
-
-  bytes
 }
 
 fn take_turn(edit state: State, work: Work, take turn: Turn, handover: Handover) -> Turn {
