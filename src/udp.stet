@@ -4,7 +4,7 @@ import net
 import tasks
 import server/rules
 import ./gateway
-import ./memory
+import ./memory { Budget }
 import ./packet
 import ./promises { stays_in_step }
 import ./sessions
@@ -26,8 +26,7 @@ type Server {
   // Only a datagram's sender can be replied to, and a Peer can't be saved. So after a restart,
   // nothing is sent to a client until it has been heard from.
   peers: Map<Address, net.Peer> = Map(),
-  may_have_missed_pings: Bool = true,
-  answered: Set<ClientId> = Set(),  // by the last turn
+  owed: Owed = :everyone,
   done_through: Duration = 0s,  // Every datagram that had arrived by this time has had its turn.
 }
 
@@ -36,15 +35,17 @@ data Arrivals {
   caught_up_at: Duration?,  // Every datagram that had arrived by this time has been read.
 }
 
-type Work = batch(List<Datagram>) | timers
+// Work may have waited long for the disk, so each kind has a time from before that wait.
+type Work =
+  // A packet may be a late copy if it could have arrived while copies were doubted.
+  | batch(datagrams: List<Datagram>, arrived_after: Duration)
+  // A deadline only counts if it had come when the socket was empty. A ping may have arrived since.
+  | timers(due_by: Duration)
 
-// The clients whose time starts again before a turn does its work.
-data Handover {
-  // All that earlier turns sent had gone by this time. The timers' own time may be well before it.
-  at: Duration,
-  answered: Set<ClientId>,
-  may_have_missed_pings: Bool,  // Then it's everyone.
-}
+// The clients whose time has to start again before the next turn does its work.
+type Owed =
+  | answered(Set<ClientId>)  // The last turn answered them, but only once it had been saved.
+  | everyone  // The gateway has just started or has failed to save, so it may have missed pings.
 
 data SocketFailed {}
 
@@ -58,69 +59,70 @@ pub fn serve(address: net.Address) {
 
 fn Server.run_round(edit self) {
   // A client isn't timed out while its packet may still be waiting to be read.
-  claim before Server.run(_, work, now) {
-    if work is :timers {
-      any Server.receive_all returned read { read.caught_up_at == now }
+  claim before Server.run(_, work) {
+    if work is :timers(due_by) {
+      any Server.receive_all returned read { read.caught_up_at == due_by }
     }
   }
 
   arrivals = @receive_all()
-  for batch in arrivals.datagrams.chunks(max_batch_size) { @run(:batch(copy batch), @now()) }
+  for batch in arrivals.datagrams.chunks(max_batch_size) {
+    @run(:batch(copy batch, arrived_after: @done_through))
+  }
+
   if arrivals.caught_up_at is some(time) {
     @done_through = time
-    @run(:timers, time)
+    @run(:timers(due_by: time))
   }
 }
 
-fn Server.run(edit self, work: Work, now: Duration) {
-  handover = Handover {
-    at: @now(),
-    answered: @answered,
-    may_have_missed_pings: @may_have_missed_pings,
-  }
-
-  turn = tasks.isolated(
-    limits: tasks.request_limits,
-    () => apply(
-      work,
-      Turn(now, arrived_after: @done_through, budget: memory.measure_budget()),
-      handover,
-    ),
-  ) catch e {
+fn Server.run(edit self, work: Work) {
+  now = @now()  // All that earlier turns sent has gone by now.
+  turn = tasks.isolated(limits: tasks.request_limits, () => save_turn(work, @owed, now)) catch e {
     // Nothing is acknowledged, so the clients will send these again.
     if not tasks.is_canceled() { Log.line("couldn't save a change: {e}") }
-    @may_have_missed_pings = true
+    @owed = :everyone
     return
   }
 
-  @may_have_missed_pings = false
-  @answered = turn.answered
+  @owed = :answered(turn.answered)
   for notice in turn.notices { Log.line(notice) }
   for datagram in turn.outgoing { @send(datagram) }
 }
 
-fn apply(work: Work, turn: Turn, handover: Handover) -> Turn {
+fn save_turn(work: Work, owed: Owed, now: Duration) -> Turn {
+  budget = memory.measure_budget()
   database.change(rules.no_caller(), (state, tx) => {
     // Such a turn adds next to nothing, and only by taking it can the nodes make room.
-    if turn.budget.spare_bytes == 0 { tx.allow_when_full() }
-    take_turn(edit state, work, turn, handover)
+    if budget.spare_bytes == 0 { tx.allow_when_full() }
+    take_turn(edit state, work, owed, now, budget)
   })
 }
 
-fn take_turn(edit state: State, work: Work, take turn: Turn, handover: Handover) -> Turn {
-  claim before gateway.run_timers(_, _) { work is :timers }
+fn take_turn(edit state: State, work: Work, owed: Owed, now: Duration, budget: Budget) -> Turn {
+  claim before gateway.run_timers(_, timed) { work is :timers(due_by) and timed.now == due_by }
   claim stays_in_step(state, old state)
 
-  if handover.may_have_missed_pings { gateway.restart_timers(edit state, handover.at) }
-  gateway.count_from_answers(edit state, handover.answered, handover.at)
-  match work {
-    :batch(datagrams) => for datagram in datagrams {
-      gateway.receive(edit state, edit turn, datagram.address, datagram.packet)
-    }
-    :timers => gateway.run_timers(edit state, edit turn)
+  match owed {
+    :answered(clients) => gateway.count_from_answers(edit state, clients, now)
+    :everyone => gateway.restart_timers(edit state, now)
   }
 
-  turn
+  match work {
+    :batch(datagrams, arrived_after) => {
+      var turn = Turn(now, arrived_after, budget)
+      for each in datagrams {
+        gateway.receive(edit state, edit turn, each.address, each.packet)
+      }
+
+      turn
+    }
+    :timers(due_by) => {
+      var turn = Turn(due_by, arrived_after: due_by, budget: budget)
+      gateway.run_timers(edit state, edit turn)
+      turn
+    }
+  }
 }
 
 // Waits a tick at most for the first datagram, and not at all for the others.
