@@ -80,7 +80,7 @@ fn Bench.expect_listener(self, datagram: Datagram) {
 // Loses all that isn't saved.
 pub fn Bench.restart(edit self) {
   @state.links.clear()
-  @state.released_until.clear()
+  @state.release_timers.clear()
   @state.stamp_timers.clear()
   @woken.clear()
   @reachable.clear()

@@ -169,15 +169,14 @@ pub fn restart_timers(edit state: State, now: Duration) {
   claim identical(state, State {
     ..old state,
     links: state.links,
-    released_until: state.released_until,
+    release_timers: state.release_timers,
     stamp_timers: state.stamp_timers,
   })
 
   claim stays_in_step(state, old state)
 
   for client in state.sessions.all().keys() { state.extend_deadline(client, now) }
-  publishing.restart_timers(edit state, now)
-  recent.restart_timer(edit state, now)
+  recent.restart_timers(edit state, now)
 }
 
 // A node can't start to sleep until it's answered, and a turn's answers wait for the disk. So call
@@ -197,7 +196,7 @@ pub fn count_from_answers(edit state: State, answered: Set<ClientId>, now: Durat
     if state.sessions.has(client) { state.extend_deadline(client, now) }
   }
 
-  recent.start_timer(edit state, now)
+  recent.start_stamp_timer(edit state, now)
 }
 
 // Does whatever has come due.
@@ -209,7 +208,6 @@ pub fn run_timers(edit state: State, edit turn: Turn) {
   claim identical(state.setpoints, (old state).setpoints)
   claim stays_in_step(state, old state)
 
-  publishing.forget_old_releases(edit state, turn.now)
   recent.forget_old(edit state, turn.now)
   var give_ups = 0
   for client in state.links.all_by(it => it.due).through(turn.now.micros()).keys() {

@@ -2,24 +2,16 @@
 import sha256
 import ./backlog
 import ./inbox { Inbox, Receipt }
-import ./link { max_delay }
 import ./memory { row_cost }
 import ./packet { Packet, Publish, Qos, ReturnCode }
 import ./promises
 import ./recent
 import ./registry
 import ./retained
-import ./state { ClientId, Expiry, Mark, Message, Payload, State }
+import ./state { ClientId, Message, Payload, State }
 import ./subscriptions
 import ./topic { TopicName }
 import ./turn { Turn }
-
-// A restart goes through all the released messages in one change, which may only be so large. No
-// new QoS 2 message is accepted while there are this many, so only those in the inboxes can follow.
-const max_released = 100_000
-
-// Forgetting them is a change too, so any more that are due wait for the next turn.
-const max_forgotten_per_turn = 10_000
 
 // Returns the reply to a PUBLISH.
 pub fn publish(edit state: State, edit turn: Turn, client: ClientId, request: Publish) -> Packet? {
@@ -142,19 +134,14 @@ fn publish_once(edit state: State, edit turn: Turn, client: ClientId, request: P
   claim if is_acknowledgment(result) { promises.awaits_release(state, client, request.message_id) }
 
   receipt = Receipt { message_id: request.message_id, digest: digest(request) }
-  key = (client, receipt.message_id, receipt.digest)
+  key = recent.publish_key(client, receipt)
 
   // This is either a copy that the PUBREL overtook, or a new message that looks just like the last.
   // Silence suits both. A copy needs no answer, and a new message will be sent again later.
-  if state.released.has(key) { return none }
+  if recent.was_released(state, key) { return none }
 
   accept_once(edit state, edit turn, client, request, receipt) catch refusal {
-    if not recent.find_room(edit turn.budget, state.refused.size(), receipt.digest.size) {
-      return none
-    }
-
-    stamp = recent.stamp(edit state)
-    state.refused.put(key, stamp)
+    if not recent.remember_refusal(edit state, edit turn.budget, key) { return none }
     return request.puback(refusal)
   }
 }
@@ -184,12 +171,12 @@ fn accept_once(
 
   // A message that was refused may since have been accepted under another id, so this may be a copy
   // too. It's refused again for as long as there's a reason, and otherwise gets the same silence.
-  may_be_copy = state.refused.has((client, receipt.message_id, receipt.digest))
+  may_be_copy = recent.was_refused(state, recent.publish_key(client, receipt))
 
   var inbox = state.session(client).inbox
   match inbox.admission(receipt.message_id) {
     :no_room => fail :congestion
-    :fresh if state.released.size() >= max_released => fail :congestion
+    :fresh if not recent.has_room_for_release(state) => fail :congestion
     :fresh if may_be_copy => _ = prepare(state, edit turn, client, request)
     :fresh => {
       accept(edit state, edit turn, client, request)
@@ -208,27 +195,7 @@ fn digest(request: Publish) -> [u8; 32] {
 
 pub fn release(edit state: State, now: Duration, client: ClientId, message_id: u16) {
   receipt = state.edit_session(client, session => session.inbox.release(message_id)) else return
-  state.mark_released(now, client, receipt)
-}
-
-pub fn forget_old_releases(edit state: State, now: Duration) {
-  claim identical(state, State {
-    ..old state,
-    released: state.released,
-    released_until: state.released_until,
-  })
-
-  due = state.released_until.all_by(it => it.due).through(now.micros())
-  for key in due.limit(max_forgotten_per_turn).keys() {
-    state.released.remove(key)
-    state.released_until.remove(key)
-  }
-}
-
-pub fn restart_timers(edit state: State, now: Duration) {
-  for key in state.released.all().keys() {
-    state.released_until.put(key, Expiry { at: now + max_delay })
-  }
+  recent.remember_release(edit state, now, recent.publish_key(client, receipt))
 }
 
 // ## Holding

@@ -1,5 +1,8 @@
 import ./bench { greenhouse, on_t1, setpoint }
+import ./link { max_delay }
 import ./packet { Qos, TopicRef }
+import ./recent { max_forgotten_per_turn, max_released }
+import ./state { Mark }
 
 test "a message is held at the lower of its own QoS and the subscription's" {
   var gateway = greenhouse(:at_most_once)

@@ -1,11 +1,12 @@
 // What the gateway knows. All of it is in the store, so a change is saved whole or not at all.
 import server/saved_state
 import server/store
-import ./inbox { Inbox, Receipt }
-import ./link { Link, Presence, max_delay }
+import ./inbox { Inbox }
+import ./link { Link, Presence }
 import ./outbox { Outbox }
 import ./packet { Qos }
 import ./promises
+import ./recent { Expiry, ExpiryIndexes, PublishKey, Stamp, StampIndexes }
 import ./topic { Filter, TopicName }
 
 pub type ClientId = Text where 1 <= it.size <= 23
@@ -88,30 +89,9 @@ pub HeldIndexes is store.Indexes<(ClientId, Int), Message> {
 // A topic's current setpoint.
 pub data Setpoint { serial: Int, qos: Qos, payload: Payload }
 
-// A QoS 2 message that its publisher has released, by a PUBREL or by ending its session: who that
-// was, its message id and its digest.
-pub type Released = (ClientId, u16, [u8; 32])
-
-pub data Expiry { at: Duration }
-
-pub data ExpiryIndexes { due: store.Index<Int> }
-
-pub ExpiryIndexes is store.Indexes<Released, Expiry> {
-  fn add_keys(edit self, _key: Released, expiry: Expiry) { @due.add(expiry.at.micros()) }
-}
-
 // A SUBSCRIBE or an UNSUBSCRIBE: who sent it, its filter, its message id, and the name of its QoS,
 // which is empty for an UNSUBSCRIBE.
 pub type Request = (ClientId, Filter, u16, Text)
-
-// When a row was written, as a place in the order of all the rows that recent.stet looks after.
-pub data Stamp { number: Int }
-
-pub data StampIndexes<K: store.SavedKey> { number: store.Index<Int> }
-
-pub StampIndexes<K> is store.Indexes<K, Stamp> {
-  fn add_keys(edit self, _key: K, stamp: Stamp) { @number.add(stamp.number) }
-}
 
 // The row of a table that's only a set of keys.
 pub data Mark {}
@@ -123,9 +103,6 @@ pub data State {
   topics: store.Table<u16, Topic, store.InMemory, TopicIndexes> = store.Table(),
   // The topic ids that each client has been told.
   known_topics: store.Table<(ClientId, u16), Mark> = store.Table(),
-  // The messages that were released so recently that a copy may still be in the network.
-  released: store.Table<Released, Mark> = store.Table(),
-  released_until: store.Table<Released, Expiry, store.Unsaved, ExpiryIndexes> = store.Table(),
   // Each client's backlog, by the numbers that its outbox gave.
   held: store.Table<(ClientId, Int), Message, store.InMemory, HeldIndexes> = store.Table(),
   subscriptions: store.Table<(
@@ -136,9 +113,13 @@ pub data State {
   // The serials of the current setpoints that each client has been sent in its session.
   sent_setpoints: store.Table<(ClientId, Int), Mark> = store.Table(),
   next_serial: Int = 0,
-  // The QoS 2 messages that were refused so recently that a copy may still be in the network.
-  refused: store.Table<Released, Stamp, store.InMemory, StampIndexes<Released>> = store.Table(),
-  // The requests that were answered as recently, and the last to be accepted on each filter.
+
+  // The rest is the record of late copies, which recent.stet looks after. First come the QoS 2
+  // messages that were lately released, by a PUBREL or the end of a session, or were refused.
+  released: store.Table<PublishKey, Mark> = store.Table(),
+  release_timers: store.Table<PublishKey, Expiry, store.Unsaved, ExpiryIndexes> = store.Table(),
+  refused: store.Table<PublishKey, Stamp, store.InMemory, StampIndexes<PublishKey>> = store.Table(),
+  // The requests that were lately answered, and the last to be accepted on each filter.
   requests: store.Table<Request, Stamp, store.InMemory, StampIndexes<Request>> = store.Table(),
   settled: store.Table<Subscriber, Stamp, store.InMemory, StampIndexes<Subscriber>> = store.Table(),
   next_stamp: Int = 0,
@@ -239,20 +220,15 @@ pub fn State.extend_deadline(edit self, client: ClientId, now: Duration) {
   @links.put(client, link)
 }
 
-// Remembers a QoS 2 message for as long as a copy of it may be in the network.
-pub fn State.mark_released(edit self, now: Duration, client: ClientId, receipt: Receipt) {
-  key = (client, receipt.message_id, receipt.digest)
-  @released.put(key, Mark {})
-  @released_until.put(key, Expiry { at: now + max_delay })
-}
-
 // Removes all that's kept for a client, except what's needed to know a late copy of its messages.
 pub fn State.end_session(edit self, now: Duration, client: ClientId) {
   claim promises.affects_only(self, old self, client) and @sessions.row(client) is none
   claim @sessions.differs_only_at(old @sessions, client)
 
   if @sessions.get(client) is some(session) {
-    for receipt in session.inbox.receipts { @mark_released(now, client, receipt) }
+    for receipt in session.inbox.receipts {
+      recent.remember_release(edit self, now, recent.publish_key(client, receipt))
+    }
   }
 
   @sessions.remove(client)
