@@ -271,11 +271,11 @@ fn answer(edit state: State, edit turn: Turn, client: ClientId, packet: Packet) 
       :regack(Ack { topic_id, message_id })
     }
     :publish(request) => publishing.publish(edit state, edit turn, client, request)
-    :subscribe(message_id, qos, selector) => {
-      subscriptions.subscribe(edit state, edit turn.budget, client, message_id, selector, qos)
+    :subscribe(id, qos, selector) => {
+      subscriptions.answer(edit state, edit turn.budget, client, id, selector, :subscribe(qos))
     }
-    :unsubscribe(message_id, selector) => {
-      subscriptions.unsubscribe(edit state, edit turn.budget, client, message_id, selector)
+    :unsubscribe(id, selector) => {
+      subscriptions.answer(edit state, edit turn.budget, client, id, selector, :unsubscribe)
     }
     :pingreq(id) => sessions.ping(edit state, client, gives_id: not id.is_empty())
     :disconnect(some(seconds)) if seconds > 0 => {

@@ -11,7 +11,9 @@ import server/store
 import ./inbox { Receipt }
 import ./link { max_delay }
 import ./memory { Budget, row_cost }
+import ./packet { Qos }
 import ./state { ClientId, Mark, State }
+import ./topic { Filter }
 
 pub data Expiry { at: Duration }
 
@@ -54,7 +56,7 @@ pub StampIndexes<K> is store.Indexes<K, Stamp> {
   fn add_keys(edit self, _key: K, stamp: Stamp) { @number.add(stamp.number) }
 }
 
-pub fn stamp(edit state: State) -> Stamp {
+fn stamp(edit state: State) -> Stamp {
   state.next_stamp += 1
   Stamp { number: state.next_stamp - 1 }
 }
@@ -64,7 +66,7 @@ const rows_in_reserve = 2_000
 
 // Whether a table with this many rows can have one more. If not, the packet mustn't be answered,
 // since its copy wouldn't be known.
-pub fn find_room(edit budget: Budget, rows: Int, data_bytes: Int) -> Bool {
+fn find_room(edit budget: Budget, rows: Int, data_bytes: Int) -> Bool {
   budget.spend(row_cost(data_bytes)) or rows < rows_in_reserve
 }
 
@@ -80,6 +82,47 @@ pub fn remember_refusal(edit state: State, edit budget: Budget, key: PublishKey)
 }
 
 pub fn was_refused(state: State, key: PublishKey) -> Bool { state.refused.has(key) }
+
+// ## Subscription requests
+
+pub type Action = subscribe(Qos) | unsubscribe
+
+// A SUBSCRIBE or an UNSUBSCRIBE. Its copies are equal to it, whether or not its filter came as a
+// short name.
+pub data Request { client: ClientId, filter: Filter, message_id: u16, action: Action }
+
+// A request as it's saved. A table's key can't hold a variant, so its action is spelled as text.
+pub type RequestKey = (ClientId, Filter, u16, Text)
+
+pub fn Request.key(self) -> RequestKey { (@client, @filter, @message_id, saved_spelling(@action)) }
+
+// Earlier gateways saved these spellings, and their rows have to be found after an upgrade.
+table saved_spelling(action: Action) -> Str {
+  :subscribe(:at_most_once)  => "at_most_once"
+  :subscribe(:at_least_once) => "at_least_once"
+  :subscribe(:exactly_once)  => "exactly_once"
+  :unsubscribe               => ""
+}
+
+// Call this before acting on a request. Returns false if there's no room to remember it.
+pub fn find_room_for_request(state: State, edit budget: Budget, request: Request) -> Bool {
+  // It may add two rows, one in `requests` and one in `settled`, and its filter is in both keys.
+  find_room(edit budget, state.requests.size(), 2 * request.filter.size)
+}
+
+// A request that's refused counts too, since there may be room for its copy.
+pub fn remember_request(edit state: State, request: Request, is_accepted: Bool) {
+  newest = stamp(edit state)
+  state.requests.put(request.key(), newest)
+  if is_accepted { state.settled.put((request.client, request.filter), newest) }
+}
+
+// Whether this session has lately made this request, and then had another accepted on its filter.
+pub fn was_superseded(state: State, request: Request) -> Bool {
+  earlier = state.requests.get(request.key()) else return false
+  last = state.settled.get((request.client, request.filter)) else return false
+  state.session(request.client).first_stamp <= earlier.number < last.number
+}
 
 // ## Forgetting
 

@@ -6,7 +6,7 @@ import ./link { Link, Presence }
 import ./outbox { Outbox }
 import ./packet { Qos }
 import ./promises
-import ./recent { Expiry, ExpiryIndexes, PublishKey, Stamp, StampIndexes }
+import ./recent { Expiry, ExpiryIndexes, PublishKey, RequestKey, Stamp, StampIndexes }
 import ./topic { Filter, TopicName }
 
 pub type ClientId = Text where 1 <= it.size <= 23
@@ -89,10 +89,6 @@ pub HeldIndexes is store.Indexes<(ClientId, Int), Message> {
 // A topic's current setpoint.
 pub data Setpoint { serial: Int, qos: Qos, payload: Payload }
 
-// A SUBSCRIBE or an UNSUBSCRIBE: who sent it, its filter, its message id, and the name of its QoS,
-// which is empty for an UNSUBSCRIBE.
-pub type Request = (ClientId, Filter, u16, Text)
-
 // The row of a table that's only a set of keys.
 pub data Mark {}
 
@@ -105,10 +101,8 @@ pub data State {
   known_topics: store.Table<(ClientId, u16), Mark> = store.Table(),
   // Each client's backlog, by the numbers that its outbox gave.
   held: store.Table<(ClientId, Int), Message, store.InMemory, HeldIndexes> = store.Table(),
-  subscriptions: store.Table<(
-    ClientId,
-    Filter,
-  ), Subscription, store.InMemory, SubscriptionIndexes> = store.Table(),
+  subscriptions: store.Table<Subscriber, Subscription, store.InMemory, SubscriptionIndexes> =
+    store.Table(),
   setpoints: store.Table<TopicName, Setpoint> = store.Table(),
   // The serials of the current setpoints that each client has been sent in its session.
   sent_setpoints: store.Table<(ClientId, Int), Mark> = store.Table(),
@@ -120,7 +114,8 @@ pub data State {
   release_timers: store.Table<PublishKey, Expiry, store.Unsaved, ExpiryIndexes> = store.Table(),
   refused: store.Table<PublishKey, Stamp, store.InMemory, StampIndexes<PublishKey>> = store.Table(),
   // The requests that were lately answered, and the last to be accepted on each filter.
-  requests: store.Table<Request, Stamp, store.InMemory, StampIndexes<Request>> = store.Table(),
+  requests: store.Table<RequestKey, Stamp, store.InMemory, StampIndexes<RequestKey>> =
+    store.Table(),
   settled: store.Table<Subscriber, Stamp, store.InMemory, StampIndexes<Subscriber>> = store.Table(),
   next_stamp: Int = 0,
   // When the rows whose stamps are below each key can be forgotten.

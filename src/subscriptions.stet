@@ -2,92 +2,62 @@
 import ./backlog
 import ./memory { Budget, row_cost }
 import ./packet { Ack, Packet, Qos, ReturnCode, Selector }
-import ./recent
+import ./recent { Action, Request }
 import ./registry
 import ./retained
-import ./state { ClientId, Request, State, Subscription }
+import ./state { ClientId, State, Subscription }
 import ./topic { Filter, TopicName }
 
 const max_per_client = 64
 
-// Returns the SUBACK, or none if the client has to try again later.
-pub fn subscribe(
+// Acts on a SUBSCRIBE or an UNSUBSCRIBE. Returns its SUBACK or UNSUBACK, or none if the client has
+// to try again later.
+pub fn answer(
   edit state: State,
   edit budget: Budget,
   client: ClientId,
   message_id: u16,
   selector: Selector,
-  qos: Qos,
+  action: Action,
 ) -> Packet? {
-  claim if filter_of(selector) returns asked {
-    undoes_nothing(state, old state, client, asked, message_id, qos)
-      and (result is none or is_on_record(state, old state, client, asked, message_id, qos))
+  claim if filter_of(selector) returns valid {
+    asked = Request { client, filter: valid, message_id, action }
+    undoes_nothing(state, old state, asked)
+      and (result is none or is_on_record(state, old state, asked))
   }
 
-  filter = filter_of(selector) catch outcome { return refuse(message_id, outcome) }
-  if may_undo(state, client, filter, message_id, qos) { return none }
-  if not can_remember(state, edit budget, filter) { return none }
-
-  needs_id = selector is :filter(_) and TopicName.of(filter) is not none
-  topic_id = add(edit state, edit budget, client, filter, qos, needs_id) catch outcome {
-    remember(edit state, client, filter, message_id, qos, is_accepted: false)
-    return refuse(message_id, outcome)
+  filter = filter_of(selector) catch outcome {
+    return reply(action, Ack { topic_id: 0, message_id, outcome })
   }
 
-  remember(edit state, client, filter, message_id, qos, is_accepted: true)
-  :suback(qos, Ack { topic_id, message_id })
+  request = Request { client, filter, message_id, action }
+  if recent.was_superseded(state, request) and would_change(state, request) { return none }
+  if not recent.find_room_for_request(state, edit budget, request) { return none }
+
+  ack = carry_out(edit state, edit budget, request, is_short: selector is :short(_))
+  recent.remember_request(edit state, request, is_accepted: ack.outcome is :accepted)
+  reply(action, ack)
 }
 
-fn refuse(message_id: u16, outcome: ReturnCode) -> Packet {
-  :suback(:at_most_once, Ack { topic_id: 0, message_id, outcome })
-}
-
-// Also holds the current setpoints that the client lacks. Returns the topic's id for the SUBACK,
-// which is 0 for a short name or a wildcard.
-fn add(
-  edit state: State,
-  edit budget: Budget,
-  client: ClientId,
-  filter: Filter,
-  qos: Qos,
-  needs_id: Bool,
-) -> u16 fails ReturnCode {
-  // A SUBSCRIBE that's refused changes nothing.
-  claim if fails { identical(state, old state) }
-
-  is_new = not state.subscriptions.has((client, filter))
-  if is_new and state.subscriptions.count_under(client) >= max_per_client { fail :congestion }
-  setpoints = retained.due(state, client, filter, qos)
-  own_cost = if is_new { row_cost(filter.size) } else { 0 }
-  if not budget.spend(own_cost + setpoints.sum(each => row_cost(each.size()))) { fail :congestion }
-
-  topic_id = if needs_id { registry.register(edit state, edit budget, client, filter) } else { 0 }
-  state.subscriptions.put((client, filter), Subscription { qos })
-  backlog.push_all(edit state, client, setpoints)
-  topic_id
-}
-
-// Returns the UNSUBACK, or none if the client has to try again later.
-pub fn unsubscribe(
-  edit state: State,
-  edit budget: Budget,
-  client: ClientId,
-  message_id: u16,
-  selector: Selector,
-) -> Packet? {
-  claim if filter_of(selector) returns asked {
-    undoes_nothing(state, old state, client, asked, message_id, none)
-      and (result is none or is_on_record(state, old state, client, asked, message_id, none))
+// **A late copy undoes nothing.** If a request is on record in this session, and so is a later one
+// that was accepted, the subscription stays as it was.
+spec fn undoes_nothing(after: State, before: State, request: Request) -> Bool {
+  subscriber = (request.client, request.filter)
+  if before.requests.row(request.key()) is some(earlier)
+      and before.settled.row(subscriber) is some(later)
+      and before.sessions.row(request.client) is some(session)
+      and session.first_stamp <= earlier.number < later.number {
+    after.subscriptions.row(subscriber) == before.subscriptions.row(subscriber)
   }
+}
 
-  // Nobody can have subscribed to a bad filter.
-  filter = filter_of(selector) catch _ { return :unsuback(message_id) }
-  if may_undo(state, client, filter, message_id, none) { return none }
-  if not can_remember(state, edit budget, filter) { return none }
-
-  state.subscriptions.remove((client, filter))
-  remember(edit state, client, filter, message_id, none, is_accepted: true)
-  :unsuback(message_id)
+// The request has the newest stamp. If it changed the subscription, it's also the last accepted.
+spec fn is_on_record(after: State, before: State, request: Request) -> Bool {
+  subscriber = (request.client, request.filter)
+  after.next_stamp > before.next_stamp
+    and after.requests.row(request.key())?.number == before.next_stamp
+    and (after.settled.row(subscriber)?.number == before.next_stamp
+      or after.subscriptions.row(subscriber) == before.subscriptions.row(subscriber))
 }
 
 fn filter_of(selector: Selector) -> Filter fails ReturnCode {
@@ -98,71 +68,63 @@ fn filter_of(selector: Selector) -> Filter fails ReturnCode {
   }
 }
 
-// ## Late copies
-// Here `wanted` is the QoS that a request asks for, or none for an UNSUBSCRIBE.
-
-// **A late copy undoes nothing.** If a request is on record in this session, and so is a later one
-// that was accepted, the subscription stays as it was.
-spec fn undoes_nothing(
-  after: State,
-  before: State,
-  client: ClientId,
-  filter: Filter,
-  message_id: u16,
-  wanted: Qos?,
-) -> Bool {
-  if before.requests.row(request(client, filter, message_id, wanted)) is some(earlier)
-      and before.settled.row((client, filter)) is some(later)
-      and before.sessions.row(client) is some(session)
-      and session.first_stamp <= earlier.number < later.number {
-    after.subscriptions.row((client, filter)) == before.subscriptions.row((client, filter))
+fn would_change(state: State, request: Request) -> Bool {
+  granted = state.subscriptions.get((request.client, request.filter))?.qos
+  match request.action {
+    :subscribe(qos) => granted != qos
+    :unsubscribe => granted is not none
   }
 }
 
-// The request has the newest stamp. If it changed the subscription, it's also the last accepted.
-spec fn is_on_record(
-  after: State,
-  before: State,
-  client: ClientId,
-  filter: Filter,
-  message_id: u16,
-  wanted: Qos?,
-) -> Bool {
-  after.next_stamp > before.next_stamp
-    and after.requests.row(request(client, filter, message_id, wanted))?.number == before.next_stamp
-    and (after.settled.row((client, filter))?.number == before.next_stamp
-      or after.subscriptions.row((client, filter)) == before.subscriptions.row((client, filter)))
+fn carry_out(edit state: State, edit budget: Budget, request: Request, is_short: Bool) -> Ack {
+  Request { client, filter, message_id, action } = request
+  match action {
+    :subscribe(qos) => {
+      topic_id = add(edit state, edit budget, client, filter, qos, is_short) catch outcome {
+        return Ack { topic_id: 0, message_id, outcome }
+      }
+
+      Ack { topic_id, message_id }
+    }
+    :unsubscribe => {
+      state.subscriptions.remove((client, filter))
+      Ack { topic_id: 0, message_id }
+    }
+  }
 }
 
-// Whether this repeats a recent request, and would change what a later one settled.
-fn may_undo(state: State, client: ClientId, filter: Filter, message_id: u16, wanted: Qos?) -> Bool {
-  earlier = state.requests.get(request(client, filter, message_id, wanted)) else return false
-  last = state.settled.get((client, filter)) else return false
-  state.session(client).first_stamp <= earlier.number < last.number
-    and state.subscriptions.get((client, filter))?.qos != wanted
-}
-
-// A request may add two rows, in `requests` and in `settled`, and its filter is in the key of each.
-fn can_remember(state: State, edit budget: Budget, filter: Filter) -> Bool {
-  recent.find_room(edit budget, state.requests.size(), 2 * filter.size)
-}
-
-// A request that's refused counts too, since there may be room for its copy.
-fn remember(
+// Also holds the current setpoints that the client lacks. Returns the topic's id for the SUBACK,
+// which is 0 for a short name or a wildcard.
+fn add(
   edit state: State,
+  edit budget: Budget,
   client: ClientId,
   filter: Filter,
-  message_id: u16,
-  wanted: Qos?,
-  is_accepted: Bool,
-) {
-  stamp = recent.stamp(edit state)
-  state.requests.put(request(client, filter, message_id, wanted), stamp)
-  if is_accepted { state.settled.put((client, filter), stamp) }
+  qos: Qos,
+  is_short: Bool,
+) -> u16 fails ReturnCode {
+  // A SUBSCRIBE that's refused changes nothing.
+  claim if fails { identical(state, old state) }
+
+  is_new = not state.subscriptions.has((client, filter))
+  if is_new and state.subscriptions.count_under(client) >= max_per_client { fail :congestion }
+  setpoints = retained.due(state, client, filter, qos)
+  own_cost = if is_new { row_cost(filter.size) } else { 0 }
+  if not budget.spend(own_cost + setpoints.sum(each => row_cost(each.size()))) { fail :congestion }
+
+  needs_id = not is_short and TopicName.of(filter) is not none
+  topic_id = if needs_id { registry.register(edit state, edit budget, client, filter) } else { 0 }
+  state.subscriptions.put((client, filter), Subscription { qos })
+  backlog.push_all(edit state, client, setpoints)
+  topic_id
 }
 
-fn request(client: ClientId, filter: Filter, message_id: u16, wanted: Qos?) -> Request {
-  (client, filter, message_id, wanted?.name else "")
+fn reply(action: Action, ack: Ack) -> Packet {
+  match action {
+    :subscribe(qos) => :suback(if ack.outcome is :accepted { qos } else { :at_most_once }, ack)
+    // This can't say no, and needn't, since nobody can have subscribed to a bad filter.
+    :unsubscribe => :unsuback(ack.message_id)
+  }
 }
 
 // ## Finding subscribers
