@@ -2,10 +2,10 @@
 import sha256
 import ./backlog
 import ./inbox { Inbox, Receipt }
-import ./memory { row_cost }
+import ./memory { Budget, row_cost }
 import ./packet { Packet, Publish, Qos, ReturnCode }
 import ./promises
-import ./recent
+import ./recent { PublishKey }
 import ./registry
 import ./retained
 import ./state { ClientId, Message, Payload, State }
@@ -59,8 +59,15 @@ pub fn publish(edit state: State, edit turn: Turn, client: ClientId, request: Pu
   // This is for the proof of `gateway.answer`.
   claim if promises.is_woken(state, client) { promises.is_woken(old state, client) }
 
-  if request.qos is :exactly_once { return publish_once(edit state, edit turn, client, request) }
-  accept(edit state, edit turn, client, request) catch refusal { return request.puback(refusal) }
+  if request.qos is :exactly_once {
+    return publish_exactly_once(edit state, edit turn, client, request)
+  }
+
+  plan = plan_for(state, turn.budget, client, request) catch reason {
+    return request.puback(reason)
+  }
+
+  accept(edit state, edit turn, client, request, plan)
   if request.qos is :at_least_once { request.puback(:accepted) } else { none }
 }
 
@@ -122,8 +129,30 @@ spec fn has_become_current(
 
 // ## QoS 2
 
-// The message takes effect with its first PUBLISH, which fixes its place in the order.
-fn publish_once(edit state: State, edit turn: Turn, client: ClientId, request: Publish) -> Packet? {
+// All that can become of a QoS 2 PUBLISH.
+type Verdict =
+  // It takes effect now, which fixes its place in the order.
+  | fresh(Plan)
+  // Its id is unreleased, so it has already taken effect.
+  | repeat
+  // It's either a late copy, or a new message that looks just like an earlier one. Silence suits
+  // both, since a copy needs no answer, and a new message will be sent again later.
+  | possible_copy
+  | refused(ReturnCode)
+
+fn publish_exactly_once(
+  edit state: State,
+  edit turn: Turn,
+  client: ClientId,
+  request: Publish,
+) -> Packet? {
+  // **Exactly once.** A message is only accepted under a fresh id, which is then recorded.
+  claim before accept(_, _, _, _, _) {
+    Inbox.admission(message_id: request.message_id) returned :fresh
+  }
+
+  claim after accept(_, _, _, _, _) returned _ { Inbox.record called }
+
   // These are for the proof of `publish`.
   claim if request.qos is :exactly_once
       and is_acknowledgment(result)
@@ -135,58 +164,40 @@ fn publish_once(edit state: State, edit turn: Turn, client: ClientId, request: P
 
   receipt = Receipt { message_id: request.message_id, digest: digest(request) }
   key = recent.publish_key(client, receipt)
-
-  // This is either a copy that the PUBREL overtook, or a new message that looks just like the last.
-  // Silence suits both. A copy needs no answer, and a new message will be sent again later.
-  if recent.was_released(state, key) { return none }
-
-  accept_once(edit state, edit turn, client, request, receipt) catch refusal {
-    if not recent.remember_refusal(edit state, edit turn.budget, key) { return none }
-    return request.puback(refusal)
+  match judge(state, turn.budget, client, request, key) {
+    :fresh(plan) => {
+      accept(edit state, edit turn, client, request, plan)
+      state.edit_session(client, session => session.inbox.record(receipt))
+      :pubrec(request.message_id)
+    }
+    :repeat => :pubrec(request.message_id)
+    :possible_copy => none
+    :refused(reason) => {
+      is_remembered = recent.remember_refusal(edit state, edit turn.budget, key)
+      if is_remembered { request.puback(reason) } else { none }
+    }
   }
 }
 
-// Returns the PUBREC, or none if the message has to wait.
-fn accept_once(
-  edit state: State,
-  edit turn: Turn,
+fn judge(
+  state: State,
+  budget: Budget,
   client: ClientId,
   request: Publish,
-  receipt: Receipt,
-) -> Packet? fails ReturnCode {
-  // **Exactly once.** A message is only accepted under a fresh id, which is then recorded.
-  claim before accept(_, _, _, _) {
-    Inbox.admission(message_id: receipt.message_id) returned :fresh
+  key: PublishKey,
+) -> Verdict {
+  if recent.was_released(state, key) { return :possible_copy }
+  verdict: Verdict = match state.session(client).inbox.admission(request.message_id) {
+    :repeat => :repeat
+    :no_room => return :refused(:congestion)
+    :fresh if not recent.has_room_for_release(state) => return :refused(:congestion)
+    :fresh =>
+      :fresh(plan_for(state, budget, client, request) catch reason { return :refused(reason) })
   }
 
-  claim after accept(_, _, _, _) returned _ { Inbox.record called }
-
-  // This is for the proof of `publish`.
-  claim if succeeds
-      and request.qos is :exactly_once
-      and result is not none
-      and not promises.awaits_release(old state, client, receipt.message_id) {
-    has_accepted(state, old state, client, request)
-  }
-
-  // A message that was refused may since have been accepted under another id, so this may be a copy
-  // too. It's refused again for as long as there's a reason, and otherwise gets the same silence.
-  may_be_copy = recent.was_refused(state, recent.publish_key(client, receipt))
-
-  var inbox = state.session(client).inbox
-  match inbox.admission(receipt.message_id) {
-    :no_room => fail :congestion
-    :fresh if not recent.has_room_for_release(state) => fail :congestion
-    :fresh if may_be_copy => _ = prepare(state, edit turn, client, request)
-    :fresh => {
-      accept(edit state, edit turn, client, request)
-      inbox.record(receipt)
-      state.edit_session(client, session => { session.inbox = inbox })
-    }
-    :repeat => {}
-  }
-
-  if may_be_copy { none } else { :pubrec(receipt.message_id) }
+  // A message that was refused may since have been accepted under another id. This comes last, so
+  // that a retry is refused again for as long as there's a reason.
+  if recent.was_refused(state, key) { :possible_copy } else { verdict }
 }
 
 fn digest(request: Publish) -> [u8; 32] {
@@ -200,15 +211,52 @@ pub fn release(edit state: State, now: Duration, client: ClientId, message_id: u
 
 // ## Holding
 
-// If this fails, no subscriber gets the message, so it's safe for the publisher to try again.
-fn accept(edit state: State, edit turn: Turn, publisher: ClientId, request: Publish)
+// What accepting a PUBLISH would do.
+data Plan {
+  message: Message,
+  subscribers: Map<ClientId, Qos>,  // who gets it, and the QoS that each was granted
+  cost: Int,                        // in bytes of memory
+}
+
+// Fails if the PUBLISH has to be refused. Nobody gets it then, so it's safe to try it again.
+fn plan_for(state: State, budget: Budget, publisher: ClientId, request: Publish) -> Plan
     fails ReturnCode {
-  claim if fails { identical(state, old state) }
-  claim if succeeds and request.qos is not :at_most_once {
-    has_accepted(state, old state, publisher, request)
+  topic = registry.name_of(state, publisher, request.topic)
+  payload = Payload.of(copy request.payload) else fail :not_supported
+  serial = if request.is_retained { state.next_serial } else { none }
+  message = Message { topic, qos: request.qos, payload, serial }
+  var subscribers = subscriptions.subscribers(state, topic)
+
+  if request.qos is :at_most_once {
+    // The publisher won't try again, so a full backlog shouldn't cost the others their copies.
+    subscribers.retain((client, granted) => has_room(state, client, message.at_most(granted)))
+  } else if subscribers.any(
+    (client, granted) => not has_room(state, client, message.at_most(granted))
+  ) {
+    fail :congestion
   }
 
-  claim if succeeds and request.is_retained {
+  // One more row stands for its receipt, or for it as the current setpoint.
+  cost = (subscribers.size + 1) * row_cost(message.size())
+  if not budget.can_spend(cost) { fail :congestion }
+  Plan { message, subscribers, cost }
+}
+
+spec fn is_plan_for(plan: Plan, state: State, publisher: ClientId, request: Publish) -> Bool {
+  registry.name_of(state, publisher, request.topic) returns topic
+    and plan.message.topic == topic
+    and plan.message.qos == request.qos
+    and plan.message.payload == request.payload
+    and (plan.message.serial is not none) == request.is_retained
+    and not plan.message.is_from_subscribe
+    and (request.qos is :at_most_once
+      or identical(plan.subscribers, subscriptions.subscribers(state, topic)))
+}
+
+fn accept(edit state: State, edit turn: Turn, publisher: ClientId, request: Publish, plan: Plan) {
+  proved require is_plan_for(plan, state, publisher, request)
+  claim if request.qos is not :at_most_once { has_accepted(state, old state, publisher, request) }
+  claim if request.is_retained {
     has_become_current(state, old state, publisher, request)
   } else {
     identical(state.setpoints, (old state).setpoints)
@@ -216,7 +264,8 @@ fn accept(edit state: State, edit turn: Turn, publisher: ClientId, request: Publ
 
   claim promises.only_adds_messages(state, old state)
 
-  (message, subscribers) = prepare(state, edit turn, publisher, request)
+  Plan { message, subscribers, cost } = plan
+  if not turn.budget.spend(cost) { panic("a plan is within the budget") }
   for client, granted in subscribers {
     // Each copy that's held so far has harmed nobody.
     invariant promises.only_adds_messages(state, old state)
@@ -243,33 +292,6 @@ fn accept(edit state: State, edit turn: Turn, publisher: ClientId, request: Publ
     // That changes no backlog, so it counts as one more addition.
     proof promises.additions_add_up(old state, earlier, state)
   }
-}
-
-// Returns a PUBLISH's message, and who gets it at what QoS. Fails if it has to be refused.
-fn prepare(
-  state: State,
-  edit turn: Turn,
-  publisher: ClientId,
-  request: Publish,
-) -> (Message, Map<ClientId, Qos>) fails ReturnCode {
-  topic = registry.name_of(state, publisher, request.topic)
-  payload = Payload.of(copy request.payload) else fail :not_supported
-  serial = if request.is_retained { state.next_serial } else { none }
-  message = Message { topic, qos: request.qos, payload, serial }
-  var subscribers = subscriptions.subscribers(state, topic)
-
-  if request.qos is :at_most_once {
-    // The publisher won't try again, so a full backlog shouldn't cost the others their copies.
-    subscribers.retain((client, granted) => has_room(state, client, message.at_most(granted)))
-  } else if subscribers.any(
-    (client, granted) => not has_room(state, client, message.at_most(granted))
-  ) {
-    fail :congestion
-  }
-
-  // One more row stands for its receipt, or for it as the current setpoint.
-  if not turn.budget.spend((subscribers.size + 1) * row_cost(message.size())) { fail :congestion }
-  (message, subscribers)
 }
 
 // A client that's away always has room, so that a dead node can't stop the others' setpoints.
