@@ -1,4 +1,5 @@
 // Decides what each packet does. Nothing here waits or reads a clock.
+import ./asking
 import ./delivery
 import ./packet { Ack, Packet }
 import ./promises {
@@ -137,7 +138,7 @@ pub fn receive(edit state: State, edit turn: Turn, from: Address, packet: Packet
   }
 
   if state.sessions.has(client) {
-    if sessions.is_being_asked(state, turn.now, client) { turn.reply(from, :pingreq("")) }
+    if state.link(client).is_being_asked(turn.now) { turn.reply(from, :pingreq("")) }
     turn.to_serve.add(client)
   }
 
@@ -216,7 +217,7 @@ pub fn run_timers(edit state: State, edit turn: Turn) {
     invariant stays_in_step(state, old state)
 
     link = state.link(client)
-    if not link.may_ask(turn.now) { sessions.stop_asking(edit state, client) }
+    if not link.is_being_asked(turn.now) { asking.stop(edit state, client) }
     if link.is_overdue(turn.now) {
       if give_ups == max_give_ups_per_turn { continue }
       give_ups += 1
@@ -307,7 +308,7 @@ fn answer(edit state: State, edit turn: Turn, client: ClientId, packet: Packet) 
       none
     }
     :pingresp => {
-      sessions.confirm(edit state, turn.now, client)
+      asking.confirm(edit state, turn.now, client)
       none
     }
     :connect(_) | :connack(_) | :suback(_, _) | :unsuback(_) => none

@@ -282,6 +282,7 @@ test "no packets make the gateway panic, mislay a message, or send one to a slee
 fn expect_consistent(state: State) {
   expect state.links.all().keys() == state.sessions.all().keys()
   for row in state.sessions.all() {
+    expect row.value().resumes_asking == (state.link(row.key()).asking_until is not none)
     if row.value().outbox.flight is some(flight) {
       expect state.held.has((row.key(), flight.number))
     }

@@ -44,7 +44,7 @@ pub type Link {
   // Until this time, a packet may arrive that the client sent before it began its session, or
   // announced its sleep.
   pub readonly doubt_until: Duration,
-  // If the client is being asked whether it has really connected, that ends at this time.
+  // This is set while a sleeper is being asked whether it has really connected.
   pub readonly asking_until: Duration?,
   // Its CONNECT has been kept waiting, so however short its own time is, it isn't lost before this.
   pub readonly spared_until: Duration = 0s,
@@ -53,11 +53,11 @@ pub type Link {
 }
 
 // After a restart, any client may have only just connected, or announced its sleep.
-pub fn Link.new(now: Duration, presence: Presence) -> Link {
+pub fn Link.new(now: Duration, presence: Presence, resumes_asking: Bool) -> Link {
   Link {
     give_up_at: now + presence.patience(),
     doubt_until: now + max_delay,
-    asking_until: now + max_delay,
+    asking_until: if resumes_asking { now + max_delay } else { none },
   }
 }
 
@@ -71,7 +71,10 @@ pub fn Link.start_asking(edit self, now: Duration) { @asking_until = now + max_d
 
 pub fn Link.stop_asking(edit self) { @asking_until = none }
 
-pub fn Link.may_ask(self, now: Duration) -> Bool { @asking_until is some(time) and now < time }
+// The timers may be late, so the time can be over before the asking has been stopped.
+pub fn Link.is_being_asked(self, now: Duration) -> Bool {
+  @asking_until is some(time) and now < time
+}
 
 // ## Giving up
 

@@ -262,6 +262,24 @@ test "a node whose ping couldn't be saved has its whole sleep again once the dis
   })
 }
 
+test "a sleeper is still being asked if its PINGRESP couldn't be saved, even after a restart" {
+  with_sleeper(3_600, () => {
+    expect send("controller", once(7, "21")) == :pubrec(7)
+    expect send("node", connect("node")) == :connack(:accepted)
+    expect send_bytes("node", []) == :pingreq("")
+    set_disk_fault(each(scenarios.DiskFault.full, :error))
+    expect send("node", :pingresp) is none
+    set_disk_fault(:ok)
+    wait(10s)
+    if each(true, false) {
+      kill()
+      start([])
+    }
+
+    expect send("node", :pingresp) == once(1, "21")
+  })
+}
+
 // ## A ping that's waiting to be read
 // In each of these the node pings in time, and its deadline passes before the gateway reads that.
 

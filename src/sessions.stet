@@ -1,4 +1,5 @@
 // How a client comes and goes.
+import ./asking
 import ./eviction
 import ./link { Presence, keep_alive_seconds }
 import ./packet { Connect, Packet, ReturnCode }
@@ -124,13 +125,10 @@ fn set_presence(edit state: State, now: Duration, client: ClientId, presence: Pr
   claim promises.affects_only(state, old state, client)
   claim promises.keeps_messages(state, old state, client) and not promises.is_woken(state, client)
 
-  state.edit_session(client, session => {
-    session.presence = presence
-    session.is_being_asked = false
-  })
-
+  state.edit_session(client, session => { session.presence = presence })
   state.extend_deadline(client, now)
   state.edit_link(client, link => link.end_wake())
+  asking.stop(edit state, client)
 }
 
 // Whoever had the address before keeps its session, since a router may have given its port away.
@@ -157,10 +155,7 @@ pub fn sleep(edit state: State, turn: Turn, client: ClientId, seconds: u16) {
 pub fn ping(edit state: State, client: ClientId, gives_id: Bool) -> Packet? {
   // A client that gives its id believes that it's asleep, even if its DISCONNECT never arrived.
   if not gives_id and state.session(client).presence is :active(_) { return :pingresp }
-  if gives_id {
-    state.edit_session(client, session => { session.is_being_asked = false })
-  }
-
+  if gives_id { asking.stop(edit state, client) }
   state.edit_link(client, link => link.wake())
   none
 }
@@ -239,32 +234,7 @@ fn connect_in_doubt(
   state.edit_session(client, session => {
     session.is_clean = false
     session.presence = :asleep(max(seconds, keep_alive_seconds(request.keep_alive)))
-    session.is_being_asked = true
   })
 
-  state.edit_link(client, link => link.start_asking(now))
-}
-
-// A sleeper may answer a PINGREQ too when it next wakes, so it's only asked soon after its CONNECT.
-pub fn is_being_asked(state: State, now: Duration, client: ClientId) -> Bool {
-  state.session(client).is_being_asked and state.link(client).may_ask(now)
-}
-
-// Saves that the time for asking is over, so that a restart doesn't begin it again.
-pub fn stop_asking(edit state: State, client: ClientId) {
-  claim promises.harms_nobody(state, old state)
-  claim every each: ClientId { promises.keeps_messages(state, old state, each) }
-
-  state.edit_session(client, session => { session.is_being_asked = false })
-  state.edit_link(client, link => link.stop_asking())
-}
-
-// Acts on a PINGRESP. That could be a late copy too, so the client keeps the longer time.
-pub fn confirm(edit state: State, now: Duration, client: ClientId) {
-  :asleep(seconds) = state.session(client).presence else return
-  if not is_being_asked(state, now, client) { return }
-  state.edit_session(client, session => {
-    session.presence = :active(seconds)
-    session.is_being_asked = false
-  })
+  asking.start(edit state, now, client)
 }

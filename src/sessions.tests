@@ -171,7 +171,7 @@ test "a restart starts a silence afresh, but being given more time after a faile
 
 // ## Late copies
 
-const asking: List<Packet> = [:connack(:accepted), :pingreq("")]
+const asked: List<Packet> = [:connack(:accepted), :pingreq("")]
 
 // The node has a keep-alive of 2 s, has just announced an hour's sleep, and has a setpoint waiting.
 fn with_new_sleeper(is_clean: Bool = false) -> Bench {
@@ -190,7 +190,7 @@ test "a late CONNECT or DISCONNECT doesn't end a sleep, shorten it or drop its b
   gateway.wait(each(0s, 30s - 1ms))
   if each(true, false) { gateway.restart() }
   (late, replies) = each(
-    (bench.connect("node", keep_alive: 2), asking),
+    (bench.connect("node", keep_alive: 2), asked),
     (bench.connect("node", is_clean: true, keep_alive: 2), List<Packet>()),
     (:disconnect(none), [:disconnect(none)]),
     (:disconnect(2), [:disconnect(none)]),
@@ -208,7 +208,7 @@ test "a late CONNECT or DISCONNECT doesn't end a sleep, shorten it or drop its b
 test "a node that connects just after announcing a sleep is served once it answers a PINGREQ" {
   var gateway = with_new_sleeper()
   expect gateway.send("node", :pingresp) == []
-  expect gateway.send("node", bench.connect("node", keep_alive: 2)) == asking
+  expect gateway.send("node", bench.connect("node", keep_alive: 2)) == asked
   expect gateway.send("node", :pingresp) == [held_setpoint()]
   expect gateway.state.session("node").presence == :active(3_600)
 
@@ -219,7 +219,7 @@ test "a node that connects just after announcing a sleep is served once it answe
 test "a sleeper that misses the PINGREQ after its CONNACK is asked again for 30 s" {
   var gateway = with_new_sleeper()
   gateway.wait(20s)
-  expect gateway.send("node", bench.connect("node")) == asking
+  expect gateway.send("node", bench.connect("node")) == asked
   gateway.wait(30s - 1ms)
   expect gateway.send("node", :pingreq("")) == [:pingreq(""), held_setpoint()]
   expect gateway.send("node", :pingresp) == []
@@ -229,7 +229,7 @@ test "a sleeper that misses the PINGREQ after its CONNACK is asked again for 30 
 
 test "a sleeper that's no longer asked has its whole keep-alive, and is served at its pings" {
   var gateway = with_new_sleeper()
-  expect gateway.send("node", bench.connect("node", keep_alive: each(u16(0), 0xffff))) == asking
+  expect gateway.send("node", bench.connect("node", keep_alive: each(u16(0), 0xffff))) == asked
   gateway.wait(each(30s, 18h))
   if each(true, false) { gateway.restart() }
   expect gateway.send("node", :pingresp) == []
@@ -257,7 +257,7 @@ test "a DISCONNECT is taken at its word after half a minute" {
 
 test "a node that goes back to sleep is asked no more, and a late PINGRESP doesn't wake it" {
   var gateway = with_new_sleeper()
-  expect gateway.send("node", bench.connect("node")) == asking
+  expect gateway.send("node", bench.connect("node")) == asked
   gateway.sleep("node")
   expect gateway.send("node", :pingresp) == []
 }
@@ -320,7 +320,7 @@ test "a copy of a clean CONNECT doesn't drop a message that's held from an old s
 
 test "a node that has had its CONNACK is served, even if the gateway restarts before its PINGRESP" {
   var gateway = with_new_sleeper()
-  expect gateway.send("node", bench.connect("node")) == asking
+  expect gateway.send("node", bench.connect("node")) == asked
   gateway.restart()
   expect gateway.send("node", :pingresp) == [held_setpoint()]
 }
@@ -340,7 +340,7 @@ fn reading() -> Publish {
 test "a node that wakes 35 s after a late CONNECT isn't asked, and stays a sleeper" {
   var gateway = greenhouse(:exactly_once)
   gateway.sleep("node")
-  expect gateway.send("node", bench.connect("node")) == asking
+  expect gateway.send("node", bench.connect("node")) == asked
   gateway.wait(35s)
   if each(true, false) {
     expect gateway.speak(:publish(reading())) == [reading().puback(:accepted)]

@@ -20,10 +20,12 @@ pub data Session {
   address: Address? = none,
   inbox: Inbox = Inbox(),
   outbox: Outbox = Outbox(),
-  // The client has sent a CONNECT that may be a late copy, and is being asked if it's really there.
-  is_being_asked: Bool = false,
+  // Its link has a time to ask until. A link isn't saved, so a restart makes it again from this.
+  resumes_asking: Bool = false,
   first_stamp: Int = 0,  // Its client's rows with lower stamps are from earlier sessions.
 }
+
+pub Session is store.Row { resumes_asking as "is_being_asked" }
 
 pub data SessionIndexes { address: store.Index<Address> }
 
@@ -209,9 +211,9 @@ pub fn State.edit_link(edit self, client: ClientId, f: fn(edit Link)) {
 
 // Starts again the time that a client may be silent for.
 pub fn State.extend_deadline(edit self, client: ClientId, now: Duration) {
-  presence = @session(client).presence
-  var link = @links.get(client) else Link(now, presence)
-  link.extend(now, presence)
+  session = @session(client)
+  var link = @links.get(client) else Link(now, session.presence, session.resumes_asking)
+  link.extend(now, session.presence)
   @links.put(client, link)
 }
 
