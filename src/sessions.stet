@@ -44,35 +44,43 @@ pub fn connect(edit state: State, edit turn: Turn, from: Address, request: Conne
 
   client = ClientId.of(request.client) else return :not_supported
   if not request.is_supported() { return :not_supported }
-  if not state.sessions.has(client) and state.sessions.size() >= max_sessions {
-    if not eviction.make_room(edit state, edit turn, client) { return :congestion }
-  }
+  if not find_place(edit state, edit turn, client) { return :congestion }
 
-  if state.sessions.get(client)?.address == from {
-    asleep_for = fresh_sleep(state, turn, client)
-
-    // A CONNACK would say that the session was dropped. A real CONNECT will be sent again later.
-    if request.is_clean and (asleep_for is not none or has_fresh_session(state, turn, client)) {
-      presence = state.session(client).presence
-      state.edit_link(client, link => link.keep_waiting(turn.now, presence))
+  match judge_connect(state, turn, from, client, request) {
+    :believe => open_session(edit state, turn.now, from, client, request)
+    :ask(asleep_for) => connect_in_doubt(edit state, turn.now, client, request, asleep_for)
+    :keep_waiting => {
+      keep_waiting(edit state, turn.now, client)
       return none
     }
-
-    if asleep_for is some(seconds) {
-      connect_in_doubt(edit state, turn.now, client, request, seconds)
-      return :accepted
-    }
   }
 
-  if request.is_clean { state.end_session(turn.now, client) }
+  :accepted
+}
+
+// Whether a client has a session or can be given one, for which another may be forgotten.
+fn find_place(edit state: State, edit turn: Turn, client: ClientId) -> Bool {
+  state.sessions.has(client)
+    or state.sessions.size() < max_sessions
+    or eviction.make_room(edit state, edit turn, client)
+}
+
+// Begins a session, or resumes the one that the client has.
+fn open_session(
+  edit state: State,
+  now: Duration,
+  from: Address,
+  client: ClientId,
+  request: Connect,
+) {
+  if request.is_clean { state.end_session(now, client) }
   if not state.sessions.has(client) {
     state.sessions.insert(client, Session { is_clean: false, first_stamp: state.next_stamp })
   }
 
   state.edit_session(client, session => { session.is_clean = request.is_clean })
-  set_presence(edit state, turn.now, client, :active(request.keep_alive))
+  set_presence(edit state, now, client, :active(request.keep_alive))
   move_to(edit state, client, from)
-  :accepted
 }
 
 // Works out whose packet this is. A sleeper's ping gives its id, and may come from a new address.
@@ -204,6 +212,29 @@ pub fn give_up(edit state: State, edit turn: Turn, client: ClientId) {
 // sleep may have been sent before that. It mustn't end the sleep or shorten it. Nor may a copy of a
 // clean CONNECT wipe the session that it began.
 
+// What to do about a CONNECT that there's no reason to refuse.
+type Verdict =
+  | believe
+  | ask(asleep_for: u16)  // It gets a CONNACK, but the node is asked whether it's really there.
+  // A CONNACK would say that the session was dropped. A real CONNECT will be sent again later.
+  | keep_waiting
+
+fn judge_connect(
+  state: State,
+  turn: Turn,
+  from: Address,
+  client: ClientId,
+  request: Connect,
+) -> Verdict {
+  if state.sessions.get(client)?.address != from { return :believe }
+  match fresh_sleep(state, turn, client) {
+    some(_) if request.is_clean => :keep_waiting
+    some(seconds) => :ask(asleep_for: seconds)
+    none if request.is_clean and has_fresh_session(state, turn, client) => :keep_waiting
+    none => :believe
+  }
+}
+
 // The length of a client's sleep, if it was announced so recently that it may have overtaken
 // others.
 fn fresh_sleep(state: State, turn: Turn, client: ClientId) -> u16? {
@@ -237,4 +268,9 @@ fn connect_in_doubt(
   })
 
   asking.start(edit state, now, client)
+}
+
+fn keep_waiting(edit state: State, now: Duration, client: ClientId) {
+  presence = state.session(client).presence
+  state.edit_link(client, link => link.keep_waiting(now, presence))
 }
