@@ -3,10 +3,9 @@ import ./asking
 import ./delivery
 import ./packet { Ack, Packet }
 import ./promises {
-  ends_session, forgets_no_exchange, has_begun_sleep, has_made_way, has_same_times, has_whole_sleep,
-  is_own, is_undisturbed, is_woken, keeps_fresh_sleep, keeps_or_replaces, keeps_receipts,
-  loses_only_by_choice, only_ends_silence, only_gains, only_moves_on, presence_of, stays_in_step,
-  stays_on_guard, survives_timers,
+  ends_session, forgets_no_exchange, has_begun_sleep, has_whole_sleep, is_own, is_woken,
+  keeps_fresh_sleep, keeps_receipts, loses_only_by_choice, only_gains, only_moves_on, presence_of,
+  stays_in_step, stays_on_guard, survives_timers,
 }
 import ./publishing
 import ./recent
@@ -20,73 +19,27 @@ import ./turn { Turn }
 // for the next turn.
 const max_give_ups_per_turn = 10
 
+// ## Packets
+
 pub fn receive(edit state: State, edit turn: Turn, from: Address, packet: Packet) {
   // **Nobody else's packet ends a sleep,** or brings its deadline forward. It only ends a session
   // to make room, **one for one.**
-  claim every client: ClientId {
-    is_own(old state, from, packet, client)
-      or (is_undisturbed(state, old state, client) and has_same_times(state, old state, client))
-      or has_made_way(state, old state, packet, client)
-  }
+  claim promises.spares_other_clients(state, old state, from, packet)
 
-  // Only a ping wakes a sleeper.
-  claim every client: ClientId {
-    if is_woken(state, client) and is_own(old state, from, packet, client) {
-      is_woken(old state, client) or packet is :pingreq(_)
-    }
-  }
-
-  // A sleeper's own packet starts its whole sleep again, unless it's a CONNECT that does nothing.
-  claim every client: ClientId {
-    if is_own(old state, from, packet, client) {
-      has_whole_sleep(state, client, turn.now)
-        or (packet is :connect(_) and only_ends_silence(state, old state))
-    }
-  }
-
-  // And it's listed, so that the sleep can start again once the answer has been sent.
-  claim every client: ClientId {
-    if is_own(old state, from, packet, client)
-        and presence_of(old state, client) is some(:asleep(_)) {
-      packet is :connect(_) or turn.answered.has(client)
-    }
-  }
-
-  // A sleep is never recorded as shorter than it was announced.
-  claim every client: ClientId {
-    if packet is :disconnect(some(seconds))
-        and seconds > 0
-        and is_own(old state, from, packet, client) {
-      has_begun_sleep(state, client, seconds, turn.now)
-    }
-  }
-
-  // **A late copy of a node's CONNECT or DISCONNECT doesn't end its sleep,** or shorten it.
-  claim every client: ClientId {
-    if (old state).sessions.row(client)?.address == from and packet is not :pingresp {
-      keeps_fresh_sleep(state, old state, client, turn.arrived_after)
-    }
-  }
+  // **A sleeper has all the sleep that it announced,** counting from its last packet and then from
+  // the answer. Only a ping wakes it, and **a late CONNECT or DISCONNECT doesn't end its sleep.**
+  claim promises.records_announced_sleep(state, old state, from, packet, turn.now)
+  claim promises.starts_sleep_again(state, old state, from, packet, turn.now)
+  claim promises.lists_sleeper(turn.answered, old state, from, packet)
+  claim promises.wakes_only_by_ping(state, old state, from, packet)
+  claim promises.doubts_late_copy(state, old state, from, packet, turn.arrived_after)
 
   // **Only a node itself can throw a setpoint away,** unless it's lost or disconnected, or a
   // newer one is held in its place.
-  claim every client: ClientId {
-    if (old state).is_in_step() and presence_of(old state, client) is not some(:away) {
-      keeps_or_replaces(state, old state, client)
-        or (is_own(old state, from, packet, client)
-          and loses_only_by_choice(state, old state, packet, client))
-    }
-  }
+  claim promises.keeps_held_messages(state, old state, from, packet)
 
   // **Order, and exactly once,** for as long as a session lasts.
-  claim every client: ClientId {
-    if (old state).is_in_step()
-        and not (is_own(old state, from, packet, client)
-          and ends_session(old state, packet, client)) {
-      (only_moves_on(state, old state, client) or has_made_way(state, old state, packet, client))
-        and keeps_receipts(state, old state, packet, client)
-    }
-  }
+  claim promises.keeps_exchanges(state, old state, from, packet)
 
   // Only a retained PUBLISH changes a current setpoint.
   claim identical(state.setpoints, (old state).setpoints)
@@ -99,133 +52,42 @@ pub fn receive(edit state: State, edit turn: Turn, from: Address, packet: Packet
 
   claim stays_in_step(state, old state)
 
-  sessions.hear_by_id(edit state, turn.now, packet)
-  if packet is :connect(request) {
-    outcome = sessions.connect(edit state, edit turn, from, request) else return
-    turn.reply(from, :connack(outcome))
-    if outcome is not :accepted { return }
+  client = admit(edit state, edit turn, from, packet) else return
+  if answer(edit state, edit turn, client, packet) is some(reply) { turn.reply(from, reply) }
+  follow_up(edit state, edit turn, from, client)
+}
+
+// Returns the client whose packet this is, and starts its time again. It connects first if this is
+// a CONNECT. Returns none if the packet goes no further.
+fn admit(edit state: State, edit turn: Turn, from: Address, packet: Packet) -> ClientId? {
+  // Only a CONNECT has changed anything that `receive` claims to keep.
+  claim stays_in_step(state, old state)
+  claim packet is :connect(_) or every each: ClientId {
+    promises.keeps_messages(state, old state, each)
+      and promises.is_undisturbed(state, old state, each)
   }
 
-  client =
-    sessions.identify(edit state, from, packet) else return turn_away(edit turn, from, packet)
+  claim if result is some(client) { is_own(old state, from, packet, client) }
+
+  sessions.hear_by_id(edit state, turn.now, packet)
+  if packet is :connect(request) {
+    outcome = try sessions.connect(edit state, edit turn, from, request)
+    turn.reply(from, :connack(outcome))
+    if outcome is not :accepted { return none }
+  }
+
+  client = sessions.identify(edit state, from, packet) else {
+    turn_away(edit turn, from, packet)
+    return none
+  }
+
   state.extend_deadline(client, turn.now)
   state.edit_link(client, link => {
     link.is_reachable = true
     link.silent_since = turn.now
   })
 
-  // So far, only a CONNECT has changed anything that the claims are about.
-  prove stays_in_step(state, old state)
-  prove packet is :connect(_) or every each: ClientId {
-    promises.keeps_messages(state, old state, each)
-      and promises.is_undisturbed(state, old state, each)
-  }
-
-  if answer(edit state, edit turn, client, packet) is some(reply) { turn.reply(from, reply) }
-
-  // What `answer` claims now holds of the whole call.
-  prove every other: ClientId {
-    other == client
-      or only_gains(state, old state, other)
-      or has_made_way(state, old state, packet, other)
-  }
-
-  prove if (old state).is_in_step() and not ends_session(old state, packet, client) {
-    only_moves_on(state, old state, client)
-      and keeps_receipts(state, old state, packet, client)
-      and (presence_of(old state, client) is some(:away)
-        or loses_only_by_choice(state, old state, packet, client))
-  }
-
-  if state.sessions.has(client) {
-    if state.link(client).is_being_asked(turn.now) { turn.reply(from, :pingreq("")) }
-    turn.to_serve.add(client)
-  }
-
-  spec answered = state
-  delivery.serve(edit state, edit turn)
-  turn.answered.add(client)
-
-  // Sending undoes none of that.
-  prove every each: ClientId {
-    if (old state).is_in_step() and only_moves_on(answered, old state, each) {
-      only_moves_on(state, old state, each)
-    }
-  }
-
-  prove every each: ClientId {
-    if has_made_way(answered, old state, packet, each) {
-      has_made_way(state, old state, packet, each)
-    }
-  }
-
-  prove is_own(old state, from, packet, client)
-}
-
-// Gives every client its full time again. Call this whenever the gateway may have missed pings, as
-// it has after a restart.
-pub fn restart_timers(edit state: State, now: Duration) {
-  claim every client: ClientId { has_whole_sleep(state, client, now) }
-  claim every client: ClientId { stays_on_guard(state, old state, client, now) }
-  claim identical(state, State {
-    ..old state,
-    links: state.links,
-    release_timers: state.release_timers,
-    stamp_timers: state.stamp_timers,
-  })
-
-  claim stays_in_step(state, old state)
-
-  for client in state.sessions.all().keys() { state.extend_deadline(client, now) }
-  recent.restart_timers(edit state, now)
-}
-
-// A node can't start to sleep until it's answered, and a turn's answers wait for the disk. So call
-// this once they've been sent, and before the timers run. A request's 30 s count from then too.
-pub fn count_from_answers(edit state: State, answered: Set<ClientId>, now: Duration) {
-  claim every client in answered { has_whole_sleep(state, client, now) }
-  claim every client: ClientId { stays_on_guard(state, old state, client, now) }
-  claim identical(state, State {
-    ..old state,
-    links: state.links,
-    stamp_timers: state.stamp_timers,
-  })
-
-  claim stays_in_step(state, old state)
-
-  for client in answered {
-    if state.sessions.has(client) { state.extend_deadline(client, now) }
-  }
-
-  recent.start_stamp_timer(edit state, now)
-}
-
-// Does whatever has come due.
-pub fn run_timers(edit state: State, edit turn: Turn) {
-  // **Never early.** Until its deadline, no timer ends a client's sleep, cuts it short or removes
-  // its backlog.
-  claim every client: ClientId { survives_timers(state, old state, client, turn.now) }
-  claim every client: ClientId { forgets_no_exchange(state, old state, client) }
-  claim identical(state.setpoints, (old state).setpoints)
-  claim stays_in_step(state, old state)
-
-  recent.forget_old(edit state, turn.now)
-  var give_ups = 0
-  for client in state.links.all_by(it => it.due).through(turn.now.micros()).keys() {
-    invariant every each: ClientId { survives_timers(state, old state, each, turn.now) }
-    invariant every each: ClientId { forgets_no_exchange(state, old state, each) }
-    invariant stays_in_step(state, old state)
-
-    link = state.link(client)
-    if not link.is_being_asked(turn.now) { asking.stop(edit state, client) }
-    if link.is_overdue(turn.now) {
-      if give_ups == max_give_ups_per_turn { continue }
-      give_ups += 1
-      sessions.give_up(edit state, edit turn, client)
-    } else if link.is_retry_due(turn.now) {
-      delivery.retry(edit state, edit turn, client)
-    }
-  }
+  client
 }
 
 // Tells a stranger to connect first. Its DISCONNECT gets no answer, or two gateways could be set to
@@ -312,5 +174,84 @@ fn answer(edit state: State, edit turn: Turn, client: ClientId, packet: Packet) 
       none
     }
     :connect(_) | :connack(_) | :suback(_, _) | :unsuback(_) => none
+  }
+}
+
+// Sends what comes after a client's reply, both to it and to those that its packet left a message.
+fn follow_up(edit state: State, edit turn: Turn, from: Address, client: ClientId) {
+  if state.sessions.has(client) {
+    if state.link(client).is_being_asked(turn.now) { turn.reply(from, :pingreq("")) }
+    turn.to_serve.add(client)
+  }
+
+  delivery.serve(edit state, edit turn)
+  turn.answered.add(client)
+}
+
+// ## Timers
+
+// Gives every client its full time again. Call this whenever the gateway may have missed pings, as
+// it has after a restart.
+pub fn restart_timers(edit state: State, now: Duration) {
+  claim every client: ClientId { has_whole_sleep(state, client, now) }
+  claim every client: ClientId { stays_on_guard(state, old state, client, now) }
+  claim identical(state, State {
+    ..old state,
+    links: state.links,
+    release_timers: state.release_timers,
+    stamp_timers: state.stamp_timers,
+  })
+
+  claim stays_in_step(state, old state)
+
+  for client in state.sessions.all().keys() { state.extend_deadline(client, now) }
+  recent.restart_timers(edit state, now)
+}
+
+// A node can't start to sleep until it's answered, and a turn's answers wait for the disk. So call
+// this once they've been sent, and before the timers run. A request's 30 s count from then too.
+pub fn count_from_answers(edit state: State, answered: Set<ClientId>, now: Duration) {
+  claim every client in answered { has_whole_sleep(state, client, now) }
+  claim every client: ClientId { stays_on_guard(state, old state, client, now) }
+  claim identical(state, State {
+    ..old state,
+    links: state.links,
+    stamp_timers: state.stamp_timers,
+  })
+
+  claim stays_in_step(state, old state)
+
+  for client in answered {
+    if state.sessions.has(client) { state.extend_deadline(client, now) }
+  }
+
+  recent.start_stamp_timer(edit state, now)
+}
+
+// Does whatever has come due.
+pub fn run_timers(edit state: State, edit turn: Turn) {
+  // **Never early.** Until its deadline, no timer ends a client's sleep, cuts it short or removes
+  // its backlog.
+  claim every client: ClientId { survives_timers(state, old state, client, turn.now) }
+  claim every client: ClientId { forgets_no_exchange(state, old state, client) }
+  claim identical(state.setpoints, (old state).setpoints)
+  claim stays_in_step(state, old state)
+
+  recent.forget_old(edit state, turn.now)
+  var give_ups = 0
+  for client in state.links.all_by(it => it.due).through(turn.now.micros()).keys() {
+    invariant every each: ClientId { survives_timers(state, old state, each, turn.now) }
+    invariant every each: ClientId { forgets_no_exchange(state, old state, each) }
+    invariant stays_in_step(state, old state)
+
+    link = state.link(client)
+    if not link.is_being_asked(turn.now) { asking.stop(edit state, client) }
+    if link.is_overdue(turn.now) {
+      if give_ups == max_give_ups_per_turn { continue }
+      give_ups += 1
+      sessions.give_up(edit state, edit turn, client)
+    } else if link.is_retry_due(turn.now) {
+      delivery.retry(edit state, edit turn, client)
+    }
   }
 }

@@ -20,6 +20,116 @@ pub spec fn presence_of(state: State, client: ClientId) -> Presence? {
   state.sessions.row(client)?.presence
 }
 
+// ## What one packet may do
+// These are the claims of `gateway.receive`, and the later sections define their terms.
+
+pub spec fn spares_other_clients(
+  after: State,
+  before: State,
+  from: Address,
+  packet: Packet,
+) -> Bool {
+  every client: ClientId {
+    is_own(before, from, packet, client)
+      or (is_undisturbed(after, before, client) and has_same_times(after, before, client))
+      or has_made_way(after, before, packet, client)
+  }
+}
+
+// A sleep is never recorded as shorter than it was announced.
+pub spec fn records_announced_sleep(
+  after: State,
+  before: State,
+  from: Address,
+  packet: Packet,
+  now: Duration,
+) -> Bool {
+  every client: ClientId {
+    if packet is :disconnect(some(seconds))
+        and seconds > 0
+        and is_own(before, from, packet, client) {
+      has_begun_sleep(after, client, seconds, now)
+    }
+  }
+}
+
+// A sleeper's own packet starts its whole sleep again, unless it's a CONNECT that does nothing.
+pub spec fn starts_sleep_again(
+  after: State,
+  before: State,
+  from: Address,
+  packet: Packet,
+  now: Duration,
+) -> Bool {
+  every client: ClientId {
+    if is_own(before, from, packet, client) {
+      has_whole_sleep(after, client, now)
+        or (packet is :connect(_) and only_ends_silence(after, before))
+    }
+  }
+}
+
+// The sleeper is listed, so that its sleep can start again once the answer has been sent.
+pub spec fn lists_sleeper(
+  answered: Set<ClientId>,
+  before: State,
+  from: Address,
+  packet: Packet,
+) -> Bool {
+  every client: ClientId {
+    if is_own(before, from, packet, client) and presence_of(before, client) is some(:asleep(_)) {
+      packet is :connect(_) or answered.has(client)
+    }
+  }
+}
+
+pub spec fn wakes_only_by_ping(after: State, before: State, from: Address, packet: Packet) -> Bool {
+  every client: ClientId {
+    if is_woken(after, client) and is_own(before, from, packet, client) {
+      is_woken(before, client) or packet is :pingreq(_)
+    }
+  }
+}
+
+pub spec fn doubts_late_copy(
+  after: State,
+  before: State,
+  from: Address,
+  packet: Packet,
+  arrived_after: Duration,
+) -> Bool {
+  every client: ClientId {
+    if before.sessions.row(client)?.address == from and packet is not :pingresp {
+      keeps_fresh_sleep(after, before, client, arrived_after)
+    }
+  }
+}
+
+pub spec fn keeps_held_messages(
+  after: State,
+  before: State,
+  from: Address,
+  packet: Packet,
+) -> Bool {
+  every client: ClientId {
+    if before.is_in_step() and presence_of(before, client) is not some(:away) {
+      keeps_or_replaces(after, before, client)
+        or (is_own(before, from, packet, client)
+          and loses_only_by_choice(after, before, packet, client))
+    }
+  }
+}
+
+pub spec fn keeps_exchanges(after: State, before: State, from: Address, packet: Packet) -> Bool {
+  every client: ClientId {
+    if before.is_in_step()
+        and not (is_own(before, from, packet, client) and ends_session(before, packet, client)) {
+      (only_moves_on(after, before, client) or has_made_way(after, before, packet, client))
+        and keeps_receipts(after, before, packet, client)
+    }
+  }
+}
+
 // ## Sleep
 
 // A client's session goes on as it was, and it isn't woken.
