@@ -3,9 +3,8 @@ import ./asking
 import ./delivery
 import ./packet { Ack, Packet }
 import ./promises {
-  ends_session, forgets_no_exchange, has_begun_sleep, has_whole_sleep, is_own, is_woken,
-  keeps_fresh_sleep, keeps_receipts, loses_only_by_choice, only_gains, only_moves_on, presence_of,
-  stays_in_step, stays_on_guard, survives_timers,
+  forgets_no_exchange, has_begun_sleep, has_whole_sleep, is_woken, keeps_fresh_sleep, only_gains,
+  presence_of, stays_in_step, stays_on_guard, survives_timers,
 }
 import ./publishing
 import ./recent
@@ -53,21 +52,28 @@ pub fn receive(edit state: State, edit turn: Turn, from: Address, packet: Packet
   claim stays_in_step(state, old state)
 
   client = admit(edit state, edit turn, from, packet) else return
+  spec admitted = state
   if answer(edit state, edit turn, client, packet) is some(reply) { turn.reply(from, reply) }
+  spec answered = state
   follow_up(edit state, edit turn, from, client)
+  proof promises.steps_add_up(old state, admitted, answered, state, from, packet, client)
 }
 
 // Returns the client whose packet this is, and starts its time again. It connects first if this is
 // a CONNECT. Returns none if the packet goes no further.
 fn admit(edit state: State, edit turn: Turn, from: Address, packet: Packet) -> ClientId? {
-  // Only a CONNECT has changed anything that `receive` claims to keep.
+  // These are for the proof of `receive`.
   claim stays_in_step(state, old state)
-  claim packet is :connect(_) or every each: ClientId {
-    promises.keeps_messages(state, old state, each)
-      and promises.is_undisturbed(state, old state, each)
+  claim if result is some(client) {
+    promises.is_sole_owner(old state, from, packet, client)
+      and promises.admission_spares_others(state, old state, packet, client)
+      and promises.admission_keeps_messages(state, old state, packet, client)
+      and has_whole_sleep(state, client, turn.now)
+      and (is_woken(old state, client) or not is_woken(state, client))
+      and if (old state).sessions.row(client)?.address == from {
+        keeps_fresh_sleep(state, old state, client, turn.arrived_after)
+      }
   }
-
-  claim if result is some(client) { is_own(old state, from, packet, client) }
 
   sessions.hear_by_id(edit state, turn.now, packet)
   if packet is :connect(request) {
@@ -118,12 +124,7 @@ fn answer(edit state: State, edit turn: Turn, client: ClientId, packet: Packet) 
   claim packet is :pingresp or keeps_fresh_sleep(state, old state, client, turn.arrived_after)
   claim if is_woken(state, client) { is_woken(old state, client) or packet is :pingreq(_) }
   claim if has_whole_sleep(old state, client, turn.now) { has_whole_sleep(state, client, turn.now) }
-  claim if (old state).is_in_step() and not ends_session(old state, packet, client) {
-    only_moves_on(state, old state, client)
-      and keeps_receipts(state, old state, packet, client)
-      and (presence_of(old state, client) is some(:away)
-        or loses_only_by_choice(state, old state, packet, client))
-  }
+  claim promises.keeps_own_messages(state, old state, packet, client)
 
   match packet {
     :register(_, message_id, name) => {
@@ -179,6 +180,8 @@ fn answer(edit state: State, edit turn: Turn, client: ClientId, packet: Packet) 
 
 // Sends what comes after a client's reply, both to it and to those that its packet left a message.
 fn follow_up(edit state: State, edit turn: Turn, from: Address, client: ClientId) {
+  claim promises.harms_nobody(state, old state) and turn.answered.has(client)
+
   if state.sessions.has(client) {
     if state.link(client).is_being_asked(turn.now) { turn.reply(from, :pingreq("")) }
     turn.to_serve.add(client)

@@ -357,13 +357,17 @@ pub spec fn may_be_forgotten(state: State, client: ClientId) -> Bool {
 // This client has been forgotten, and nobody else has. The gateway was full, and the packet is a
 // CONNECT with a new id, whose client is now connected.
 pub spec fn has_made_way(after: State, before: State, packet: Packet, client: ClientId) -> Bool {
-  may_be_forgotten(before, client)
-    and after.sessions.row(client) is none
+  is_only_one_forgotten(after, before, client)
     and before.sessions.size() >= 2_000
     and packet is :connect(request)
     and ClientId.of(request.client) is some(newcomer)
     and before.sessions.row(newcomer) is none
     and presence_of(after, newcomer) is some(:active(_))
+}
+
+pub spec fn is_only_one_forgotten(after: State, before: State, client: ClientId) -> Bool {
+  may_be_forgotten(before, client)
+    and after.sessions.row(client) is none
     and every other: ClientId {
       other == client or before.sessions.row(other) is none or after.sessions.row(other) is not none
     }
@@ -413,10 +417,14 @@ pub spec fn affects_only(after: State, before: State, client: ClientId) -> Bool 
 pub spec fn only_gains(after: State, before: State, client: ClientId) -> Bool {
   is_undisturbed(after, before, client)
     and has_same_times(after, before, client)
-    and if before.is_in_step() {
-      only_moves_on(after, before, client)
-        and (presence_of(before, client) is some(:away) or keeps_or_replaces(after, before, client))
-    }
+    and only_gains_messages(after, before, client)
+}
+
+pub spec fn only_gains_messages(after: State, before: State, client: ClientId) -> Bool {
+  if before.is_in_step() {
+    only_moves_on(after, before, client)
+      and (presence_of(before, client) is some(:away) or keeps_or_replaces(after, before, client))
+  }
 }
 
 pub spec fn only_adds_messages(after: State, before: State) -> Bool {
@@ -463,5 +471,95 @@ pub spec fn stays_on_guard(after: State, before: State, client: ClientId, now: D
   if after.links.row(client) is some(link) {
     (is_woken(before, client) or not link.is_awake)
       and link.doubt_until == (before.links.row(client)?.doubt_until else now + 30s)
+  }
+}
+
+// ## For the steps of `gateway.receive`
+
+// The packet is this client's own, and nobody else's.
+pub spec fn is_sole_owner(state: State, from: Address, packet: Packet, client: ClientId) -> Bool {
+  every each: ClientId { is_own(state, from, packet, each) == (each == client) }
+}
+
+pub spec fn admission_spares_others(
+  after: State,
+  before: State,
+  packet: Packet,
+  client: ClientId,
+) -> Bool {
+  every other: ClientId {
+    other == client
+      or is_unharmed(after, before, other)
+      or has_made_way(after, before, packet, other)
+  }
+}
+
+pub spec fn admission_keeps_messages(
+  after: State,
+  before: State,
+  packet: Packet,
+  client: ClientId,
+) -> Bool {
+  if packet is :connect(request) {
+    request.is_clean
+      or (carries_on(after, before, client) and keeps_receipts(after, before, packet, client))
+  } else {
+    keeps_messages(after, before, client) and is_undisturbed(after, before, client)
+  }
+}
+
+// What a client's own packet leaves of its messages, unless it ends its session.
+pub spec fn keeps_own_messages(
+  after: State,
+  before: State,
+  packet: Packet,
+  client: ClientId,
+) -> Bool {
+  if before.is_in_step() and not ends_session(before, packet, client) {
+    only_moves_on(after, before, client)
+      and keeps_receipts(after, before, packet, client)
+      and (presence_of(before, client) is some(:away)
+        or loses_only_by_choice(after, before, packet, client))
+  }
+}
+
+// Admitting a packet, answering it and sending what follows keep the messages as one step would.
+pub proof fn steps_add_up(
+  before: State,
+  admitted: State,
+  answered: State,
+  after: State,
+  from: Address,
+  packet: Packet,
+  client: ClientId,
+) {
+  require is_sole_owner(before, from, packet, client)
+  require stays_in_step(admitted, before), admission_spares_others(admitted, before, packet, client)
+  require admission_keeps_messages(admitted, before, packet, client)
+  require stays_in_step(answered, admitted), keeps_own_messages(answered, admitted, packet, client)
+  require every other: ClientId { other == client or only_gains(answered, admitted, other) }
+  require if packet is :connect(_) { identical(answered, admitted) }
+  require harms_nobody(after, answered)
+  claim keeps_held_messages(after, before, from, packet)
+  claim keeps_exchanges(after, before, from, packet)
+
+  // What's known of the answer holds of the first two steps together.
+  prove every other: ClientId {
+    other == client
+      or only_gains(answered, before, other)
+      or has_made_way(answered, before, packet, other)
+  }
+
+  prove keeps_own_messages(answered, before, packet, client)
+
+  // Sending undoes none of that.
+  prove every each: ClientId {
+    if before.is_in_step() and only_moves_on(answered, before, each) {
+      only_moves_on(after, before, each)
+    }
+  }
+
+  prove every each: ClientId {
+    if has_made_way(answered, before, packet, each) { has_made_way(after, before, packet, each) }
   }
 }

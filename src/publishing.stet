@@ -56,8 +56,9 @@ pub fn publish(edit state: State, edit turn: Turn, client: ClientId, request: Pu
   claim identical(state.setpoints, (old state).setpoints)
     or (request.is_retained and has_become_current(state, old state, client, request))
 
-  // This is for the proof of `gateway.answer`.
+  // These are for the proof of `gateway.answer`.
   claim if promises.is_woken(state, client) { promises.is_woken(old state, client) }
+  claim promises.presence_of(state, client) == promises.presence_of(old state, client)
 
   if request.qos is :exactly_once {
     return publish_exactly_once(edit state, edit turn, client, request)

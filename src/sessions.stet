@@ -60,9 +60,21 @@ pub fn connect(edit state: State, edit turn: Turn, from: Address, request: Conne
 
 // Whether a client has a session or can be given one, for which another may be forgotten.
 fn find_place(edit state: State, edit turn: Turn, client: ClientId) -> Bool {
-  state.sessions.has(client)
-    or state.sessions.size() < max_sessions
-    or eviction.make_room(edit state, edit turn, client)
+  // These are for the proof of `connect`.
+  claim promises.stays_in_step(state, old state)
+  claim if result and (old state).is_within_limit() { has_place(state, client) }
+  claim promises.is_unharmed(state, old state, client)
+  claim every other: ClientId {
+    promises.is_unharmed(state, old state, other)
+      or (not has_place(old state, client)
+        and promises.is_only_one_forgotten(state, old state, other))
+  }
+
+  has_place(state, client) or eviction.make_room(edit state, edit turn, client)
+}
+
+fn has_place(state: State, client: ClientId) -> Bool {
+  state.sessions.has(client) or state.sessions.size() < max_sessions
 }
 
 // Begins a session, or resumes the one that the client has.
@@ -73,6 +85,22 @@ fn open_session(
   client: ClientId,
   request: Connect,
 ) {
+  // These are for the proof of `connect`.
+  claim every other: ClientId {
+    other == client or promises.is_unharmed(state, old state, other)
+  }
+
+  claim if (old state).is_in_step() { state.is_in_step() }
+  claim if has_place(old state, client) and (old state).is_within_limit() {
+    state.is_within_limit()
+  }
+
+  claim state.sessions.row(client)?.address == from and not promises.is_woken(state, client)
+  claim promises.presence_of(state, client) is some(:active(_))
+  claim request.is_clean
+    or (promises.carries_on(state, old state, client)
+      and promises.keeps_receipts(state, old state, :connect(request), client))
+
   if request.is_clean { state.end_session(now, client) }
   if not state.sessions.has(client) {
     state.sessions.insert(client, Session { is_clean: false, first_stamp: state.next_stamp })
@@ -132,6 +160,9 @@ pub fn hear_by_id(edit state: State, now: Duration, packet: Packet) {
 fn set_presence(edit state: State, now: Duration, client: ClientId, presence: Presence) {
   claim promises.affects_only(state, old state, client)
   claim promises.keeps_messages(state, old state, client) and not promises.is_woken(state, client)
+  claim promises.presence_of(state, client) == presence
+  claim promises.has_whole_sleep(state, client, now)
+    and promises.stays_on_guard(state, old state, client, now)
 
   state.edit_session(client, session => { session.presence = presence })
   state.extend_deadline(client, now)
@@ -154,6 +185,13 @@ fn move_to(edit state: State, client: ClientId, address: Address) {
 }
 
 pub fn sleep(edit state: State, turn: Turn, client: ClientId, seconds: u16) {
+  // These are for the proof of `gateway.answer`.
+  claim promises.affects_only(state, old state, client)
+    and promises.keeps_messages(state, old state, client)
+  claim promises.has_begun_sleep(state, client, seconds, turn.now)
+  claim promises.has_whole_sleep(state, client, turn.now)
+  claim promises.keeps_fresh_sleep(state, old state, client, turn.arrived_after)
+
   longest = max(seconds, fresh_sleep(state, turn, client) else 0)
   set_presence(edit state, turn.now, client, :asleep(longest))
   state.edit_link(client, link => link.start_doubting(turn.now))
@@ -169,6 +207,11 @@ pub fn ping(edit state: State, client: ClientId, gives_id: Bool) -> Packet? {
 }
 
 pub fn disconnect(edit state: State, turn: Turn, client: ClientId) {
+  // These are for the proof of `gateway.answer`.
+  claim promises.affects_only(state, old state, client) and not promises.is_woken(state, client)
+  claim promises.has_whole_sleep(state, client, turn.now)
+  claim promises.keeps_fresh_sleep(state, old state, client, turn.arrived_after)
+
   match fresh_sleep(state, turn, client) {
     some(seconds) => set_presence(edit state, turn.now, client, :asleep(seconds))
     none => leave(edit state, turn.now, client)

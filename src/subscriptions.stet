@@ -2,6 +2,7 @@
 import ./backlog
 import ./memory { Budget, row_cost }
 import ./packet { Ack, Packet, Qos, ReturnCode, Selector }
+import ./promises
 import ./recent { Action, Request }
 import ./registry
 import ./retained
@@ -25,6 +26,16 @@ pub fn answer(
     undoes_nothing(state, old state, asked)
       and (result is none or is_on_record(state, old state, asked))
   }
+
+  // These are for the proof of `gateway.answer`.
+  claim promises.stays_in_step(state, old state) and identical(state.links, (old state).links)
+  claim every other: ClientId {
+    other == client or promises.only_gains(state, old state, other)
+  }
+
+  claim promises.presence_of(state, client) == promises.presence_of(old state, client)
+  claim identical(state.sessions.row(client)?.inbox, (old state).sessions.row(client)?.inbox)
+  claim promises.only_gains_messages(state, old state, client)
 
   filter = filter_of(selector) catch outcome {
     return reply(action, Ack { topic_id: 0, message_id, outcome })
