@@ -53,14 +53,15 @@ Under each rule are its limits, which the owner has settled.
    gateway is full and a new client is accepted in its place, one for one.
    - 2,000 clients that each leave without a PUBREL keep a new one out for their 7 days.
    - After a restart all silences tie, so a real node can go before week-old jobs.
-9. **For 30 s, a late copy of a packet does no harm.** It doesn't give a QoS 2 message a second
-   effect, even if that was refused and then tried again. It doesn't undo a later request on the same
-   filter in that session, end or shorten a sleep, or wipe the clean session that it began. The next
-   section says which copies are recognized, and rules 1 to 5 hold only that far.
+9. **A copy that's under 30 s late undoes nothing.** It doesn't give a QoS 2 message a second effect,
+   even if that was refused and then tried again. It doesn't undo a later request on the same filter
+   in that session, end or shorten a sleep, or wipe the clean session that it began.
+   - Some copies can't be recognized, as the next section says. This rule and rules 1 to 5 hold only
+     that far.
 
 ### Late copies
 A packet that looks like a copy may be a real one, so its client can be kept waiting for up to 30 s.
-A retry after that is accepted. A restart begins each of these waits again, and so does a failed
+A retry after that counts as new. A restart begins each of these waits again, and so does a failed
 save for each PUBLISH, SUBSCRIBE and UNSUBSCRIBE that's still remembered.
 
 A QoS 2 PUBLISH looks like a copy if it has the same client, id, topic and payload, even in a new

@@ -139,7 +139,7 @@ NOTES.md has the rules that must always hold, with their limits, and the finer r
 Each proof is about what one packet or one run of the timers does to the gateway's state, whatever
 that packet is. The proofs say what never happens, and nothing of the network or the node. That a
 valid CONNECT, SUBSCRIBE or PUBLISH is accepted, that a held message is ever sent, and that the
-timers run at all, are only tested.
+timers run at all, are only tested. So is any rule that isn't called proved below.
 
 **A setpoint is kept until its node has it.** It's proved that acknowledging a new QoS 1 or 2 PUBLISH
 adds one copy to each subscriber's backlog and to no other, and that refusing one adds none. Until a
@@ -206,7 +206,8 @@ tried with anyone else's MQTT-SN client.
 
 ## Where things are
 
-Only main.stet and udp.stet wait or read a clock. Everything else edits the tables in state.stet.
+All that the gateway knows is in the tables of state.stet. Only main.stet and udp.stet ever wait or
+read a clock.
 
 | In src/ | What it's for |
 |-|-|
