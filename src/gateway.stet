@@ -87,8 +87,9 @@ fn admit(edit state: State, edit turn: Turn, from: Address, packet: Packet) -> C
     return none
   }
 
-  state.extend_deadline(client, turn.now)
+  presence = state.session(client).presence
   state.edit_link(client, link => {
+    link.extend(turn.now, presence)
     link.is_reachable = true
     link.silent_since = turn.now
   })

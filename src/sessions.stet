@@ -1,7 +1,7 @@
 // How a client comes and goes.
 import ./asking
 import ./eviction
-import ./link { Presence, keep_alive_seconds }
+import ./link { Link, Presence, keep_alive_seconds }
 import ./packet { Connect, Packet, ReturnCode }
 import ./promises
 import ./state { Address, ClientId, Session, State }
@@ -104,6 +104,7 @@ fn open_session(
   if request.is_clean { state.end_session(now, client) }
   if not state.sessions.has(client) {
     state.sessions.insert(client, Session { is_clean: false, first_stamp: state.next_stamp })
+    state.links.put(client, Link(now, :active(request.keep_alive), resumes_asking: false))
   }
 
   state.edit_session(client, session => { session.is_clean = request.is_clean })
@@ -165,8 +166,11 @@ fn set_presence(edit state: State, now: Duration, client: ClientId, presence: Pr
     and promises.stays_on_guard(state, old state, client, now)
 
   state.edit_session(client, session => { session.presence = presence })
-  state.extend_deadline(client, now)
-  state.edit_link(client, link => link.end_wake())
+  state.edit_link(client, link => {
+    link.extend(now, presence)
+    link.end_wake()
+  })
+
   asking.stop(edit state, client)
 }
 
