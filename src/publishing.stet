@@ -255,7 +255,7 @@ spec fn is_plan_for(plan: Plan, state: State, publisher: ClientId, request: Publ
 }
 
 fn accept(edit state: State, edit turn: Turn, publisher: ClientId, request: Publish, plan: Plan) {
-  proved require is_plan_for(plan, state, publisher, request)
+  proved require is_plan_for(plan, state, publisher, request) and turn.budget.can_spend(plan.cost)
   claim if request.qos is not :at_most_once { has_accepted(state, old state, publisher, request) }
   claim if request.is_retained {
     has_become_current(state, old state, publisher, request)
@@ -266,7 +266,7 @@ fn accept(edit state: State, edit turn: Turn, publisher: ClientId, request: Publ
   claim promises.only_adds_messages(state, old state)
 
   Plan { message, subscribers, cost } = plan
-  if not turn.budget.spend(cost) { panic("a plan is within the budget") }
+  _ = turn.budget.spend(cost)
   for client, granted in subscribers {
     // Each copy that's held so far has harmed nobody.
     invariant promises.only_adds_messages(state, old state)
