@@ -12,11 +12,11 @@ Under each rule are its limits, which the owner has settled.
    node dozes off. And however my node subscribes, it's never given the same message twice in one
    session.
    - A new session is given the current setpoints afresh.
-   - Unreleased QoS 2 ids end with their session, whether that's a clean one that's lost or a lasting
-     one whose 7 days are over. A retry that comes over 30 s later is a new message.
+   - Unreleased QoS 2 ids end with their session, whether that's a clean one that's lost or a
+     lasting one whose 7 days are over. A retry that comes over 30 s later is a new message.
    - A node that has been lost or forgotten has to connect clean. If its session was dropped, the
-     gateway's message ids start again from 1, and a CONNACK can't say so. A node that still holds an
-     unreleased QoS 2 id then takes one new setpoint for a repeat.
+     gateway's message ids start again from 1, and a CONNACK can't say so. A node that still holds
+     an unreleased QoS 2 id then takes one new setpoint for a repeat.
 3. **My node is never given up for lost before the sleep that it announced is over,** counting from
    the DISCONNECT or PINGRESP that sent it to sleep, however slow or faulty the disk is.
    - A sleep lasts 18 hours at most, since the protocol's duration stops at 65,535 s.
@@ -53,9 +53,9 @@ Under each rule are its limits, which the owner has settled.
    gateway is full and a new client is accepted in its place, one for one.
    - 2,000 clients that each leave without a PUBREL keep a new one out for their 7 days.
    - After a restart all silences tie, so a real node can go before week-old jobs.
-9. **A copy that's under 30 s late undoes nothing.** It doesn't give a QoS 2 message a second effect,
-   even if that was refused and then tried again. It doesn't undo a later request on the same filter
-   in that session, end or shorten a sleep, or wipe the clean session that it began.
+9. **A copy that's under 30 s late undoes nothing.** It doesn't give a QoS 2 message a second
+   effect, even if that was refused and then tried again. It doesn't undo a later request on the
+   same filter in that session, end or shorten a sleep, or wipe the clean session that it began.
    - Some copies can't be recognized, as the next section says. This rule and rules 1 to 5 hold only
      that far.
 
@@ -70,21 +70,21 @@ session or with another retain flag.
 - For 30 s after it's refused, it isn't accepted. It's refused again if there's still a reason,
   which starts the 30 s again, and otherwise gets no answer.
 
-A SUBSCRIBE or an UNSUBSCRIBE looks like a copy if it has the same id, filter and QoS as one that was
-answered in the last 30 s of that session, even with "congestion". It gets no answer if it would
+A SUBSCRIBE or an UNSUBSCRIBE looks like a copy if it has the same id, filter and QoS as one that
+was answered in the last 30 s of that session, even with "congestion". It gets no answer if it would
 change what a later accepted request left, and otherwise counts as a new request.
 
 A CONNECT or a DISCONNECT looks like a copy if it comes from a sleeper's address within 30 s of its
 announcement.
 - Such a DISCONNECT is answered, but leaves the node asleep, for the longer of the two durations.
-- Such a clean CONNECT gets no answer. Nor does one from a clean session's address in its first 30 s,
-  if the session has a subscription, a held message or an unreleased QoS 2 id, or has been sent a
-  setpoint that's still current. Either way its client isn't lost until at least 12 s after the wait
-  is over, though a restart forgets that it asked.
+- Such a clean CONNECT gets no answer. Nor does one from a clean session's address in its first
+  30 s, if the session has a subscription, a held message or an unreleased QoS 2 id, or has been
+  sent a setpoint that's still current. Either way its client isn't lost until at least 12 s after
+  the wait is over, though a restart forgets that it asked.
 - Any other such CONNECT gets a CONNACK and a PINGREQ, and the node counts as asleep until it sends
-  the PINGRESP. For 30 s it's asked again at each packet, unless it says that it's asleep. After that
-  a PINGRESP does nothing, and it gets its setpoints at its pings. Either way it's allowed the longer
-  of its sleep and its keep-alive.
+  the PINGRESP. For 30 s it's asked again at each packet, unless it says that it's asleep. After
+  that a PINGRESP does nothing, and it gets its setpoints at its pings. Either way it's allowed the
+  longer of its sleep and its keep-alive.
 
 While memory is full, only 2,000 refused QoS 2 messages and 2,000 subscription requests are sure to
 be remembered at a time. One that can't be gets no answer and does nothing.
@@ -118,7 +118,8 @@ A node can be misled too:
 ## Other rules
 
 ### Clients
-- A client id has 1 to 23 bytes. Ids and names are UTF-8, and a packet with anything else is ignored.
+- A client id has 1 to 23 bytes. Ids and names are UTF-8, and a packet with anything else is
+  ignored.
 - A client is recognized by its address and port. Only a CONNECT, or a sleeper's ping that gives its
   id, moves it to another.
 - A packet from an unknown address gets a DISCONNECT, unless it's a CONNECT or a DISCONNECT itself.
@@ -147,9 +148,9 @@ A node can be misled too:
 
 ### Retained messages
 - A retained message that's held for a client replaces each retained one on its topic that's waiting
-  for that client at the same QoS or a lower one, going by the QoS at which that client gets them. It
-  joins the end of the backlog, and nothing else makes way for it. A message stops waiting once its
-  REGISTER or PUBLISH is sent, and one that's replaced stops counting toward the 500 at once.
+  for that client at the same QoS or a lower one, going by the QoS at which that client gets them.
+  It joins the end of the backlog, and nothing else makes way for it. A message stops waiting once
+  its REGISTER or PUBLISH is sent, and one that's replaced stops counting toward the 500 at once.
 - A SUBSCRIBE's setpoints follow its SUBACK in the order that they were accepted, each at the lower
   of its own QoS and that SUBSCRIBE's. They replace and are replaced like other retained messages.
 - A SUBSCRIBE leaves out a current setpoint that's held for the session or has been sent in it, even

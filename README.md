@@ -66,11 +66,11 @@ print(newcomer.recv(1024)[1:])                    # 23, with the retain flag
   too.
 - A SUBSCRIBE brings each matching topic's current setpoint, unless that session has it already.
   Only those copies have the retain flag, and a sleeper gets them when it pings.
-- **A SUBSCRIBE's setpoints have to fit among the node's 500 waiting messages.** Otherwise the SUBACK
-  says "congestion", and the node isn't subscribed. It can collect its backlog and try again, or use
-  narrower filters.
-- **A node with a small buffer should subscribe at QoS 1 or 2,** which go one at a time. At QoS 0 they
-  all come at once, and subscribing again won't bring back one that it dropped.
+- **A SUBSCRIBE's setpoints have to fit among the node's 500 waiting messages.** Otherwise the
+  SUBACK says "congestion", and the node isn't subscribed. It can collect its backlog and try again,
+  or use narrower filters.
+- **A node with a small buffer should subscribe at QoS 1 or 2,** which go one at a time. At QoS 0
+  they all come at once, and subscribing again won't bring back one that it dropped.
 
 ## Retrying
 
@@ -141,31 +141,31 @@ that packet is. The proofs say what never happens, and nothing of the network or
 valid CONNECT, SUBSCRIBE or PUBLISH is accepted, that a held message is ever sent, and that the
 timers run at all, are only tested. So is any rule that isn't called proved below.
 
-**A setpoint is kept until its node has it.** It's proved that acknowledging a new QoS 1 or 2 PUBLISH
-adds one copy to each subscriber's backlog and to no other, and that refusing one adds none. Until a
-node is lost or disconnected, a held message only goes if the node acknowledges it, refuses it or
-connects clean, or if it's retained and still waiting, and a newer retained one on its topic is held
-at no lower a QoS. One at QoS 0 is only proved to be kept while its node sleeps and sends nothing.
-It's only tested that a change is on disk before it's acknowledged and survives a crash, that a lost
-node's backlog is kept for 7 days, which names a filter matches, which name a topic id stands for,
-and that a QoS 0 PUBLISH is held.
+**A setpoint is kept until its node has it.** It's proved that acknowledging a new QoS 1 or 2
+PUBLISH adds one copy to each subscriber's backlog and to no other, and that refusing one adds none.
+Until a node is lost or disconnected, a held message only goes if the node acknowledges it, refuses
+it or connects clean, or if it's retained and still waiting, and a newer retained one on its topic
+is held at no lower a QoS. One at QoS 0 is only proved to be kept while its node sleeps and sends
+nothing. It's only tested that a change is on disk before it's acknowledged and survives a crash,
+that a lost node's backlog is kept for 7 days, which names a filter matches, which name a topic id
+stands for, and that a QoS 0 PUBLISH is held.
 
-**Setpoints arrive in order, and a QoS 2 one takes effect once.** It's proved that messages only join
-the end of a backlog, and that a PUBLISH that's sent is the oldest one held, with its topic, payload
-and QoS. A held message keeps its id, and isn't published again once its PUBREC has counted. A repeat
-of an unreleased QoS 2 id changes no backlog, and the id stays unreleased until its PUBREL or its
-session's end. Each refusal of a QoS 2 PUBLISH is put on record, and none that's on record is
+**Setpoints arrive in order, and a QoS 2 one takes effect once.** It's proved that messages only
+join the end of a backlog, and that a PUBLISH that's sent is the oldest one held, with its topic,
+payload and QoS. A held message keeps its id, and isn't published again once its PUBREC has counted.
+A repeat of an unreleased QoS 2 id changes no backlog, and the id stays unreleased until its PUBREL
+or its session's end. Each refusal of a QoS 2 PUBLISH is put on record, and none that's on record is
 acknowledged. The whole journey from controller to node is only tested. So is that a delivered
 message doesn't come back, that a copy is ignored after its PUBREL, which packets count as the same,
 and that each record lasts for its 30 s.
 
 **A sleeping node is left alone, and isn't given up early.** It's proved that a message is only sent
-to a client that's connected or that its own ping has woken, and that a sleeper is only sent PINGRESP
-when nothing is held for it. A sleep is recorded at no less than its announced length, and starts
-again at a restart and at each of the node's packets, apart from a CONNECT that's refused. Nobody
-else's packet ends or shortens it, and no timer does before it's over. Nor does a CONNECT or a
-DISCONNECT from the node's address in its first 30 s, and a PINGRESP only does while the node is on
-record as being asked. The timers only run after a read has found no datagram waiting. It's only
+to a client that's connected or that its own ping has woken, and that a sleeper is only sent
+PINGRESP when nothing is held for it. A sleep is recorded at no less than its announced length, and
+starts again at a restart and at each of the node's packets, apart from a CONNECT that's refused.
+Nobody else's packet ends or shortens it, and no timer does before it's over. Nor does a CONNECT or
+a DISCONNECT from the node's address in its first 30 s, and a PINGRESP only does while the node is
+on record as being asked. The timers only run after a read has found no datagram waiting. It's only
 tested that a sleep counts from its answer however slow the disk is, that the timers start again
 after a crash or a failed save, that the node's other packets don't cut its sleep short by mistake,
 and that a connected client gets its whole keep-alive.
@@ -194,15 +194,15 @@ acting on one doesn't is only tested, and so are the wire format and the retry t
 
 In all of these, "acknowledged" and "refused" mean what the gateway decided. That its reply says the
 same, and goes to the right address, is only tested. A packet counts as a node's own if it gives the
-node's id, or gives none and comes from its address. The proofs take the store's word for its tables,
-and leave out a change that panics, which saves nothing. Several rely on each outbox agreeing with
-the held messages, which is proved of a new gateway and kept by every change, but isn't checked of
-the data that's read from disk.
+node's id, or gives none and comes from its address. The proofs take the store's word for its
+tables, and leave out a change that panics, which saves nothing. Several rely on each outbox
+agreeing with the held messages, which is proved of a new gateway and kept by every change, but
+isn't checked of the data that's read from disk.
 
 The tests run clients over a network that loses, repeats and delays datagrams, compare the gateway
 with plain models, and add crashes, a bad disk and a frozen process. Scripts drive the built program
-at its limits, run it out of memory, and start it on data that earlier versions saved. It hasn't been
-tried with anyone else's MQTT-SN client.
+at its limits, run it out of memory, and start it on data that earlier versions saved. It hasn't
+been tried with anyone else's MQTT-SN client.
 
 ## Where things are
 
